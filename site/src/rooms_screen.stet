@@ -1,0 +1,40 @@
+// The front desk's list of who is in which room.
+import messages
+import router
+import extra/data_table { DataTable }
+import ../../src/account
+import ../../src/rooms
+import ./layout { Shell }
+
+table Say  | text: Literal? {
+  rooms    | `Rooms`
+  room     | `Room`
+  guest    | `Guest`
+  no_rooms | `Nobody is checked in yet.`
+}
+
+Say is translated
+
+view Home() at "/" in Shell {
+  live me = await Server.account.me()
+
+  task go_home {
+    if @me.role is not :guest { router.replace("/rooms") }
+  }
+}
+
+view RoomsScreen() at "/rooms" in Shell {
+  live rooms = await Server.rooms.list()
+  live columns = [data_table.column("number", say(:room)), data_table.column("guest", say(:guest))]
+  live table = data_table.table(@rooms, room => room.guest_id, @columns)
+
+  <title>{say(:rooms)}</title>
+  <main class="flow">
+    <header><h1>{say(:rooms)}</h1></header>
+    if @rooms.is_empty() {
+      <p class="empty">{say(:no_rooms)}</p>
+    } else {
+      <DataTable table={@table} label={say(:rooms)}/>
+    }
+  </main>
+}
