@@ -1,0 +1,29 @@
+import time { Date }
+
+pub const monday: Date = Date { year: 2027, month: 3, day: 1 }
+pub const tuesday: Date = Date { year: 2027, month: 3, day: 2 }
+
+pub fn on(day: Date, written: Literal) -> When { When { day, slot: clock.slot(written) } }
+
+pub fn period(from: Literal, until: Literal) -> Period {
+  Period { from: clock.slot(from), until: clock.slot(until) }
+}
+
+test "quiet hours include their start, but not their end" {
+  quiet = Quiet { daily: [period("13:00", "15:00")] }
+  expect not quiet.covers(on(monday, "12:55")) and quiet.covers(on(monday, "13:00"))
+  expect quiet.covers(on(tuesday, "14:55")) and not quiet.covers(on(tuesday, "15:00"))
+}
+
+test "quiet hours can run overnight" {
+  quiet = Quiet { daily: [period("22:00", "07:00")] }
+  expect not quiet.covers(on(monday, "21:55")) and quiet.covers(on(monday, "23:55"))
+  expect quiet.covers(on(monday, "00:00")) and not quiet.covers(on(monday, "07:00"))
+}
+
+test "a nap can pass midnight, and doesn't come round again" {
+  quiet = Quiet { nap: Nap { from: on(monday, "23:30"), until: on(tuesday, "00:30") } }
+  expect quiet.covers(on(monday, "23:30")) and quiet.covers(on(tuesday, "00:25"))
+  expect not quiet.covers(on(monday, "00:25")) and not quiet.covers(on(tuesday, "00:30"))
+  expect not quiet.covers(on(tuesday, "23:30"))
+}
