@@ -1,7 +1,98 @@
 // One guest's stay. All that's known about her room is in this one value, so its rules are part of
 // its type, and checking out leaves nothing behind.
+import time { Date }
+import ../share/clock { Slot, When }
+import ./errand { Entry, Errand }
+import ./planner { Plan }
+import ./quiet { Quiet }
+import ./visit { Visit }
 
 pub type RoomNumber = Text
   where not it.is_blank() and it.char_count() <= 8, "Enter a room number of up to 8 characters."
 
-pub data Stay { room: RoomNumber }
+pub data Stay {
+  room: RoomNumber,
+  quiet: Quiet = Quiet {},
+  entries: List<Entry> = [],
+  visits: List<Visit> = [],
+} where respects_quiet(visits, quiet) and share_no_errand(visits)
+
+pub fn respects_quiet(visits: [Visit], quiet: Quiet) -> Bool {
+  visits.all(visit => visit.status is not :claimed or not quiet.covers(visit.when))
+}
+
+pub fn share_no_errand(visits: [Visit]) -> Bool {
+  visits.all(one => visits.all(other => not one.clashes_with(other) or one.id == other.id))
+}
+
+pub fn Stay.is_held(self, errand_id: Str, day: Date) -> Bool {
+  @visits.any(visit => visit.holds(errand_id, day))
+}
+
+// The errands that are due on `day`, and that nobody has claimed.
+pub fn Stay.waiting_on(self, day: Date) -> List<Errand> {
+  claim every errand in result { not @is_held(errand.id, day) }
+  claim every entry in @entries {
+    if entry.is_due_on(day) {
+      result.has(entry.errand) == not @is_held(entry.errand.id, day)
+    }
+  }
+
+  due = @entries.filter(entry => entry.is_due_on(day)).map(entry => entry.errand)
+  due.filter(errand => not @is_held(errand.id, day))
+}
+
+pub fn Stay.permits(self, when: When, now: When) -> Bool {
+  claim result == (not (when < now) and not @quiet.covers(when))
+
+  when >= now and not @quiet.covers(when)
+}
+
+pub fn Stay.permitted_slots(self, day: Date, now: When) -> List<Slot> {
+  claim every slot: Slot { result.has(slot) == @permits(When { day, slot }, now) }
+
+  var slots = List<Slot>()
+  for slot in 0..clock.slots_per_day {
+    if @permits(When { day, slot }, now) { slots.push(slot) }
+  }
+
+  slots
+}
+
+pub fn Stay.is_expecting_a_visit(self, when: When) -> Bool {
+  @visits.any(visit => visit.status is :claimed and visit.when == when)
+}
+
+spec fn Stay.has_time_for(self, errand: Errand, day: Date, now: When) -> Bool {
+  any slot: Slot {
+    errand.window.has(slot) and @permits(When { day, slot }, now)
+  }
+}
+
+pub fn Stay.plan(self, day: Date, now: When) -> Plan {
+  // The board never sends anyone to wake a guest, back in time, or with an errand at a wrong time.
+  claim every suggestion in result.suggestions {
+    not @quiet.covers(When { day, slot: suggestion.at })
+      and not (When { day, slot: suggestion.at } < now)
+      and every errand in suggestion.errands {
+        errand.window.earliest <= suggestion.at <= errand.window.latest
+      }
+  }
+
+  // It never suggests an errand that someone has claimed.
+  claim every suggestion in result.suggestions {
+    every errand in suggestion.errands { not @is_held(errand.id, day) }
+  }
+
+  // No errand is forgotten, and none is flagged while there's a time for it.
+  claim every entry in @entries {
+    if entry.is_due_on(day) and not @is_held(entry.errand.id, day) {
+      result.places(entry.errand) == @has_time_for(entry.errand, day, now)
+        and result.flagged.has(entry.errand) == not @has_time_for(entry.errand, day, now)
+    }
+  }
+
+  permitted = @permitted_slots(day, now)
+  claimed = permitted.filter(slot => @is_expecting_a_visit(When { day, slot }))
+  planner.plan(@waiting_on(day), permitted, claimed)
+}

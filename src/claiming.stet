@@ -1,0 +1,109 @@
+// What happens to a visit, from being claimed to being done. Each function checks against the stay
+// as it's saved, since the screen that asked may be out of date.
+//
+// A function here would panic if it broke a rule in the `where` of Stay or Visit, so `claim never
+// panics` shows that it keeps them.
+import calls
+import ../share/clock { When }
+import ./quiet { Quiet }
+import ./stay { Stay }
+import ./visit { Visit }
+
+// Claims the suggested visit that has just these errands. `when` can be any permitted time that
+// suits them all.
+pub fn claim_visit(
+  edit stay: Stay,
+  id: Str,
+  staff_id: Str,
+  when: When,
+  errand_ids: [Text],
+  now: When,
+) {
+  claim never panics
+  claim if (old stay).quiet.covers(when) or when < now { fails }
+  claim if any errand_id in errand_ids { (old stay).is_held(errand_id, when.day) } { fails }
+  claim if succeeds {
+    any suggestion in (old stay).plan(when.day, now).suggestions {
+      stay.visits.last() is some(saved)
+        and saved.errands == suggestion.errands
+        and saved.when == when
+    }
+  }
+
+  if errand_ids.is_empty() { fail calls.invalid("A visit needs an errand.") }
+  check_may_knock(stay, when, now)
+  if errand_ids.any(errand_id => stay.is_held(errand_id, when.day)) {
+    fail calls.invalid("Someone has just claimed that visit.")
+  }
+
+  suggestions = stay.plan(when.day, now).suggestions
+  suggestion = suggestions.first_where(it => it.errands.map(errand => errand.id) == errand_ids)
+    else fail calls.invalid("That visit's errands have changed. Please look at it again.")
+  if not suggestion.errands.all(errand => errand.window.has(when.slot)) {
+    fail calls.invalid("That time is outside the window of one of the errands.")
+  }
+
+  // allow(slow-guard): a stay lasts a few weeks, so it has few visits.
+  stay.visits.push(Visit { id, when, errands: suggestion.errands, staff_id })
+}
+
+fn check_may_knock(stay: Stay, when: When, now: When) {
+  if stay.quiet.covers(when) {
+    fail calls.invalid(`The guest's quiet hours now cover {time}, so nobody can knock then.`)
+      .with_value("time", clock.text(when.slot))
+  }
+
+  if when < now { fail calls.invalid("That time has passed.") }
+}
+
+// Adds an errand that's waiting to a visit that's claimed.
+pub fn take_along(edit stay: Stay, position: Int, errand_id: Str, now: When) {
+  require 0 <= position < stay.visits.size
+  claim never panics
+
+  var visit = copy stay.visits[position]
+  if visit.status is not :claimed { fail calls.invalid("That visit is no longer going ahead.") }
+  check_may_knock(stay, visit.when, now)
+  errand = stay.waiting_on(visit.when.day).first_where(it => it.id == errand_id)
+    else fail calls.invalid("That errand is no longer waiting.")
+  if not errand.window.has(visit.when.slot) {
+    fail calls.invalid("That time is outside the window of one of the errands.")
+  }
+
+  visit.errands.push(errand)
+
+  // allow(slow-guard): a stay lasts a few weeks, so it has few visits.
+  stay.visits[position] = visit
+}
+
+// A visit that was called off can be finished too, since staff may have been already.
+pub fn finish(edit stay: Stay, position: Int, now: When) {
+  require 0 <= position < stay.visits.size
+  claim never panics
+
+  var visit = copy stay.visits[position]
+  if visit.when.day > now.day { fail calls.invalid("That visit's day hasn't come yet.") }
+  if visit.status is :called_off and visit.errands.any(it => stay.is_held(it.id, visit.when.day)) {
+    fail calls.invalid("Those errands have been claimed again since.")
+  }
+
+  visit.status = :done
+
+  // allow(slow-guard): a stay lasts a few weeks, so it has few visits.
+  stay.visits[position] = visit
+}
+
+// Saves new quiet hours, and calls off the claimed visits that they cover.
+pub fn set_quiet(edit stay: Stay, quiet: Quiet) {
+  claim never panics
+  claim stay.quiet == quiet and stay.room == (old stay).room and stay.entries == (old stay).entries
+  claim every visit in (old stay).visits { quiet.covers(visit.when) or stay.visits.has(visit) }
+
+  visits = stay.visits.map(visit => {
+    is_covered = visit.status is :claimed and quiet.covers(visit.when)
+    Visit { ..visit, status: if is_covered { :called_off } else { visit.status } }
+  })
+
+  // allow(slow-guard): a stay lasts a few weeks, so it has few visits.
+  stay = Stay { ..stay, quiet, visits }
+}

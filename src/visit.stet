@@ -1,0 +1,20 @@
+// A visit that someone has claimed.
+import time { Date }
+import ../share/clock { When }
+import ./errand { Errand }
+
+// A visit is called off when the guest sets quiet hours over it.
+pub type Status = claimed | done | called_off
+
+// A visit always has an errand, and is within the window of each.
+pub data Visit { id: Text, when: When, errands: List<Errand>, staff_id: Text, status: Status = :claimed }
+  where not errands.is_empty() and errands.all(errand => errand.window.has(when.slot))
+
+// Whether this visit takes care of that errand on that day.
+pub fn Visit.holds(self, errand_id: Str, day: Date) -> Bool {
+  @status is not :called_off and @when.day == day and @errands.any(errand => errand.id == errand_id)
+}
+
+pub fn Visit.clashes_with(self, other: Visit) -> Bool {
+  @status is not :called_off and @errands.any(errand => other.holds(errand.id, @when.day))
+}
