@@ -46,6 +46,13 @@ pub fn at(moment: Moment) -> When {
   When { day: time.date(local), slot: slot_of(time.time_of_day(local)) }
 }
 
+pub fn days_after(day: Date, count: Int) -> Date {
+  day.plus_days(count) else panic("the center's days are far from the years 0 and 9999")
+}
+
+// The board looks two weeks ahead.
+pub fn last_planned_day(today: Date) -> Date { days_after(today, 14) }
+
 // Reads a time such as "09:05" that's written in the source.
 pub fn slot(written: Literal) -> Slot {
   slot_of(TimeOfDay.parse(written) else panic("a time is written as 09:05"))

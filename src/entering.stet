@@ -1,0 +1,93 @@
+// Entering, changing and removing a room's errands.
+import calls
+import time { Date }
+import ../share/clock { When }
+import ../share/window { Window }
+import ./errand { Entry, Errand }
+import ./stay { Stay }
+
+// A daily errand whose window has already closed today begins tomorrow.
+pub fn add(edit stay: Stay, errand: Errand, day: Date, is_daily: Bool, now: When) {
+  starts_tomorrow = is_daily and day == now.day and errand.window.latest < now.slot
+  first_day = if starts_tomorrow { clock.days_after(day, 1) } else { day }
+  check_timing(first_day, errand.window, now)
+
+  stay.entries.push(Entry { errand, first_day, is_daily })
+}
+
+fn check_timing(day: Date, window: Window, now: When) {
+  if day < now.day { fail calls.invalid("That day has passed.", field: "day") }
+  if day > clock.last_planned_day(now.day) {
+    fail calls.invalid("Errands can be entered up to two weeks ahead.", field: "day")
+  }
+
+  if day == now.day and window.latest < now.slot {
+    fail calls.invalid("That time has passed.", field: "latest")
+  }
+}
+
+// Returns the errand, and refuses if it's no longer there to be changed on that day.
+pub fn waiting(stay: Stay, errand_id: Str, day: Date) -> Errand {
+  if stay.is_held(errand_id, day) {
+    fail calls.invalid("That errand is in a claimed visit, which has to be handed back first.")
+  }
+
+  stay.waiting_on(day).first_where(errand => errand.id == errand_id)
+    else fail calls.not_found("That errand has been changed or removed.")
+}
+
+// Takes an errand off one day. If it's daily, it still comes on the others.
+pub fn remove(edit stay: Stay, errand_id: Str, day: Date) {
+  _ = waiting(stay, errand_id, day)
+  var entries = stay.entries.filter(entry => entry.errand.id != errand_id or entry.is_daily)
+  for edit entry in entries {
+    if entry.errand.id == errand_id { entry.skipped_days.push(day) }
+  }
+
+  stay.entries = entries
+}
+
+// Moves one day's errand to another window or day. It becomes an errand of its own, with `new_id`.
+pub fn reschedule(
+  edit stay: Stay,
+  errand_id: Str,
+  day: Date,
+  new_id: Str,
+  new_day: Date,
+  window: Window,
+  now: When,
+) {
+  item = waiting(stay, errand_id, day).item
+  add(edit stay, Errand { id: new_id, item, window }, new_day, false, now)
+  remove(edit stay, errand_id, day)
+}
+
+pub fn daily(stay: Stay, errand_id: Str) -> Errand {
+  entry = stay.entries.first_where(it => it.is_daily and it.errand.id == errand_id)
+    else fail calls.not_found("That errand has been changed or removed.")
+  entry.errand
+}
+
+// Changes a daily errand's window on every day.
+pub fn retime_daily(edit stay: Stay, errand_id: Str, window: Window) {
+  check_not_claimed(stay, errand_id)
+  stay.entries = stay.entries.map(entry => {
+    if entry.errand.id == errand_id {
+      Entry { ..entry, errand: Errand { ..entry.errand, window } }
+    } else {
+      entry
+    }
+  })
+}
+
+pub fn stop_daily(edit stay: Stay, errand_id: Str) {
+  check_not_claimed(stay, errand_id)
+  stay.entries.retain(entry => entry.errand.id != errand_id)
+}
+
+// Whoever has claimed an errand would otherwise still bring it, at the old time.
+fn check_not_claimed(stay: Stay, errand_id: Str) {
+  if stay.visits.any(visit => visit.status is :claimed and visit.holds(errand_id, visit.when.day)) {
+    fail calls.invalid("That errand is in a claimed visit, which has to be handed back first.")
+  }
+}
