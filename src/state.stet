@@ -6,6 +6,7 @@ import server/saved_state
 import server/store
 import ./roles { Role }
 import ./stay { Stay }
+import ./stay_rules { Author }
 
 // A form shows the message that follows each `where`.
 pub type UserName = Text
@@ -60,10 +61,22 @@ pub State is saved_state.Stored {
 
     tx.guard_rule("a stay belongs to its guest", owned_by_guest)
 
-    nobody_came_or_went = stays.all_changes(before.stays, (_, old_stay, new_stay) => {
-      old_stay is not none and new_stay is not none
+    only_staff_check_in = stays.all_changes(before.stays, (_, old_stay, new_stay) => {
+      is_staff or (old_stay is not none and new_stay is not none)
     })
 
-    tx.guard_rule("only staff can check a guest in or out", is_staff or nobody_came_or_went)
+    tx.guard_rule("only staff can check a guest in or out", only_staff_check_in)
+
+    // A new stay is compared with an empty one, so that it can't arrive with a rule broken.
+    stays_changed_fairly = stays.all_changes(before.stays, (guest_id, old_stored, new_stored) => {
+      stored = new_stored else return true
+      reader = private_rows.read_as(guest_id)
+      new_stay = stored.read(reader) else return false
+      old_stay = old_stored?.read(reader) else Stay { room: new_stay.room }
+      author = Author { id: tx.user_id, role: roles.with_rank(tx.role) }
+      stay_rules.allow(author, guest_id, old_stay, new_stay)
+    })
+
+    tx.guard_rule("each person changes only their own part of a stay", stays_changed_fairly)
   }
 }

@@ -1,15 +1,47 @@
 // These tests break each rule in `State.rules` on purpose. The mutations never do, so nothing else
 // would notice if a rule were weakened or removed.
 
-// Returns whether the rules let this user make this edit, starting from a State in which Ann is in
-// room 301.
+import ../share/clock
+import ./claiming
+import ./quiet { monday, on, period, Quiet }
+import ./stay { sample_stay }
+
+// Mei has claimed Ann's visit at noon.
+fn anns_stay() -> Stay {
+  var stay = sample_stay()
+  claiming.claim_visit(
+    edit stay,
+    "1",
+    "mei",
+    on(monday, "12:00"),
+    ["lunch", "linens"],
+    on(monday, "08:00"),
+  )
+  stay
+}
+
+// Returns whether the rules let this user make this edit, in a State that has Ann's stay.
 fn is_allowed(user_id: Str, role: Role, make_edit: fn(edit State)) -> Bool {
   var before = State {}
-  before.stays.insert("ann", Private("ann", Stay { room: "301" }))
+  before.stays.insert("ann", Private("ann", anns_stay()))
   var after = copy before, tx = saved_state.fake_tx(user_id, Moment.epoch(), role.rank())
   make_edit(edit after)
   saved_state.run_rules(before, after, edit tx)
   tx.broken_rule is none
+}
+
+const everyone: List<(Text, Role)> = [
+  ("ann", :guest), ("bo", :guest), ("mei", :staff), ("yu", :staff), ("lin", :manager),
+]
+
+// Returns the people whom the rules let make this edit to Ann's stay.
+fn who_may(make_edit: fn(edit Stay)) -> List<Text> {
+  var stay = anns_stay()
+  make_edit(edit stay)
+  allowed = everyone.filter(
+    ((id, role)) => is_allowed(id, role, current => current.stays.put("ann", Private("ann", stay)))
+  )
+  allowed.map(((id, _)) => id)
 }
 
 test "only staff can set someone else's name" {
@@ -29,4 +61,33 @@ test "only staff can check a guest in or out" {
   expect not is_allowed("bo", :guest, current => current.stays.put("bo", bos_stay))
   expect is_allowed("mei", :staff, current => current.stays.remove("ann"))
   expect not is_allowed("ann", :guest, current => current.stays.remove("ann"))
+}
+
+test "only the guest sets her quiet hours, even if that calls off a visit" {
+  quiet = Quiet { daily: [each(period("12:00", "13:00"), period("22:00", "07:00"))] }
+  expect who_may(stay => claiming.set_quiet(edit stay, quiet)) == ["ann"]
+  already_quiet = Private("bo", Stay { room: "302", quiet })
+  expect not is_allowed("lin", :manager, current => current.stays.put("bo", already_quiet))
+}
+
+test "only staff change a room's number or its errands" {
+  expect who_may(stay => { stay.room = "302" }) == ["mei", "yu", "lin"]
+  expect who_may(stay => { stay.entries = [] }) == ["mei", "yu", "lin"]
+}
+
+test "staff claim a visit only in their own name" {
+  claimer = each("yu", "ann")
+  tomorrow = on(clock.days_after(monday, 1), "12:00")
+  allowed = who_may(
+    stay => claiming.claim_visit(edit stay, "2", claimer, tomorrow, ["lunch"], tomorrow) catch _ {
+      panic("it's free")
+    }
+  )
+  expect allowed.join("") == if claimer == "yu" { "yu" } else { "" }
+}
+
+test "only whoever claimed a visit changes it, but a manager can hand it back too" {
+  expect who_may(stay => { stay.visits[0].status = each(:done, :called_off) }) == ["mei"]
+  expect who_may(stay => { stay.visits[0].staff_id = "yu" }).is_empty()
+  expect who_may(stay => { stay.visits = [] }) == ["mei", "lin"]
 }
