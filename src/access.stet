@@ -1,5 +1,6 @@
 // Who may see and do what. Queries and mutations get their stays from these functions, and don't
 // test the user themselves.
+import calls
 import server/backend { Staff }
 import server/private_rows { Private }
 import ./state { State }
@@ -10,10 +11,15 @@ pub fn open_as_staff(_: Staff, stored: Private<Stay>) -> Stay {
   stored.read(private_rows.read_as(stored.owner)) else panic("its owner can read it")
 }
 
+pub fn stay(db: State, staff: Staff, guest_id: Str) -> Stay {
+  stored = db.stays.get(guest_id) else fail calls.not_found("That guest has checked out.")
+  open_as_staff(staff, stored)
+}
+
 // Every stay, with its guest's id, in the order of the rooms' numbers.
 pub fn all_stays(db: State, staff: Staff) -> List<(Text, Stay)> {
   stays = db.stays.all().map(row => (row.key(), open_as_staff(staff, row.value())))
 
   // Shorter numbers go first, so that 901 is before 1001.
-  stays.sorted_by(((_, stay)) => (stay.room.size, stay.room[..]))
+  stays.sorted_by(((_, it)) => (it.room.size, it.room[..]))
 }

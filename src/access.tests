@@ -2,6 +2,7 @@ import server/access_test { Customer }
 import server/scenarios { anonymous }
 import server/two_worlds
 import ./account { signed_in }
+import ./center { checked_in }
 import ./main { play }
 import ./people { invited }
 
@@ -36,7 +37,8 @@ const only_for_managers = """
 // This is called for each of two users, on one server. If the test can't make an export work, it
 // prints a line to add here, and a release waits for that.
 fn set_up_users(name: Str) -> Customer {
-  (user, signed_out, admin) = (invited(name).0, invited("old-{name}").0, signed_in("admin"))
+  (user, signed_out, admin) =
+    (checked_in(signed_in("admin"), name, name).0, invited("old-{name}").0, signed_in("admin"))
   expect signed_out.post("/_calls/sign_out", "").status() == 204
   ((clerk, _), (leaver, leaver_id)) =
     (invited("clerk-{name}", :staff), invited("left-{name}", :staff))

@@ -1,15 +1,92 @@
-import test_tabs
+import tasks
+import test_tabs { BrowserTab, css }
 import server/scenarios { anonymous }
-import ./account { signed_in }
-import ./main { play }
+import ./center { at_dawn, checked_in, hired }
 import ./people { invited }
 
 with scenarios
 
+fn check_in_by_form(tab: BrowserTab, name: Str, email: Str, room: Str) {
+  tab.type("Guest's name", name)
+  tab.type("Her email", email)
+  tab.type("Room number", room)
+  tab.click("Check in")
+}
+
 test "staff begin with no rooms, and nobody else may list them" with test_tabs {
-  play(() => {
-    expect signed_in("admin").open_tab("/").is_visible("Nobody is checked in yet.")
+  at_dawn(() => {
+    expect hired("mei").open_tab("/rooms").is_visible("Nobody is checked in yet.")
     expect invited("ann").0.send(Server.rooms.list()) fails e and e.kind is :forbidden
     expect anonymous().send(Server.rooms.list()) fails e and e.kind is :signed_out
+  })
+}
+
+test "the front desk checks guests in, and they're listed by room" with test_tabs {
+  at_dawn(() => {
+    tab = hired("mei").open_tab("/rooms")
+    for (name, room) in [("ann", "1001"), ("bo", " 901 ")] {
+      tab.click("Check in a guest")
+      check_in_by_form(tab, name, "{name}@example.com", room)
+    }
+
+    expect tab.texts(css("tbody tr")) == ["901 bo", "1001 ann"]
+  })
+}
+
+test "a check-in that can't be made says why, and invites nobody" with test_tabs {
+  at_dawn(() => {
+    mei = hired("mei")
+    _ = checked_in(mei, "ann", "B12")
+    tab = mei.open_tab("/rooms")
+    tab.click("Check in a guest")
+    check_in_by_form(tab, "bo", "bo@example.com", "b12")
+    expect tab.is_visible("That room already has a guest.")
+    check_in_by_form(tab, "bo", "bo@example.com", "３０１")
+    expect tab.has_text(css("dialog"), "Enter a room number such as 301")
+    check_in_by_form(tab, "ann", "Ann@Example.com", "302")
+    expect tab.is_visible("That guest is already checked in.")
+    check_in_by_form(tab, "mei", "mei@example.com", "302")
+    expect tab.is_visible("That address belongs to one of the staff.")
+    expect mei.send(Server.people.list()).size == 3
+  })
+}
+
+test "of two desks that give out one room at once, only one succeeds" {
+  at_dawn(() => {
+    desks = [hired("mei"), hired("yu")]
+    simulate(only: [], () => {
+      replies = tasks.map_index(
+        2,
+        i => desks[i].post_call(
+          Server.rooms.check_in("guest", "guest{i}@example.com", "301", true)
+        ),
+      )
+      expect replies.count(reply => reply.status() == 200) == 1
+    })
+  })
+}
+
+test "a guest can move to a free room, check out, and come back to her account" {
+  at_dawn(() => {
+    mei = hired("mei")
+    ((_, ann_id), _) = (checked_in(mei, "ann", "301"), checked_in(mei, "bo", "302"))
+    in_301 = copy mei.send(Server.rooms.list())[0]
+    expect mei.send(Server.rooms.move(ann_id, Edit.of("301", "302"))) fails e
+      and e.message == "That room already has a guest."
+    expect mei.send(Server.rooms.move(ann_id, Edit.of("301", "a1"))) == "A1"
+    expect mei.send(Server.rooms.check_out(Seen.of(in_301))) fails e
+      and e.code == "changed_elsewhere"
+    mei.send(Server.rooms.check_out(Seen.of(Room { ..in_301, number: "A1" })))
+    expect mei.send(Server.rooms.list()).map(room => room.guest) == ["bo"]
+    expect mei.send(Server.rooms.check_in("ann", "ann@example.com", "301", false)) == ann_id
+  })
+}
+
+test "a guest's invitation can't be withdrawn while she has a room" {
+  at_dawn(() => {
+    mei = hired("mei")
+    ann_id = mei.send(Server.rooms.check_in("ann", "ann@example.com", "301", false))
+    expect mei.send(Server.people.withdraw(ann_id)) fails e
+      and e.message.contains("Check this guest out")
   })
 }

@@ -22,6 +22,10 @@ pub type State {
 
 pub State is store.Tables
 
+pub fn State.save_stay(edit self, guest_id: Str, take stay: Stay) {
+  @stays.put(guest_id, Private(guest_id, stay))
+}
+
 pub data StayIndexes { room: store.Index<Text> }
 
 pub StayIndexes is store.Indexes<Text, Private<Stay>> {

@@ -8,7 +8,9 @@ import ./quiet { Quiet }
 import ./visit { Visit }
 
 pub type RoomNumber = Text
-  where not it.is_blank() and it.char_count() <= 8, "Enter a room number of up to 8 characters."
+  where 1 <= it.trim().size <= 8
+      and it.trim().bytes.all(c => c is '0'..='9' | 'a'..='z' | 'A'..='Z' | '-'),
+    "Enter a room number such as 301 or B-12, with up to 8 characters."
 
 pub data Stay {
   room: RoomNumber,

@@ -10,7 +10,9 @@ pub fn allow(author: Author, guest_id: Str, before: Stay, after: Stay) -> Bool {
   is_staff = author.role is not :guest
   (author.id == guest_id or after.quiet == before.quiet)
     and (is_staff or (after.room == before.room and after.entries == before.entries))
-    and after.visits.all(visit => before.visits.has(visit) or may_write(author, visit, before, after))
+    and after.visits.all(
+      visit => before.visits.has(visit) or may_write(author, visit, before, after)
+    )
     and before.visits.all(visit => is_kept(visit, after) or may_hand_back(author, visit))
 }
 

@@ -7,8 +7,13 @@ import ./errand { Errand }
 pub type Status = claimed | done | called_off
 
 // A visit always has an errand, and is within the window of each.
-pub data Visit { id: Text, when: When, errands: List<Errand>, staff_id: Text, status: Status = :claimed }
-  where not errands.is_empty() and errands.all(errand => errand.window.has(when.slot))
+pub data Visit {
+  id: Text,
+  when: When,
+  errands: List<Errand>,
+  staff_id: Text,
+  status: Status = :claimed,
+} where not errands.is_empty() and errands.all(errand => errand.window.has(when.slot))
 
 // Whether this visit takes care of that errand on that day.
 pub fn Visit.holds(self, errand_id: Str, day: Date) -> Bool {

@@ -1,15 +1,18 @@
 // The front desk's list of who is in which room.
+import icons { Icon }
 import messages
 import router
 import extra/data_table { DataTable }
 import ../../src/account
 import ../../src/rooms
+import ./check_in_dialog { CheckInDialog }
 import ./layout { Shell }
 
 table Say  | text: Literal? {
   rooms    | `Rooms`
   room     | `Room`
   guest    | `Guest`
+  check_in | `Check in a guest`
   no_rooms | `Nobody is checked in yet.`
 }
 
@@ -27,10 +30,17 @@ view RoomsScreen() at "/rooms" in Shell {
   live rooms = await Server.rooms.list()
   live columns = [data_table.column("number", say(:room)), data_table.column("guest", say(:guest))]
   live table = data_table.table(@rooms, room => room.guest_id, @columns)
+  var is_checking_in = false
 
   <title>{say(:rooms)}</title>
   <main class="flow">
-    <header><h1>{say(:rooms)}</h1></header>
+    <header>
+      <h1>{say(:rooms)}</h1>
+      <button class="primary" on.click={@is_checking_in = true}>
+        <Icon name={icons.user_plus}/>{say(:check_in)}
+      </button>
+    </header>
+    if @is_checking_in { <CheckInDialog on.close={@is_checking_in = false}/> }
     if @rooms.is_empty() {
       <p class="empty">{say(:no_rooms)}</p>
     } else {
