@@ -1,5 +1,7 @@
 // The times when a guest doesn't want a knock.
+import time { Date }
 import ../share/clock { Slot, When }
+import ../share/window { Window }
 
 // Quiet hours that come round every day. If `until` is the earlier time, they run overnight.
 pub data Period { from: Slot, until: Slot } where from != until
@@ -23,4 +25,19 @@ pub fn Quiet.covers(self, when: When) -> Bool {
 
   @daily.any(period => period.covers(when.slot))
     or (@nap is some(rest) and rest.from <= when < rest.until)
+}
+
+// The day's quiet times as unbroken stretches, each from its first quiet slot to its last.
+pub fn Quiet.stretches_on(self, day: Date) -> List<Window> {
+  var stretches = List<Window>()
+  for slot in 0..clock.slots_per_day {
+    if not @covers(When { day, slot }) { continue }
+    if edit stretches.last() is some(previous) and previous.latest == slot - 1 {
+      previous.latest = slot
+    } else {
+      stretches.push(Window { earliest: slot, latest: slot })
+    }
+  }
+
+  stretches
 }

@@ -1,5 +1,3 @@
-import time { Date }
-
 pub const monday: Date = Date { year: 2027, month: 3, day: 1 }
 pub const tuesday: Date = Date { year: 2027, month: 3, day: 2 }
 
@@ -26,4 +24,14 @@ test "a nap can pass midnight, and doesn't come round again" {
   expect quiet.covers(on(monday, "23:30")) and quiet.covers(on(tuesday, "00:25"))
   expect not quiet.covers(on(monday, "00:25")) and not quiet.covers(on(tuesday, "00:30"))
   expect not quiet.covers(on(tuesday, "23:30"))
+}
+
+test "quiet times that touch or overlap are one stretch" {
+  quiet = Quiet {
+    daily: [period("22:00", "07:00"), period("13:00", "14:00"), period("13:30", "15:00")],
+    nap: Nap { from: on(monday, "15:00"), until: on(monday, "15:30") },
+  }
+
+  shown = quiet.stretches_on(monday).map(it => "{clock.text(it.earliest)} {clock.text(it.latest)}")
+  expect shown == ["00:00 06:55", "13:00 15:25", "22:00 23:55"]
 }

@@ -1,14 +1,25 @@
 // The page. Each screen is a view with an address, in one of the files that's imported here.
 import calls { CallError }
+import router
 import site
-import ./layout { Layout }
+import ../../src/account
+import ./layout { Layout, Shell }
 import ./account_screen
+import ./board_screen
 import ./people_screen
 import ./reset_screens
 import ./rooms_screen
 import ./sign_in { SignInForm }
 
 const config = site.Config {}
+
+view Home() at "/" in Shell {
+  live me = await Server.account.me()
+
+  task go_home {
+    if @me.role is not :guest { router.replace("/board") }
+  }
+}
 
 // This takes a screen's place if there's no such address, or if a query that the screen awaits is
 // refused.

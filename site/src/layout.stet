@@ -13,6 +13,7 @@ table Say       | text: Literal? {
   sign_in_again | `Sign in again`
   sign_out      | `Sign out`
   your_account  | `Your account`
+  board         | `Board`
   rooms         | `Rooms`
   people        | `People`
 }
@@ -44,6 +45,10 @@ pub view Shell(children: view()) in Layout {
       <a class="brand" href="/"><Icon name={icons.door_closed}/>{say(:app_name)}</a>
       if @me.role is not :guest {
         <nav>
+          <a href="/board" aria-current={current_if("board")}>
+            <Icon name={icons.clipboard_list}/>
+            {say(:board)}
+          </a>
           <a href="/rooms" aria-current={current_if("rooms")}>
             <Icon name={icons.bed_double}/>
             {say(:rooms)}

@@ -1,9 +1,7 @@
 // The front desk's list of who is in which room.
 import icons { Icon }
 import messages
-import router
 import extra/data_table { DataTable }
-import ../../src/account
 import ../../src/rooms
 import ./check_in_dialog { CheckInDialog }
 import ./layout { Shell }
@@ -17,14 +15,6 @@ table Say  | text: Literal? {
 }
 
 Say is translated
-
-view Home() at "/" in Shell {
-  live me = await Server.account.me()
-
-  task go_home {
-    if @me.role is not :guest { router.replace("/rooms") }
-  }
-}
 
 view RoomsScreen() at "/rooms" in Shell {
   live rooms = await Server.rooms.list()

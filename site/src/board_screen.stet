@@ -1,0 +1,51 @@
+// The staff's first screen, with a day's visits in every room.
+import locale
+import messages
+import time { Date }
+import ../../share/clock
+import ../../src/board { Board }
+import ./day_picker { DayPicker }
+import ./layout { Shell }
+import ./visit_cards { SuggestionCard }
+
+table Say              | text: Literal? {
+  board                | `Board`
+  time_now(time: Text) | `It's {time} in Taiwan`
+  nothing_to_claim     | `There's nothing left to claim on this day.`
+  no_rooms             | `Nobody is checked in yet. Check a guest in under Rooms.`
+}
+
+Say is translated
+
+view BoardScreen(edit day: Date? = none) at "/board" in Shell {
+  live board = await Server.board.show(@day)
+
+  <title>{say(:board)}</title>
+  <main class="flow board">
+    <header>
+      <hgroup>
+        <h1>{locale.date(@board.day, :full)}</h1>
+        <p>{say(:time_now(clock.text(@board.now.slot)))}</p>
+      </hgroup>
+      <DayPicker day={@board.day} today={@board.now.day} on.pick={@day = value}/>
+    </header>
+    if @board.rooms.is_empty() {
+      <p class="empty">{say(:no_rooms)}</p>
+    } else {
+      <Suggestions board={@board}/>
+    }
+  </main>
+}
+
+view Suggestions(board: Board) {
+  live listed = board.rooms
+    .flat_map(it => it.agenda.suggestions.map(suggestion => (copy it.room, copy suggestion)))
+    .sorted_by(((_, suggestion)) => suggestion.at)
+
+  if @listed.is_empty() { <p class="empty">{say(:nothing_to_claim)}</p> }
+  <ul class="visits">
+    for (room, suggestion) in @listed key "{room.guest_id} {board.day} {suggestion.at}" {
+      <SuggestionCard room={room} suggestion={suggestion}/>
+    }
+  </ul>
+}

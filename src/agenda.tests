@@ -1,0 +1,30 @@
+import ./quiet { Quiet, monday, on, period, tuesday }
+import ./stay { sample_stay }
+
+fn flags_on(stay: Stay, day: Date, now: When) -> List<Text> {
+  of(stay, day, now).flags.map(flag => "{flag.errand.id} {flag.errand.day.day} {flag.reason.name}")
+}
+
+test "a flag says whether an errand is overdue, or all that's left of its window is quiet" {
+  stay = Stay { ..sample_stay(), quiet: Quiet { daily: [period("12:00", "17:00")] } }
+  expect flags_on(stay, monday, on(monday, "11:55")).is_empty()
+  expect flags_on(stay, monday, on(monday, "12:30"))
+    == ["lunch 1 quiet_hours", "linens 1 quiet_hours"]
+  expect flags_on(stay, monday, on(monday, "12:35")) == ["lunch 1 overdue", "linens 1 quiet_hours"]
+}
+
+test "a missed errand stays flagged the next day, unless it's daily" {
+  expect flags_on(sample_stay(), tuesday, on(tuesday, "08:00")) == ["linens 1 overdue"]
+  expect flags_on(sample_stay(), tuesday, on(monday, "18:00")).is_empty()
+}
+
+fn earlier_times_at(now: Literal) -> List<Text> {
+  stay = Stay { ..sample_stay(), quiet: Quiet { daily: [period("12:00", "12:10")] } }
+  of(stay, monday, on(monday, now)).suggestions[0].earlier.map(clock.text)
+}
+
+test "the earlier times suit every errand, and aren't quiet or past" {
+  expect earlier_times_at("08:00") == ["11:30", "11:45", "12:15"]
+  expect earlier_times_at("11:35") == ["11:35", "11:45", "12:15"]
+  expect earlier_times_at("12:30").is_empty()
+}
