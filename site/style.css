@@ -7,12 +7,29 @@
   --radius: 0.75rem;
   --font-sans: system-ui, "PingFang TC", "Noto Sans TC", "Microsoft JhengHei", "Liberation Sans", sans-serif;
   --font-heading: Georgia, "Noto Serif TC", "Songti TC", "Liberation Serif", serif;
-  --background: light-dark(#fcf8f4, #191514);
-  --meal: light-dark(#a55a12, #f0b26b);
-  --linen: light-dark(#2b6f94, #8cc6e6);
-  --supply: light-dark(#3f7550, #94d0a4);
-  --quiet: light-dark(#574f9c, #b9b2f0);
-  --quiet-fill: light-dark(#e6e2f6, #322d4f);
+  --background: #fcf8f4;
+  --meal: #a55a12;
+  --linen: #2b6f94;
+  --supply: #3f7550;
+  --quiet: #574f9c;
+  --quiet-fill: #e6e2f6;
+  --flag: #80500a;
+  --flag-fill: #fff6e3;
+  --flag-edge: #ecc98b;
+}
+
+@media screen and (prefers-color-scheme: dark) {
+  :root {
+    --background: #191514;
+    --meal: #f0b26b;
+    --linen: #8cc6e6;
+    --supply: #94d0a4;
+    --quiet: #b9b2f0;
+    --quiet-fill: #322d4f;
+    --flag: #f2c877;
+    --flag-fill: #2b2211;
+    --flag-edge: #6b5120;
+  }
 }
 
 /* Signing in */
@@ -46,3 +63,26 @@
 .visit h3 a:hover { text-decoration: underline }
 .visit h3 small { font-weight: normal }
 .visit > .errands { grid-column: 1 / -1 }
+
+/* Entering errands */
+dialog:has(.item-choices) { width: 40rem }
+.pair { display: grid; grid-template-columns: 1fr 1fr; gap: 0.75rem }
+.timing { display: flex; flex-wrap: wrap; gap: 0.75rem }
+.timing > * { flex: 1 1 7rem }
+.timing > .pair { flex: 2 1 16rem }
+.rooms-field { display: grid; grid-template-columns: 1fr auto; gap: 0.375rem }
+.rooms-field > :not(label, button) { grid-column: 1 / -1 }
+.item-choices { display: grid; grid-template-columns: repeat(auto-fill, minmax(8.25rem, 1fr)); gap: 0.375rem; padding: 0; border: 0 }
+.item-choices label { position: relative; display: flex; align-items: center; gap: 0.375rem; padding: 0.375rem; border: 1px solid var(--border); border-radius: var(--radius); font-size: 0.8125rem; cursor: pointer }
+.item-choices input { position: absolute; inset: 0; width: 100%; height: 100%; margin: 0; opacity: 0; cursor: inherit }
+.item-choices label:has(:checked) { border-color: var(--primary); background: color-mix(in oklab, var(--primary) 10%, transparent) }
+.item-choices label:has(:focus-visible) { outline: 2px solid var(--ring) }
+.errand-buttons { display: flex; align-items: center; gap: 0.25rem }
+
+/* Flags */
+.flags { padding: 0.875rem 1rem 0.375rem; border: 1px solid var(--flag-edge); border-radius: var(--radius); background: var(--flag-fill) }
+.flags h2 { display: flex; align-items: center; gap: 0.5rem; margin: 0; color: var(--flag); font-family: inherit; font-size: 1rem }
+.flags ul { margin: 0.25rem 0 0; padding: 0; list-style: none }
+.flags li { display: flex; flex-wrap: wrap; align-items: center; gap: 0.25rem 1rem; padding-block: 0.5rem }
+.flags li > a { color: inherit; font-weight: 600; text-decoration: none }
+.flags .reason { flex: 1 1 9rem; color: var(--muted-foreground); font-size: 0.875rem }

@@ -1,8 +1,10 @@
+import calls { Seen }
 import server/access_test { Customer }
-import server/scenarios { anonymous }
+import server/scenarios { TestClient, anonymous }
 import server/two_worlds
 import ./account { signed_in }
-import ./center { checked_in }
+import ./center { checked_in, hired, room_day, tomorrow }
+import ./errands
 import ./main { play }
 import ./people { invited }
 
@@ -34,19 +36,25 @@ const only_for_managers = """
   /_calls/people/set_disabled
   """
 
-// This is called for each of two users, on one server. If the test can't make an export work, it
+// This is called for each of two guests, on one server. If the test can't make an export work, it
 // prints a line to add here, and a release waits for that.
 fn set_up_users(name: Str) -> Customer {
-  (user, signed_out, admin) =
-    (checked_in(signed_in("admin"), name, name).0, invited("old-{name}").0, signed_in("admin"))
+  (manager, signed_out) = (signed_in("admin"), invited("old-{name}").0)
   expect signed_out.post("/_calls/sign_out", "").status() == 204
-  ((clerk, _), (leaver, leaver_id)) =
-    (invited("clerk-{name}", :staff), invited("left-{name}", :staff))
+  (clerk, (leaver, leaver_id)) = (hired("clerk-{name}"), invited("left-{name}", :staff))
+  (guest, guest_id) = checked_in(clerk, name, name, has_routine: true)
+  work_in_room(clerk, guest_id)
   Customer {
-    people: [user],
-    staff: [copy admin, copy clerk],  // They may see every user's data.
-    staff_only: ["/_calls/people/*", "/_calls/rooms/*", "/_calls/board/*"],
+    people: [guest],
+    staff: [copy manager, copy clerk],  // They may see every guest's data.
+    staff_only: ["/_calls/board/*", "/_calls/errands/*", "/_calls/people/*", "/_calls/rooms/*"],
     refused: [(signed_out, "/_calls/account/me"), (clerk, only_for_managers)],
-    leavers: [(leaver, admin.new_call(Server.people.set_disabled(leaver_id, true)))],
+    leavers: [(leaver, manager.new_call(Server.people.set_disabled(leaver_id, true)))],
   }
+}
+
+// Sends the calls that the test can't make up by itself.
+fn work_in_room(clerk: TestClient, guest_id: Str) {
+  breakfast = copy room_day(clerk, guest_id, tomorrow).agenda.suggestions[0].errands[0]
+  clerk.send(Server.errands.remove(guest_id, Seen.of(breakfast)))
 }

@@ -2,7 +2,11 @@
 // it on to 06:00 on Tuesday, so that it has a whole day ahead.
 import time { Date }
 import server/scenarios { TestClient, anonymous, checkpoint, wait }
+import ../share/clock
+import ../share/items { Item }
 import ./account { mailed_code, signed_in }
+import ./board { RoomDay }
+import ./errands
 import ./main { play }
 import ./people { invited }
 import ./rooms
@@ -31,4 +35,19 @@ pub fn checked_in(
   id = staff.send(Server.rooms.check_in(name, "{name}@example.com", room, has_routine))
   anonymous().send(Server.reset.set_password(mailed_code(name, since), "a-password"))
   (signed_in(name), id)
+}
+
+pub fn clock_time(written: Literal) -> clock.ClockTime { clock.time_of(clock.slot(written)) }
+
+// Enters an errand for today.
+pub fn enter(staff: TestClient, guest_id: Str, item: Item, earliest: Literal, latest: Literal) {
+  guests = Set.of([Text(guest_id)])
+  staff.send(
+    Server.errands.add(guests, item, today, clock_time(earliest), clock_time(latest), false)
+  )
+}
+
+pub fn room_day(staff: TestClient, guest_id: Str, day: Date = today) -> RoomDay {
+  shown = staff.send(Server.board.show(day))
+  shown.rooms.first_where(it => it.room.guest_id == guest_id) else panic("she isn't checked in")
 }

@@ -4,7 +4,9 @@ import messages
 import time { Date }
 import ../../share/clock
 import ../../src/board { Board }
+import ./add_errand { AddErrandButton }
 import ./day_picker { DayPicker }
+import ./flags { Flags }
 import ./layout { Shell }
 import ./visit_cards { SuggestionCard }
 
@@ -27,11 +29,21 @@ view BoardScreen(edit day: Date? = none) at "/board" in Shell {
         <h1>{locale.date(@board.day, :full)}</h1>
         <p>{say(:time_now(clock.text(@board.now.slot)))}</p>
       </hgroup>
-      <DayPicker day={@board.day} today={@board.now.day} on.pick={@day = value}/>
+      <div class="row">
+        <DayPicker day={@board.day} today={@board.now.day} on.pick={@day = value}/>
+        if not @board.rooms.is_empty() {
+          <AddErrandButton
+            rooms={@board.rooms.map(it => it.room)}
+            day={@board.day}
+            now={@board.now}
+          />
+        }
+      </div>
     </header>
     if @board.rooms.is_empty() {
       <p class="empty">{say(:no_rooms)}</p>
     } else {
+      <Flags rooms={@board.rooms} now={@board.now}/>
       <Suggestions board={@board}/>
     }
   </main>

@@ -8,20 +8,20 @@ import ../../share/items { Item }
 import ../../share/window { Window }
 
 table Say            | text: Literal? {
-  breakfast | `Breakfast`
-  lunch | `Lunch`
-  snack | `Afternoon snack`
-  dinner | `Dinner`
-  soup | `Evening soup`
-  tea | `Tea`
-  linens | `Fresh linens`
-  towels | `Towels`
-  laundry | `Laundry`
-  water | `Drinking water`
-  diapers | `Diapers`
-  toiletries | `Toiletries`
-  parcel | `Parcel`
-  trash | `Trash pickup`
+  breakfast          | `Breakfast`
+  lunch              | `Lunch`
+  snack              | `Afternoon snack`
+  dinner             | `Dinner`
+  soup               | `Evening soup`
+  tea                | `Tea`
+  linens             | `Fresh linens`
+  towels             | `Towels`
+  laundry            | `Laundry`
+  water              | `Drinking water`
+  diapers            | `Diapers`
+  toiletries         | `Toiletries`
+  parcel             | `Parcel`
+  trash              | `Trash pickup`
   today              | `Today`
   tomorrow           | `Tomorrow`
   room(number: Text) | `Room {number}`
@@ -30,20 +30,20 @@ table Say            | text: Literal? {
 Say is translated
 
 table item_row(item: Item) -> Say {
-  :breakfast => :breakfast
-  :lunch => :lunch
-  :snack => :snack
-  :dinner => :dinner
-  :soup => :soup
-  :tea => :tea
-  :linens => :linens
-  :towels => :towels
-  :laundry => :laundry
-  :water => :water
-  :diapers => :diapers
+  :breakfast  => :breakfast
+  :lunch      => :lunch
+  :snack      => :snack
+  :dinner     => :dinner
+  :soup       => :soup
+  :tea        => :tea
+  :linens     => :linens
+  :towels     => :towels
+  :laundry    => :laundry
+  :water      => :water
+  :diapers    => :diapers
   :toiletries => :toiletries
-  :parcel => :parcel
-  :trash => :trash
+  :parcel     => :parcel
+  :trash      => :trash
 }
 
 pub fn item_name(item: Item) -> Text { say(item_row(item)) }

@@ -1,0 +1,89 @@
+// Staff enter errands, and change or remove those that nobody has claimed.
+import calls { Seen }
+import time { Date }
+import server/backend { Staff, Tx }
+import ../share/clock { ClockTime }
+import ../share/items { Item }
+import ../share/window { Window }
+import ./access
+import ./agenda { DueErrand }
+import ./entering
+import ./errand { Errand }
+import ./state { State }
+import ./stay { Stay }
+
+// Gives each of these guests' rooms the same errand. If one has checked out, none gets it.
+export mutation add(
+  staff: Staff,
+  edit db: State,
+  edit tx: Tx,
+  guest_ids: Set<Text>,
+  item: Item,
+  day: Date,
+  earliest: ClockTime,
+  latest: ClockTime,
+  is_daily: Bool,
+) {
+  if guest_ids.is_empty() { fail calls.invalid("Choose at least one room.") }
+
+  window = checked_window(earliest, latest)
+  for guest_id in guest_ids {
+    var stay = access.stay(db, staff, guest_id)
+    entering.add(
+      edit stay,
+      Errand { id: tx.new_id(), item, window },
+      day,
+      is_daily,
+      clock.at(tx.now),
+    )
+    db.save_stay(guest_id, stay)
+  }
+}
+
+fn checked_window(earliest: ClockTime, latest: ClockTime) -> Window {
+  (first, last) = (clock.slot_of(earliest), clock.slot_of(latest))
+  if last < first {
+    fail calls.invalid("The latest time can't be before the earliest.", field: "latest")
+  }
+
+  Window { earliest: first, latest: last }
+}
+
+// Moves one day's errand, which then has a new id.
+export mutation reschedule(
+  staff: Staff,
+  edit db: State,
+  edit tx: Tx,
+  guest_id: Text,
+  seen: Seen<DueErrand>,
+  day: Date,
+  earliest: ClockTime,
+  latest: ClockTime,
+) {
+  var stay = stay_with(db, staff, guest_id, seen)
+  window = checked_window(earliest, latest)
+  entering.reschedule(
+    edit stay,
+    seen.value.id,
+    seen.value.day,
+    tx.new_id(),
+    day,
+    window,
+    clock.at(tx.now),
+  )
+  db.save_stay(guest_id, stay)
+}
+
+export mutation remove(staff: Staff, edit db: State, guest_id: Text, seen: Seen<DueErrand>) {
+  var stay = stay_with(db, staff, guest_id, seen)
+  entering.remove(edit stay, seen.value.id, seen.value.day)
+  db.save_stay(guest_id, stay)
+}
+
+// Returns the stay, if the errand is still waiting in it just as it was seen.
+fn stay_with(db: State, staff: Staff, guest_id: Str, seen: Seen<DueErrand>) -> Stay {
+  stay = access.stay(db, staff, guest_id)
+  day = seen.value.day
+  seen.check_unchanged(agenda.due(stay, entering.waiting(stay, seen.value.id, day), day))
+  stay
+}

@@ -1,0 +1,111 @@
+import test_tabs { BrowserTab, css, role }
+import server/scenarios { wait }
+import ./board { listed_visits }
+import ./center { at_dawn, checked_in, clock_time, enter, hired, today }
+import ./rooms
+
+with scenarios, test_tabs
+
+fn choose_room(tab: BrowserTab, label: Str) {
+  tab.type(css("#errand-rooms"), label)
+  tab.click(role(:option, label))
+}
+
+fn flags(tab: BrowserTab) -> List<Text> {
+  tab.texts(css(".flags h2, .flags .errand-label, .flags .reason"))
+}
+
+test "an errand for every room joins a visit where it can" {
+  at_dawn(() => {
+    mei = hired("mei")
+    ((_, ann_id), _) = (checked_in(mei, "ann", "301"), checked_in(mei, "bo", "302"))
+    enter(mei, ann_id, :lunch, "11:30", "12:30")
+    tab = mei.open_tab("/board")
+    tab.click("Add an errand")
+    tab.click("All rooms")
+    tab.click("Fresh linens")
+    expect tab.value("Earliest") == "09:00" and tab.value("Latest") == "16:00"
+    tab.click("Every day from then on")
+    tab.click("Add")
+    expect listed_visits(tab) == [
+      "12:30 Room 301 Lunch 11:30–12:30 Fresh linens 09:00–16:00",
+      "16:00 Room 302 Fresh linens 09:00–16:00",
+    ]
+
+    tab.click("Day after")
+    expect tab.texts(css(".visit-time")) == ["16:00", "16:00"]
+  })
+}
+
+test "each mistake in an errand is explained, and it's added once though the reply is lost" {
+  at_dawn(() => {
+    mei = hired("mei")
+    _ = (checked_in(mei, "ann", "301"), checked_in(mei, "bo", "302"))
+    tab = mei.open_tab("/board")
+    tab.click("Add an errand")
+    tab.click("Add")
+    expect tab.is_visible("Choose at least one room.")
+    choose_room(tab, "302 bo")
+    for (earliest, latest, message) in [
+      ("10:00", "09:00", "The latest time can't be before the earliest."),
+      ("05:00", "05:55", "That time has passed."),
+    ] {
+      tab.type("Earliest", earliest)
+      tab.type("Latest", latest)
+      tab.click("Add")
+      expect tab.is_visible(message)
+    }
+
+    tab.type("Latest", "07:00")
+    tab.set_network(:lost_reply(1))
+    tab.click("Add")
+    wait(45s)
+    expect listed_visits(tab) == ["07:00 Room 302 Towels 05:00–07:00"]
+  })
+}
+
+test "errands are flagged as their windows close, until someone moves or removes them" {
+  at_dawn(() => {
+    mei = hired("mei")
+    (_, ann_id) = checked_in(mei, "ann", "301")
+    enter(mei, ann_id, :tea, "06:00", "06:00")
+    enter(mei, ann_id, :parcel, "05:00", "06:00")
+    tab = mei.open_tab("/board")
+    expect flags(tab).is_empty()
+    wait(6m)
+    expect listed_visits(tab).is_empty()
+    expect flags(tab) == [
+      "2 errands have no permitted time",
+      "Tea 06:00–06:00",
+      "Its window has closed",
+      "Parcel 05:00–06:00",
+      "Its window has closed",
+    ]
+
+    tab.click("Remove Tea for room 301")
+    tab.click(css("dialog button", text: "Remove"))
+    wait(24h)
+    expect flags(tab) == ["1 errand has no permitted time", "Parcel 05:00–06:00", "Missed on Mar 2"]
+    tab.click("Change the time of Parcel for room 301")
+    tab.type("Latest", "10:00")
+    tab.click("Save")
+    expect flags(tab).is_empty() and listed_visits(tab) == ["10:00 Room 301 Parcel 05:00–10:00"]
+  })
+}
+
+test "an errand isn't moved twice from two screens, or added for a guest who has left" {
+  at_dawn(() => {
+    (mei, yu) = (hired("mei"), hired("yu"))
+    (_, ann_id) = checked_in(mei, "ann", "301")
+    enter(mei, ann_id, :tea, "09:00", "10:00")
+    ann = copy mei.send(Server.board.show(none)).rooms[0]
+    seen = Seen.of(ann.agenda.suggestions[0].errands[0])
+    moving =
+      Server.errands.reschedule(ann_id, seen, today, clock_time("11:00"), clock_time("12:00"))
+    mei.send(moving)
+    expect yu.send(moving) fails e and e.message == "That errand has been changed or removed."
+    mei.send(Server.rooms.check_out(Seen.of(ann.room)))
+    expect enter(yu, ann_id, :tea, "09:00", "10:00") fails e
+      and e.message == "That guest has checked out."
+  })
+}
