@@ -3,8 +3,10 @@
 import calls
 import server/backend { Staff }
 import server/private_rows { Private }
+import ./roles
 import ./state { State }
 import ./stay { Stay }
+import ./stay_rules { Author }
 
 // Staff look after every room. Only the server can make a `Staff`, and only for one of them.
 pub fn open_as_staff(_: Staff, stored: Private<Stay>) -> Stay {
@@ -22,4 +24,30 @@ pub fn all_stays(db: State, staff: Staff) -> List<(Text, Stay)> {
 
   // Shorter numbers go first, so that 901 is before 1001.
   stays.sorted_by(((_, it)) => (it.room.size, it.room[..]))
+}
+
+pub fn author(staff: Staff) -> Author { Author { id: staff.id, role: roles.with_rank(staff.role) } }
+
+// Returns the position of a visit that this person has claimed.
+pub fn own_visit(staff: Staff, saved: Stay, visit_id: Str) -> Int {
+  position = find_visit(saved, visit_id)
+  if not stay_rules.holds(author(staff), saved.visits[position]) {
+    fail calls.forbidden("Only the person who claimed a visit can do that.")
+  }
+
+  position
+}
+
+pub fn visit_to_hand_back(staff: Staff, saved: Stay, visit_id: Str) -> Int {
+  position = find_visit(saved, visit_id)
+  if not stay_rules.may_hand_back(author(staff), saved.visits[position]) {
+    fail calls.forbidden("Only the person who claimed a visit, or a manager, can hand it back.")
+  }
+
+  position
+}
+
+fn find_visit(saved: Stay, visit_id: Str) -> Int {
+  saved.visits.find_where(visit => visit.id == visit_id)
+    else fail calls.not_found("That visit has been handed back.")
 }

@@ -3,16 +3,17 @@ import server/access_test { Customer }
 import server/scenarios { TestClient, anonymous }
 import server/two_worlds
 import ./account { signed_in }
-import ./center { checked_in, hired, room_day, tomorrow }
+import ./center { at_dawn, checked_in, claiming_next, clock_time, enter, hired, room_day, tomorrow }
 import ./errands
 import ./main { play }
 import ./people { invited }
+import ./visits
 
 // This fails if a user can see or change what's another's, or use what's only for staff. It finds
 // each export by itself.
 test "each route keeps users apart" with scenarios {
   set_time_limit(5m)
-  access_test.run(play, set_up_users, [:shared("/_calls/reset/*")])
+  access_test.run(at_dawn, set_up_users, [:shared("/_calls/reset/*")])
 }
 
 // The test above lets a `:shared` route send anything. This one plays a scene twice, changing only
@@ -47,7 +48,10 @@ fn set_up_users(name: Str) -> Customer {
   Customer {
     people: [guest],
     staff: [copy manager, copy clerk],  // They may see every guest's data.
-    staff_only: ["/_calls/board/*", "/_calls/errands/*", "/_calls/people/*", "/_calls/rooms/*"],
+    staff_only: [
+      "/_calls/board/*", "/_calls/errands/*", "/_calls/people/*", "/_calls/rooms/*",
+      "/_calls/visits/*",
+    ],
     refused: [(signed_out, "/_calls/account/me"), (clerk, only_for_managers)],
     leavers: [(leaver, manager.new_call(Server.people.set_disabled(leaver_id, true)))],
   }
@@ -57,4 +61,14 @@ fn set_up_users(name: Str) -> Customer {
 fn work_in_room(clerk: TestClient, guest_id: Str) {
   breakfast = copy room_day(clerk, guest_id, tomorrow).agenda.suggestions[0].errands[0]
   clerk.send(Server.errands.remove(guest_id, Seen.of(breakfast)))
+  lunch = copy room_day(clerk, guest_id, tomorrow).agenda.suggestions[0].errands[0]
+  noon = clock_time("12:00")
+  clerk.send(Server.errands.reschedule(guest_id, Seen.of(lunch), tomorrow, noon, noon))
+
+  for _ in 0..3 { clerk.send(claiming_next(clerk, guest_id)) }
+  enter(clerk, guest_id, :water, "08:00", "09:00")
+  visits = copy room_day(clerk, guest_id).agenda.visits
+  clerk.send(Server.visits.take_along(guest_id, visits[0].state.id, visits[0].offers[0].id))
+  clerk.send(Server.visits.finish(guest_id, Seen.of(visits[1].state)))
+  clerk.send(Server.visits.hand_back(guest_id, Seen.of(visits[2].state)))
 }

@@ -3,9 +3,13 @@ import time { Date }
 import ../share/clock { Slot, When }
 import ../share/items { Item }
 import ../share/window { Window }
+import ./account
 import ./errand { Errand }
-import ./planner
+import ./planner { Plan }
+import ./state { State }
 import ./stay { Stay }
+import ./stay_rules { Author }
+import ./visit { Status, Visit }
 
 // One errand on one day.
 pub data DueErrand { key id: Text, day: Date, item: Item, window: Window, is_daily: Bool }
@@ -18,28 +22,85 @@ pub type Reason = quiet_hours | overdue
 
 pub data Flag { errand: DueErrand, reason: Reason }
 
-pub data Agenda { quiet: List<Window>, suggestions: List<Suggestion>, flags: List<Flag> }
+// What a decision about a claimed visit depends on.
+pub data VisitState { id: Text, status: Status, errand_count: Int }
 
-pub fn of(stay: Stay, day: Date, now: When) -> Agenda {
+// `offers` has the waiting errands that could go along with it.
+pub data ClaimedVisit {
+  state: VisitState,
+  when: When,
+  errands: List<DueErrand>,
+  offers: List<DueErrand>,
+  staff: Text,
+  is_mine: Bool,
+  may_hand_back: Bool,
+}
+
+pub data Agenda {
+  quiet: List<Window>,
+  is_quiet_now: Bool,
+  suggestions: List<Suggestion>,
+  visits: List<ClaimedVisit>,
+  flags: List<Flag>,
+}
+
+pub fn of(db: State, viewer: Author, stay: Stay, day: Date, now: When) -> Agenda {
   plan = stay.plan(day, now)
-  var flags = if day == now.day { left_from_earlier_days(stay, day) } else { [] }
-  for errand in plan.flagged {
-    is_overdue = When { day, slot: errand.window.latest } < now
-    flags.push(Flag {
-      errand: due(stay, errand, day),
-      reason: if is_overdue { :overdue } else { :quiet_hours },
-    })
-  }
-
+  left_over = if day == now.day { left_from_earlier_days(stay, day) } else { [] }
+  visits = stay.visits.filter(visit => is_listed(visit, viewer, day, now.day))
   Agenda {
     quiet: stay.quiet.stretches_on(day),
-    suggestions: plan.suggestions.map(it => Suggestion {
-      at: it.at,
-      errands: it.errands.map(errand => due(stay, errand, day)),
-      earlier: earlier_times(stay, it, day, now),
-    }),
-    flags,
+    is_quiet_now: stay.quiet.covers(now),
+    suggestions: plan.suggestions.map(it => suggest(stay, it, day, now)),
+    visits: visits.map(visit => describe(db, viewer, stay, visit, plan, day)),
+    flags: left_over + plan.flagged.map(errand => flag(due(stay, errand, day), now)),
   }
+}
+
+fn suggest(stay: Stay, planned: planner.Suggestion, day: Date, now: When) -> Suggestion {
+  Suggestion {
+    at: planned.at,
+    errands: planned.errands.map(errand => due(stay, errand, day)),
+    earlier: earlier_times(stay, planned, day, now),
+  }
+}
+
+fn flag(errand: DueErrand, now: When) -> Flag {
+  is_overdue = When { day: errand.day, slot: errand.window.latest } < now
+  Flag { errand, reason: if is_overdue { :overdue } else { :quiet_hours } }
+}
+
+// Today's agenda keeps the unfinished business of earlier days. A visit that was called off is
+// only news to the person who had claimed it.
+fn is_listed(visit: Visit, viewer: Author, day: Date, today: Date) -> Bool {
+  if visit.status is :called_off and visit.staff_id != viewer.id { return false }
+  visit.when.day == day or (day == today and visit.when.day < today and visit.status is not :done)
+}
+
+fn describe(
+  db: State,
+  viewer: Author,
+  stay: Stay,
+  visit: Visit,
+  plan: Plan,
+  day: Date,
+) -> ClaimedVisit {
+  offers = plan.offers.filter(
+    offer => visit.status is :claimed and visit.when == When { day, slot: offer.at }
+  )
+  ClaimedVisit {
+    state: state_of(visit),
+    when: visit.when,
+    errands: visit.errands.map(errand => due(stay, errand, visit.when.day)),
+    offers: offers.map(offer => due(stay, offer.errand, day)),
+    staff: account.name_of(db, visit.staff_id),
+    is_mine: stay_rules.holds(viewer, visit),
+    may_hand_back: stay_rules.may_hand_back(viewer, visit),
+  }
+}
+
+pub fn state_of(visit: Visit) -> VisitState {
+  VisitState { id: visit.id, status: visit.status, errand_count: visit.errands.size }
 }
 
 pub fn due(stay: Stay, errand: Errand, day: Date) -> DueErrand {

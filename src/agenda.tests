@@ -1,8 +1,12 @@
 import ./quiet { Quiet, monday, on, period, tuesday }
 import ./stay { sample_stay }
 
+fn agenda_of(stay: Stay, day: Date, now: When) -> Agenda {
+  of(State {}, Author { id: "mei", role: :staff }, stay, day, now)
+}
+
 fn flags_on(stay: Stay, day: Date, now: When) -> List<Text> {
-  of(stay, day, now).flags.map(flag => "{flag.errand.id} {flag.errand.day.day} {flag.reason.name}")
+  agenda_of(stay, day, now).flags.map(it => "{it.errand.id} {it.errand.day.day} {it.reason.name}")
 }
 
 test "a flag says whether an errand is overdue, or all that's left of its window is quiet" {
@@ -20,7 +24,7 @@ test "a missed errand stays flagged the next day, unless it's daily" {
 
 fn earlier_times_at(now: Literal) -> List<Text> {
   stay = Stay { ..sample_stay(), quiet: Quiet { daily: [period("12:00", "12:10")] } }
-  of(stay, monday, on(monday, now)).suggestions[0].earlier.map(clock.text)
+  agenda_of(stay, monday, on(monday, now)).suggestions[0].earlier.map(clock.text)
 }
 
 test "the earlier times suit every errand, and aren't quiet or past" {

@@ -15,7 +15,7 @@ export query show(staff: Staff, db: State, now: Now, day: Date?) -> Board {
   shown_day = nearest_planned(day, present.day)
   room_days = access.all_stays(db, staff).map(((guest_id, stay)) => RoomDay {
     room: rooms.describe(db, guest_id, stay),
-    agenda: agenda.of(stay, shown_day, present),
+    agenda: agenda.of(db, access.author(staff), stay, shown_day, present),
   })
 
   Board { now: present, day: shown_day, rooms: room_days }

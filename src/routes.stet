@@ -9,6 +9,7 @@ import ./people
 import ./reset
 import ./rooms
 import ./state { database }
+import ./visits
 
 // To keep one user from filling the server, add `calls_per_tenant` (`stet doc OVERLOAD`).
 pub fn config() -> http.Config {
@@ -25,6 +26,7 @@ pub fn add(edit router: backend.Router) {
   people.add_routes(edit router)
   reset.add_routes(edit router)
   rooms.add_routes(edit router)
+  visits.add_routes(edit router)
   backend.add_sign_out(edit router, database)
   router.background(() => account_mail.send_links(database))
 }

@@ -1,0 +1,69 @@
+// Staff claim visits, and then finish them or hand them back.
+import calls { Seen }
+import time { Date }
+import server/backend { Staff, Tx }
+import ../share/clock { Slot, When }
+import ./access
+import ./agenda { VisitState }
+import ./claiming
+import ./state { State }
+
+// A suggested visit, as the person who claims it saw it.
+pub data Proposal { guest_id: Text, day: Date, errand_ids: List<Text> }
+
+// `claiming.claim_visit` compares the proposal with the saved stay, and says what has changed.
+export mutation claim_visit(
+  staff: Staff,
+  edit db: State,
+  edit tx: Tx,
+  seen: Seen<Proposal>,
+  at: Slot,
+) {
+  Proposal { guest_id, day, errand_ids } = seen.value
+  now = clock.at(tx.now)
+  if day > clock.last_planned_day(now.day) {
+    fail calls.invalid("That day isn't on the board yet.")
+  }
+
+  var stay = access.stay(db, staff, guest_id)
+  claiming.claim_visit(edit stay, tx.new_id(), tx.user_id, When { day, slot: at }, errand_ids, now)
+  db.save_stay(guest_id, stay)
+}
+
+export mutation take_along(
+  staff: Staff,
+  edit db: State,
+  edit tx: Tx,
+  guest_id: Text,
+  visit_id: Text,
+  errand_id: Text,
+) {
+  var stay = access.stay(db, staff, guest_id)
+  position = access.own_visit(staff, stay, visit_id)
+  claiming.take_along(edit stay, position, errand_id, clock.at(tx.now))
+  db.save_stay(guest_id, stay)
+}
+
+export mutation finish(
+  staff: Staff,
+  edit db: State,
+  edit tx: Tx,
+  guest_id: Text,
+  seen: Seen<VisitState>,
+) {
+  var stay = access.stay(db, staff, guest_id)
+  position = access.own_visit(staff, stay, seen.value.id)
+  seen.check_unchanged(agenda.state_of(stay.visits[position]))
+  claiming.finish(edit stay, position, clock.at(tx.now))
+  db.save_stay(guest_id, stay)
+}
+
+// The visit goes and its errands are planned again. This also undoes a visit that was finished by
+// mistake, and dismisses one that was called off.
+export mutation hand_back(staff: Staff, edit db: State, guest_id: Text, seen: Seen<VisitState>) {
+  var stay = access.stay(db, staff, guest_id)
+  position = access.visit_to_hand_back(staff, stay, seen.value.id)
+  seen.check_unchanged(agenda.state_of(stay.visits[position]))
+  _ = stay.visits.remove(position)
+  db.save_stay(guest_id, stay)
+}

@@ -1,0 +1,98 @@
+import tasks
+import server/scenarios { kill, start, wait }
+import ./account { signed_in }
+import ./center { at_dawn, checked_in, claiming_next, enter, hired, room_day, seen_visit, tomorrow }
+
+with scenarios
+
+test "of four people who claim one visit at once, exactly one gets it" {
+  at_dawn(() => {
+    staff = ["mei", "yu", "lan", "wen"].map(name => hired(name))
+    (_, ann_id) = checked_in(staff[0], "ann", "301", has_routine: true)
+    call = claiming_next(staff[0], ann_id)
+    simulate(only: [], () => {
+      replies = tasks.map_index(staff.size, i => staff[i].post_call(call))
+      expect replies.count(reply => reply.status() == 200) == 1
+      expect replies.count(reply => reply.contains("Someone has just claimed that visit.")) == 3
+      expect room_day(staff[0], ann_id).agenda.visits.size == 1
+    })
+  })
+}
+
+test "a claim from an old screen is refused if an errand has joined the visit, or its time has passed" {
+  at_dawn(() => {
+    mei = hired("mei")
+    (_, ann_id) = checked_in(mei, "ann", "301", has_routine: true)
+    just_breakfast = claiming_next(mei, ann_id)
+    enter(mei, ann_id, :water, "08:00", "09:00")
+    expect mei.send(just_breakfast) fails e and e.message.contains("errands have changed")
+    with_water = claiming_next(mei, ann_id)
+    wait(3h)
+    expect mei.send(with_water) fails e and e.message == "That time has passed."
+  })
+}
+
+test "only whoever claimed a visit adds to it or finishes it, and a manager can hand it back" {
+  at_dawn(() => {
+    (mei, yu, manager) = (hired("mei"), hired("yu"), signed_in("admin"))
+    (_, ann_id) = checked_in(mei, "ann", "301", has_routine: true)
+    mei.send(claiming_next(mei, ann_id))
+    enter(yu, ann_id, :water, "08:00", "09:00")
+    visit = copy room_day(mei, ann_id).agenda.visits[0]
+    for other in [copy yu, copy manager] {
+      expect other.send(Server.visits.finish(ann_id, Seen.of(visit.state))) fails e
+        and e.kind is :forbidden
+      expect other.send(
+        Server.visits.take_along(ann_id, visit.state.id, visit.offers[0].id)
+      ) fails e and e.kind is :forbidden
+    }
+
+    handing_back = Server.visits.hand_back(ann_id, Seen.of(visit.state))
+    expect yu.send(handing_back) fails e and e.kind is :forbidden
+    manager.send(handing_back)
+    expect mei.send(Server.visits.finish(ann_id, Seen.of(visit.state))) fails e
+      and e.message == "That visit has been handed back."
+    expect room_day(yu, ann_id).agenda.suggestions[0].errands.map(it => it.item.name)
+      == ["breakfast", "water"]
+  })
+}
+
+test "a manager's old screen can't hand back a visit that has since been done" {
+  at_dawn(() => {
+    mei = hired("mei")
+    (_, ann_id) = checked_in(mei, "ann", "301", has_routine: true)
+    mei.send(claiming_next(mei, ann_id))
+    as_claimed = seen_visit(mei, ann_id)
+    mei.send(Server.visits.finish(ann_id, as_claimed))
+    expect signed_in("admin").send(Server.visits.hand_back(ann_id, as_claimed)) fails e
+      and e.code == "changed_elsewhere"
+  })
+}
+
+test "a visit that's still claimed at midnight stays on the next day's board, and a done one doesn't" {
+  at_dawn(() => {
+    mei = hired("mei")
+    (_, ann_id) = checked_in(mei, "ann", "301", has_routine: true)
+    for _ in 0..2 { mei.send(claiming_next(mei, ann_id)) }
+    mei.send(Server.visits.finish(ann_id, seen_visit(mei, ann_id)))
+    expect room_day(mei, ann_id, tomorrow).agenda.visits.is_empty()
+    wait(24h)
+    next_day = copy room_day(mei, ann_id).agenda
+    expect next_day.visits.map(it => clock.text(it.when.slot)) == ["12:30"]
+      and next_day.suggestions.size == 3
+  })
+}
+
+test "a claim is saved once, even if the server crashes or its disk fails, and outlasts a restart" {
+  at_dawn(() => {
+    mei = hired("mei")
+    (_, ann_id) = checked_in(mei, "ann", "301", has_routine: true)
+    (same_call, call) =
+      (mei.with_header("idempotency-key", "first-claim"), claiming_next(mei, ann_id))
+    _ = simulate(() => same_call.post_call(call))
+    same_call.send(call)
+    kill()
+    start([])
+    expect room_day(mei, ann_id).agenda.visits.map(it => it.staff) == ["mei"]
+  })
+}
