@@ -58,11 +58,34 @@
 .visits { display: grid; gap: 0.625rem; margin: 0; padding: 0; list-style: none }
 .visit { display: grid; grid-template-columns: auto 1fr auto; align-items: center; gap: 0.5rem 1rem; padding: 0.875rem 1rem }
 .visit-time { font-size: 1.375rem; font-variant-numeric: tabular-nums }
-.visit h3 { margin: 0; font-family: inherit; font-size: 1rem }
+.visit h3 { display: flex; flex-wrap: wrap; align-items: center; gap: 0.125rem 0.5rem; margin: 0; font-family: inherit; font-size: 1rem }
 .visit h3 a { color: inherit; text-decoration: none }
 .visit h3 a:hover { text-decoration: underline }
 .visit h3 small { font-weight: normal }
-.visit > .errands { grid-column: 1 / -1 }
+.visit > :is(.errands, .offer, .visit-note) { grid-column: 1 / -1 }
+.visit-buttons { display: flex; justify-content: end; gap: 0.25rem }
+.main-step { border-color: color-mix(in oklab, var(--primary) 45%, transparent); color: var(--primary-text); font-weight: 600 }
+.time-menu { max-height: 18rem; overflow-y: auto; font-variant-numeric: tabular-nums }
+.visit-done .visit-time { color: var(--muted-foreground) }
+.visit-called_off { border-color: var(--quiet) }
+.visit-called_off .visit-time { color: var(--muted-foreground); text-decoration: line-through }
+.visit-note { margin: 0; color: var(--quiet); font-weight: 500 }
+.offer { display: flex; flex-wrap: wrap; align-items: center; gap: 0.25rem 0.75rem; padding-top: 0.5rem; border-top: 1px dashed var(--border) }
+.badge.resting { color: var(--quiet); background: var(--quiet-fill) }
+.called-off-notice { display: flex; align-items: center; justify-content: center; gap: 0.5rem; padding: 0.625rem 1rem; color: var(--quiet); background: var(--quiet-fill); font-weight: 600 }
+
+/* On a phone, a visit's buttons go below its errands. */
+@media (max-width: 40rem) {
+  .visit { grid-template-columns: auto 1fr }
+  .visit-buttons { grid-column: 1 / -1; order: 1 }
+  .visit-buttons:empty { display: none }
+  .visit-buttons .main-step { flex: 1 }
+}
+
+/* My round */
+main.round { max-width: 48rem }
+.trolley { display: grid; gap: 0.625rem; padding: 1rem; border-radius: var(--radius); background: color-mix(in oklab, var(--primary) 7%, transparent) }
+.trolley h2 { margin: 0; font-family: inherit; font-size: 1rem }
 
 /* Entering errands */
 dialog:has(.item-choices) { width: 40rem }

@@ -77,7 +77,8 @@ fn is_listed(visit: Visit, viewer: Author, day: Date, today: Date) -> Bool {
   visit.when.day == day or (day == today and visit.when.day < today and visit.status is not :done)
 }
 
-fn describe(
+// `plan` is the plan for `day`.
+pub fn describe(
   db: State,
   viewer: Author,
   stay: Stay,

@@ -3,9 +3,10 @@ import time { Date }
 import server/backend { Now, Staff }
 import ../share/clock { When }
 import ./access
-import ./agenda { Agenda }
+import ./agenda { Agenda, ClaimedVisit }
 import ./rooms { Room }
 import ./state { State }
+import ./stay_rules
 
 pub data RoomDay { room: Room, agenda: Agenda }
 pub data Board { now: When, day: Date, rooms: List<RoomDay> }
@@ -25,4 +26,32 @@ export query show(staff: Staff, db: State, now: Now, day: Date?) -> Board {
 fn nearest_planned(asked: Date?, today: Date) -> Date {
   day = asked else today
   if day < today { today } else { min(day, clock.last_planned_day(today)) }
+}
+
+pub data Stop { room: Room, is_quiet_now: Bool, visit: ClaimedVisit }
+pub data Round { now: When, stops: List<Stop> }
+
+// The visits that this person has claimed and not finished, on any day, soonest first.
+export query my_round(staff: Staff, db: State, now: Now) -> Round {
+  (present, viewer) = (clock.at(now), access.author(staff))
+  var stops = List<Stop>()
+  for (guest_id, stay) in access.all_stays(db, staff) {
+    for visit in stay.visits {
+      if visit.status is :done or not stay_rules.holds(viewer, visit) { continue }
+      stops.push(Stop {
+        room: rooms.describe(db, guest_id, stay),
+        is_quiet_now: stay.quiet.covers(present),
+        visit: agenda.describe(
+          db,
+          viewer,
+          stay,
+          visit,
+          stay.plan(visit.when.day, present),
+          visit.when.day,
+        ),
+      })
+    }
+  }
+
+  Round { now: present, stops: stops.sorted_by(stop => stop.visit.when) }
 }

@@ -1,6 +1,8 @@
 import tasks
-import server/scenarios { kill, start, wait }
+import test_tabs { css, role }
+import server/scenarios { becomes_true, kill, start, wait }
 import ./account { signed_in }
+import ./board { listed_visits }
 import ./center { at_dawn, checked_in, claiming_next, enter, hired, room_day, seen_visit, tomorrow }
 
 with scenarios
@@ -94,5 +96,76 @@ test "a claim is saved once, even if the server crashes or its disk fails, and o
     kill()
     start([])
     expect room_day(mei, ann_id).agenda.visits.map(it => it.staff) == ["mei"]
+  })
+}
+
+// ## Through the page
+
+test "someone claims visits, loads the trolley, and finishes one" with test_tabs {
+  at_dawn(() => {
+    mei = hired("mei")
+    _ = (
+      checked_in(mei, "ann", "301", has_routine: true),
+      checked_in(mei, "bo", "302", has_routine: true),
+    )
+    tab = mei.open_tab("/board")
+    tab.click("Claim room 301 at 12:30")
+    tab.click("Claim room 302 earlier than 12:30")
+    expect tab.texts(role(:menuitem))
+      == ["11:30", "11:45", "12:00", "12:15"].map(at => "Claim for {at}")
+    tab.click("Claim for 12:00")
+    tab.click("Claim room 301 at 08:30")
+    tab.click("Day after")
+    tab.click("Claim room 301 at 08:30")
+
+    tab.click("My round 4")
+    expect tab.texts(css(".trolley li")) == ["Breakfast × 1", "Lunch × 2", "Fresh linens × 2"]
+    expect tab.texts(css(".stack > h2, .visit-time"))
+      == ["Today", "08:30", "12:00", "12:30", "Tomorrow", "08:30"]
+    expect tab.count(css("button", text: "Done")) == 3
+    tab.click("Room 302 at 12:00 is done")
+    tab.click("Hand back room 301 at 12:30")
+    expect tab.texts(css(".trolley li")) == ["Breakfast × 1"]
+
+    tab.click("Board")
+    expect tab.texts(role(:tab)) == ["To claim (4)", "Claimed (1)", "Done (1)"]
+    tab.click("Done (1)")
+    tab.click("Undo room 302 at 12:00")
+    expect tab.texts(role(:tab)) == ["To claim (5)", "Claimed (1)", "Done (0)"]
+  })
+}
+
+test "of two people who press Claim, the slower is told, and sees who has it" with test_tabs {
+  at_dawn(() => {
+    (mei, yu) = (hired("mei"), hired("yu"))
+    _ = checked_in(mei, "ann", "301", has_routine: true)
+    (first, second) = (mei.open_tab("/board"), yu.open_tab("/board"))
+    second.set_network(:late_request(2s))
+    second.click("Claim room 301 at 08:30")
+    first.click("Claim room 301 at 08:30")
+    expect becomes_true(
+      5s,
+      () => second.has_text(css("body"), "Someone has just claimed that visit."),
+    )
+    second.click("Claimed (1)")
+    expect second.texts(css(".visit .badge")) == ["mei"] and second.count(css(".visit button")) == 0
+    wait(2h + 36m)
+    expect second.texts(css(".visit .badge")) == ["mei", "Late"]
+  })
+}
+
+test "a new errand is offered to a claimed visit, so that it needs no knock of its own"
+    with test_tabs {
+  at_dawn(() => {
+    mei = hired("mei")
+    (_, ann_id) = checked_in(mei, "ann", "301")
+    enter(mei, ann_id, :lunch, "11:30", "12:30")
+    mei.send(claiming_next(mei, ann_id))
+    enter(hired("yu"), ann_id, :towels, "09:00", "18:00")
+    expect room_day(mei, ann_id).agenda.suggestions.is_empty()
+    tab = mei.open_tab("/round")
+    tab.click("Take Towels along to room 301")
+    expect listed_visits(tab) == ["12:30 Room 301 Lunch 11:30–12:30 Towels 09:00–18:00"]
+    expect tab.count(css(".offer")) == 0
   })
 }

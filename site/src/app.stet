@@ -9,6 +9,7 @@ import ./board_screen
 import ./people_screen
 import ./reset_screens
 import ./rooms_screen
+import ./round_screen
 import ./sign_in { SignInForm }
 
 const config = site.Config {}

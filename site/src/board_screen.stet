@@ -3,17 +3,16 @@ import locale
 import messages
 import time { Date }
 import ../../share/clock
-import ../../src/board { Board }
+import ../../src/board
 import ./add_errand { AddErrandButton }
 import ./day_picker { DayPicker }
 import ./flags { Flags }
 import ./layout { Shell }
-import ./visit_cards { SuggestionCard }
+import ./visit_list { VisitList }
 
 table Say              | text: Literal? {
   board                | `Board`
   time_now(time: Text) | `It's {time} in Taiwan`
-  nothing_to_claim     | `There's nothing left to claim on this day.`
   no_rooms             | `Nobody is checked in yet. Check a guest in under Rooms.`
 }
 
@@ -44,20 +43,7 @@ view BoardScreen(edit day: Date? = none) at "/board" in Shell {
       <p class="empty">{say(:no_rooms)}</p>
     } else {
       <Flags rooms={@board.rooms} now={@board.now}/>
-      <Suggestions board={@board}/>
+      <VisitList board={@board}/>
     }
   </main>
-}
-
-view Suggestions(board: Board) {
-  live listed = board.rooms
-    .flat_map(it => it.agenda.suggestions.map(suggestion => (copy it.room, copy suggestion)))
-    .sorted_by(((_, suggestion)) => suggestion.at)
-
-  if @listed.is_empty() { <p class="empty">{say(:nothing_to_claim)}</p> }
-  <ul class="visits">
-    for (room, suggestion) in @listed key "{room.guest_id} {board.day} {suggestion.at}" {
-      <SuggestionCard room={room} suggestion={suggestion}/>
-    }
-  </ul>
 }

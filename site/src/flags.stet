@@ -6,7 +6,7 @@ import ../../share/clock { When }
 import ../../src/agenda { Flag }
 import ../../src/board { RoomDay }
 import ./errand_buttons { ErrandButtons }
-import ./visit_cards { ErrandLabel }
+import ./visit_parts { ErrandLabel }
 import ./words
 
 table Say             | text: Literal? {

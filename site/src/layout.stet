@@ -2,20 +2,17 @@
 import avatar { Avatar }
 import icons { Icon }
 import messages
-import router
 import widgets/dialog
 import widgets/toasts
 import ../../src/account
 import ./sign_in { SignInAgain }
+import ./staff_bar { CalledOffNotice, StaffLinks }
 
 table Say       | text: Literal? {
   app_name      | `Fewer Knocks`
   sign_in_again | `Sign in again`
   sign_out      | `Sign out`
   your_account  | `Your account`
-  board         | `Board`
-  rooms         | `Rooms`
-  people        | `People`
 }
 
 Say is translated
@@ -43,22 +40,7 @@ pub view Shell(children: view()) in Layout {
   <div class="shell">
     <header>
       <a class="brand" href="/"><Icon name={icons.door_closed}/>{say(:app_name)}</a>
-      if @me.role is not :guest {
-        <nav>
-          <a href="/board" aria-current={current_if("board")}>
-            <Icon name={icons.clipboard_list}/>
-            {say(:board)}
-          </a>
-          <a href="/rooms" aria-current={current_if("rooms")}>
-            <Icon name={icons.bed_double}/>
-            {say(:rooms)}
-          </a>
-          <a href="/people" aria-current={current_if("people")}>
-            <Icon name={icons.users}/>
-            {say(:people)}
-          </a>
-        </nav>
-      }
+      if @me.role is not :guest { <StaffLinks/> }
       <div class="row end">
         <a class="own-account" href="/account" aria-label={say(:your_account)}>
           <Avatar name={@me.name}/>
@@ -74,12 +56,9 @@ pub view Shell(children: view()) in Layout {
         </button>
       </div>
     </header>
+    if @me.role is not :guest { <CalledOffNotice/> }
     children()
   </div>
-}
-
-fn current_if(section: Str) -> Text? {
-  if router.segments().first() == section { "page" } else { none }
 }
 
 // An input and its label. If what's typed is refused, Stet puts the reason after the label, inside

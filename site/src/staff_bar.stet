@@ -1,0 +1,57 @@
+// What staff have at the top of every screen.
+import icons { Icon }
+import messages
+import router
+import ../../src/board
+
+table Say                | text: Literal? {
+  board                  | `Board`
+  my_round               | `My round`
+  rooms                  | `Rooms`
+  people                 | `People`
+  called_off(room: Text) | `Don't knock at room {room}: a visit of yours was called off for quiet hours.`
+}
+
+Say is translated
+
+pub view StaffLinks() {
+  live round = Server.board.my_round()
+  live to_do = @round?.stops.count(stop => stop.visit.state.status is :claimed) else 0
+
+  <nav>
+    <a href="/board" aria-current={current_if("board")}>
+      <Icon name={icons.clipboard_list}/>{say(:board)}
+    </a>
+    <a href="/round" aria-current={current_if("round")}>
+      <Icon name={icons.footprints}/>
+      <span>
+        {say(:my_round)}
+        if @to_do > 0 { " " <span class="badge primary">"{@to_do}"</span> }
+      </span>
+    </a>
+    <a href="/rooms" aria-current={current_if("rooms")}>
+      <Icon name={icons.bed_double}/>{say(:rooms)}
+    </a>
+    <a href="/people" aria-current={current_if("people")}>
+      <Icon name={icons.users}/>{say(:people)}
+    </a>
+  </nav>
+}
+
+fn current_if(section: Str) -> Text? {
+  if router.segments().first() == section { "page" } else { none }
+}
+
+// Someone may already be on their way to the room, so this shows wherever they are in the app.
+pub view CalledOffNotice() {
+  live round = Server.board.my_round()
+  live called_off = @round?.stops.first_where(stop => stop.visit.state.status is :called_off)
+
+  <div role="alert">
+    if @called_off is some(stop) {
+      <a class="called-off-notice" href="/round">
+        <Icon name={icons.moon}/>{say(:called_off(stop.room.number))}
+      </a>
+    }
+  </div>
+}
