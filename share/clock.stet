@@ -46,6 +46,9 @@ pub fn at(moment: Moment) -> When {
   When { day: time.date(local), slot: slot_of(time.time_of_day(local)) }
 }
 
+// The first slot that doesn't start before `moment`.
+pub fn at_or_after(moment: Moment) -> When { at(moment + 1m * minutes_per_slot - 1ms) }
+
 pub fn days_after(day: Date, count: Int) -> Date {
   day.plus_days(count) else panic("the center's days are far from the years 0 and 9999")
 }

@@ -1,12 +1,25 @@
 // Who may see and do what. Queries and mutations get their stays from these functions, and don't
 // test the user themselves.
 import calls
-import server/backend { Staff }
+import server/backend { Staff, User }
 import server/private_rows { Private }
 import ./roles
 import ./state { State }
 import ./stay { Stay }
 import ./stay_rules { Author }
+
+// A guest can open only the stay that's hers.
+pub fn open_as_guest(user: User, stored: Private<Stay>) -> read Stay? {
+  from stored
+  claim (result is not none) == (stored.owner == user.id)
+
+  stored.read(private_rows.read_as(user.id))
+}
+
+pub fn own_stay(db: State, user: User) -> Stay? {
+  stored = try db.stays.get(user.id)
+  copy try open_as_guest(user, stored)
+}
 
 // Staff look after every room. Only the server can make a `Staff`, and only for one of them.
 pub fn open_as_staff(_: Staff, stored: Private<Stay>) -> Stay {

@@ -2,12 +2,17 @@ import calls { Seen }
 import server/access_test { Customer }
 import server/scenarios { TestClient, anonymous }
 import server/two_worlds
+import ../share/items { Item }
 import ./account { signed_in }
-import ./center { at_dawn, checked_in, claiming_next, clock_time, enter, hired, room_day, tomorrow }
+import ./agenda { DueErrand }
+import ./center {
+  at_dawn, checked_in, claiming_next, clock_time, enter, hired, room_day, today, tomorrow,
+}
 import ./errands
 import ./main { play }
+import ./my_room
 import ./people { invited }
-import ./visits
+import ./visits { Proposal }
 
 // This fails if a user can see or change what's another's, or use what's only for staff. It finds
 // each export by itself.
@@ -21,14 +26,56 @@ test "each route keeps users apart" with scenarios {
 test "only staff can tell what a member's email address is" with scenarios {
   set_time_limit(5m)
   two_worlds.run(play, worlds => {
-    (admin, (bo, _)) = (signed_in("admin"), invited("bo"))
+    (admin, (bo, bo_id)) = (signed_in("admin"), invited("bo"))
     _ = worlds.secretly_either(
       owner: admin,
-      outsiders: [bo, anonymous()],
+      outsiders: [copy bo, anonymous()],
       () => admin.post_call(Server.people.invite("Ann", "ann@example.com", :guest)),
       () => admin.post_call(Server.people.invite("Ann", "amy@example.com", :guest)),
     )
+
+    for outsider in [bo, anonymous()] { try_timed_calls(outsider, bo_id) }
   })
+}
+
+test "a guest can't tell anything of what goes on in another room" with scenarios {
+  set_time_limit(5m)
+  two_worlds.run(at_dawn, worlds => {
+    mei = hired("mei")
+    (bo, _) = checked_in(mei, "bo", "302", has_routine: true)
+    (ann, ann_id) = checked_in(mei, "ann", "301", has_routine: true)
+    _ = worlds.secretly(owner: ann, outsiders: [copy bo, anonymous()], () => {
+      enter(mei, ann_id, :parcel, "08:00", "09:00")
+      mei.send(claiming_next(mei, ann_id))
+      ann.post_call(Server.my_room.add_quiet_hours(clock_time("12:00"), clock_time("14:00")))
+    })
+
+    for outsider in [bo, anonymous()] { try_timed_calls(outsider, ann_id) }
+  })
+}
+
+// These take times that the test can't make up by itself.
+fn try_timed_calls(outsider: TestClient, guest_id: Str) {
+  noon = clock_time("12:00")
+  errand = DueErrand {
+    id: "1",
+    day: today,
+    item: :tea,
+    window: Item.tea.usual_window(),
+    is_daily: false,
+  }
+
+  proposal = Proposal { guest_id, day: today, errand_ids: ["1"] }
+  staff_calls = [
+    Server.errands.add(Set.of([Text(guest_id)]), :tea, today, noon, noon, false),
+    Server.errands.reschedule(guest_id, Seen.of(errand), today, noon, noon),
+    Server.visits.claim_visit(Seen.of(proposal), 144),
+  ]
+
+  _ = outsider.post_call(Server.my_room.add_quiet_hours(noon, clock_time("13:00")))
+  for call in staff_calls {
+    expect outsider.send(call) fails e and e.kind is :forbidden | :signed_out
+  }
 }
 
 // List what a lower role may use after `except`, so that a route that's added later is refused too.
@@ -45,6 +92,7 @@ fn set_up_users(name: Str) -> Customer {
   (clerk, (leaver, leaver_id)) = (hired("clerk-{name}"), invited("left-{name}", :staff))
   (guest, guest_id) = checked_in(clerk, name, name, has_routine: true)
   work_in_room(clerk, guest_id)
+  guest.send(Server.my_room.add_quiet_hours(clock_time("22:00"), clock_time("05:00")))
   Customer {
     people: [guest],
     staff: [copy manager, copy clerk],  // They may see every guest's data.

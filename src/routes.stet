@@ -5,6 +5,7 @@ import ./account
 import ./account_mail
 import ./board
 import ./errands
+import ./my_room
 import ./people
 import ./reset
 import ./rooms
@@ -23,6 +24,7 @@ pub fn add(edit router: backend.Router) {
   account.add_routes(edit router)
   board.add_routes(edit router)
   errands.add_routes(edit router)
+  my_room.add_routes(edit router)
   people.add_routes(edit router)
   reset.add_routes(edit router)
   rooms.add_routes(edit router)

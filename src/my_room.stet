@@ -1,0 +1,135 @@
+// A guest's own room. No export here takes a room or a guest, so there's no way to ask for another.
+import calls
+import time { Date }
+import server/backend { Now, Tx, User }
+import ../share/clock { ClockTime, Slot, When }
+import ../share/items { Item }
+import ../share/window { Window }
+import ./access
+import ./account
+import ./claiming
+import ./quiet { Nap, Period, Quiet }
+import ./state { State }
+import ./stay { Stay }
+
+pub type Progress = expected | claimed(staff: Text) | done
+
+pub data Knock { at: Slot, items: List<Item>, progress: Progress }
+
+// `blocked` has what can't be brought, since all that's left of its window is quiet.
+pub data GuestDay { day: Date, quiet: List<Window>, knocks: List<Knock>, blocked: List<Item> }
+
+pub data QuietHours { from: Slot, until: Slot }
+
+pub data MyRoom {
+  number: Text,
+  now: When,
+  is_quiet_now: Bool,
+  resting_until: Slot?,
+  quiet_hours: List<QuietHours>,
+  today: GuestDay,
+  tomorrow: GuestDay,
+}
+
+// This is none for someone who isn't checked in.
+export query show(user: User, db: State, now: Now) -> MyRoom? {
+  stay = try access.own_stay(db, user)
+  present = clock.at(now)
+  MyRoom {
+    number: stay.room,
+    now: present,
+    is_quiet_now: stay.quiet.covers(present),
+    resting_until: if stay.quiet.nap is some(nap) and present < nap.until {
+      nap.until.slot
+    } else {
+      none
+    },
+    quiet_hours: stay.quiet.daily.map(period => QuietHours {
+      from: period.from,
+      until: period.until,
+    }),
+    today: describe_day(db, stay, present.day, present),
+    tomorrow: describe_day(db, stay, clock.days_after(present.day, 1), present),
+  }
+}
+
+fn describe_day(db: State, stay: Stay, day: Date, now: When) -> GuestDay {
+  plan = stay.plan(day, now)
+  var knocks = plan.suggestions.map(it => Knock {
+    at: it.at,
+    items: it.errands.map(errand => errand.item),
+    progress: :expected,
+  })
+
+  for visit in stay.visits {
+    if visit.when.day != day or visit.status is :called_off { continue }
+    is_done = visit.status is :done
+    offered = plan.offers
+      .filter(offer => not is_done and offer.at == visit.when.slot)
+      .map(offer => offer.errand.item)
+    knocks.push(Knock {
+      at: visit.when.slot,
+      items: visit.errands.map(errand => errand.item) + offered,
+      progress: if is_done { :done } else { :claimed(account.name_of(db, visit.staff_id)) },
+    })
+  }
+
+  blocked = plan.flagged.filter(errand => When { day, slot: errand.window.latest } >= now)
+  GuestDay {
+    day,
+    quiet: stay.quiet.stretches_on(day),
+    knocks: knocks.sorted_by(knock => knock.at),
+    blocked: blocked.map(errand => errand.item),
+  }
+}
+
+const max_periods = 8
+
+// Periods are added and removed one at a time, so that two of her devices can't undo each other.
+export mutation add_quiet_hours(user: User, edit db: State, from: ClockTime, until: ClockTime) {
+  (start, end) = (clock.slot_of(from), clock.slot_of(until))
+  if start == end {
+    fail calls.invalid("Quiet hours can't end at the time they start.", field: "until")
+  }
+
+  period = Period { from: start, until: end }
+  var quiet = own_quiet(db, user)
+  if quiet.daily.has(period) { return }
+  if quiet.daily.size >= max_periods {
+    fail calls.invalid("You can have up to eight periods of quiet hours. Remove one first.")
+  }
+
+  quiet.daily.push(period)
+  quiet.daily.sort_by(it => it.from)
+  save_quiet(edit db, user, quiet)
+}
+
+export mutation remove_quiet_hours(user: User, edit db: State, hours: QuietHours) {
+  var quiet = own_quiet(db, user)
+  quiet.daily.retain(period => period.from != hours.from or period.until != hours.until)
+  save_quiet(edit db, user, quiet)
+}
+
+pub type RestMinutes = Int where 5 <= it <= 240, "A rest can last up to four hours."
+
+// The end is rounded up, so that she gets at least as long as she asked for.
+export mutation rest_now(user: User, edit db: State, edit tx: Tx, minutes: RestMinutes) {
+  nap = Nap { from: clock.at(tx.now), until: clock.at_or_after(tx.now + 1m * minutes) }
+  save_quiet(edit db, user, Quiet { ..own_quiet(db, user), nap })
+}
+
+export mutation end_rest(user: User, edit db: State) {
+  save_quiet(edit db, user, Quiet { ..own_quiet(db, user), nap: none })
+}
+
+fn own_quiet(db: State, user: User) -> Quiet { checked_in_stay(db, user).quiet }
+
+fn save_quiet(edit db: State, user: User, quiet: Quiet) {
+  var stay = checked_in_stay(db, user)
+  claiming.set_quiet(edit stay, quiet)
+  db.save_stay(user.id, stay)
+}
+
+fn checked_in_stay(db: State, user: User) -> Stay {
+  access.own_stay(db, user) else fail calls.forbidden("You aren't checked in to a room.")
+}
