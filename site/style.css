@@ -109,3 +109,37 @@ dialog:has(.item-choices) { width: 40rem }
 .flags li { display: flex; flex-wrap: wrap; align-items: center; gap: 0.25rem 1rem; padding-block: 0.5rem }
 .flags li > a { color: inherit; font-weight: 600; text-decoration: none }
 .flags .reason { flex: 1 1 9rem; color: var(--muted-foreground); font-size: 0.875rem }
+
+/* A day drawn from left to right */
+.track { position: relative; height: 1.5rem; border-radius: 0.375rem; background: color-mix(in oklab, var(--muted) 55%, transparent) }
+.track > * { position: absolute }
+.track-quiet { inset-block: 0; border-radius: 0.375rem; background: var(--quiet-fill) }
+.track-now { inset-block: -0.1875rem; width: 2px; margin-left: -1px; background: var(--foreground); opacity: 0.55; pointer-events: none }
+.marker { top: 50%; box-sizing: border-box; width: 0.875rem; height: 0.875rem; translate: -50% -50%; border: 2px solid var(--primary); border-radius: 50%; background: var(--card) }
+.marker-claimed { background: var(--primary) }
+.marker-done { border-color: var(--supply); border-radius: 0.1875rem; background: var(--supply) }
+.hours { position: relative; height: 1.125rem; color: var(--muted-foreground); font-size: 0.75rem; font-variant-numeric: tabular-nums }
+.hours > * { position: absolute; translate: -50% 0 }
+
+/* A guest's room */
+main.my-room { max-width: 64rem }
+.my-room h2 { margin: 0 }
+.next-knock { display: flex; align-items: center; justify-content: space-between; gap: 1rem; padding: clamp(1.25rem, 4vw, 2.25rem); border-radius: 1.25rem; color: #fff; background: linear-gradient(120deg, #9c3f52, #b8614e) }
+.next-knock.is-quiet { background: linear-gradient(120deg, #2f2a5e, #574f9c) }
+.next-knock h1 { margin: 0.25rem 0; font-size: clamp(1.625rem, 5vw, 2.5rem); font-variant-numeric: lining-nums }
+.next-knock p { margin: 0 }
+.next-knock > svg { flex: none; width: clamp(2.5rem, 9vw, 4.5rem); height: auto; stroke-width: 1.25; opacity: 0.85 }
+.guest-columns { display: grid; align-items: start; gap: 1rem }
+.rest-lengths { display: grid; grid-template-columns: 1fr 1fr; gap: 0.5rem }
+.rest-lengths button { min-height: 2.75rem }
+.periods, .knocks { display: grid; margin: 0; padding: 0; list-style: none }
+.periods:empty, .knocks:empty { display: none }
+.periods { gap: 0.375rem }
+.periods li { display: flex; align-items: center; gap: 0.5rem; padding-left: 0.75rem; border-radius: var(--radius); color: var(--quiet); background: var(--quiet-fill); font-weight: 600 }
+.periods button { margin-left: auto }
+.knocks li { display: grid; grid-template-columns: 3rem 1fr auto; align-items: center; gap: 0.75rem; padding-block: 0.625rem; border-top: 1px solid var(--border) }
+
+@media (min-width: 52rem) {
+  .guest-columns { grid-template: auto 1fr / 1fr 22rem }
+  .guest-days { grid-area: 1 / 1 / 3 }
+}

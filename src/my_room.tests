@@ -1,8 +1,12 @@
 import calls { Seen }
 import tasks
-import server/scenarios { TestClient, wait }
-import ./center { at_dawn, checked_in, claiming_next, clock_time, hired, room_day }
+import test_tabs { BrowserTab, css }
+import server/scenarios { TestClient, becomes_true, wait }
+import ./center {
+  at_dawn, checked_in, claiming_next, clock_time, enter, hired, room_day, seen_visit,
+}
 import ./rooms
+import ./visits
 import ./board
 
 with scenarios
@@ -84,5 +88,75 @@ test "a guest who has checked out sees no room, and the next one there sees noth
       expect set_quiet(outsider, "13:00", "15:00") fails e
         and e.message == "You aren't checked in to a room."
     }
+  })
+}
+
+// ## Through the page
+
+fn knocks_today(tab: BrowserTab) -> List<Text> {
+  tab.texts(css(".guest-day:first-child .knocks li"))
+}
+
+test "a guest sees her own knocks, and watches them move as she sets quiet hours" with test_tabs {
+  at_dawn(() => {
+    mei = hired("mei")
+    (ann, ann_id) = checked_in(mei, "ann", "301", has_routine: true)
+    enter(mei, checked_in(mei, "bo", "302").1, :parcel, "07:00", "08:00")
+    mei.send(claiming_next(mei, ann_id))
+    tab = ann.open_tab("/")
+    expect tab.texts(css("h1")) == ["Next knock at 08:30"]
+    mei.send(Server.visits.finish(ann_id, seen_visit(mei, ann_id)))
+    mei.send(claiming_next(mei, ann_id))
+
+    tab.type("From", "17:00")
+    tab.type("Until", "19:00")
+    tab.click("Add quiet hours")
+    expect tab.texts(css("h1")) == ["Next knock at 12:30"]
+    expect knocks_today(tab) == [
+      "08:30 Breakfast Done",
+      "12:30 Lunch Fresh linens mei is coming",
+      "21:00 Trash pickup Expected",
+    ]
+    expect tab.has_text(css(".alert"), "Your quiet hours leave no time for: Dinner.")
+    expect not tab.received_text().contains("parcel")
+
+    tab.click("Remove 17:00–19:00")
+    expect knocks_today(tab)[2] == "18:30 Dinner Trash pickup Expected"
+    tab.visit("/board")
+    expect tab.count(css(".visit, nav")) == 0
+  })
+}
+
+test "a time that isn't on a five-minute mark is explained" with test_tabs {
+  at_dawn(() => {
+    tab = checked_in(hired("mei"), "ann", "301").0.open_tab("/")
+    expect tab.texts(css("h1")) == ["No more knocks are planned for today or tomorrow"]
+    tab.type("From", "13:02")
+    tab.click("Add quiet hours")
+    expect tab.is_visible("Choose a time on a five-minute mark, such as 10:05.")
+  })
+}
+
+test "a rest calls off a claimed visit, and whoever claimed it is told on any screen"
+    with test_tabs {
+  at_dawn(() => {
+    mei = hired("mei")
+    (ann, ann_id) = checked_in(mei, "ann", "301")
+    enter(mei, ann_id, :tea, "06:00", "07:30")
+    mei.send(claiming_next(mei, ann_id))
+    (guest, desk) = (ann.open_tab("/"), mei.open_tab("/rooms"))
+    guest.click("2 hours")
+    expect guest.is_visible("You're resting until 08:05.") and knocks_today(guest).is_empty()
+    expect becomes_true(5s, () => desk.has_text(css("[role=alert]"), "Don't knock at room 301"))
+
+    wait(1s)
+    desk.click(css(".called-off-notice"))
+    desk.click("Got it")
+    expect desk.is_visible("You have no visits to make.")
+      and desk.count(css(".called-off-notice")) == 0
+    desk.click("Board")
+    expect desk.texts(css(".flags .reason")) == ["Only quiet hours are left in its window"]
+    guest.click("I'm up now")
+    expect becomes_true(5s, () => desk.is_visible("Claim room 301 at 07:30"))
   })
 }

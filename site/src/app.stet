@@ -6,6 +6,7 @@ import ../../src/account
 import ./layout { Layout, Shell }
 import ./account_screen
 import ./board_screen
+import ./my_room_screen
 import ./people_screen
 import ./reset_screens
 import ./rooms_screen
@@ -18,7 +19,7 @@ view Home() at "/" in Shell {
   live me = await Server.account.me()
 
   task go_home {
-    if @me.role is not :guest { router.replace("/board") }
+    if @me.role is :guest { router.replace("/my-room") } else { router.replace("/board") }
   }
 }
 

@@ -47,7 +47,7 @@ pub view ErrandButtons(room: Room, errand: DueErrand, today: Date) {
     <button
       class="small ghost icon"
       aria-label={say(:remove_named(@item, room.number))}
-      title={say(:remove)}
+      data-tip={say(:remove)}
       on.click={await remove()}
     >
       <Icon name={icons.x}/>

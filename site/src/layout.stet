@@ -4,6 +4,7 @@ import icons { Icon }
 import messages
 import widgets/dialog
 import widgets/toasts
+import widgets/tooltips
 import ../../src/account
 import ./sign_in { SignInAgain }
 import ./staff_bar { CalledOffNotice, StaffLinks }
@@ -26,6 +27,7 @@ pub view Layout(children: view()) {
   <div class.signed-out={Server.session_ended}>children()</div>
   <dialog.ConfirmDialog/>
   <toasts.ToastList/>
+  <tooltips.Tooltips/>
 
   // The last title wins, and the screen's may be private.
   if Server.session_ended { <title>{say(:sign_in_again)}</title> }
@@ -49,7 +51,7 @@ pub view Shell(children: view()) in Layout {
         <button
           class="ghost icon"
           aria-label={say(:sign_out)}
-          title={say(:sign_out)}
+          data-tip={say(:sign_out)}
           on.click={Server.sign_out("/")}
         >
           <Icon name={icons.log_out}/>
