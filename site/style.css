@@ -64,7 +64,8 @@
 .visit h3 small { font-weight: normal }
 .visit > :is(.errands, .offer, .visit-note) { grid-column: 1 / -1 }
 .visit-buttons { display: flex; justify-content: end; gap: 0.25rem }
-.main-step { border-color: color-mix(in oklab, var(--primary) 45%, transparent); color: var(--primary-text); font-weight: 600 }
+.main-step { color: var(--primary-text); background: color-mix(in oklab, var(--primary) 12%, var(--card)); font-weight: 600 }
+.main-step:hover { background: color-mix(in oklab, var(--primary) 20%, var(--card)) }
 .time-menu { max-height: 18rem; overflow-y: auto; font-variant-numeric: tabular-nums }
 .visit-done .visit-time { color: var(--muted-foreground) }
 .visit-called_off { border-color: var(--quiet) }
@@ -88,7 +89,7 @@ main.round { max-width: 48rem }
 .trolley h2 { margin: 0; font-family: inherit; font-size: 1rem }
 
 /* Entering errands */
-dialog:has(.item-choices) { width: 40rem }
+dialog:has(.item-choices) { width: 44rem }
 .pair { display: grid; grid-template-columns: 1fr 1fr; gap: 0.75rem }
 .timing { display: flex; flex-wrap: wrap; gap: 0.75rem }
 .timing > * { flex: 1 1 7rem }
@@ -142,4 +143,25 @@ main.my-room { max-width: 64rem }
 @media (min-width: 52rem) {
   .guest-columns { grid-template: auto 1fr / 1fr 22rem }
   .guest-days { grid-area: 1 / 1 / 3 }
+}
+
+/* The board */
+.board-columns { display: grid; align-items: start; gap: 1.5rem }
+.overview { display: grid; gap: 1rem }
+.tally { display: grid; grid-template-columns: repeat(3, 1fr); margin: 0; text-align: center }
+.tally > div + div { border-left: 1px solid var(--border) }
+.tally dt { color: var(--muted-foreground); font-size: 0.8125rem }
+.tally dd { margin: 0; font-size: 1.75rem; font-weight: 600 }
+.tally > :last-child dd { color: var(--primary-text) }
+.timeline { display: grid; grid-template-columns: minmax(3.25rem, auto) 1fr; align-items: center; gap: 0.375rem 0.5rem }
+.timeline > a { display: flex; align-items: center; gap: 0.25rem; color: inherit; font-size: 0.875rem; font-weight: 600; text-decoration: none }
+.moon { display: flex; color: var(--quiet) }
+.legend { display: flex; flex-wrap: wrap; gap: 0.25rem 1rem; margin: 0; padding: 0; color: var(--muted-foreground); font-size: 0.8125rem; list-style: none }
+.legend li { display: flex; align-items: center; gap: 0.375rem }
+.legend .marker { translate: none }
+.legend .track-quiet { width: 1.25rem; height: 0.875rem }
+
+@media (min-width: 60rem) {
+  .board-columns { grid-template-columns: minmax(0, 7fr) minmax(0, 5fr) }
+  .overview { position: sticky; top: 4.5rem; max-height: calc(100dvh - 5.5rem); overflow-y: auto }
 }

@@ -10,6 +10,7 @@ import ./agenda
 import ./board { RoomDay }
 import ./errands
 import ./main { play }
+import ./my_room
 import ./people { invited }
 import ./rooms
 import ./visits { Proposal }
@@ -35,7 +36,7 @@ pub fn checked_in(
   has_routine: Bool = false,
 ) -> (TestClient, Text) {
   since = checkpoint()
-  id = staff.send(Server.rooms.check_in(name, "{name}@example.com", room, has_routine))
+  id = staff.send(Server.rooms.check_in(name, "{name.lower_ascii()}@example.com", room, has_routine))
   anonymous().send(Server.reset.set_password(mailed_code(name, since), "a-password"))
   (signed_in(name), id)
 }
@@ -65,4 +66,33 @@ pub fn claiming_next(staff: TestClient, guest_id: Str) -> ExportCall<()> {
 // Returns the room's first claimed visit today, as a screen would pass it.
 pub fn seen_visit(staff: TestClient, guest_id: Str) -> Seen<agenda.VisitState> {
   Seen.of(room_day(staff, guest_id).agenda.visits[0].state)
+}
+
+pub fn set_quiet(guest: TestClient, from: Literal, until: Literal) {
+  guest.send(Server.my_room.add_quiet_hours(clock_time(from), clock_time(until)))
+}
+
+// Four rooms at 09:00, with breakfast served, two of the lunches claimed and one errand flagged.
+// Returns Mei, who is on the staff, and Ann, who is in room 301.
+pub fn busy_morning() -> (TestClient, TestClient) {
+  (mei, yu) = (hired("Mei"), hired("Yu"))
+  rooms_in_use = [("Ann", "301"), ("Pei-Shan", "302"), ("Ya-Ting", "305"), ("Hsin-Yi", "501")]
+  guests = rooms_in_use.map(((name, room)) => checked_in(mei, name, room, has_routine: true))
+  for (guest, id) in guests {
+    set_quiet(guest, "22:00", "07:00")
+    mei.send(claiming_next(mei, id))
+    mei.send(Server.visits.finish(id, seen_visit(mei, id)))
+  }
+
+  wait(3h)
+  set_quiet(guests[0].0, "12:15", "15:00")
+  set_quiet(guests[1].0, "13:00", "16:30")
+  guests[2].0.send(Server.my_room.rest_now(120))
+  enter(mei, guests[0].1, :diapers, "10:00", "14:00")
+  enter(mei, guests[1].1, :snack, "14:30", "16:00")
+  enter(mei, guests[2].1, :water, "09:00", "11:15")
+  mei.send(claiming_next(mei, guests[0].1))
+  yu.send(claiming_next(yu, guests[3].1))
+  enter(yu, guests[0].1, :towels, "09:00", "13:00")
+  (mei, copy guests[0].0)
 }

@@ -3,17 +3,13 @@ import tasks
 import test_tabs { BrowserTab, css }
 import server/scenarios { TestClient, becomes_true, wait }
 import ./center {
-  at_dawn, checked_in, claiming_next, clock_time, enter, hired, room_day, seen_visit,
+  at_dawn, checked_in, claiming_next, clock_time, enter, hired, room_day, seen_visit, set_quiet,
 }
 import ./rooms
 import ./visits
 import ./board
 
 with scenarios
-
-pub fn set_quiet(guest: TestClient, from: Literal, until: Literal) {
-  guest.send(Server.my_room.add_quiet_hours(clock_time(from), clock_time(until)))
-}
 
 fn own_room(guest: TestClient) -> MyRoom {
   guest.send(Server.my_room.show()) else panic("she has no room")

@@ -18,6 +18,7 @@ table Say           | text: Literal? {
   add_errand        | `Add an errand`
   what              | `What to bring`
   rooms             | `Rooms`
+  room_hint | `Type a room number or a guest's name`
   all_rooms         | `All rooms`
   daily             | `Every day from then on`
   add               | `Add`
@@ -100,6 +101,7 @@ view RoomsField(rooms: [Room]) {
     <combobox.MultiSelect
       id="errand-rooms"
       name="guest_ids"
+      placeholder={if @chosen.is_empty() { say(:room_hint) }}
       chosen={@chosen}
       options={@options.filter(option => text_search.contains(option.label, @search))}
       on.search={@search = value}

@@ -8,6 +8,7 @@ import ./add_errand { AddErrandButton }
 import ./day_picker { DayPicker }
 import ./flags { Flags }
 import ./layout { Shell }
+import ./overview { Overview }
 import ./visit_list { VisitList }
 
 table Say              | text: Literal? {
@@ -43,7 +44,10 @@ view BoardScreen(edit day: Date? = none) at "/board" in Shell {
       <p class="empty">{say(:no_rooms)}</p>
     } else {
       <Flags rooms={@board.rooms} now={@board.now}/>
-      <VisitList board={@board}/>
+      <div class="board-columns">
+        <VisitList board={@board}/>
+        <Overview board={@board}/>
+      </div>
     }
   </main>
 }
