@@ -124,7 +124,6 @@ dialog:has(.item-choices) { width: 44rem }
 
 /* A guest's room */
 main.my-room { max-width: 64rem }
-.my-room h2 { margin: 0 }
 .next-knock { display: flex; align-items: center; justify-content: space-between; gap: 1rem; padding: clamp(1.25rem, 4vw, 2.25rem); border-radius: 1.25rem; color: #fff; background: linear-gradient(120deg, #9c3f52, #b8614e) }
 .next-knock.is-quiet { background: linear-gradient(120deg, #2f2a5e, #574f9c) }
 .next-knock h1 { margin: 0.25rem 0; font-size: clamp(1.625rem, 5vw, 2.5rem); font-variant-numeric: lining-nums }
@@ -164,4 +163,22 @@ main.my-room { max-width: 64rem }
 @media (min-width: 60rem) {
   .board-columns { grid-template-columns: minmax(0, 7fr) minmax(0, 5fr) }
   .overview { position: sticky; top: 4.5rem; max-height: calc(100dvh - 5.5rem); overflow-y: auto }
+}
+
+/* One room */
+.card > h2 { margin: 0 }
+.chart { gap: 0.5rem }
+.chart > ul, .daily { display: grid; gap: 0.375rem; margin: 0; padding: 0; list-style: none }
+.chart-row { display: grid; grid-template-columns: 15rem 1fr 9.25rem; align-items: center; gap: 0.25rem 0.75rem }
+.chart-row > :is(.track, .hours) { grid-column: 2 }
+.chart-row > .errand-buttons { justify-content: end }
+.bar { top: 50%; min-width: 0.25rem; height: 0.375rem; translate: 0 -50%; border-radius: 1rem; background: var(--tone); opacity: 0.75 }
+.bar.is-flagged { background: repeating-linear-gradient(90deg, var(--flag) 0 4px, transparent 4px 7px) }
+.daily li { display: flex; align-items: center; gap: 0.25rem }
+.daily .errand-label { flex: 1 }
+
+@media (max-width: 52rem) {
+  .chart > ul { gap: 0.875rem }
+  .chart-row { grid-template-columns: 1fr auto }
+  .chart-row > :is(.track, .hours) { grid-column: 1 / -1; order: 1 }
 }

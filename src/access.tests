@@ -4,7 +4,8 @@ import server/scenarios { TestClient, anonymous }
 import server/two_worlds
 import ../share/items { Item }
 import ./account { signed_in }
-import ./agenda { DueErrand }
+import ./agenda { DailyErrand, DueErrand }
+import ./board
 import ./center {
   at_dawn, checked_in, claiming_next, clock_time, enter, hired, room_day, today, tomorrow,
 }
@@ -65,10 +66,12 @@ fn try_timed_calls(outsider: TestClient, guest_id: Str) {
     is_daily: false,
   }
 
+  daily = DailyErrand { id: "1", item: :tea, window: errand.window }
   proposal = Proposal { guest_id, day: today, errand_ids: ["1"] }
   staff_calls = [
     Server.errands.add(Set.of([Text(guest_id)]), :tea, today, noon, noon, false),
     Server.errands.reschedule(guest_id, Seen.of(errand), today, noon, noon),
+    Server.errands.retime_daily(guest_id, Seen.of(daily), noon, noon),
     Server.visits.claim_visit(Seen.of(proposal), 144),
   ]
 
@@ -112,6 +115,8 @@ fn work_in_room(clerk: TestClient, guest_id: Str) {
   lunch = copy room_day(clerk, guest_id, tomorrow).agenda.suggestions[0].errands[0]
   noon = clock_time("12:00")
   clerk.send(Server.errands.reschedule(guest_id, Seen.of(lunch), tomorrow, noon, noon))
+  trash = copy clerk.send(Server.board.one_room(guest_id, none)).daily[3]
+  clerk.send(Server.errands.retime_daily(guest_id, Seen.of(trash), noon, clock_time("21:00")))
 
   for _ in 0..3 { clerk.send(claiming_next(clerk, guest_id)) }
   enter(clerk, guest_id, :water, "08:00", "09:00")

@@ -14,6 +14,9 @@ import ./visit { Status, Visit }
 // One errand on one day.
 pub data DueErrand { key id: Text, day: Date, item: Item, window: Window, is_daily: Bool }
 
+// A daily errand, on all of its days.
+pub data DailyErrand { key id: Text, item: Item, window: Window }
+
 // `earlier` has other times that would suit the whole visit.
 pub data Suggestion { at: Slot, errands: List<DueErrand>, earlier: List<Slot> }
 
@@ -107,6 +110,10 @@ pub fn state_of(visit: Visit) -> VisitState {
 pub fn due(stay: Stay, errand: Errand, day: Date) -> DueErrand {
   is_daily = stay.entries.any(entry => entry.is_daily and entry.errand.id == errand.id)
   DueErrand { id: errand.id, day, item: errand.item, window: errand.window, is_daily }
+}
+
+pub fn daily(errand: Errand) -> DailyErrand {
+  DailyErrand { id: errand.id, item: errand.item, window: errand.window }
 }
 
 // A daily errand isn't carried over, since today's takes its place.

@@ -3,23 +3,27 @@ import time { Date }
 import server/backend { Now, Staff }
 import ../share/clock { When }
 import ./access
-import ./agenda { Agenda, ClaimedVisit }
+import ./agenda { Agenda, ClaimedVisit, DailyErrand }
 import ./rooms { Room }
 import ./state { State }
+import ./stay { Stay }
 import ./stay_rules
 
 pub data RoomDay { room: Room, agenda: Agenda }
 pub data Board { now: When, day: Date, rooms: List<RoomDay> }
 
 export query show(staff: Staff, db: State, now: Now, day: Date?) -> Board {
-  present = clock.at(now)
-  shown_day = nearest_planned(day, present.day)
-  room_days = access.all_stays(db, staff).map(((guest_id, stay)) => RoomDay {
+  board_of(db, staff, access.all_stays(db, staff), day, clock.at(now))
+}
+
+fn board_of(db: State, staff: Staff, stays: [(Text, Stay)], asked: Date?, now: When) -> Board {
+  day = nearest_planned(asked, now.day)
+  room_days = stays.map(((guest_id, stay)) => RoomDay {
     room: rooms.describe(db, guest_id, stay),
-    agenda: agenda.of(db, access.author(staff), stay, shown_day, present),
+    agenda: agenda.of(db, access.author(staff), stay, day, now),
   })
 
-  Board { now: present, day: shown_day, rooms: room_days }
+  Board { now, day, rooms: room_days }
 }
 
 // A screen that's left open overnight asks for a day that has passed, and so gets today.
@@ -54,4 +58,16 @@ export query my_round(staff: Staff, db: State, now: Now) -> Round {
   }
 
   Round { now: present, stops: stops.sorted_by(stop => stop.visit.when) }
+}
+
+// `board` has just the one room.
+pub data RoomDetail { board: Board, daily: List<DailyErrand> }
+
+export query one_room(staff: Staff, db: State, now: Now, guest_id: Text, day: Date?) -> RoomDetail {
+  stay = access.stay(db, staff, guest_id)
+  daily = stay.entries.filter(entry => entry.is_daily).map(entry => agenda.daily(entry.errand))
+  RoomDetail {
+    board: board_of(db, staff, [(guest_id, stay)], day, clock.at(now)),
+    daily: daily.sorted_by(errand => errand.window.earliest),
+  }
 }

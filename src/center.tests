@@ -36,7 +36,9 @@ pub fn checked_in(
   has_routine: Bool = false,
 ) -> (TestClient, Text) {
   since = checkpoint()
-  id = staff.send(Server.rooms.check_in(name, "{name.lower_ascii()}@example.com", room, has_routine))
+  id = staff.send(
+    Server.rooms.check_in(name, "{name.lower_ascii()}@example.com", room, has_routine)
+  )
   anonymous().send(Server.reset.set_password(mailed_code(name, since), "a-password"))
   (signed_in(name), id)
 }

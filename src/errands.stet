@@ -6,7 +6,7 @@ import ../share/clock { ClockTime }
 import ../share/items { Item }
 import ../share/window { Window }
 import ./access
-import ./agenda { DueErrand }
+import ./agenda { DailyErrand, DueErrand }
 import ./entering
 import ./errand { Errand }
 import ./state { State }
@@ -85,5 +85,30 @@ fn stay_with(db: State, staff: Staff, guest_id: Str, seen: Seen<DueErrand>) -> S
   stay = access.stay(db, staff, guest_id)
   day = seen.value.day
   seen.check_unchanged(agenda.due(stay, entering.waiting(stay, seen.value.id, day), day))
+  stay
+}
+
+export mutation retime_daily(
+  staff: Staff,
+  edit db: State,
+  guest_id: Text,
+  seen: Seen<DailyErrand>,
+  earliest: ClockTime,
+  latest: ClockTime,
+) {
+  var stay = stay_with_daily(db, staff, guest_id, seen)
+  entering.retime_daily(edit stay, seen.value.id, checked_window(earliest, latest))
+  db.save_stay(guest_id, stay)
+}
+
+export mutation stop_daily(staff: Staff, edit db: State, guest_id: Text, seen: Seen<DailyErrand>) {
+  var stay = stay_with_daily(db, staff, guest_id, seen)
+  entering.stop_daily(edit stay, seen.value.id)
+  db.save_stay(guest_id, stay)
+}
+
+fn stay_with_daily(db: State, staff: Staff, guest_id: Str, seen: Seen<DailyErrand>) -> Stay {
+  stay = access.stay(db, staff, guest_id)
+  seen.check_unchanged(agenda.daily(entering.daily(stay, seen.value.id)))
   stay
 }

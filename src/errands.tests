@@ -1,7 +1,7 @@
 import test_tabs { BrowserTab, css, role }
 import server/scenarios { wait }
 import ./board { listed_visits }
-import ./center { at_dawn, checked_in, clock_time, enter, hired, today }
+import ./center { at_dawn, busy_morning, checked_in, clock_time, enter, hired, today }
 import ./rooms
 
 with scenarios, test_tabs
@@ -107,5 +107,58 @@ test "an errand isn't moved twice from two screens, or added for a guest who has
     mei.send(Server.rooms.check_out(Seen.of(ann.room)))
     expect enter(yu, ann_id, :tea, "09:00", "10:00") fails e
       and e.message == "That guest has checked out."
+  })
+}
+
+fn charted(tab: BrowserTab) -> List<Text> { tab.texts(css(".chart li.chart-row")) }
+
+test "a room's chart has each errand once, and only those that are unclaimed can be changed" {
+  at_dawn(() => {
+    tab = busy_morning().0.open_tab("/rooms")
+    tab.click("301")
+    expect charted(tab) == [
+      "Breakfast 07:30–08:30",
+      "Lunch 11:30–12:30",
+      "Fresh linens 09:00–16:00",
+      "Diapers 10:00–14:00",
+      "Towels 09:00–13:00 Change time",
+      "Dinner 17:30–18:30 Change time",
+      "Trash pickup 15:00–21:00 Change time",
+    ]
+
+    day = tab.bounding_boxes(css(".chart .track"))[2]
+    linens = tab.bounding_boxes(css(".chart .bar"))[2]
+    hours = [linens.x - day.x, linens.width].map(pixels => (pixels / day.width * 24.0).to_fixed(1))
+    expect hours == ["9.0", "7.0"]
+  })
+}
+
+test "a daily errand is changed or stopped for every day, unless someone has claimed it" {
+  at_dawn(() => {
+    tab = busy_morning().0.open_tab("/rooms")
+    tab.click("301")
+    tab.click("Change Dinner for every day")
+    tab.type("Latest", "19:00")
+    tab.click("Save")
+    for item in ["Breakfast", "Lunch"] {
+      tab.click("Stop bringing {item} every day")
+      tab.click(css("dialog button", text: "Stop"))
+    }
+
+    expect tab.has_text(css("body"), "has to be handed back first")
+    expect tab.texts(css(".daily .errand-label")) == [
+      "Fresh linens 09:00–16:00",
+      "Lunch 11:30–12:30",
+      "Trash pickup 15:00–21:00",
+      "Dinner 17:30–19:00",
+    ]
+
+    tab.click("Day after")
+    tab.click("Add an errand")
+    tab.click("Add")
+    expect listed_visits(tab) == [
+      "12:10 Room 301 Lunch 11:30–12:30 Fresh linens 09:00–16:00 Towels 09:00–18:00",
+      "19:00 Room 301 Dinner 17:30–19:00 Trash pickup 15:00–21:00",
+    ]
   })
 }

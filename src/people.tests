@@ -16,7 +16,8 @@ pub fn invited(name: Str, role: Role = :guest) -> (TestClient, Text) {
 
 fn id_of(staff: TestClient, name: Str) -> Text {
   everyone = staff.send(Server.people.list())
-  copy (everyone.first_where(it => it.email == "{name.lower_ascii()}@example.com") else panic("not listed")).id
+  copy (everyone.first_where(it => it.email == "{name.lower_ascii()}@example.com")
+    else panic("not listed")).id
 }
 
 test "an admin invites someone as staff, demotes them, and disables them"

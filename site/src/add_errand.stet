@@ -18,7 +18,7 @@ table Say           | text: Literal? {
   add_errand        | `Add an errand`
   what              | `What to bring`
   rooms             | `Rooms`
-  room_hint | `Type a room number or a guest's name`
+  room_hint         | `Type a room number or a guest's name`
   all_rooms         | `All rooms`
   daily             | `Every day from then on`
   add               | `Add`

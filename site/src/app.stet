@@ -9,6 +9,7 @@ import ./board_screen
 import ./my_room_screen
 import ./people_screen
 import ./reset_screens
+import ./room_screen
 import ./rooms_screen
 import ./round_screen
 import ./sign_in { SignInForm }

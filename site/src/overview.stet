@@ -9,15 +9,15 @@ import ../../src/board { Board }
 import ./track { Hours, Mark, Marker, Track }
 import ./words
 
-table Say | text: Literal? {
-  errands | `Errands`
-  visits | `Visits`
-  saved | `Knocks saved`
-  resting | `Resting now`
+table Say   | text: Literal? {
+  errands   | `Errands`
+  visits    | `Visits`
+  saved     | `Knocks saved`
+  resting   | `Resting now`
   suggested | `Suggested`
-  claimed | `Claimed`
-  done | `Done`
-  quiet | `Quiet hours`
+  claimed   | `Claimed`
+  done      | `Done`
+  quiet     | `Quiet hours`
 }
 
 Say is translated
@@ -26,7 +26,8 @@ Say is translated
 pub data Knock { at: Slot, mark: Mark, errands: List<DueErrand> }
 
 pub fn knocks_on(agenda: Agenda, day: Date) -> List<Knock> {
-  var knocks = agenda.suggestions.map(it => Knock { at: it.at, mark: :suggested, errands: it.errands })
+  var knocks =
+    agenda.suggestions.map(it => Knock { at: it.at, mark: :suggested, errands: it.errands })
   for visit in agenda.visits {
     if visit.when.day != day or visit.state.status is :called_off { continue }
     mark: Mark = if visit.state.status is :done { :done } else { :claimed }

@@ -34,7 +34,14 @@ view RoomsScreen() at "/rooms" in Shell {
     if @rooms.is_empty() {
       <p class="empty">{say(:no_rooms)}</p>
     } else {
-      <DataTable table={@table} label={say(:rooms)}/>
+      <DataTable table={@table} label={say(:rooms)}>
+        view cell(room, field) {
+          match field {
+            "number" => <a class="row-link" href="/rooms/{room.guest_id}">{room.number}</a>
+            else => "{@table.cell_text(room, field)}"
+          }
+        }
+      </DataTable>
     }
   </main>
 }
