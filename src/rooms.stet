@@ -1,7 +1,6 @@
-// The front desk's work: who is in which room, and checking guests in and out.
+// The front desk's work: checking guests in and out, and moving them between rooms.
 import calls { Edit, Seen }
-import fields
-import server/backend { After, Now, Staff, Tx }
+import server/backend { After, Staff, Tx }
 import server/members
 import server/password_reset
 import ../share/clock
@@ -19,14 +18,8 @@ pub type RoomNumber = stay.RoomNumber
 
 pub data Room { key guest_id: Text, number: RoomNumber, guest: Text }
 
-pub Room is fields.Fields
-
 pub fn describe(db: State, guest_id: Str, saved: Stay) -> Room {
   Room { guest_id, number: saved.room, guest: account.name_of(db, guest_id) }
-}
-
-export query list(staff: Staff, db: State) -> List<Room> {
-  access.all_stays(db, staff).map(((guest_id, saved)) => describe(db, guest_id, saved))
 }
 
 // Gives a guest a room, and mails her an invitation unless she has a password already. Checking the

@@ -1,7 +1,8 @@
 import tasks
 import test_tabs { BrowserTab, css }
-import server/scenarios { anonymous }
-import ./center { at_dawn, checked_in, hired }
+import server/scenarios { anonymous, becomes_true }
+import ./board
+import ./center { at_dawn, busy_morning, checked_in, hired, room_day }
 import ./people { invited }
 
 with scenarios
@@ -16,8 +17,8 @@ fn check_in_by_form(tab: BrowserTab, name: Str, email: Str, room: Str) {
 test "staff begin with no rooms, and nobody else may list them" with test_tabs {
   at_dawn(() => {
     expect hired("mei").open_tab("/rooms").is_visible("Nobody is checked in yet.")
-    expect invited("ann").0.send(Server.rooms.list()) fails e and e.kind is :forbidden
-    expect anonymous().send(Server.rooms.list()) fails e and e.kind is :signed_out
+    expect invited("ann").0.send(Server.board.show(none)) fails e and e.kind is :forbidden
+    expect anonymous().send(Server.board.show(none)) fails e and e.kind is :signed_out
   })
 }
 
@@ -29,7 +30,7 @@ test "the front desk checks guests in, and they're listed by room" with test_tab
       check_in_by_form(tab, name, "{name}@example.com", room)
     }
 
-    expect tab.texts(css("tbody tr")) == ["901 bo", "1001 ann"]
+    expect tab.texts(css("tbody tr")) == ["901 bo 08:30", "1001 ann 08:30"]
   })
 }
 
@@ -70,14 +71,14 @@ test "a guest can move to a free room, check out, and come back to her account" 
   at_dawn(() => {
     mei = hired("mei")
     ((_, ann_id), _) = (checked_in(mei, "ann", "301"), checked_in(mei, "bo", "302"))
-    in_301 = copy mei.send(Server.rooms.list())[0]
+    in_301 = copy room_day(mei, ann_id).room
     expect mei.send(Server.rooms.move(ann_id, Edit.of("301", "302"))) fails e
       and e.message == "That room already has a guest."
     expect mei.send(Server.rooms.move(ann_id, Edit.of("301", "a1"))) == "A1"
     expect mei.send(Server.rooms.check_out(Seen.of(in_301))) fails e
       and e.code == "changed_elsewhere"
     mei.send(Server.rooms.check_out(Seen.of(Room { ..in_301, number: "A1" })))
-    expect mei.send(Server.rooms.list()).map(room => room.guest) == ["bo"]
+    expect mei.send(Server.board.show(none)).rooms.map(it => it.room.guest) == ["bo"]
     expect mei.send(Server.rooms.check_in("ann", "ann@example.com", "301", false)) == ann_id
   })
 }
@@ -88,5 +89,27 @@ test "a guest's invitation can't be withdrawn while she has a room" {
     ann_id = mei.send(Server.rooms.check_in("ann", "ann@example.com", "301", false))
     expect mei.send(Server.people.withdraw(ann_id)) fails e
       and e.message.contains("Check this guest out")
+  })
+}
+
+test "the list shows each room's state, and its menu moves a guest or checks her out"
+    with test_tabs {
+  at_dawn(() => {
+    (mei, ann) = busy_morning()
+    (tab, guest) = (mei.open_tab("/rooms"), ann.open_tab("/"))
+    tab.click("More for room 301")
+    tab.click("Move to another room")
+    tab.type("Room number", "302")
+    tab.click("Save")
+    expect tab.has_text(css("dialog"), "That room already has a guest.")
+    tab.type("Room number", "402")
+    tab.click("Save")
+    tab.click("More for room 501")
+    tab.click("Check out")
+    tab.click(css("dialog button", text: "Check out"))
+    expect tab.texts(css("tbody tr"))
+      == ["302 Pei-Shan 12:30 1 errand flagged", "305 Ya-Ting 11:15 Resting now", "402 Ann 12:10"]
+
+    expect becomes_true(5s, () => guest.is_visible("Room 402"))
   })
 }

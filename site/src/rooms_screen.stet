@@ -1,25 +1,48 @@
 // The front desk's list of who is in which room.
+import fields
 import icons { Icon }
 import messages
 import extra/data_table { DataTable }
-import ../../src/rooms
+import ../../share/clock { When }
+import ../../src/board { RoomDay }
+import ../../src/rooms { Room }
 import ./check_in_dialog { CheckInDialog }
 import ./layout { Shell }
+import ./overview
+import ./room_menu { RoomMenu }
+import ./visit_parts { RestingBadge }
 
-table Say  | text: Literal? {
-  rooms    | `Rooms`
-  room     | `Room`
-  guest    | `Guest`
-  check_in | `Check in a guest`
-  no_rooms | `Nobody is checked in yet.`
+table Say             | text: Literal? {
+  rooms               | `Rooms`
+  room                | `Room`
+  guest               | `Guest`
+  next_knock          | `Next knock today`
+  status              | `Status`
+  actions             | `Actions`
+  flagged(count: Int) | `{count, plural, one {# errand flagged} other {# errands flagged}}`
+  check_in            | `Check in a guest`
+  no_rooms            | `Nobody is checked in yet.`
 }
 
 Say is translated
 
+data Row { room: Room, next_knock: Text, is_quiet_now: Bool, flag_count: Int }
+
+Row is fields.Fields
+
+fn row_for(shown: RoomDay, now: When) -> Row {
+  knocks = overview.knocks_on(shown.agenda, now.day)
+  next = knocks.first_where(knock => knock.mark is not :done and knock.at >= now.slot)
+  Row {
+    room: shown.room,
+    next_knock: next.map(knock => clock.text(knock.at)) else "",
+    is_quiet_now: shown.agenda.is_quiet_now,
+    flag_count: shown.agenda.flags.size,
+  }
+}
+
 view RoomsScreen() at "/rooms" in Shell {
-  live rooms = await Server.rooms.list()
-  live columns = [data_table.column("number", say(:room)), data_table.column("guest", say(:guest))]
-  live table = data_table.table(@rooms, room => room.guest_id, @columns)
+  live board = await Server.board.show(none)
   var is_checking_in = false
 
   <title>{say(:rooms)}</title>
@@ -27,21 +50,44 @@ view RoomsScreen() at "/rooms" in Shell {
     <header>
       <h1>{say(:rooms)}</h1>
       <button class="primary" on.click={@is_checking_in = true}>
-        <Icon name={icons.user_plus}/>{say(:check_in)}
+        <Icon name={icons.user_plus}/>
+        {say(:check_in)}
       </button>
     </header>
     if @is_checking_in { <CheckInDialog on.close={@is_checking_in = false}/> }
-    if @rooms.is_empty() {
+    if @board.rooms.is_empty() {
       <p class="empty">{say(:no_rooms)}</p>
     } else {
-      <DataTable table={@table} label={say(:rooms)}>
-        view cell(room, field) {
-          match field {
-            "number" => <a class="row-link" href="/rooms/{room.guest_id}">{room.number}</a>
-            else => "{@table.cell_text(room, field)}"
-          }
-        }
-      </DataTable>
+      <RoomsTable rows={@board.rooms.map(shown => row_for(shown, @board.now))}/>
     }
   </main>
+}
+
+view RoomsTable(rows: List<Row>) {
+  live columns = [
+    data_table.column("room.number", say(:room)),
+    data_table.column("room.guest", say(:guest)),
+    data_table.column("next_knock", say(:next_knock)),
+    data_table.column("status", say(:status), has_data: false),
+    data_table.actions_column(say(:actions)),
+  ]
+  live table = data_table.table(rows, row => row.room.guest_id, @columns)
+
+  <DataTable table={@table} label={say(:rooms)}>
+    view cell(row, field) {
+      match field {
+        "room.number" => <a class="row-link" href="/rooms/{row.room.guest_id}">{row.room.number}</a>
+        "status" => {
+          <span class="row">
+            if row.is_quiet_now { <RestingBadge/> }
+            if row.flag_count > 0 {
+              <span class="badge warning">{say(:flagged(row.flag_count))}</span>
+            }
+          </span>
+        }
+        "actions" => <RoomMenu room={row.room}/>
+        else => "{@table.cell_text(row, field)}"
+      }
+    }
+  </DataTable>
 }
