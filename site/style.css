@@ -33,7 +33,12 @@
 }
 
 /* Signing in */
-.sign-in { width: 100%; max-width: 24rem; margin-inline: auto }
+.doorstep { display: grid; grid-template-columns: minmax(0, 24rem); place-content: center; align-items: center; gap: 1.5rem 4rem; box-sizing: border-box; min-height: 100dvh; padding: 1.5rem; background: radial-gradient(60rem 40rem at 15% 0, var(--quiet-fill), transparent) }
+.doorstep h1, .sign-in-again h1 { margin: 0; font-size: 1.5rem }
+.welcome > svg { width: 3.5rem; height: 3.5rem; color: var(--quiet); stroke-width: 1.25 }
+.welcome p { margin: 0.75rem 0; color: var(--muted-foreground); font-size: 1.0625rem }
+.welcome .welcome-title { color: var(--foreground); font: 700 clamp(2rem, 5vw, 3rem) / 1.1 var(--font-heading) }
+@media (min-width: 56rem) { .doorstep { grid-template-columns: 24rem 24rem } }
 .signed-out { visibility: hidden }
 .sign-in-again { width: 26rem; border: 0; background: none; box-shadow: none }
 .sign-in-again[open] { display: grid; gap: 1rem }

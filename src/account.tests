@@ -1,5 +1,5 @@
 // Scenes get their users from `signed_in`, and from `invited` in people.tests.
-import test_tabs { BrowserTab, open_tab }
+import test_tabs { BrowserTab, open_tab, role }
 import server/scenarios { Checkpoint, TestClient, anonymous, as_user, becomes_true, last_as_reply }
 import ./main { play }
 import ./people { invited }
@@ -22,7 +22,7 @@ pub fn signed_in(name: Str) -> TestClient {
 pub fn sign_in_by_form(tab: BrowserTab, name: Str, password: Str) {
   tab.type("Email", "{name}@example.com")
   tab.type("Password", password)
-  tab.click("Sign in")
+  tab.click(role(:button, "Sign in"))
 }
 
 test "signing in takes the right password, which its owner can change" with scenarios, test_tabs {
@@ -36,5 +36,15 @@ test "signing in takes the right password, which its owner can change" with scen
     tab.type("New password", "another-password")
     tab.click("Change password")
     expect tab.is_visible("Your password has been changed.")
+  })
+}
+
+test "signing out clears every tab" with scenarios, test_tabs {
+  play(() => {
+    tab = open_tab("/")
+    sign_in_by_form(tab, "admin", "a-password")
+    expect tab.address() == "/board"
+    open_tab("/").click("Sign out")
+    expect tab.is_visible("Forgot your password?") and not tab.is_visible("Board")
   })
 }

@@ -1,38 +1,52 @@
 // A user's own account.
+import messages
 import ../../src/account
 import ./layout { Field, Shell }
+
+table Say      | text: Literal? {
+  your_account | `Your account`
+  back         | `Back`
+  old_password | `Current password`
+  new_password | `New password`
+  change       | `Change password`
+  changed      | `Your password has been changed.`
+}
+
+Say is translated
 
 view AccountScreen() at "/account" in Shell {
   var is_changed = false
 
-  <title>"Your account"</title>
-  <h1>"Your account"</h1>
-  <form
-    class="card"
-    on.submit={
-      @is_changed = false
-      await Server.account.change_password(form)
-      form.reset()
-      @is_changed = true
-    }
-  >
-    <Field
-      label="Current password"
-      name="old_password"
-      type="password"
-      required
-      autocomplete="current-password"
-    />
-    <Field
-      label="New password"
-      name="new_password"
-      type="password"
-      required
-      autocomplete="new-password"
-    />
-    <button class="primary">"Change password"</button>
-    <p role="status">
-      if @is_changed { "Your password has been changed." }
-    </p>
-  </form>
+  <title>{say(:your_account)}</title>
+  <main class="flow narrow">
+    <header><h1>{say(:your_account)}</h1><a class="button" href="/">{say(:back)}</a></header>
+    <form
+      class="card"
+      on.submit={
+        @is_changed = false
+        await Server.account.change_password(form)
+        form.reset()
+        @is_changed = true
+      }
+    >
+      <Field
+        label={say(:old_password)}
+        name="old_password"
+        type="password"
+        required
+        autocomplete="current-password"
+      />
+      <Field
+        label={say(:new_password)}
+        name="new_password"
+        type="password"
+        required
+        autocomplete="new-password"
+      />
+      <button class="primary">{say(:change)}</button>
+      <p role="status">
+        if @is_changed { {say(:changed)} }
+      </p>
+    </form>
+  </main>
 }

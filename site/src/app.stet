@@ -1,5 +1,6 @@
 // The page. Each screen is a view with an address, in one of the files that's imported here.
 import calls { CallError }
+import messages
 import router
 import site
 import ../../src/account
@@ -12,7 +13,13 @@ import ./reset_screens
 import ./room_screen
 import ./rooms_screen
 import ./round_screen
-import ./sign_in { SignInForm }
+import ./sign_in { Doorstep, SignInForm }
+
+table Say     | text: Literal? {
+  go_to_start | `Go to the start`
+}
+
+Say is translated
 
 const config = site.Config {}
 
@@ -29,11 +36,11 @@ view Home() at "/" in Shell {
 view ErrorPage(error: CallError) at else in Layout {
   // If a session has just ended, the layout is already offering a sign-in.
   if error.kind is :signed_out and not Server.session_ended {
-    <main class="flow narrow"><SignInForm/></main>
+    <Doorstep><SignInForm/></Doorstep>
   } else {
-    <main class="flow narrow">
+    <Doorstep>
       <h1>{error.message}</h1>
-      <a href="/">"Go to the start"</a>
-    </main>
+      <a class="button" href="/">{say(:go_to_start)}</a>
+    </Doorstep>
   }
 }
