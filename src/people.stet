@@ -1,29 +1,32 @@
-// What staff and admins do to other people's accounts. Each can change those of a lower rank, and
-// admins can also demote or disable each other. Nobody can change their own, so an admin is always
-// left.
+// What staff and managers do to other people's accounts. Each can change those of a lower rank, and
+// managers can also demote or disable each other. Nobody can change their own, so a manager is
+// always left.
 //
 // Nothing here sets a password or an address, since whoever can do that can sign in as anyone, and
 // read what's private to them. People choose their own passwords, by a link that's mailed to them.
 import calls
+import fields
 import server/backend { After, Staff, Tx }
 import server/members
 import server/password_reset
+import ./access
 import ./account
 import ./account { UserName }
 import ./account_mail
 import ./roles
 import ./roles { Role }
 import ./state { database, State }
+import ./stay { Stay }
 
-// If the role went to whoever joined first, a stranger could take over a new server. If no admin
+// If the role went to whoever joined first, a stranger could take over a new server. If no manager
 // can sign in, a new ADMIN_EMAIL adds another, who can then disable the old ones.
-pub fn add_first_admin() {
+pub fn add_first_manager() {
   members.add_admin_from_env_with(
     "ADMIN_EMAIL",
     "ADMIN_PASSWORD",
     database,
     Role.manager.rank(),
-    (draft, admin) => { draft.state.names.insert(admin.id, "Manager") },
+    (draft, manager) => { draft.state.names.insert(manager.id, "Manager") },
   )
 }
 
@@ -36,6 +39,8 @@ pub data Person {
   is_disabled: Bool,
   may_change: Bool,
 }
+
+pub Person is fields.Fields
 
 export query list(staff: Staff) -> List<Person> {
   database.members().list().items.map(member => Person {
@@ -81,22 +86,32 @@ export mutation withdraw(staff: Staff, edit db: State, edit tx: Tx, id: Text) {
   db.names.remove(id)
 }
 
-export mutation set_role(staff: Staff, edit _db: State, edit tx: Tx, id: Text, role: Role) {
+export mutation set_role(staff: Staff, edit db: State, edit tx: Tx, id: Text, role: Role) {
   roles.check_at_least(staff.role, :manager)
   members.set_role(edit tx, id, role.rank(), members.as_staff(staff), database)
+  if role is :guest { hand_back_round(staff, edit db, id) }
 }
 
-// For someone who has left. They're signed out and can't sign in, and their rows stay.
+// For someone who has left. They're signed out and can't sign in.
 export mutation set_disabled(
   staff: Staff,
-  edit _db: State,
+  edit db: State,
   edit tx: Tx,
   id: Text,
   is_disabled: Bool,
 ) {
   if is_disabled {
     members.disable(edit tx, id, members.as_staff(staff), database)
+    hand_back_round(staff, edit db, id)
   } else {
     members.enable(edit tx, id, members.as_staff(staff), database)
+  }
+}
+
+// Someone who is no longer on the staff can't make their visits, so those go back on the board.
+fn hand_back_round(staff: Staff, edit db: State, leaver_id: Str) {
+  for (guest_id, stay) in access.all_stays(db, staff) {
+    kept = stay.visits.filter(visit => visit.staff_id != leaver_id or visit.status is :done)
+    if kept.size < stay.visits.size { db.save_stay(guest_id, Stay { ..stay, visits: kept }) }
   }
 }

@@ -1,12 +1,14 @@
-import test_tabs { open_tab }
+import test_tabs { css }
 import server/scenarios { TestClient, anonymous, checkpoint }
 import ./account { mailed_code, signed_in }
+import ./center { at_dawn, checked_in, claiming_next, room_day, seen_visit }
 import ./main { play }
 import ./people
 import ./reset
 import ./roles { Role }
+import ./visits
 
-// Returns someone whom the admin has invited, and their account's id.
+// Returns someone whom the manager has invited, and their account's id.
 pub fn invited(name: Str, role: Role = :guest) -> (TestClient, Text) {
   (admin, since) = (signed_in("admin"), checkpoint())
   admin.send(Server.people.invite(name, "{name.lower_ascii()}@example.com", role))
@@ -20,27 +22,32 @@ fn id_of(staff: TestClient, name: Str) -> Text {
     else panic("not listed")).id
 }
 
-test "an admin invites someone as staff, demotes them, and disables them"
+test "a manager invites someone as staff, demotes them, and disables them"
     with scenarios, test_tabs {
   play(() => {
-    (office, since) = (signed_in("admin").open_tab("/account"), checkpoint())
+    (office, since) = (signed_in("admin").open_tab("/"), checkpoint())
     office.click("People")
-    office.type("Their name", "ann")
-    office.type("Their email", "ann@example.com")
-    office.type("Their role", "staff")
+    office.click("Invite staff")
+    office.type(test_tabs.role(:field, "Name"), "ann")
+    office.type(test_tabs.role(:field, "Email"), "ann@example.com")
     office.click("Invite")
+    expect office.texts(css("tbody tr"))
+      == ["Manager admin@example.com Manager", "ann ann@example.com Staff Invited"]
     anonymous().send(Server.reset.set_password(mailed_code("ann", since), "a-password"))
 
     ann = signed_in("ann")
     expect ann.send(Server.people.list()).size == 2
-    office.click("Make ann@example.com guest")
+    for step in ["More for ann@example.com", "Change role to Guest", "Change role"] {
+      office.click(step)
+    }
+
     expect ann.send(Server.people.list()) fails e and e.kind is :forbidden
-    office.click("Disable ann@example.com")
+    for step in ["More for ann@example.com", "Disable"] { office.click(step) }
     expect ann.send(Server.people.list()) fails e and e.kind is :signed_out
   })
 }
 
-test "staff can't give a role, or change their equals or an admin" with scenarios {
+test "staff can't give a role, or change their equals or a manager" with scenarios {
   play(() => {
     ((ann, _), _) = (invited("ann", :staff), invited("bo", :staff))
     inviting = Server.people.invite("cy", "cy@example.com", :staff)
@@ -51,11 +58,30 @@ test "staff can't give a role, or change their equals or an admin" with scenario
   })
 }
 
-test "an admin can disable another, even the first, but not themselves" with scenarios {
+test "a manager can disable another, even the first, but not themselves" with scenarios {
   play(() => {
     ((ann, ann_id), first) = (invited("ann", :manager), signed_in("admin"))
     ann.send(Server.people.set_disabled(id_of(ann, "admin"), true))
     expect first.send(Server.people.list()) fails e and e.kind is :signed_out
     expect ann.send(Server.people.set_disabled(ann_id, true)) fails e and e.kind is :forbidden
+  })
+}
+
+test "when someone leaves the staff, their unfinished visits go back on the board" with scenarios {
+  at_dawn(() => {
+    ((mei, mei_id), manager) = (invited("mei", :staff), signed_in("admin"))
+    (_, ann_id) = checked_in(mei, "ann", "301", has_routine: true)
+    for claimer in [copy mei, copy mei, copy manager] {
+      claimer.send(claiming_next(claimer, ann_id))
+    }
+
+    mei.send(Server.visits.finish(ann_id, seen_visit(mei, ann_id)))
+    manager.send(
+      each(Server.people.set_disabled(mei_id, true), Server.people.set_role(mei_id, :guest))
+    )
+    left = copy room_day(manager, ann_id).agenda
+    expect left.visits.map(it => "{it.staff} {it.state.status.name}")
+      == ["mei done", "Manager claimed"]
+    expect left.suggestions.size == 1
   })
 }
