@@ -7,7 +7,7 @@
   --radius: 0.75rem;
   --font-sans: system-ui, "PingFang TC", "Noto Sans TC", "Microsoft JhengHei", "Liberation Sans", sans-serif;
   --font-heading: Georgia, "Noto Serif TC", "Songti TC", "Liberation Serif", serif;
-  --background: #fcf8f4;
+  --paper: #fcf8f4;
   --meal: #a55a12;
   --linen: #2b6f94;
   --supply: #3f7550;
@@ -20,7 +20,7 @@
 
 @media screen and (prefers-color-scheme: dark) {
   :root {
-    --background: #191514;
+    --paper: var(--background);
     --meal: #f0b26b;
     --linen: #8cc6e6;
     --supply: #94d0a4;
@@ -46,6 +46,7 @@
 .sign-in-again::backdrop { background: var(--background) }
 
 /* The frame */
+body { background: var(--paper) }
 .own-account { display: flex; align-items: center; gap: 0.5rem; color: inherit; text-decoration: none }
 .day-picker { display: flex; align-items: center; border: 1px solid var(--border); border-radius: var(--radius); background: var(--card) }
 .day-picker strong { min-width: 5.5rem; text-align: center }
@@ -106,6 +107,7 @@ dialog:has(.item-choices) { width: 44rem }
 .item-choices input { position: absolute; inset: 0; width: 100%; height: 100%; margin: 0; opacity: 0; cursor: inherit }
 .item-choices label:has(:checked) { border-color: var(--primary); background: color-mix(in oklab, var(--primary) 10%, transparent) }
 .item-choices label:has(:focus-visible) { outline: 2px solid var(--ring) }
+.quiet-summary { margin: 0; color: var(--quiet) }
 .errand-buttons { display: flex; align-items: center; gap: 0.25rem }
 
 /* Flags */
@@ -173,7 +175,7 @@ main.my-room { max-width: 64rem }
 /* One room */
 .card > h2 { margin: 0 }
 .chart { gap: 0.5rem }
-.chart > ul, .daily { display: grid; gap: 0.375rem; margin: 0; padding: 0; list-style: none }
+.chart-rows, .daily { display: grid; gap: 0.375rem; margin: 0; padding: 0; list-style: none }
 .chart-row { display: grid; grid-template-columns: 15rem 1fr 9.25rem; align-items: center; gap: 0.25rem 0.75rem }
 .chart-row > :is(.track, .hours) { grid-column: 2 }
 .chart-row > .errand-buttons { justify-content: end }
@@ -183,7 +185,7 @@ main.my-room { max-width: 64rem }
 .daily .errand-label { flex: 1 }
 
 @media (max-width: 52rem) {
-  .chart > ul { gap: 0.875rem }
+  .chart-rows { gap: 0.875rem }
   .chart-row { grid-template-columns: 1fr auto }
   .chart-row > :is(.track, .hours) { grid-column: 1 / -1; order: 1 }
 }

@@ -126,6 +126,7 @@ test "a room's chart has each errand once, and only those that are unclaimed can
       "Trash pickup 15:00–21:00 Change time",
     ]
 
+    expect tab.is_visible("Quiet on this day: 00:00–07:00, 12:15–15:00, and 22:00–00:00")
     day = tab.bounding_boxes(css(".chart .track"))[2]
     linens = tab.bounding_boxes(css(".chart .bar"))[2]
     hours = [linens.x - day.x, linens.width].map(pixels => (pixels / day.width * 24.0).to_fixed(1))

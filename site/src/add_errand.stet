@@ -44,6 +44,7 @@ view ErrandForm(rooms: [Room], day: Date, now: When, on.close) {
   var item = Item.towels
   var opened = now
 
+  // allow(unchecked-edit): this only adds, and its fields start with suggestions.
   <form
     on.submit={
       await Server.errands.add(form)

@@ -4,6 +4,7 @@ import icons { Icon }
 import messages
 import time { Date }
 import widgets/dialog
+import ../../share/window { Window }
 import ../../src/agenda { DueErrand }
 import ../../src/errands
 import ../../src/rooms { Room }
@@ -23,7 +24,7 @@ table Say                                 | text: Literal? {
 
 Say is translated
 
-pub view ErrandButtons(room: Room, errand: DueErrand, today: Date) {
+pub view ErrandButtons(room: Room, quiet: [Window], errand: DueErrand, today: Date) {
   live decision = calls.deciding_on(errand)
   live item = words.item_name(errand.item)
   live note = if errand.is_daily { say(:only_this_day) } else { "" }
@@ -61,6 +62,7 @@ pub view ErrandButtons(room: Room, errand: DueErrand, today: Date) {
           }
         >
           if errand.is_daily { <p class="muted">{@note}</p> }
+          <p class="quiet-summary">{words.quiet_summary(quiet)}</p>
           <div class="timing">
             <DayField day={max(errand.day, today)} today={today}/>
             <WindowFields window={errand.window}/>

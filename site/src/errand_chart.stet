@@ -26,12 +26,13 @@ pub view ErrandChart(shown: RoomDay, day: Date, now: When) {
 
   <div class="card stack chart">
     <h2>{say(:heading)}</h2>
+    <p class="quiet-summary">{words.quiet_summary(shown.agenda.quiet)}</p>
     <div class="chart-row"><Hours/></div>
     if @knocks.is_empty() and @flagged.is_empty() {
       <div class="chart-row"><Track quiet={shown.agenda.quiet} day={day} now={now}/></div>
       <p class="muted">{say(:no_errands)}</p>
     }
-    <ul>
+    <ul class="chart-rows">
       for (errand, knock) in rows(@knocks, @flagged) key "{errand.id} {day}" {
         <li class="chart-row">
           <ErrandLabel errand={errand}/>
@@ -39,7 +40,12 @@ pub view ErrandChart(shown: RoomDay, day: Date, now: When) {
             <Bar errand={errand} knock={knock}/>
           </Track>
           if not @held_ids.has(errand.id) {
-            <ErrandButtons room={shown.room} errand={errand} today={now.day}/>
+            <ErrandButtons
+              room={shown.room}
+              quiet={shown.agenda.quiet}
+              errand={errand}
+              today={now.day}
+            />
           }
         </li>
       }

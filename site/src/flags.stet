@@ -31,7 +31,12 @@ pub view Flags(rooms: [RoomDay], now: When) {
               <a href="/rooms/{it.room.guest_id}">{words.room_name(it.room.number)}</a>
               <ErrandLabel errand={flag.errand}/>
               <span class="reason">{reason(flag, now)}</span>
-              <ErrandButtons room={it.room} errand={flag.errand} today={now.day}/>
+              <ErrandButtons
+                room={it.room}
+                quiet={it.agenda.quiet}
+                errand={flag.errand}
+                today={now.day}
+              />
             </li>
           }
         }

@@ -79,7 +79,7 @@ view PeopleTable(everyone: List<Person>, is_manager: Bool) {
     data_table.column("status", say(:status), has_data: false),
     data_table.actions_column(say(:actions)),
   ]
-  live table = data_table.table(everyone, person => person.id, @columns, default_sort: "-role,name")
+  live table = data_table.table(everyone, person => person.id, @columns, default_sort: "-role")
 
   <DataTable table={@table} label={say(:people)}>
     view cell(person, field) {

@@ -68,6 +68,7 @@ pub view DailyQuietHours(periods: [QuietHours]) {
         </li>
       }
     </ul>
+    // allow(unchecked-edit): this only adds, and its fields start with an example.
     <form
       on.submit={
         await Server.my_room.add_quiet_hours(form)

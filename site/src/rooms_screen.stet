@@ -32,10 +32,10 @@ Row is fields.Fields
 
 fn row_for(shown: RoomDay, now: When) -> Row {
   knocks = overview.knocks_on(shown.agenda, now.day)
-  next = knocks.first_where(knock => knock.mark is not :done and knock.at >= now.slot)
+  to_come = knocks.filter(knock => knock.mark is not :done and knock.at >= now.slot)
   Row {
     room: shown.room,
-    next_knock: next.map(knock => clock.text(knock.at)) else "",
+    next_knock: if to_come.first() is some(next) { clock.text(next.at) } else { "" },
     is_quiet_now: shown.agenda.is_quiet_now,
     flag_count: shown.agenda.flags.size,
   }

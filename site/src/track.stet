@@ -3,6 +3,7 @@ import messages
 import time { Date }
 import ../../share/clock { Slot, When }
 import ../../share/window { Window }
+import ./words
 
 table Say                        | text: Literal? {
   quiet(from: Text, until: Text) | `Quiet from {from} to {until}`
@@ -34,8 +35,7 @@ pub view Track(quiet: [Window], day: Date, now: When, children: view()) {
 }
 
 fn quiet_text(stretch: Window) -> Text {
-  end = (stretch.latest + 1) % clock.slots_per_day
-  say(:quiet(clock.text(stretch.earliest), clock.text(end)))
+  say(:quiet(clock.text(stretch.earliest), words.end_text(stretch)))
 }
 
 pub type Mark = suggested | claimed | done

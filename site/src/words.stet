@@ -22,6 +22,8 @@ table Say            | text: Literal? {
   toiletries         | `Toiletries`
   parcel             | `Parcel`
   trash              | `Trash pickup`
+  no_quiet           | `No quiet hours on this day`
+  quiet(times: Text) | `Quiet on this day: {times}`
   today              | `Today`
   tomorrow           | `Tomorrow`
   room(number: Text) | `Room {number}`
@@ -60,6 +62,14 @@ pub fn day_name(day: Date, today: Date) -> Text {
 
 pub fn window_text(window: Window) -> Text {
   "{clock.text(window.earliest)}–{clock.text(window.latest)}"
+}
+
+// The time at which a stretch of quiet slots is over.
+pub fn end_text(stretch: Window) -> Text { clock.text((stretch.latest + 1) % clock.slots_per_day) }
+
+pub fn quiet_summary(stretches: [Window]) -> Text {
+  if stretches.is_empty() { return say(:no_quiet) }
+  say(:quiet(locale.list(stretches.map(it => "{clock.text(it.earliest)}–{end_text(it)}"))))
 }
 
 pub view ItemIcon(item: Item) {
