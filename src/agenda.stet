@@ -50,7 +50,7 @@ pub data Agenda {
 pub fn of(db: State, viewer: Author, stay: Stay, day: Date, now: When) -> Agenda {
   plan = stay.plan(day, now)
   left_over = if day == now.day { left_from_earlier_days(stay, day) } else { [] }
-  visits = stay.visits.filter(visit => is_listed(visit, viewer, day, now.day))
+  visits = stay.visits.filter(visit => is_listed(visit, day, now.day))
   Agenda {
     quiet: stay.quiet.stretches_on(day),
     is_quiet_now: stay.quiet.covers(now),
@@ -73,11 +73,13 @@ fn flag(errand: DueErrand, now: When) -> Flag {
   Flag { errand, reason: if is_overdue { :overdue } else { :quiet_hours } }
 }
 
-// Today's agenda keeps the unfinished business of earlier days. A visit that was called off is
-// only news to the person who had claimed it.
-fn is_listed(visit: Visit, viewer: Author, day: Date, today: Date) -> Bool {
-  if visit.status is :called_off and visit.staff_id != viewer.id { return false }
-  visit.when.day == day or (day == today and visit.when.day < today and visit.status is not :done)
+// Today's agenda keeps the visits that are still claimed from earlier days.
+fn is_listed(visit: Visit, day: Date, today: Date) -> Bool {
+  match visit.status {
+    :claimed => visit.when.day == day or (day == today and visit.when.day < today)
+    :done => visit.when.day == day
+    :called_off => false
+  }
 }
 
 // `plan` is the plan for `day`.

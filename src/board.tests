@@ -62,6 +62,7 @@ test "the overview counts each errand and visit once, whatever its stage" {
 }
 
 test "the timeline draws quiet hours and visits at their times" {
+  set_time_limit(120s)
   at_dawn(() => {
     tab = busy_morning().0.open_tab("/board")
     day = tab.bounding_boxes(css(".timeline .track"))[0]

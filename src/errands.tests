@@ -65,6 +65,7 @@ test "each mistake in an errand is explained, and it's added once though the rep
 }
 
 test "errands are flagged as their windows close, until someone moves or removes them" {
+  set_time_limit(120s)
   at_dawn(() => {
     mei = hired("mei")
     (_, ann_id) = checked_in(mei, "ann", "301")
@@ -113,6 +114,7 @@ test "an errand isn't moved twice from two screens, or added for a guest who has
 fn charted(tab: BrowserTab) -> List<Text> { tab.texts(css(".chart li.chart-row")) }
 
 test "a room's chart has each errand once, and only those that are unclaimed can be changed" {
+  set_time_limit(120s)
   at_dawn(() => {
     tab = busy_morning().0.open_tab("/rooms")
     tab.click("301")

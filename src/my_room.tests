@@ -36,7 +36,7 @@ test "if a claim races with quiet hours, no visit is left standing in them" {
     racing = [claiming_next(mei, ann_id), Server.my_room.rest_now(240)]
     simulate(only: [], () => {
       replies = tasks.map_index(2, i => senders[i].post_call(racing[i]))
-      statuses = room_day(mei, ann_id).agenda.visits.map(it => it.state.status.name)
+      statuses = mei.send(Server.board.my_round()).stops.map(it => it.visit.state.status.name)
       expect replies[1].status() == 200
       expect statuses.join("") == if replies[0].status() == 200 { "called_off" } else { "" }
     })
@@ -154,5 +154,37 @@ test "a rest calls off a claimed visit, and whoever claimed it is told on any sc
     expect desk.texts(css(".flags .reason")) == ["Only quiet hours are left in its window"]
     guest.click("I'm up now")
     expect becomes_true(5s, () => desk.is_visible("Claim room 301 at 07:30"))
+  })
+}
+
+test "a visit that's a little late is still the next knock" with test_tabs {
+  set_time_limit(120s)
+  at_dawn(() => {
+    mei = hired("mei")
+    (ann, ann_id) = checked_in(mei, "ann", "301", has_routine: true)
+    mei.send(claiming_next(mei, ann_id))
+    wait(3h)
+    tab = ann.open_tab("/")
+    expect tab.texts(css("h1")) == ["Next knock at 08:30"]
+    wait(6m)
+    expect tab.texts(css("h1")) == ["Next knock at 12:30"]
+    tab.close()
+    wait(13h)
+    expect ann.open_tab("/").texts(css("h1")) == ["Next knock tomorrow at 08:30"]
+  })
+}
+
+test "someone who had already been to the room can finish a visit that was called off"
+    with test_tabs {
+  at_dawn(() => {
+    mei = hired("mei")
+    (ann, ann_id) = checked_in(mei, "ann", "301")
+    enter(mei, ann_id, :tea, "06:00", "06:15")
+    mei.send(claiming_next(mei, ann_id))
+    ann.send(Server.my_room.rest_now(60))
+    expect room_day(mei, ann_id).agenda.visits.is_empty()
+    mei.open_tab("/round").click("I'd already been")
+    after = copy room_day(mei, ann_id).agenda
+    expect after.flags.is_empty() and after.visits[0].state.status is :done
   })
 }

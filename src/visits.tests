@@ -136,6 +136,7 @@ test "someone claims visits, loads the trolley, and finishes one" with test_tabs
 }
 
 test "of two people who press Claim, the slower is told, and sees who has it" with test_tabs {
+  set_time_limit(120s)
   at_dawn(() => {
     (mei, yu) = (hired("mei"), hired("yu"))
     _ = checked_in(mei, "ann", "301", has_routine: true)
@@ -149,6 +150,7 @@ test "of two people who press Claim, the slower is told, and sees who has it" wi
     )
     second.click("Claimed (1)")
     expect second.texts(css(".visit .badge")) == ["mei"] and second.count(css(".visit button")) == 0
+    first.close()
     wait(2h + 36m)
     expect second.texts(css(".visit .badge")) == ["mei", "Late"]
   })

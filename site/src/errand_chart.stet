@@ -21,7 +21,7 @@ pub view ErrandChart(shown: RoomDay, day: Date, now: When) {
   live knocks = overview.knocks_on(shown.agenda, day)
   live flagged = shown.agenda.flags.map(flag => flag.errand).filter(errand => errand.day == day)
   live held_ids = shown.agenda.visits
-    .filter(visit => visit.when.day == day and visit.state.status is not :called_off)
+    .filter(visit => visit.when.day == day)
     .flat_map(visit => visit.errands.map(errand => errand.id))
 
   <div class="card stack chart">

@@ -18,6 +18,7 @@ table Say                         | text: Literal? {
   next_knock_tomorrow(time: Text) | `Next knock tomorrow at {time}`
   no_knocks                       | `No more knocks are planned for today or tomorrow`
   nothing_planned                 | `Nothing is planned.`
+  may_move                        | `An expected time can still change, but never into your quiet hours.`
   expected                        | `Expected`
   claimed(staff: Text)            | `{staff} is coming`
   done                            | `Done`
@@ -48,9 +49,7 @@ view MyRoomScreen() at "/my-room" in Shell {
 }
 
 view NextKnock(room: MyRoom) {
-  live today = room.today.knocks.first_where(
-    knock => knock.progress is not :done and knock.at >= room.now.slot
-  )
+  live today = room.today.knocks.first_where(knock => is_to_come(knock, room.now))
   live tomorrow = room.tomorrow.knocks.first()
 
   <div class="next-knock" class.is-quiet={room.is_quiet_now}>
@@ -77,6 +76,11 @@ view NextKnock(room: MyRoom) {
   </div>
 }
 
+// Someone who is up to half an hour late is probably still coming.
+fn is_to_come(knock: Knock, now: When) -> Bool {
+  knock.progress is not :done and knock.at >= now.slot - clock.slots_per_hour / 2
+}
+
 fn item_list(items: [Item]) -> Text { locale.list(items.map(words.item_name)) }
 
 view DayCard(day: GuestDay, now: When) {
@@ -98,6 +102,9 @@ view DayCard(day: GuestDay, now: When) {
     <ul class="knocks">
       for i, knock in day.knocks key i { <KnockRow knock={knock}/> }
     </ul>
+    if day.knocks.any(knock => knock.progress is :expected) {
+      <small class="muted">{say(:may_move)}</small>
+    }
     if not day.blocked.is_empty() {
       <p class="alert warning">{say(:blocked(item_list(day.blocked)))}</p>
     }

@@ -29,7 +29,7 @@ pub fn knocks_on(agenda: Agenda, day: Date) -> List<Knock> {
   var knocks =
     agenda.suggestions.map(it => Knock { at: it.at, mark: :suggested, errands: it.errands })
   for visit in agenda.visits {
-    if visit.when.day != day or visit.state.status is :called_off { continue }
+    if visit.when.day != day { continue }
     mark: Mark = if visit.state.status is :done { :done } else { :claimed }
     knocks.push(Knock { at: visit.when.slot, mark, errands: visit.errands + visit.offers })
   }
