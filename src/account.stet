@@ -1,4 +1,5 @@
 // Signing in, and a user's own account. Nobody joins by themselves, since staff invite everyone.
+import calls { Edit }
 import server/backend { Password, Session, User }
 import ./roles { Role }
 import ./state { database, State }
@@ -7,10 +8,20 @@ pub type UserName = state.UserName
 
 pub fn name_of(db: State, user_id: Str) -> Text { db.names.get(user_id) else "" }
 
-pub data Me { name: Text, role: Role }
+fn own_name(db: State, user: User) -> UserName {
+  db.names.get(user.id) else panic("an account is saved together with its name")
+}
+
+pub data Me { name: UserName, role: Role }
 
 export query me(user: User, db: State) -> Me {
-  Me { name: name_of(db, user.id), role: roles.with_rank(user.role) }
+  Me { name: own_name(db, user), role: roles.with_rank(user.role) }
+}
+
+export mutation rename(user: User, edit db: State, name: Edit<UserName>) -> UserName {
+  new_name = name.over(own_name(db, user))
+  db.names.put(user.id, new_name)
+  new_name
 }
 
 export mutation sign_in(edit session: Session, email: Text, password: Password) by anyone {

@@ -48,3 +48,16 @@ test "signing out clears every tab" with scenarios, test_tabs {
     expect tab.is_visible("Forgot your password?") and not tab.is_visible("Board")
   })
 }
+
+test "someone can correct their name, but not leave it blank" with scenarios, test_tabs {
+  play(() => {
+    manager = signed_in("admin")
+    tab = manager.open_tab("/account")
+    tab.type("Name", " ")
+    tab.click("Change name")
+    expect tab.is_visible("Enter a name of up to 100 characters.")
+    tab.type("Name", "Lin")
+    tab.click("Change name")
+    expect manager.send(Server.account.me()).name == "Lin"
+  })
+}
