@@ -31,6 +31,15 @@ pub fn plan(errands: [Errand], permitted: [Slot], claimed: [Slot]) -> Plan {
     }
   }
 
+  // Suggestions at different times have no errand in common.
+  claim every one in result.suggestions {
+    every other in result.suggestions {
+      every errand in one.errands {
+        if other.errands.has(errand) { one.at == other.at }
+      }
+    }
+  }
+
   claim every offer in result.offers { claimed.has(offer.at) and offer.errand.window.has(offer.at) }
   claim every errand in errands {
     result.flagged.has(errand) == not fits_one_of(errand, permitted)

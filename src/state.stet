@@ -50,37 +50,48 @@ pub State is saved_state.Stored {
   keeps_jobs = true
   staff_role = Role.staff.rank()  // The lowest rank for an export that takes `Staff`.
 
-  // This runs after every change, whichever mutation, job or sign-up made it. If a rule is broken,
-  // nothing is saved.
+  // This runs after every change, whichever mutation or job made it. If a rule is broken, nothing
+  // is saved. A rule that has a `proved require` is also proved for every mutation.
   fn rules(before: State, after: State, edit tx: saved_state.Tx) {
     State { names, stays } = after
     is_staff = tx.role >= Role.staff.rank()
 
     only_own_name = names.all_changes(before.names, (member_id, _, _) => member_id == tx.user_id)
-    tx.guard_rule("only staff can set someone else's name", only_own_name or is_staff)
+    kept_names = tx.keeps_rule("only staff can set someone else's name", only_own_name or is_staff)
+    proved require kept_names
 
     owned_by_guest = stays.all_changes(before.stays, (guest_id, _, stored) => {
       stored is none or stored?.owner == guest_id
     })
 
-    tx.guard_rule("a stay belongs to its guest", owned_by_guest)
+    kept_owners = tx.keeps_rule("a stay belongs to its guest", owned_by_guest)
+    proved require kept_owners
 
     only_staff_check_in = stays.all_changes(before.stays, (_, old_stay, new_stay) => {
       is_staff or (old_stay is not none and new_stay is not none)
     })
 
-    tx.guard_rule("only staff can check a guest in or out", only_staff_check_in)
+    kept_check_ins = tx.keeps_rule("only staff can check a guest in or out", only_staff_check_in)
+    proved require kept_check_ins
 
-    // A new stay is compared with an empty one, so that it can't arrive with a rule broken.
-    stays_changed_fairly = stays.all_changes(before.stays, (guest_id, old_stored, new_stored) => {
-      stored = new_stored else return true
-      reader = private_rows.read_as(guest_id)
-      new_stay = stored.read(reader) else return false
-      old_stay = old_stored?.read(reader) else Stay { room: new_stay.room }
-      author = Author { id: tx.user_id, role: roles.with_rank(tx.role) }
-      stay_rules.allow(author, guest_id, old_stay, new_stay)
+    only_own_quiet = stays.all_changes(before.stays, (guest_id, old_stay, new_stay) => {
+      guest_id == tx.user_id or new_stay is none or opened(new_stay).quiet == opened(old_stay).quiet
     })
 
-    tx.guard_rule("each person changes only their own part of a stay", stays_changed_fairly)
+    tx.guard_rule("only the guest can set her quiet hours", only_own_quiet)
+
+    author = Author { id: tx.user_id, role: roles.with_rank(tx.role) }
+    only_own_work = stays.all_changes(before.stays, (_, old_stay, new_stay) => {
+      new_stay is none or stay_rules.allow(author, opened(old_stay), opened(new_stay))
+    })
+
+    tx.guard_rule("only staff change errands, and each changes their own visits", only_own_work)
   }
+}
+
+// This is only for the rules. They compare a new stay with an empty one, so that it can't arrive
+// with a rule already broken.
+fn opened(stored: Private<Stay>?) -> Stay {
+  row = stored else return Stay { room: "0" }
+  row.read(private_rows.read_as(row.owner)) else panic("its owner can read it")
 }

@@ -34,6 +34,10 @@ pub fn Stay.is_held(self, errand_id: Str, day: Date) -> Bool {
 // The errands that are due on `day`, and that nobody has claimed.
 pub fn Stay.waiting_on(self, day: Date) -> List<Errand> {
   claim every errand in result { not @is_held(errand.id, day) }
+  claim every errand in result {
+    any entry in @entries { entry.errand == errand and entry.is_due_on(day) }
+  }
+
   claim every entry in @entries {
     if entry.is_due_on(day) {
       result.has(entry.errand) == not @is_held(entry.errand.id, day)
@@ -84,6 +88,13 @@ pub fn Stay.plan(self, day: Date, now: When) -> Plan {
   // It never suggests an errand that someone has claimed.
   claim every suggestion in result.suggestions {
     every errand in suggestion.errands { not @is_held(errand.id, day) }
+  }
+
+  // An errand is only offered to a visit that someone is going to make.
+  claim every offer in result.offers {
+    any visit in @visits {
+      visit.status is :claimed and visit.when == When { day, slot: offer.at }
+    }
   }
 
   // No errand is forgotten, and none is flagged while there's a time for it.

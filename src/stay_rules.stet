@@ -1,4 +1,4 @@
-// Who may change each part of a stay. `State.rules` asks this of every change that's saved.
+// Who may change a stay's room, errands and visits. `State.rules` asks this of every change.
 import ./roles { Role }
 import ./stay { Stay }
 import ./visit { Visit }
@@ -6,10 +6,9 @@ import ./visit { Visit }
 // Whoever is making the change.
 pub data Author { id: Text, role: Role }
 
-pub fn allow(author: Author, guest_id: Str, before: Stay, after: Stay) -> Bool {
+pub fn allow(author: Author, before: Stay, after: Stay) -> Bool {
   is_staff = author.role is not :guest
-  (author.id == guest_id or after.quiet == before.quiet)
-    and (is_staff or (after.room == before.room and after.entries == before.entries))
+  (is_staff or (after.room == before.room and after.entries == before.entries))
     and after.visits.all(
       visit => before.visits.has(visit) or may_write(author, visit, before, after)
     )
