@@ -34,6 +34,7 @@
 
 /* Signing in */
 .doorstep { display: grid; grid-template-columns: minmax(0, 24rem); place-content: center; align-items: center; gap: 1.5rem 4rem; box-sizing: border-box; min-height: 100dvh; padding: 1.5rem; background: radial-gradient(60rem 40rem at 15% 0, var(--quiet-fill), transparent) }
+.doorstep > .button { position: absolute; inset: 1rem 1rem auto auto }
 .doorstep h1, .sign-in-again h1 { margin: 0; font-size: 1.5rem }
 .welcome > svg { width: 3.5rem; height: 3.5rem; color: var(--quiet); stroke-width: 1.25 }
 .welcome p { margin: 0.75rem 0; color: var(--muted-foreground); font-size: 1.0625rem }

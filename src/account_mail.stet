@@ -24,18 +24,30 @@ pub fn send_links<D: members.Database>(database: D) {
     password_reset.mail_codes(
       mailer.sender.as_str(),
       database,
-      code => link_text(site_url, code, "an hour"),
-      subject: "Reset your password",
-      invitation_text: code => link_text(site_url, code, "a week of being invited"),
-      invitation_subject: "You're invited",
+      code => link_text(site_url, code, reset_words),
+      subject: "重設密碼 Reset your password",
+      invitation_text: code => link_text(site_url, code, invitation_words),
+      invitation_subject: "少敲幾次門：邀請函 You're invited to Fewer Knocks",
     )
   }
 }
 
 // A browser doesn't send what follows the # to any server, so the code stays out of access logs.
-fn link_text(site_url: Href, code: Str, limit: Str) -> Text {
+fn link_text(site_url: Href, code: Str, words: Str) -> Text {
   link: Href = "{site_url}/reset#{code}"
-  "{link}\n\nTo choose a password, open that link within {limit}. {closing}"
+  "{link}\n\n{words}\n"
 }
 
-const closing = "If you didn't expect this email, ignore it.\n"
+// The server doesn't know which language someone reads, so each mail has both.
+const reset_words = """
+  請在一小時內開啟上方連結，設定新密碼。若您沒有提出要求，請忽略這封信。
+
+  To choose a new password, open that link within an hour. If you didn't ask for it, ignore this.
+  """
+
+const invitation_words = """
+  月子中心邀請您使用「少敲幾次門」，查看到房服務與勿擾時段。請在一週內開啟上方連結，設定密碼。
+
+  The rest center has invited you to Fewer Knocks, its board of room visits and quiet hours. To
+  choose a password, open that link within a week.
+  """

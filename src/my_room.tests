@@ -188,3 +188,24 @@ test "someone who had already been to the room can finish a visit that was calle
     expect after.flags.is_empty() and after.visits[0].state.status is :done
   })
 }
+
+test "a browser in Taiwan gets Chinese, refusals included, and can switch to English"
+    with test_tabs {
+  at_dawn(() => {
+    _ = checked_in(hired("mei"), "ann", "301", has_routine: true)
+    tab = test_tabs.open_blank_tab()
+    tab.set_language("zh-TW")
+    tab.visit("/")
+    tab.type("電子郵件", "ann@example.com")
+    tab.type("密碼", "a-password")
+    tab.click(test_tabs.role(:button, "登入"))
+    expect tab.texts(css("h1")) == ["下次敲門：08:30"]
+    tab.type("結束", "22:00")
+    tab.click("新增勿擾時段")
+    expect tab.is_visible("勿擾時段的開始與結束時間不能相同。")
+    tab.click("English")
+    expect tab.texts(css("h1")) == ["Next knock at 08:30"]
+    tab.click("中文")
+    expect knocks_today(tab)[0] == "08:30 早餐 預計"
+  })
+}

@@ -1,6 +1,7 @@
 // What the screens share.
 import avatar { Avatar }
 import icons { Icon }
+import locale
 import messages
 import widgets/dialog
 import widgets/toasts
@@ -44,6 +45,7 @@ pub view Shell(children: view()) in Layout {
       <a class="brand" href="/"><Icon name={icons.door_closed}/>{say(:app_name)}</a>
       if @me.role is not :guest { <StaffLinks/> }
       <div class="row end">
+        <LanguageSwitch/>
         <a class="own-account" href="/account" aria-label={say(:your_account)}>
           <Avatar name={@me.name}/>
           <span class="wide-only">{@me.name}</span>
@@ -61,6 +63,21 @@ pub view Shell(children: view()) in Layout {
     if @me.role is not :guest { <CalledOffNotice/> }
     children()
   </div>
+}
+
+// The label is in the other language, since it's for someone who can't read this one.
+pub view LanguageSwitch() {
+  live is_chinese = locale.language().starts_with("zh")
+  live other = if @is_chinese { "English" } else { "中文" }
+
+  <a
+    class="button ghost icon"
+    href="?lang={if @is_chinese { "en" } else { "zh-TW" }}"
+    aria-label={@other}
+    data-tip={@other}
+  >
+    <Icon name={icons.languages}/>
+  </a>
 }
 
 // An input and its label. If what's typed is refused, Stet puts the reason after the label, inside

@@ -2,7 +2,7 @@
 import icons { Icon }
 import messages
 import ../../src/account
-import ./layout { Field }
+import ./layout { Field, LanguageSwitch }
 
 table Say       | text: Literal? {
   title         | `Fewer Knocks on the Door`
@@ -22,6 +22,7 @@ Say is translated
 // Goes around the forms that someone uses before they're signed in.
 pub view Doorstep(children: view()) {
   <main class="doorstep">
+    <LanguageSwitch/>
     <div class="welcome">
       <Icon name={icons.moon_star}/>
       <p class="welcome-title">{say(:title)}</p>
