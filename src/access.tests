@@ -1,5 +1,6 @@
 import calls { Seen }
 import server/access_test { Customer }
+import server/request_search
 import server/scenarios { TestClient, anonymous }
 import server/two_worlds
 import ../share/items { Item }
@@ -55,6 +56,14 @@ test "a guest can't tell anything of what goes on in another room" with scenario
   })
 }
 
+// This sends generated requests, moves the clock and restarts the server. A failure usually means
+// that an export is missing a refusal, so that its caller would get a 500. Each seed takes
+// about a minute, so there are only two.
+test "no request breaks a rule or panics" with scenarios {
+  set_time_limit(10m)
+  request_search.run(at_dawn, each(1, 2), set_up_users)
+}
+
 // These take times that the test can't make up by itself.
 fn try_timed_calls(outsider: TestClient, guest_id: Str) {
   noon = clock_time("12:00")
@@ -71,6 +80,7 @@ fn try_timed_calls(outsider: TestClient, guest_id: Str) {
   staff_calls = [
     Server.errands.add(Set.of([Text(guest_id)]), :tea, today, noon, noon, false),
     Server.errands.reschedule(guest_id, Seen.of(errand), today, noon, noon),
+    Server.errands.remove(guest_id, Seen.of(errand)),
     Server.errands.retime_daily(guest_id, Seen.of(daily), noon, noon),
     Server.visits.claim_visit(Seen.of(proposal), 144),
   ]

@@ -89,6 +89,9 @@ test "a guest's invitation can't be withdrawn while she has a room" {
     ann_id = mei.send(Server.rooms.check_in("ann", "ann@example.com", "301", false))
     expect mei.send(Server.people.withdraw(ann_id)) fails e
       and e.message.contains("Check this guest out")
+    mei.send(Server.rooms.check_out(Seen.of(room_day(mei, ann_id).room)))
+    mei.send(Server.people.withdraw(ann_id))
+    expect not mei.send(Server.people.list()).any(person => person.id == ann_id)
   })
 }
 
