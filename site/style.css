@@ -114,9 +114,10 @@ dialog:has(.item-choices) { width: 44rem }
 /* Flags */
 .flags { padding: 0.875rem 1rem 0.375rem; border: 1px solid var(--flag-edge); border-radius: var(--radius); background: var(--flag-fill) }
 .flags h2 { display: flex; align-items: center; gap: 0.5rem; margin: 0; color: var(--flag); font-family: inherit; font-size: 1rem }
-.flags ul { margin: 0.25rem 0 0; padding: 0; list-style: none }
+.flags ul { max-height: 16rem; overflow-y: auto; margin: 0.25rem 0 0; padding: 0; list-style: none }
 .flags li { display: flex; flex-wrap: wrap; align-items: center; gap: 0.25rem 1rem; padding-block: 0.5rem }
 .flags li > a { color: inherit; font-weight: 600; text-decoration: none }
+.flags .errand-label { min-width: 14.5rem }
 .flags .reason { flex: 1 1 9rem; color: var(--muted-foreground); font-size: 0.875rem }
 
 /* A day drawn from left to right */

@@ -3,7 +3,9 @@ import test_tabs { css, role }
 import server/scenarios { becomes_true, kill, start, wait }
 import ./account { signed_in }
 import ./board { listed_visits }
-import ./center { at_dawn, checked_in, claiming_next, enter, hired, room_day, seen_visit, tomorrow }
+import ./center {
+  at_dawn, checked_in, claiming_next, enter, hired, room_day, seen_visit, set_quiet, tomorrow,
+}
 
 with scenarios
 
@@ -169,5 +171,33 @@ test "a new errand is offered to a claimed visit, so that it needs no knock of i
     tab.click("Take Towels along to room 301")
     expect listed_visits(tab) == ["12:30 Room 301 Lunch 11:30–12:30 Towels 09:00–18:00"]
     expect tab.count(css(".offer")) == 0
+  })
+}
+
+test "a double click claims one visit, with no complaint" with test_tabs {
+  at_dawn(() => {
+    mei = hired("mei")
+    _ = checked_in(mei, "ann", "301", has_routine: true)
+    tab = mei.open_tab("/board")
+    tab.set_network(:late_request(1s))
+    tab.double_click("Claim room 301 at 08:30")
+    wait(3s)
+    expect tab.texts(role(:tab)) == ["To claim (2)", "Claimed (1)", "Done (0)"]
+    expect tab.is_visible("Room 301 at 08:30 is on your round.")
+    expect not tab.has_text(css("body"), "Someone has just claimed")
+  })
+}
+
+test "a claim that quiet hours overtake is refused, and the board shows the new time"
+    with test_tabs {
+  at_dawn(() => {
+    mei = hired("mei")
+    (ann, _) = checked_in(mei, "ann", "301", has_routine: true)
+    tab = mei.open_tab("/board")
+    tab.set_network(:late_request(2s))
+    tab.click("Claim room 301 at 08:30")
+    set_quiet(ann, "08:00", "09:00")
+    expect becomes_true(5s, () => tab.has_text(css("body"), "quiet hours now cover 08:30"))
+    expect tab.texts(css(".visit-time")) == ["07:55", "12:30", "18:30"]
   })
 }

@@ -1,5 +1,5 @@
 // A visit that nobody has claimed yet.
-import calls { Seen }
+import calls
 import icons { Icon }
 import messages
 import time { Date }
@@ -22,21 +22,17 @@ table Say                               | text: Literal? {
 
 Say is translated
 
-// This is outside the card, which goes as soon as the claim is saved.
-action send_claim(seen: Seen<Proposal>, slot: Slot, room_number: Text) {
-  queue if running
-
-  await Server.visits.claim_visit(seen, slot)
-  toasts.show(say(:claimed(room_number, clock.text(slot))), kind: :success)
-}
-
 pub view SuggestionCard(room: Room, day: Date, suggestion: Suggestion) {
   live errand_ids = suggestion.errands.map(errand => errand.id)
   live decision =
     calls.deciding_on(Proposal { guest_id: room.guest_id, day, errand_ids: @errand_ids })
   live at = clock.text(suggestion.at)
 
-  fn claim_for(slot: Slot) { send_claim(@decision.seen, slot, room.number) }
+  fn claim_for(slot: Slot) {
+    confirmation = say(:claimed(room.number, clock.text(slot)))
+    await Server.visits.claim_visit(@decision.seen, slot)
+    toasts.show(confirmation, kind: :success)
+  }
 
   <li class="visit card">
     <Heading room={room} at={suggestion.at}/>
@@ -49,7 +45,7 @@ pub view SuggestionCard(room: Room, day: Date, suggestion: Suggestion) {
         >
           view label() { {say(:earlier)} <Icon name={icons.chevron_down}/> }
           for slot in suggestion.earlier key slot {
-            <menus.MenuItem on.click={claim_for(slot)}>
+            <menus.MenuItem on.click={await claim_for(slot)}>
               {say(:claim_for(clock.text(slot)))}
             </menus.MenuItem>
           }
@@ -58,7 +54,7 @@ pub view SuggestionCard(room: Room, day: Date, suggestion: Suggestion) {
       <button
         class="main-step"
         aria-label={say(:claim_named(room.number, @at))}
-        on.click={claim_for(suggestion.at)}
+        on.click={await claim_for(suggestion.at)}
       >
         {say(:claim_visit)}
       </button>
