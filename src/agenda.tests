@@ -1,3 +1,4 @@
+import ./claiming
 import ./quiet { Quiet, monday, on, period, tuesday }
 import ./stay { sample_stay }
 
@@ -20,6 +21,19 @@ test "a flag says whether an errand is overdue, or all that's left of its window
 test "a missed errand stays flagged the next day, unless it's daily" {
   expect flags_on(sample_stay(), tuesday, on(tuesday, "08:00")) == ["linens 1 overdue"]
   expect flags_on(sample_stay(), tuesday, on(monday, "18:00")).is_empty()
+}
+
+test "an errand that was claimed isn't flagged the next day" {
+  var stay = sample_stay()
+  claiming.claim_visit(
+    edit stay,
+    "1",
+    "mei",
+    on(monday, "12:30"),
+    ["lunch", "linens"],
+    on(monday, "08:00"),
+  )
+  expect flags_on(stay, tuesday, on(tuesday, "08:00")).is_empty()
 }
 
 fn earlier_times_at(now: Literal) -> List<Text> {

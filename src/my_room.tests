@@ -3,7 +3,8 @@ import tasks
 import test_tabs { BrowserTab, css }
 import server/scenarios { TestClient, becomes_true, wait }
 import ./center {
-  at_dawn, checked_in, claiming_next, clock_time, enter, hired, room_day, seen_visit, set_quiet,
+  at_dawn, busy_morning, checked_in, claiming_next, clock_time, enter, hired, room_day, seen_visit,
+  set_quiet,
 }
 import ./rooms
 import ./visits
@@ -207,5 +208,23 @@ test "a browser in Taiwan gets Chinese, refusals included, and can switch to Eng
     expect tab.texts(css("h1")) == ["Next knock at 08:30"]
     tab.click("中文")
     expect knocks_today(tab)[0] == "08:30 早餐 預計"
+  })
+}
+
+test "a guest sees what may come along, and tomorrow, and isn't blamed for a missed errand"
+    with test_tabs {
+  at_dawn(() => {
+    (_, ann) = busy_morning()
+    tab = ann.open_tab("/")
+    expect knocks_today(tab)[1] == "12:10 Lunch Fresh linens Diapers Towels Mei is coming"
+    expect tab.texts(css(".guest-day:last-child .knocks li")) == [
+      "08:30 Breakfast Expected",
+      "12:10 Lunch Fresh linens Expected",
+      "18:30 Dinner Trash pickup Expected",
+    ]
+
+    tab.close()
+    wait(10h)
+    expect own_room(ann).today.blocked.is_empty()
   })
 }

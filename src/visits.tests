@@ -4,8 +4,10 @@ import server/scenarios { becomes_true, kill, start, wait }
 import ./account { signed_in }
 import ./board { listed_visits }
 import ./center {
-  at_dawn, checked_in, claiming_next, enter, hired, room_day, seen_visit, set_quiet, tomorrow,
+  at_dawn, busy_morning, checked_in, claiming_next, enter, hired, room_day, seen_visit, set_quiet,
+  tomorrow,
 }
+import ./my_room
 
 with scenarios
 
@@ -199,5 +201,19 @@ test "a claim that quiet hours overtake is refused, and the board shows the new 
     set_quiet(ann, "08:00", "09:00")
     expect becomes_true(5s, () => tab.has_text(css("body"), "quiet hours now cover 08:30"))
     expect tab.texts(css(".visit-time")) == ["07:55", "12:30", "18:30"]
+  })
+}
+
+test "a round has only its owner's visits, and a manager can only hand back another's"
+    with test_tabs {
+  at_dawn(() => {
+    (mei, ann) = busy_morning()
+    ann.send(Server.my_room.rest_now(30))
+    round = mei.open_tab("/round")
+    expect round.texts(css(".visit h3")) == ["Room 301 Ann You Resting now"]
+    office = signed_in("admin").open_tab("/board")
+    office.click("Claimed (2)")
+    expect office.texts(css(".visit h3")) == ["Room 301 Ann Mei Resting now", "Room 501 Hsin-Yi Yu"]
+    expect office.texts(css(".visit button")) == ["Hand back", "Hand back"]
   })
 }
