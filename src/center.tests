@@ -26,6 +26,11 @@ pub fn at_dawn(scene: fn()) {
   })
 }
 
+// Waits until this time today.
+pub fn wait_until(written: Literal) {
+  wait(today.at(time.TimeOfDay.parse(written) else panic("a time")) - 8h - Clock.now())
+}
+
 pub fn hired(name: Str) -> TestClient { invited(name, :staff).0 }
 
 // Returns the guest, who has accepted her invitation and signed in, and her id.

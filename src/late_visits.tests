@@ -1,0 +1,172 @@
+// What becomes of a claimed visit that's late when the room goes quiet.
+import calls { Seen }
+import test_tabs { BrowserTab, css }
+import server/scenarios { TestClient, becomes_true, kill, start }
+import ../share/clock
+import ./board { listed_visits }
+import ./center {
+  at_dawn, checked_in, claiming_next, hired, room_day, seen_visit, set_quiet, wait_until,
+}
+import ./my_room { QuietHours }
+import ./visits
+
+with scenarios
+
+// Mei is on the staff, and Ann is in room 301 with the usual routine.
+data Cast { mei: TestClient, ann: TestClient, ann_id: Text }
+
+fn cast() -> Cast {
+  mei = hired("Mei")
+  (ann, ann_id) = checked_in(mei, "Ann", "301", has_routine: true)
+  Cast { mei, ann, ann_id }
+}
+
+fn Cast.claim_next(self) { @mei.send(claiming_next(@mei, @ann_id)) }
+
+fn Cast.serve_breakfast(self) {
+  @claim_next()
+  @mei.send(Server.visits.finish(@ann_id, seen_visit(@mei, @ann_id)))
+}
+
+// Ann is quiet daily from 12:15 to 15:00, and Mei has claimed lunch and linens for 12:10.
+fn lunch_just_before_quiet() -> Cast {
+  it = cast()
+  set_quiet(it.ann, "12:15", "15:00")
+  it.serve_breakfast()
+  it.claim_next()
+  it
+}
+
+// Gives a line such as "12:10 claimed" for each of Mei's visits.
+fn Cast.round(self) -> List<Text> {
+  stops = @mei.send(Server.board.my_round()).stops
+  stops.map(stop => "{clock.text(stop.visit.when.slot)} {stop.visit.state.status.name}")
+}
+
+fn Cast.flagged(self) -> List<Text> {
+  room_day(@mei, @ann_id).agenda.flags.map(flag => "{flag.errand.item.name} {flag.reason.name}")
+}
+
+fn is_told_not_to_knock(tab: BrowserTab) -> Bool {
+  tab.has_text(css("[role=alert]"), "Don't knock at room 301")
+}
+
+fn knocks_today(tab: BrowserTab) -> List<Text> {
+  tab.texts(css(".guest-day:first-child .knocks li"))
+}
+
+test "a rest calls off a late visit, and getting up doesn't bring it back" with test_tabs {
+  at_dawn(() => {
+    it = cast()
+    it.claim_next()
+    wait_until("08:36")
+    (guest, round) = (it.ann.open_tab("/"), it.mei.open_tab("/round"))
+    expect round.texts(css(".trolley li")) == ["Breakfast × 1"]
+    guest.click("2 hours")
+    expect guest.is_visible("You're resting until 10:40.")
+    expect guest.texts(css("h1")) == ["Next knock at 12:30"]
+    expect knocks_today(guest)
+      == ["12:30 Lunch Fresh linens Expected", "18:30 Dinner Trash pickup Expected"]
+    expect becomes_true(5s, () => is_told_not_to_knock(round))
+    expect round.count(css(".trolley")) == 0
+    expect it.flagged() == ["breakfast overdue"]
+
+    round.close()
+    wait_until("08:45")
+    guest.click("I'm up now")
+    expect guest.is_visible("2 hours") and guest.texts(css("h1")) == ["Next knock at 12:30"]
+    expect it.round() == ["08:30 called_off"]
+  })
+}
+
+test "open screens show a late visit called off when daily quiet hours begin" with test_tabs {
+  at_dawn(() => {
+    it = lunch_just_before_quiet()
+    wait_until("12:14:50")
+    (guest, round, desk) =
+      (it.ann.open_tab("/"), it.mei.open_tab("/round"), it.mei.open_tab("/board"))
+    expect guest.texts(css("h1")) == ["Next knock at 12:10"] and not is_told_not_to_knock(round)
+    expect round.texts(css(".trolley li")) == ["Lunch × 1", "Fresh linens × 1"]
+
+    wait_until("12:15:05")
+    expect guest.texts(css("h1")) == ["Next knock at 16:00"]
+    expect not guest.has_text(css("body"), "Mei is coming")
+    expect is_told_not_to_knock(round) and round.count(css(".trolley")) == 0
+    expect desk.texts(css(".flags .errand-label")) == ["Lunch 11:30–12:30"]
+    expect listed_visits(desk) == [
+      "16:00 Room 301 Fresh linens 09:00–16:00 Trash pickup 15:00–21:00",
+      "18:30 Room 301 Dinner 17:30–18:30",
+    ]
+  })
+}
+
+test "a late visit that was called off is done if its holder had already been" with test_tabs {
+  at_dawn(() => {
+    it = lunch_just_before_quiet()
+    wait_until("12:20")
+    tab = it.mei.open_tab("/round")
+    tab.click("I'd already been")
+    tab.click("Board")
+    expect tab.is_visible("Done (2)") and it.flagged().is_empty()
+    expect listed_visits(tab) == ["18:30 Room 301 Dinner 17:30–18:30 Trash pickup 15:00–21:00"]
+  })
+}
+
+test "someone else can claim a late visit's errands once it's called off, and then has them" {
+  at_dawn(() => {
+    (it, yu) = (lunch_just_before_quiet(), hired("Yu"))
+    wait_until("12:20")
+    yu.send(claiming_next(yu, it.ann_id))
+    expect yu.send(Server.board.my_round()).stops.map(stop => clock.text(stop.visit.when.slot))
+      == ["16:00"]
+    lunch = Seen.of(it.mei.send(Server.board.my_round()).stops[0].visit.state)
+    expect it.mei.send(Server.visits.finish(it.ann_id, lunch)) fails e
+      and e.message == "Those errands have been claimed again since."
+  })
+}
+
+test "quiet hours that pass while the server is down call off a late visit for good" {
+  at_dawn(() => {
+    it = lunch_just_before_quiet()
+    wait_until("12:12")
+    kill()
+    wait_until("15:05")
+    start([])
+    expect it.round() == ["12:10 called_off"]
+    hours = QuietHours { from: clock.slot("12:15"), until: clock.slot("15:00") }
+    it.ann.send(Server.my_room.remove_quiet_hours(hours))
+    expect it.round() == ["12:10 called_off"]
+    kill()
+    start([])
+    expect it.round() == ["12:10 called_off"]
+  })
+}
+
+test "a late visit that has met no quiet time stays claimed" with test_tabs {
+  at_dawn(() => {
+    it = cast()
+    set_quiet(it.ann, "13:00", "15:00")
+    it.claim_next()
+    wait_until("08:50")
+    expect it.ann.open_tab("/").texts(css("h1")) == ["Next knock at 08:30"]
+    round = it.mei.open_tab("/round")
+    expect round.texts(css(".visit .badge")) == ["You", "Late"]
+    round.click("Room 301 at 08:30 is done")
+    expect seen_visit(it.mei, it.ann_id).value.status is :done
+  })
+}
+
+test "a visit that's still to come outlasts a rest that ends before it" {
+  at_dawn(() => {
+    it = cast()
+    it.serve_breakfast()
+    it.claim_next()
+    wait_until("09:00")
+    it.ann.send(Server.my_room.rest_now(60))
+    times: [Literal] = ["09:30", "10:05", "12:35"]
+    for time in times {
+      wait_until(time)
+      expect it.round() == ["12:30 claimed"]
+    }
+  })
+}
