@@ -3,37 +3,40 @@
 import calls
 import server/backend { Staff, User }
 import server/private_rows { Private }
+import ../share/clock { When }
 import ./roles
 import ./state { State }
 import ./stay { Stay }
 import ./stay_rules { Author }
 
 // A guest can open only the stay that's hers.
-pub fn open_as_guest(user: User, stored: Private<Stay>) -> read Stay? {
-  from stored
+pub fn open_as_guest(user: User, stored: Private<Stay>, now: When) -> Stay? {
   claim (result is not none) == (stored.owner == user.id)
+  claim if result is some(opened) { opened.lets_her_rest(now) }
 
-  stored.read(private_rows.read_as(user.id))
+  copy try stored.read(private_rows.read_as(user.id))
 }
 
-pub fn own_stay(db: State, user: User) -> Stay? {
+pub fn own_stay(db: State, user: User, now: When) -> Stay? {
   stored = try db.stays.get(user.id)
-  copy try open_as_guest(user, stored)
+  open_as_guest(user, stored, now)
 }
 
 // Staff look after every room. Only the server can make a `Staff`, and only for one of them.
-pub fn open_as_staff(_: Staff, stored: Private<Stay>) -> Stay {
+pub fn open_as_staff(_: Staff, stored: Private<Stay>, now: When) -> Stay {
+  claim result.lets_her_rest(now)
+
   stored.read(private_rows.read_as(stored.owner)) else panic("its owner can read it")
 }
 
-pub fn stay(db: State, staff: Staff, guest_id: Str) -> Stay {
+pub fn stay(db: State, staff: Staff, guest_id: Str, now: When) -> Stay {
   stored = db.stays.get(guest_id) else fail calls.not_found("That guest has checked out.")
-  open_as_staff(staff, stored)
+  open_as_staff(staff, stored, now)
 }
 
 // Every stay, with its guest's id, in the order of the rooms' numbers.
-pub fn all_stays(db: State, staff: Staff) -> List<(Text, Stay)> {
-  stays = db.stays.all().map(row => (row.key(), open_as_staff(staff, row.value())))
+pub fn all_stays(db: State, staff: Staff, now: When) -> List<(Text, Stay)> {
+  stays = db.stays.all().map(row => (row.key(), open_as_staff(staff, row.value(), now)))
 
   // Shorter numbers go first, so that 901 is before 1001.
   stays.sorted_by(((_, it)) => (it.room.size, it.room[..]))

@@ -13,7 +13,8 @@ pub data RoomDay { room: Room, agenda: Agenda }
 pub data Board { now: When, day: Date, rooms: List<RoomDay> }
 
 export query show(staff: Staff, db: State, now: Now, day: Date?) -> Board {
-  board_of(db, staff, access.all_stays(db, staff), day, clock.at(now))
+  present = clock.at(now)
+  board_of(db, staff, access.all_stays(db, staff, present), day, present)
 }
 
 fn board_of(db: State, staff: Staff, stays: [(Text, Stay)], asked: Date?, now: When) -> Board {
@@ -39,7 +40,7 @@ pub data Round { now: When, stops: List<Stop> }
 export query my_round(staff: Staff, db: State, now: Now) -> Round {
   (present, viewer) = (clock.at(now), access.author(staff))
   var stops = List<Stop>()
-  for (guest_id, stay) in access.all_stays(db, staff) {
+  for (guest_id, stay) in access.all_stays(db, staff, present) {
     for visit in stay.visits {
       if visit.status is :done or not stay_rules.holds(viewer, visit) { continue }
       stops.push(Stop {
@@ -64,10 +65,11 @@ export query my_round(staff: Staff, db: State, now: Now) -> Round {
 pub data RoomDetail { board: Board, daily: List<DailyErrand> }
 
 export query one_room(staff: Staff, db: State, now: Now, guest_id: Text, day: Date?) -> RoomDetail {
-  stay = access.stay(db, staff, guest_id)
+  present = clock.at(now)
+  stay = access.stay(db, staff, guest_id, present)
   daily = stay.entries.filter(entry => entry.is_daily).map(entry => agenda.daily(entry.errand))
   RoomDetail {
-    board: board_of(db, staff, [(guest_id, stay)], day, clock.at(now)),
+    board: board_of(db, staff, [(guest_id, stay)], day, present),
     daily: daily.sorted_by(errand => errand.window.earliest),
   }
 }

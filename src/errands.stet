@@ -1,8 +1,8 @@
 // Staff enter errands, and change or remove those that nobody has claimed.
 import calls { Seen }
 import time { Date }
-import server/backend { Staff, Tx }
-import ../share/clock { ClockTime }
+import server/backend { Now, Staff, Tx }
+import ../share/clock { ClockTime, When }
 import ../share/items { Item }
 import ../share/window { Window }
 import ./access
@@ -26,16 +26,10 @@ export mutation add(
 ) {
   if guest_ids.is_empty() { fail calls.invalid("Choose at least one room.") }
 
-  window = checked_window(earliest, latest)
+  (window, now) = (checked_window(earliest, latest), clock.at(tx.now))
   for guest_id in guest_ids {
-    var stay = access.stay(db, staff, guest_id)
-    entering.add(
-      edit stay,
-      Errand { id: tx.new_id(), item, window },
-      day,
-      is_daily,
-      clock.at(tx.now),
-    )
+    var stay = access.stay(db, staff, guest_id, now)
+    entering.add(edit stay, Errand { id: tx.new_id(), item, window }, day, is_daily, now)
     db.save_stay(guest_id, stay)
   }
 }
@@ -60,29 +54,28 @@ export mutation reschedule(
   earliest: ClockTime,
   latest: ClockTime,
 ) {
-  var stay = stay_with(db, staff, guest_id, seen)
+  now = clock.at(tx.now)
+  var stay = stay_with(db, staff, guest_id, seen, now)
   window = checked_window(earliest, latest)
-  entering.reschedule(
-    edit stay,
-    seen.value.id,
-    seen.value.day,
-    tx.new_id(),
-    day,
-    window,
-    clock.at(tx.now),
-  )
+  entering.reschedule(edit stay, seen.value.id, seen.value.day, tx.new_id(), day, window, now)
   db.save_stay(guest_id, stay)
 }
 
-export mutation remove(staff: Staff, edit db: State, guest_id: Text, seen: Seen<DueErrand>) {
-  var stay = stay_with(db, staff, guest_id, seen)
+export mutation remove(
+  staff: Staff,
+  edit db: State,
+  now: Now,
+  guest_id: Text,
+  seen: Seen<DueErrand>,
+) {
+  var stay = stay_with(db, staff, guest_id, seen, clock.at(now))
   entering.remove(edit stay, seen.value.id, seen.value.day)
   db.save_stay(guest_id, stay)
 }
 
 // Returns the stay, if the errand is still waiting in it just as it was seen.
-fn stay_with(db: State, staff: Staff, guest_id: Str, seen: Seen<DueErrand>) -> Stay {
-  stay = access.stay(db, staff, guest_id)
+fn stay_with(db: State, staff: Staff, guest_id: Str, seen: Seen<DueErrand>, now: When) -> Stay {
+  stay = access.stay(db, staff, guest_id, now)
   day = seen.value.day
   seen.check_unchanged(agenda.due(stay, entering.waiting(stay, seen.value.id, day), day))
   stay
@@ -91,24 +84,37 @@ fn stay_with(db: State, staff: Staff, guest_id: Str, seen: Seen<DueErrand>) -> S
 export mutation retime_daily(
   staff: Staff,
   edit db: State,
+  now: Now,
   guest_id: Text,
   seen: Seen<DailyErrand>,
   earliest: ClockTime,
   latest: ClockTime,
 ) {
-  var stay = stay_with_daily(db, staff, guest_id, seen)
+  var stay = stay_with_daily(db, staff, guest_id, seen, clock.at(now))
   entering.retime_daily(edit stay, seen.value.id, checked_window(earliest, latest))
   db.save_stay(guest_id, stay)
 }
 
-export mutation stop_daily(staff: Staff, edit db: State, guest_id: Text, seen: Seen<DailyErrand>) {
-  var stay = stay_with_daily(db, staff, guest_id, seen)
+export mutation stop_daily(
+  staff: Staff,
+  edit db: State,
+  now: Now,
+  guest_id: Text,
+  seen: Seen<DailyErrand>,
+) {
+  var stay = stay_with_daily(db, staff, guest_id, seen, clock.at(now))
   entering.stop_daily(edit stay, seen.value.id)
   db.save_stay(guest_id, stay)
 }
 
-fn stay_with_daily(db: State, staff: Staff, guest_id: Str, seen: Seen<DailyErrand>) -> Stay {
-  stay = access.stay(db, staff, guest_id)
+fn stay_with_daily(
+  db: State,
+  staff: Staff,
+  guest_id: Str,
+  seen: Seen<DailyErrand>,
+  now: When,
+) -> Stay {
+  stay = access.stay(db, staff, guest_id, now)
   seen.check_unchanged(agenda.daily(entering.daily(stay, seen.value.id)))
   stay
 }

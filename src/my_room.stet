@@ -1,7 +1,7 @@
 // A guest's own room. No export here takes a room or a guest, so there's no way to ask for another.
 import calls
 import time { Date }
-import server/backend { Now, Tx, User }
+import server/backend { Now, User }
 import ../share/clock { ClockTime, Slot, When }
 import ../share/items { Item }
 import ../share/window { Window }
@@ -33,8 +33,8 @@ pub data MyRoom {
 
 // This is none for someone who isn't checked in.
 export query show(user: User, db: State, now: Now) -> MyRoom? {
-  stay = try access.own_stay(db, user)
   present = clock.at(now)
+  stay = try access.own_stay(db, user, present)
   MyRoom {
     number: stay.room,
     now: present,
@@ -86,14 +86,20 @@ fn describe_day(db: State, stay: Stay, day: Date, now: When) -> GuestDay {
 const max_periods = 8
 
 // Periods are added and removed one at a time, so that two of her devices can't undo each other.
-export mutation add_quiet_hours(user: User, edit db: State, from: ClockTime, until: ClockTime) {
+export mutation add_quiet_hours(
+  user: User,
+  edit db: State,
+  now: Now,
+  from: ClockTime,
+  until: ClockTime,
+) {
   (start, end) = (clock.slot_of(from), clock.slot_of(until))
   if start == end {
     fail calls.invalid("Quiet hours can't end at the time they start.", field: "until")
   }
 
   period = Period { from: start, until: end }
-  var quiet = own_quiet(db, user)
+  var quiet = own_quiet(db, user, now)
   if quiet.daily.has(period) { return }
   if quiet.daily.size >= max_periods {
     fail calls.invalid("You can have up to eight periods of quiet hours. Remove one first.")
@@ -101,35 +107,36 @@ export mutation add_quiet_hours(user: User, edit db: State, from: ClockTime, unt
 
   quiet.daily.push(period)
   quiet.daily.sort_by(it => it.from)
-  save_quiet(edit db, user, quiet)
+  save_quiet(edit db, user, quiet, now)
 }
 
-export mutation remove_quiet_hours(user: User, edit db: State, hours: QuietHours) {
-  var quiet = own_quiet(db, user)
+export mutation remove_quiet_hours(user: User, edit db: State, now: Now, hours: QuietHours) {
+  var quiet = own_quiet(db, user, now)
   quiet.daily.retain(period => period.from != hours.from or period.until != hours.until)
-  save_quiet(edit db, user, quiet)
+  save_quiet(edit db, user, quiet, now)
 }
 
 pub type RestMinutes = Int where 5 <= it <= 240, "A rest can last up to four hours."
 
 // The end is rounded up, so that she gets at least as long as she asked for.
-export mutation rest_now(user: User, edit db: State, edit tx: Tx, minutes: RestMinutes) {
-  nap = Nap { from: clock.at(tx.now), until: clock.at_or_after(tx.now + 1m * minutes) }
-  save_quiet(edit db, user, Quiet { ..own_quiet(db, user), nap })
+export mutation rest_now(user: User, edit db: State, now: Now, minutes: RestMinutes) {
+  nap = Nap { from: clock.at(now), until: clock.at_or_after(now + 1m * minutes) }
+  save_quiet(edit db, user, Quiet { ..own_quiet(db, user, now), nap }, now)
 }
 
-export mutation end_rest(user: User, edit db: State) {
-  save_quiet(edit db, user, Quiet { ..own_quiet(db, user), nap: none })
+export mutation end_rest(user: User, edit db: State, now: Now) {
+  save_quiet(edit db, user, Quiet { ..own_quiet(db, user, now), nap: none }, now)
 }
 
-fn own_quiet(db: State, user: User) -> Quiet { checked_in_stay(db, user).quiet }
+fn own_quiet(db: State, user: User, now: Now) -> Quiet { checked_in_stay(db, user, now).quiet }
 
-fn save_quiet(edit db: State, user: User, quiet: Quiet) {
-  var stay = checked_in_stay(db, user)
+fn save_quiet(edit db: State, user: User, quiet: Quiet, now: Now) {
+  var stay = checked_in_stay(db, user, now)
   claiming.set_quiet(edit stay, quiet)
   db.save_stay(user.id, stay)
 }
 
-fn checked_in_stay(db: State, user: User) -> Stay {
-  access.own_stay(db, user) else fail calls.forbidden("You aren't checked in to a room.")
+fn checked_in_stay(db: State, user: User, now: Now) -> Stay {
+  access.own_stay(db, user, clock.at(now))
+    else fail calls.forbidden("You aren't checked in to a room.")
 }

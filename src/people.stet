@@ -9,6 +9,7 @@ import fields
 import server/backend { After, Staff, Tx }
 import server/members
 import server/password_reset
+import ../share/clock { When }
 import ./access
 import ./account
 import ./account { UserName }
@@ -89,7 +90,7 @@ export mutation withdraw(staff: Staff, edit db: State, edit tx: Tx, id: Text) {
 export mutation set_role(staff: Staff, edit db: State, edit tx: Tx, id: Text, role: Role) {
   roles.check_at_least(staff.role, :manager)
   members.set_role(edit tx, id, role.rank(), members.as_staff(staff), database)
-  if role is :guest { hand_back_round(staff, edit db, id) }
+  if role is :guest { hand_back_round(staff, edit db, id, clock.at(tx.now)) }
 }
 
 // For someone who has left. They're signed out and can't sign in.
@@ -102,15 +103,15 @@ export mutation set_disabled(
 ) {
   if is_disabled {
     members.disable(edit tx, id, members.as_staff(staff), database)
-    hand_back_round(staff, edit db, id)
+    hand_back_round(staff, edit db, id, clock.at(tx.now))
   } else {
     members.enable(edit tx, id, members.as_staff(staff), database)
   }
 }
 
 // Someone who is no longer on the staff can't make their visits, so those go back on the board.
-fn hand_back_round(staff: Staff, edit db: State, leaver_id: Str) {
-  for (guest_id, stay) in access.all_stays(db, staff) {
+fn hand_back_round(staff: Staff, edit db: State, leaver_id: Str, now: When) {
+  for (guest_id, stay) in access.all_stays(db, staff, now) {
     kept = stay.visits.filter(visit => visit.staff_id != leaver_id or visit.status is :done)
     if kept.size < stay.visits.size { db.save_stay(guest_id, Stay { ..stay, visits: kept }) }
   }

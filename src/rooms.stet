@@ -1,6 +1,6 @@
 // The front desk's work: checking guests in and out, and moving them between rooms.
 import calls { Edit, Seen }
-import server/backend { After, Staff, Tx }
+import server/backend { After, Now, Staff, Tx }
 import server/members
 import server/password_reset
 import ../share/clock
@@ -96,10 +96,11 @@ fn free_room(db: State, typed: RoomNumber, guest_id: Str) -> RoomNumber {
 export mutation move(
   staff: Staff,
   edit db: State,
+  now: Now,
   guest_id: Text,
   number: Edit<RoomNumber>,
 ) -> RoomNumber {
-  var saved = access.stay(db, staff, guest_id)
+  var saved = access.stay(db, staff, guest_id, clock.at(now))
   room = free_room(db, number.over(saved.room), guest_id)
   saved.room = room
   db.save_stay(guest_id, saved)
@@ -107,8 +108,8 @@ export mutation move(
 }
 
 // Her account stays, in case she comes back, but nothing of her stay does.
-export mutation check_out(staff: Staff, edit db: State, seen: Seen<Room>) {
+export mutation check_out(staff: Staff, edit db: State, now: Now, seen: Seen<Room>) {
   guest_id = seen.value.guest_id
-  seen.check_unchanged(describe(db, guest_id, access.stay(db, staff, guest_id)))
+  seen.check_unchanged(describe(db, guest_id, access.stay(db, staff, guest_id, clock.at(now))))
   db.stays.remove(guest_id)
 }

@@ -27,6 +27,15 @@ pub fn share_no_errand(visits: [Visit]) -> Bool {
   visits.all(one => visits.all(other => not one.clashes_with(other) or one.id == other.id))
 }
 
+// No claimed visit has any quiet time between its own time and now.
+pub spec fn Stay.lets_her_rest(self, now: When) -> Bool {
+  every visit in @visits {
+    every time: When {
+      if visit.status is :claimed and visit.when <= time <= now { not @quiet.covers(time) }
+    }
+  }
+}
+
 pub fn Stay.is_held(self, errand_id: Str, day: Date) -> Bool {
   @visits.any(visit => visit.holds(errand_id, day))
 }

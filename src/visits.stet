@@ -1,7 +1,7 @@
 // Staff claim visits, and then finish them or hand them back.
 import calls { Seen }
 import time { Date }
-import server/backend { Staff, Tx }
+import server/backend { Now, Staff, Tx }
 import ../share/clock { Slot, When }
 import ./access
 import ./agenda { VisitState }
@@ -25,7 +25,7 @@ export mutation claim_visit(
     fail calls.invalid("That day isn't on the board yet.")
   }
 
-  var stay = access.stay(db, staff, guest_id)
+  var stay = access.stay(db, staff, guest_id, now)
   claiming.claim_visit(edit stay, tx.new_id(), tx.user_id, When { day, slot: at }, errand_ids, now)
   db.save_stay(guest_id, stay)
 }
@@ -38,9 +38,10 @@ export mutation take_along(
   visit_id: Text,
   errand_id: Text,
 ) {
-  var stay = access.stay(db, staff, guest_id)
+  now = clock.at(tx.now)
+  var stay = access.stay(db, staff, guest_id, now)
   position = access.own_visit(staff, stay, visit_id)
-  claiming.take_along(edit stay, position, errand_id, clock.at(tx.now))
+  claiming.take_along(edit stay, position, errand_id, now)
   db.save_stay(guest_id, stay)
 }
 
@@ -51,17 +52,24 @@ export mutation finish(
   guest_id: Text,
   seen: Seen<VisitState>,
 ) {
-  var stay = access.stay(db, staff, guest_id)
+  now = clock.at(tx.now)
+  var stay = access.stay(db, staff, guest_id, now)
   position = access.own_visit(staff, stay, seen.value.id)
   seen.check_unchanged(agenda.state_of(stay.visits[position]))
-  claiming.finish(edit stay, position, clock.at(tx.now))
+  claiming.finish(edit stay, position, now)
   db.save_stay(guest_id, stay)
 }
 
 // The visit goes and its errands are planned again. This also undoes a visit that was finished by
 // mistake, and dismisses one that was called off.
-export mutation hand_back(staff: Staff, edit db: State, guest_id: Text, seen: Seen<VisitState>) {
-  var stay = access.stay(db, staff, guest_id)
+export mutation hand_back(
+  staff: Staff,
+  edit db: State,
+  now: Now,
+  guest_id: Text,
+  seen: Seen<VisitState>,
+) {
+  var stay = access.stay(db, staff, guest_id, clock.at(now))
   position = access.visit_to_hand_back(staff, stay, seen.value.id)
   seen.check_unchanged(agenda.state_of(stay.visits[position]))
   _ = stay.visits.remove(position)
