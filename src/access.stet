@@ -1,9 +1,11 @@
 // Who may see and do what. Queries and mutations get their stays from these functions, and don't
-// test the user themselves.
+// test the user themselves. A stay is opened as it stands at `now`, so no caller sees a visit that
+// quiet time has called off as still claimed.
 import calls
 import server/backend { Staff, User }
 import server/private_rows { Private }
 import ../share/clock { When }
+import ./claiming
 import ./roles
 import ./state { State }
 import ./stay { Stay }
@@ -14,7 +16,7 @@ pub fn open_as_guest(user: User, stored: Private<Stay>, now: When) -> Stay? {
   claim (result is not none) == (stored.owner == user.id)
   claim if result is some(opened) { opened.lets_her_rest(now) }
 
-  copy try stored.read(private_rows.read_as(user.id))
+  claiming.as_of(try stored.read(private_rows.read_as(user.id)), now)
 }
 
 pub fn own_stay(db: State, user: User, now: When) -> Stay? {
@@ -26,7 +28,8 @@ pub fn own_stay(db: State, user: User, now: When) -> Stay? {
 pub fn open_as_staff(_: Staff, stored: Private<Stay>, now: When) -> Stay {
   claim result.lets_her_rest(now)
 
-  stored.read(private_rows.read_as(stored.owner)) else panic("its owner can read it")
+  saved = stored.read(private_rows.read_as(stored.owner)) else panic("its owner can read it")
+  claiming.as_of(saved, now)
 }
 
 pub fn stay(db: State, staff: Staff, guest_id: Str, now: When) -> Stay {

@@ -36,6 +36,14 @@ test "an errand that was claimed isn't flagged the next day" {
   expect flags_on(stay, tuesday, on(tuesday, "08:00")).is_empty()
 }
 
+test "the errands of a visit that's called off overnight are flagged, unless they're daily" {
+  var stay = Stay { ..sample_stay(), quiet: Quiet { daily: [period("01:00", "06:00")] } }
+  noon = on(monday, "12:00")
+  claiming.claim_visit(edit stay, "1", "mei", noon, ["lunch", "linens"], noon)
+  now = on(tuesday, "08:00")
+  expect flags_on(claiming.as_of(stay, now), tuesday, now) == ["linens 1 overdue"]
+}
+
 fn earlier_times_at(now: Literal) -> List<Text> {
   stay = Stay { ..sample_stay(), quiet: Quiet { daily: [period("12:00", "12:10")] } }
   agenda_of(stay, monday, on(monday, now)).suggestions[0].earlier.map(clock.text)

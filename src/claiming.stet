@@ -93,17 +93,49 @@ pub fn finish(edit stay: Stay, position: Int, now: When) {
   stay.visits[position] = visit
 }
 
-// Saves new quiet hours, and calls off the claimed visits that they cover.
-pub fn set_quiet(edit stay: Stay, quiet: Quiet) {
+// Whether `after` is `before` with just the claimed visits that `quiet` meets called off.
+spec fn are_called_off(before: [Visit], after: [Visit], quiet: Quiet, now: When) -> Bool {
+  after.size == before.size and every i, visit in before {
+    if visit.status is :claimed and quiet.calls_off(visit.when, now) {
+      after[i] == Visit { ..visit, status: :called_off }
+    } else {
+      after[i] == visit
+    }
+  }
+}
+
+// Saves new quiet hours, and calls off the claimed visits that they meet.
+pub fn set_quiet(edit stay: Stay, quiet: Quiet, now: When) {
   claim never panics
   claim stay.quiet == quiet and stay.room == (old stay).room and stay.entries == (old stay).entries
-  claim every visit in (old stay).visits { quiet.covers(visit.when) or stay.visits.has(visit) }
+  claim stay.lets_her_rest(now)
+  claim are_called_off((old stay).visits, stay.visits, quiet, now)
 
   visits = stay.visits.map(visit => {
-    is_covered = visit.status is :claimed and quiet.covers(visit.when)
-    Visit { ..visit, status: if is_covered { :called_off } else { visit.status } }
+    is_off = visit.status is :claimed and quiet.calls_off(visit.when, now)
+    Visit { ..visit, status: if is_off { :called_off } else { visit.status } }
   })
 
   // allow(slow-guard): a stay lasts a few weeks, so it has few visits.
   stay = Stay { ..stay, quiet, visits }
+}
+
+// Calls off the visits that quiet time has reached since the stay was saved. Nothing has to be
+// saved at that moment: this gives the same answer until the stay next changes, and that change
+// saves it.
+pub fn as_of(saved: Stay, now: When) -> Stay {
+  claim result.lets_her_rest(now)
+  claim result.quiet == saved.quiet
+    and result.room == saved.room
+    and result.entries == saved.entries
+  claim are_called_off(saved.visits, result.visits, saved.quiet, now)
+
+  var stay = copy saved
+  if saved.visits.any(
+    visit => visit.status is :claimed and saved.quiet.calls_off(visit.when, now)
+  ) {
+    set_quiet(edit stay, saved.quiet, now)
+  }
+
+  stay
 }

@@ -132,7 +132,7 @@ fn own_quiet(db: State, user: User, now: Now) -> Quiet { checked_in_stay(db, use
 
 fn save_quiet(edit db: State, user: User, quiet: Quiet, now: Now) {
   var stay = checked_in_stay(db, user, now)
-  claiming.set_quiet(edit stay, quiet)
+  claiming.set_quiet(edit stay, quiet, clock.at(now))
   db.save_stay(user.id, stay)
 }
 

@@ -13,6 +13,12 @@ pub fn Period.covers(self, slot: Slot) -> Bool {
   if @from < @until { @from <= slot < @until } else { slot >= @from or slot < @until }
 }
 
+// This is none only if the calendar ends first.
+fn Period.next_start(self, after: When) -> When? {
+  day = if after.slot < @from { after.day } else { try after.day.plus_days(1) }
+  When { day, slot: @from }
+}
+
 // A rest that happens once.
 pub data Nap { from: When, until: When }
 
@@ -25,6 +31,17 @@ pub fn Quiet.covers(self, when: When) -> Bool {
 
   @daily.any(period => period.covers(when.slot))
     or (@nap is some(rest) and rest.from <= when < rest.until)
+}
+
+// Whether a visit that's claimed for `when` is off by `now`. One that's still to come is off only
+// if its own time is quiet, and a late one if any time since has been.
+pub fn Quiet.calls_off(self, when: When, now: When) -> Bool {
+  claim result == (@covers(when) or any time: When { when <= time <= now and @covers(time) })
+
+  // If `when` isn't quiet, the first quiet time after it is the start of a period or of the nap.
+  @covers(when)
+    or @daily.any(period => period.next_start(when) is some(start) and start <= now)
+    or (@nap is some(rest) and when < rest.from <= now and rest.from < rest.until)
 }
 
 // The day's quiet times as unbroken stretches, each from its first quiet slot to its last.

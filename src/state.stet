@@ -4,6 +4,7 @@ import server/members
 import server/private_rows { Private }
 import server/saved_state
 import server/store
+import ../share/clock
 import ./roles { Role }
 import ./stay { Stay }
 import ./stay_rules { Author }
@@ -81,8 +82,9 @@ pub State is saved_state.Stored {
     tx.guard_rule("only the guest can set her quiet hours", only_own_quiet)
 
     author = Author { id: tx.user_id, role: roles.with_rank(tx.role) }
+    now = clock.at(tx.now)
     only_own_work = stays.all_changes(before.stays, (_, old_stay, new_stay) => {
-      new_stay is none or stay_rules.allow(author, opened(old_stay), opened(new_stay))
+      new_stay is none or stay_rules.allow(author, opened(old_stay), opened(new_stay), now)
     })
 
     tx.guard_rule("only staff change errands, and each changes their own visits", only_own_work)

@@ -6,9 +6,9 @@ import ./claiming
 import ./quiet { monday, on, period, Quiet }
 import ./stay { sample_stay }
 
-// Mei has claimed Ann's visit at noon.
+// Mei has claimed Ann's visit at noon, and Ann is quiet from 13:00 to 14:00.
 fn anns_stay() -> Stay {
-  var stay = sample_stay()
+  var stay = Stay { ..sample_stay(), quiet: Quiet { daily: [period("13:00", "14:00")] } }
   claiming.claim_visit(
     edit stay,
     "1",
@@ -21,10 +21,11 @@ fn anns_stay() -> Stay {
 }
 
 // Returns whether the rules let this user make this edit, in a State that has Ann's stay.
-fn is_allowed(user_id: Str, role: Role, make_edit: fn(edit State)) -> Bool {
+fn is_allowed(user_id: Str, role: Role, make_edit: fn(edit State), at: Literal = "08:00") -> Bool {
   var before = State {}
   before.stays.insert("ann", Private("ann", anns_stay()))
-  var after = copy before, tx = saved_state.fake_tx(user_id, Moment.epoch(), role.rank())
+  now = monday.at(clock.time_of(clock.slot(at))) - 8h
+  var after = copy before, tx = saved_state.fake_tx(user_id, now, role.rank())
   make_edit(edit after)
   saved_state.run_rules(before, after, edit tx)
   tx.broken_rule is none
@@ -35,11 +36,16 @@ const everyone: List<(Text, Role)> = [
 ]
 
 // Returns the people whom the rules let make this edit to Ann's stay.
-fn who_may(make_edit: fn(edit Stay)) -> List<Text> {
+fn who_may(make_edit: fn(edit Stay), at: Literal = "08:00") -> List<Text> {
   var stay = anns_stay()
   make_edit(edit stay)
   allowed = everyone.filter(
-    ((id, role)) => is_allowed(id, role, current => current.stays.put("ann", Private("ann", stay)))
+    ((id, role)) => is_allowed(
+      id,
+      role,
+      current => current.stays.put("ann", Private("ann", stay)),
+      at: at,
+    )
   )
   allowed.map(((id, _)) => id)
 }
@@ -65,7 +71,7 @@ test "only staff can check a guest in or out" {
 
 test "only the guest sets her quiet hours, even if that calls off a visit" {
   quiet = Quiet { daily: [each(period("12:00", "13:00"), period("22:00", "07:00"))] }
-  expect who_may(stay => claiming.set_quiet(edit stay, quiet)) == ["ann"]
+  expect who_may(stay => claiming.set_quiet(edit stay, quiet, on(monday, "08:00"))) == ["ann"]
   already_quiet = Private("bo", Stay { room: "302", quiet })
   expect not is_allowed("lin", :manager, current => current.stays.put("bo", already_quiet))
 }
@@ -90,4 +96,14 @@ test "only whoever claimed a visit changes it, but a manager can hand it back to
   expect who_may(stay => { stay.visits[0].status = each(:done, :called_off) }) == ["mei"]
   expect who_may(stay => { stay.visits[0].staff_id = "yu" }).is_empty()
   expect who_may(stay => { stay.visits = [] }) == ["mei", "lin"]
+}
+
+test "anyone's change can save a late visit as called off, but only once quiet hours have begun" {
+  expect who_may(stay => { stay.visits[0].status = :called_off }, at: "12:55") == ["mei"]
+  expect who_may(stay => { stay.visits[0].status = :called_off }, at: "13:00").size == everyone.size
+}
+
+test "a guest can't bring a late visit back by removing the quiet hours that called it off" {
+  expect who_may(stay => { stay.quiet = Quiet {} }, at: "12:55") == ["ann"]
+  expect who_may(stay => { stay.quiet = Quiet {} }, at: "13:00").is_empty()
 }

@@ -3,7 +3,7 @@ import time { Date }
 import ../share/clock { When }
 import ./errand { Errand }
 
-// A visit is called off when the guest sets quiet hours over it.
+// A visit is called off when quiet time covers it, or comes while it's late.
 pub type Status = claimed | done | called_off
 
 // A visit always has an errand, and is within the window of each.
