@@ -1,5 +1,6 @@
 // What becomes of a claimed visit that's late when the room goes quiet.
 import calls { Seen }
+import tasks
 import test_tabs { BrowserTab, css }
 import server/scenarios { TestClient, becomes_true, kill, start }
 import ../share/clock
@@ -122,6 +123,29 @@ test "someone else can claim a late visit's errands once it's called off, and th
     lunch = Seen.of(it.mei.send(Server.board.my_round()).stops[0].visit.state)
     expect it.mei.send(Server.visits.finish(it.ann_id, lunch)) fails e
       and e.message == "Those errands have been claimed again since."
+  })
+}
+
+test "if someone claims a called-off visit's errands as its holder finishes it, only one has them" {
+  at_dawn(() => {
+    (it, yu) = (lunch_just_before_quiet(), hired("Yu"))
+    wait_until("12:20")
+    lunch = Seen.of(it.mei.send(Server.board.my_round()).stops[0].visit.state)
+    hours = QuietHours { from: clock.slot("12:15"), until: clock.slot("15:00") }
+    senders = [copy it.mei, copy yu, copy it.ann]
+    racing = [
+      Server.visits.finish(it.ann_id, lunch),
+      claiming_next(yu, it.ann_id),
+      Server.my_room.remove_quiet_hours(hours),
+    ]
+
+    simulate(only: [], () => {
+      is_saved = tasks.map_index(3, i => senders[i].post_call(racing[i]).status() == 200)
+      expect is_saved[0] != is_saved[1] and is_saved[2]
+      expect it.round().join("") == if is_saved[0] { "" } else { "12:10 called_off" }
+      held = room_day(yu, it.ann_id).agenda.visits.flat_map(visit => copy visit.errands)
+      expect held.count(errand => errand.item is :linens) == 1
+    })
   })
 }
 
