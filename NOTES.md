@@ -1,16 +1,7 @@
 # Notes
 
 ## Open questions
-The brief leaves these open. Each says what the app does until the owner decides otherwise.
-
-- **What happens to a claimed visit when the guest then sets quiet hours over it?** Her rest wins.
-  The visit is called off, its errands are planned again, and whoever claimed it is told.
-- **May staff set quiet hours for a guest who asks them to?** No. Only she can.
-- **Can an errand's window run past midnight?** No. It lies within one day. Quiet hours can.
-- **Which of the possible times is suggested?** The latest, which is the earliest deadline among the
-  visit's errands. Whoever claims it can choose an earlier time that suits them all.
-- **Are notes on an errand needed?** There are none, so that nobody can write a medical detail. Staff
-  choose what they bring from a fixed list.
+There are none.
 
 ## Rules that must always hold
 Visits
@@ -21,11 +12,16 @@ Visits
 - An errand is flagged only if no permitted time is left for it.
 - A visit is claimed whole, by one person, in their own name. No errand is in two visits.
 - A claim is refused if quiet hours now cover the visit, however recently they were saved.
-- No claimed visit is ever left standing in quiet hours.
+- No claimed visit is ever left standing in quiet hours. The guest's rest wins.
+- While a room is quiet, nobody has a late visit standing for it, and its guest is never told that
+  one is coming.
+- Quiet time never changes a visit that's done.
+- An errand has no notes, so that nobody can write a medical detail. Staff choose what they bring
+  from a fixed list.
 
 Who may see and do what
 - **A guest** sees her own room and nothing of any other. She sets her quiet hours, and nobody else
-  can. She can't enter or change errands, or claim a visit.
+  can, even if she asks them to. She can't enter or change errands, or claim a visit.
 - **Staff** see every room. They check guests in and out, can disable a guest's account, enter errands
   and claim visits. Only the person who claimed a visit can add to it, finish it or hand it back.
 - **A manager** can do what staff can, can hand back anyone's visit, and invites staff and gives
@@ -37,19 +33,31 @@ Who may see and do what
 - Every time is Taiwan's, whatever the device's clock says, and is on a five-minute mark.
 - A window includes both of its ends. Quiet hours from 13:00 to 15:00 allow a knock at 12:55 and at
   15:00. A time has passed once its five minutes are over.
+- An errand's window lies within one day. Quiet hours can run past midnight.
+- The suggested time is the latest possible, which is the earliest deadline among the visit's
+  errands. Whoever claims it can choose an earlier time that suits them all.
 - Errands can be entered up to two weeks ahead, and not for a window that has closed. A daily errand
   whose window has closed today begins tomorrow.
 - Changing or removing a daily errand on the board affects only that day. Its room's screen changes
   or stops it for every day. An errand in a claimed visit can't be changed until that's handed back.
-- An errand that fits a claimed visit gets no knock of its own. It's offered to whoever has that
-  visit, and is planned again if they don't take it along.
+- An errand that fits a claimed visit gets no knock of its own. If it also fits a suggested visit, it
+  goes with the suggested one. Otherwise it's offered to whoever has the claimed visit, and is
+  planned again if they don't take it along.
 - A missed errand stays flagged until someone moves or removes it. A missed daily one lapses at
-  midnight, since the next day's takes its place.
-- A claimed visit that's late stays claimed, and the guest sees it as her next knock for half an
-  hour. A visit can't be marked done before its day. Undoing one puts its errands back on the board.
+  midnight, since the next day's takes its place. So does one whose visit is called off on a later
+  day.
+- A claimed visit is called off as soon as any of the room's quiet time falls between its time and
+  now: when the guest starts a rest, when she saves quiet hours (even ones that are already over for
+  today), and when they simply begin. One that's still to come is called off only if quiet covers its
+  own time.
+- When a visit is called off, its holder is told not to knock, it leaves her trolley and the guest's
+  screen, and its errands are planned again or flagged. Open screens show that without a reload. It
+  stays called off when the quiet ends or is removed, and after a restart.
+- A late visit that has met no quiet time stays claimed, and the guest sees it as her next knock for
+  half an hour.
+- A visit can't be marked done before its day. Undoing one puts its errands back on the board.
 - A visit that was called off can still be marked done, unless its errands have been claimed again.
 - A guest has up to eight periods of daily quiet hours, and can also rest now for up to four hours.
-  Ending a rest doesn't bring back the visits that it called off.
 - When someone is disabled or stops being staff, their unfinished visits go back on the board.
 - Moving rooms keeps a guest's errands, visits and quiet hours. Checking out deletes them, and keeps
   her account. Room numbers are letters, digits and hyphens, and their case doesn't matter.

@@ -19,14 +19,15 @@ NOTES.md has the rules. In the code, start at src/stay.stet, which is all that's
 - A waiting errand is flagged exactly when no permitted time is left for it. Otherwise it's in a suggested visit or is offered to a claimed one. Which errands are due on a day, and which a visit already holds, are only tested.
 - A claim is refused if quiet hours cover its time, if that time has passed, or if one of its errands is taken. One that succeeds saves all the errands of a suggestion. That a good claim is accepted is only tested.
 - Claiming, taking an errand along, finishing a visit and setting quiet hours never leave a claimed visit in quiet hours, a visit outside an errand's window, or an errand in two visits. Those rules are part of the saved types, so they hold for any other change too.
+- Whenever a stay is opened, for a screen or a change, none of its claimed visits has any of the room's quiet time between its own time and now. Bringing a stay up to date, or setting its quiet hours, calls off just the claimed visits that quiet covers or has reached while they were late, and changes no other visit. That each caller passes the real time, and what the screens then show, are only tested.
 - No mutation lets a guest check anyone in or out, or rename someone else.
 - Apart from the store's own rules, a saved stay can only be opened for its guest or for staff. That no reply to a guest gives away anything of another room is only tested.
 
 ## What's checked on every save
-Only a guest changes her quiet hours. Only staff change errands and room numbers. Only whoever claimed a visit changes it, except that a manager can hand it back and quiet hours can call it off. A room has one guest. Tests try to break each of these.
+Only a guest changes her quiet hours. Only staff change errands and room numbers. Only whoever claimed a visit changes it, except that a manager can hand it back and quiet time can call it off. So a guest can't bring a called-off visit back by removing her quiet hours. A room has one guest. Tests try to break each of these.
 
 ## What's only tested
-Everything else, including Taiwan's clock, daily errands, accounts and all of the page. The tests run the real page against the real server, with several people at once, screens that are out of date, lost replies and crashes. The Chinese hasn't been read by a native speaker, or seen in a Chinese font.
+Everything else, including Taiwan's clock, daily errands, accounts and all of the page. The tests run the real page against the real server, with several people at once, screens that are out of date, lost replies and crashes. Generated mornings of claims, rests and restarts are compared with a plain model of which visits are called off. The Chinese hasn't been read by a native speaker, or seen in a Chinese font.
 
 ## Stet's parts
 The page uses the starter's look, data_table, dialog, toasts, tabs, menus, tooltips, combobox, avatar and icons. It leaves range_slider, since quiet hours wrap past midnight and a window needs exact times, and sortable, since visits are ordered by their times. No part draws a timeline, so site/src/track.stet does.

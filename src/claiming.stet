@@ -120,9 +120,9 @@ pub fn set_quiet(edit stay: Stay, quiet: Quiet, now: When) {
   stay = Stay { ..stay, quiet, visits }
 }
 
-// Calls off the visits that quiet time has reached since the stay was saved. Nothing has to be
-// saved at that moment: this gives the same answer until the stay next changes, and that change
-// saves it.
+// Calls off the visits that quiet time has reached since the stay was saved. No job has to save
+// that as it happens, since they're found again at each opening, and the stay's next change saves
+// them.
 pub fn as_of(saved: Stay, now: When) -> Stay {
   claim result.lets_her_rest(now)
   claim result.quiet == saved.quiet
