@@ -1,4 +1,4 @@
-import calls { Seen }
+import calls { Edit, Seen }
 import server/access_test { Customer }
 import server/request_search
 import server/scenarios { TestClient, anonymous }
@@ -8,12 +8,14 @@ import ./account { signed_in }
 import ./agenda { DailyErrand, DueErrand }
 import ./board
 import ./center {
-  at_dawn, checked_in, claiming_next, clock_time, enter, hired, room_day, today, tomorrow,
+  at_dawn, checked_in, claiming_next, clock_time, enter, hired, room_day, seen_visit, today,
+  tomorrow,
 }
 import ./errands
 import ./main { play }
 import ./my_room
 import ./people { invited }
+import ./rooms
 import ./visits { Proposal }
 
 // This fails if a user can see or change what's another's, or use what's only for staff. It finds
@@ -40,16 +42,27 @@ test "only staff can tell what a member's email address is" with scenarios {
   })
 }
 
+type Happening = work_and_quiet_hours | rest | move | check_out
+
+// Ann's room has a claimed visit in both worlds, so that there's one to call off, move or delete.
 test "a guest can't tell anything of what goes on in another room" with scenarios {
-  set_time_limit(5m)
+  set_time_limit(10m)
+  happening = each(Happening.all)
   two_worlds.run(at_dawn, worlds => {
     mei = hired("mei")
-    (bo, _) = checked_in(mei, "bo", "302", has_routine: true)
+    (bo, bo_id) = checked_in(mei, "bo", "302", has_routine: true)
     (ann, ann_id) = checked_in(mei, "ann", "301", has_routine: true)
-    _ = worlds.secretly(owner: ann, outsiders: [copy bo, anonymous()], () => {
-      enter(mei, ann_id, :parcel, "08:00", "09:00")
-      mei.send(claiming_next(mei, ann_id))
-      ann.post_call(Server.my_room.add_quiet_hours(clock_time("12:00"), clock_time("14:00")))
+    for guest_id in [copy ann_id, bo_id] { mei.send(claiming_next(mei, guest_id)) }
+    _ = worlds.secretly(owner: ann, outsiders: [copy bo, anonymous()], () => match happening {
+      :work_and_quiet_hours => {
+        mei.send(Server.visits.finish(ann_id, seen_visit(mei, ann_id)))
+        enter(mei, ann_id, :parcel, "08:00", "09:00")
+        mei.send(claiming_next(mei, ann_id))
+        ann.post_call(Server.my_room.add_quiet_hours(clock_time("12:00"), clock_time("14:00")))
+      }
+      :rest => ann.post_call(Server.my_room.rest_now(240))
+      :move => mei.post_call(Server.rooms.move(ann_id, Edit.of("301", "303")))
+      :check_out => mei.post_call(Server.rooms.check_out(Seen.of(room_day(mei, ann_id).room)))
     })
 
     for outsider in [bo, anonymous()] { try_timed_calls(outsider, ann_id) }

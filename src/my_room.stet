@@ -8,9 +8,11 @@ import ../share/window { Window }
 import ./access
 import ./account
 import ./claiming
+import ./planner { Plan }
 import ./quiet { Nap, Period, Quiet }
 import ./state { State }
 import ./stay { Stay }
+import ./visit { Visit }
 
 pub type Progress = expected | claimed(staff: Text) | done
 
@@ -35,11 +37,32 @@ pub data MyRoom {
 export query show(user: User, db: State, now: Now) -> MyRoom? {
   present = clock.at(now)
   stay = try access.own_stay(db, user, present)
+  standing = stay.visits.filter(visit => visit.status is not :called_off)
+  describe(stay, standing.map(visit => booking_of(db, visit)), present)
+}
+
+// A visit that's claimed or done, as its guest may know it.
+data Booking { when: When, items: List<Item>, progress: Progress }
+
+fn booking_of(db: State, visit: Visit) -> Booking {
+  Booking {
+    when: visit.when,
+    items: visit.errands.map(errand => errand.item),
+    progress: if visit.status is :done {
+      :done
+    } else {
+      :claimed(account.name_of(db, visit.staff_id))
+    },
+  }
+}
+
+// This isn't given the State, so it has nothing of any other room to show.
+fn describe(stay: Stay, bookings: [Booking], now: When) -> MyRoom {
   MyRoom {
     number: stay.room,
-    now: present,
-    is_quiet_now: stay.quiet.covers(present),
-    resting_until: if stay.quiet.nap is some(nap) and present < nap.until {
+    now,
+    is_quiet_now: stay.quiet.covers(now),
+    resting_until: if stay.quiet.nap is some(nap) and now < nap.until {
       nap.until.slot
     } else {
       none
@@ -48,38 +71,37 @@ export query show(user: User, db: State, now: Now) -> MyRoom? {
       from: period.from,
       until: period.until,
     }),
-    today: describe_day(db, stay, present.day, present),
-    tomorrow: describe_day(db, stay, clock.days_after(present.day, 1), present),
+    today: describe_day(stay, bookings, now.day, now),
+    tomorrow: describe_day(stay, bookings, clock.days_after(now.day, 1), now),
   }
 }
 
-fn describe_day(db: State, stay: Stay, day: Date, now: When) -> GuestDay {
+fn describe_day(stay: Stay, bookings: [Booking], day: Date, now: When) -> GuestDay {
   plan = stay.plan(day, now)
-  var knocks = plan.suggestions.map(it => Knock {
+  expected = plan.suggestions.map(it => Knock {
     at: it.at,
     items: it.errands.map(errand => errand.item),
     progress: :expected,
   })
 
-  for visit in stay.visits {
-    if visit.when.day != day or visit.status is :called_off { continue }
-    is_done = visit.status is :done
-    offered = plan.offers
-      .filter(offer => not is_done and offer.at == visit.when.slot)
-      .map(offer => offer.errand.item)
-    knocks.push(Knock {
-      at: visit.when.slot,
-      items: visit.errands.map(errand => errand.item) + offered,
-      progress: if is_done { :done } else { :claimed(account.name_of(db, visit.staff_id)) },
-    })
-  }
-
+  booked = bookings.filter(it => it.when.day == day).map(it => knock_for(it, plan))
   blocked = plan.flagged.filter(errand => When { day, slot: errand.window.latest } >= now)
   GuestDay {
     day,
     quiet: stay.quiet.stretches_on(day),
-    knocks: knocks.sorted_by(knock => knock.at),
+    knocks: (expected + booked).sorted_by(knock => knock.at),
     blocked: blocked.map(errand => errand.item),
+  }
+}
+
+// What's offered to a visit is listed too, since it may come along.
+fn knock_for(booking: Booking, plan: Plan) -> Knock {
+  offers =
+    plan.offers.filter(offer => booking.progress is not :done and offer.at == booking.when.slot)
+  Knock {
+    at: booking.when.slot,
+    items: booking.items + offers.map(offer => offer.errand.item),
+    progress: booking.progress,
   }
 }
 
