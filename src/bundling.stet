@@ -18,6 +18,13 @@ pub fn fewest_knocks(windows: [Window]) -> List<Slot> {
     any window in windows { window.latest == time }
   }
 
+  // Each knock is the first that fits some window.
+  claim every i, time in result {
+    any window in windows {
+      window.has(time) and every j in 0..i { result[j] < window.earliest }
+    }
+  }
+
   claim every other: List<Slot> {
     if serves(other, windows) { result.size <= other.size }
   }
@@ -33,6 +40,13 @@ pub fn fewest_knocks(windows: [Window]) -> List<Slot> {
       any window in windows { window.latest == time }
     }
 
+    invariant every i, time in knocks {
+      any window in windows {
+        window.has(time) and every j in 0..i { knocks[j] < window.earliest }
+      }
+    }
+
+    invariant every time in knocks { time <= latest(knocks) }
     invariant every window in unserved { windows.has(window) and window.earliest > latest(knocks) }
 
     // No other plan has got this far with fewer knocks.

@@ -9,6 +9,21 @@ import ./quiet { Quiet }
 import ./stay { Stay }
 import ./visit { Visit }
 
+// Whether those are all the errands of a suggestion, and `when` is a permitted time that suits
+// them.
+pub spec fn is_good_claim(stay: Stay, when: When, errand_ids: [Text], now: When) -> Bool {
+  not stay.quiet.covers(when)
+    and not (when < now)
+    and any suggestion in stay.plan(when.day, now).suggestions {
+      suggestion.errands.map(errand => errand.id) == errand_ids
+        and every errand in suggestion.errands { errand.window.has(when.slot) }
+    }
+}
+
+spec fn differ_only_in_visits(before: Stay, after: Stay) -> Bool {
+  after.room == before.room and after.quiet == before.quiet and after.entries == before.entries
+}
+
 // Claims the suggested visit that has just these errands. `when` can be any permitted time that
 // suits them all.
 pub fn claim_visit(
@@ -22,13 +37,24 @@ pub fn claim_visit(
   claim never panics
   claim if (old stay).quiet.covers(when) or when < now { fails }
   claim if any errand_id in errand_ids { (old stay).is_held(errand_id, when.day) } { fails }
+  claim succeeds == is_good_claim(old stay, when, errand_ids, now)
+  claim if fails { stay == old stay }
+
+  // It adds one visit, with all of a suggestion's errands, in the name that it's given.
   claim if succeeds {
-    any suggestion in (old stay).plan(when.day, now).suggestions {
-      stay.visits.last() is some(saved)
-        and saved.errands == suggestion.errands
-        and saved.when == when
-    }
+    stay.visits.last() is some(saved)
+      and stay.visits == (old stay).visits + [saved]
+      and saved.id == id
+      and saved.staff_id == staff_id
+      and saved.when == when
+      and saved.status is :claimed
+      and saved.errands.map(errand => errand.id) == errand_ids
+      and any suggestion in (old stay).plan(when.day, now).suggestions {
+        saved.errands == suggestion.errands
+      }
   }
+
+  claim differ_only_in_visits(old stay, stay)
 
   if errand_ids.is_empty() { fail calls.invalid("A visit needs an errand.") }
   check_may_knock(stay, when, now)
@@ -37,11 +63,13 @@ pub fn claim_visit(
   }
 
   suggestions = stay.plan(when.day, now).suggestions
-  suggestion = suggestions.first_where(it => it.errands.map(errand => errand.id) == errand_ids)
-    else fail calls.invalid("That visit's errands have changed. Please look at it again.")
-  if not suggestion.errands.all(errand => errand.window.has(when.slot)) {
-    fail calls.invalid("That time is outside the window of one of the errands.")
+  matching = suggestions.filter(it => it.errands.map(errand => errand.id) == errand_ids)
+  if matching.is_empty() {
+    fail calls.invalid("That visit's errands have changed. Please look at it again.")
   }
+
+  suggestion = matching.first_where(it => it.errands.all(errand => errand.window.has(when.slot)))
+    else fail calls.invalid("That time is outside the window of one of the errands.")
 
   // allow(slow-guard): a stay lasts a few weeks, so it has few visits.
   stay.visits.push(Visit { id, when, errands: suggestion.errands, staff_id })
@@ -56,10 +84,39 @@ fn check_may_knock(stay: Stay, when: When, now: When) {
   if when < now { fail calls.invalid("That time has passed.") }
 }
 
+// Whether that errand is waiting on the visit's day, and its window has the visit's time.
+spec fn can_join(stay: Stay, errand_id: Str, visit: Visit) -> Bool {
+  named = stay.waiting_on(visit.when.day).filter(errand => errand.id == errand_id)
+  not named.is_empty() and every errand in named { errand.window.has(visit.when.slot) }
+}
+
 // Adds an errand that's waiting to a visit that's claimed.
 pub fn take_along(edit stay: Stay, position: Int, errand_id: Str, now: When) {
   require 0 <= position < stay.visits.size
+  spec was = (old stay).visits[position]
   claim never panics
+  claim if was.status is not :claimed or was.when < now { fails }
+  claim if was.status is :claimed and not (was.when < now) and can_join(old stay, errand_id, was) {
+    succeeds
+  }
+
+  claim if fails { stay == old stay }
+
+  // The visit gains just that errand, which is due that day and wasn't in any visit.
+  claim if succeeds {
+    not (old stay).is_held(errand_id, was.when.day) and any entry in stay.entries {
+      entry.errand.id == errand_id
+        and entry.is_due_on(was.when.day)
+        and stay.visits[position].errands == was.errands + [entry.errand]
+    }
+  }
+
+  claim stay.visits == (old stay).visits.with_item_at(position, Visit {
+    ..was,
+    errands: stay.visits[position].errands,
+  })
+
+  claim differ_only_in_visits(old stay, stay)
 
   var visit = copy stay.visits[position]
   if visit.status is not :claimed { fail calls.invalid("That visit is no longer going ahead.") }
@@ -79,7 +136,17 @@ pub fn take_along(edit stay: Stay, position: Int, errand_id: Str, now: When) {
 // A visit that was called off can be finished too, since staff may have been already.
 pub fn finish(edit stay: Stay, position: Int, now: When) {
   require 0 <= position < stay.visits.size
+  spec was = (old stay).visits[position]
+  spec is_claimed_again = was.status is :called_off
+    and any errand in was.errands { (old stay).is_held(errand.id, was.when.day) }
   claim never panics
+  claim fails == (now.day < was.when.day or is_claimed_again)
+  claim if fails { stay == old stay }
+  claim if succeeds {
+    stay.visits == (old stay).visits.with_item_at(position, Visit { ..was, status: :done })
+  }
+
+  claim differ_only_in_visits(old stay, stay)
 
   var visit = copy stay.visits[position]
   if visit.when.day > now.day { fail calls.invalid("That visit's day hasn't come yet.") }

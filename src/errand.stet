@@ -9,5 +9,9 @@ pub data Errand { key id: Text, item: Item, window: Window }
 pub data Entry { errand: Errand, first_day: Date, is_daily: Bool, skipped_days: List<Date> = [] }
 
 pub fn Entry.is_due_on(self, day: Date) -> Bool {
+  claim if day < @first_day { not result }
+  claim if not @is_daily { result == (day == @first_day) }
+  claim if @is_daily and not (day < @first_day) { result != @skipped_days.has(day) }
+
   if @is_daily { day >= @first_day and not @skipped_days.has(day) } else { day == @first_day }
 }

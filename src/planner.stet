@@ -31,6 +31,9 @@ pub fn plan(errands: [Errand], permitted: [Slot], claimed: [Slot]) -> Plan {
     }
   }
 
+  // Nobody is sent to knock with nothing to bring.
+  claim every suggestion in result.suggestions { not suggestion.errands.is_empty() }
+
   // Suggestions at different times have no errand in common.
   claim every one in result.suggestions {
     every other in result.suggestions {
@@ -55,6 +58,16 @@ pub fn plan(errands: [Errand], permitted: [Slot], claimed: [Slot]) -> Plan {
   needing_a_knock = errands.filter(errand => first_fit(errand, claimed) is none)
   windows = needing_a_knock.filter_map(errand => cut_to_deadline(errand.window, permitted))
   knocks = bundling.fewest_knocks(windows)
+  prove every i, at in knocks {
+    any errand in errands {
+      errand.window.has(at) and every j in 0..i { not errand.window.has(knocks[j]) }
+    }
+  }
+
+  prove every at in knocks {
+    any errand in errands { first_fit(errand, knocks) == at }
+  }
+
   left_over = errands.filter(errand => first_fit(errand, knocks) is none)
   Plan {
     suggestions: knocks.map(at => Suggestion {

@@ -37,6 +37,8 @@ pub spec fn Stay.lets_her_rest(self, now: When) -> Bool {
 }
 
 pub fn Stay.is_held(self, errand_id: Str, day: Date) -> Bool {
+  claim result == any visit in @visits { visit.holds(errand_id, day) }
+
   @visits.any(visit => visit.holds(errand_id, day))
 }
 
@@ -93,6 +95,8 @@ pub fn Stay.plan(self, day: Date, now: When) -> Plan {
         errand.window.earliest <= suggestion.at <= errand.window.latest
       }
   }
+
+  claim every suggestion in result.suggestions { not suggestion.errands.is_empty() }
 
   // It never suggests an errand that someone has claimed.
   claim every suggestion in result.suggestions {

@@ -17,6 +17,12 @@ pub data Visit {
 
 // Whether this visit takes care of that errand on that day.
 pub fn Visit.holds(self, errand_id: Str, day: Date) -> Bool {
+  // A visit that's done keeps its errands, and one that's called off gives them up.
+  claim result
+    == (@status is :claimed | :done
+      and @when.day == day
+      and any errand in @errands { errand.id == errand_id })
+
   @status is not :called_off and @when.day == day and @errands.any(errand => errand.id == errand_id)
 }
 
