@@ -80,9 +80,35 @@ pub fn Stay.is_expecting_a_visit(self, when: When) -> Bool {
   @visits.any(visit => visit.status is :claimed and visit.when == when)
 }
 
-spec fn Stay.has_time_for(self, errand: Errand, day: Date, now: When) -> Bool {
+pub spec fn Stay.has_time_for(self, errand: Errand, day: Date, now: When) -> Bool {
   any slot: Slot {
     errand.window.has(slot) and @permits(When { day, slot }, now)
+  }
+}
+
+pub spec fn Stay.is_waiting(self, errand: Errand, day: Date) -> Bool {
+  not @is_held(errand.id, day)
+    and any entry in @entries { entry.errand == errand and entry.is_due_on(day) }
+}
+
+// Whether knocking at `times`, as well as for the claimed visits that are still to come, is
+// permitted and serves every waiting errand that there's time for.
+pub spec fn Stay.is_served_by(self, times: [Slot], day: Date, now: When) -> Bool {
+  (every slot in times { @permits(When { day, slot }, now) }) and every entry in @entries {
+    if @is_waiting(entry.errand, day) and @has_time_for(entry.errand, day, now) {
+      (any slot in times { entry.errand.window.has(slot) }) or any visit in @visits {
+        visit.status is :claimed
+          and visit.when.day == day
+          and not (visit.when < now)
+          and entry.errand.window.has(visit.when.slot)
+      }
+    }
+  }
+}
+
+pub spec fn Stay.needs_knocks(self, count: Int, day: Date, now: When) -> Bool {
+  every times: List<Slot> {
+    if @is_served_by(times, day, now) { count <= times.size }
   }
 }
 
@@ -117,6 +143,20 @@ pub fn Stay.plan(self, day: Date, now: When) -> Plan {
         and result.flagged.has(entry.errand) == not @has_time_for(entry.errand, day, now)
     }
   }
+
+  // It makes up no errand.
+  claim every suggestion in result.suggestions {
+    every errand in suggestion.errands { @is_waiting(errand, day) }
+  }
+
+  claim every offer in result.offers {
+    @is_waiting(offer.errand, day) and offer.errand.window.has(offer.at)
+  }
+
+  claim every errand in result.flagged { @is_waiting(errand, day) }
+
+  // No other times would serve the room with fewer new knocks.
+  claim @needs_knocks(result.suggestions.size, day, now)
 
   permitted = @permitted_slots(day, now)
   claimed = permitted.filter(slot => @is_expecting_a_visit(When { day, slot }))
