@@ -4,6 +4,7 @@ import ../share/clock { Slot, When }
 import ../share/items { Item }
 import ../share/window { Window }
 import ./account
+import ./agenda_promises as promises
 import ./errand { Errand }
 import ./planner { Plan }
 import ./state { State }
@@ -48,19 +49,65 @@ pub data Agenda {
 }
 
 pub fn of(db: State, viewer: Author, stay: Stay, day: Date, now: When) -> Agenda {
+  claim every suggestion in result.suggestions { promises.is_sound(suggestion, stay, day, now) }
+  claim stay.needs_knocks(result.suggestions.size, day, now)
+  claim every shown in result.flags { promises.is_deserved(shown, stay, now) }
+  claim promises.forgets_no_errand(result, stay, day)
+  claim if day == now.day { promises.flags_missed_errands(result.flags, stay, day) }
+  claim promises.lists_standing_visits(result.visits, stay, day, now)
+  claim promises.are_kept(result, stay, day, now)
+
   plan = stay.plan(day, now)
   left_over = if day == now.day { left_from_earlier_days(stay, day) } else { [] }
-  visits = stay.visits.filter(visit => is_listed(visit, day, now.day))
+  listed = stay.visits.filter(visit => is_listed(visit, day, now.day))
+  suggestions = plan.suggestions.map(it => suggest(stay, it, day, now))
+  visits = listed.map(visit => describe(db, viewer, stay, visit, plan, day))
+  flags = left_over + plan.flagged.map(errand => flag(due(stay, errand, day), now))
+
+  prove every visit in stay.visits {
+    if visit.status is not :called_off and visit.when.day == day {
+      any shown in visits { promises.describes(shown, visit) }
+    }
+  }
+
+  prove every entry in stay.entries {
+    if stay.is_held(entry.errand.id, day) {
+      any shown in visits {
+        shown.when.day == day and any errand in shown.errands { errand.id == entry.errand.id }
+      }
+    }
+  }
+
+  prove every offer in plan.offers {
+    any shown in visits {
+      shown.state.status is :claimed and promises.is_among(offer.errand, shown.offers, day)
+    }
+  }
+
+  prove every planned in plan.suggestions {
+    every errand in planned.errands {
+      any shown in suggestions { promises.is_among(errand, shown.errands, day) }
+    }
+  }
+
+  prove every errand in plan.flagged {
+    any shown in flags { promises.stands_for(shown.errand, errand, day) }
+  }
+
   Agenda {
     quiet: stay.quiet.stretches_on(day),
     is_quiet_now: stay.quiet.covers(now),
-    suggestions: plan.suggestions.map(it => suggest(stay, it, day, now)),
-    visits: visits.map(visit => describe(db, viewer, stay, visit, plan, day)),
-    flags: left_over + plan.flagged.map(errand => flag(due(stay, errand, day), now)),
+    suggestions,
+    visits,
+    flags,
   }
 }
 
 fn suggest(stay: Stay, planned: planner.Suggestion, day: Date, now: When) -> Suggestion {
+  proved require stay.plan(day, now).suggestions.has(planned)
+  claim promises.is_sound(result, stay, day, now)
+  claim every errand in planned.errands { promises.is_among(errand, result.errands, day) }
+
   Suggestion {
     at: planned.at,
     errands: planned.errands.map(errand => due(stay, errand, day)),
@@ -91,6 +138,14 @@ pub fn describe(
   plan: Plan,
   day: Date,
 ) -> ClaimedVisit {
+  proved require every offer in plan.offers { offer.errand.window.has(offer.at) }
+  claim promises.describes(result, visit)
+  claim every offer in plan.offers {
+    if visit.status is :claimed and visit.when == When { day, slot: offer.at } {
+      promises.is_among(offer.errand, result.offers, day)
+    }
+  }
+
   offers = plan.offers.filter(
     offer => visit.status is :claimed and visit.when == When { day, slot: offer.at }
   )
@@ -120,6 +175,8 @@ pub fn daily(errand: Errand) -> DailyErrand {
 
 // A daily errand isn't carried over, since today's takes its place.
 fn left_from_earlier_days(stay: Stay, today: Date) -> List<Flag> {
+  claim promises.flags_missed_errands(result, stay, today)
+
   left = stay.entries.filter(entry => {
     not entry.is_daily
       and entry.first_day < today

@@ -44,10 +44,23 @@ pub fn Quiet.calls_off(self, when: When, now: When) -> Bool {
     or (@nap is some(rest) and when < rest.from <= now and rest.from < rest.until)
 }
 
+pub spec fn Quiet.is_drawn_by(self, stretches: [Window], day: Date) -> Bool {
+  every slot: Slot {
+    @covers(When { day, slot }) == any stretch in stretches { stretch.has(slot) }
+  }
+}
+
 // The day's quiet times as unbroken stretches, each from its first quiet slot to its last.
 pub fn Quiet.stretches_on(self, day: Date) -> List<Window> {
+  claim @is_drawn_by(result, day)
+
   var stretches = List<Window>()
   for slot in 0..clock.slots_per_day {
+    invariant every other: Slot {
+      (other < slot and @covers(When { day, slot: other }))
+        == any stretch in stretches { stretch.has(other) }
+    }
+
     if not @covers(When { day, slot }) { continue }
     if edit stretches.last() is some(previous) and previous.latest == slot - 1 {
       previous.latest = slot
