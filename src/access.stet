@@ -11,10 +11,15 @@ import ./state { State }
 import ./stay { Stay }
 import ./stay_rules { Author }
 
+spec fn is_as_of(opened: Stay, stored: Private<Stay>, now: When) -> Bool {
+  stored.read(private_rows.read_as(stored.owner)) is some(saved)
+    and opened == claiming.as_of(saved, now)
+}
+
 // A guest can open only the stay that's hers.
 pub fn open_as_guest(user: User, stored: Private<Stay>, now: When) -> Stay? {
   claim (result is not none) == (stored.owner == user.id)
-  claim if result is some(opened) { opened.lets_her_rest(now) }
+  claim if result is some(opened) { opened.lets_her_rest(now) and is_as_of(opened, stored, now) }
 
   claiming.as_of(try stored.read(private_rows.read_as(user.id)), now)
 }
@@ -26,7 +31,7 @@ pub fn own_stay(db: State, user: User, now: When) -> Stay? {
 
 // Staff look after every room. Only the server can make a `Staff`, and only for one of them.
 pub fn open_as_staff(_: Staff, stored: Private<Stay>, now: When) -> Stay {
-  claim result.lets_her_rest(now)
+  claim result.lets_her_rest(now) and is_as_of(result, stored, now)
 
   saved = stored.read(private_rows.read_as(stored.owner)) else panic("its owner can read it")
   claiming.as_of(saved, now)
@@ -39,6 +44,16 @@ pub fn stay(db: State, staff: Staff, guest_id: Str, now: When) -> Stay {
 
 // Every stay, with its guest's id, in the order of the rooms' numbers.
 pub fn all_stays(db: State, staff: Staff, now: When) -> List<(Text, Stay)> {
+  claim every (guest_id, opened) in result {
+    db.stays.row(guest_id) is some(stored) and opened == open_as_staff(staff, stored, now)
+  }
+
+  claim every guest_id: Text {
+    if db.stays.row(guest_id) is not none {
+      any listed in result { listed.0 == guest_id }
+    }
+  }
+
   stays = db.stays.all().map(row => (row.key(), open_as_staff(staff, row.value(), now)))
 
   // Shorter numbers go first, so that 901 is before 1001.

@@ -4,20 +4,47 @@ import server/backend { Now, Staff }
 import ../share/clock { When }
 import ./access
 import ./agenda { Agenda, ClaimedVisit, DailyErrand }
+import ./agenda_promises as promises
+import ./roles { Role }
 import ./rooms { Room }
 import ./state { State }
 import ./stay { Stay }
 import ./stay_rules
+import ./visit { Visit }
 
 pub data RoomDay { room: Room, agenda: Agenda }
 pub data Board { now: When, day: Date, rooms: List<RoomDay> }
 
+// Whether each room on the board keeps its promises about the saved stay, as that stands at `now`.
+spec fn is_true_at(board: Board, db: State, staff: Staff, now: Moment) -> Bool {
+  board.now == clock.at(now) and every shown in board.rooms {
+    db.stays.row(shown.room.guest_id) is some(stored)
+      and shows_stay(shown, access.open_as_staff(staff, stored, board.now), board.day, board.now)
+  }
+}
+
+spec fn shows_stay(shown: RoomDay, stay: Stay, day: Date, now: When) -> Bool {
+  shown.room.number == stay.room and promises.are_kept(shown.agenda, stay, day, now)
+}
+
 export query show(staff: Staff, db: State, now: Now, day: Date?) -> Board {
+  claim if succeeds { is_true_at(result, db, staff, now) }
+  claim every guest_id: Text {
+    if succeeds and db.stays.row(guest_id) is not none {
+      any shown in result.rooms { shown.room.guest_id == guest_id }
+    }
+  }
+
   present = clock.at(now)
   board_of(db, staff, access.all_stays(db, staff, present), day, present)
 }
 
 fn board_of(db: State, staff: Staff, stays: [(Text, Stay)], asked: Date?, now: When) -> Board {
+  claim result.now == now and result.rooms.size == stays.size
+  claim every i, shown in result.rooms {
+    shown.room.guest_id == stays[i].0 and shows_stay(shown, stays[i].1, result.day, now)
+  }
+
   day = nearest_planned(asked, now.day)
   room_days = stays.map(((guest_id, stay)) => RoomDay {
     room: rooms.describe(db, guest_id, stay),
@@ -36,12 +63,58 @@ fn nearest_planned(asked: Date?, today: Date) -> Date {
 pub data Stop { room: Room, is_quiet_now: Bool, visit: ClaimedVisit }
 pub data Round { now: When, stops: List<Stop> }
 
+// Whether the stop is one of this person's unfinished visits, as its stay stands at `now`.
+spec fn is_own_stop(stop: Stop, db: State, staff: Staff, now: When) -> Bool {
+  db.stays.row(stop.room.guest_id) is some(stored)
+    and any visit in access.open_as_staff(staff, stored, now).visits {
+      visit.staff_id == staff.id
+        and visit.status is not :done
+        and promises.describes(stop.visit, visit)
+    }
+}
+
+spec fn has_own_visits(stops: [Stop], guest_id: Str, visits: [Visit], staff: Staff) -> Bool {
+  every visit in visits {
+    if staff.role >= Role.staff.rank()
+        and visit.staff_id == staff.id
+        and visit.status is not :done {
+      any stop in stops {
+        stop.room.guest_id == guest_id and stop.visit.state.id == visit.id
+      }
+    }
+  }
+}
+
 // The visits that this person has claimed and not finished, on any day, soonest first.
 export query my_round(staff: Staff, db: State, now: Now) -> Round {
+  claim if succeeds {
+    every stop in result.stops { is_own_stop(stop, db, staff, clock.at(now)) }
+  }
+
+  // None is left out, so whoever holds a visit that's called off is told.
+  claim every guest_id: Text {
+    if succeeds and db.stays.row(guest_id) is some(stored) {
+      has_own_visits(
+        result.stops,
+        guest_id,
+        access.open_as_staff(staff, stored, clock.at(now)).visits,
+        staff,
+      )
+    }
+  }
+
   (present, viewer) = (clock.at(now), access.author(staff))
   var stops = List<Stop>()
-  for (guest_id, stay) in access.all_stays(db, staff, present) {
-    for visit in stay.visits {
+  stays = access.all_stays(db, staff, present)
+  for done, (guest_id, stay) in stays {
+    invariant every i in 0..done { has_own_visits(stops, stays[i].0, stays[i].1.visits, staff) }
+    invariant every stop in stops { is_own_stop(stop, db, staff, present) }
+
+    for position, visit in stay.visits {
+      invariant every i in 0..done { has_own_visits(stops, stays[i].0, stays[i].1.visits, staff) }
+      invariant has_own_visits(stops, guest_id, stay.visits[..position], staff)
+      invariant every stop in stops { is_own_stop(stop, db, staff, present) }
+
       if visit.status is :done or not stay_rules.holds(viewer, visit) { continue }
       stops.push(Stop {
         room: rooms.describe(db, guest_id, stay),
@@ -65,6 +138,11 @@ export query my_round(staff: Staff, db: State, now: Now) -> Round {
 pub data RoomDetail { board: Board, daily: List<DailyErrand> }
 
 export query one_room(staff: Staff, db: State, now: Now, guest_id: Text, day: Date?) -> RoomDetail {
+  claim if succeeds {
+    is_true_at(result.board, db, staff, now)
+      and result.board.rooms.map(it => it.room.guest_id) == [guest_id]
+  }
+
   present = clock.at(now)
   stay = access.stay(db, staff, guest_id, present)
   daily = stay.entries.filter(entry => entry.is_daily).map(entry => agenda.daily(entry.errand))
