@@ -8,6 +8,7 @@ import ../share/window { Window }
 import ./access
 import ./account
 import ./claiming
+import ./my_room_promises as promises
 import ./planner { Plan }
 import ./quiet { Nap, Period, Quiet }
 import ./state { State }
@@ -35,6 +36,15 @@ pub data MyRoom {
 
 // This is none for someone who isn't checked in.
 export query show(user: User, db: State, now: Now) -> MyRoom? {
+  claim if succeeds {
+    (result is none) == (db.stays.row(user.id)?.owner != user.id)
+  }
+
+  claim if succeeds and result is some(shown) {
+    access.own_stay(db, user, clock.at(now)) is some(own)
+      and promises.are_kept(shown, own, clock.at(now))
+  }
+
   present = clock.at(now)
   stay = try access.own_stay(db, user, present)
   standing = stay.visits.filter(visit => visit.status is not :called_off)
@@ -43,6 +53,23 @@ export query show(user: User, db: State, now: Now) -> MyRoom? {
 
 // A visit that's claimed or done, as its guest may know it.
 data Booking { when: When, items: List<Item>, progress: Progress }
+
+spec fn Booking.is_of(self, visit: Visit) -> Bool {
+  @when == visit.when and match visit.status {
+    :claimed => @progress is :claimed(_)
+    :done => @progress is :done
+    :called_off => false
+  }
+}
+
+spec fn are_bookings_of(bookings: [Booking], stay: Stay) -> Bool {
+  (every booking in bookings {
+    any visit in stay.visits { booking.is_of(visit) }
+  })
+    and every visit in stay.visits {
+      visit.status is :called_off or any booking in bookings { booking.is_of(visit) }
+    }
+}
 
 fn booking_of(db: State, visit: Visit) -> Booking {
   Booking {
@@ -58,6 +85,9 @@ fn booking_of(db: State, visit: Visit) -> Booking {
 
 // This isn't given the State, so it has nothing of any other room to show.
 fn describe(stay: Stay, bookings: [Booking], now: When) -> MyRoom {
+  proved require stay.lets_her_rest(now) and are_bookings_of(bookings, stay)
+  claim promises.are_kept(result, stay, now)
+
   MyRoom {
     number: stay.room,
     now,
@@ -77,6 +107,13 @@ fn describe(stay: Stay, bookings: [Booking], now: When) -> MyRoom {
 }
 
 fn describe_day(stay: Stay, bookings: [Booking], day: Date, now: When) -> GuestDay {
+  proved require stay.lets_her_rest(now) and are_bookings_of(bookings, stay)
+  claim result.day == day and stay.quiet.is_drawn_by(result.quiet, day)
+  claim every knock in result.knocks { promises.is_real(knock, stay, day, now) }
+  claim every knock in result.knocks { promises.lets_her_rest(knock, stay, day, now) }
+  claim promises.leaves_out_no_knock(result, stay, now)
+  claim promises.lists_what_is_blocked(result, stay, now)
+
   plan = stay.plan(day, now)
   expected = plan.suggestions.map(it => Knock {
     at: it.at,

@@ -1,0 +1,74 @@
+// What a guest's screen promises her, in terms of her stay. These are only for claims, and call
+// nothing in my_room.stet.
+import time { Date }
+import ../share/clock { When }
+import ../share/items { Item }
+import ./my_room { GuestDay, Knock, MyRoom }
+import ./stay { Stay }
+
+pub spec fn are_kept(shown: MyRoom, stay: Stay, now: When) -> Bool {
+  shown.number == stay.room
+    and shown.now == now
+    and shown.is_quiet_now == stay.quiet.covers(now)
+    and shown.today.day == now.day
+    and some(shown.tomorrow.day) == now.day.plus_days(1)
+    and are_kept_on(shown.today, stay, now)
+    and are_kept_on(shown.tomorrow, stay, now)
+}
+
+pub spec fn are_kept_on(shown: GuestDay, stay: Stay, now: When) -> Bool {
+  stay.quiet.is_drawn_by(shown.quiet, shown.day)
+    and (every knock in shown.knocks {
+      is_real(knock, stay, shown.day, now) and lets_her_rest(knock, stay, shown.day, now)
+    })
+    and leaves_out_no_knock(shown, stay, now)
+    and lists_what_is_blocked(shown, stay, now)
+}
+
+// She's never told to expect a knock in her quiet time, or that someone is still coming who was due
+// before it.
+pub spec fn lets_her_rest(knock: Knock, stay: Stay, day: Date, now: When) -> Bool {
+  when = When { day, slot: knock.at }
+  knock.progress is :done
+    or (not stay.quiet.covers(when) and every time: When {
+      if when <= time <= now { not stay.quiet.covers(time) }
+    })
+}
+
+// It's one that the staff's board suggests, or a visit that's claimed or done, as it says.
+pub spec fn is_real(knock: Knock, stay: Stay, day: Date, now: When) -> Bool {
+  when = When { day, slot: knock.at }
+  match knock.progress {
+    :expected => any suggestion in stay.plan(day, now).suggestions {
+      suggestion.at == knock.at and suggestion.errands.map(errand => errand.item) == knock.items
+    }
+    :claimed(_) => any visit in stay.visits { visit.status is :claimed and visit.when == when }
+    :done => any visit in stay.visits { visit.status is :done and visit.when == when }
+  }
+}
+
+// No knock that's suggested or claimed for that day comes as a surprise.
+pub spec fn leaves_out_no_knock(shown: GuestDay, stay: Stay, now: When) -> Bool {
+  (every suggestion in stay.plan(shown.day, now).suggestions {
+    any knock in shown.knocks { knock.at == suggestion.at and knock.progress is :expected }
+  })
+    and every visit in stay.visits {
+      if visit.status is :claimed and visit.when.day == shown.day {
+        any knock in shown.knocks {
+          knock.at == visit.when.slot and knock.progress is :claimed(_)
+        }
+      }
+    }
+}
+
+// She's told just what her quiet time keeps out, and isn't blamed for a window that has closed.
+pub spec fn lists_what_is_blocked(shown: GuestDay, stay: Stay, now: When) -> Bool {
+  every item: Item {
+    shown.blocked.has(item) == any entry in stay.entries {
+      entry.errand.item == item
+        and stay.is_waiting(entry.errand, shown.day)
+        and not stay.has_time_for(entry.errand, shown.day, now)
+        and not (When { day: shown.day, slot: entry.errand.window.latest } < now)
+    }
+  }
+}
