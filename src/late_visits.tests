@@ -2,11 +2,11 @@
 import calls { Seen }
 import tasks
 import test_tabs { BrowserTab, css }
-import server/scenarios { TestClient, becomes_true, kill, start }
+import server/scenarios { TestClient, becomes_true, kill, start, wait }
 import ../share/clock
 import ./board { listed_visits }
 import ./center {
-  at_dawn, checked_in, claiming_next, hired, room_day, seen_visit, set_quiet, wait_until,
+  at_dawn, checked_in, claiming_next, enter, hired, room_day, seen_visit, set_quiet, wait_until,
 }
 import ./my_room { QuietHours }
 import ./visits
@@ -177,6 +177,22 @@ test "a late visit that has met no quiet time stays claimed" with test_tabs {
     expect round.texts(css(".visit .badge")) == ["You", "Late"]
     round.click("Room 301 at 08:30 is done")
     expect seen_visit(it.mei, it.ann_id).value.status is :done
+  })
+}
+
+test "a visit that's a little late at midnight is still the guest's next knock" with test_tabs {
+  at_dawn(() => {
+    mei = hired("Mei")
+    (ann, ann_id) = checked_in(mei, "Ann", "301")
+    enter(mei, ann_id, :soup, "23:00", "23:50")
+    mei.send(claiming_next(mei, ann_id))
+    wait_until("23:59")
+    wait(25m)
+    tab = ann.open_tab("/")
+    expect tab.texts(css(".next-knock h1, .next-knock h1 + p"))
+      == ["Next knock at 23:50", "Evening soup"]
+    wait(2m)
+    expect tab.texts(css("h1")) == ["No more knocks are planned for today or tomorrow"]
   })
 }
 

@@ -24,12 +24,14 @@ pub data GuestDay { day: Date, quiet: List<Window>, knocks: List<Knock>, blocked
 
 pub data QuietHours { from: Slot, until: Slot }
 
+// `from_yesterday` has yesterday's visits that are still claimed, since one may be only just late.
 pub data MyRoom {
   number: Text,
   now: When,
   is_quiet_now: Bool,
   resting_until: Slot?,
   quiet_hours: List<QuietHours>,
+  from_yesterday: List<Knock>,
   today: GuestDay,
   tomorrow: GuestDay,
 }
@@ -101,6 +103,7 @@ fn describe(stay: Stay, bookings: [Booking], now: When) -> MyRoom {
       from: period.from,
       until: period.until,
     }),
+    from_yesterday: still_claimed(bookings, clock.days_after(now.day, -1)),
     today: describe_day(stay, bookings, now.day, now),
     tomorrow: describe_day(stay, bookings, clock.days_after(now.day, 1), now),
   }
@@ -129,6 +132,25 @@ fn describe_day(stay: Stay, bookings: [Booking], day: Date, now: When) -> GuestD
     knocks: (expected + booked).sorted_by(knock => knock.at),
     blocked: blocked.map(errand => errand.item),
   }
+}
+
+fn still_claimed(bookings: [Booking], day: Date) -> List<Knock> {
+  claim every knock in result {
+    knock.progress is :claimed(_) and any it in bookings {
+      it.when == When { day, slot: knock.at } and it.progress is :claimed(_)
+    }
+  }
+
+  claim every it in bookings {
+    if it.when.day == day and it.progress is :claimed(_) {
+      any knock in result { knock.at == it.when.slot }
+    }
+  }
+
+  late = bookings.filter(it => it.when.day == day and it.progress is :claimed(_))
+  late
+    .map(it => Knock { at: it.when.slot, items: it.items, progress: it.progress })
+    .sorted_by(knock => knock.at)
 }
 
 // What's offered to a visit is listed too, since it may come along.

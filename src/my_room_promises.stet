@@ -12,6 +12,13 @@ pub spec fn are_kept(shown: MyRoom, stay: Stay, now: When) -> Bool {
     and shown.is_quiet_now == stay.quiet.covers(now)
     and shown.today.day == now.day
     and some(shown.tomorrow.day) == now.day.plus_days(1)
+    and now.day.plus_days(-1) is some(yesterday)
+    and (every knock in shown.from_yesterday {
+      knock.progress is :claimed(_)
+        and is_real(knock, stay, yesterday, now)
+        and lets_her_rest(knock, stay, yesterday, now)
+    })
+    and has_claimed_visits(shown.from_yesterday, stay, yesterday)
     and are_kept_on(shown.today, stay, now)
     and are_kept_on(shown.tomorrow, stay, now)
 }
@@ -49,16 +56,20 @@ pub spec fn is_real(knock: Knock, stay: Stay, day: Date, now: When) -> Bool {
 
 // No knock that's suggested or claimed for that day comes as a surprise.
 pub spec fn leaves_out_no_knock(shown: GuestDay, stay: Stay, now: When) -> Bool {
-  (every suggestion in stay.plan(shown.day, now).suggestions {
-    any knock in shown.knocks { knock.at == suggestion.at and knock.progress is :expected }
-  })
-    and every visit in stay.visits {
-      if visit.status is :claimed and visit.when.day == shown.day {
-        any knock in shown.knocks {
-          knock.at == visit.when.slot and knock.progress is :claimed(_)
-        }
+  has_claimed_visits(shown.knocks, stay, shown.day)
+    and every suggestion in stay.plan(shown.day, now).suggestions {
+      any knock in shown.knocks { knock.at == suggestion.at and knock.progress is :expected }
+    }
+}
+
+spec fn has_claimed_visits(knocks: [Knock], stay: Stay, day: Date) -> Bool {
+  every visit in stay.visits {
+    if visit.status is :claimed and visit.when.day == day {
+      any knock in knocks {
+        knock.at == visit.when.slot and knock.progress is :claimed(_)
       }
     }
+  }
 }
 
 // She's told just what her quiet time keeps out, and isn't blamed for a window that has closed.

@@ -49,7 +49,7 @@ view MyRoomScreen() at "/my-room" in Shell {
 }
 
 view NextKnock(room: MyRoom) {
-  live today = room.today.knocks.first_where(knock => is_to_come(knock, room.now))
+  live today = next_knock_today(room)
   live tomorrow = room.tomorrow.knocks.first()
 
   <div class="next-knock" class.is-quiet={room.is_quiet_now}>
@@ -76,9 +76,15 @@ view NextKnock(room: MyRoom) {
   </div>
 }
 
-// Someone who is up to half an hour late is probably still coming.
-fn is_to_come(knock: Knock, now: When) -> Bool {
-  knock.progress is not :done and knock.at >= now.slot - clock.slots_per_hour / 2
+// Someone who is up to half an hour late is probably still coming, even if midnight has passed.
+fn next_knock_today(room: MyRoom) -> Knock? {
+  since = room.now.slot - clock.slots_per_hour / 2
+  if room.from_yesterday.first_where(knock => knock.at - clock.slots_per_day >= since)
+      is some(late) {
+    return late
+  }
+
+  room.today.knocks.first_where(knock => knock.progress is not :done and knock.at >= since)
 }
 
 fn item_list(items: [Item]) -> Text { locale.list(items.map(words.item_name)) }
