@@ -2,7 +2,7 @@
 // test the user themselves. A stay is opened as it stands at `now`, so no caller sees a visit that
 // quiet time has called off as still claimed.
 import calls
-import server/backend { Staff, User }
+import server/backend { Staff, Tx, User }
 import server/private_rows { Private }
 import ../share/clock { When }
 import ./claiming
@@ -38,6 +38,12 @@ pub fn open_as_staff(_: Staff, stored: Private<Stay>, now: When) -> Stay {
 }
 
 pub fn stay(db: State, staff: Staff, guest_id: Str, now: When) -> Stay {
+  claim if succeeds {
+    identical(result, claiming.as_of(db.saved_stay(guest_id), now))
+  }
+
+  claim if succeeds { result.quiet == db.saved_stay(guest_id).quiet }
+
   stored = db.stays.get(guest_id) else fail calls.not_found("That guest has checked out.")
   open_as_staff(staff, stored, now)
 }
@@ -62,19 +68,22 @@ pub fn all_stays(db: State, staff: Staff, now: When) -> List<(Text, Stay)> {
 
 pub fn author(staff: Staff) -> Author { Author { id: staff.id, role: roles.with_rank(staff.role) } }
 
+// This is who `State.rules` takes a change to be from.
+fn author_of(tx: Tx) -> Author { Author { id: tx.user_id, role: roles.with_rank(tx.role) } }
+
 // Returns the position of a visit that this person has claimed.
-pub fn own_visit(staff: Staff, saved: Stay, visit_id: Str) -> Int {
+pub fn own_visit(tx: Tx, saved: Stay, visit_id: Str) -> Int {
   position = find_visit(saved, visit_id)
-  if not stay_rules.holds(author(staff), saved.visits[position]) {
+  if not stay_rules.holds(author_of(tx), saved.visits[position]) {
     fail calls.forbidden("Only the person who claimed a visit can do that.")
   }
 
   position
 }
 
-pub fn visit_to_hand_back(staff: Staff, saved: Stay, visit_id: Str) -> Int {
+pub fn visit_to_hand_back(tx: Tx, saved: Stay, visit_id: Str) -> Int {
   position = find_visit(saved, visit_id)
-  if not stay_rules.may_hand_back(author(staff), saved.visits[position]) {
+  if not stay_rules.may_hand_back(author_of(tx), saved.visits[position]) {
     fail calls.forbidden("Only the person who claimed a visit, or a manager, can hand it back.")
   }
 

@@ -1,12 +1,13 @@
 // Staff enter errands, and change or remove those that nobody has claimed.
 import calls { Seen }
 import time { Date }
-import server/backend { Now, Staff, Tx }
+import server/backend { Staff, Tx }
 import ../share/clock { ClockTime, When }
 import ../share/items { Item }
 import ../share/window { Window }
 import ./access
 import ./agenda { DailyErrand, DueErrand }
+import ./claiming
 import ./entering
 import ./errand { Errand }
 import ./state { State }
@@ -28,10 +29,22 @@ export mutation add(
 
   (window, now) = (checked_window(earliest, latest), clock.at(tx.now))
   for guest_id in guest_ids {
+    invariant every id: Text {
+      identical(db.stays.row(id), (old db).stays.row(id))
+        or (not _rest.has(id) and has_only_new_errands(old db, db, id, now))
+    }
+
     var stay = access.stay(db, staff, guest_id, now)
     entering.add(edit stay, Errand { id: tx.new_id(), item, window }, day, is_daily, now)
     db.save_stay(guest_id, stay)
   }
+}
+
+spec fn has_only_new_errands(before: State, after: State, guest_id: Str, now: When) -> Bool {
+  (was, stay) = (claiming.as_of(before.saved_stay(guest_id), now), after.saved_stay(guest_id))
+  after.stays.row(guest_id)?.owner == guest_id
+    and stay.quiet == was.quiet
+    and stay.visits == was.visits
 }
 
 fn checked_window(earliest: ClockTime, latest: ClockTime) -> Window {
@@ -64,11 +77,11 @@ export mutation reschedule(
 export mutation remove(
   staff: Staff,
   edit db: State,
-  now: Now,
+  edit tx: Tx,
   guest_id: Text,
   seen: Seen<DueErrand>,
 ) {
-  var stay = stay_with(db, staff, guest_id, seen, clock.at(now))
+  var stay = stay_with(db, staff, guest_id, seen, clock.at(tx.now))
   entering.remove(edit stay, seen.value.id, seen.value.day)
   db.save_stay(guest_id, stay)
 }
@@ -84,13 +97,13 @@ fn stay_with(db: State, staff: Staff, guest_id: Str, seen: Seen<DueErrand>, now:
 export mutation retime_daily(
   staff: Staff,
   edit db: State,
-  now: Now,
+  edit tx: Tx,
   guest_id: Text,
   seen: Seen<DailyErrand>,
   earliest: ClockTime,
   latest: ClockTime,
 ) {
-  var stay = stay_with_daily(db, staff, guest_id, seen, clock.at(now))
+  var stay = stay_with_daily(db, staff, guest_id, seen, clock.at(tx.now))
   entering.retime_daily(edit stay, seen.value.id, checked_window(earliest, latest))
   db.save_stay(guest_id, stay)
 }
@@ -98,11 +111,11 @@ export mutation retime_daily(
 export mutation stop_daily(
   staff: Staff,
   edit db: State,
-  now: Now,
+  edit tx: Tx,
   guest_id: Text,
   seen: Seen<DailyErrand>,
 ) {
-  var stay = stay_with_daily(db, staff, guest_id, seen, clock.at(now))
+  var stay = stay_with_daily(db, staff, guest_id, seen, clock.at(tx.now))
   entering.stop_daily(edit stay, seen.value.id)
   db.save_stay(guest_id, stay)
 }

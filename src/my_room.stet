@@ -1,7 +1,7 @@
 // A guest's own room. No export here takes a room or a guest, so there's no way to ask for another.
 import calls
 import time { Date }
-import server/backend { Now, User }
+import server/backend { Now, Tx, User }
 import ../share/clock { ClockTime, Slot, When }
 import ../share/items { Item }
 import ../share/window { Window }
@@ -170,7 +170,7 @@ const max_periods = 8
 export mutation add_quiet_hours(
   user: User,
   edit db: State,
-  now: Now,
+  edit tx: Tx,
   from: ClockTime,
   until: ClockTime,
 ) {
@@ -180,7 +180,7 @@ export mutation add_quiet_hours(
   }
 
   period = Period { from: start, until: end }
-  var quiet = own_quiet(db, user, now)
+  var quiet = own_quiet(db, user, tx)
   if quiet.daily.has(period) { return }
   if quiet.daily.size >= max_periods {
     fail calls.invalid("You can have up to eight periods of quiet hours. Remove one first.")
@@ -188,36 +188,36 @@ export mutation add_quiet_hours(
 
   quiet.daily.push(period)
   quiet.daily.sort_by(it => it.from)
-  save_quiet(edit db, user, quiet, now)
+  save_quiet(edit db, user, quiet, tx)
 }
 
-export mutation remove_quiet_hours(user: User, edit db: State, now: Now, hours: QuietHours) {
-  var quiet = own_quiet(db, user, now)
+export mutation remove_quiet_hours(user: User, edit db: State, edit tx: Tx, hours: QuietHours) {
+  var quiet = own_quiet(db, user, tx)
   quiet.daily.retain(period => period.from != hours.from or period.until != hours.until)
-  save_quiet(edit db, user, quiet, now)
+  save_quiet(edit db, user, quiet, tx)
 }
 
 pub type RestMinutes = Int where 5 <= it <= 240, "A rest can last up to four hours."
 
 // The end is rounded up, so that she gets at least as long as she asked for.
-export mutation rest_now(user: User, edit db: State, now: Now, minutes: RestMinutes) {
-  nap = Nap { from: clock.at(now), until: clock.at_or_after(now + 1m * minutes) }
-  save_quiet(edit db, user, Quiet { ..own_quiet(db, user, now), nap }, now)
+export mutation rest_now(user: User, edit db: State, edit tx: Tx, minutes: RestMinutes) {
+  nap = Nap { from: clock.at(tx.now), until: clock.at_or_after(tx.now + 1m * minutes) }
+  save_quiet(edit db, user, Quiet { ..own_quiet(db, user, tx), nap }, tx)
 }
 
-export mutation end_rest(user: User, edit db: State, now: Now) {
-  save_quiet(edit db, user, Quiet { ..own_quiet(db, user, now), nap: none }, now)
+export mutation end_rest(user: User, edit db: State, edit tx: Tx) {
+  save_quiet(edit db, user, Quiet { ..own_quiet(db, user, tx), nap: none }, tx)
 }
 
-fn own_quiet(db: State, user: User, now: Now) -> Quiet { checked_in_stay(db, user, now).quiet }
+fn own_quiet(db: State, user: User, tx: Tx) -> Quiet { checked_in_stay(db, user, tx).quiet }
 
-fn save_quiet(edit db: State, user: User, quiet: Quiet, now: Now) {
-  var stay = checked_in_stay(db, user, now)
-  claiming.set_quiet(edit stay, quiet, clock.at(now))
+fn save_quiet(edit db: State, user: User, quiet: Quiet, tx: Tx) {
+  var stay = checked_in_stay(db, user, tx)
+  claiming.set_quiet(edit stay, quiet, clock.at(tx.now))
   db.save_stay(user.id, stay)
 }
 
-fn checked_in_stay(db: State, user: User, now: Now) -> Stay {
-  access.own_stay(db, user, clock.at(now))
+fn checked_in_stay(db: State, user: User, tx: Tx) -> Stay {
+  access.own_stay(db, user, clock.at(tx.now))
     else fail calls.forbidden("You aren't checked in to a room.")
 }

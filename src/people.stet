@@ -14,6 +14,7 @@ import ./access
 import ./account
 import ./account { UserName }
 import ./account_mail
+import ./claiming
 import ./roles
 import ./roles { Role }
 import ./state { database, State }
@@ -90,7 +91,7 @@ export mutation withdraw(staff: Staff, edit db: State, edit tx: Tx, id: Text) {
 export mutation set_role(staff: Staff, edit db: State, edit tx: Tx, id: Text, role: Role) {
   roles.check_at_least(staff.role, :manager)
   members.set_role(edit tx, id, role.rank(), members.as_staff(staff), database)
-  if role is :guest { hand_back_round(staff, edit db, id, clock.at(tx.now)) }
+  if role is :guest { hand_back_round(staff, edit db, tx, id) }
 }
 
 // For someone who has left. They're signed out and can't sign in.
@@ -103,16 +104,31 @@ export mutation set_disabled(
 ) {
   if is_disabled {
     members.disable(edit tx, id, members.as_staff(staff), database)
-    hand_back_round(staff, edit db, id, clock.at(tx.now))
+    hand_back_round(staff, edit db, tx, id)
   } else {
     members.enable(edit tx, id, members.as_staff(staff), database)
   }
 }
 
 // Someone who is no longer on the staff can't make their visits, so those go back on the board.
-fn hand_back_round(staff: Staff, edit db: State, leaver_id: Str, now: When) {
-  for (guest_id, stay) in access.all_stays(db, staff, now) {
+fn hand_back_round(staff: Staff, edit db: State, tx: Tx, leaver_id: Str) {
+  for (guest_id, stay) in access.all_stays(db, staff, clock.at(tx.now)) {
+    invariant every id: Text {
+      identical(db.stays.row(id), (old db).stays.row(id))
+        or (staff.role >= Role.manager.rank()
+          and has_only_lost_visits(old db, db, id, clock.at(tx.now)))
+    }
+
     kept = stay.visits.filter(visit => visit.staff_id != leaver_id or visit.status is :done)
-    if kept.size < stay.visits.size { db.save_stay(guest_id, Stay { ..stay, visits: kept }) }
+    if kept.size == stay.visits.size { continue }
+    roles.check_at_least(staff.role, :manager)
+    db.save_stay(guest_id, Stay { ..stay, visits: kept })
   }
+}
+
+spec fn has_only_lost_visits(before: State, after: State, guest_id: Str, now: When) -> Bool {
+  (was, stay) = (claiming.as_of(before.saved_stay(guest_id), now), after.saved_stay(guest_id))
+  after.stays.row(guest_id)?.owner == guest_id
+    and stay.quiet == was.quiet
+    and every visit in stay.visits { was.visits.has(visit) }
 }

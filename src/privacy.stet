@@ -4,7 +4,7 @@
 //
 // Between them they cover every export that takes the State and a `User`. Add each new one.
 import calls { Edit }
-import server/backend { Now, User }
+import server/backend { Now, Tx, User }
 import server/private_rows { Private }
 import ../share/clock { ClockTime }
 import ./access
@@ -71,12 +71,12 @@ pub type GuestChange =
   | end_rest
   | rename(Edit<UserName>)
 
-fn make(edit db: State, user: User, now: Now, change: GuestChange) -> UserName? {
+fn make(edit db: State, user: User, edit tx: Tx, change: GuestChange) -> UserName? {
   match change {
-    :add_quiet_hours(from, until) => my_room.add_quiet_hours(user, edit db, now, from, until)
-    :remove_quiet_hours(hours) => my_room.remove_quiet_hours(user, edit db, now, hours)
-    :rest_now(minutes) => my_room.rest_now(user, edit db, now, minutes)
-    :end_rest => my_room.end_rest(user, edit db, now)
+    :add_quiet_hours(from, until) => my_room.add_quiet_hours(user, edit db, edit tx, from, until)
+    :remove_quiet_hours(hours) => my_room.remove_quiet_hours(user, edit db, edit tx, hours)
+    :rest_now(minutes) => my_room.rest_now(user, edit db, edit tx, minutes)
+    :end_rest => my_room.end_rest(user, edit db, edit tx)
     :rename(name) => return account.rename(user, edit db, name)
   }
 
@@ -94,13 +94,13 @@ pub fn changes_reveal_no_other_room(
   edit here: State,
   edit there: State,
   user: User,
-  now: Now,
+  edit tx: Tx,
   change: GuestChange,
 ) -> ProofOnly<Bool> fails nothing {
   claim result
 
   if not agree_about(user, here, there) { return proof_only(true) }
-  told_here = outcome(() => make(edit here, user, now, change))
-  told_there = outcome(() => make(edit there, user, now, change))
+  told_here = outcome(() => make(edit here, user, edit tx, change))
+  told_there = outcome(() => make(edit there, user, edit tx, change))
   proof_only(identical(told_here, told_there) and agree_about(user, here, there))
 }

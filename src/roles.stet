@@ -12,6 +12,9 @@ pub table Role.rank(self) -> Int {
 }
 
 pub fn with_rank(rank: Int) -> Role {
+  claim (result is :guest) == (rank < Role.staff.rank())
+  claim (result is :manager) == (rank >= Role.manager.rank())
+
   Role.all.filter(role => role.rank() <= rank).max_by(role => role.rank()) else :guest
 }
 

@@ -1,6 +1,6 @@
 // The front desk's work: checking guests in and out, and moving them between rooms.
 import calls { Edit, Seen }
-import server/backend { After, Now, Staff, Tx }
+import server/backend { After, Staff, Tx }
 import server/members
 import server/password_reset
 import ../share/clock
@@ -40,7 +40,11 @@ data Arrival { name: UserName, email: Text, number: RoomNumber, has_routine: Boo
 
 Arrival is backend.Change {
   fn save(self, staff: Staff, edit db: State, edit tx: Tx) -> Text {
-    guest_id = find_or_invite(staff, db, edit tx, @email.trim())
+    guest_id = find_or_invite(staff, edit tx, @email.trim())
+    if db.stays.has(guest_id) {
+      fail calls.invalid("That guest is already checked in.", field: "email")
+    }
+
     var new_stay = Stay { room: free_room(db, @number, guest_id) }
     if @has_routine { add_routine(edit new_stay, edit tx) }
     db.names.put(guest_id, @name)
@@ -49,7 +53,7 @@ Arrival is backend.Change {
   }
 }
 
-fn find_or_invite(staff: Staff, db: State, edit tx: Tx, email: Str) -> Text {
+fn find_or_invite(staff: Staff, edit tx: Tx, email: Str) -> Text {
   if tx.members.by_name(email) is some(member) {
     if member.role != Role.guest.rank() {
       fail calls.invalid("That address belongs to one of the staff.", field: "email")
@@ -57,10 +61,6 @@ fn find_or_invite(staff: Staff, db: State, edit tx: Tx, email: Str) -> Text {
 
     if member.disabled {
       fail calls.invalid("That account is disabled. Enable it under People first.", field: "email")
-    }
-
-    if db.stays.has(member.id) {
-      fail calls.invalid("That guest is already checked in.", field: "email")
     }
 
     if not member.invited { return member.id }
@@ -96,11 +96,11 @@ fn free_room(db: State, typed: RoomNumber, guest_id: Str) -> RoomNumber {
 export mutation move(
   staff: Staff,
   edit db: State,
-  now: Now,
+  edit tx: Tx,
   guest_id: Text,
   number: Edit<RoomNumber>,
 ) -> RoomNumber {
-  var saved = access.stay(db, staff, guest_id, clock.at(now))
+  var saved = access.stay(db, staff, guest_id, clock.at(tx.now))
   room = free_room(db, number.over(saved.room), guest_id)
   saved.room = room
   db.save_stay(guest_id, saved)
@@ -108,8 +108,8 @@ export mutation move(
 }
 
 // Her account stays, in case she comes back, but nothing of her stay does.
-export mutation check_out(staff: Staff, edit db: State, now: Now, seen: Seen<Room>) {
+export mutation check_out(staff: Staff, edit db: State, edit tx: Tx, seen: Seen<Room>) {
   guest_id = seen.value.guest_id
-  seen.check_unchanged(describe(db, guest_id, access.stay(db, staff, guest_id, clock.at(now))))
+  seen.check_unchanged(describe(db, guest_id, access.stay(db, staff, guest_id, clock.at(tx.now))))
   db.stays.remove(guest_id)
 }

@@ -23,7 +23,12 @@ pub type State {
 
 pub State is store.Tables
 
+// For claims: a guest's stay as it's saved, or an empty one if she has none.
+pub spec fn State.saved_stay(self, guest_id: Str) -> Stay { opened(@stays.row(guest_id)) }
+
 pub fn State.save_stay(edit self, guest_id: Str, take stay: Stay) {
+  claim identical(@saved_stay(guest_id), old stay)
+
   @stays.put(guest_id, Private(guest_id, stay))
 }
 
@@ -79,7 +84,8 @@ pub State is saved_state.Stored {
       guest_id == tx.user_id or new_stay is none or opened(new_stay).quiet == opened(old_stay).quiet
     })
 
-    tx.guard_rule("only the guest can set her quiet hours", only_own_quiet)
+    kept_quiet = tx.keeps_rule("only the guest can set her quiet hours", only_own_quiet)
+    proved require kept_quiet
 
     author = Author { id: tx.user_id, role: roles.with_rank(tx.role) }
     now = clock.at(tx.now)
@@ -87,7 +93,9 @@ pub State is saved_state.Stored {
       new_stay is none or stay_rules.allow(author, opened(old_stay), opened(new_stay), now)
     })
 
-    tx.guard_rule("only staff change errands, and each changes their own visits", only_own_work)
+    kept_work =
+      tx.keeps_rule("only staff change errands, and each changes their own visits", only_own_work)
+    proved require kept_work
   }
 }
 

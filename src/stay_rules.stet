@@ -9,6 +9,30 @@ import ./visit { Visit }
 pub data Author { id: Text, role: Role }
 
 pub fn allow(author: Author, saved: Stay, after: Stay, now: When) -> Bool {
+  // The mutations ask `holds` and `may_hand_back` too, so these claims don't.
+  spec was = claiming.as_of(saved, now)
+  claim if result and author.role is :guest {
+    after.room == saved.room and after.entries == saved.entries
+  }
+
+  // Nobody makes or alters a visit in another's name, except to save that quiet time called it off.
+  claim every visit in after.visits {
+    if result and (author.role is :guest or visit.staff_id != author.id) {
+      was.visits.has(visit)
+        or (visit.status is :called_off
+          and after.quiet.calls_off(visit.when, now)
+          and was.visits.has(Visit { ..visit, status: :claimed }))
+    }
+  }
+
+  // Only a manager takes away another's visit.
+  claim every visit in saved.visits {
+    if result
+        and (author.role is :guest or (author.role is :staff and visit.staff_id != author.id)) {
+      any kept in after.visits { kept.id == visit.id and kept.staff_id == visit.staff_id }
+    }
+  }
+
   // What quiet time has called off since the last save isn't this author's doing, or theirs to
   // undo.
   before = claiming.as_of(saved, now)

@@ -1,7 +1,7 @@
 // Staff claim visits, and then finish them or hand them back.
 import calls { Seen }
 import time { Date }
-import server/backend { Now, Staff, Tx }
+import server/backend { Staff, Tx }
 import ../share/clock { Slot, When }
 import ./access
 import ./agenda { VisitState }
@@ -40,7 +40,7 @@ export mutation take_along(
 ) {
   now = clock.at(tx.now)
   var stay = access.stay(db, staff, guest_id, now)
-  position = access.own_visit(staff, stay, visit_id)
+  position = access.own_visit(tx, stay, visit_id)
   claiming.take_along(edit stay, position, errand_id, now)
   db.save_stay(guest_id, stay)
 }
@@ -54,7 +54,7 @@ export mutation finish(
 ) {
   now = clock.at(tx.now)
   var stay = access.stay(db, staff, guest_id, now)
-  position = access.own_visit(staff, stay, seen.value.id)
+  position = access.own_visit(tx, stay, seen.value.id)
   seen.check_unchanged(agenda.state_of(stay.visits[position]))
   claiming.finish(edit stay, position, now)
   db.save_stay(guest_id, stay)
@@ -65,12 +65,12 @@ export mutation finish(
 export mutation hand_back(
   staff: Staff,
   edit db: State,
-  now: Now,
+  edit tx: Tx,
   guest_id: Text,
   seen: Seen<VisitState>,
 ) {
-  var stay = access.stay(db, staff, guest_id, clock.at(now))
-  position = access.visit_to_hand_back(staff, stay, seen.value.id)
+  var stay = access.stay(db, staff, guest_id, clock.at(tx.now))
+  position = access.visit_to_hand_back(tx, stay, seen.value.id)
   seen.check_unchanged(agenda.state_of(stay.visits[position]))
   _ = stay.visits.remove(position)
   db.save_stay(guest_id, stay)
