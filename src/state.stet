@@ -96,6 +96,27 @@ pub State is saved_state.Stored {
     kept_work =
       tx.keeps_rule("only staff change errands, and each changes their own visits", only_own_work)
     proved require kept_work
+
+    // These two catch a change that goes by an earlier time than the real one.
+    is_up_to_date = stays.all_changes(
+      before.stays,
+      (_, _, new_stay) => stay_rules.is_up_to_date(opened(new_stay), now),
+    )
+    kept_rest =
+      tx.keeps_rule("no visit is saved as claimed once quiet time has met it", is_up_to_date)
+    proved require kept_rest
+
+    only_ahead = stays.all_changes(
+      before.stays,
+      (_, old_stay, new_stay) => stay_rules.claims_only_ahead(
+        opened(old_stay),
+        opened(new_stay),
+        now,
+      ),
+    )
+    kept_ahead =
+      tx.keeps_rule("no visit is claimed or added to once its time has passed", only_ahead)
+    proved require kept_ahead
   }
 }
 

@@ -4,7 +4,7 @@
 import ../share/clock
 import ./claiming
 import ./quiet { monday, on, period, Quiet }
-import ./stay { sample_stay }
+import ./stay { entry, sample_stay }
 
 // Mei has claimed Ann's visit at noon, and Ann is quiet from 13:00 to 14:00.
 fn anns_stay() -> Stay {
@@ -106,4 +106,24 @@ test "anyone's change can save a late visit as called off, but only once quiet h
 test "a guest can't bring a late visit back by removing the quiet hours that called it off" {
   expect who_may(stay => { stay.quiet = Quiet {} }, at: "12:55") == ["ann"]
   expect who_may(stay => { stay.quiet = Quiet {} }, at: "13:00").is_empty()
+}
+
+test "no change saves a late visit as claimed once quiet hours have begun, even its holder's" {
+  expect who_may(stay => { stay.room = "302" }, at: "12:55") == ["mei", "yu", "lin"]
+  expect who_may(stay => { stay.room = "302" }, at: "13:00").is_empty()
+}
+
+test "a visit can't be moved to a time that has passed, or added to once it's late" {
+  expect who_may(stay => { stay.visits[0].when = on(monday, "11:30") }, at: "11:30") == ["mei"]
+  expect who_may(stay => { stay.visits[0].when = on(monday, "11:30") }, at: "11:35").is_empty()
+  towels = entry(:towels, "09:00", "18:00").errand
+  expect who_may(stay => stay.visits[0].errands.push(towels), at: "12:00") == ["mei"]
+  expect who_may(stay => stay.visits[0].errands.push(towels), at: "12:05").is_empty()
+}
+
+test "a room can't be saved with two guests" {
+  var state = State {}
+  state.save_stay("ann", Stay { room: "301" })
+  expect not state.stays.has_conflict("bo", Private("bo", Stay { room: "302" }))
+  expect state.stays.has_conflict("bo", Private("bo", Stay { room: "301" }))
 }

@@ -1,4 +1,5 @@
-// Who may change a stay's room, errands and visits. `State.rules` asks this of every change.
+// Who may change a stay's room, errands and visits, and when. `State.rules` asks this of every
+// change.
 import ../share/clock { When }
 import ./claiming
 import ./roles { Role }
@@ -61,4 +62,19 @@ pub fn holds(author: Author, visit: Visit) -> Bool {
 
 pub fn may_hand_back(author: Author, visit: Visit) -> Bool {
   holds(author, visit) or author.role is :manager
+}
+
+pub fn is_up_to_date(stay: Stay, now: When) -> Bool {
+  claim result == stay.lets_her_rest(now)
+
+  stay.visits.all(
+    visit => visit.status is not :claimed or not stay.quiet.calls_off(visit.when, now)
+  )
+}
+
+// Whether each claimed visit that's new or changed is still to come.
+pub fn claims_only_ahead(saved: Stay, after: Stay, now: When) -> Bool {
+  after.visits.all(
+    visit => visit.status is not :claimed or visit.when >= now or saved.visits.has(visit)
+  )
 }
