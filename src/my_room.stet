@@ -174,6 +174,17 @@ export mutation add_quiet_hours(
   from: ClockTime,
   until: ClockTime,
 ) {
+  // What she asks for is saved, and the quiet time that she had is kept.
+  claim if succeeds {
+    any saved in db.saved_stay(user.id).quiet.daily {
+      saved.from == clock.slot_of(from) and saved.until == clock.slot_of(until)
+    }
+  }
+
+  claim every when: When {
+    if (old db).saved_stay(user.id).quiet.covers(when) { db.saved_stay(user.id).quiet.covers(when) }
+  }
+
   (start, end) = (clock.slot_of(from), clock.slot_of(until))
   if start == end {
     fail calls.invalid("Quiet hours can't end at the time they start.", field: "until")
@@ -201,6 +212,15 @@ pub type RestMinutes = Int where 5 <= it <= 240, "A rest can last up to four hou
 
 // The end is rounded up, so that she gets at least as long as she asked for.
 export mutation rest_now(user: User, edit db: State, edit tx: Tx, minutes: RestMinutes) {
+  claim succeeds == ((old db).stays.row(user.id)?.owner == user.id)
+  claim if succeeds {
+    db.saved_stay(user.id).quiet.nap is some(rest)
+      and rest.from == clock.at(tx.now)
+      and rest.until == clock.at_or_after(tx.now + 1m * minutes)
+  }
+
+  claim db.saved_stay(user.id).quiet.daily == (old db).saved_stay(user.id).quiet.daily
+
   nap = Nap { from: clock.at(tx.now), until: clock.at_or_after(tx.now + 1m * minutes) }
   save_quiet(edit db, user, Quiet { ..own_quiet(db, user, tx), nap }, tx)
 }

@@ -19,6 +19,26 @@ export mutation claim_visit(
   seen: Seen<Proposal>,
   at: Slot,
 ) {
+  spec proposal = seen.value
+  spec present = clock.at((old tx).now)
+  spec when = When { day: proposal.day, slot: at }
+  spec was = claiming.as_of((old db).saved_stay(proposal.guest_id), present)
+  claim if (old db).saved_stay(proposal.guest_id).quiet.covers(when) { fails }
+  claim succeeds
+    == ((old db).stays.row(proposal.guest_id) is not none
+      and not (clock.last_planned_day(present.day) < proposal.day)
+      and claiming.is_good_claim(was, when, proposal.errand_ids, present))
+  claim if succeeds {
+    db.saved_stay(proposal.guest_id).visits.last() is some(saved)
+      and db.saved_stay(proposal.guest_id).visits == was.visits + [saved]
+      and saved.staff_id == (old tx).user_id
+      and saved.when == when
+      and saved.status is :claimed
+      and saved.errands.map(errand => errand.id) == proposal.errand_ids
+  }
+
+  claim db.stays.differs_only_at((old db).stays, proposal.guest_id)
+
   Proposal { guest_id, day, errand_ids } = seen.value
   now = clock.at(tx.now)
   if day > clock.last_planned_day(now.day) {
