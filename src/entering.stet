@@ -8,6 +8,15 @@ import ./stay { Stay }
 
 // A daily errand whose window has already closed today begins tomorrow.
 pub fn add(edit stay: Stay, errand: Errand, day: Date, is_daily: Bool, now: When) {
+  // It's never entered for a window that has closed, and the other errands are kept.
+  claim if succeeds {
+    stay.entries.last() is some(added)
+      and stay.entries == (old stay).entries + [added]
+      and added.errand == errand
+      and added.is_due_on(added.first_day)
+      and not (When { day: added.first_day, slot: errand.window.latest } < now)
+  }
+
   starts_tomorrow = is_daily and day == now.day and errand.window.latest < now.slot
   first_day = if starts_tomorrow { clock.days_after(day, 1) } else { day }
   check_timing(first_day, errand.window, now)
@@ -38,6 +47,21 @@ pub fn waiting(stay: Stay, errand_id: Str, day: Date) -> Errand {
 
 // Takes an errand off one day. If it's daily, it still comes on the others.
 pub fn remove(edit stay: Stay, errand_id: Str, day: Date) {
+  claim if (old stay).is_held(errand_id, day) { fails }
+  claim if succeeds {
+    every entry in stay.entries { entry.errand.id != errand_id or not entry.is_due_on(day) }
+  }
+
+  // No other errand is lost, and nor is any other day of a daily one.
+  claim every entry in (old stay).entries {
+    every other_day: Date {
+      if entry.is_due_on(other_day)
+          and (entry.errand.id != errand_id or (entry.is_daily and other_day != day)) {
+        any kept in stay.entries { kept.errand == entry.errand and kept.is_due_on(other_day) }
+      }
+    }
+  }
+
   _ = waiting(stay, errand_id, day)
   var entries = stay.entries.filter(entry => entry.errand.id != errand_id or entry.is_daily)
   for edit entry in entries {
@@ -68,8 +92,21 @@ pub fn daily(stay: Stay, errand_id: Str) -> Errand {
   entry.errand
 }
 
+spec fn is_claimed(stay: Stay, errand_id: Str) -> Bool {
+  any visit in stay.visits {
+    visit.status is :claimed and any errand in visit.errands { errand.id == errand_id }
+  }
+}
+
+spec fn keeps_the_others(before: Stay, after: Stay, errand_id: Str) -> Bool {
+  every entry in before.entries { entry.errand.id == errand_id or after.entries.has(entry) }
+}
+
 // Changes a daily errand's window on every day.
 pub fn retime_daily(edit stay: Stay, errand_id: Str, window: Window) {
+  claim fails == is_claimed(old stay, errand_id)
+  claim keeps_the_others(old stay, stay, errand_id)
+
   check_not_claimed(stay, errand_id)
   stay.entries = stay.entries.map(entry => {
     if entry.errand.id == errand_id {
@@ -81,6 +118,9 @@ pub fn retime_daily(edit stay: Stay, errand_id: Str, window: Window) {
 }
 
 pub fn stop_daily(edit stay: Stay, errand_id: Str) {
+  claim fails == is_claimed(old stay, errand_id)
+  claim keeps_the_others(old stay, stay, errand_id)
+
   check_not_claimed(stay, errand_id)
   stay.entries.retain(entry => entry.errand.id != errand_id)
 }
