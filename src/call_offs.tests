@@ -1,95 +1,127 @@
-// Plays generated mornings in one room, and compares the server with a model that looks at every
-// five minutes in turn. The model shares no code with the server's rules.
+// Plays generated mornings and midnights with two rooms and two of the staff, and compares the
+// server with a model that looks at every five minutes in turn. The model shares no code with the
+// server's rules.
 import calls { Seen }
+import time { Date }
 import server/scenarios { TestClient, kill, start, wait }
-import ../share/clock { Slot }
+import ../share/clock { ClockTime, When }
+import ./agenda { Agenda, VisitState }
 import ./board
-import ./center { at_dawn, checked_in, claiming_next, hired, room_day, today }
+import ./center { at_dawn, checked_in, hired, room_day, today }
 import ./errands
-import ./my_room { QuietHours }
+import ./my_room { Knock, QuietHours }
 import ./visit { Status }
-import ./visits
+import ./visits { Proposal }
 
 // Times are counted in slots from now, and are close together so that they often meet.
 type Few = Int where 0 <= it <= 3
 type Offset = Int where -3 <= it <= 3
 
+// One of the two rooms, or one of the two staff.
+type Which = Int where 0 <= it <= 1
+
 type Action =
   | claim_errand(due_in: Few)
   | finish
+  | hand_back
   | rest(length: Few)
   | get_up
   | add_quiet(starts_in: Offset, length: Few)
   | remove_quiet
   | restart
 
-data Step { action: Action, then_wait: Few }
-type Steps = List<Step> where 6 <= it.size <= 16
+data Step { action: Action, room: Which, staff: Which, then_wait: Few }
+type Steps = List<Step> where 12 <= it.size <= 32
 
-data ModelVisit { at: Slot, status: Status }
+// The model counts slots from the start of the first day, so its times go on past midnight.
+const midnight = 288
 
-data Model {
-  now: Slot = clock.slot("06:00"),
-  daily: List<QuietHours> = [],
-  rest: QuietHours? = none,
-  visits: List<ModelVisit> = [],
-  errand_count: Int = 0,
+fn day_of(time: Int) -> Date { clock.days_after(today, time / midnight) }
+fn on_the_clock(time: Int) -> ClockTime { clock.time_of(time % midnight) }
+
+fn counted(when: When) -> Int {
+  when.slot + if when.day == today { 0 } else { midnight }
 }
 
-fn Model.is_quiet(self, slot: Int) -> Bool {
-  @daily.any(it => it.from <= slot < it.until) or (@rest is some(it) and it.from <= slot < it.until)
+data Span { from: Int, length: Int }
+
+fn Span.as_hours(self) -> QuietHours {
+  QuietHours { from: @from % midnight, until: (@from + @length) % midnight }
+}
+
+data ModelRoom { daily: List<Span> = [], rest: Span? = none, errand_count: Int = 0 }
+
+fn ModelRoom.is_quiet(self, time: Int) -> Bool {
+  @daily.any(it => (time - it.from).floor_mod(midnight) < it.length)
+    or (@rest is some(it) and it.from <= time < it.from + it.length)
+}
+
+data ModelVisit { room: Which, staff: Which, at: Int, state: VisitState }
+
+data Model {
+  now: Int,
+  rooms: List<ModelRoom> = [ModelRoom {}, ModelRoom {}],
+  visits: List<ModelVisit> = [],
 }
 
 fn Model.call_off(edit self) {
   for i in 0..@visits.size {
-    at = @visits[i].at
-    for slot in at..=max(at, @now) {
-      if @visits[i].status is :claimed and @is_quiet(slot) { @visits[i].status = :called_off }
+    (room, at) = (@visits[i].room, @visits[i].at)
+    for time in at..=max(at, @now) {
+      if @visits[i].state.status is :claimed and @rooms[room].is_quiet(time) {
+        @visits[i].state.status = :called_off
+      }
     }
   }
 }
 
-data Cast { mei: TestClient, ann: TestClient, ann_id: Text }
+data Cast { staff: List<TestClient>, guests: List<TestClient>, guest_ids: List<Text> }
 
-fn Model.act(edit self, action: Action, cast: Cast) {
-  Cast { mei, ann, ann_id } = cast
-  match action {
-    :claim_errand(due_in) => {
-      (from, until) = (clock.time_of(@now), clock.time_of(@now + due_in))
-      mei.send(Server.errands.add(Set.of([copy ann_id]), :tea, today, from, until, false))
-      @errand_count += 1
-      suggestion = room_day(mei, ann_id).agenda.suggestions.first() else return
-      mei.send(claiming_next(mei, ann_id))
-      @visits.push(ModelVisit { at: suggestion.at, status: :claimed })
-    }
+fn Model.act(edit self, step: Step, cast: Cast) {
+  (staff, guest, guest_id) =
+    (cast.staff[step.staff], cast.guests[step.room], cast.guest_ids[step.room])
+  match step.action {
+    :claim_errand(due_in) => @claim_errand(step, @now + due_in, staff, guest_id)
     :finish => {
-      stops = mei.send(Server.board.my_round()).stops
-      stop = stops.first_where(it => it.visit.state.status is :claimed) else return
-      mei.send(Server.visits.finish(ann_id, Seen.of(stop.visit.state)))
-      position = @visits.find(ModelVisit { at: stop.visit.when.slot, status: :claimed })
-      @visits[position else panic("the model has each claimed visit")].status = :done
+      i = @visits.find_where(it => it.room == step.room and it.state.status is :claimed) else return
+      reply = staff.post_call(Server.visits.finish(guest_id, Seen.of(@visits[i].state)))
+      is_too_soon = @visits[i].at / midnight > @now / midnight
+      expected = if @visits[i].staff != step.staff { 403 } else if is_too_soon { 400 } else { 200 }
+      expect reply.status() == expected
+      if expected == 200 { @visits[i].state.status = :done }
+    }
+    :hand_back => {
+      i = @visits.find_last_where(it => it.room == step.room) else return
+      reply = staff.post_call(Server.visits.hand_back(guest_id, Seen.of(@visits[i].state)))
+      is_own = @visits[i].staff == step.staff
+      expect reply.status() == if is_own { 200 } else { 403 }
+      if is_own { _ = @visits.remove(i) }
     }
     :rest(length) => {
-      ann.send(Server.my_room.rest_now(5 + 5 * length))
+      guest.send(Server.my_room.rest_now(5 + 5 * length))
 
       // The scene is a moment past the mark, and the end is rounded up.
-      @rest = QuietHours { from: @now, until: @now + length + 2 }
+      @rooms[step.room].rest = Span { from: @now, length: length + 2 }
     }
     :get_up => {
-      ann.send(Server.my_room.end_rest())
-      @rest = none
+      guest.send(Server.my_room.end_rest())
+      @rooms[step.room].rest = none
     }
     :add_quiet(starts_in, length) => {
-      if @daily.size == 8 { return }
-      hours = QuietHours { from: @now + starts_in, until: @now + starts_in + length + 1 }
-      ann.send(
-        Server.my_room.add_quiet_hours(clock.time_of(hours.from), clock.time_of(hours.until))
+      span = Span { from: (@now + starts_in) % midnight, length: length + 1 }
+      edit daily = @rooms[step.room].daily
+      if daily.size == 8 { return }
+      guest.send(
+        Server.my_room.add_quiet_hours(
+          on_the_clock(span.from),
+          on_the_clock(span.from + span.length),
+        )
       )
-      if not @daily.has(hours) { @daily.push(hours) }
+      if not daily.has(span) { daily.push(span) }
     }
     :remove_quiet => {
-      hours = @daily.pop() else return
-      ann.send(Server.my_room.remove_quiet_hours(hours))
+      span = @rooms[step.room].daily.pop() else return
+      guest.send(Server.my_room.remove_quiet_hours(span.as_hours()))
     }
     :restart => {
       kill()
@@ -98,47 +130,101 @@ fn Model.act(edit self, action: Action, cast: Cast) {
   }
 }
 
-fn Model.times(self, status: Status) -> List<Slot> {
-  @visits.filter(it => it.status == status).map(it => it.at).sorted()
+// Enters an errand whose window closes at `due`, and claims that day's first suggestion.
+fn Model.claim_errand(edit self, step: Step, due: Int, staff: TestClient, guest_id: Str) {
+  (day, day_start) = (day_of(due), due - due % midnight)
+  (from, until) = (on_the_clock(max(@now, day_start)), on_the_clock(due))
+  staff.send(Server.errands.add(Set.of([Text(guest_id)]), :tea, day, from, until, false))
+  @rooms[step.room].errand_count += 1
+
+  suggestion = room_day(staff, guest_id, day).agenda.suggestions.first() else return
+  proposal = Proposal { guest_id, day, errand_ids: suggestion.errands.map(it => it.id) }
+  staff.send(Server.visits.claim_visit(Seen.of(proposal), suggestion.at))
+  at = day_start + suggestion.at
+  expect at >= @now and not @rooms[step.room].is_quiet(at)
+
+  ids = staff.send(Server.board.my_round()).stops.map(stop => stop.visit.state.id)
+  id = ids.first_where(it => not @visits.any(known => known.state.id == it))
+    else panic("it's on her round")
+  state = VisitState { id, status: :claimed, errand_count: suggestion.errands.size }
+  @visits.push(ModelVisit { room: step.room, staff: step.staff, at, state })
+}
+
+fn Model.times(self, room: Which, status: Status) -> List<Int> {
+  @visits.filter(it => it.room == room and it.state.status == status).map(it => it.at).sorted()
 }
 
 fn Model.expect_screens_agree(self, cast: Cast) {
-  round = cast.mei.send(Server.board.my_round()).stops.map(stop => stop.visit)
-  for status in [Status.claimed, :called_off] {
-    expect round.filter(it => it.state.status == status).map(it => it.when.slot) == @times(status)
+  boards = [@now, @now + midnight].map(time => cast.staff[0].send(Server.board.show(day_of(time))))
+  for i in 0..2 {
+    @expect_round_agrees(i, cast)
+    @expect_guest_agrees(i, cast.guests[i])
+    @expect_board_agrees(i, boards.map(it => it.rooms[i].agenda))
   }
+}
 
-  room = cast.ann.send(Server.my_room.show()) else panic("she's checked in")
-  coming = room.today.knocks.filter(knock => knock.progress is :claimed(_)).map(knock => knock.at)
-  expect coming == @times(:claimed)
-  expect not @is_quiet(@now) or coming.all(at => at > @now)
+fn Model.expect_round_agrees(self, staff: Which, cast: Cast) {
+  round = cast.staff[staff].send(Server.board.my_round()).stops.map(stop => ModelVisit {
+    room: cast.guest_ids.find(stop.room.guest_id) else panic("there are just two rooms"),
+    staff,
+    at: counted(stop.visit.when),
+    state: stop.visit.state,
+  })
 
-  board = copy room_day(cast.mei, cast.ann_id).agenda
+  own = @visits.filter(it => it.staff == staff and it.state.status is not :done)
+  expect round == own.sorted_by(it => (it.at, it.room))
+}
+
+fn coming(knocks: [Knock], day_start: Int) -> List<Int> {
+  knocks.filter(knock => knock.progress is :claimed(_)).map(knock => day_start + knock.at)
+}
+
+fn Model.expect_guest_agrees(self, room: Which, guest: TestClient) {
+  shown = guest.send(Server.my_room.show()) else panic("she's checked in")
+  day_start = @now - @now % midnight
+  times = coming(shown.from_yesterday, day_start - midnight)
+    + coming(shown.today.knocks, day_start)
+    + coming(shown.tomorrow.knocks, day_start + midnight)
+  expect times == @times(room, :claimed)
+  expect shown.is_quiet_now == @rooms[room].is_quiet(@now)
+  expect not shown.is_quiet_now or times.all(at => at > @now)
+}
+
+// `agendas` has today's and tomorrow's. What was done yesterday is on neither.
+fn Model.expect_board_agrees(self, room: Which, agendas: [Agenda]) {
+  day_start = @now - @now % midnight
+  listed = agendas.flat_map(it => copy it.visits)
   for status in [Status.claimed, :done] {
-    listed = board.visits.filter(it => it.state.status == status)
-    expect listed.map(it => it.when.slot).sorted() == @times(status)
+    times = listed.filter(it => it.state.status == status).map(it => counted(it.when))
+    expect times.sorted()
+      == @times(room, status).filter(at => status is :claimed or at >= day_start)
   }
 
   // An errand that's offered is listed under each visit at that time, so it's counted once.
-  offered = Set.of(board.visits.flat_map(it => it.offers.map(errand => errand.id)))
-  placed = board.visits.flat_map(it => copy it.errands)
-    + board.suggestions.flat_map(it => copy it.errands)
-    + board.flags.map(it => it.errand)
+  offered = Set.of(listed.flat_map(it => it.offers.map(errand => errand.id)))
+  placed = listed.flat_map(it => copy it.errands)
+    + agendas.flat_map(it => it.suggestions.flat_map(suggestion => copy suggestion.errands))
+    + agendas.flat_map(it => it.flags.map(flag => flag.errand))
   var ids = placed.map(errand => errand.id)
   for id in offered { ids.push(id) }
-  expect ids.size == @errand_count and Set.of(ids).size == ids.size
+  done_yesterday =
+    @visits.filter(it => it.room == room and it.state.status is :done and it.at < day_start)
+  expect ids.size + done_yesterday.sum(it => it.state.errand_count) == @rooms[room].errand_count
+  expect Set.of(ids).size == ids.size
 }
 
-test "a visit is called off just when quiet time meets it, and no errand is lost" (steps: Steps)
-    with scenarios {
-  set_time_limit(5m)
+// Each room begins with a claimed visit.
+fn play_from(first: Literal, steps: [Step]) {
   at_dawn(() => {
-    mei = hired("mei")
-    (ann, ann_id) = checked_in(mei, "ann", "301")
-    cast = Cast { mei, ann, ann_id }
-    var model = Model {}
-    for step in [Step { action: :claim_errand(1), then_wait: 0 }] + steps {
-      model.act(step.action, cast)
+    staff = [hired("mei"), hired("yu")]
+    guests = [checked_in(staff[0], "ann", "301"), checked_in(staff[0], "bo", "302")]
+    cast = Cast { staff, guests: guests.map(it => copy it.0), guest_ids: guests.map(it => it.1) }
+    var model = Model { now: clock.slot(first) }
+    wait(5m * (model.now - clock.slot("06:00")))
+    opening =
+      List.filled_by(2, i => Step { action: :claim_errand(1), room: i, staff: i, then_wait: 0 })
+    for step in opening + steps {
+      model.act(step, cast)
       model.call_off()
       model.expect_screens_agree(cast)
       for _ in 0..step.then_wait {
@@ -147,7 +233,20 @@ test "a visit is called off just when quiet time meets it, and no errand is lost
         model.call_off()
       }
 
-      model.expect_screens_agree(cast)
+      if step.then_wait > 0 { model.expect_screens_agree(cast) }
     }
   })
+}
+
+test "a visit is called off just when quiet time meets it, and no errand is lost" (steps: Steps)
+    with scenarios {
+  set_time_limit(5m)
+  play_from("06:00", steps)
+}
+
+// The last two steps take half an hour, so every run passes midnight.
+test "that's so across midnight too" (steps: Steps, is_early: Bool) with scenarios {
+  set_time_limit(5m)
+  last = List.filled(2, Step { action: :claim_errand(1), room: 0, staff: 0, then_wait: 3 })
+  play_from(if is_early { "23:30" } else { "23:50" }, steps + last)
 }
