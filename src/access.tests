@@ -1,7 +1,6 @@
-import calls { Edit, Seen }
+import calls { Edit, ExportCall, Seen }
 import server/access_test { Customer }
-import server/request_search
-import server/scenarios { TestClient, anonymous }
+import server/scenarios { TestClient, anonymous, stored_rows }
 import server/two_worlds
 import ../share/items { Item }
 import ./account { signed_in }
@@ -69,12 +68,35 @@ test "a guest can't tell anything of what goes on in another room" with scenario
   })
 }
 
-// This sends generated requests, moves the clock and restarts the server. A failure usually means
-// that an export is missing a refusal, so that its caller would get a 500. Each seed takes
-// about a minute, so there are only two.
-test "no request breaks a rule or panics" with scenarios {
-  set_time_limit(10m)
-  request_search.run(at_dawn, each(1, 2), set_up_users)
+// The access test makes up its own requests, which can get no further than a refusal. Here each one
+// is shown to be good, by the staff sending it afterward.
+test "a guest can't make the staff's changes, even in her own room" with scenarios {
+  change = each(StaffChange.all)
+  at_dawn(() => {
+    (mei, manager) = (hired("mei"), signed_in("admin"))
+    ((ann, ann_id), (bo, _)) =
+      (checked_in(mei, "ann", "301", has_routine: true), checked_in(mei, "bo", "302"))
+    ((demoted, demoted_id), (disabled, disabled_id)) =
+      (invited("yu", :staff), invited("lan", :staff))
+    manager.send(Server.people.set_role(demoted_id, :guest))
+    manager.send(Server.people.set_disabled(disabled_id, true))
+
+    call = prepared(change, mei, ann_id)
+    saved = stored_rows("stays")
+    for (outsider, status) in [
+      (ann, 403),
+      (bo, 403),
+      (demoted, 403),
+      (disabled, 401),
+      (anonymous(), 401),
+    ] {
+      expect outsider.post_call(call).status() == status
+    }
+
+    expect stored_rows("stays") == saved
+    mei.send(call)
+    expect stored_rows("stays") != saved
+  })
 }
 
 // These take times that the test can't make up by itself.
@@ -116,9 +138,11 @@ fn set_up_users(name: Str) -> Customer {
   (manager, signed_out) = (signed_in("admin"), invited("old-{name}").0)
   expect signed_out.post("/_calls/sign_out", "").status() == 204
   (clerk, (leaver, leaver_id)) = (hired("clerk-{name}"), invited("left-{name}", :staff))
+  spare_id =
+    clerk.send(Server.rooms.check_in("spare-{name}", "spare-{name}@example.com", "{name}2", false))
   (guest, guest_id) = checked_in(clerk, name, name, has_routine: true)
-  work_in_room(clerk, guest_id)
   guest.send(Server.my_room.add_quiet_hours(clock_time("22:00"), clock_time("05:00")))
+  work_in_room(clerk, guest_id, spare_id)
   Customer {
     people: [guest],
     staff: [copy manager, copy clerk],  // They may see every guest's data.
@@ -131,20 +155,52 @@ fn set_up_users(name: Str) -> Customer {
   }
 }
 
-// Sends the calls that the test can't make up by itself.
-fn work_in_room(clerk: TestClient, guest_id: Str) {
-  breakfast = copy room_day(clerk, guest_id, tomorrow).agenda.suggestions[0].errands[0]
-  clerk.send(Server.errands.remove(guest_id, Seen.of(breakfast)))
-  lunch = copy room_day(clerk, guest_id, tomorrow).agenda.suggestions[0].errands[0]
-  noon = clock_time("12:00")
-  clerk.send(Server.errands.reschedule(guest_id, Seen.of(lunch), tomorrow, noon, noon))
-  trash = copy clerk.send(Server.board.one_room(guest_id, none)).daily[3]
-  clerk.send(Server.errands.retime_daily(guest_id, Seen.of(trash), noon, clock_time("21:00")))
+// Sends the calls that the test can't make up by itself, and leaves it a visit with an errand on
+// offer. Other people only try a call that works once if no other such call follows it. So there's
+// just the claim, and the trash is given the times that it already has.
+fn work_in_room(clerk: TestClient, guest_id: Str, spare_id: Str) {
+  trash = Seen.of(clerk.send(Server.board.one_room(guest_id, none)).daily[3])
+  clerk.send(Server.errands.retime_daily(guest_id, trash, clock_time("15:00"), clock_time("21:00")))
+  clerk.send(claiming_next(clerk, guest_id))
+  both = Set.of([Text(guest_id), Text(spare_id)])
+  clerk.send(
+    Server.errands.add(both, :water, today, clock_time("08:00"), clock_time("09:00"), false)
+  )
+}
 
-  for _ in 0..3 { clerk.send(claiming_next(clerk, guest_id)) }
-  enter(clerk, guest_id, :water, "08:00", "09:00")
-  visits = copy room_day(clerk, guest_id).agenda.visits
-  clerk.send(Server.visits.take_along(guest_id, visits[0].state.id, visits[0].offers[0].id))
-  clerk.send(Server.visits.finish(guest_id, Seen.of(visits[1].state)))
-  clerk.send(Server.visits.hand_back(guest_id, Seen.of(visits[2].state)))
+type StaffChange =
+  | add
+  | remove
+  | reschedule
+  | retime_daily
+  | stop_daily
+  | claim_visit
+  | take_along
+  | finish
+  | hand_back
+  | check_out
+
+// Returns a call that will work in this guest's room, after claiming any visit that it needs.
+fn prepared(change: StaffChange, clerk: TestClient, guest_id: Str) -> ExportCall<()> {
+  (from, until) = (clock_time("09:00"), clock_time("10:00"))
+  room = clerk.send(Server.board.one_room(guest_id, today))
+  (errand, daily) =
+    (Seen.of(room.board.rooms[0].agenda.suggestions[0].errands[0]), Seen.of(room.daily[0]))
+  if change is :take_along | :finish | :hand_back { clerk.send(claiming_next(clerk, guest_id)) }
+  match change {
+    :add => Server.errands.add(Set.of([Text(guest_id)]), :tea, today, from, until, false)
+    :remove => Server.errands.remove(guest_id, errand)
+    :reschedule => Server.errands.reschedule(guest_id, errand, today, from, until)
+    :retime_daily => Server.errands.retime_daily(guest_id, daily, from, until)
+    :stop_daily => Server.errands.stop_daily(guest_id, daily)
+    :claim_visit => claiming_next(clerk, guest_id)
+    :take_along => {
+      enter(clerk, guest_id, :water, "08:00", "09:00")
+      visit = copy room_day(clerk, guest_id).agenda.visits[0]
+      Server.visits.take_along(guest_id, visit.state.id, visit.offers[0].id)
+    }
+    :finish => Server.visits.finish(guest_id, seen_visit(clerk, guest_id))
+    :hand_back => Server.visits.hand_back(guest_id, seen_visit(clerk, guest_id))
+    :check_out => Server.rooms.check_out(Seen.of(room.board.rooms[0].room))
+  }
 }

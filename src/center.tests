@@ -63,16 +63,16 @@ pub fn room_day(staff: TestClient, guest_id: Str, day: Date = today) -> RoomDay 
   shown.rooms.first_where(it => it.room.guest_id == guest_id) else panic("she isn't checked in")
 }
 
-// The call that claims the room's first suggested visit today, as it stands now.
-pub fn claiming_next(staff: TestClient, guest_id: Str) -> ExportCall<()> {
-  suggestion = copy room_day(staff, guest_id).agenda.suggestions[0]
-  proposal = Proposal { guest_id, day: today, errand_ids: suggestion.errands.map(it => it.id) }
+// The call that claims the room's first suggested visit that day, as it stands now.
+pub fn claiming_next(staff: TestClient, guest_id: Str, day: Date = today) -> ExportCall<()> {
+  suggestion = copy room_day(staff, guest_id, day).agenda.suggestions[0]
+  proposal = Proposal { guest_id, day, errand_ids: suggestion.errands.map(it => it.id) }
   Server.visits.claim_visit(Seen.of(proposal), suggestion.at)
 }
 
-// Returns the room's first claimed visit today, as a screen would pass it.
-pub fn seen_visit(staff: TestClient, guest_id: Str) -> Seen<agenda.VisitState> {
-  Seen.of(room_day(staff, guest_id).agenda.visits[0].state)
+// Returns the room's first claimed visit that day, as a screen would pass it.
+pub fn seen_visit(staff: TestClient, guest_id: Str, day: Date = today) -> Seen<agenda.VisitState> {
+  Seen.of(room_day(staff, guest_id, day).agenda.visits[0].state)
 }
 
 pub fn set_quiet(guest: TestClient, from: Literal, until: Literal) {
