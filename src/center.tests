@@ -1,8 +1,9 @@
 // What the scenes share. A scene starts at 17:00 on Monday, March 1 in Taiwan, and `at_dawn` moves
 // it on to 06:00 on Tuesday, so that it has a whole day ahead.
 import calls { ExportCall, Seen }
+import tasks
 import time { Date }
-import server/scenarios { TestClient, anonymous, checkpoint, wait }
+import server/scenarios { Reply, TestClient, anonymous, checkpoint, wait }
 import ../share/clock
 import ../share/items { Item }
 import ./account { mailed_code, signed_in }
@@ -77,6 +78,20 @@ pub fn seen_visit(staff: TestClient, guest_id: Str, day: Date = today) -> Seen<a
 
 pub fn set_quiet(guest: TestClient, from: Literal, until: Literal) {
   guest.send(Server.my_room.add_quiet_hours(clock_time(from), clock_time(until)))
+}
+
+// How many milliseconds each caller in a race hangs back. A call takes about four. A scene is too
+// long for `simulate` to try many orders of it, but a test that takes these gets a new order with
+// each one that's generated.
+pub type Lag = Int where 0 <= it <= 4
+pub type Lags = [Lag; 4]
+
+// Has up to four people make their calls at once.
+pub fn race<T: Owned>(entrants: [(TestClient, ExportCall<T>)], lags: Lags) -> List<Reply> {
+  tasks.map_index(entrants.size, i => {
+    wait(1ms * lags[i])
+    entrants[i].0.post_call(entrants[i].1)
+  })
 }
 
 // Four rooms at 09:00, with breakfast served, two of the lunches claimed and one errand flagged.

@@ -1,12 +1,12 @@
 // What becomes of a claimed visit that's late when the room goes quiet.
 import calls { Seen }
-import tasks
 import test_tabs { BrowserTab, css }
 import server/scenarios { TestClient, becomes_true, kill, start, wait }
 import ../share/clock
 import ./board { listed_visits }
 import ./center {
-  at_dawn, checked_in, claiming_next, enter, hired, room_day, seen_visit, set_quiet, wait_until,
+  Lags, at_dawn, checked_in, claiming_next, enter, hired, race, room_day, seen_visit, set_quiet,
+  wait_until,
 }
 import ./my_room { QuietHours }
 import ./visits
@@ -126,21 +126,23 @@ test "someone else can claim a late visit's errands once it's called off, and th
   })
 }
 
-test "if someone claims a called-off visit's errands as its holder finishes it, only one has them" {
+test "if someone claims a called-off visit's errands as its holder finishes it, only one has them" (
+  lags: Lags,
+) {
+  set_time_limit(5m)
   at_dawn(() => {
     (it, yu) = (lunch_just_before_quiet(), hired("Yu"))
     wait_until("12:20")
     lunch = Seen.of(it.mei.send(Server.board.my_round()).stops[0].visit.state)
     hours = QuietHours { from: clock.slot("12:15"), until: clock.slot("15:00") }
-    senders = [copy it.mei, copy yu, copy it.ann]
     racing = [
-      Server.visits.finish(it.ann_id, lunch),
-      claiming_next(yu, it.ann_id),
-      Server.my_room.remove_quiet_hours(hours),
+      (copy it.mei, Server.visits.finish(it.ann_id, lunch)),
+      (copy yu, claiming_next(yu, it.ann_id)),
+      (copy it.ann, Server.my_room.remove_quiet_hours(hours)),
     ]
 
     simulate(only: [], () => {
-      is_saved = tasks.map_index(3, i => senders[i].post_call(racing[i]).status() == 200)
+      is_saved = race(racing, lags).map(reply => reply.status() == 200)
       expect is_saved[0] != is_saved[1] and is_saved[2]
       expect it.round().join("") == if is_saved[0] { "" } else { "12:10 called_off" }
       held = room_day(yu, it.ann_id).agenda.visits.flat_map(visit => copy visit.errands)

@@ -1,10 +1,9 @@
 import calls { Seen }
-import tasks
 import test_tabs { BrowserTab, css }
 import server/scenarios { TestClient, becomes_true, wait }
 import ./center {
-  at_dawn, busy_morning, checked_in, claiming_next, clock_time, enter, hired, room_day, seen_visit,
-  set_quiet,
+  Lags, at_dawn, busy_morning, checked_in, claiming_next, clock_time, enter, hired, race, room_day,
+  seen_visit, set_quiet,
 }
 import ./rooms
 import ./visits
@@ -29,17 +28,21 @@ test "a claim is refused if the guest has just saved quiet hours that cover it" 
   })
 }
 
-test "if a claim races with quiet hours, no visit is left standing in them" {
+test "if a claim races with quiet hours, no visit is left standing in them" (lags: Lags) {
+  set_time_limit(5m)
   at_dawn(() => {
     mei = hired("mei")
     (ann, ann_id) = checked_in(mei, "ann", "301", has_routine: true)
-    senders = [copy mei, ann]
-    racing = [claiming_next(mei, ann_id), Server.my_room.rest_now(240)]
+    racing = [(copy mei, claiming_next(mei, ann_id)), (ann, Server.my_room.rest_now(240))]
     simulate(only: [], () => {
-      replies = tasks.map_index(2, i => senders[i].post_call(racing[i]))
+      replies = race(racing, lags)
       statuses = mei.send(Server.board.my_round()).stops.map(it => it.visit.state.status.name)
       expect replies[1].status() == 200
-      expect statuses.join("") == if replies[0].status() == 200 { "called_off" } else { "" }
+      if replies[0].status() == 200 {
+        expect statuses == ["called_off"]
+      } else {
+        expect replies[0].contains("quiet hours now cover") and statuses.is_empty()
+      }
     })
   })
 }

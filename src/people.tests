@@ -1,7 +1,7 @@
 import test_tabs { css }
 import server/scenarios { TestClient, anonymous, checkpoint }
 import ./account { mailed_code, signed_in }
-import ./center { at_dawn, checked_in, claiming_next, room_day, seen_visit }
+import ./center { Lags, at_dawn, checked_in, claiming_next, race, room_day, seen_visit }
 import ./main { play }
 import ./people
 import ./reset
@@ -83,5 +83,34 @@ test "when someone leaves the staff, their unfinished visits go back on the boar
     expect left.visits.map(it => "{it.staff} {it.state.status.name}")
       == ["mei done", "Manager claimed"]
     expect left.suggestions.size == 1
+  })
+}
+
+test "someone who claims a visit just as they leave the staff isn't left holding it" (
+  lags: Lags,
+  is_disabled: Bool,
+) with scenarios {
+  set_time_limit(5m)
+  at_dawn(() => {
+    ((mei, mei_id), manager) = (invited("mei", :staff), signed_in("admin"))
+    (_, ann_id) = checked_in(mei, "ann", "301", has_routine: true)
+    leaving = if is_disabled {
+      Server.people.set_disabled(mei_id, true)
+    } else {
+      Server.people.set_role(mei_id, :guest)
+    }
+
+    racing = [(copy mei, claiming_next(mei, ann_id)), (copy manager, leaving)]
+    simulate(only: [], () => {
+      statuses = race(racing, lags).map(reply => reply.status())
+      if statuses[0] == 200 {
+        expect statuses[1] == 200
+      } else {
+        expect statuses == [if is_disabled { 401 } else { 403 }, 200]
+      }
+
+      left = copy room_day(manager, ann_id).agenda
+      expect left.visits.is_empty() and left.suggestions.size == 3
+    })
   })
 }

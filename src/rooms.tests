@@ -1,8 +1,7 @@
-import tasks
 import test_tabs { BrowserTab, css }
 import server/scenarios { anonymous, becomes_true }
 import ./board
-import ./center { at_dawn, busy_morning, checked_in, hired, room_day }
+import ./center { Lags, at_dawn, busy_morning, checked_in, hired, race, room_day }
 import ./people { invited }
 
 with scenarios
@@ -52,16 +51,17 @@ test "a check-in that can't be made says why, and invites nobody" with test_tabs
   })
 }
 
-test "of two desks that give out one room at once, only one succeeds" {
+test "of two desks that give out one room at once, only one succeeds" (lags: Lags) {
+  set_time_limit(5m)
   at_dawn(() => {
     desks = [hired("mei"), hired("yu")]
+    racing = List.filled_by(
+      2,
+      i => (copy desks[i], Server.rooms.check_in("guest", "guest{i}@example.com", "301", true)),
+    )
     simulate(only: [], () => {
-      replies = tasks.map_index(
-        2,
-        i => desks[i].post_call(
-          Server.rooms.check_in("guest", "guest{i}@example.com", "301", true)
-        ),
-      )
+      replies = race(racing, lags)
+      expect replies.count(reply => reply.contains("That room already has a guest.")) == 1
       expect replies.count(reply => reply.status() == 200) == 1
     })
   })

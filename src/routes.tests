@@ -23,7 +23,10 @@ test "no request breaks a rule or panics" with scenarios {
 // The search sends these too, but can't read a mailed link, and only by luck names a visit or an
 // errand as it stands. reset.tests sets passwords, and shifts.tests generates the rest.
 const seldom_saved: [Str] = [
-  "POST /_calls/reset/set_password", "POST /_calls/errands/stop_daily", "POST /_calls/visits/take_along", "POST /_calls/visits/hand_back",
+  "POST /_calls/reset/set_password",
+  "POST /_calls/errands/stop_daily",
+  "POST /_calls/visits/take_along",
+  "POST /_calls/visits/hand_back",
 ]
 
 // The search replays these requests with other ids, and often days later. So they're about a day

@@ -1,26 +1,50 @@
-import tasks
 import test_tabs { css, role }
 import server/scenarios { becomes_true, kill, start, wait }
 import ./account { signed_in }
 import ./board { listed_visits }
 import ./center {
-  at_dawn, busy_morning, checked_in, claiming_next, enter, hired, room_day, seen_visit, set_quiet,
-  tomorrow,
+  Lags, at_dawn, busy_morning, checked_in, claiming_next, enter, hired, race, room_day, seen_visit,
+  set_quiet, tomorrow,
 }
+import ./errands
 import ./my_room
 
 with scenarios
 
-test "of four people who claim one visit at once, exactly one gets it" {
+test "of four people who claim one visit at once, exactly one gets it" (lags: Lags) {
+  set_time_limit(5m)
   at_dawn(() => {
-    staff = ["mei", "yu", "lan", "wen"].map(name => hired(name))
+    names: [Str] = ["mei", "yu", "lan", "wen"]
+    staff = names.map(name => hired(name))
     (_, ann_id) = checked_in(staff[0], "ann", "301", has_routine: true)
     call = claiming_next(staff[0], ann_id)
     simulate(only: [], () => {
-      replies = tasks.map_index(staff.size, i => staff[i].post_call(call))
+      replies = race(staff.map(it => (copy it, copy call)), lags)
       expect replies.count(reply => reply.status() == 200) == 1
       expect replies.count(reply => reply.contains("Someone has just claimed that visit.")) == 3
-      expect room_day(staff[0], ann_id).agenda.visits.size == 1
+      winner = replies.find_where(reply => reply.status() == 200) else panic("one succeeded")
+      expect room_day(staff[0], ann_id).agenda.visits.map(it => it.staff) == [names[winner]]
+    })
+  })
+}
+
+test "if a claim races with the removal of its errand, only one of them is saved" (lags: Lags) {
+  set_time_limit(5m)
+  at_dawn(() => {
+    (mei, manager) = (hired("mei"), signed_in("admin"))
+    (_, ann_id) = checked_in(mei, "ann", "301")
+    enter(mei, ann_id, :tea, "09:00", "10:00")
+    tea = Seen.of(room_day(mei, ann_id).agenda.suggestions[0].errands[0])
+    racing = [(copy mei, claiming_next(mei, ann_id)), (manager, Server.errands.remove(ann_id, tea))]
+    simulate(only: [], () => {
+      statuses = race(racing, lags).map(reply => reply.status())
+      after = copy room_day(mei, ann_id).agenda
+      expect after.suggestions.is_empty() and after.flags.is_empty()
+      if statuses[0] == 200 {
+        expect statuses[1] == 400 and after.visits.size == 1
+      } else {
+        expect statuses == [400, 200] and after.visits.is_empty()
+      }
     })
   })
 }
