@@ -54,7 +54,7 @@ Who may see and do what
   screen, and its errands are planned again or flagged. Open screens show that without a reload. It
   stays called off when the quiet ends or is removed, and after a restart.
 - A late visit that has met no quiet time stays claimed, and the guest sees it as her next knock for
-  half an hour.
+  half an hour, even if midnight passes.
 - A visit can't be marked done before its day. Undoing one puts its errands back on the board.
 - A visit that was called off can still be marked done, unless its errands have been claimed again.
 - A guest has up to eight periods of daily quiet hours, and can also rest now for up to four hours.

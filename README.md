@@ -14,20 +14,48 @@ Sign in as that manager, invite staff under People, and check guests in under Ro
 NOTES.md has the rules. In the code, start at src/stay.stet, which is all that's saved about a room, and src/planner.stet, which groups its errands. src/access.stet says who may see what. The page is in site/src/, and its Chinese is in site/catalogs/.
 
 ## What's proved
-- A suggested visit is within each of its errands' windows, outside the room's quiet hours, and not in the past.
-- Given a room's waiting errands, its permitted times and the times already claimed, no plan needs fewer new knocks than the one that's suggested.
-- A waiting errand is flagged exactly when no permitted time is left for it. Otherwise it's in a suggested visit or is offered to a claimed one. Which errands are due on a day, and which a visit already holds, are only tested.
-- A claim is refused if quiet hours cover its time, if that time has passed, or if one of its errands is taken. One that succeeds saves all the errands of a suggestion. That a good claim is accepted is only tested.
-- Claiming, taking an errand along, finishing a visit and setting quiet hours never leave a claimed visit in quiet hours, a visit outside an errand's window, or an errand in two visits. Those rules are part of the saved types, so they hold for any other change too.
-- Whenever a stay is opened, for a screen or a change, none of its claimed visits has any of the room's quiet time between its own time and now. Bringing a stay up to date, or setting its quiet hours, calls off just the claimed visits that quiet covers or has reached while they were late, and changes no other visit. That each caller passes the real time, and what the screens then show, are only tested.
-- No mutation lets a guest check anyone in or out, or rename someone else.
-- Apart from the store's own rules, a saved stay can only be opened for its guest or for staff. That no reply to a guest gives away anything of another room is only tested.
+The proofs are about the server's own code. They take Stet's word for the store, sign-in and the check for staff. They also rest on share/clock.stet, which turns a moment into Taiwan's day and time, and is only tested. What's said of a screen holds whenever it's sent, and that it's sent at all is only tested.
+
+**The board,** and a room's screen, as they're sent to the staff (src/agenda_promises.stet). Every room is on the board, as it stands at the server's time. Which day is shown is only tested.
+- A suggested visit, and each earlier time on offer for it, is within each of its errands' windows, outside the room's quiet time, and not in the past. A claim for it would be accepted, as long as nothing has changed. Which earlier times are offered is only tested.
+- No other choice of times would serve a room with fewer new knocks.
+- Each errand that's due is in a listed visit or a suggestion, is offered to a claimed visit, or is flagged. A one-off errand that was missed on an earlier day is flagged today. That none is listed twice is only tested.
+- An errand is flagged only if no permitted time is left for it, and is called overdue just when its window has closed.
+- A round has all of that person's unfinished visits, including those that are called off, and nobody else's.
+
+**A guest's screen,** as it's sent to her (src/my_room_promises.stet).
+- It has each knock that's suggested or claimed for today and tomorrow, and yesterday's that are still claimed. It makes none up. What a claimed visit brings and whose name is on it are only tested, and so is which knock the page calls the next.
+- She's never told to expect a knock in her quiet time, or one that has been late into it. She's told just which items her quiet time keeps out.
+
+**Guests see only their own room** (src/privacy.stet).
+- Her screens are the same whatever happens to another stay, including a check-in, a move, a check-out or a rest. They show nobody else's name, unless that person has claimed a visit to her room.
+- The reply to each of her changes, or its refusal, depends on no other stay or name.
+- Apart from the store's own rules, a saved stay can only be opened for its guest or for staff.
+- The first two cover the exports that privacy.stet lists. That signing in and the staff's exports give her nothing away is only tested. Nothing checks how long a reply takes.
+
+**Claiming and changing**
+- Once a guest's new quiet hours or her rest are accepted, they're in her saved stay, and a claim is refused if what's saved covers its time.
+- A claim is accepted exactly when it has all of a suggestion's errands and a permitted time that suits them, up to two weeks ahead. It adds that one visit, in the caller's name, and changes nothing in any other room.
+- Taking an errand along and finishing a visit change just that visit, in just that way. Each is accepted when the rules allow it. That their exports find the right visit is only tested, as is handing one back.
+- None of those, nor setting quiet hours, leaves a claimed visit in quiet hours, a visit outside an errand's window, or an errand in two visits. Those rules are part of the saved types, so any other change is checked against them as it's made.
+- Bringing a stay up to date, or setting its quiet hours, calls off just the claimed visits that quiet covers or has reached while they were late, and changes no other visit.
+- Adding, removing, retiming or stopping an errand loses no other, and the last three are refused while it's in a claimed visit. None is entered for a window that has closed. That their exports save the result is only tested, as is moving one to another day or window.
+
+**Every mutation,** including any that's added later (`State.rules`). These are also checked on every save, and tests try to break each. They're about changes, and say nothing of rows that were saved earlier.
+- Only a guest changes her quiet hours. Only staff check guests in and out, change errands and room numbers, or rename someone else.
+- Only whoever claimed a visit changes it, except that a manager can hand it back and quiet time can call it off. So a guest can't bring a called-off visit back by removing her quiet hours.
+- By the store's own clock, no visit is saved as claimed once quiet time has met it, and none is claimed or added to after its time.
 
 ## What's checked on every save
-Only a guest changes her quiet hours. Only staff change errands and room numbers. Only whoever claimed a visit changes it, except that a manager can hand it back and quiet time can call it off. So a guest can't bring a called-off visit back by removing her quiet hours. A room has one guest. Tests try to break each of these.
+That a room has one guest, by a unique index.
 
 ## What's only tested
-Everything else, including Taiwan's clock, daily errands, accounts and all of the page. The tests run the real page against the real server, with several people at once, screens that are out of date, lost replies and crashes. Generated mornings of claims, rests and restarts are compared with a plain model of which visits are called off. The Chinese hasn't been read by a native speaker, or seen in a Chinese font.
+Everything else, including accounts, handing back a leaver's visits and all of the page. The tests run the real page against the real server, with screens that are out of date, lost replies and crashes.
+- Generated mornings and midnights, with two rooms and two of the staff, are compared with a plain model of who holds each visit and which are called off.
+- Generated shifts press each of the staff's buttons for errands and visits, from fresh screens and late. A search also sends generated requests to every export, but seldom or never gets four of them to save (src/routes.tests).
+- Six races each run in about 200 orders under `--thorough`, which is a sample of the possible ones.
+
+The Chinese hasn't been read by a native speaker, or seen in a Chinese font.
 
 ## Stet's parts
 The page uses the starter's look, data_table, dialog, toasts, tabs, menus, tooltips, combobox, avatar and icons. It leaves range_slider, since quiet hours wrap past midnight and a window needs exact times, and sortable, since visits are ordered by their times. No part draws a timeline, so site/src/track.stet does.
