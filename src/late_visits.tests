@@ -1,13 +1,15 @@
 // What becomes of a claimed visit that's late when the room goes quiet.
 import calls { Seen }
 import test_tabs { BrowserTab, css }
+import time { Date }
 import server/scenarios { TestClient, becomes_true, kill, start, wait }
 import ../share/clock
 import ./board { listed_visits }
 import ./center {
-  Lags, at_dawn, checked_in, claiming_next, enter, hired, race, room_day, seen_visit, set_quiet,
-  wait_until,
+  Lags, at_dawn, checked_in, claiming_next, clock_time, enter, hired, race, room_day, seen_visit,
+  set_quiet, today, tomorrow, wait_until,
 }
+import ./errands
 import ./my_room { QuietHours }
 import ./visits
 
@@ -122,6 +124,50 @@ test "someone else can claim a late visit's errands once it's called off, and th
       == ["16:00"]
     lunch = Seen.of(it.mei.send(Server.board.my_round()).stops[0].visit.state)
     expect it.mei.send(Server.visits.finish(it.ann_id, lunch)) fails e
+      and e.message == "Those errands have been claimed again since."
+  })
+}
+
+// Moves the lunch that's flagged to just after Ann's quiet hours.
+fn Cast.move_lunch(self, desk: TestClient, day: Date) {
+  lunch = Seen.of(room_day(desk, @ann_id).agenda.flags[0].errand)
+  three = clock_time("15:00")
+  desk.send(Server.errands.reschedule(@ann_id, lunch, day, three, three))
+}
+
+fn Cast.suggested_times(self, day: Date) -> List<Text> {
+  room_day(@mei, @ann_id, day).agenda.suggestions.map(it => clock.text(it.at))
+}
+
+test "an errand that was moved isn't brought again if its called-off visit had already been made"
+    with test_tabs {
+  day = each(today, tomorrow)
+  at_dawn(() => {
+    it = lunch_just_before_quiet()
+    wait_until("12:20")
+    it.move_lunch(hired("Yu"), day)
+    tab = it.mei.open_tab("/round")
+    tab.click("I'd already been")
+    expect it.suggested_times(today) == ["18:30"]
+    expect it.suggested_times(tomorrow) == ["08:30", "12:10", "18:30"]
+
+    for step in ["Board", "Done (2)", "Undo room 301 at 12:10"] { tab.click(step) }
+    expect it.suggested_times(day).has("15:00") and it.flagged().is_empty()
+  })
+}
+
+test "a called-off visit can't be finished once its errand has been moved and claimed again" {
+  at_dawn(() => {
+    (it, yu) = (cast(), hired("Yu"))
+    enter(yu, it.ann_id, :tea, "06:00", "06:15")
+    it.claim_next()
+    it.ann.send(Server.my_room.rest_now(30))
+    tea = Seen.of(room_day(yu, it.ann_id).agenda.flags[0].errand)
+    seven = clock_time("07:00")
+    yu.send(Server.errands.reschedule(it.ann_id, tea, today, seven, seven))
+    yu.send(claiming_next(yu, it.ann_id))
+    called_off = Seen.of(it.mei.send(Server.board.my_round()).stops[0].visit.state)
+    expect it.mei.send(Server.visits.finish(it.ann_id, called_off)) fails e
       and e.message == "Those errands have been claimed again since."
   })
 }
