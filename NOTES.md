@@ -57,6 +57,8 @@ Who may see and do what
   half an hour, even if midnight passes.
 - A visit can't be marked done before its day. Undoing one puts its errands back on the board.
 - A visit that was called off can still be marked done, unless its errands have been claimed again.
+  That includes errands that have been moved to another time or day. Those leave the board once it's
+  done, and come back at their new times if it's undone.
 - A guest has up to eight periods of daily quiet hours, and can also rest now for up to four hours.
 - When someone is disabled or stops being staff, their unfinished visits go back on the board.
 - Moving rooms keeps a guest's errands, visits and quiet hours. Checking out deletes them, and keeps

@@ -180,6 +180,7 @@ fn left_from_earlier_days(stay: Stay, today: Date) -> List<Flag> {
   left = stay.entries.filter(entry => {
     not entry.is_daily
       and entry.first_day < today
+      and not stay.was_brought(entry)
       and not stay.is_held(entry.errand.id, entry.first_day)
   })
 

@@ -64,7 +64,7 @@ pub spec fn is_deserved(flag: Flag, stay: Stay, now: When) -> Bool {
 // still claimed, or is flagged.
 pub spec fn forgets_no_errand(shown: Agenda, stay: Stay, day: Date) -> Bool {
   every entry in stay.entries {
-    if entry.is_due_on(day) {
+    if stay.is_due(entry, day) {
       (any visit in shown.visits {
         visit.when.day == day and any errand in visit.errands { errand.id == entry.errand.id }
       })
@@ -82,6 +82,7 @@ pub spec fn flags_missed_errands(flags: [Flag], stay: Stay, today: Date) -> Bool
   every entry in stay.entries {
     if not entry.is_daily
         and entry.first_day < today
+        and not stay.was_brought(entry)
         and not stay.is_held(entry.errand.id, entry.first_day) {
       any flag in flags { stands_for(flag.errand, entry.errand, entry.first_day) }
     }

@@ -5,6 +5,7 @@
 // panics` shows that it keeps them.
 import calls
 import ../share/clock { When }
+import ./errand { Listing }
 import ./quiet { Quiet }
 import ./stay { Stay }
 import ./visit { Visit }
@@ -137,8 +138,10 @@ pub fn take_along(edit stay: Stay, position: Int, errand_id: Str, now: When) {
 pub fn finish(edit stay: Stay, position: Int, now: When) {
   require 0 <= position < stay.visits.size
   spec was = (old stay).visits[position]
-  spec is_claimed_again = was.status is :called_off
-    and any errand in was.errands { (old stay).is_held(errand.id, was.when.day) }
+  spec is_claimed_again = was.status is :called_off and any errand in was.errands {
+    (old stay).is_held_anywhere(Listing { errand_id: errand.id, day: was.when.day })
+  }
+
   claim never panics
   claim fails == (now.day < was.when.day or is_claimed_again)
   claim if fails { stay == old stay }
@@ -150,7 +153,8 @@ pub fn finish(edit stay: Stay, position: Int, now: When) {
 
   var visit = copy stay.visits[position]
   if visit.when.day > now.day { fail calls.invalid("That visit's day hasn't come yet.") }
-  if visit.status is :called_off and visit.errands.any(it => stay.is_held(it.id, visit.when.day)) {
+  listings = visit.errands.map(errand => Listing { errand_id: errand.id, day: visit.when.day })
+  if visit.status is :called_off and listings.any(it => stay.is_held_anywhere(it)) {
     fail calls.invalid("Those errands have been claimed again since.")
   }
 

@@ -3,7 +3,7 @@ import calls
 import time { Date }
 import ../share/clock { When }
 import ../share/window { Window }
-import ./errand { Entry, Errand }
+import ./errand { Entry, Errand, Listing }
 import ./stay { Stay }
 
 // A daily errand whose window has already closed today begins tomorrow.
@@ -81,9 +81,25 @@ pub fn reschedule(
   window: Window,
   now: When,
 ) {
+  claim if (old stay).is_held(errand_id, day) { fails }
+
+  // It's the same item, in a window that's still open, and a called-off visit can still find it.
+  claim if succeeds {
+    stay.entries.last() is some(added)
+      and added.errand == Errand { ..waiting(old stay, errand_id, day), id: new_id, window }
+      and not added.is_daily
+      and added.first_day == new_day
+      and not (When { day: new_day, slot: window.latest } < now)
+      and added.moved_from.has(Listing { errand_id, day })
+  }
+
   item = waiting(stay, errand_id, day).item
-  add(edit stay, Errand { id: new_id, item, window }, new_day, false, now)
+  check_timing(new_day, window, now)
+  moved = stay.entries.first_where(it => it.errand.id == errand_id) else panic("it's waiting")
+  moved_from = moved.moved_from + [Listing { errand_id, day }]
   remove(edit stay, errand_id, day)
+  errand = Errand { id: new_id, item, window }
+  stay.entries.push(Entry { errand, first_day: new_day, is_daily: false, moved_from })
 }
 
 pub fn daily(stay: Stay, errand_id: Str) -> Errand {

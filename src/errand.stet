@@ -5,8 +5,22 @@ import ../share/window { Window }
 
 pub data Errand { key id: Text, item: Item, window: Window }
 
-// An errand as it was entered, for one day or for every day from then on.
-pub data Entry { errand: Errand, first_day: Date, is_daily: Bool, skipped_days: List<Date> = [] }
+// How a visit knows an errand. Moving the errand lists it afresh, with a new id.
+pub data Listing { errand_id: Text, day: Date }
+
+// An errand as it was entered, for one day or for every day from then on. `moved_from` has its
+// earlier listings, since a visit that was called off may still know it by one of those.
+pub data Entry {
+  errand: Errand,
+  first_day: Date,
+  is_daily: Bool,
+  skipped_days: List<Date> = [],
+  moved_from: List<Listing> = [],
+}
+
+pub fn Entry.listings(self) -> List<Listing> {
+  @moved_from + [Listing { errand_id: @errand.id, day: @first_day }]
+}
 
 pub fn Entry.is_due_on(self, day: Date) -> Bool {
   claim if day < @first_day { not result }

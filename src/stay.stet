@@ -2,7 +2,7 @@
 // its type, and checking out leaves nothing behind.
 import time { Date }
 import ../share/clock { Slot, When }
-import ./errand { Entry, Errand }
+import ./errand { Entry, Errand, Listing }
 import ./planner { Plan }
 import ./quiet { Quiet }
 import ./visit { Visit }
@@ -42,20 +42,38 @@ pub fn Stay.is_held(self, errand_id: Str, day: Date) -> Bool {
   @visits.any(visit => visit.holds(errand_id, day))
 }
 
+// Whether a visit has that errand, as it's listed there or as it was before or after a move.
+pub fn Stay.is_held_anywhere(self, listing: Listing) -> Bool {
+  @is_held(listing.errand_id, listing.day) or @entries.any(entry => {
+    entry.listings().has(listing) and entry.listings().any(it => @is_held(it.errand_id, it.day))
+  })
+}
+
+// Whether the errand was moved out of a called-off visit that has since been marked done.
+pub fn Stay.was_brought(self, entry: Entry) -> Bool {
+  claim result == any earlier in entry.moved_from { @is_held(earlier.errand_id, earlier.day) }
+
+  entry.moved_from.any(earlier => @is_held(earlier.errand_id, earlier.day))
+}
+
+pub fn Stay.is_due(self, entry: Entry, day: Date) -> Bool {
+  entry.is_due_on(day) and not @was_brought(entry)
+}
+
 // The errands that are due on `day`, and that nobody has claimed.
 pub fn Stay.waiting_on(self, day: Date) -> List<Errand> {
   claim every errand in result { not @is_held(errand.id, day) }
   claim every errand in result {
-    any entry in @entries { entry.errand == errand and entry.is_due_on(day) }
+    any entry in @entries { entry.errand == errand and @is_due(entry, day) }
   }
 
   claim every entry in @entries {
-    if entry.is_due_on(day) {
+    if @is_due(entry, day) {
       result.has(entry.errand) == not @is_held(entry.errand.id, day)
     }
   }
 
-  due = @entries.filter(entry => entry.is_due_on(day)).map(entry => entry.errand)
+  due = @entries.filter(entry => @is_due(entry, day)).map(entry => entry.errand)
   due.filter(errand => not @is_held(errand.id, day))
 }
 
@@ -88,7 +106,7 @@ pub spec fn Stay.has_time_for(self, errand: Errand, day: Date, now: When) -> Boo
 
 pub spec fn Stay.is_waiting(self, errand: Errand, day: Date) -> Bool {
   not @is_held(errand.id, day)
-    and any entry in @entries { entry.errand == errand and entry.is_due_on(day) }
+    and any entry in @entries { entry.errand == errand and @is_due(entry, day) }
 }
 
 // Whether knocking at `times`, as well as for the claimed visits that are still to come, is
@@ -138,7 +156,7 @@ pub fn Stay.plan(self, day: Date, now: When) -> Plan {
 
   // No errand is forgotten, and none is flagged while there's a time for it.
   claim every entry in @entries {
-    if entry.is_due_on(day) and not @is_held(entry.errand.id, day) {
+    if @is_due(entry, day) and not @is_held(entry.errand.id, day) {
       result.places(entry.errand) == @has_time_for(entry.errand, day, now)
         and result.flagged.has(entry.errand) == not @has_time_for(entry.errand, day, now)
     }
