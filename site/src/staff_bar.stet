@@ -1,5 +1,6 @@
 // What staff have at the top of every screen.
 import icons { Icon }
+import locale
 import messages
 import router
 import ../../src/board
@@ -10,6 +11,7 @@ table Say                | text: Literal? {
   rooms                  | `Rooms`
   people                 | `People`
   called_off(room: Text) | `Don't knock at room {room}: a visit of yours was called off for quiet hours.`
+  several(rooms: Text)   | `Don't knock at rooms {rooms}: your visits there were called off for quiet hours.`
 }
 
 Say is translated
@@ -45,12 +47,14 @@ fn current_if(section: Str) -> Text? {
 // Someone may already be on their way to the room, so this shows wherever they are in the app.
 pub view CalledOffNotice() {
   live round = Server.board.my_round()
-  live called_off = @round?.stops.first_where(stop => stop.visit.state.status is :called_off)
+  live called_off = @round?.stops.filter(stop => stop.visit.state.status is :called_off) else []
+  live rooms = Set.of(@called_off.map(stop => stop.room.number)).keys()
 
   <div role="alert">
-    if @called_off is some(stop) {
+    if not @rooms.is_empty() {
       <a class="called-off-notice" href="/round">
-        <Icon name={icons.moon}/>{say(:called_off(stop.room.number))}
+        <Icon name={icons.moon}/>
+        {say(if @rooms is [room] { :called_off(room) } else { :several(locale.list(@rooms)) })}
       </a>
     }
   </div>
