@@ -1,8 +1,9 @@
 import test_tabs { open_tab }
 import server/scenarios { anonymous, checkpoint }
-import ./account { mailed_code, sign_in_by_form }
+import ./account { mailed_code, sign_in_by_form, signed_in }
 import ./main { play }
 import ./people { invited }
+import ./rooms
 
 test "a mailed link replaces a forgotten password, and works once" with scenarios, test_tabs {
   play(() => {
@@ -20,5 +21,17 @@ test "a mailed link replaces a forgotten password, and works once" with scenario
     expect tab.is_visible("Sign out")
     expect old_session.send(Server.account.me()) fails e and e.kind is :signed_out
     expect anonymous().send(Server.reset.set_password(code, "a-third-password")) fails _
+  })
+}
+
+test "an invitation's link still works after a switch of language" with scenarios, test_tabs {
+  play(() => {
+    (desk, since) = (signed_in("admin"), checkpoint())
+    _ = desk.send(Server.rooms.check_in("ann", "ann@example.com", "301", false))
+    tab = open_tab("/reset#{mailed_code("ann", since)}")
+    tab.click("中文")
+    tab.type("密碼", "a-password")
+    tab.click("確認密碼")
+    expect tab.is_visible("密碼已設定。")
   })
 }
