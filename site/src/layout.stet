@@ -3,6 +3,7 @@ import avatar { Avatar }
 import icons { Icon }
 import locale
 import messages
+import router
 import widgets/dialog
 import widgets/toasts
 import widgets/tooltips
@@ -72,12 +73,18 @@ pub view LanguageSwitch() {
 
   <a
     class="button ghost icon"
-    href="?lang={if @is_chinese { "en" } else { "zh-TW" }}"
+    href={here_in(if @is_chinese { "en" } else { "zh-TW" })}
     aria-label={@other}
     data-tip={@other}
   >
     <Icon name={icons.languages}/>
   </a>
+}
+
+// The rest of the address is kept, since it may have the board's day or a mailed link's code.
+fn here_in(language: Str) -> Href {
+  address = router.with_current_query("?lang={language}")
+  if router.fragment().is_empty() { address } else { "{address}#{router.fragment()}" }
 }
 
 // An input and its label. If what's typed is refused, Stet puts the reason after the label, inside
