@@ -6,6 +6,7 @@ import ./main { play }
 import ./people
 import ./reset
 import ./roles { Role }
+import ./rooms
 import ./visits
 
 // Returns someone whom the manager has invited, and their account's id.
@@ -64,6 +65,29 @@ test "a manager can disable another, even the first, but not themselves" with sc
     ann.send(Server.people.set_disabled(id_of(ann, "admin"), true))
     expect first.send(Server.people.list()) fails e and e.kind is :signed_out
     expect ann.send(Server.people.set_disabled(ann_id, true)) fails e and e.kind is :forbidden
+  })
+}
+
+test "a guest can't be put on the staff, by a role or an invitation, until she has checked out"
+    with scenarios {
+  role = each(Role.staff, :manager)
+  play(() => {
+    manager = signed_in("admin")
+    ann_id = manager.send(Server.rooms.check_in("ann", "ann@example.com", "301", false))
+    promoting = each(
+      Server.people.set_role(ann_id, role),
+      Server.people.invite("New hire", "Ann@example.com", role),
+    )
+    expect manager.send(promoting) fails e
+      and e.message == "Check this guest out of her room first."
+
+    // Her own invitation can still be sent again.
+    manager.send(Server.people.invite("ann", "ann@example.com", :guest))
+    room = copy room_day(manager, ann_id).room
+    expect room.guest == "ann"
+    manager.send(Server.rooms.check_out(calls.Seen.of(room)))
+    manager.send(promoting)
+    expect manager.send(Server.people.list()).any(it => it.id == ann_id and it.role == role)
   })
 }
 
