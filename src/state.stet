@@ -80,6 +80,15 @@ pub State is saved_state.Stored {
     kept_check_ins = tx.keeps_rule("only staff can check a guest in or out", only_staff_check_in)
     proved require kept_check_ins
 
+    // Staff see every room, so nobody may have both that role and a room, whichever comes first.
+    no_guest_promoted =
+      tx.members.new_roles().all(given => given.role < Role.staff.rank() or not stays.has(given.id))
+    no_staff_checked_in = stays.all_changes(before.stays, (guest_id, old_stay, _) => {
+      old_stay is not none or (tx.members.get(guest_id)?.role else 0) < Role.staff.rank()
+    })
+
+    tx.guard_rule("no guest is on the staff", no_guest_promoted and no_staff_checked_in)
+
     only_own_quiet = stays.all_changes(before.stays, (guest_id, old_stay, new_stay) => {
       guest_id == tx.user_id or new_stay is none or opened(new_stay).quiet == opened(old_stay).quiet
     })

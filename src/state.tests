@@ -69,6 +69,18 @@ test "only staff can check a guest in or out" {
   expect not is_allowed("ann", :guest, current => current.stays.remove("ann"))
 }
 
+test "no change puts a guest on the staff, whether it checks her in or she has a room already" {
+  (role, had_room) = (each(Role.all), each(false, true))
+  var before = State {}, after = State {}
+  var tx = saved_state.fake_tx("lin", Clock.now(), Role.manager.rank())
+  id = members.add_account(edit tx, "bo@example.com", members.no_password(), database).id
+  members.set_role(edit tx, id, role.rank(), members.allowed_by_app(), database)
+  if had_room { before.save_stay(id, Stay { room: "302" }) }
+  after.save_stay(id, Stay { room: "302" })
+  saved_state.run_rules(before, after, edit tx)
+  expect (tx.broken_rule is none) == (role is :guest)
+}
+
 test "only the guest sets her quiet hours, even if that calls off a visit" {
   quiet = Quiet { daily: [each(period("12:00", "13:00"), period("22:00", "07:00"))] }
   expect who_may(stay => claiming.set_quiet(edit stay, quiet, on(monday, "08:00"))) == ["ann"]
