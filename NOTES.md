@@ -28,6 +28,8 @@ Who may see and do what
   roles.
 - **Anyone else** sees only the sign-in form. Nobody can join without an invitation.
 - A room has at most one guest, and a guest has at most one room.
+- Nobody is both a guest and staff. A guest has to check out before she's given a role, and one of
+  the staff has to be made a guest before she's checked in.
 
 ## Other rules
 - Every time is Taiwan's, whatever the device's clock says, and is on a five-minute mark.

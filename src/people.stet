@@ -73,25 +73,33 @@ Invitation is backend.Change {
   fn save(self, staff: Staff, edit db: State, edit tx: Tx) {
     if @role is not :guest { roles.check_at_least(staff.role, :manager) }
     member = password_reset.invite(edit tx, @email, members.as_staff(staff), database)
-    members.set_role(edit tx, member.id, @role.rank(), members.as_staff(staff), database)
+    give_role(staff, db, edit tx, member.id, @role)
     db.names.put(member.id, @name)
   }
 }
 
 // Removes someone who hasn't accepted, which ends their link and frees their address.
 export mutation withdraw(staff: Staff, edit db: State, edit tx: Tx, id: Text) {
-  if db.stays.has(id) {
-    fail calls.invalid("Check this guest out of her room first.")
-  }
-
+  check_has_no_room(db, id)
   members.withdraw_invitation(edit tx, id, members.as_staff(staff), database)
   db.names.remove(id)
 }
 
 export mutation set_role(staff: Staff, edit db: State, edit tx: Tx, id: Text, role: Role) {
   roles.check_at_least(staff.role, :manager)
-  members.set_role(edit tx, id, role.rank(), members.as_staff(staff), database)
+  give_role(staff, db, edit tx, id, role)
   if role is :guest { hand_back_round(staff, edit db, tx, id) }
+}
+
+fn give_role(staff: Staff, db: State, edit tx: Tx, id: Str, role: Role) {
+  if role is not :guest { check_has_no_room(db, id) }
+  members.set_role(edit tx, id, role.rank(), members.as_staff(staff), database)
+}
+
+fn check_has_no_room(db: State, id: Str) {
+  if db.stays.has(id) {
+    fail calls.invalid("Check this guest out of her room first.")
+  }
 }
 
 // For someone who has left. They're signed out and can't sign in.
