@@ -1,7 +1,7 @@
 import test_tabs { BrowserTab, css, role }
 import server/scenarios { wait }
 import ./board { listed_visits }
-import ./center { at_dawn, busy_morning, checked_in, clock_time, enter, hired, today }
+import ./center { at_dawn, busy_morning, checked_in, clock_time, enter, hired, today, wait_until }
 import ./rooms
 
 with scenarios, test_tabs
@@ -34,6 +34,19 @@ test "an errand for every room joins a visit where it can" {
 
     tab.click("Day after")
     expect tab.texts(css(".visit-time")) == ["16:00", "16:00"]
+  })
+}
+
+test "a daily breakfast that's entered in the evening comes in the morning" {
+  at_dawn(() => {
+    mei = hired("mei")
+    _ = checked_in(mei, "ann", "301")
+    wait_until("19:00")
+    tab = mei.open_tab("/board")
+    for step in ["Add an errand", "Breakfast", "Every day from then on", "Add"] { tab.click(step) }
+    expect listed_visits(tab).is_empty()
+    tab.click("Day after")
+    expect listed_visits(tab) == ["08:30 Room 301 Breakfast 07:30–08:30"]
   })
 }
 
