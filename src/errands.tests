@@ -1,7 +1,9 @@
 import test_tabs { BrowserTab, css, role }
 import server/scenarios { wait }
 import ./board { listed_visits }
-import ./center { at_dawn, busy_morning, checked_in, clock_time, enter, hired, today, wait_until }
+import ./center {
+  at_dawn, busy_morning, checked_in, clock_time, enter, hired, today, tomorrow, wait_until,
+}
 import ./rooms
 
 with scenarios, test_tabs
@@ -47,6 +49,36 @@ test "a daily breakfast that's entered in the evening comes in the morning" {
     expect listed_visits(tab).is_empty()
     tab.click("Day after")
     expect listed_visits(tab) == ["08:30 Room 301 Breakfast 07:30–08:30"]
+  })
+}
+
+test "the form suggests the usual times unless they're over, and never replaces typed ones" {
+  set_time_limit(120s)
+  board_day = each(today, tomorrow)
+  at_dawn(() => {
+    mei = hired("mei")
+    _ = checked_in(mei, "ann", "301")
+    wait_until("19:00")
+    tab = mei.open_tab("/board?day={board_day}")
+    tab.click("Add an errand")
+    for is_typed in [false, true] {
+      if is_typed { tab.type("Latest", "23:00") }
+      for is_daily in [true, false] {
+        tab.click("Every day from then on")
+        for day in [today, tomorrow] {
+          tab.type("Day", "{day}")
+          for (item, from, until) in [
+            ("Lunch", "11:30", "12:30"), ("Trash pickup", "15:00", "21:00"),
+          ] {
+            tab.click(item)
+            is_over = day == today and not is_daily and item == "Lunch"
+            expect tab.value("Earliest") == if is_over { "19:00" } else { from }
+            expect tab.value("Latest")
+              == if is_typed { "23:00" } else if is_over { "21:00" } else { until }
+          }
+        }
+      }
+    }
   })
 }
 
