@@ -42,6 +42,8 @@ pub view AddErrandButton(rooms: [Room], day: Date, now: When) {
 
 view ErrandForm(rooms: [Room], day: Date, now: When, on.close) {
   var item = Item.towels
+  var chosen_day: Date? = none
+  var is_daily = false
   var opened = now
 
   // allow(unchecked-edit): this only adds, and its fields start with suggestions.
@@ -70,18 +72,21 @@ view ErrandForm(rooms: [Room], day: Date, now: When, on.close) {
       }
     </fieldset>
     <div class="timing">
-      <DayField day={day} today={now.day}/>
-      <WindowFields window={starting_window(@item, day, @opened)}/>
+      <DayField day={day} today={now.day} on.change={@chosen_day = Date.parse(value)}/>
+      <WindowFields window={starting_window(@item, @chosen_day else day, @is_daily, @opened)}/>
     </div>
-    <label><input type="checkbox" name="is_daily"/>{say(:daily)}</label>
+    <label>
+      <input type="checkbox" name="is_daily" on.change={@is_daily = checked}/>{say(:daily)}
+    </label>
     <FormButtons submit={say(:add)} on.cancel={on.close()}/>
   </form>
 }
 
-// The item's usual window, or the next two hours if that has closed.
-fn starting_window(item: Item, day: Date, now: When) -> Window {
+// The item's usual window, or the next two hours if that has closed. A daily errand keeps the usual
+// one, since it can begin tomorrow.
+fn starting_window(item: Item, day: Date, is_daily: Bool, now: When) -> Window {
   usual = item.usual_window()
-  if When { day, slot: usual.latest } >= now { return usual }
+  if is_daily or When { day, slot: usual.latest } >= now { return usual }
   Window {
     earliest: now.slot,
     latest: min(now.slot + 2 * clock.slots_per_hour, clock.slots_per_day - 1),

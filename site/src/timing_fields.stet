@@ -14,11 +14,11 @@ table Say  | text: Literal? {
 
 Say is translated
 
-pub view DayField(day: Date, today: Date) {
+pub view DayField(day: Date, today: Date, ...select) {
   <div>
     <label>
       {say(:day)}
-      <select name="day" value="{day}">
+      <select name="day" value="{day}" ...>
         for choice in today.through(clock.last_planned_day(today)) key choice {
           <option value="{choice}">{words.day_name(choice, today)}</option>
         }
