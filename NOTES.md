@@ -1,7 +1,20 @@
 # Notes
 
 ## Open questions
-There are none.
+- **Should an errand that's offered to a claimed visit be able to run out unseen?** Only that visit's
+  holder can take it along, and nobody else can claim it, but the guest is shown it as coming. If its
+  window closes with the visit's time and the holder overlooks it, it's flagged only once it's missed.
+  It could instead join the visit by itself, or be open to a knock of its own.
+- **Should stopping a daily errand also remove a day of it that was moved?** A moved day is now a
+  one-off, so it still comes, and stays flagged if it's missed. That loses nothing, but a guest who
+  has cancelled breakfast may get one more.
+- **Should Done be refused before an errand's window opens?** It's now allowed all day, so a slip at
+  06:00 takes dinner off the board until someone undoes it.
+- **Should yesterday's visit be undoable?** One that's marked done after midnight leaves every
+  screen at once, so a slip can't be undone and its errands have to be entered again.
+- **Should one account's calls be limited?** They aren't. The server stayed quick under 1,500 saves
+  a second from one guest, but each adds to its memory and its log. src/routes.stet says where a
+  limit would go.
 
 ## Rules that must always hold
 Visits
@@ -40,8 +53,11 @@ Who may see and do what
   errands. Whoever claims it can choose an earlier time that suits them all.
 - Errands can be entered up to two weeks ahead, and not for a window that has closed. A daily errand
   whose window has closed today begins tomorrow.
-- Changing or removing a daily errand on the board affects only that day. Its room's screen changes
-  or stops it for every day. An errand in a claimed visit can't be changed until that's handed back.
+- A new errand's form suggests the item's usual window, or the next two hours if that has closed on
+  the chosen day and the errand isn't daily.
+- Changing or removing a daily errand on the board affects only that day, and a day that's changed
+  becomes a one-off. Its room's screen changes or stops it for every other day. An errand in a
+  claimed visit can't be changed until that's handed back.
 - An errand that fits a claimed visit gets no knock of its own. If it also fits a suggested visit, it
   goes with the suggested one. Otherwise it's offered to whoever has the claimed visit, and is
   planned again if they don't take it along.

@@ -19,9 +19,9 @@ The proofs are about the server's own code. They take Stet's word for the store,
 **The board,** and a room's screen, as they're sent to the staff (src/agenda_promises.stet). Every room is on the board, as it stands at the server's time. Which day is shown is only tested.
 - A suggested visit, and each earlier time on offer for it, is within each of its errands' windows, outside the room's quiet time, and not in the past. A claim for it would be accepted, as long as nothing has changed. Which earlier times are offered is only tested.
 - No other choice of times would serve a room with fewer new knocks.
-- Each errand that's due is in a listed visit or a suggestion, is offered to a claimed visit, or is flagged. A one-off errand that was missed on an earlier day is flagged today. That none is listed twice is only tested.
+- Each errand that's due is in a listed visit or a suggestion, is offered to a claimed visit, or is flagged. A one-off errand that was missed on an earlier day is flagged today. The exception is one that was moved out of a called-off visit which was then marked done. That none is listed twice is only tested.
 - An errand is flagged only if no permitted time is left for it, and is called overdue just when its window has closed.
-- A round has all of that person's unfinished visits, including those that are called off, and nobody else's.
+- A round has all of that person's unfinished visits, including those that are called off, and nobody else's. The warning on her other screens is only tested.
 
 **A guest's screen,** as it's sent to her (src/my_room_promises.stet).
 - It has each knock that's suggested or claimed for today and tomorrow, and yesterday's that are still claimed. It makes none up. What a claimed visit brings and whose name is on it are only tested, and so is which knock the page calls the next.
@@ -34,12 +34,12 @@ The proofs are about the server's own code. They take Stet's word for the store,
 - The first two cover the exports that privacy.stet lists. That signing in and the staff's exports give her nothing away is only tested. Nothing checks how long a reply takes.
 
 **Claiming and changing**
-- Once a guest's new quiet hours or her rest are accepted, they're in her saved stay, and a claim is refused if what's saved covers its time.
+- Once a guest's new quiet hours or her rest are accepted, they're in her saved stay, and a claim is refused if what's saved covers its time. That removing some, or ending a rest, keeps the others is only tested.
 - A claim is accepted exactly when it has all of a suggestion's errands and a permitted time that suits them, up to two weeks ahead. It adds that one visit, in the caller's name, and changes nothing in any other room.
 - Taking an errand along and finishing a visit change just that visit, in just that way. Each is accepted when the rules allow it. That their exports find the right visit is only tested, as is handing one back.
-- None of those, nor setting quiet hours, leaves a claimed visit in quiet hours, a visit outside an errand's window, or an errand in two visits. Those rules are part of the saved types, so any other change is checked against them as it's made.
+- None of those, nor setting quiet hours, leaves a claimed visit in quiet hours, a visit outside an errand's window, or an errand in two visits. Those rules are part of the saved types, so any other change is checked against them as it's made. They count a moved errand as a new one. That it's still brought just once, however often it's moved, is only tested.
 - Bringing a stay up to date, or setting its quiet hours, calls off just the claimed visits that quiet covers or has reached while they were late, and changes no other visit.
-- Adding, removing, retiming or stopping an errand loses no other, and the last three are refused while it's in a claimed visit. None is entered for a window that has closed. That their exports save the result is only tested, as is moving one to another day or window.
+- Adding, removing, retiming or stopping an errand loses no other. An errand can't be removed, moved, retimed or stopped while it's in a claimed visit. None is added or moved to a window that has closed, though a daily one can be retimed to one, and is then flagged for today. That their exports save the result is only tested, and so is that a move loses no other errand.
 
 **Every mutation,** including any that's added later (`State.rules`). These are also checked on every save, and tests try to break each. They're about changes, and say nothing of rows that were saved earlier.
 - Only a guest changes her quiet hours. Only staff check guests in and out, change errands and room numbers, or rename someone else.
@@ -47,12 +47,14 @@ The proofs are about the server's own code. They take Stet's word for the store,
 - By the store's own clock, no visit is saved as claimed once quiet time has met it, and none is claimed or added to after its time.
 
 ## What's checked on every save
-That a room has one guest, by a unique index.
+- A room has one guest, by a unique index.
+- No guest who has a room is put on the staff, and none of the staff is given a room (`State.rules`). This is the one rule there that isn't proved.
 
 ## What's only tested
 Everything else, including accounts, handing back a leaver's visits and all of the page. The tests run the real page against the real server, with screens that are out of date, lost replies and crashes.
 - Generated mornings and midnights, with two rooms and two of the staff, are compared with a plain model of who holds each visit and which are called off.
-- Generated shifts press each of the staff's buttons for errands and visits, from fresh screens and late. A search also sends generated requests to every export, but seldom or never gets four of them to save (src/routes.tests).
+- Generated claims, call-offs and moves follow each errand over three days, and check that it's always in just one place.
+- Generated shifts press the staff's buttons for errands and visits, from fresh screens and late, apart from the two on a called-off visit. A search also sends generated requests to every export, but seldom or never gets four of them to save (src/routes.tests).
 - Six races each run in about 200 orders under `--thorough`, which is a sample of the possible ones.
 
 The Chinese hasn't been read by a native speaker, or seen in a Chinese font.
