@@ -51,8 +51,6 @@ pub fn Stay.is_held_anywhere(self, listing: Listing) -> Bool {
 
 // Whether the errand was moved out of a called-off visit that has since been marked done.
 pub fn Stay.was_brought(self, entry: Entry) -> Bool {
-  claim result == any earlier in entry.moved_from { @is_held(earlier.errand_id, earlier.day) }
-
   entry.moved_from.any(earlier => @is_held(earlier.errand_id, earlier.day))
 }
 
