@@ -13,7 +13,8 @@ import ./center {
 import ./errands
 import ./main { play }
 import ./my_room
-import ./people { invited }
+import ./people { id_of, invited }
+import ./roles { Role }
 import ./rooms
 import ./visits { Proposal }
 
@@ -138,6 +139,7 @@ fn set_up_users(name: Str) -> Customer {
   (manager, signed_out) = (signed_in("admin"), invited("old-{name}").0)
   expect signed_out.post("/_calls/sign_out", "").status() == 204
   (clerk, (leaver, leaver_id)) = (hired("clerk-{name}"), invited("left-{name}", :staff))
+  give_staff_roles(manager, "new-{name}")
   spare_id =
     clerk.send(Server.rooms.check_in("spare-{name}", "spare-{name}@example.com", "{name}2", false))
   (guest, guest_id) = checked_in(clerk, name, name, has_routine: true)
@@ -153,6 +155,13 @@ fn set_up_users(name: Str) -> Customer {
     refused: [(signed_out, "/_calls/account/me"), (clerk, only_for_managers)],
     leavers: [(leaver, manager.new_call(Server.people.set_disabled(leaver_id, true)))],
   }
+}
+
+// A guest who has a room can't be given these, so the test needs someone who has none.
+fn give_staff_roles(manager: TestClient, name: Str) {
+  manager.send(Server.people.invite(name, "{name}@example.com", :guest))
+  id = id_of(manager, name)
+  for role in [Role.manager, :staff] { manager.send(Server.people.set_role(id, role)) }
 }
 
 // Sends the calls that the test can't make up by itself, and leaves it a visit with an errand on
