@@ -57,7 +57,7 @@ export query show(user: User, db: State, now: Now) -> MyRoom? {
 data Booking { when: When, items: List<Item>, progress: Progress }
 
 spec fn Booking.is_of(self, visit: Visit) -> Bool {
-  @when == visit.when and match visit.status {
+  @when == visit.when and @items == visit.errands.map(it => it.item) and match visit.status {
     :claimed => @progress is :claimed(_)
     :done => @progress is :done
     :called_off => false
@@ -137,7 +137,9 @@ fn describe_day(stay: Stay, bookings: [Booking], day: Date, now: When) -> GuestD
 fn still_claimed(bookings: [Booking], day: Date) -> List<Knock> {
   claim every knock in result {
     knock.progress is :claimed(_) and any it in bookings {
-      it.when == When { day, slot: knock.at } and it.progress is :claimed(_)
+      it.when == When { day, slot: knock.at }
+        and it.items == knock.items
+        and it.progress is :claimed(_)
     }
   }
 

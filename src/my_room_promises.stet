@@ -5,6 +5,7 @@ import ../share/clock { When }
 import ../share/items { Item }
 import ./my_room { GuestDay, Knock, MyRoom }
 import ./stay { Stay }
+import ./visit { Status }
 
 pub spec fn are_kept(shown: MyRoom, stay: Stay, now: When) -> Bool {
   shown.number == stay.room
@@ -42,15 +43,22 @@ pub spec fn lets_her_rest(knock: Knock, stay: Stay, day: Date, now: When) -> Boo
     })
 }
 
-// It's one that the staff's board suggests, or a visit that's claimed or done, as it says.
+// It's one that the staff's board suggests, or a visit that's claimed or done, as it says. It lists
+// just the errands that are in that suggestion or visit.
 pub spec fn is_real(knock: Knock, stay: Stay, day: Date, now: When) -> Bool {
   when = When { day, slot: knock.at }
   match knock.progress {
     :expected => any suggestion in stay.plan(day, now).suggestions {
       suggestion.at == knock.at and suggestion.errands.map(errand => errand.item) == knock.items
     }
-    :claimed(_) => any visit in stay.visits { visit.status is :claimed and visit.when == when }
-    :done => any visit in stay.visits { visit.status is :done and visit.when == when }
+    :claimed(_) => has_visit(stay, :claimed, when, knock.items)
+    :done => has_visit(stay, :done, when, knock.items)
+  }
+}
+
+spec fn has_visit(stay: Stay, status: Status, when: When, items: [Item]) -> Bool {
+  any visit in stay.visits {
+    visit.status == status and visit.when == when and visit.errands.map(it => it.item) == items
   }
 }
 

@@ -45,6 +45,10 @@ pub fn plan(errands: [Errand], permitted: [Slot], claimed: [Slot]) -> Plan {
 
   claim every offer in result.offers { claimed.has(offer.at) and offer.errand.window.has(offer.at) }
   claim every offer in result.offers { errands.has(offer.errand) }
+  claim every offer in result.offers {
+    every suggestion in result.suggestions { not suggestion.errands.has(offer.errand) }
+  }
+
   claim every errand in result.flagged { errands.has(errand) }
   claim every errand in errands {
     result.flagged.has(errand) == not fits_one_of(errand, permitted)

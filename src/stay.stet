@@ -152,6 +152,12 @@ pub fn Stay.plan(self, day: Date, now: When) -> Plan {
     }
   }
 
+  // An errand that's offered is in no suggestion or visit, so its guest isn't told of it either.
+  claim every offer in result.offers {
+    not @is_held(offer.errand.id, day)
+      and every suggestion in result.suggestions { not suggestion.errands.has(offer.errand) }
+  }
+
   // No errand is forgotten, and none is flagged while there's a time for it.
   claim every entry in @entries {
     if @is_due(entry, day) and not @is_held(entry.errand.id, day) {
