@@ -22,6 +22,7 @@ Visits
 - A suggested visit is never in the room's quiet hours, or at a time that has passed.
 - A room gets as few suggested visits as its errands' windows allow.
 - No errand is forgotten on its day. Each is in a visit, is offered to one, or is flagged.
+- A guest is never told that an errand is coming while it's only offered.
 - An errand is flagged only if no permitted time is left for it.
 - A visit is claimed whole, by one person, in their own name. No errand is in two visits.
 - A claim is refused if quiet hours now cover the visit, however recently they were saved.

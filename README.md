@@ -24,7 +24,8 @@ The proofs are about the server's own code. They take Stet's word for the store,
 - A round has all of that person's unfinished visits, including those that are called off, and nobody else's. The warning on her other screens is only tested.
 
 **A guest's screen,** as it's sent to her (src/my_room_promises.stet).
-- It has each knock that's suggested or claimed for today and tomorrow, and yesterday's that are still claimed. It makes none up. What a claimed visit brings and whose name is on it are only tested, and so is which knock the page calls the next.
+- It has each knock that's suggested or claimed for today and tomorrow, and yesterday's that are still claimed. It makes none up. Whose name is on a visit is only tested, and so is which knock the page calls the next.
+- A knock lists just the errands in its suggestion or visit. One that's only offered is in neither, so she's never told that it's coming.
 - She's never told to expect a knock in her quiet time, or one that has been late into it. She's told just which items her quiet time keeps out.
 
 **Guests see only their own room** (src/privacy.stet).

@@ -9,7 +9,6 @@ import ./access
 import ./account
 import ./claiming
 import ./my_room_promises as promises
-import ./planner { Plan }
 import ./quiet { Nap, Period, Quiet }
 import ./state { State }
 import ./stay { Stay }
@@ -124,7 +123,7 @@ fn describe_day(stay: Stay, bookings: [Booking], day: Date, now: When) -> GuestD
     progress: :expected,
   })
 
-  booked = bookings.filter(it => it.when.day == day).map(it => knock_for(it, plan))
+  booked = bookings.filter(it => it.when.day == day).map(knock_for)
   blocked = plan.flagged.filter(errand => When { day, slot: errand.window.latest } >= now)
   GuestDay {
     day,
@@ -150,20 +149,11 @@ fn still_claimed(bookings: [Booking], day: Date) -> List<Knock> {
   }
 
   late = bookings.filter(it => it.when.day == day and it.progress is :claimed(_))
-  late
-    .map(it => Knock { at: it.when.slot, items: it.items, progress: it.progress })
-    .sorted_by(knock => knock.at)
+  late.map(knock_for).sorted_by(knock => knock.at)
 }
 
-// What's offered to a visit is listed too, since it may come along.
-fn knock_for(booking: Booking, plan: Plan) -> Knock {
-  offers =
-    plan.offers.filter(offer => booking.progress is not :done and offer.at == booking.when.slot)
-  Knock {
-    at: booking.when.slot,
-    items: booking.items + offers.map(offer => offer.errand.item),
-    progress: booking.progress,
-  }
+fn knock_for(booking: Booking) -> Knock {
+  Knock { at: booking.when.slot, items: booking.items, progress: booking.progress }
 }
 
 const max_periods = 8

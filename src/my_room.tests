@@ -214,12 +214,12 @@ test "a browser in Taiwan gets Chinese, refusals included, and can switch to Eng
   })
 }
 
-test "a guest sees what may come along, and tomorrow, and isn't blamed for a missed errand"
+test "a guest sees what's been taken on, and tomorrow, and isn't blamed for a missed errand"
     with test_tabs {
   at_dawn(() => {
     (_, ann) = busy_morning()
     tab = ann.open_tab("/")
-    expect knocks_today(tab)[1] == "12:10 Lunch Fresh linens Diapers Towels Mei is coming"
+    expect knocks_today(tab)[1] == "12:10 Lunch Fresh linens Diapers Mei is coming"
     expect tab.texts(css(".guest-day:last-child .knocks li")) == [
       "08:30 Breakfast Expected",
       "12:10 Lunch Fresh linens Expected",
