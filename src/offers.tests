@@ -1,6 +1,6 @@
 // What everyone sees of an errand that's offered to a claimed visit.
 import test_tabs { BrowserTab, css }
-import server/scenarios { TestClient }
+import server/scenarios { TestClient, wait }
 import ./center { at_dawn, checked_in, claiming_next, enter, hired, wait_until }
 
 with scenarios, test_tabs
@@ -24,6 +24,11 @@ fn Cast.enter_water(self, latest: Literal = "12:00") {
 
 fn knocks(guest: BrowserTab) -> List<Text> { guest.texts(css(".knocks li")) }
 
+fn notice(tab: BrowserTab) -> List<Text> { tab.texts(css("[role=status] .offers-notice")) }
+fn listed_offers(tab: BrowserTab) -> List<Text> { tab.texts(css(".offers li")) }
+fn taken_on(round: BrowserTab) -> List<Text> { round.texts(css(".trolley > .errands li")) }
+fn only_offered(round: BrowserTab) -> List<Text> { round.texts(css(".trolley .offer li")) }
+
 test "a guest isn't told that an errand is coming while it's only offered" {
   at_dawn(() => {
     it = lunch_claimed()
@@ -31,5 +36,21 @@ test "a guest isn't told that an errand is coming while it's only offered" {
     guest = it.ann.open_tab("/")
     expect knocks(guest) == ["12:00 Lunch Mei is coming"]
     expect not guest.has_text(css("body"), "Drinking water")
+  })
+}
+
+test "an offer shows on its holder's open screen and her trolley, and on everyone's board" {
+  at_dawn(() => {
+    it = lunch_claimed()
+    (mei, yu) = (it.mei.open_tab("/rooms"), it.yu.open_tab("/board"))
+    it.enter_water()
+    wait(3s)
+    expect notice(mei) == ["There's more to take along to room 301. See My round."]
+    mei.click(css(".offers-notice"))
+    expect taken_on(mei) == ["Lunch × 1"] and only_offered(mei) == ["Drinking water × 1"]
+
+    expect notice(yu).is_empty() and yu.count(css(".visit, .flags")) == 0
+    expect listed_offers(yu)
+      == ["Room 301 Drinking water 10:00–12:00 Waiting for Mei at 12:00 Change time"]
   })
 }
