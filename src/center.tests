@@ -51,11 +51,11 @@ pub fn checked_in(
 
 pub fn clock_time(written: Literal) -> clock.ClockTime { clock.time_of(clock.slot(written)) }
 
-// Enters an errand for today.
-pub fn enter(staff: TestClient, guest_id: Str, item: Item, earliest: Literal, latest: Literal) {
+// Enters an errand for one day.
+pub fn enter(staff: TestClient, guest_id: Str, item: Item, earliest: Literal, latest: Literal, day: Date = today) {
   guests = Set.of([Text(guest_id)])
   staff.send(
-    Server.errands.add(guests, item, today, clock_time(earliest), clock_time(latest), false)
+    Server.errands.add(guests, item, day, clock_time(earliest), clock_time(latest), false)
   )
 }
 

@@ -1,7 +1,11 @@
 // What everyone sees of an errand that's offered to a claimed visit.
-import test_tabs { BrowserTab, css }
+import test_tabs { BrowserTab, css, role }
+import time { Date }
 import server/scenarios { TestClient, wait }
-import ./center { at_dawn, checked_in, claiming_next, enter, hired, wait_until }
+import ../share/items { Item }
+import ./center {
+  at_dawn, checked_in, claiming_next, enter, hired, set_quiet, today, tomorrow, wait_until,
+}
 
 with scenarios, test_tabs
 
@@ -52,5 +56,93 @@ test "an offer shows on its holder's open screen and her trolley, and on everyon
     expect notice(yu).is_empty() and yu.count(css(".visit, .flags")) == 0
     expect listed_offers(yu)
       == ["Room 301 Drinking water 10:00–12:00 Waiting for Mei at 12:00 Change time"]
+  })
+}
+
+// ## Generated days
+
+// One of the two rooms, staff, days or times.
+type Which = Int where 0 <= it <= 1
+type Few = Int where 0 <= it <= 2
+
+const numbers: [Str] = ["301", "302"]
+const names: [Str] = ["Mei", "Yu"]
+const days: [Date] = [today, tomorrow]
+const times: [Literal] = ["12:00", "18:00"]
+
+// A visit with tea, to which `offers` errands of water are then offered.
+data Booked { room: Which, staff: Which, day: Which, time: Which, offers: Few }
+type Bookings = List<Booked> where 3 <= it.size <= 8
+
+fn Booked.book(self, staff: TestClient, guest_id: Str) {
+  (day, at) = (days[@day], times[@time])
+  enter(staff, guest_id, :tea, at, at, day: day)
+  staff.send(claiming_next(staff, guest_id, day))
+  for _ in 0..@offers { enter(staff, guest_id, :water, at, at, day: day) }
+}
+
+fn expect_own_offers(tab: BrowserTab, own_today: [Booked]) {
+  for link in ["Rooms", "301", "People", "Your account", "Board"] {
+    tab.click(link)
+    for room, number in numbers {
+      is_named = own_today.any(it => it.room == room and it.offers > 0)
+      expect notice(tab).join(" ").split_text(number).list().size - 1
+        == if is_named { 1 } else { 0 }
+    }
+  }
+
+  tab.click(css("nav a[href='/round']"))
+  (teas, waters) = (own_today.size, own_today.sum(it => Int(it.offers)))
+  expect notice(tab).is_empty() == (waters == 0)
+  expect taken_on(tab).join("") == if teas > 0 { "Tea × {teas}" } else { "" }
+  expect only_offered(tab).join("") == if waters > 0 { "Drinking water × {waters}" } else { "" }
+}
+
+fn lines_for(viewer: Which, visits: [Booked]) -> List<Text> {
+  visits.sorted_by(it => (it.time, it.room)).flat_map(it => {
+    (at, holder) = (times[it.time], names[it.staff])
+    errand = "Room {numbers[it.room]} Drinking water {at}–{at}"
+    buttons = if it.staff == viewer { "Take along Change time" } else { "Change time" }
+    List.filled(it.offers, "{errand} Waiting for {holder} at {at} {buttons}")
+  })
+}
+
+fn expect_all_offers(tab: BrowserTab, viewer: Which, that_day: [Booked]) {
+  for stage in tab.texts(role(:tab)) {
+    tab.click(stage)
+    expect listed_offers(tab) == lines_for(viewer, that_day)
+  }
+}
+
+test "all the staff see each offer, and its holder is told of today's" (
+  drawn: Bookings,
+  is_afternoon: Bool,
+  is_302_quiet_at_six: Bool,
+) {
+  set_time_limit(10m)
+  booked = Map.of(drawn, it => ((it.room, it.day, it.time), it)).values()
+  var standing = booked.filter(it => not (is_302_quiet_at_six and it.room == 1 and it.time == 1))
+  for edit it in standing {
+    is_late = is_afternoon and it.day == 0 and it.time == 0
+    if is_late { it.offers = 0 }
+  }
+
+  at_dawn(() => {
+    staff = names.map(name => hired(name))
+    guests = numbers.map(number => checked_in(staff[0], "guest-{number}", number))
+    for it in booked { it.book(staff[it.staff], guests[it.room].1) }
+    if is_302_quiet_at_six { set_quiet(guests[1].0, "17:00", "19:00") }
+    if is_afternoon { wait_until("12:05") }
+
+    for viewer in 0..2 {
+      tab = staff[viewer].open_tab("/board")
+      expect_own_offers(tab, standing.filter(it => it.staff == viewer and it.day == 0))
+      for i, day in days {
+        tab.visit("/board?day={day}")
+        expect_all_offers(tab, viewer, standing.filter(it => it.day == i))
+        tab.visit("/rooms/{guests[0].1}?day={day}")
+        expect_all_offers(tab, viewer, standing.filter(it => it.day == i and it.room == 0))
+      }
+    }
   })
 }
