@@ -22,7 +22,8 @@ Visits
 - A suggested visit is never in the room's quiet hours, or at a time that has passed.
 - A room gets as few suggested visits as its errands' windows allow.
 - No errand is forgotten on its day. Each is in a visit, is offered to one, or is flagged.
-- A guest is never told that an errand is coming while it's only offered.
+- An errand that's only offered is in plain view of all the staff, and its guest is never told that
+  it's coming.
 - An errand is flagged only if no permitted time is left for it.
 - A visit is claimed whole, by one person, in their own name. No errand is in two visits.
 - A claim is refused if quiet hours now cover the visit, however recently they were saved.
@@ -61,7 +62,10 @@ Who may see and do what
   claimed visit can't be changed until that's handed back.
 - An errand that fits a claimed visit gets no knock of its own. If it also fits a suggested visit, it
   goes with the suggested one. Otherwise it's offered to whoever has the claimed visit, and is
-  planned again if they don't take it along.
+  planned again if they don't take it along. It never joins the visit by itself.
+- The board and a room's screen list the shown day's offers, soonest first, whichever tab is chosen.
+  They aren't counted as flagged. Any of the staff can change or remove one there, and its holder
+  can take it along.
 - A missed errand stays flagged until someone moves or removes it. A missed daily one lapses at
   midnight, since the next day's takes its place. So does one whose visit is called off on a later
   day.

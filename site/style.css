@@ -111,14 +111,16 @@ dialog:has(.item-choices) { width: 44rem }
 .quiet-summary { margin: 0; color: var(--quiet) }
 .errand-buttons { display: flex; align-items: center; gap: 0.25rem }
 
-/* Flags */
-.flags { padding: 0.875rem 1rem 0.375rem; border: 1px solid var(--flag-edge); border-radius: var(--radius); background: var(--flag-fill) }
-.flags h2 { display: flex; align-items: center; gap: 0.5rem; margin: 0; color: var(--flag); font-family: inherit; font-size: 1rem }
-.flags ul { max-height: 16rem; overflow-y: auto; margin: 0.25rem 0 0; padding: 0; list-style: none }
-.flags li { display: flex; flex-wrap: wrap; align-items: center; gap: 0.25rem 1rem; padding-block: 0.5rem }
-.flags li > a { color: inherit; font-weight: 600; text-decoration: none }
-.flags .errand-label { min-width: 14.5rem }
-.flags .reason { flex: 1 1 9rem; color: var(--muted-foreground); font-size: 0.875rem }
+/* Flags and offers */
+:is(.flags, .offers) { padding: 0.875rem 1rem 0.375rem; border: 1px solid var(--border); border-radius: var(--radius); background: var(--card) }
+:is(.flags, .offers) h2 { display: flex; align-items: center; gap: 0.5rem; margin: 0; font-family: inherit; font-size: 1rem }
+:is(.flags, .offers) ul { max-height: 16rem; overflow-y: auto; margin: 0.25rem 0 0; padding: 0; list-style: none }
+:is(.flags, .offers) li { display: flex; flex-wrap: wrap; align-items: center; gap: 0.25rem 1rem; padding-block: 0.5rem }
+:is(.flags, .offers) li > a { color: inherit; font-weight: 600; text-decoration: none }
+:is(.flags, .offers) .errand-label { min-width: 14.5rem }
+:is(.flags, .offers) .reason { flex: 1 1 9rem; color: var(--muted-foreground); font-size: 0.875rem }
+.flags { border-color: var(--flag-edge); background: var(--flag-fill) }
+.flags h2 { color: var(--flag) }
 
 /* A day drawn from left to right */
 .track { position: relative; height: 1.5rem; border-radius: 0.375rem; background: color-mix(in oklab, var(--muted) 55%, transparent) }

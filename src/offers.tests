@@ -59,6 +59,18 @@ test "an offer shows on its holder's open screen and her trolley, and on everyon
   })
 }
 
+test "any of the staff can remove an offer from the board" {
+  at_dawn(() => {
+    it = lunch_claimed()
+    it.enter_water()
+    yu = it.yu.open_tab("/board")
+    yu.click("Remove Drinking water for room 301")
+    yu.click(css("dialog button", text: "Remove"))
+    expect yu.count(css(".offers, .flags")) == 0
+    expect yu.texts(role(:tab)) == ["To claim (0)", "Claimed (1)", "Done (0)"]
+  })
+}
+
 // ## Generated days
 
 // One of the two rooms, staff, days or times.

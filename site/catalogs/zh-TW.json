@@ -87,8 +87,10 @@
   "site/src/claimed_card.Say.already_been: I'd already been": "我已經送過了",
   "site/src/claimed_card.Say.dismiss: Got it": "知道了",
   "site/src/claimed_card.Say.also_fits: Also fits this visit": "可順道處理",
-  "site/src/claimed_card.Say.take_along: Take along": "一起帶去",
-  "site/src/claimed_card.Say.take_along_named: Take {item} along to room {room}": "把{item}一起帶去 {room} 房",
+  "site/src/offers.Say.heading: {count, plural, one {# errand is} other {# errands are}} waiting to be taken along": "{count} 個事項等待一起帶去",
+  "site/src/offers.Say.waiting_for: Waiting for {staff} at {time}": "等待 {staff} 確認於 {time} 一起帶去",
+  "site/src/offers.Say.take_along: Take along": "一起帶去",
+  "site/src/offers.Say.take_along_named: Take {item} along to room {room}": "把{item}一起帶去 {room} 房",
   "site/src/daily_errands.Say.heading: Every day": "每日事項",
   "site/src/errand_chart.Say.heading: Errands and their windows": "事項與可送時段",
   "site/src/flags.Say.heading: {count, plural, one {# errand has} other {# errands have}} no permitted time": "{count} 個事項沒有可敲門的時間",

@@ -8,6 +8,7 @@ import ./add_errand { AddErrandButton }
 import ./day_picker { DayPicker }
 import ./flags { Flags }
 import ./layout { Shell }
+import ./offers { Offers }
 import ./overview { Overview }
 import ./visit_list { VisitList }
 
@@ -44,6 +45,7 @@ view BoardScreen(edit day: Date? = none) at "/board" in Shell {
       <p class="empty">{say(:no_rooms)}</p>
     } else {
       <Flags rooms={@board.rooms} now={@board.now}/>
+      <Offers board={@board}/>
       <div class="board-columns">
         <VisitList board={@board}/>
         <Overview board={@board}/>

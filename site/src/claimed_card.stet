@@ -6,6 +6,7 @@ import ../../share/clock { When }
 import ../../src/agenda { ClaimedVisit, DueErrand }
 import ../../src/rooms { Room }
 import ../../src/visits
+import ./offers { TakeAlongButton }
 import ./visit_parts { ErrandLabel, ErrandList, Heading, RestingBadge }
 import ./words
 
@@ -22,8 +23,6 @@ table Say                                  | text: Literal? {
   already_been                             | `I'd already been`
   dismiss                                  | `Got it`
   also_fits                                | `Also fits this visit`
-  take_along                               | `Take along`
-  take_along_named(item: Text, room: Text) | `Take {item} along to room {room}`
 }
 
 Say is translated
@@ -102,15 +101,6 @@ view Offer(room: Room, visit: ClaimedVisit, errand: DueErrand) {
   <div class="offer">
     <small class="muted">{say(:also_fits)}</small>
     <ErrandLabel errand={errand}/>
-    if visit.is_mine {
-      <button
-        class="small end"
-        aria-label={say(:take_along_named(words.item_name(errand.item), room.number))}
-        on.click={await Server.visits.take_along(room.guest_id, visit.state.id, errand.id)}
-      >
-        <Icon name={icons.plus}/>
-        {say(:take_along)}
-      </button>
-    }
+    <TakeAlongButton room={room} visit={visit} errand={errand}/>
   </div>
 }

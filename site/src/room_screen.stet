@@ -7,6 +7,7 @@ import ./day_picker { DayPicker }
 import ./errand_chart { ErrandChart }
 import ./flags { Flags }
 import ./layout { Shell }
+import ./offers { Offers }
 import ./visit_list { VisitList }
 import ./visit_parts { RestingBadge }
 import ./words
@@ -32,6 +33,7 @@ view RoomScreen(guest_id: Text, edit day: Date? = none) at "/rooms/{guest_id}" i
       </div>
     </header>
     <Flags rooms={@board.rooms} now={@board.now}/>
+    <Offers board={@board}/>
     <ErrandChart shown={@shown} day={@board.day} now={@board.now}/>
     <div class="board-columns">
       <VisitList board={@board}/>
