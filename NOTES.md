@@ -66,6 +66,9 @@ Who may see and do what
 - The board and a room's screen list the shown day's offers, soonest first, whichever tab is chosen.
   They aren't counted as flagged. Any of the staff can change or remove one there, and its holder
   can take it along.
+- While any of someone's visits for today has an offer, each of her screens has a notice that names
+  those rooms, once each, and leads to My round. It's calmer than the "Don't knock" warning, and
+  goes below that. Her trolley lists today's offers apart from what she has taken on.
 - A missed errand stays flagged until someone moves or removes it. A missed daily one lapses at
   midnight, since the next day's takes its place. So does one whose visit is called off on a later
   day.

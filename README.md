@@ -21,7 +21,7 @@ The proofs are about the server's own code. They take Stet's word for the store,
 - No other choice of times would serve a room with fewer new knocks.
 - Each errand that's due is in a listed visit or a suggestion, is offered to a claimed visit, or is flagged. A one-off errand that was missed on an earlier day is flagged today. The exception is one that was moved out of a called-off visit which was then marked done. That none is listed twice is only tested.
 - An errand is flagged only if no permitted time is left for it, and is called overdue just when its window has closed.
-- A round has all of that person's unfinished visits, including those that are called off, and nobody else's. The warning on her other screens is only tested.
+- A round has all of that person's unfinished visits, including those that are called off, and nobody else's. The warning and the notice of offers on her other screens are only tested.
 
 **A guest's screen,** as it's sent to her (src/my_room_promises.stet).
 - It has each knock that's suggested or claimed for today and tomorrow, and yesterday's that are still claimed. It makes none up. Whose name is on a visit is only tested, and so is which knock the page calls the next.
@@ -55,8 +55,9 @@ The proofs are about the server's own code. They take Stet's word for the store,
 Everything else, including accounts, handing back a leaver's visits and all of the page. The tests run the real page against the real server, with screens that are out of date, lost replies and crashes.
 - Generated mornings and midnights, with two rooms and two of the staff, are compared with a plain model of who holds each visit and which are called off.
 - Generated claims, call-offs and moves follow each errand over three days, and check that it's always in just one place.
+- Generated offers, over two rooms, holders and days, are read back from the notice, the trolley, the board and a room's screen.
 - Generated shifts press the staff's buttons for errands and visits, from fresh screens and late, apart from the two on a called-off visit. A search also sends generated requests to every export, but seldom or never gets four of them to save (src/routes.tests).
-- Six races each run in about 200 orders under `--thorough`, which is a sample of the possible ones.
+- Seven races each run in about 200 orders under `--thorough`, which is a sample of the possible ones.
 
 The Chinese hasn't been read by a native speaker, or seen in a Chinese font.
 

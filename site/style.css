@@ -80,7 +80,9 @@ body { background: var(--paper) }
 .visit-note { margin: 0; color: var(--quiet); font-weight: 500 }
 .offer { display: flex; flex-wrap: wrap; align-items: center; gap: 0.25rem 0.75rem; padding-top: 0.5rem; border-top: 1px dashed var(--border) }
 .badge.resting { color: var(--quiet); background: var(--quiet-fill) }
-.called-off-notice { display: flex; align-items: center; justify-content: center; gap: 0.5rem; padding: 0.625rem 1rem; color: var(--quiet); background: var(--quiet-fill); font-weight: 600 }
+.called-off-notice, .offers-notice { display: flex; align-items: center; justify-content: center; gap: 0.5rem; padding: 0.625rem 1rem }
+.called-off-notice { color: var(--quiet); background: var(--quiet-fill); font-weight: 600 }
+.offers-notice { border-bottom: 1px solid var(--border); color: inherit; background: var(--card) }
 
 /* On a phone, a visit's buttons go below its errands. */
 @media (max-width: 40rem) {

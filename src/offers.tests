@@ -3,6 +3,7 @@ import test_tabs { BrowserTab, css, role }
 import time { Date }
 import server/scenarios { TestClient, wait }
 import ../share/items { Item }
+import ./board { listed_visits }
 import ./center {
   at_dawn, checked_in, claiming_next, enter, hired, set_quiet, today, tomorrow, wait_until,
 }
@@ -56,6 +57,81 @@ test "an offer shows on its holder's open screen and her trolley, and on everyon
     expect notice(yu).is_empty() and yu.count(css(".visit, .flags")) == 0
     expect listed_offers(yu)
       == ["Room 301 Drinking water 10:00–12:00 Waiting for Mei at 12:00 Change time"]
+  })
+}
+
+test "its holder takes an offer along from the board, and the guest is then told" {
+  at_dawn(() => {
+    it = lunch_claimed()
+    it.enter_water()
+    (mei, guest) = (it.mei.open_tab("/board"), it.ann.open_tab("/"))
+    mei.click("Take Drinking water along to room 301")
+    wait(3s)
+    expect notice(mei).is_empty() and mei.count(css(".offers")) == 0
+    mei.click("My round 1")
+    expect taken_on(mei) == ["Lunch × 1", "Drinking water × 1"] and mei.count(css(".offer")) == 0
+    expect knocks(guest) == ["12:00 Lunch Drinking water Mei is coming"]
+  })
+}
+
+test "any of the staff can change an offer's time from the board, and it's planned again" {
+  at_dawn(() => {
+    it = lunch_claimed()
+    it.enter_water()
+    (mei, yu, guest) = (it.mei.open_tab("/rooms"), it.yu.open_tab("/board"), it.ann.open_tab("/"))
+    yu.click("Change the time of Drinking water for room 301")
+    yu.type("Earliest", "14:00")
+    yu.type("Latest", "15:00")
+    yu.click("Save")
+    wait(3s)
+    expect notice(mei).is_empty() and listed_offers(yu).is_empty()
+    expect listed_visits(yu) == ["15:00 Room 301 Drinking water 14:00–15:00"]
+    expect knocks(guest) == ["12:00 Lunch Mei is coming", "15:00 Drinking water Expected"]
+  })
+}
+
+test "an offer leaves open screens once its visit's time has passed, and is planned again" {
+  at_dawn(() => {
+    it = lunch_claimed()
+    it.enter_water(latest: "14:00")
+    wait_until("12:04:50")
+    (mei, yu, guest) = (it.mei.open_tab("/rooms"), it.yu.open_tab("/board"), it.ann.open_tab("/"))
+    expect notice(mei).size == 1 and listed_offers(yu).size == 1
+    expect knocks(guest) == ["12:00 Lunch Mei is coming"]
+
+    wait_until("12:05:05")
+    expect notice(mei).is_empty() and listed_offers(yu).is_empty()
+    expect listed_visits(yu) == ["14:00 Room 301 Drinking water 10:00–14:00"]
+    expect knocks(guest) == ["12:00 Lunch Mei is coming", "14:00 Drinking water Expected"]
+  })
+}
+
+test "the notice names each of today's rooms once, and doesn't hide the warning" {
+  at_dawn(() => {
+    mei = hired("Mei")
+    for (room, day, offers) in [
+      ("301", today, 2),
+      ("302", today, 1),
+      ("303", tomorrow, 1),
+      ("305", today, 0),
+    ] {
+      (guest, guest_id) = checked_in(mei, "guest-{room}", room)
+      enter(mei, guest_id, :lunch, "11:30", "12:00", day: day)
+      mei.send(claiming_next(mei, guest_id, day))
+      for _ in 0..offers { enter(mei, guest_id, :water, "10:00", "12:00", day: day) }
+      if room == "305" { set_quiet(guest, "11:00", "13:00") }
+    }
+
+    tab = mei.open_tab("/board")
+    expect tab.texts(css(".called-off-notice, .offers-notice")) == [
+      "Don't knock at room 305: a visit of yours was called off for quiet hours.",
+      "There's more to take along to rooms 301 and 302. See My round.",
+    ]
+    expect tab.texts(css(".flags h2, .offers h2"))
+      == ["1 errand has no permitted time", "3 errands are waiting to be taken along"]
+    expect tab.texts(css(".offers li > a")) == ["Room 301", "Room 301", "Room 302"]
+    tab.click("Day after")
+    expect tab.texts(css(".offers li > a")) == ["Room 303"]
   })
 }
 

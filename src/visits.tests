@@ -49,6 +49,29 @@ test "if a claim races with the removal of its errand, only one of them is saved
   })
 }
 
+test "if an offer is taken along as someone removes it, only one of those is saved" (lags: Lags) {
+  set_time_limit(5m)
+  at_dawn(() => {
+    (mei, yu) = (hired("mei"), hired("yu"))
+    (_, ann_id) = checked_in(mei, "ann", "301")
+    enter(mei, ann_id, :lunch, "11:30", "12:00")
+    mei.send(claiming_next(mei, ann_id))
+    enter(yu, ann_id, :water, "10:00", "12:00")
+    visit = copy room_day(mei, ann_id).agenda.visits[0]
+    racing = [
+      (copy mei, Server.visits.take_along(ann_id, visit.state.id, visit.offers[0].id)),
+      (yu, Server.errands.remove(ann_id, Seen.of(visit.offers[0]))),
+    ]
+
+    simulate(only: [], () => {
+      statuses = race(racing, lags).map(reply => reply.status())
+      after = copy room_day(mei, ann_id).agenda.visits[0]
+      expect statuses.sorted() == [200, 400] and after.offers.is_empty()
+      expect after.errands.size == if statuses[0] == 200 { 2 } else { 1 }
+    })
+  })
+}
+
 test "a claim from an old screen is refused if an errand has joined the visit, or its time has passed" {
   at_dawn(() => {
     mei = hired("mei")

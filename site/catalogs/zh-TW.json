@@ -84,6 +84,7 @@
   "site/src/claimed_card.Say.called_off: Don't knock. The guest has set quiet hours over this visit, so its errands are back on the board.": "請勿敲門。住客已將這個時間設為勿擾，這些事項已退回看板。",
   "site/src/staff_bar.Say.called_off: Don't knock at room {room}: a visit of yours was called off for quiet hours.": "請勿敲 {room} 房的門：您認領的到房已因勿擾時段取消。",
   "site/src/staff_bar.Say.several: Don't knock at rooms {rooms}: your visits there were called off for quiet hours.": "請勿敲 {rooms} 房的門：您在這幾間認領的到房已因勿擾時段取消。",
+  "site/src/staff_bar.Say.offers: There's more to take along to {count, plural, one {room} other {rooms}} {rooms}. See My round.": "有 {count} 間房還有事項可以一起帶去：{rooms}。請查看「我的行程」。",
   "site/src/claimed_card.Say.already_been: I'd already been": "我已經送過了",
   "site/src/claimed_card.Say.dismiss: Got it": "知道了",
   "site/src/claimed_card.Say.also_fits: Also fits this visit": "可順道處理",
@@ -193,6 +194,7 @@
   "site/src/rooms_screen.Say.flagged: {count, plural, one {# errand flagged} other {# errands flagged}}": "{count} 個事項待處理",
   "site/src/round_screen.Say.my_round: My round": "我的行程",
   "site/src/round_screen.Say.trolley: For the trolley today": "今天的推車清單",
+  "site/src/round_screen.Say.offered: Offered, and not taken along yet": "可順道處理，尚未確認一起帶去",
   "site/src/round_screen.Say.nothing: You have no visits to make.": "您目前沒有要去的房間。",
   "site/src/round_screen.Say.go_to_board: Claim one on the board": "到看板認領",
   "site/src/sign_in.Say.pitch: Meals, linens and supplies come together, and never while you're resting.": "餐點、布巾與備品一次送到，不打擾您休息。",

@@ -9,7 +9,7 @@ import widgets/toasts
 import widgets/tooltips
 import ../../src/account
 import ./sign_in { SignInAgain }
-import ./staff_bar { CalledOffNotice, StaffLinks }
+import ./staff_bar { CalledOffNotice, OffersNotice, StaffLinks }
 
 table Say       | text: Literal? {
   app_name      | `Fewer Knocks`
@@ -61,7 +61,10 @@ pub view Shell(children: view()) in Layout {
         </button>
       </div>
     </header>
-    if @me.role is not :guest { <CalledOffNotice/> }
+    if @me.role is not :guest {
+      <CalledOffNotice/>
+      <OffersNotice/>
+    }
     children()
   </div>
 }

@@ -10,6 +10,7 @@ import ./words { ItemIcon }
 table Say     | text: Literal? {
   my_round    | `My round`
   trolley     | `For the trolley today`
+  offered | `Offered, and not taken along yet`
   nothing     | `You have no visits to make.`
   go_to_board | `Claim one on the board`
 }
@@ -42,17 +43,28 @@ view Trolley(stops: [Stop], today: Date) {
   live to_make =
     stops.filter(stop => stop.visit.state.status is :claimed and stop.visit.when.day <= today)
   live load = @to_make.flat_map(stop => stop.visit.errands.map(errand => errand.item))
+  live offered = @to_make.flat_map(stop => stop.visit.offers.map(errand => errand.item))
 
   if not @load.is_empty() {
     <div class="trolley">
       <h2>{say(:trolley)}</h2>
-      <ul class="errands">
-        for item in Item.all if @load.has(item) key item {
-          <li class="errand-label">
-            <ItemIcon item={item}/>"{words.item_name(item)} × {@load.count(it => it == item)}"
-          </li>
-        }
-      </ul>
+      <ItemCounts items={@load}/>
+      if not @offered.is_empty() {
+        <div class="offer">
+          <small class="muted">{say(:offered)}</small>
+          <ItemCounts items={@offered}/>
+        </div>
+      }
     </div>
   }
+}
+
+view ItemCounts(items: [Item]) {
+  <ul class="errands">
+    for item in Item.all if items.has(item) key item {
+      <li class="errand-label">
+        <ItemIcon item={item}/>"{words.item_name(item)} × {items.count(it => it == item)}"
+      </li>
+    }
+  </ul>
 }

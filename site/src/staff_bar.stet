@@ -12,6 +12,7 @@ table Say                | text: Literal? {
   people                 | `People`
   called_off(room: Text) | `Don't knock at room {room}: a visit of yours was called off for quiet hours.`
   several(rooms: Text)   | `Don't knock at rooms {rooms}: your visits there were called off for quiet hours.`
+  offers(count: Int, rooms: Text) | `There's more to take along to {count, plural, one {room} other {rooms}} {rooms}. See My round.`
 }
 
 Say is translated
@@ -55,6 +56,23 @@ pub view CalledOffNotice() {
       <a class="called-off-notice" href="/round">
         <Icon name={icons.moon}/>
         {say(if @rooms is [room] { :called_off(room) } else { :several(locale.list(@rooms)) })}
+      </a>
+    }
+  </div>
+}
+
+// An offer comes after its visit was claimed, so its holder has no other cause to look again.
+pub view OffersNotice() {
+  live round = Server.board.my_round()
+  live today = @round?.stops.filter(stop => stop.visit.when.day == @round?.now.day) else []
+  live with_offers = @today.filter(stop => not stop.visit.offers.is_empty())
+  live rooms = Set.of(@with_offers.map(stop => stop.room.number)).keys()
+
+  <div role="status">
+    if not @rooms.is_empty() {
+      <a class="offers-notice" href="/round">
+        <Icon name={icons.package_plus}/>
+        {say(:offers(@rooms.size, locale.list(@rooms)))}
       </a>
     }
   </div>
