@@ -2,7 +2,6 @@
 import test_tabs { BrowserTab, css, role }
 import time { Date }
 import server/scenarios { TestClient, wait }
-import ../share/items { Item }
 import ./board { listed_visits }
 import ./center {
   at_dawn, checked_in, claiming_next, enter, hired, set_quiet, today, tomorrow, wait_until,

@@ -10,19 +10,19 @@ import ./offers { TakeAlongButton }
 import ./visit_parts { ErrandLabel, ErrandList, Heading, RestingBadge }
 import ./words
 
-table Say                                  | text: Literal? {
-  done                                     | `Done`
-  done_named(room: Text, time: Text)       | `Room {room} at {time} is done`
-  hand_back                                | `Hand back`
-  hand_back_named(room: Text, time: Text)  | `Hand back room {room} at {time}`
-  undo                                     | `Undo`
-  undo_named(room: Text, time: Text)       | `Undo room {room} at {time}`
-  you                                      | `You`
-  late                                     | `Late`
-  called_off                               | `Don't knock. The guest has set quiet hours over this visit, so its errands are back on the board.`
-  already_been                             | `I'd already been`
-  dismiss                                  | `Got it`
-  also_fits                                | `Also fits this visit`
+table Say                                 | text: Literal? {
+  done                                    | `Done`
+  done_named(room: Text, time: Text)      | `Room {room} at {time} is done`
+  hand_back                               | `Hand back`
+  hand_back_named(room: Text, time: Text) | `Hand back room {room} at {time}`
+  undo                                    | `Undo`
+  undo_named(room: Text, time: Text)      | `Undo room {room} at {time}`
+  you                                     | `You`
+  late                                    | `Late`
+  called_off                              | `Don't knock. The guest has set quiet hours over this visit, so its errands are back on the board.`
+  already_been                            | `I'd already been`
+  dismiss                                 | `Got it`
+  also_fits                               | `Also fits this visit`
 }
 
 Say is translated

@@ -11,9 +11,9 @@ import ./errand_buttons { ErrandButtons }
 import ./visit_parts { ErrandLabel }
 import ./words
 
-table Say | text: Literal? {
-  heading(count: Int) | `{count, plural, one {# errand is} other {# errands are}} waiting to be taken along`
-  waiting_for(staff: Text, time: Text) | `Waiting for {staff} at {time}`
+table Say                                  | text: Literal? {
+  heading(count: Int)                      | `{count, plural, one {# errand is} other {# errands are}} waiting to be taken along`
+  waiting_for(staff: Text, time: Text)     | `Waiting for {staff} at {time}`
   take_along                               | `Take along`
   take_along_named(item: Text, room: Text) | `Take {item} along to room {room}`
 }
@@ -48,7 +48,9 @@ pub view Offers(board: Board) {
           <li>
             <a href="/rooms/{room.guest_id}">{words.room_name(room.number)}</a>
             <ErrandLabel errand={errand}/>
-            <span class="reason">{say(:waiting_for(visit.staff, clock.text(visit.when.slot)))}</span>
+            <span class="reason">
+              {say(:waiting_for(visit.staff, clock.text(visit.when.slot)))}
+            </span>
             <TakeAlongButton room={room} visit={visit} errand={errand}/>
             <ErrandButtons room={room} quiet={quiet} errand={errand} today={board.now.day}/>
           </li>

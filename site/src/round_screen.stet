@@ -10,7 +10,7 @@ import ./words { ItemIcon }
 table Say     | text: Literal? {
   my_round    | `My round`
   trolley     | `For the trolley today`
-  offered | `Offered, and not taken along yet`
+  offered     | `Offered, and not taken along yet`
   nothing     | `You have no visits to make.`
   go_to_board | `Claim one on the board`
 }

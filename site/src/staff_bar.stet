@@ -5,13 +5,13 @@ import messages
 import router
 import ../../src/board
 
-table Say                | text: Literal? {
-  board                  | `Board`
-  my_round               | `My round`
-  rooms                  | `Rooms`
-  people                 | `People`
-  called_off(room: Text) | `Don't knock at room {room}: a visit of yours was called off for quiet hours.`
-  several(rooms: Text)   | `Don't knock at rooms {rooms}: your visits there were called off for quiet hours.`
+table Say                         | text: Literal? {
+  board                           | `Board`
+  my_round                        | `My round`
+  rooms                           | `Rooms`
+  people                          | `People`
+  called_off(room: Text)          | `Don't knock at room {room}: a visit of yours was called off for quiet hours.`
+  several(rooms: Text)            | `Don't knock at rooms {rooms}: your visits there were called off for quiet hours.`
   offers(count: Int, rooms: Text) | `There's more to take along to {count, plural, one {room} other {rooms}} {rooms}. See My round.`
 }
 
