@@ -8,7 +8,7 @@ import ./agenda { DailyErrand, DueErrand }
 import ./board
 import ./center {
   at_dawn, checked_in, claiming_next, clock_time, enter, hired, room_day, seen_visit, today,
-  tomorrow,
+  tomorrow, wait_until,
 }
 import ./errands
 import ./main { play }
@@ -53,6 +53,7 @@ test "a guest can't tell anything of what goes on in another room" with scenario
     (bo, bo_id) = checked_in(mei, "bo", "302", has_routine: true)
     (ann, ann_id) = checked_in(mei, "ann", "301", has_routine: true)
     for guest_id in [copy ann_id, bo_id] { mei.send(claiming_next(mei, guest_id)) }
+    wait_until("07:30")
     _ = worlds.secretly(owner: ann, outsiders: [copy bo, anonymous()], () => match happening {
       :work_and_quiet_hours => {
         mei.send(Server.visits.finish(ann_id, seen_visit(mei, ann_id)))
@@ -208,7 +209,10 @@ fn prepared(change: StaffChange, clerk: TestClient, guest_id: Str) -> ExportCall
       visit = copy room_day(clerk, guest_id).agenda.visits[0]
       Server.visits.take_along(guest_id, visit.state.id, visit.offers[0].id)
     }
-    :finish => Server.visits.finish(guest_id, seen_visit(clerk, guest_id))
+    :finish => {
+      wait_until("07:30")
+      Server.visits.finish(guest_id, seen_visit(clerk, guest_id))
+    }
     :hand_back => Server.visits.hand_back(guest_id, seen_visit(clerk, guest_id))
     :check_out => Server.rooms.check_out(Seen.of(room.board.rooms[0].room))
   }

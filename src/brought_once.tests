@@ -93,7 +93,7 @@ const opening: List<Step> = [:claim_visit(0, 0), :call_off]
 
 test "an errand is waiting or in one visit until it's removed, however it's moved" (steps: Steps) {
   entries = [entry(:lunch, "11:30", "12:30", is_daily: true), entry(:linens, "09:00", "16:00")]
-  var room = Room { stay: Stay { room: "301", entries }, now: on(monday, "08:00") }
+  var room = Room { stay: Stay { room: "301", entries }, now: on(monday, "11:30") }
   entered = room.waiting()
   for i, step in opening + steps {
     room.act(step, "{i}")

@@ -52,11 +52,16 @@ pub fn checked_in(
 pub fn clock_time(written: Literal) -> clock.ClockTime { clock.time_of(clock.slot(written)) }
 
 // Enters an errand for one day.
-pub fn enter(staff: TestClient, guest_id: Str, item: Item, earliest: Literal, latest: Literal, day: Date = today) {
+pub fn enter(
+  staff: TestClient,
+  guest_id: Str,
+  item: Item,
+  earliest: Literal,
+  latest: Literal,
+  day: Date = today,
+) {
   guests = Set.of([Text(guest_id)])
-  staff.send(
-    Server.errands.add(guests, item, day, clock_time(earliest), clock_time(latest), false)
-  )
+  staff.send(Server.errands.add(guests, item, day, clock_time(earliest), clock_time(latest), false))
 }
 
 pub fn room_day(staff: TestClient, guest_id: Str, day: Date = today) -> RoomDay {
@@ -103,10 +108,10 @@ pub fn busy_morning() -> (TestClient, TestClient) {
   for (guest, id) in guests {
     set_quiet(guest, "22:00", "07:00")
     mei.send(claiming_next(mei, id))
-    mei.send(Server.visits.finish(id, seen_visit(mei, id)))
   }
 
   wait(3h)
+  for (_, id) in guests { mei.send(Server.visits.finish(id, seen_visit(mei, id))) }
   set_quiet(guests[0].0, "12:15", "15:00")
   set_quiet(guests[1].0, "13:00", "16:30")
   guests[2].0.send(Server.my_room.rest_now(120))

@@ -2,6 +2,7 @@ import ./quiet { monday, on, period, tuesday }
 import ./stay { entry, sample_stay, suggested }
 
 const morning: When = on(monday, "08:00")
+const lunchtime: When = on(monday, "11:30")
 
 fn claim_both(edit stay: Stay, at: Literal, now: When = morning) {
   claim_visit(
@@ -75,8 +76,8 @@ test "a late visit that's done stays done when quiet hours begin" {
 
 test "a visit that's done stays done under new quiet hours" {
   var stay = claimed_for_noon()
-  finish(edit stay, 0, morning)
-  set_quiet(edit stay, quiet_from("12:00", "14:00"), morning)
+  finish(edit stay, 0, lunchtime)
+  set_quiet(edit stay, quiet_from("12:00", "14:00"), lunchtime)
   expect stay.visits[0].status is :done and suggested(stay, monday, morning).is_empty()
 }
 
@@ -85,8 +86,8 @@ test "a visit that was called off can be finished, unless it has been claimed ag
   set_quiet(edit stay, quiet_from("12:00", "14:00"), morning)
   var reclaimed = copy stay
   claim_both(edit reclaimed, "11:55")
-  expect finish(edit reclaimed, 0, morning) fails e and e.message.contains("claimed again")
-  finish(edit stay, 0, morning)
+  expect finish(edit reclaimed, 0, lunchtime) fails e and e.message.contains("claimed again")
+  finish(edit stay, 0, lunchtime)
   expect suggested(stay, monday, morning).is_empty()
 }
 

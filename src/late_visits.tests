@@ -28,6 +28,7 @@ fn Cast.claim_next(self) { @mei.send(claiming_next(@mei, @ann_id)) }
 
 fn Cast.serve_breakfast(self) {
   @claim_next()
+  wait_until("07:30")
   @mei.send(Server.visits.finish(@ann_id, seen_visit(@mei, @ann_id)))
 }
 

@@ -3,7 +3,7 @@ import test_tabs { BrowserTab, css }
 import server/scenarios { TestClient, becomes_true, wait }
 import ./center {
   Lags, at_dawn, busy_morning, checked_in, claiming_next, clock_time, enter, hired, race, room_day,
-  seen_visit, set_quiet,
+  seen_visit, set_quiet, wait_until,
 }
 import ./rooms
 import ./visits
@@ -103,6 +103,7 @@ test "a guest sees her own knocks, and watches them move as she sets quiet hours
     (ann, ann_id) = checked_in(mei, "ann", "301", has_routine: true)
     enter(mei, checked_in(mei, "bo", "302").1, :parcel, "07:00", "08:00")
     mei.send(claiming_next(mei, ann_id))
+    wait_until("07:30")
     tab = ann.open_tab("/")
     expect tab.texts(css("h1")) == ["Next knock at 08:30"]
     mei.send(Server.visits.finish(ann_id, seen_visit(mei, ann_id)))

@@ -1,7 +1,7 @@
 import test_tabs { css }
 import server/scenarios { TestClient, anonymous, checkpoint }
 import ./account { mailed_code, signed_in }
-import ./center { Lags, at_dawn, checked_in, claiming_next, race, room_day, seen_visit }
+import ./center { Lags, at_dawn, checked_in, claiming_next, race, room_day, seen_visit, wait_until }
 import ./main { play }
 import ./people
 import ./reset
@@ -99,6 +99,7 @@ test "when someone leaves the staff, their unfinished visits go back on the boar
       claimer.send(claiming_next(claimer, ann_id))
     }
 
+    wait_until("07:30")
     mei.send(Server.visits.finish(ann_id, seen_visit(mei, ann_id)))
     manager.send(
       each(Server.people.set_disabled(mei_id, true), Server.people.set_role(mei_id, :guest))

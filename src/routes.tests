@@ -79,10 +79,10 @@ fn make_visits(clerk: TestClient, guest_id: Str, day: Date) {
   visit = copy room_day(clerk, guest_id, day).agenda.visits[0]
   clerk.send(Server.visits.take_along(guest_id, visit.state.id, visit.offers[0].id))
 
-  // Only today's can be finished.
-  times: [Literal] = ["18:00", "19:00", "20:00", "21:00"]
+  // These can be finished, since their windows are open. The latest is first, so none is an offer.
+  times: [Literal] = ["21:00", "20:00", "19:00", "18:00"]
   for at in times {
-    enter(clerk, guest_id, :soup, at, at)
+    enter(clerk, guest_id, :soup, "06:00", at)
     clerk.send(claiming_next(clerk, guest_id))
   }
 

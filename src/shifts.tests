@@ -7,7 +7,7 @@ import ../share/clock { ClockTime, When }
 import ./account { signed_in }
 import ./agenda { Agenda }
 import ./board { RoomDetail }
-import ./center { at_dawn, checked_in, hired, room_day }
+import ./center { at_dawn, checked_in, hired, room_day, wait_until }
 import ./errands
 import ./my_room
 import ./visits { Proposal }
@@ -116,6 +116,7 @@ fn play_shift(steps: [Step]) -> Set<Button> {
   at_dawn(() => {
     people = [hired("mei"), signed_in("admin")]
     (ann, ann_id) = checked_in(people[0], "ann", "301", has_routine: true)
+    wait_until("07:30")
     var on_the_way = Deque<(TestClient, ExportCall<()>)>()
     for step in steps {
       match step {

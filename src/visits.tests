@@ -4,7 +4,7 @@ import ./account { signed_in }
 import ./board { listed_visits }
 import ./center {
   Lags, at_dawn, busy_morning, checked_in, claiming_next, enter, hired, race, room_day, seen_visit,
-  set_quiet, tomorrow,
+  set_quiet, tomorrow, wait_until,
 }
 import ./errands
 import ./my_room
@@ -115,6 +115,7 @@ test "a manager's old screen can't hand back a visit that has since been done" {
     mei = hired("mei")
     (_, ann_id) = checked_in(mei, "ann", "301", has_routine: true)
     mei.send(claiming_next(mei, ann_id))
+    wait_until("07:30")
     as_claimed = seen_visit(mei, ann_id)
     mei.send(Server.visits.finish(ann_id, as_claimed))
     expect signed_in("admin").send(Server.visits.hand_back(ann_id, as_claimed)) fails e
@@ -127,6 +128,7 @@ test "a visit that's still claimed at midnight stays on the next day's board, an
     mei = hired("mei")
     (_, ann_id) = checked_in(mei, "ann", "301", has_routine: true)
     for _ in 0..2 { mei.send(claiming_next(mei, ann_id)) }
+    wait_until("07:30")
     mei.send(Server.visits.finish(ann_id, seen_visit(mei, ann_id)))
     expect room_day(mei, ann_id, tomorrow).agenda.visits.is_empty()
     wait(24h)
@@ -169,6 +171,7 @@ test "someone claims visits, loads the trolley, and finishes one" with test_tabs
     tab.click("Day after")
     tab.click("Claim room 301 at 08:30")
 
+    wait_until("11:30")
     tab.click("My round 4")
     expect tab.texts(css(".trolley li")) == ["Breakfast × 1", "Lunch × 2", "Fresh linens × 2"]
     expect tab.texts(css(".stack > h2, .visit-time"))
@@ -179,10 +182,10 @@ test "someone claims visits, loads the trolley, and finishes one" with test_tabs
     expect tab.texts(css(".trolley li")) == ["Breakfast × 1"]
 
     tab.click("Board")
-    expect tab.texts(role(:tab)) == ["To claim (4)", "Claimed (1)", "Done (1)"]
+    expect tab.texts(role(:tab)) == ["To claim (3)", "Claimed (1)", "Done (1)"]
     tab.click("Done (1)")
     tab.click("Undo room 302 at 12:00")
-    expect tab.texts(role(:tab)) == ["To claim (5)", "Claimed (1)", "Done (0)"]
+    expect tab.texts(role(:tab)) == ["To claim (4)", "Claimed (1)", "Done (0)"]
   })
 }
 
