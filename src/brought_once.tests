@@ -80,8 +80,14 @@ fn Room.act(edit self, step: Step, new_id: Str) {
     :finish(which) => {
       visit = @stay.visits.get(which) else return
       is_taken = visit.status is :called_off and @errands_of(visit).any(it => @in_visits().has(it))
-      is_too_soon = visit.when.day > @now.day
-      claiming.finish(edit @stay, which, @now) catch _ { expect is_taken or is_too_soon }
+      is_too_soon =
+        visit.errands.any(it => (@now.day, @now.slot) < (visit.when.day, it.window.earliest))
+      claiming.finish(edit @stay, which, @now) catch _ {
+        expect is_taken or is_too_soon
+        return
+      }
+
+      expect not is_too_soon
     }
     :hand_back(which) => if which < @stay.visits.size { _ = @stay.visits.remove(which) }
     :next_day => @now.day = min(clock.days_after(@now.day, 1), days[2])

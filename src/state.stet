@@ -126,6 +126,14 @@ pub State is saved_state.Stored {
     kept_ahead =
       tx.keeps_rule("no visit is claimed or added to once its time has passed", only_ahead)
     proved require kept_ahead
+
+    only_once_open = stays.all_changes(before.stays, (_, old_stay, new_stay) => {
+      stay_rules.finishes_only_once_open(opened(old_stay), opened(new_stay), now)
+    })
+
+    kept_windows =
+      tx.keeps_rule("no visit is marked done before its windows have opened", only_once_open)
+    proved require kept_windows
   }
 }
 

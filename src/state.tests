@@ -21,9 +21,15 @@ fn anns_stay() -> Stay {
 }
 
 // Returns whether the rules let this user make this edit, in a State that has Ann's stay.
-fn is_allowed(user_id: Str, role: Role, make_edit: fn(edit State), at: Literal = "08:00") -> Bool {
+fn is_allowed(
+  user_id: Str,
+  role: Role,
+  make_edit: fn(edit State),
+  at: Literal = "08:00",
+  saved: Stay = anns_stay(),
+) -> Bool {
   var before = State {}
-  before.stays.insert("ann", Private("ann", anns_stay()))
+  before.stays.insert("ann", Private("ann", saved))
   now = monday.at(clock.time_of(clock.slot(at))) - 8h
   var after = copy before, tx = saved_state.fake_tx(user_id, now, role.rank())
   make_edit(edit after)
@@ -105,7 +111,8 @@ test "staff claim a visit only in their own name" {
 }
 
 test "only whoever claimed a visit changes it, but a manager can hand it back too" {
-  expect who_may(stay => { stay.visits[0].status = each(:done, :called_off) }) == ["mei"]
+  expect who_may(stay => { stay.visits[0].status = each(:done, :called_off) }, at: "11:30")
+    == ["mei"]
   expect who_may(stay => { stay.visits[0].staff_id = "yu" }).is_empty()
   expect who_may(stay => { stay.visits = [] }) == ["mei", "lin"]
 }
@@ -131,6 +138,19 @@ test "a visit can't be moved to a time that has passed, or added to once it's la
   towels = entry(:towels, "09:00", "18:00").errand
   expect who_may(stay => stay.visits[0].errands.push(towels), at: "12:00") == ["mei"]
   expect who_may(stay => stay.visits[0].errands.push(towels), at: "12:05").is_empty()
+}
+
+test "no change marks a visit done before the last of its windows has opened" {
+  expect who_may(stay => { stay.visits[0].status = :done }, at: "11:25").is_empty()
+  expect who_may(stay => { stay.visits[0].status = :done }, at: "11:30") == ["mei"]
+}
+
+test "a visit that an earlier release saved as done too soon stays done, and holds up no change" {
+  var saved = anns_stay()
+  saved.visits[0].status = :done
+  moved = Stay { ..claiming.as_of(saved, on(monday, "08:00")), room: "302" }
+  expect moved.visits == saved.visits
+  expect is_allowed("yu", :staff, current => current.save_stay("ann", moved), saved: saved)
 }
 
 test "a room can't be saved with two guests" {

@@ -78,3 +78,12 @@ pub fn claims_only_ahead(saved: Stay, after: Stay, now: When) -> Bool {
     visit => visit.status is not :claimed or visit.when >= now or saved.visits.has(visit)
   )
 }
+
+// Whether all the windows have opened in each done visit that's new or changed.
+pub fn finishes_only_once_open(saved: Stay, after: Stay, now: When) -> Bool {
+  after.visits.all(visit => {
+    visit.status is not :done
+      or visit.errands.all(it => When { day: visit.when.day, slot: it.window.earliest } <= now)
+      or saved.visits.has(visit)
+  })
+}
