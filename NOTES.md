@@ -30,6 +30,7 @@ Visits
 - No claimed visit is ever left standing in quiet hours. The guest's rest wins.
 - While a room is quiet, nobody has a late visit standing for it, and its guest is never told that
   one is coming.
+- No visit is marked done before all of its errands' windows have opened.
 - Quiet time never changes a visit that's done.
 - An errand has no notes, so that nobody can write a medical detail. Staff choose what they bring
   from a fixed list.
@@ -81,7 +82,10 @@ Who may see and do what
   stays called off when the quiet ends or is removed, and after a restart.
 - A late visit that has met no quiet time stays claimed, and the guest sees it as her next knock for
   half an hour, even if midnight passes.
-- A visit can't be marked done before its day. Undoing one puts its errands back on the board.
+- Done and "I'd already been" aren't shown until the last of the windows on the visit's card has
+  opened on its day, and a request before then is refused with that time. From then on they work,
+  even before the visit's own time. A visit that's already saved as done stays done.
+- Undoing a visit that's done puts its errands back on the board.
 - A visit that was called off can still be marked done, unless its errands have been claimed again.
   That includes errands that have been moved to another time or day. Those leave the board once it's
   done, and come back at their new times if it's undone.

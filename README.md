@@ -45,7 +45,7 @@ The proofs are about the server's own code. They take Stet's word for the store,
 **Every mutation,** including any that's added later (`State.rules`). These are also checked on every save, and tests try to break each. They're about changes, and say nothing of rows that were saved earlier.
 - Only a guest changes her quiet hours. Only staff check guests in and out, change errands and room numbers, or rename someone else.
 - Only whoever claimed a visit changes it, except that a manager can hand it back and quiet time can call it off. So a guest can't bring a called-off visit back by removing her quiet hours.
-- By the store's own clock, no visit is saved as claimed once quiet time has met it, and none is claimed or added to after its time.
+- By the store's own clock, no visit is saved as claimed once quiet time has met it, none is claimed or added to after its time, and none is marked done before all of its errands' windows have opened.
 
 ## What's checked on every save
 - A room has one guest, by a unique index.

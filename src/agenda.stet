@@ -29,10 +29,11 @@ pub data Flag { errand: DueErrand, reason: Reason }
 // What a decision about a claimed visit depends on.
 pub data VisitState { id: Text, status: Status, errand_count: Int }
 
-// `offers` has the waiting errands that could go along with it.
+// It can be marked done from `opens` on. `offers` has the waiting errands that could go along.
 pub data ClaimedVisit {
   state: VisitState,
   when: When,
+  opens: When,
   errands: List<DueErrand>,
   offers: List<DueErrand>,
   staff: Text,
@@ -152,6 +153,7 @@ pub fn describe(
   ClaimedVisit {
     state: state_of(visit),
     when: visit.when,
+    opens: visit.opens(),
     errands: visit.errands.map(errand => due(stay, errand, visit.when.day)),
     offers: offers.map(offer => due(stay, offer.errand, day)),
     staff: account.name_of(db, visit.staff_id),

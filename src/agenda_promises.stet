@@ -102,11 +102,12 @@ pub spec fn lists_standing_visits(shown: [ClaimedVisit], stay: Stay, day: Date, 
     }
 }
 
-// It has the visit's time, status and errands. What's offered to it suits its time.
+// It has the visit's times, status and errands. What's offered to it suits its time.
 pub spec fn describes(shown: ClaimedVisit, visit: Visit) -> Bool {
   shown.state.id == visit.id
     and shown.state.status == visit.status
     and shown.when == visit.when
+    and shown.opens == visit.opens()
     and shown.errands.size == visit.errands.size
     and (every i, errand in visit.errands { stands_for(shown.errands[i], errand, visit.when.day) })
     and every offer in shown.offers {

@@ -143,7 +143,7 @@ pub fn finish(edit stay: Stay, position: Int, now: When) {
   }
 
   claim never panics
-  claim fails == (now.day < was.when.day or is_claimed_again)
+  claim fails == (now < was.opens() or is_claimed_again)
   claim if fails { stay == old stay }
   claim if succeeds {
     stay.visits == (old stay).visits.with_item_at(position, Visit { ..was, status: :done })
@@ -152,7 +152,11 @@ pub fn finish(edit stay: Stay, position: Int, now: When) {
   claim differ_only_in_visits(old stay, stay)
 
   var visit = copy stay.visits[position]
-  if visit.when.day > now.day { fail calls.invalid("That visit's day hasn't come yet.") }
+  if now < visit.opens() {
+    fail calls.invalid(`That visit can't be marked done before {time} on its day.`)
+      .with_value("time", clock.text(visit.opens().slot))
+  }
+
   listings = visit.errands.map(errand => Listing { errand_id: errand.id, day: visit.when.day })
   if visit.status is :called_off and listings.any(it => stay.is_held_anywhere(it)) {
     fail calls.invalid("Those errands have been claimed again since.")

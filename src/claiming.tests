@@ -94,7 +94,8 @@ test "a visit that was called off can be finished, unless it has been claimed ag
 test "tomorrow's visit can't be finished today" {
   var stay = sample_stay()
   claim_visit(edit stay, "1", "mei", on(tuesday, "12:30"), ["lunch"], morning)
-  expect finish(edit stay, 0, morning) fails e and e.message == "That visit's day hasn't come yet."
+  expect finish(edit stay, 0, on(monday, each("08:00", "23:55"))) fails e
+    and e.message == "That visit can't be marked done before 11:30 on its day."
 }
 
 test "an errand can be taken along once, if the visit is in its window and still to come" {

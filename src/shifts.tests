@@ -80,7 +80,7 @@ fn call_for(press: Press, staff: TestClient, guest_id: Str) -> ExportCall<()>? {
       Server.visits.take_along(guest_id, visit.state.id, visit.offers[0].id)
     }
     :finish => {
-      visit = try pick(own.filter(it => it.when.day <= now.day), press.which)
+      visit = try pick(own.filter(it => it.opens <= now), press.which)
       Server.visits.finish(guest_id, Seen.of(visit.state))
     }
     :hand_back => {

@@ -29,3 +29,13 @@ pub fn Visit.holds(self, errand_id: Str, day: Date) -> Bool {
 pub fn Visit.clashes_with(self, other: Visit) -> Bool {
   @status is not :called_off and @errands.any(errand => other.holds(errand.id, @when.day))
 }
+
+// When the last of its errands' windows opens. It can't have been made before then.
+pub fn Visit.opens(self) -> When {
+  claim result.day == @when.day
+  claim every errand in @errands { errand.window.earliest <= result.slot }
+  claim any errand in @errands { errand.window.earliest == result.slot }
+
+  slot = @errands.map(errand => errand.window.earliest).max() else panic("it has an errand")
+  When { day: @when.day, slot }
+}

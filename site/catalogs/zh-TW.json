@@ -339,7 +339,7 @@
   "text: That time is outside the window of one of the errands.": "那個時間不在其中一個事項的可送時段內。",
   "text: That visit has been handed back.": "這次到房已被退回。",
   "text: That visit is no longer going ahead.": "這次到房已不會進行。",
-  "text: That visit's day hasn't come yet.": "這次到房的日期還沒到。",
+  "text: That visit can't be marked done before {time} on its day.": "這次到房要等到當天 {time} 才能標為完成。",
   "text: That visit's errands have changed. Please look at it again.": "這次到房的事項有變動，請重新確認。",
   "text: The guest's quiet hours now cover {time}, so nobody can knock then.": "住客已將 {time} 設為勿擾，那時不能敲門。",
   "text: The latest time can't be before the earliest.": "最晚時間不能早於最早時間。",

@@ -44,14 +44,14 @@ pub view ClaimedCard(room: Room, visit: ClaimedVisit, now: When, is_quiet_now: B
       }
       if @is_due and is_quiet_now { <RestingBadge/> }
     </Heading>
-    <ClaimedButtons room={room} visit={visit} is_due={@is_due}/>
+    <ClaimedButtons room={room} visit={visit} has_opened={visit.opens <= now}/>
     <ErrandList errands={visit.errands}/>
     if @status is :called_off { <p class="visit-note">{say(:called_off)}</p> }
     for errand in visit.offers { <Offer room={room} visit={visit} errand={errand}/> }
   </li>
 }
 
-view ClaimedButtons(room: Room, visit: ClaimedVisit, is_due: Bool) {
+view ClaimedButtons(room: Room, visit: ClaimedVisit, has_opened: Bool) {
   live decision = calls.deciding_on(visit.state)
   live at = clock.text(visit.when.slot)
 
@@ -69,7 +69,7 @@ view ClaimedButtons(room: Room, visit: ClaimedVisit, is_due: Bool) {
         >
           {say(:hand_back)}
         </button>
-        if visit.is_mine and is_due {
+        if visit.is_mine and has_opened {
           <button
             class="main-step"
             aria-label={say(:done_named(room.number, @at))}
@@ -90,7 +90,9 @@ view ClaimedButtons(room: Room, visit: ClaimedVisit, is_due: Bool) {
         </button>
       }
       :called_off => {
-        <button class="ghost" on.click={await finish()}>{say(:already_been)}</button>
+        if has_opened {
+          <button class="ghost" on.click={await finish()}>{say(:already_been)}</button>
+        }
         <button on.click={await hand_back()}>{say(:dismiss)}</button>
       }
     }
