@@ -37,6 +37,10 @@ fn set_up(name: Str) -> Customer {
   set_quiet(guest, "22:00", "05:00")
   change_errands(clerk, guest_id, clock.days_after(today, 14))
   make_visits(clerk, guest_id, clock.days_after(today, 13))
+  for ahead in 9..=12 {
+    claim_and_hand_back(clerk, guest_id, clock.days_after(today, ahead))
+  }
+
   change_an_account(manager, "new-{name}")
   Customer { people: [manager, clerk, guest] }
 }
@@ -88,6 +92,13 @@ fn make_visits(clerk: TestClient, guest_id: Str, day: Date) {
 
   clerk.send(Server.visits.hand_back(guest_id, seen_visit(clerk, guest_id)))
   clerk.send(Server.visits.finish(guest_id, seen_visit(clerk, guest_id)))
+}
+
+// This leaves a claim that can be sent again just as it was.
+fn claim_and_hand_back(clerk: TestClient, guest_id: Str, day: Date) {
+  enter(clerk, guest_id, :soup, "20:00", "20:00", day: day)
+  clerk.send(claiming_next(clerk, guest_id, day))
+  clerk.send(Server.visits.hand_back(guest_id, seen_visit(clerk, guest_id, day)))
 }
 
 fn change_an_account(manager: TestClient, name: Str) {
