@@ -4,6 +4,7 @@ import test_tabs { BrowserTab, css }
 import time { Date }
 import server/scenarios { TestClient, becomes_true, kill, start, wait }
 import ../share/clock
+import ../share/items { Item }
 import ./board { listed_visits }
 import ./center {
   Lags, at_dawn, checked_in, claiming_next, clock_time, enter, hired, race, room_day, seen_visit,
@@ -257,5 +258,39 @@ test "a visit that's still to come outlasts a rest that ends before it" {
       wait_until(time)
       expect it.round() == ["12:30 claimed"]
     }
+  })
+}
+
+// ## The Rooms list
+
+// Ann has only a daily dinner, and this errand, which Mei has claimed for its latest time.
+fn one_claimed(item: Item, earliest: Literal, latest: Literal) -> Cast {
+  mei = hired("Mei")
+  (ann, ann_id) = checked_in(mei, "Ann", "301")
+  enter(mei, ann_id, item, earliest, latest)
+  mei.send(claiming_next(mei, ann_id))
+  (from, until) = (clock_time("17:30"), clock_time("18:30"))
+  mei.send(Server.errands.add(Set.of([copy ann_id]), :dinner, today, from, until, true))
+  Cast { mei, ann, ann_id }
+}
+
+fn listed_rooms(desk: BrowserTab) -> List<Text> { desk.texts(css("tbody tr")) }
+
+test "the Rooms list gives a late visit as the next knock, unless the guest rests" with test_tabs {
+  set_time_limit(120s)
+  at_dawn(() => {
+    it = one_claimed(:lunch, "11:30", "12:00")
+    wait_until("12:10")
+    desk = it.mei.open_tab("/rooms")
+    expect listed_rooms(desk) == ["301 Ann 12:00 Late"]
+    if each(false, true) {
+      it.ann.send(Server.my_room.rest_now(60))
+      expect becomes_true(3s, () => listed_rooms(desk) == ["301 Ann 18:30 Resting now"])
+    } else {
+      wait_until("12:45")
+      expect becomes_true(3s, () => listed_rooms(desk) == ["301 Ann 18:30"])
+    }
+
+    expect it.ann.open_tab("/").texts(css("h1")) == ["Next knock at 18:30"]
   })
 }
