@@ -12,6 +12,7 @@ import ./center {
 }
 import ./errands
 import ./my_room { QuietHours }
+import ./visit { Status }
 import ./visits
 
 with scenarios
@@ -292,5 +293,40 @@ test "the Rooms list gives a late visit as the next knock, unless the guest rest
     }
 
     expect it.ann.open_tab("/").texts(css("h1")) == ["Next knock at 18:30"]
+  })
+}
+
+// The list is blank if the guest's next knock isn't until tomorrow.
+fn Cast.expect_same_next_knock(self, is_late: Bool) {
+  (guest, desk) = (@ann.open_tab("/"), @mei.open_tab("/rooms"))
+  heading = guest.texts(css("h1")).join("")
+  told = heading.strip_prefix("Next knock at") else ""
+  expect listed_rooms(desk) == ["301 Ann{told}{if is_late { " Late" } else { "" }}"]
+  guest.close()
+  desk.close()
+}
+
+// The last wait is a day and ten minutes, when the clock alone would say that it's just late.
+test "the Rooms list agrees with the guest's screen, however late a visit is" with test_tabs {
+  set_time_limit(120s)
+  at: Literal = each("12:00", "23:25", "23:30", "23:55")
+  status = each(Status.all)
+  at_dawn(() => {
+    it = one_claimed(:tea, at, at)
+    wait_until(at)
+    match status {
+      :claimed => {}
+      :done => it.mei.send(Server.visits.finish(it.ann_id, seen_visit(it.mei, it.ann_id)))
+      :called_off => {
+        it.ann.send(Server.my_room.rest_now(30))
+        it.ann.send(Server.my_room.end_rest())
+      }
+    }
+
+    due = Clock.now()
+    for minutes in [0, 4, 5, 20, 34, 35, 24 * 60 + 10] {
+      wait(due + 1m * minutes - Clock.now())
+      it.expect_same_next_knock(status is :claimed and 5 <= minutes < 35)
+    }
   })
 }
