@@ -81,7 +81,7 @@ Who may see and do what
   screen, and its errands are planned again or flagged. Open screens show that without a reload. It
   stays called off when the quiet ends or is removed, and after a restart.
 - A late visit that has met no quiet time stays claimed, and the guest sees it as her next knock for
-  half an hour, even if midnight passes.
+  half an hour, even if midnight passes. The Rooms list gives it for just as long, marked Late.
 - Done and "I'd already been" aren't shown until the last of the windows on the visit's card has
   opened on its day, and a request before then is refused with that time. From then on they work,
   even before the visit's own time. A visit that's already saved as done stays done.

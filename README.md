@@ -56,6 +56,7 @@ Everything else, including accounts, handing back a leaver's visits and all of t
 - Generated mornings and midnights, with two rooms and two of the staff, are compared with a plain model of who holds each visit and which are called off.
 - Generated claims, call-offs and moves follow each errand over three days, and check that it's always in just one place.
 - Generated offers, over two rooms, holders and days, are read back from the notice, the trolley, the board and a room's screen.
+- The Rooms list's next knock is compared with the guest's, as a visit gets later and midnight passes.
 - Generated shifts press the staff's buttons for errands and visits, from fresh screens and late, apart from the two on a called-off visit. A search also sends generated requests to every export, but seldom or never gets four of them to save (src/routes.tests).
 - Seven races each run in about 200 orders under `--thorough`, which is a sample of the possible ones.
 

@@ -286,7 +286,10 @@ test "the Rooms list gives a late visit as the next knock, unless the guest rest
     expect listed_rooms(desk) == ["301 Ann 12:00 Late"]
     if each(false, true) {
       it.ann.send(Server.my_room.rest_now(60))
-      expect becomes_true(3s, () => listed_rooms(desk) == ["301 Ann 18:30 Resting now"])
+      expect becomes_true(
+        3s,
+        () => listed_rooms(desk) == ["301 Ann 18:30 Resting now 1 errand flagged"],
+      )
     } else {
       wait_until("12:45")
       expect becomes_true(3s, () => listed_rooms(desk) == ["301 Ann 18:30"])
@@ -300,8 +303,9 @@ test "the Rooms list gives a late visit as the next knock, unless the guest rest
 fn Cast.expect_same_next_knock(self, is_late: Bool) {
   (guest, desk) = (@ann.open_tab("/"), @mei.open_tab("/rooms"))
   heading = guest.texts(css("h1")).join("")
-  told = heading.strip_prefix("Next knock at") else ""
-  expect listed_rooms(desk) == ["301 Ann{told}{if is_late { " Late" } else { "" }}"]
+  told = heading.strip_prefix("Next knock at ") else ""
+  listed = desk.texts(css("tbody tr > :nth-child(3)")).join("")
+  expect listed == if is_late { "{told} Late" } else { "{told}" }
   guest.close()
   desk.close()
 }

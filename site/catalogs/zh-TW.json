@@ -80,7 +80,7 @@
   "site/src/claimed_card.Say.undo: Undo": "復原",
   "site/src/claimed_card.Say.undo_named: Undo room {room} at {time}": "復原 {room} 房 {time} 的到房",
   "site/src/claimed_card.Say.you: You": "我",
-  "site/src/claimed_card.Say.late: Late": "已逾時",
+  "site/src/visit_parts.Say.late: Late": "已逾時",
   "site/src/claimed_card.Say.called_off: Don't knock. The guest has set quiet hours over this visit, so its errands are back on the board.": "請勿敲門。住客已將這個時間設為勿擾，這些事項已退回看板。",
   "site/src/staff_bar.Say.called_off: Don't knock at room {room}: a visit of yours was called off for quiet hours.": "請勿敲 {room} 房的門：您認領的到房已因勿擾時段取消。",
   "site/src/staff_bar.Say.several: Don't knock at rooms {rooms}: your visits there were called off for quiet hours.": "請勿敲 {rooms} 房的門：您在這幾間認領的到房已因勿擾時段取消。",

@@ -7,7 +7,7 @@ import ../../src/agenda { ClaimedVisit, DueErrand }
 import ../../src/rooms { Room }
 import ../../src/visits
 import ./offers { TakeAlongButton }
-import ./visit_parts { ErrandLabel, ErrandList, Heading, RestingBadge }
+import ./visit_parts { ErrandLabel, ErrandList, Heading, LateBadge, RestingBadge }
 import ./words
 
 table Say                                 | text: Literal? {
@@ -18,7 +18,6 @@ table Say                                 | text: Literal? {
   undo                                    | `Undo`
   undo_named(room: Text, time: Text)      | `Undo room {room} at {time}`
   you                                     | `You`
-  late                                    | `Late`
   called_off                              | `Don't knock. The guest has set quiet hours over this visit, so its errands are back on the board.`
   already_been                            | `I'd already been`
   dismiss                                 | `Got it`
@@ -39,9 +38,7 @@ pub view ClaimedCard(room: Room, visit: ClaimedVisit, now: When, is_quiet_now: B
       <span class="badge" class.primary={visit.is_mine}>
         {if visit.is_mine { say(:you) } else { visit.staff }}
       </span>
-      if @status is :claimed and visit.when < now {
-        <span class="badge warning">{say(:late)}</span>
-      }
+      if @status is :claimed and visit.when < now { <LateBadge/> }
       if @is_due and is_quiet_now { <RestingBadge/> }
     </Heading>
     <ClaimedButtons room={room} visit={visit} has_opened={visit.opens <= now}/>

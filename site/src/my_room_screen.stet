@@ -2,8 +2,10 @@
 import icons { Icon }
 import locale
 import messages
+import time { Date }
 import ../../share/clock { When }
 import ../../share/items { Item }
+import ../../share/lateness
 import ../../src/my_room { GuestDay, Knock, MyRoom }
 import ./layout { Shell }
 import ./quiet_hours { DailyQuietHours, RestNow }
@@ -76,15 +78,16 @@ view NextKnock(room: MyRoom) {
   </div>
 }
 
-// Someone who is up to half an hour late is probably still coming, even if midnight has passed.
 fn next_knock_today(room: MyRoom) -> Knock? {
-  since = room.now.slot - clock.slots_per_hour / 2
-  if room.from_yesterday.first_where(knock => knock.at - clock.slots_per_day >= since)
-      is some(late) {
-    return late
-  }
+  yesterday = clock.days_after(room.now.day, -1)
+  if first_expected(room.from_yesterday, yesterday, room.now) is some(late) { return late }
+  first_expected(room.today.knocks, room.now.day, room.now)
+}
 
-  room.today.knocks.first_where(knock => knock.progress is not :done and knock.at >= since)
+fn first_expected(knocks: [Knock], day: Date, now: When) -> Knock? {
+  knocks.first_where(knock => {
+    knock.progress is not :done and lateness.is_still_expected(When { day, slot: knock.at }, now)
+  })
 }
 
 fn item_list(items: [Item]) -> Text { locale.list(items.map(words.item_name)) }

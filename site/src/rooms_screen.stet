@@ -4,13 +4,14 @@ import icons { Icon }
 import messages
 import extra/data_table { DataTable }
 import ../../share/clock { When }
+import ../../share/lateness
+import ../../src/agenda { Agenda }
 import ../../src/board { RoomDay }
 import ../../src/rooms { Room }
 import ./check_in_dialog { CheckInDialog }
 import ./layout { Shell }
-import ./overview
 import ./room_menu { RoomMenu }
-import ./visit_parts { RestingBadge }
+import ./visit_parts { LateBadge, RestingBadge }
 
 table Say             | text: Literal? {
   rooms               | `Rooms`
@@ -26,16 +27,23 @@ table Say             | text: Literal? {
 
 Say is translated
 
-data Row { room: Room, next_knock: Text, is_quiet_now: Bool, flag_count: Int }
+data Row { room: Room, next_knock: Text, is_late: Bool, is_quiet_now: Bool, flag_count: Int }
 
 Row is fields.Fields
 
+// Today's agenda also has the visits that are still claimed from earlier days.
+fn next_knock(agenda: Agenda, now: When) -> When? {
+  suggested = agenda.suggestions.map(it => When { day: now.day, slot: it.at })
+  claimed = agenda.visits.filter(it => it.state.status is :claimed).map(it => it.when)
+  (suggested + claimed).filter(due => lateness.is_still_expected(due, now)).min()
+}
+
 fn row_for(shown: RoomDay, now: When) -> Row {
-  knocks = overview.knocks_on(shown.agenda, now.day)
-  to_come = knocks.filter(knock => knock.mark is not :done and knock.at >= now.slot)
+  next = next_knock(shown.agenda, now)
   Row {
     room: shown.room,
-    next_knock: if to_come.first() is some(next) { clock.text(next.at) } else { "" },
+    next_knock: if next is some(due) { clock.text(due.slot) } else { "" },
+    is_late: next is some(due) and due < now,
     is_quiet_now: shown.agenda.is_quiet_now,
     flag_count: shown.agenda.flags.size,
   }
@@ -77,6 +85,7 @@ view RoomsTable(rows: List<Row>) {
     view cell(row, field) {
       match field {
         "room.number" => <a class="row-link" href="/rooms/{row.room.guest_id}">{row.room.number}</a>
+        "next_knock" if row.is_late => <span>"{row.next_knock} " <LateBadge/></span>
         "status" => {
           <span class="row">
             if row.is_quiet_now { <RestingBadge/> }

@@ -8,6 +8,7 @@ import ./words { ItemIcon }
 
 table Say | text: Literal? {
   resting | `Resting now`
+  late    | `Late`
 }
 
 Say is translated
@@ -40,3 +41,5 @@ pub view ErrandLabel(errand: DueErrand) {
 pub view RestingBadge() {
   <span class="badge resting"><Icon name={icons.moon}/>{say(:resting)}</span>
 }
+
+pub view LateBadge() { <span class="badge warning">{say(:late)}</span> }
