@@ -1,21 +1,5 @@
 # Notes
 
-## Open questions
-- **Should an errand that's offered to a claimed visit be able to run out unseen?** Only that visit's
-  holder can take it along, and nobody else can claim it, but the guest is shown it as coming. If its
-  window closes with the visit's time and the holder overlooks it, it's flagged only once it's missed.
-  It could instead join the visit by itself, or be open to a knock of its own.
-- **Should stopping a daily errand also remove a day of it that was moved?** A moved day is now a
-  one-off, so it still comes, and stays flagged if it's missed. That loses nothing, but a guest who
-  has cancelled breakfast may get one more.
-- **Should Done be refused before an errand's window opens?** It's now allowed all day, so a slip at
-  06:00 takes dinner off the board until someone undoes it.
-- **Should yesterday's visit be undoable?** One that's marked done after midnight leaves every
-  screen at once, so a slip can't be undone and its errands have to be entered again.
-- **Should one account's calls be limited?** They aren't. The server stayed quick under 1,500 saves
-  a second from one guest, but each adds to its memory and its log. src/routes.stet says where a
-  limit would go.
-
 ## Rules that must always hold
 Visits
 - A suggested visit is within the window of every errand in it.
@@ -61,6 +45,7 @@ Who may see and do what
 - Changing or removing a daily errand on the board affects only that day, and a day that's changed
   becomes a one-off. Its room's screen changes or stops it for every other day. An errand in a
   claimed visit can't be changed until that's handed back.
+- Stopping a daily errand leaves a day of it that was moved, since that's now a one-off.
 - An errand that fits a claimed visit gets no knock of its own. If it also fits a suggested visit, it
   goes with the suggested one. Otherwise it's offered to whoever has the claimed visit, and is
   planned again if they don't take it along. It never joins the visit by itself.
@@ -85,7 +70,8 @@ Who may see and do what
 - Done and "I'd already been" aren't shown until the last of the windows on the visit's card has
   opened on its day, and a request before then is refused with that time. From then on they work,
   even before the visit's own time. A visit that's already saved as done stays done.
-- Undoing a visit that's done puts its errands back on the board.
+- Undoing a visit that's done puts its errands back on the board. One that's marked done after its
+  day can't be undone.
 - A visit that was called off can still be marked done, unless its errands have been claimed again.
   That includes errands that have been moved to another time or day. Those leave the board once it's
   done, and come back at their new times if it's undone.
@@ -93,3 +79,4 @@ Who may see and do what
 - When someone is disabled or stops being staff, their unfinished visits go back on the board.
 - Moving rooms keeps a guest's errands, visits and quiet hours. Checking out deletes them, and keeps
   her account. Room numbers are letters, digits and hyphens, and their case doesn't matter.
+- An account's calls aren't limited.

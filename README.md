@@ -1,6 +1,6 @@
 # Fewer Knocks on the Door
 
-A housekeeping board for a postpartum rest center in Taiwan, in English and Traditional Chinese. Staff enter errands with their earliest and latest times, and each guest sets her quiet hours. The board bundles a room's errands into as few visits as those allow, and flags any that have no permitted time. Staff claim whole visits, and work through their own round. A guest sees when her next knock is, and can ask for a rest with one tap.
+A housekeeping board for a postpartum rest center in Taiwan, in English and Traditional Chinese. Staff enter errands with their earliest and latest times, and each guest sets her quiet hours. The board bundles a room's errands into as few visits as those allow, and flags any that have no permitted time. Staff claim whole visits, and work through their own round. A later errand that fits a claimed visit is offered to its holder, and is listed for all the staff until she takes it along or it's planned again. A guest sees when her next knock is, and can ask for a rest with one tap.
 
 ## Starting it
 It's written in Stet, and needs Node 22.15 or later for these:
@@ -12,6 +12,10 @@ It's written in Stet, and needs Node 22.15 or later for these:
 Sign in as that manager, invite staff under People, and check guests in under Rooms. Each is mailed a link to choose a password, which `stet run` prints instead.
 
 NOTES.md has the rules. In the code, start at src/stay.stet, which is all that's saved about a room, and src/planner.stet, which groups its errands. src/access.stet says who may see what. The page is in site/src/, and its Chinese is in site/catalogs/.
+
+## Limits
+- A visit that's marked done after its day can't be undone. After a slip, its errands have to be entered again.
+- An account's calls aren't limited, and each save adds to the server's memory and its log.
 
 ## What's proved
 The proofs are about the server's own code. They take Stet's word for the store, sign-in and the check for staff. They also rest on share/clock.stet, which turns a moment into Taiwan's day and time, and is only tested. What's said of a screen holds whenever it's sent, and that it's sent at all is only tested.
@@ -37,7 +41,7 @@ The proofs are about the server's own code. They take Stet's word for the store,
 **Claiming and changing**
 - Once a guest's new quiet hours or her rest are accepted, they're in her saved stay, and a claim is refused if what's saved covers its time. That removing some, or ending a rest, keeps the others is only tested.
 - A claim is accepted exactly when it has all of a suggestion's errands and a permitted time that suits them, up to two weeks ahead. It adds that one visit, in the caller's name, and changes nothing in any other room.
-- Taking an errand along and finishing a visit change just that visit, in just that way. Each is accepted when the rules allow it. That their exports find the right visit is only tested, as is handing one back.
+- Taking an errand along and finishing a visit change just that visit, in just that way. Each is accepted when the rules allow it. That their exports find the right visit is only tested, as is handing one back, and when the page shows the buttons that finish one.
 - None of those, nor setting quiet hours, leaves a claimed visit in quiet hours, a visit outside an errand's window, or an errand in two visits. Those rules are part of the saved types, so any other change is checked against them as it's made. They count a moved errand as a new one. That it's still brought just once, however often it's moved, is only tested.
 - Bringing a stay up to date, or setting its quiet hours, calls off just the claimed visits that quiet covers or has reached while they were late, and changes no other visit.
 - Adding, removing, retiming or stopping an errand loses no other. An errand can't be removed, moved, retimed or stopped while it's in a claimed visit. None is added or moved to a window that has closed, though a daily one can be retimed to one, and is then flagged for today. That their exports save the result is only tested, and so is that a move loses no other errand.
