@@ -1,5 +1,11 @@
 # Notes
 
+## Open questions
+- Should Earlier offer her first free time when the first possible one is busy? It does, so that
+  she can go from room to room. Leaving out busy times alone could empty the menu while she's free.
+- If a guest moves rooms between the showing of a round and its claim, should that refuse it? It
+  doesn't, since her visit could still be claimed alone. It's claimed in her new room.
+
 ## Rules that must always hold
 Visits
 - A suggested visit is within the window of every errand in it.
@@ -10,6 +16,10 @@ Visits
   it's coming.
 - An errand is flagged only if no permitted time is left for it.
 - A visit is claimed whole, by one person, in their own name. No errand is in two visits.
+- No claim gives one person two claimed visits for the same five minutes, even from two devices.
+- A round is claimed just as it was shown or not at all, and only with visits that she could have
+  claimed one by one.
+- No other choice of times would fit more of the considered visits into her round.
 - A claim is refused if quiet hours now cover the visit, however recently they were saved.
 - No claimed visit is ever left standing in quiet hours. The guest's rest wins.
 - While a room is quiet, nobody has a late visit standing for it, and its guest is never told that
@@ -24,8 +34,8 @@ Who may see and do what
   can, even if she asks them to. She can't enter or change errands, or claim a visit.
 - **Staff** see every room. They check guests in and out, can disable a guest's account, enter errands
   and claim visits. Only the person who claimed a visit can add to it, finish it or hand it back.
-- **A manager** can do what staff can, can hand back anyone's visit, and invites staff and gives
-  roles.
+- **A manager** can do what staff can, can hand back anyone's visit or day, and invites staff and
+  gives roles.
 - **Anyone else** sees only the sign-in form. Nobody can join without an invitation.
 - A room has at most one guest, and a guest has at most one room.
 - Nobody is both a guest and staff. A guest has to check out before she's given a role, and one of
@@ -37,7 +47,31 @@ Who may see and do what
   15:00. A time has passed once its five minutes are over.
 - An errand's window lies within one day. Quiet hours can run past midnight.
 - The suggested time is the latest possible, which is the earliest deadline among the visit's
-  errands. Whoever claims it can choose an earlier time that suits them all.
+  errands. Suggested times, flags and what guests are told to expect don't depend on who's busy.
+- A claimed visit takes up its holder's five minutes. One that's done, called off or handed back
+  doesn't. A claim for a time at which she's busy is refused, and names the room that she's due at.
+  Visits that were saved for the same time before that rule stay claimed, and work as any other.
+- A card's Claim button takes the latest time that suits the visit and at which she's free, and
+  shows it if it isn't the suggested one. Earlier has her first free time before that, and each free
+  quarter of an hour. If she has no free time for the visit, the card says so instead.
+- A round is planned on the board, for the shown day, from a first to a last room in the board's
+  order, and from one time until another. Both ends count, and a backwards choice is refused. The
+  form starts with all rooms, and the times that the windows of the soonest suggested visit allow.
+- A round considers each suggested visit in those rooms that could be claimed for some time in that
+  stretch, were she free. It never splits or regroups one. They're taken by their suggested times,
+  and then in room order, and each gets in if it and all those already in can have different times
+  in the stretch for which she could claim them alone. Then, in room order, and a room's earlier
+  visit first, each gets the earliest such time that still leaves times for the rest.
+- She sees the round in time order, and apart from it the visits that didn't fit, which stay
+  suggested and aren't flagged. If nothing fits, there's nothing to press. Looking reserves nothing,
+  and the plan keeps up with changes and the clock.
+- If any visit of a round could no longer be claimed alone, none is claimed, and the refusal names
+  such a room, as she was shown it, and says why. Once claimed they're ordinary visits, and when one
+  goes, the others keep their times.
+- From My round she can hand back all her visits that are still claimed for one day, after a
+  confirmation that gives their number. A manager can do that for anyone, on the board's Claimed
+  tab. Visits that are done or called off are untouched, and so is the "Don't knock" warning. If
+  those visits have changed since she was asked, none is handed back.
 - Errands can be entered up to two weeks ahead, and not for a window that has closed. A daily errand
   whose window has closed today begins tomorrow.
 - A new errand's form suggests the item's usual window, or the next two hours if that has closed on
