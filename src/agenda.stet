@@ -5,6 +5,7 @@ import ../share/items { Item }
 import ../share/window { Window }
 import ./account
 import ./agenda_promises as promises
+import ./busy { Diary }
 import ./errand { Errand }
 import ./planner { Plan }
 import ./state { State }
@@ -18,8 +19,9 @@ pub data DueErrand { key id: Text, day: Date, item: Item, window: Window, is_dai
 // A daily errand, on all of its days.
 pub data DailyErrand { key id: Text, item: Item, window: Window }
 
-// `earlier` has other times that would suit the whole visit.
-pub data Suggestion { at: Slot, errands: List<DueErrand>, earlier: List<Slot> }
+// `free_at` is the latest time that suits the whole visit and at which the viewer is free, and
+// `earlier` has some others.
+pub data Suggestion { at: Slot, errands: List<DueErrand>, free_at: Slot?, earlier: List<Slot> }
 
 // Why an errand has no permitted time.
 pub type Reason = quiet_hours | overdue
@@ -49,7 +51,12 @@ pub data Agenda {
   flags: List<Flag>,
 }
 
-pub fn of(db: State, viewer: Author, stay: Stay, day: Date, now: When) -> Agenda {
+// `diary` is the viewer's, for that day.
+pub fn of(db: State, viewer: Author, diary: Diary, stay: Stay, day: Date, now: When) -> Agenda {
+  claim every suggestion in result.suggestions {
+    promises.offers_free_times(suggestion, diary, stay, day, now)
+  }
+
   claim every suggestion in result.suggestions { promises.is_sound(suggestion, stay, day, now) }
   claim stay.needs_knocks(result.suggestions.size, day, now)
   claim every shown in result.flags { promises.is_deserved(shown, stay, now) }
@@ -61,7 +68,7 @@ pub fn of(db: State, viewer: Author, stay: Stay, day: Date, now: When) -> Agenda
   plan = stay.plan(day, now)
   left_over = if day == now.day { left_from_earlier_days(stay, day) } else { [] }
   listed = stay.visits.filter(visit => is_listed(visit, day, now.day))
-  suggestions = plan.suggestions.map(it => suggest(stay, it, day, now))
+  suggestions = plan.suggestions.map(it => suggest(stay, it, diary, day, now))
   visits = listed.map(visit => describe(db, viewer, stay, visit, plan, day))
   flags = left_over + plan.flagged.map(errand => flag(due(stay, errand, day), now))
 
@@ -104,15 +111,25 @@ pub fn of(db: State, viewer: Author, stay: Stay, day: Date, now: When) -> Agenda
   }
 }
 
-fn suggest(stay: Stay, planned: planner.Suggestion, day: Date, now: When) -> Suggestion {
+fn suggest(
+  stay: Stay,
+  planned: planner.Suggestion,
+  diary: Diary,
+  day: Date,
+  now: When,
+) -> Suggestion {
   proved require stay.plan(day, now).suggestions.has(planned)
   claim promises.is_sound(result, stay, day, now)
+  claim promises.offers_free_times(result, diary, stay, day, now)
   claim every errand in planned.errands { promises.is_among(errand, result.errands, day) }
 
+  free = stay.times_for(planned.errands, day, now).filter(slot => diary.is_free(slot))
+  free_at = free.max()
   Suggestion {
     at: planned.at,
     errands: planned.errands.map(errand => due(stay, errand, day)),
-    earlier: earlier_times(stay, planned, day, now),
+    free_at,
+    earlier: shortlist(free.filter(slot => slot != free_at)),
   }
 }
 
@@ -189,11 +206,7 @@ fn left_from_earlier_days(stay: Stay, today: Date) -> List<Flag> {
   left.map(entry => Flag { errand: due(stay, entry.errand, entry.first_day), reason: :overdue })
 }
 
-// The first possible time and each quarter of an hour after it, which keeps the menu short.
-fn earlier_times(stay: Stay, suggestion: planner.Suggestion, day: Date, now: When) -> List<Slot> {
-  possible = stay.permitted_slots(day, now).filter(slot => {
-    slot < suggestion.at and suggestion.errands.all(errand => errand.window.has(slot))
-  })
-
-  possible.filter(slot => slot == possible.first() or slot % (clock.slots_per_hour / 4) == 0)
+// The first time and each quarter of an hour after it, which keeps the menu short.
+fn shortlist(times: [Slot]) -> List<Slot> {
+  times.filter(slot => slot == times.first() or slot % (clock.slots_per_hour / 4) == 0)
 }

@@ -3,6 +3,7 @@
 import time { Date }
 import ../share/clock { Slot, When }
 import ./agenda { Agenda, ClaimedVisit, DueErrand, Flag, Suggestion }
+import ./busy { Diary }
 import ./claiming
 import ./errand { Errand }
 import ./stay { Stay }
@@ -34,12 +35,33 @@ spec fn is_waiting(shown: DueErrand, stay: Stay) -> Bool {
 pub spec fn is_sound(suggestion: Suggestion, stay: Stay, day: Date, now: When) -> Bool {
   (every errand in suggestion.errands { errand.day == day and is_waiting(errand, stay) })
     and is_good_time(suggestion.at, suggestion, stay, day, now)
+    and (if suggestion.free_at is some(slot) { is_good_time(slot, suggestion, stay, day, now) })
     and every slot in suggestion.earlier {
-      slot < suggestion.at and is_good_time(slot, suggestion, stay, day, now)
+      suggestion.free_at is some(latest)
+        and slot < latest
+        and is_good_time(slot, suggestion, stay, day, now)
     }
 }
 
-// A knock then would wake nobody and suit every errand, and a claim for it would be accepted.
+// She's free at each time that she's offered, and at no good time that's later than `free_at`.
+pub spec fn offers_free_times(
+  suggestion: Suggestion,
+  diary: Diary,
+  stay: Stay,
+  day: Date,
+  now: When,
+) -> Bool {
+  (if suggestion.free_at is some(slot) { diary.is_free(slot) })
+    and (every slot in suggestion.earlier { diary.is_free(slot) })
+    and every slot: Slot {
+      if diary.is_free(slot) and is_good_time(slot, suggestion, stay, day, now) {
+        suggestion.free_at is some(latest) and slot <= latest
+      }
+    }
+}
+
+// A knock then would wake nobody and suit every errand, and a claim for it would be accepted from
+// anyone who is free.
 spec fn is_good_time(slot: Slot, suggestion: Suggestion, stay: Stay, day: Date, now: When) -> Bool {
   when = When { day, slot }
   not stay.quiet.covers(when)

@@ -5,6 +5,7 @@ import ../share/clock { When }
 import ./access
 import ./agenda { Agenda, ClaimedVisit, DailyErrand }
 import ./agenda_promises as promises
+import ./busy
 import ./roles { Role }
 import ./rooms { Room }
 import ./state { State }
@@ -36,19 +37,29 @@ export query show(staff: Staff, db: State, now: Now, day: Date?) -> Board {
   }
 
   present = clock.at(now)
-  board_of(db, staff, access.all_stays(db, staff, present), day, present)
+  stays = access.all_stays(db, staff, present)
+  board_of(db, staff, stays, stays, day, present)
 }
 
-fn board_of(db: State, staff: Staff, stays: [(Text, Stay)], asked: Date?, now: When) -> Board {
+// It shows just `stays`, but the viewer may be busy in any of `all_stays`.
+fn board_of(
+  db: State,
+  staff: Staff,
+  stays: [(Text, Stay)],
+  all_stays: [(Text, Stay)],
+  asked: Date?,
+  now: When,
+) -> Board {
   claim result.now == now and result.rooms.size == stays.size
   claim every i, shown in result.rooms {
     shown.room.guest_id == stays[i].0 and shows_stay(shown, stays[i].1, result.day, now)
   }
 
   day = nearest_planned(asked, now.day)
+  diary = busy.diary(all_stays, staff.id, day)
   room_days = stays.map(((guest_id, stay)) => RoomDay {
     room: rooms.describe(db, guest_id, stay),
-    agenda: agenda.of(db, access.author(staff), stay, day, now),
+    agenda: agenda.of(db, access.author(staff), diary, stay, day, now),
   })
 
   Board { now, day, rooms: room_days }
@@ -147,7 +158,14 @@ export query one_room(staff: Staff, db: State, now: Now, guest_id: Text, day: Da
   stay = access.stay(db, staff, guest_id, present)
   daily = stay.entries.filter(entry => entry.is_daily).map(entry => agenda.daily(entry.errand))
   RoomDetail {
-    board: board_of(db, staff, [(guest_id, stay)], day, present),
+    board: board_of(
+      db,
+      staff,
+      [(guest_id, stay)],
+      access.all_stays(db, staff, present),
+      day,
+      present,
+    ),
     daily: daily.sorted_by(errand => errand.window.earliest),
   }
 }

@@ -75,6 +75,10 @@ fn Model.call_off(edit self) {
   }
 }
 
+fn Model.is_busy(self, staff: Which, time: Int) -> Bool {
+  @visits.any(it => it.staff == staff and it.at == time and it.state.status is :claimed)
+}
+
 data Cast { staff: List<TestClient>, guests: List<TestClient>, guest_ids: List<Text> }
 
 fn Model.act(edit self, step: Step, cast: Cast) {
@@ -130,7 +134,8 @@ fn Model.act(edit self, step: Step, cast: Cast) {
   }
 }
 
-// Enters an errand whose window closes at `due`, and claims that day's first suggestion.
+// Enters an errand whose window closes at `due`, and claims that day's first suggestion for the
+// latest time at which she's free.
 fn Model.claim_errand(edit self, step: Step, due: Int, staff: TestClient, guest_id: Str) {
   (day, day_start) = (day_of(due), due - due % midnight)
   (from, until) = (on_the_clock(max(@now, day_start)), on_the_clock(due))
@@ -139,9 +144,22 @@ fn Model.claim_errand(edit self, step: Step, due: Int, staff: TestClient, guest_
 
   suggestion = room_day(staff, guest_id, day).agenda.suggestions.first() else return
   proposal = Proposal { guest_id, day, errand_ids: suggestion.errands.map(it => it.id) }
-  staff.send(Server.visits.claim_visit(Seen.of(proposal), suggestion.at))
-  at = day_start + suggestion.at
-  expect at >= @now and not @rooms[step.room].is_quiet(at)
+  opens = suggestion.errands.map(it => it.window.earliest).max() else panic("it has an errand")
+  var free_at: Int? = none
+  for time in max(@now, day_start + opens)..=day_start + suggestion.at {
+    if not @rooms[step.room].is_quiet(time) and not @is_busy(step.staff, time) { free_at = time }
+  }
+
+  expect suggestion.free_at.map(slot => day_start + slot) == free_at
+  suggested = day_start + suggestion.at
+  expect suggested >= @now and not @rooms[step.room].is_quiet(suggested)
+  if @is_busy(step.staff, suggested) {
+    expect staff.send(Server.visits.claim_visit(Seen.of(proposal), suggestion.at)) fails e
+      and e.message.starts_with("You're already due")
+  }
+
+  at = free_at else return
+  staff.send(Server.visits.claim_visit(Seen.of(proposal), at - day_start))
 
   ids = staff.send(Server.board.my_round()).stops.map(stop => stop.visit.state.id)
   id = ids.first_where(it => not @visits.any(known => known.state.id == it))

@@ -64,6 +64,17 @@ pub fn enter(
   staff.send(Server.errands.add(guests, item, day, clock_time(earliest), clock_time(latest), false))
 }
 
+pub data Occupant { guest: TestClient, id: Text }
+
+// Fills the rooms from 301 to `last`. Each has only lunch, from 11:30 to 12:30.
+pub fn lunch_rooms(staff: TestClient, last: Int) -> List<Occupant> {
+  List.filled_by(last - 300, i => {
+    (guest, id) = checked_in(staff, "guest-{301 + i}", "{301 + i}")
+    enter(staff, id, :lunch, "11:30", "12:30")
+    Occupant { guest, id }
+  })
+}
+
 pub fn room_day(staff: TestClient, guest_id: Str, day: Date = today) -> RoomDay {
   shown = staff.send(Server.board.show(day))
   shown.rooms.first_where(it => it.room.guest_id == guest_id) else panic("she isn't checked in")
@@ -72,8 +83,27 @@ pub fn room_day(staff: TestClient, guest_id: Str, day: Date = today) -> RoomDay 
 // The call that claims the room's first suggested visit that day, as it stands now.
 pub fn claiming_next(staff: TestClient, guest_id: Str, day: Date = today) -> ExportCall<()> {
   suggestion = copy room_day(staff, guest_id, day).agenda.suggestions[0]
+  claiming_for(guest_id, day, suggestion, suggestion.free_at else panic("she has no free time"))
+}
+
+// The same, for a time that its card may not offer.
+pub fn claiming_at(
+  staff: TestClient,
+  guest_id: Str,
+  at: Literal,
+  day: Date = today,
+) -> ExportCall<()> {
+  claiming_for(guest_id, day, room_day(staff, guest_id, day).agenda.suggestions[0], clock.slot(at))
+}
+
+fn claiming_for(
+  guest_id: Str,
+  day: Date,
+  suggestion: agenda.Suggestion,
+  at: clock.Slot,
+) -> ExportCall<()> {
   proposal = Proposal { guest_id, day, errand_ids: suggestion.errands.map(it => it.id) }
-  Server.visits.claim_visit(Seen.of(proposal), suggestion.at)
+  Server.visits.claim_visit(Seen.of(proposal), at)
 }
 
 // Returns the room's first claimed visit that day, as a screen would pass it.

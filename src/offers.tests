@@ -2,6 +2,7 @@
 import test_tabs { BrowserTab, css, role }
 import time { Date }
 import server/scenarios { TestClient, wait }
+import ../share/clock
 import ./board { listed_visits }
 import ./center {
   at_dawn, checked_in, claiming_next, enter, hired, set_quiet, today, tomorrow, wait_until,
@@ -121,14 +122,15 @@ test "the notice names each of today's rooms once, and doesn't hide the warning"
       if room == "305" { set_quiet(guest, "11:00", "13:00") }
     }
 
+    // She has 301 at 12:00, and so 302 at 11:55.
     tab = mei.open_tab("/board")
     expect tab.texts(css(".called-off-notice, .offers-notice")) == [
       "Don't knock at room 305: a visit of yours was called off for quiet hours.",
-      "There's more to take along to rooms 301 and 302. See My round.",
+      "There's more to take along to rooms 302 and 301. See My round.",
     ]
     expect tab.texts(css(".flags h2, .offers h2"))
       == ["1 errand has no permitted time", "3 errands are waiting to be taken along"]
-    expect tab.texts(css(".offers li > a")) == ["Room 301", "Room 301", "Room 302"]
+    expect tab.texts(css(".offers li > a")) == ["Room 302", "Room 301", "Room 301"]
     tab.click("Day after")
     expect tab.texts(css(".offers li > a")) == ["Room 303"]
   })
@@ -156,13 +158,27 @@ const numbers: [Str] = ["301", "302"]
 const names: [Str] = ["Mei", "Yu"]
 const days: [Date] = [today, tomorrow]
 const times: [Literal] = ["12:00", "18:00"]
+const early_times: [Literal] = ["11:55", "17:55"]
 
 // A visit with tea, to which `offers` errands of water are then offered.
-data Booked { room: Which, staff: Which, day: Which, time: Which, offers: Few }
+data Booked { room: Which, staff: Which, day: Which, time: Which, is_early: Bool, offers: Few }
 type Bookings = List<Booked> where 3 <= it.size <= 8
 
+fn Booked.at(self) -> Literal {
+  if @is_early { early_times[@time] } else { times[@time] }
+}
+
+// Whoever has both rooms at one time goes to 302 five minutes early.
+fn kept_apart(booked: [Booked]) -> List<Booked> {
+  booked.map(it => {
+    alike =
+      booked.count(other => (other.staff, other.day, other.time) == (it.staff, it.day, it.time))
+    Booked { ..it, is_early: it.room == 1 and alike > 1 }
+  })
+}
+
 fn Booked.book(self, staff: TestClient, guest_id: Str) {
-  (day, at) = (days[@day], times[@time])
+  (day, at) = (days[@day], @at())
   enter(staff, guest_id, :tea, at, at, day: day)
   staff.send(claiming_next(staff, guest_id, day))
   for _ in 0..@offers { enter(staff, guest_id, :water, at, at, day: day) }
@@ -186,8 +202,8 @@ fn expect_own_offers(tab: BrowserTab, own_today: [Booked]) {
 }
 
 fn lines_for(viewer: Which, visits: [Booked]) -> List<Text> {
-  visits.sorted_by(it => (it.time, it.room)).flat_map(it => {
-    (at, holder) = (times[it.time], names[it.staff])
+  visits.sorted_by(it => (clock.slot(it.at()), it.room)).flat_map(it => {
+    (at, holder) = (it.at(), names[it.staff])
     errand = "Room {numbers[it.room]} Drinking water {at}–{at}"
     buttons = if it.staff == viewer { "Take along Change time" } else { "Change time" }
     List.filled(it.offers, "{errand} Waiting for {holder} at {at} {buttons}")
@@ -207,7 +223,7 @@ test "all the staff see each offer, and its holder is told of today's" (
   is_302_quiet_at_six: Bool,
 ) {
   set_time_limit(10m)
-  booked = Map.of(drawn, it => ((it.room, it.day, it.time), it)).values()
+  booked = kept_apart(Map.of(drawn, it => ((it.room, it.day, it.time), it)).values())
   var standing = booked.filter(it => not (is_302_quiet_at_six and it.room == 1 and it.time == 1))
   for edit it in standing {
     is_late = is_afternoon and it.day == 0 and it.time == 0

@@ -72,7 +72,7 @@ fn call_for(press: Press, staff: TestClient, guest_id: Str) -> ExportCall<()>? {
       proposal = Proposal { guest_id, day, errand_ids: suggestion.errands.map(it => it.id) }
       Server.visits.claim_visit(
         Seen.of(proposal),
-        suggestion.earlier.get(press.which) else suggestion.at,
+        suggestion.earlier.get(press.which) else try suggestion.free_at,
       )
     }
     :take_along => {

@@ -4,10 +4,11 @@ import server/members
 import server/private_rows { Private }
 import server/saved_state
 import server/store
-import ../share/clock
+import ../share/clock { When }
 import ./roles { Role }
 import ./stay { Stay }
 import ./stay_rules { Author }
+import ./visit { Visit }
 
 // A form shows the message that follows each `where`.
 pub type UserName = Text
@@ -25,6 +26,12 @@ pub State is store.Tables
 
 // For claims: a guest's stay as it's saved, or an empty one if she has none.
 pub spec fn State.saved_stay(self, guest_id: Str) -> Stay { opened(@stays.row(guest_id)) }
+
+// For claims: whether that person is due at some room then. For a time that's still to come, the
+// saved rows are enough to tell, since none of those visits is late.
+pub spec fn State.is_busy(self, staff_id: Str, when: When) -> Bool {
+  any guest_id: Text { @saved_stay(guest_id).expects(staff_id, when) }
+}
 
 pub fn State.save_stay(edit self, guest_id: Str, take stay: Stay) {
   claim identical(@saved_stay(guest_id), old stay)
@@ -134,7 +141,28 @@ pub State is saved_state.Stored {
     kept_windows =
       tx.keeps_rule("no visit is marked done before its windows have opened", only_once_open)
     proved require kept_windows
+
+    // This looks only at new claims, since an earlier release saved visits for the same time.
+    one_at_a_time = stays.all_changes(before.stays, (guest_id, old_stay, new_stay) => {
+      claimed = stay_rules.new_claims(opened(old_stay), opened(new_stay))
+      claimed.all(visit => has_its_time_alone(after, guest_id, visit))
+    })
+
+    kept_apart = tx.keeps_rule("no claim is for a time when its holder is busy", one_at_a_time)
+    proved require kept_apart
   }
+}
+
+// This is only for the rules. It's asked for each visit of a round, so it copies no stay.
+fn has_its_time_alone(state: State, guest_id: Str, visit: Visit) -> Bool {
+  state.stays.all().all(row => {
+    stored = row.value()
+    stay = stored.read(private_rows.read_as(stored.owner)) else panic("its owner can read it")
+    stay.visits.all(other => {
+      not other.occupies(visit.staff_id, visit.when)
+        or (row.key() == guest_id and other.id == visit.id)
+    })
+  })
 }
 
 // This is only for the rules. They compare a new stay with an empty one, so that it can't arrive

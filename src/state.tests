@@ -3,6 +3,8 @@
 
 import ../share/clock
 import ./claiming
+import ./errand { Errand }
+import ./visit { Status }
 import ./quiet { monday, on, period, Quiet }
 import ./stay { entry, sample_stay }
 
@@ -151,6 +153,28 @@ test "a visit that an earlier release saved as done too soon stays done, and hol
   moved = Stay { ..claiming.as_of(saved, on(monday, "08:00")), room: "302" }
   expect moved.visits == saved.visits
   expect is_allowed("yu", :staff, current => current.save_stay("ann", moved), saved: saved)
+}
+
+// Bo's room is like Ann's, but nobody has claimed its visit.
+fn may_claim_for_bo(staff_id: Str, at: Literal, anns: Status = :claimed) -> Bool {
+  var saved = anns_stay(), bos = Stay { ..sample_stay(), room: "302" }
+  saved.visits[0].status = anns
+  now = on(monday, "08:00")
+  claiming.claim_visit(edit bos, "2", staff_id, on(monday, at), ["lunch", "linens"], now)
+  is_allowed(staff_id, :staff, current => current.save_stay("bo", bos), saved: saved)
+}
+
+test "no change claims a visit for a time when its holder is due at another room" {
+  expect not may_claim_for_bo("mei", "12:00")
+  expect may_claim_for_bo("yu", "12:00") and may_claim_for_bo("mei", each("11:55", "12:05"))
+  expect may_claim_for_bo("mei", "12:00", anns: each(:done, :called_off))
+}
+
+test "no change gives someone two visits to one room at the same time" {
+  errands: List<Errand> = [entry(:towels, "09:00", "18:00").errand]
+  at: Literal = each("12:00", "12:05")
+  second = Visit { id: "2", when: on(monday, at), errands, staff_id: "mei" }
+  expect who_may(stay => stay.visits.push(second)).is_empty() == (at == "12:00")
 }
 
 test "a room can't be saved with two guests" {

@@ -92,8 +92,27 @@ pub fn Stay.permitted_slots(self, day: Date, now: When) -> List<Slot> {
   slots
 }
 
+// The permitted times that suit all of these errands, soonest first.
+pub fn Stay.times_for(self, errands: [Errand], day: Date, now: When) -> List<Slot> {
+  claim every slot: Slot {
+    result.has(slot)
+      == (@permits(When { day, slot }, now) and every errand in errands { errand.window.has(slot) })
+  }
+
+  @permitted_slots(day, now).filter(slot => errands.all(errand => errand.window.has(slot)))
+}
+
 pub fn Stay.is_expecting_a_visit(self, when: When) -> Bool {
   @visits.any(visit => visit.status is :claimed and visit.when == when)
+}
+
+// Whether that person is due at this room then.
+pub fn Stay.expects(self, staff_id: Str, when: When) -> Bool {
+  claim result == any visit in @visits {
+    visit.status is :claimed and visit.staff_id == staff_id and visit.when == when
+  }
+
+  @visits.any(visit => visit.occupies(staff_id, when))
 }
 
 pub spec fn Stay.has_time_for(self, errand: Errand, day: Date, now: When) -> Bool {

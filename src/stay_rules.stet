@@ -79,6 +79,14 @@ pub fn claims_only_ahead(saved: Stay, after: Stay, now: When) -> Bool {
   )
 }
 
+// The visits that a change has claimed, or has given another time or holder.
+pub fn new_claims(saved: Stay, after: Stay) -> List<Visit> {
+  after.visits.filter(visit => {
+    visit.status is :claimed
+      and not saved.visits.any(it => it.occupies(visit.staff_id, visit.when) and it.id == visit.id)
+  })
+}
+
 // Whether all the windows have opened in each done visit that's new or changed.
 pub fn finishes_only_once_open(saved: Stay, after: Stay, now: When) -> Bool {
   after.visits.all(visit => {

@@ -26,6 +26,11 @@ pub fn Visit.holds(self, errand_id: Str, day: Date) -> Bool {
   @status is not :called_off and @when.day == day and @errands.any(errand => errand.id == errand_id)
 }
 
+// Whether this visit takes up those five minutes of that person's.
+pub fn Visit.occupies(self, staff_id: Str, when: When) -> Bool {
+  @status is :claimed and @when == when and @staff_id == staff_id
+}
+
 pub fn Visit.clashes_with(self, other: Visit) -> Bool {
   @status is not :called_off and @errands.any(errand => other.holds(errand.id, @when.day))
 }

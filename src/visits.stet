@@ -5,6 +5,7 @@ import server/backend { Staff, Tx }
 import ../share/clock { Slot, When }
 import ./access
 import ./agenda { VisitState }
+import ./busy
 import ./claiming
 import ./state { State }
 
@@ -27,7 +28,8 @@ export mutation claim_visit(
   claim succeeds
     == ((old db).stays.row(proposal.guest_id) is not none
       and not (clock.last_planned_day(present.day) < proposal.day)
-      and claiming.is_good_claim(was, when, proposal.errand_ids, present))
+      and claiming.is_good_claim(was, when, proposal.errand_ids, present)
+      and not (old db).is_busy((old tx).user_id, when))
   claim if succeeds {
     db.saved_stay(proposal.guest_id).visits.last() is some(saved)
       and db.saved_stay(proposal.guest_id).visits == was.visits + [saved]
@@ -47,6 +49,12 @@ export mutation claim_visit(
 
   var stay = access.stay(db, staff, guest_id, now)
   claiming.claim_visit(edit stay, tx.new_id(), tx.user_id, When { day, slot: at }, errand_ids, now)
+  if busy.diary(access.all_stays(db, staff, now), tx.user_id, day).room_at(at) is some(room) {
+    fail calls.invalid(`You're already due at room {room} at {time}.`)
+      .with_value("room", room)
+      .with_value("time", clock.text(at))
+  }
+
   db.save_stay(guest_id, stay)
 }
 

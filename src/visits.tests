@@ -163,7 +163,7 @@ test "someone claims visits, loads the trolley, and finishes one" with test_tabs
     )
     tab = mei.open_tab("/board")
     tab.click("Claim room 301 at 12:30")
-    tab.click("Claim room 302 earlier than 12:30")
+    tab.click("Claim room 302 earlier than 12:25")
     expect tab.texts(role(:menuitem))
       == ["11:30", "11:45", "12:00", "12:15"].map(at => "Claim for {at}")
     tab.click("Claim for 12:00")

@@ -206,6 +206,7 @@
   "site/src/suggestion_card.Say.earlier: Earlier": "提早",
   "site/src/suggestion_card.Say.earlier_named: Claim room {room} earlier than {time}": "認領 {room} 房，並提早到 {time} 之前",
   "site/src/suggestion_card.Say.claim_for: Claim for {time}": "認領 {time}",
+  "site/src/suggestion_card.Say.no_free_time: You have no free time for this visit.": "您沒有空檔可以安排這次到房。",
   "site/src/timing_fields.Say.day: Day": "日期",
   "site/src/timing_fields.Say.earliest: Earliest": "最早",
   "site/src/timing_fields.Say.latest: Latest": "最晚",
@@ -354,6 +355,7 @@
   "text: Those errands have been claimed again since.": "這些事項後來已被重新認領。",
   "text: You aren't allowed to do that.": "您沒有權限這麼做。",
   "text: You aren't checked in to a room.": "您目前沒有入住任何房間。",
+  "text: You're already due at room {room} at {time}.": "您在 {time} 已經要去 {room} 房。",
   "text: You can have up to eight periods of quiet hours. Remove one first.": "勿擾時段最多八個，請先移除一個。",
   "text: You don't have enough storage left for that.": "您剩餘的儲存空間不足。",
   "text: You sign in with your organization's account, so you can't add another way to sign in.": "您使用機構帳號登入，無法新增其他登入方式。"

@@ -18,6 +18,7 @@ table Say                               | text: Literal? {
   earlier                               | `Earlier`
   earlier_named(room: Text, time: Text) | `Claim room {room} earlier than {time}`
   claim_for(time: Text)                 | `Claim for {time}`
+  no_free_time | `You have no free time for this visit.`
 }
 
 Say is translated
@@ -26,7 +27,6 @@ pub view SuggestionCard(room: Room, day: Date, suggestion: Suggestion) {
   live errand_ids = suggestion.errands.map(errand => errand.id)
   live decision =
     calls.deciding_on(Proposal { guest_id: room.guest_id, day, errand_ids: @errand_ids })
-  live at = clock.text(suggestion.at)
 
   fn claim_for(slot: Slot) {
     confirmation = say(:claimed(room.number, clock.text(slot)))
@@ -37,27 +37,32 @@ pub view SuggestionCard(room: Room, day: Date, suggestion: Suggestion) {
   <li class="visit card">
     <Heading room={room} at={suggestion.at}/>
     <div class="visit-buttons">
-      if not suggestion.earlier.is_empty() {
-        <menus.Menu
-          class="ghost"
-          popup_class="time-menu"
-          aria-label={say(:earlier_named(room.number, @at))}
+      if suggestion.free_at is some(free_at) {
+        at = clock.text(free_at)
+        if not suggestion.earlier.is_empty() {
+          <menus.Menu
+            class="ghost"
+            popup_class="time-menu"
+            aria-label={say(:earlier_named(room.number, at))}
+          >
+            view label() { {say(:earlier)} <Icon name={icons.chevron_down}/> }
+            for slot in suggestion.earlier key slot {
+              <menus.MenuItem on.click={await claim_for(slot)}>
+                {say(:claim_for(clock.text(slot)))}
+              </menus.MenuItem>
+            }
+          </menus.Menu>
+        }
+        <button
+          class="main-step"
+          aria-label={say(:claim_named(room.number, at))}
+          on.click={await claim_for(free_at)}
         >
-          view label() { {say(:earlier)} <Icon name={icons.chevron_down}/> }
-          for slot in suggestion.earlier key slot {
-            <menus.MenuItem on.click={await claim_for(slot)}>
-              {say(:claim_for(clock.text(slot)))}
-            </menus.MenuItem>
-          }
-        </menus.Menu>
+          {say(if free_at == suggestion.at { :claim_visit } else { :claim_for(at) })}
+        </button>
+      } else {
+        <small class="muted">{say(:no_free_time)}</small>
       }
-      <button
-        class="main-step"
-        aria-label={say(:claim_named(room.number, @at))}
-        on.click={await claim_for(suggestion.at)}
-      >
-        {say(:claim_visit)}
-      </button>
     </div>
     <ErrandList errands={suggestion.errands}/>
   </li>
