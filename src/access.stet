@@ -5,6 +5,7 @@ import calls
 import server/backend { Staff, Tx, User }
 import server/private_rows { Private }
 import ../share/clock { When }
+import ../share/room_order
 import ./claiming
 import ./roles
 import ./state { State }
@@ -61,9 +62,7 @@ pub fn all_stays(db: State, staff: Staff, now: When) -> List<(Text, Stay)> {
   }
 
   stays = db.stays.all().map(row => (row.key(), open_as_staff(staff, row.value(), now)))
-
-  // Shorter numbers go first, so that 901 is before 1001.
-  stays.sorted_by(((_, it)) => (it.room.size, it.room[..]))
+  stays.sorted_by(((_, it)) => room_order.key(it.room))
 }
 
 pub fn author(staff: Staff) -> Author { Author { id: staff.id, role: roles.with_rank(staff.role) } }

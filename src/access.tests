@@ -16,6 +16,7 @@ import ./my_room
 import ./people { id_of, invited }
 import ./roles { Role }
 import ./rooms
+import ./round_plan { planned, stretch_of }
 import ./visits { Proposal }
 
 // This fails if a user can see or change what's another's, or use what's only for staff. It finds
@@ -126,6 +127,9 @@ fn try_timed_calls(outsider: TestClient, guest_id: Str) {
   for call in staff_calls {
     expect outsider.send(call) fails e and e.kind is :forbidden | :signed_out
   }
+
+  whole_day = stretch_of(from: "00:00", until: "23:55")
+  expect planned(outsider, whole_day) fails e and e.kind is :forbidden | :signed_out
 }
 
 // List what a lower role may use after `except`, so that a route that's added later is refused too.
@@ -151,7 +155,7 @@ fn set_up_users(name: Str) -> Customer {
     staff: [copy manager, copy clerk],  // They may see every guest's data.
     staff_only: [
       "/_calls/board/*", "/_calls/errands/*", "/_calls/people/*", "/_calls/rooms/*",
-      "/_calls/visits/*",
+      "/_calls/round_plan/*", "/_calls/visits/*",
     ],
     refused: [(signed_out, "/_calls/account/me"), (clerk, only_for_managers)],
     leavers: [(leaver, manager.new_call(Server.people.set_disabled(leaver_id, true)))],

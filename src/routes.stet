@@ -9,6 +9,7 @@ import ./my_room
 import ./people
 import ./reset
 import ./rooms
+import ./round_plan
 import ./state { database }
 import ./visits
 
@@ -28,6 +29,7 @@ pub fn add(edit router: backend.Router) {
   people.add_routes(edit router)
   reset.add_routes(edit router)
   rooms.add_routes(edit router)
+  round_plan.add_routes(edit router)
   visits.add_routes(edit router)
   backend.add_sign_out(edit router, database)
   router.background(() => account_mail.send_links(database))

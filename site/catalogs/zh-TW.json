@@ -307,6 +307,7 @@
   "text: A password has to be 1 to 4,096 bytes.": "密碼長度須為 1 至 4,096 個位元組。",
   "text: A service that this site needs isn't available. Please try again.": "網站所需的服務暫時無法使用，請再試一次。",
   "text: A visit needs an errand.": "到房至少要有一個事項。",
+  "text: A round can't end before it starts.": "行程的結束時間不能早於開始時間。",
   "text: Check this guest out of her room first.": "請先為這位住客辦理退房。",
   "text: Choose at least one room.": "請至少選擇一間房。",
   "text: Errands can be entered up to two weeks ahead.": "事項最多只能提前兩週登錄。",
@@ -344,6 +345,7 @@
   "text: That visit's errands have changed. Please look at it again.": "這次到房的事項有變動，請重新確認。",
   "text: The guest's quiet hours now cover {time}, so nobody can knock then.": "住客已將 {time} 設為勿擾，那時不能敲門。",
   "text: The latest time can't be before the earliest.": "最晚時間不能早於最早時間。",
+  "text: The last room can't be before the first.": "最後一間房不能排在第一間房之前。",
   "text: The password is too long. It can be at most {count} bytes.": "密碼太長，最多 {count} 個位元組。",
   "text: The password is too long. It can have at most {count} characters.": "密碼太長，最多 {count} 個字元。",
   "text: The password is too short. It needs at least {count} characters.": "密碼太短，至少需要 {count} 個字元。",
