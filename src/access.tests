@@ -16,6 +16,7 @@ import ./my_room
 import ./people { id_of, invited }
 import ./roles { Role }
 import ./rooms
+import ./round_claims { claiming_round }
 import ./round_plan { planned, stretch_of }
 import ./visits { Proposal }
 
@@ -189,6 +190,7 @@ type StaffChange =
   | retime_daily
   | stop_daily
   | claim_visit
+  | claim_round
   | take_along
   | finish
   | hand_back
@@ -208,6 +210,7 @@ fn prepared(change: StaffChange, clerk: TestClient, guest_id: Str) -> ExportCall
     :retime_daily => Server.errands.retime_daily(guest_id, daily, from, until)
     :stop_daily => Server.errands.stop_daily(guest_id, daily)
     :claim_visit => claiming_next(clerk, guest_id)
+    :claim_round => claiming_round(planned(clerk))
     :take_along => {
       enter(clerk, guest_id, :water, "08:00", "09:00")
       visit = copy room_day(clerk, guest_id).agenda.visits[0]

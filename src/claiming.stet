@@ -6,6 +6,7 @@
 import calls
 import ../share/clock { When }
 import ./errand { Listing }
+import ./obstacle { Obstacle }
 import ./quiet { Quiet }
 import ./stay { Stay }
 import ./visit { Visit }
@@ -57,32 +58,24 @@ pub fn claim_visit(
 
   claim differ_only_in_visits(old stay, stay)
 
-  if errand_ids.is_empty() { fail calls.invalid("A visit needs an errand.") }
+  if errand_ids.is_empty() { fail Obstacle.no_errands }
   check_may_knock(stay, when, now)
-  if errand_ids.any(errand_id => stay.is_held(errand_id, when.day)) {
-    fail calls.invalid("Someone has just claimed that visit.")
-  }
+  if errand_ids.any(errand_id => stay.is_held(errand_id, when.day)) { fail Obstacle.taken }
 
   suggestions = stay.plan(when.day, now).suggestions
   matching = suggestions.filter(it => it.errands.map(errand => errand.id) == errand_ids)
-  if matching.is_empty() {
-    fail calls.invalid("That visit's errands have changed. Please look at it again.")
-  }
+  if matching.is_empty() { fail Obstacle.errands_changed }
 
   suggestion = matching.first_where(it => it.errands.all(errand => errand.window.has(when.slot)))
-    else fail calls.invalid("That time is outside the window of one of the errands.")
+    else fail Obstacle.outside_window
 
   // allow(slow-guard): a stay lasts a few weeks, so it has few visits.
   stay.visits.push(Visit { id, when, errands: suggestion.errands, staff_id })
 }
 
 fn check_may_knock(stay: Stay, when: When, now: When) {
-  if stay.quiet.covers(when) {
-    fail calls.invalid(`The guest's quiet hours now cover {time}, so nobody can knock then.`)
-      .with_value("time", clock.text(when.slot))
-  }
-
-  if when < now { fail calls.invalid("That time has passed.") }
+  if stay.quiet.covers(when) { fail Obstacle.quiet(when.slot) }
+  if when < now { fail Obstacle.passed }
 }
 
 // Whether that errand is waiting on the visit's day, and its window has the visit's time.
@@ -121,12 +114,10 @@ pub fn take_along(edit stay: Stay, position: Int, errand_id: Str, now: When) {
 
   var visit = copy stay.visits[position]
   if visit.status is not :claimed { fail calls.invalid("That visit is no longer going ahead.") }
-  check_may_knock(stay, visit.when, now)
+  check_may_knock(stay, visit.when, now) catch obstacle { fail obstacle.refusal() }
   errand = stay.waiting_on(visit.when.day).first_where(it => it.id == errand_id)
     else fail calls.invalid("That errand is no longer waiting.")
-  if not errand.window.has(visit.when.slot) {
-    fail calls.invalid("That time is outside the window of one of the errands.")
-  }
+  if not errand.window.has(visit.when.slot) { fail Obstacle.outside_window.refusal() }
 
   visit.errands.push(errand)
 

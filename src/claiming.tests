@@ -28,17 +28,17 @@ test "a claimed visit leaves that day's plan, and can't be claimed again" {
   expect suggested(stay, monday, morning).is_empty()
   expect suggested(stay, tuesday, morning) == ["12:30 lunch"]
   expect claim_both(edit stay, "12:30") fails e
-    and e.message == "Someone has just claimed that visit."
+    and e.refusal().message == "Someone has just claimed that visit."
 }
 
 test "a claim has to be whole, in every window, and not in the past" {
   var stay = sample_stay()
   expect claim_visit(edit stay, "1", "mei", on(monday, "12:30"), ["lunch"], morning) fails e
-    and e.message.contains("errands have changed")
+    and e.refusal().message.contains("errands have changed")
   expect claim_both(edit stay, each("11:25", "12:35")) fails e
-    and e.message.contains("outside the window")
+    and e.refusal().message.contains("outside the window")
   expect claim_both(edit stay, "11:30", now: on(monday, "11:35")) fails e
-    and e.message == "That time has passed."
+    and e.refusal().message == "That time has passed."
   claim_both(edit stay, "11:30", now: on(monday, "11:30"))
 }
 
@@ -46,7 +46,7 @@ test "a claim is refused if new quiet hours cover it" {
   var stay = sample_stay()
   set_quiet(edit stay, quiet_from("12:30", "14:00"), morning)
   expect claim_both(edit stay, "12:30") fails e
-    and e.message.contains("quiet hours now cover 12:30")
+    and e.refusal().message.contains("quiet hours now cover 12:30")
   claim_both(edit stay, "12:25")
 }
 

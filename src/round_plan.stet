@@ -7,6 +7,7 @@ import ../share/room_order
 import ./access
 import ./agenda { DueErrand }
 import ./busy { Diary }
+import ./obstacle { Obstacle }
 import ./rooms { Room, RoomNumber }
 import ./state { State }
 import ./stay { Stay }
@@ -35,9 +36,7 @@ pub data RoundPlan { day: Date, visits: List<PlannedVisit>, left_out: List<Plann
 
 export query show(staff: Staff, db: State, now: Now, stretch: Stretch) -> RoundPlan {
   present = clock.at(now)
-  if stretch.day > clock.last_planned_day(present.day) {
-    fail calls.invalid("That day isn't on the board yet.")
-  }
+  if stretch.day > clock.last_planned_day(present.day) { fail Obstacle.too_far_ahead.refusal() }
 
   if stretch.first_room is some(first) and not stretch.has_room(first) {
     fail calls.invalid("The last room can't be before the first.")

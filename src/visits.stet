@@ -5,8 +5,10 @@ import server/backend { Staff, Tx }
 import ../share/clock { Slot, When }
 import ./access
 import ./agenda { VisitState }
-import ./busy
+import ./busy { Appointment, Diary }
 import ./claiming
+import ./obstacle { Obstacle }
+import ./rooms { RoomNumber }
 import ./state { State }
 
 // A suggested visit, as the person who claims it saw it.
@@ -43,19 +45,49 @@ export mutation claim_visit(
 
   Proposal { guest_id, day, errand_ids } = seen.value
   now = clock.at(tx.now)
-  if day > clock.last_planned_day(now.day) {
-    fail calls.invalid("That day isn't on the board yet.")
+  diary = busy.diary(access.all_stays(db, staff, now), tx.user_id, day)
+  claim_one(staff, edit db, edit tx, diary, guest_id, When { day, slot: at }, errand_ids) catch obstacle {
+    fail obstacle.refusal()
   }
+}
 
-  var stay = access.stay(db, staff, guest_id, now)
-  claiming.claim_visit(edit stay, tx.new_id(), tx.user_id, When { day, slot: at }, errand_ids, now)
-  if busy.diary(access.all_stays(db, staff, now), tx.user_id, day).room_at(at) is some(room) {
-    fail calls.invalid(`You're already due at room {room} at {time}.`)
-      .with_value("room", room)
-      .with_value("time", clock.text(at))
-  }
-
+// `diary` is the caller's, for that day.
+fn claim_one(
+  staff: Staff,
+  edit db: State,
+  edit tx: Tx,
+  diary: Diary,
+  guest_id: Str,
+  when: When,
+  errand_ids: [Text],
+) {
+  now = clock.at(tx.now)
+  if when.day > clock.last_planned_day(now.day) { fail Obstacle.too_far_ahead }
+  var stay = access.stay(db, staff, guest_id, now) catch _ { fail Obstacle.checked_out }
+  claiming.claim_visit(edit stay, tx.new_id(), tx.user_id, when, errand_ids, now)
+  if diary.room_at(when.slot) is some(room) { fail Obstacle.busy(when.slot, room) }
   db.save_stay(guest_id, stay)
+}
+
+// A round, as the person who claims it saw it. `room` is only for a refusal to name, since its guest
+// may have checked out.
+pub data RoundStop { guest_id: Text, room: RoomNumber, at: Slot, errand_ids: List<Text> }
+pub data RoundProposal { day: Date, stops: List<RoundStop> }
+
+// Claims the visits one by one. If one is refused, the store saves none of them.
+export mutation claim_round(staff: Staff, edit db: State, edit tx: Tx, seen: Seen<RoundProposal>) {
+  RoundProposal { day, stops } = seen.value
+  if stops.is_empty() { fail calls.invalid("A round needs a visit.") }
+
+  var diary = busy.diary(access.all_stays(db, staff, clock.at(tx.now)), tx.user_id, day)
+  for stop in stops {
+    when = When { day, slot: stop.at }
+    claim_one(staff, edit db, edit tx, diary, stop.guest_id, when, stop.errand_ids) catch obstacle {
+      fail obstacle.refusal_of_round(stop.room)
+    }
+
+    diary.appointments.push(Appointment { at: stop.at, room: stop.room })
+  }
 }
 
 export mutation take_along(

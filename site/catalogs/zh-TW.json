@@ -308,9 +308,18 @@
   "text: A service that this site needs isn't available. Please try again.": "網站所需的服務暫時無法使用，請再試一次。",
   "text: A visit needs an errand.": "到房至少要有一個事項。",
   "text: A round can't end before it starts.": "行程的結束時間不能早於開始時間。",
+  "text: A round needs a visit.": "行程至少要有一次到房。",
   "text: Check this guest out of her room first.": "請先為這位住客辦理退房。",
   "text: Choose at least one room.": "請至少選擇一間房。",
   "text: Errands can be entered up to two weeks ahead.": "事項最多只能提前兩週登錄。",
+  "text: Nothing was claimed. Someone has just claimed the visit to room {room}.": "沒有認領任何到房。{room} 房的到房剛剛已有人認領。",
+  "text: Nothing was claimed. The errands for room {room} have changed.": "沒有認領任何到房。{room} 房的事項有變動。",
+  "text: Nothing was claimed. The guest in room {room} has checked out.": "沒有認領任何到房。{room} 房的住客已退房。",
+  "text: Nothing was claimed. The quiet hours of room {room} now cover {time}.": "沒有認領任何到房。{room} 房已將 {time} 設為勿擾。",
+  "text: Nothing was claimed. The time for room {room} has passed.": "沒有認領任何到房。{room} 房的時間已經過了。",
+  "text: Nothing was claimed. The time for room {room} is outside the window of one of its errands.": "沒有認領任何到房。{room} 房的時間不在其中一個事項的可送時段內。",
+  "text: Nothing was claimed. The visit to room {room} is on a day that isn't on the board yet.": "沒有認領任何到房。{room} 房的到房日期還沒排上看板。",
+  "text: Nothing was claimed. You can't go to room {room} at {time}, since you're already due at room {other}.": "沒有認領任何到房。您在 {time} 已經要去 {other} 房，無法同時去 {room} 房。",
   "text: Only the person who claimed a visit can do that.": "只有認領的人可以這麼做。",
   "text: Only the person who claimed a visit, or a manager, can hand it back.": "只有認領的人或主管可以退回。",
   "text: Quiet hours can't end at the time they start.": "勿擾時段的開始與結束時間不能相同。",
