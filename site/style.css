@@ -97,6 +97,18 @@ main.round { max-width: 48rem }
 .trolley { display: grid; gap: 0.625rem; padding: 1rem; border-radius: var(--radius); background: color-mix(in oklab, var(--primary) 7%, transparent) }
 .trolley h2 { margin: 0; font-family: inherit; font-size: 1rem }
 
+/* Planning a round. Only its visits scroll, so the choices and the button are always in reach. */
+dialog[open]:has(.round-choices) { display: flex; flex-direction: column; width: 40rem; height: 48rem }
+.round-choices { display: grid; grid-template-columns: repeat(2, minmax(0, 1fr)); gap: 0.5rem 0.75rem }
+.round-plan { display: flex; flex: 1; flex-direction: column; gap: 0.5rem }
+.round-plan > p { margin: 0 }
+.planned { flex: 1 1 0; min-height: 7rem; overflow-y: auto }
+.planned > :is(ol, ul) { margin: 0; padding: 0; list-style: none }
+.planned > * > li { display: grid; grid-template-columns: 3rem 5.5rem 1fr; align-items: center; gap: 0.25rem 0.5rem; padding-block: 0.5rem; border-top: 1px solid var(--border) }
+.planned > ul > li { grid-template-columns: 9rem 1fr }
+.planned h3 { margin: 1rem 0 0.5rem; font-family: inherit; font-size: 1rem }
+.planned-time { font-variant-numeric: tabular-nums }
+
 /* Entering errands */
 dialog:has(.item-choices) { width: 44rem }
 .pair { display: grid; grid-template-columns: 1fr 1fr; gap: 0.75rem }

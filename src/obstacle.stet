@@ -18,8 +18,9 @@ pub fn Obstacle.refusal(self) -> CallError {
     :too_far_ahead => calls.invalid("That day isn't on the board yet.")
     :checked_out => calls.not_found("That guest has checked out.")
     :no_errands => calls.invalid("A visit needs an errand.")
-    :quiet(at) => calls.invalid(`The guest's quiet hours now cover {time}, so nobody can knock then.`)
-      .with_value("time", clock.text(at))
+    :quiet(at) => calls.invalid(
+      `The guest's quiet hours now cover {time}, so nobody can knock then.`
+    ).with_value("time", clock.text(at))
     :passed => calls.invalid("That time has passed.")
     :taken => calls.invalid("Someone has just claimed that visit.")
     :errands_changed => calls.invalid("That visit's errands have changed. Please look at it again.")
@@ -32,15 +33,25 @@ pub fn Obstacle.refusal(self) -> CallError {
 
 pub fn Obstacle.refusal_of_round(self, room: Str) -> CallError {
   refusal = match self {
-    :too_far_ahead => calls.invalid(`Nothing was claimed. The visit to room {room} is on a day that isn't on the board yet.`)
-    :checked_out => calls.not_found(`Nothing was claimed. The guest in room {room} has checked out.`)
-    :quiet(at) => calls.invalid(`Nothing was claimed. The quiet hours of room {room} now cover {time}.`)
-      .with_value("time", clock.text(at))
+    :too_far_ahead => calls.invalid(
+      `Nothing was claimed. The visit to room {room} is on a day that isn't on the board yet.`
+    )
+    :checked_out =>
+      calls.not_found(`Nothing was claimed. The guest in room {room} has checked out.`)
+    :quiet(at) => calls.invalid(
+      `Nothing was claimed. The quiet hours of room {room} now cover {time}.`
+    ).with_value("time", clock.text(at))
     :passed => calls.invalid(`Nothing was claimed. The time for room {room} has passed.`)
-    :taken => calls.invalid(`Nothing was claimed. Someone has just claimed the visit to room {room}.`)
-    :no_errands | :errands_changed => calls.invalid(`Nothing was claimed. The errands for room {room} have changed.`)
-    :outside_window => calls.invalid(`Nothing was claimed. The time for room {room} is outside the window of one of its errands.`)
-    :busy(at, due_at) => calls.invalid(`Nothing was claimed. You can't go to room {room} at {time}, since you're already due at room {other}.`)
+    :taken =>
+      calls.invalid(`Nothing was claimed. Someone has just claimed the visit to room {room}.`)
+    :no_errands | :errands_changed =>
+      calls.invalid(`Nothing was claimed. The errands for room {room} have changed.`)
+    :outside_window => calls.invalid(
+      `Nothing was claimed. The time for room {room} is outside the window of one of its errands.`
+    )
+    :busy(at, due_at) => calls.invalid(
+      `Nothing was claimed. You can't go to room {room} at {time}, since you're already due at room {other}.`
+    )
       .with_value("time", clock.text(at))
       .with_value("other", due_at)
   }

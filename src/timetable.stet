@@ -101,8 +101,7 @@ fn bring_forward(edit given: Timetable, wishes: [Wish]) {
 }
 
 // Gives a visit the earliest of its untried times that's free, or that can be freed by moving other
-// visits to untried times. If there's none, nothing moves. Each call tries a new time before it
-// makes another, so they're never deeper than the day is long.
+// visits to untried times. If there's none, nothing moves.
 fn find_time(visit: Int, wishes: [Wish], edit given: Timetable, edit tried: Times) -> Bool {
   proved require 0 <= visit < wishes.size and is_possible(given, wishes)
   proved require if given[visit] is some(time) { tried[time] }
@@ -138,6 +137,8 @@ fn find_time(visit: Int, wishes: [Wish], edit given: Timetable, edit tried: Time
 
     if tried[time] { continue }
     tried[time] = true
+
+    // allow(may-not-terminate): each call tries a new time before it makes another.
     if given.find(time) is some(holder) and not find_time(holder, wishes, edit given, edit tried) {
       continue
     }

@@ -46,7 +46,15 @@ export mutation claim_visit(
   Proposal { guest_id, day, errand_ids } = seen.value
   now = clock.at(tx.now)
   diary = busy.diary(access.all_stays(db, staff, now), tx.user_id, day)
-  claim_one(staff, edit db, edit tx, diary, guest_id, When { day, slot: at }, errand_ids) catch obstacle {
+  claim_one(
+    staff,
+    edit db,
+    edit tx,
+    diary,
+    guest_id,
+    When { day, slot: at },
+    errand_ids,
+  ) catch obstacle {
     fail obstacle.refusal()
   }
 }
@@ -69,8 +77,8 @@ fn claim_one(
   db.save_stay(guest_id, stay)
 }
 
-// A round, as the person who claims it saw it. `room` is only for a refusal to name, since its guest
-// may have checked out.
+// A round, as the person who claims it saw it. `room` is only for a refusal to name, since its
+// guest may have checked out.
 pub data RoundStop { guest_id: Text, room: RoomNumber, at: Slot, errand_ids: List<Text> }
 pub data RoundProposal { day: Date, stops: List<RoundStop> }
 

@@ -197,6 +197,19 @@
   "site/src/round_screen.Say.offered: Offered, and not taken along yet": "可順道處理，尚未確認一起帶去",
   "site/src/round_screen.Say.nothing: You have no visits to make.": "您目前沒有要去的房間。",
   "site/src/round_screen.Say.go_to_board: Claim one on the board": "到看板認領",
+  "site/src/round_planner.Say.plan: Plan a round": "規劃行程",
+  "site/src/round_planner.Say.title: Plan a round: {day}": "規劃行程：{day}",
+  "site/src/round_planner.Say.first_room: First room": "第一間房",
+  "site/src/round_planner.Say.last_room: Last room": "最後一間房",
+  "site/src/round_planner.Say.from: From": "開始",
+  "site/src/round_planner.Say.until: Until": "結束",
+  "site/src/round_planner.Say.choose_times: Choose both times, each on a five-minute mark.": "請選擇開始與結束時間，並以五分鐘為單位。",
+  "site/src/round_planner.Say.fit: {count, plural, =0 {Nothing fits in those rooms and times.} one {# visit fits.} other {# visits fit.}}": "{count, plural, =0 {這些房間在這段時間內排不進任何到房。} other {可排入 # 次到房。}}",
+  "site/src/round_planner.Say.left_out: {count, plural, one {# visit didn't fit, and stays} other {# visits didn't fit, and stay}} on the board.": "有 {count} 次排不進去，會留在看板上。",
+  "site/src/round_planner.Say.did_not_fit: Didn't fit": "排不進去的到房",
+  "site/src/round_planner.Say.close: Close": "關閉",
+  "site/src/round_planner.Say.claim_round: Claim the round": "認領這趟行程",
+  "site/src/round_planner.Say.claimed: {count, plural, one {# visit is} other {# visits are}} on your round.": "已認領 {count} 次到房。",
   "site/src/sign_in.Say.pitch: Meals, linens and supplies come together, and never while you're resting.": "餐點、布巾與備品一次送到，不打擾您休息。",
   "site/src/sign_in.Say.by_invitation: New here? The front desk will mail you an invitation.": "第一次使用嗎？櫃檯會寄邀請函給您。",
   "site/src/sign_in.Say.session_ended: Your session has ended.": "您的登入已逾時。",

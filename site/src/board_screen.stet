@@ -10,6 +10,7 @@ import ./flags { Flags }
 import ./layout { Shell }
 import ./offers { Offers }
 import ./overview { Overview }
+import ./round_planner { PlanRoundButton }
 import ./visit_list { VisitList }
 
 table Say              | text: Literal? {
@@ -33,6 +34,7 @@ view BoardScreen(edit day: Date? = none) at "/board" in Shell {
       <div class="row">
         <DayPicker day={@board.day} today={@board.now.day} on.pick={@day = value}/>
         if not @board.rooms.is_empty() {
+          <PlanRoundButton board={@board}/>
           <AddErrandButton
             rooms={@board.rooms.map(it => it.room)}
             day={@board.day}

@@ -18,7 +18,7 @@ table Say                               | text: Literal? {
   earlier                               | `Earlier`
   earlier_named(room: Text, time: Text) | `Claim room {room} earlier than {time}`
   claim_for(time: Text)                 | `Claim for {time}`
-  no_free_time | `You have no free time for this visit.`
+  no_free_time                          | `You have no free time for this visit.`
 }
 
 Say is translated
