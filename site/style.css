@@ -96,6 +96,9 @@ body { background: var(--paper) }
 main.round { max-width: 48rem }
 .trolley { display: grid; gap: 0.625rem; padding: 1rem; border-radius: var(--radius); background: color-mix(in oklab, var(--primary) 7%, transparent) }
 .trolley h2 { margin: 0; font-family: inherit; font-size: 1rem }
+.round-day h2 { flex: 1; margin: 0 }
+.held-days { margin-bottom: 0.75rem }
+.held-days:empty { display: none }
 
 /* Planning a round. Only its visits scroll, so the choices and the button are always in reach. */
 dialog[open]:has(.round-choices) { display: flex; flex-direction: column; width: 40rem; height: 48rem }

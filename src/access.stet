@@ -82,11 +82,14 @@ pub fn own_visit(tx: Tx, saved: Stay, visit_id: Str) -> Int {
 
 pub fn visit_to_hand_back(tx: Tx, saved: Stay, visit_id: Str) -> Int {
   position = find_visit(saved, visit_id)
-  if not stay_rules.may_hand_back(author_of(tx), saved.visits[position]) {
+  check_may_hand_back_for(tx, saved.visits[position].staff_id)
+  position
+}
+
+pub fn check_may_hand_back_for(tx: Tx, holder_id: Str) {
+  if not stay_rules.may_hand_back_for(author_of(tx), holder_id) {
     fail calls.forbidden("Only the person who claimed a visit, or a manager, can hand it back.")
   }
-
-  position
 }
 
 fn find_visit(saved: Stay, visit_id: Str) -> Int {

@@ -11,6 +11,7 @@ import ./center {
   tomorrow, wait_until,
 }
 import ./errands
+import ./handing_back { handing_back_day }
 import ./main { play }
 import ./my_room
 import ./people { id_of, invited }
@@ -194,6 +195,7 @@ type StaffChange =
   | take_along
   | finish
   | hand_back
+  | hand_back_day
   | check_out
 
 // Returns a call that will work in this guest's room, after claiming any visit that it needs.
@@ -202,7 +204,10 @@ fn prepared(change: StaffChange, clerk: TestClient, guest_id: Str) -> ExportCall
   room = clerk.send(Server.board.one_room(guest_id, today))
   (errand, daily) =
     (Seen.of(room.board.rooms[0].agenda.suggestions[0].errands[0]), Seen.of(room.daily[0]))
-  if change is :take_along | :finish | :hand_back { clerk.send(claiming_next(clerk, guest_id)) }
+  if change is :take_along | :finish | :hand_back | :hand_back_day {
+    clerk.send(claiming_next(clerk, guest_id))
+  }
+
   match change {
     :add => Server.errands.add(Set.of([Text(guest_id)]), :tea, today, from, until, false)
     :remove => Server.errands.remove(guest_id, errand)
@@ -221,6 +226,7 @@ fn prepared(change: StaffChange, clerk: TestClient, guest_id: Str) -> ExportCall
       Server.visits.finish(guest_id, seen_visit(clerk, guest_id))
     }
     :hand_back => Server.visits.hand_back(guest_id, seen_visit(clerk, guest_id))
+    :hand_back_day => handing_back_day(clerk) else panic("she has just claimed a visit")
     :check_out => Server.rooms.check_out(Seen.of(room.board.rooms[0].room))
   }
 }

@@ -38,6 +38,7 @@ pub data ClaimedVisit {
   opens: When,
   errands: List<DueErrand>,
   offers: List<DueErrand>,
+  staff_id: Text,
   staff: Text,
   is_mine: Bool,
   may_hand_back: Bool,
@@ -173,6 +174,7 @@ pub fn describe(
     opens: visit.opens(),
     errands: visit.errands.map(errand => due(stay, errand, visit.when.day)),
     offers: offers.map(offer => due(stay, offer.errand, day)),
+    staff_id: visit.staff_id,
     staff: account.name_of(db, visit.staff_id),
     is_mine: stay_rules.holds(viewer, visit),
     may_hand_back: stay_rules.may_hand_back(viewer, visit),

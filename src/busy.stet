@@ -24,7 +24,7 @@ pub fn diary(stays: [(Text, Stay)], staff_id: Str, day: Date) -> Diary {
   }
 
   appointments = stays.flat_map(((_, stay)) => {
-    held = stay.visits.filter(it => it.occupies(staff_id, When { day, slot: it.when.slot }))
+    held = stay.visits.filter(it => it.is_claimed_by(staff_id, day))
     held.map(visit => Appointment { at: visit.when.slot, room: stay.room })
   })
 

@@ -61,7 +61,11 @@ pub fn holds(author: Author, visit: Visit) -> Bool {
 }
 
 pub fn may_hand_back(author: Author, visit: Visit) -> Bool {
-  holds(author, visit) or author.role is :manager
+  may_hand_back_for(author, visit.staff_id)
+}
+
+pub fn may_hand_back_for(author: Author, holder_id: Str) -> Bool {
+  (author.role is not :guest and author.id == holder_id) or author.role is :manager
 }
 
 pub fn is_up_to_date(stay: Stay, now: When) -> Bool {

@@ -31,6 +31,10 @@ pub fn Visit.occupies(self, staff_id: Str, when: When) -> Bool {
   @status is :claimed and @when == when and @staff_id == staff_id
 }
 
+pub fn Visit.is_claimed_by(self, staff_id: Str, day: Date) -> Bool {
+  @status is :claimed and @when.day == day and @staff_id == staff_id
+}
+
 pub fn Visit.clashes_with(self, other: Visit) -> Bool {
   @status is not :called_off and @errands.any(errand => other.holds(errand.id, @when.day))
 }

@@ -10,6 +10,7 @@ import ./claiming
 import ./obstacle { Obstacle }
 import ./rooms { RoomNumber }
 import ./state { State }
+import ./stay { Stay }
 
 // A suggested visit, as the person who claims it saw it.
 pub data Proposal { guest_id: Text, day: Date, errand_ids: List<Text> }
@@ -142,4 +143,20 @@ export mutation hand_back(
   seen.check_unchanged(agenda.state_of(stay.visits[position]))
   _ = stay.visits.remove(position)
   db.save_stay(guest_id, stay)
+}
+
+// Someone's visits that are still claimed for one day, as the person who hands them back saw them.
+pub data HeldDay { staff_id: Text, day: Date, visit_ids: Set<Text> }
+
+export mutation hand_back_day(staff: Staff, edit db: State, edit tx: Tx, seen: Seen<HeldDay>) {
+  HeldDay { staff_id, day, .. } = seen.value
+  access.check_may_hand_back_for(tx, staff_id)
+  stays = access.all_stays(db, staff, clock.at(tx.now))
+  held = stays.flat_map(((_, stay)) => stay.visits.filter(it => it.is_claimed_by(staff_id, day)))
+  seen.check_unchanged(HeldDay { staff_id, day, visit_ids: Set.of(held.map(it => it.id)) })
+
+  for (guest_id, stay) in stays {
+    kept = stay.visits.filter(it => not it.is_claimed_by(staff_id, day))
+    if kept.size < stay.visits.size { db.save_stay(guest_id, Stay { ..stay, visits: kept }) }
+  }
 }

@@ -174,7 +174,7 @@ test "someone claims visits, loads the trolley, and finishes one" with test_tabs
     wait_until("11:30")
     tab.click("My round 4")
     expect tab.texts(css(".trolley li")) == ["Breakfast × 1", "Lunch × 2", "Fresh linens × 2"]
-    expect tab.texts(css(".stack > h2, .visit-time"))
+    expect tab.texts(css(".round-day h2, .visit-time"))
       == ["Today", "08:30", "12:00", "12:30", "Tomorrow", "08:30"]
     expect tab.count(css("button", text: "Done")) == 3
     tab.click("Room 302 at 12:00 is done")

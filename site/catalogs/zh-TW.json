@@ -114,6 +114,11 @@
   "site/src/flags.Say.overdue: Its window has closed": "可送時段已過",
   "site/src/flags.Say.missed: Missed on {day}": "{day}未完成",
   "site/src/form_dialog.Say.cancel: Cancel": "取消",
+  "site/src/hand_back_day.Say.own: Hand back my day ({day})": "退回我整天的到房（{day}）",
+  "site/src/hand_back_day.Say.others: Hand back {staff}'s day ({day})": "退回 {staff} 整天的到房（{day}）",
+  "site/src/hand_back_day.Say.question: Hand back {count, plural, one {# visit} other {# visits}}?": "要退回 {count} 次到房嗎？",
+  "site/src/hand_back_day.Say.note: That's all that {staff} still has claimed ({day}). The errands go back on the board.": "這是 {staff} 仍認領中的所有到房（{day}）。其中的事項會退回看板。",
+  "site/src/hand_back_day.Say.hand_back: Hand back": "退回",
   "site/src/layout.Say.app_name: Fewer Knocks": "少敲幾次門",
   "site/src/layout.Say.sign_in_again: Sign in again": "重新登入",
   "site/src/layout.Say.sign_out: Sign out": "登出",

@@ -49,7 +49,7 @@ view BoardScreen(edit day: Date? = none) at "/board" in Shell {
       <Flags rooms={@board.rooms} now={@board.now}/>
       <Offers board={@board}/>
       <div class="board-columns">
-        <VisitList board={@board}/>
+        <VisitList board={@board} has_all_rooms/>
         <Overview board={@board}/>
       </div>
     }

@@ -3,6 +3,7 @@ import messages
 import time { Date }
 import ../../share/items { Item }
 import ../../src/board { Stop }
+import ./hand_back_day { HandBackDays }
 import ./layout { Shell }
 import ./visit_list { Stops }
 import ./words { ItemIcon }
@@ -31,9 +32,13 @@ view RoundScreen() at "/round" in Shell {
     }
     <Trolley stops={@round.stops} today={@round.now.day}/>
     for day in @days key day {
+      stops = @round.stops.filter(stop => stop.visit.when.day == day)
       <div class="stack">
-        <h2>{words.day_name(day, @round.now.day)}</h2>
-        <Stops stops={@round.stops.filter(stop => stop.visit.when.day == day)} now={@round.now}/>
+        <div class="row round-day">
+          <h2>{words.day_name(day, @round.now.day)}</h2>
+          <HandBackDays stops={stops} today={@round.now.day}/>
+        </div>
+        <Stops stops={stops} now={@round.now}/>
       </div>
     }
   </main>

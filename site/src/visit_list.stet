@@ -6,6 +6,7 @@ import ../../src/agenda { Suggestion }
 import ../../src/board { Board, Stop }
 import ../../src/rooms { Room }
 import ./claimed_card { ClaimedCard }
+import ./hand_back_day { HandBackDays }
 import ./suggestion_card { SuggestionCard }
 
 table Say              | text: Literal? {
@@ -21,7 +22,8 @@ Say is translated
 
 type Stage = to_claim | claimed | done
 
-pub view VisitList(board: Board) {
+// A day can be handed back only where all of its visits are in view.
+pub view VisitList(board: Board, has_all_rooms: Bool = false) {
   live suggested = suggestions_in(board)
   live claimed = stops_in(board).filter(stop => stop.visit.state.status is :claimed)
   live done = stops_in(board).filter(stop => stop.visit.state.status is :done)
@@ -46,7 +48,12 @@ pub view VisitList(board: Board) {
     <tabs.Panel id="stages">
       match @stage {
         :to_claim => <Suggestions board={board} suggested={@suggested}/>
-        :claimed => <Stops stops={@claimed} now={board.now}/>
+        :claimed => {
+          if has_all_rooms {
+            <div class="row held-days"><HandBackDays stops={@claimed} today={board.now.day}/></div>
+          }
+          <Stops stops={@claimed} now={board.now}/>
+        }
         :done => <Stops stops={@done} now={board.now}/>
       }
     </tabs.Panel>
