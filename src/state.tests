@@ -2,11 +2,12 @@
 // would notice if a rule were weakened or removed.
 
 import ../share/clock
+import ./busy
 import ./claiming
 import ./errand { Errand }
 import ./visit { Status }
 import ./quiet { monday, on, period, Quiet }
-import ./stay { entry, sample_stay }
+import ./stay { RoomNumber, entry, sample_stay }
 
 // Mei has claimed Ann's visit at noon, and Ann is quiet from 13:00 to 14:00.
 fn anns_stay() -> Stay {
@@ -175,6 +176,57 @@ test "no change gives someone two visits to one room at the same time" {
   at: Literal = each("12:00", "12:05")
   second = Visit { id: "2", when: on(monday, at), errands, staff_id: "mei" }
   expect who_may(stay => stay.visits.push(second)).is_empty() == (at == "12:00")
+}
+
+// Makes Mei's edit to one stay at 11:30, and returns whether the rules let it be saved.
+fn saves(edit state: State, guest_id: Str, stay: Stay) -> Bool {
+  var after = copy state
+  var tx = saved_state.fake_tx(
+    "mei",
+    monday.at(clock.time_of(clock.slot("11:30"))) - 8h,
+    Role.staff.rank(),
+  )
+  after.save_stay(guest_id, stay)
+  saved_state.run_rules(state, after, edit tx)
+  if tx.broken_rule is none { state = after }
+  tx.broken_rule is none
+}
+
+fn claimed_by_mei(room: RoomNumber, at: Literal) -> Stay {
+  var stay = Stay { ..sample_stay(), room }
+  claiming.claim_visit(
+    edit stay,
+    room,
+    "mei",
+    on(monday, at),
+    ["lunch", "linens"],
+    on(monday, "08:00"),
+  )
+  stay
+}
+
+test "two visits that an earlier release saved for one time both work, and keep her busy" {
+  now = on(monday, "11:30")
+  rooms: [RoomNumber; 2] = each(["301", "302"], ["302", "301"])
+  var state = State {}
+  for room in rooms { state.save_stay(room, claimed_by_mei(room, "12:30")) }
+
+  for room in rooms {
+    stays = rooms.map(it => (Text(it), claiming.as_of(opened(state.stays.get(it)), now)))
+    diary = busy.diary(stays, "mei", monday)
+    expect not diary.is_free(clock.slot("12:30")) and diary.is_free(clock.slot("12:25"))
+    expect not saves(edit state, "303", claimed_by_mei("303", "12:30"))
+    expect saves(edit state, "303", claimed_by_mei("303", "12:25"))
+
+    var stay = opened(state.stays.get(room))
+    stay.entries.push(entry(:water, "11:00", "13:00"))
+    claiming.take_along(edit stay, 0, "water", now)
+    expect saves(edit state, room, stay)
+    claiming.finish(edit stay, 0, now)
+    expect saves(edit state, room, stay)
+  }
+
+  expect saves(edit state, "303", claimed_by_mei("303", "12:30"))
 }
 
 test "a room can't be saved with two guests" {
