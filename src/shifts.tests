@@ -9,7 +9,10 @@ import ./agenda { Agenda }
 import ./board { RoomDetail }
 import ./center { at_dawn, checked_in, hired, room_day, wait_until }
 import ./errands
+import ./handing_back { handing_back_day }
 import ./my_room
+import ./round_claims { claiming_round }
+import ./round_plan { Stretch, stretch_of }
 import ./visits { Proposal }
 
 type Button =
@@ -20,9 +23,11 @@ type Button =
   | retime_daily
   | stop_daily
   | claim_visit
+  | claim_round
   | take_along
   | finish
   | hand_back
+  | hand_back_day
 
 // Which person, which of the things on the screen, or how many hours.
 type Choice = Int where 0 <= it <= 5
@@ -75,6 +80,13 @@ fn call_for(press: Press, staff: TestClient, guest_id: Str) -> ExportCall<()>? {
         suggestion.earlier.get(press.which) else try suggestion.free_at,
       )
     }
+    :claim_round => {
+      stretch = Stretch { ..stretch_of(day: day), from: clock.slot_of(from), until: 287 }
+      plan = staff.send(Server.round_plan.show(stretch))
+      if plan.visits.is_empty() { return none }
+      claiming_round(plan)
+    }
+    :hand_back_day => handing_back_day(staff, day)
     :take_along => {
       visit = try pick(own.filter(it => not it.offers.is_empty()), press.which)
       Server.visits.take_along(guest_id, visit.state.id, visit.offers[0].id)
