@@ -124,14 +124,18 @@ fn suggest(
   claim promises.offers_free_times(result, diary, stay, day, now)
   claim every errand in planned.errands { promises.is_among(errand, result.errands, day) }
 
-  free = stay.times_for(planned.errands, day, now).filter(slot => diary.is_free(slot))
-  free_at = free.max()
-  Suggestion {
-    at: planned.at,
-    errands: planned.errands.map(errand => due(stay, errand, day)),
-    free_at,
-    earlier: shortlist(free.filter(slot => slot != free_at)),
+  errands = planned.errands.map(errand => due(stay, errand, day))
+  suitable = stay.times_for(planned.errands, day, now)
+  prove errands.map(errand => errand.id) == planned.errands.map(errand => errand.id)
+  prove every slot: Slot {
+    suitable.has(slot) == promises.is_good_time(slot, errands, stay, day, now)
   }
+
+  free = diary.free_among(suitable)
+  free_at = free.max()
+  earlier = shortlist(free.filter(slot => slot != free_at))
+  prove every slot in earlier { free.has(slot) and slot != free_at }
+  Suggestion { at: planned.at, errands, free_at, earlier }
 }
 
 fn flag(errand: DueErrand, now: When) -> Flag {
@@ -210,5 +214,7 @@ fn left_from_earlier_days(stay: Stay, today: Date) -> List<Flag> {
 
 // The first time and each quarter of an hour after it, which keeps the menu short.
 fn shortlist(times: [Slot]) -> List<Slot> {
+  claim every slot in result { times.has(slot) }
+
   times.filter(slot => slot == times.first() or slot % (clock.slots_per_hour / 4) == 0)
 }

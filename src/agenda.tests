@@ -3,7 +3,7 @@ import ./quiet { Quiet, monday, on, period, tuesday }
 import ./stay { sample_stay }
 
 fn agenda_of(stay: Stay, day: Date, now: When) -> Agenda {
-  of(State {}, Author { id: "mei", role: :staff }, Diary { appointments: [] }, stay, day, now)
+  of(State {}, Author { id: "mei", role: :staff }, busy.diary([], "mei", day), stay, day, now)
 }
 
 fn flags_on(stay: Stay, day: Date, now: When) -> List<Text> {

@@ -34,12 +34,14 @@ spec fn is_waiting(shown: DueErrand, stay: Stay) -> Bool {
 
 pub spec fn is_sound(suggestion: Suggestion, stay: Stay, day: Date, now: When) -> Bool {
   (every errand in suggestion.errands { errand.day == day and is_waiting(errand, stay) })
-    and is_good_time(suggestion.at, suggestion, stay, day, now)
-    and (if suggestion.free_at is some(slot) { is_good_time(slot, suggestion, stay, day, now) })
+    and is_good_time(suggestion.at, suggestion.errands, stay, day, now)
+    and (if suggestion.free_at is some(slot) {
+      is_good_time(slot, suggestion.errands, stay, day, now)
+    })
     and every slot in suggestion.earlier {
       suggestion.free_at is some(latest)
         and slot < latest
-        and is_good_time(slot, suggestion, stay, day, now)
+        and is_good_time(slot, suggestion.errands, stay, day, now)
     }
 }
 
@@ -54,7 +56,7 @@ pub spec fn offers_free_times(
   (if suggestion.free_at is some(slot) { diary.is_free(slot) })
     and (every slot in suggestion.earlier { diary.is_free(slot) })
     and every slot: Slot {
-      if diary.is_free(slot) and is_good_time(slot, suggestion, stay, day, now) {
+      if diary.is_free(slot) and is_good_time(slot, suggestion.errands, stay, day, now) {
         suggestion.free_at is some(latest) and slot <= latest
       }
     }
@@ -62,14 +64,18 @@ pub spec fn offers_free_times(
 
 // A knock then would wake nobody and suit every errand, and a claim for it would be accepted from
 // anyone who is free.
-spec fn is_good_time(slot: Slot, suggestion: Suggestion, stay: Stay, day: Date, now: When) -> Bool {
+pub spec fn is_good_time(
+  slot: Slot,
+  errands: [DueErrand],
+  stay: Stay,
+  day: Date,
+  now: When,
+) -> Bool {
   when = When { day, slot }
   not stay.quiet.covers(when)
     and not (when < now)
-    and (every errand in suggestion.errands {
-      errand.window.earliest <= slot <= errand.window.latest
-    })
-    and claiming.is_good_claim(stay, when, suggestion.errands.map(errand => errand.id), now)
+    and (every errand in errands { errand.window.earliest <= slot <= errand.window.latest })
+    and claiming.is_good_claim(stay, when, errands.map(errand => errand.id), now)
 }
 
 // Its errand is waiting and has no permitted time left. It's overdue just if its window has closed.

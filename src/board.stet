@@ -28,8 +28,26 @@ spec fn shows_stay(shown: RoomDay, stay: Stay, day: Date, now: When) -> Bool {
   shown.room.number == stay.room and promises.are_kept(shown.agenda, stay, day, now)
 }
 
+// Whether each card offers the viewer's latest free time, and none at which she's due at any room.
+spec fn knows_when_she_is_busy(board: Board, db: State, staff: Staff) -> Bool {
+  diary = busy.diary(access.all_stays(db, staff, board.now), staff.id, board.day)
+  diary.is_true_to(db, board.now) and every shown in board.rooms {
+    db.stays.row(shown.room.guest_id) is some(stored)
+      and every suggestion in shown.agenda.suggestions {
+        promises.offers_free_times(
+          suggestion,
+          diary,
+          access.open_as_staff(staff, stored, board.now),
+          board.day,
+          board.now,
+        )
+      }
+  }
+}
+
 export query show(staff: Staff, db: State, now: Now, day: Date?) -> Board {
   claim if succeeds { is_true_at(result, db, staff, now) }
+  claim if succeeds { knows_when_she_is_busy(result, db, staff) }
   claim every guest_id: Text {
     if succeeds and db.stays.row(guest_id) is not none {
       any shown in result.rooms { shown.room.guest_id == guest_id }
@@ -38,6 +56,7 @@ export query show(staff: Staff, db: State, now: Now, day: Date?) -> Board {
 
   present = clock.at(now)
   stays = access.all_stays(db, staff, present)
+  proof busy.diary_is_true(db, staff, staff.id, nearest_planned(day, present.day), present)
   board_of(db, staff, stays, stays, day, present)
 }
 
@@ -53,6 +72,19 @@ fn board_of(
   claim result.now == now and result.rooms.size == stays.size
   claim every i, shown in result.rooms {
     shown.room.guest_id == stays[i].0 and shows_stay(shown, stays[i].1, result.day, now)
+  }
+
+  claim result.day == nearest_planned(asked, now.day)
+  claim every i, shown in result.rooms {
+    every suggestion in shown.agenda.suggestions {
+      promises.offers_free_times(
+        suggestion,
+        busy.diary(all_stays, staff.id, result.day),
+        stays[i].1,
+        result.day,
+        now,
+      )
+    }
   }
 
   day = nearest_planned(asked, now.day)
@@ -154,7 +186,10 @@ export query one_room(staff: Staff, db: State, now: Now, guest_id: Text, day: Da
       and result.board.rooms.map(it => it.room.guest_id) == [guest_id]
   }
 
+  claim if succeeds { knows_when_she_is_busy(result.board, db, staff) }
+
   present = clock.at(now)
+  proof busy.diary_is_true(db, staff, staff.id, nearest_planned(day, present.day), present)
   stay = access.stay(db, staff, guest_id, present)
   daily = stay.entries.filter(entry => entry.is_daily).map(entry => agenda.daily(entry.errand))
   RoomDetail {

@@ -1,15 +1,24 @@
 // One person knocks at one room at a time, so a claimed visit takes up its holder's five minutes.
 import time { Date }
+import server/backend { Staff }
 import ../share/clock { Slot, When }
+import ./access
+import ./claiming
+import ./state { State }
 import ./stay { RoomNumber, Stay }
 
 // A room that someone is due at.
 pub data Appointment { at: Slot, room: RoomNumber }
 
-// One person's appointments on one day.
-pub data Diary { appointments: List<Appointment> }
+pub data Diary { staff_id: Text, day: Date, appointments: List<Appointment> }
 
 pub fn Diary.is_free(self, slot: Slot) -> Bool { @appointments.all(it => it.at != slot) }
+
+pub fn Diary.free_among(self, times: [Slot]) -> List<Slot> {
+  claim every slot: Slot { result.has(slot) == (times.has(slot) and @is_free(slot)) }
+
+  times.filter(slot => @is_free(slot))
+}
 
 pub fn Diary.room_at(self, slot: Slot) -> RoomNumber? {
   claim (result is none) == @is_free(slot)
@@ -17,7 +26,36 @@ pub fn Diary.room_at(self, slot: Slot) -> RoomNumber? {
   @appointments.first_where(it => it.at == slot)?.room
 }
 
+// Whether it has just the times from now on at which the saved stays have that person busy.
+pub spec fn Diary.is_true_to(self, db: State, now: When) -> Bool {
+  every slot: Slot {
+    When { day: @day, slot } < now
+      or @is_free(slot) != db.is_busy(@staff_id, When { day: @day, slot })
+  }
+}
+
+pub proof fn diary_is_true(db: State, staff: Staff, staff_id: Str, day: Date, now: When) {
+  claim diary(access.all_stays(db, staff, now), staff_id, day).is_true_to(db, now)
+
+  stays = access.all_stays(db, staff, now)
+  prove every (guest_id, stay) in stays {
+    every when: When {
+      when < now or stay.expects(staff_id, when) == db.saved_stay(guest_id).expects(staff_id, when)
+    }
+  } by {
+    time_calls_off_nothing_ahead(db.saved_stay(guest_id), staff_id, now)
+  }
+}
+
+pub proof fn time_calls_off_nothing_ahead(saved: Stay, staff_id: Str, now: When) {
+  claim every when: When {
+    when < now
+      or claiming.as_of(saved, now).expects(staff_id, when) == saved.expects(staff_id, when)
+  }
+}
+
 pub fn diary(stays: [(Text, Stay)], staff_id: Str, day: Date) -> Diary {
+  claim result.staff_id == staff_id and result.day == day
   claim every slot: Slot {
     result.is_free(slot)
       == every (_, stay) in stays { not stay.expects(staff_id, When { day, slot }) }
@@ -28,5 +66,5 @@ pub fn diary(stays: [(Text, Stay)], staff_id: Str, day: Date) -> Diary {
     held.map(visit => Appointment { at: visit.when.slot, room: stay.room })
   })
 
-  Diary { appointments }
+  Diary { staff_id, day, appointments }
 }

@@ -4,6 +4,7 @@
 // A function here would panic if it broke a rule in the `where` of Stay or Visit, so `claim never
 // panics` shows that it keeps them.
 import calls
+import time { Date }
 import ../share/clock { When }
 import ./errand { Listing }
 import ./obstacle { Obstacle }
@@ -159,6 +160,16 @@ pub fn finish(edit stay: Stay, position: Int, now: When) {
   stay.visits[position] = visit
 }
 
+// Hands back that person's visits that are still claimed for that day.
+pub fn without_day(stay: Stay, staff_id: Str, day: Date) -> Stay {
+  claim differ_only_in_visits(stay, result)
+  claim every visit: Visit {
+    result.visits.has(visit) == (stay.visits.has(visit) and not visit.is_claimed_by(staff_id, day))
+  }
+
+  Stay { ..stay, visits: stay.visits.filter(visit => not visit.is_claimed_by(staff_id, day)) }
+}
+
 // Whether `after` is `before` with just the claimed visits that `quiet` meets called off.
 spec fn are_called_off(before: [Visit], after: [Visit], quiet: Quiet, now: When) -> Bool {
   after.size == before.size and every i, visit in before {
@@ -195,6 +206,7 @@ pub fn as_of(saved: Stay, now: When) -> Stay {
     and result.room == saved.room
     and result.entries == saved.entries
   claim are_called_off(saved.visits, result.visits, saved.quiet, now)
+  claim every visit in result.visits { visit.status is :called_off or saved.visits.has(visit) }
 
   var stay = copy saved
   if saved.visits.any(

@@ -33,6 +33,20 @@ pub spec fn State.is_busy(self, staff_id: Str, when: When) -> Bool {
   any guest_id: Text { @saved_stay(guest_id).expects(staff_id, when) }
 }
 
+// For claims: whether this visit to that guest is the only one that its holder has claimed for its
+// time.
+pub spec fn State.is_alone_at_its_time(self, guest_id: Str, visit: Visit) -> Bool {
+  every other_id: Text {
+    every other in @saved_stay(other_id).visits {
+      if other.status is :claimed
+          and other.staff_id == visit.staff_id
+          and other.when == visit.when {
+        other_id == guest_id and other.id == visit.id
+      }
+    }
+  }
+}
+
 pub fn State.save_stay(edit self, guest_id: Str, take stay: Stay) {
   claim identical(@saved_stay(guest_id), old stay)
 
@@ -144,8 +158,10 @@ pub State is saved_state.Stored {
 
     // This looks only at new claims, since an earlier release saved visits for the same time.
     one_at_a_time = stays.all_changes(before.stays, (guest_id, old_stay, new_stay) => {
-      claimed = stay_rules.new_claims(opened(old_stay), opened(new_stay))
-      claimed.all(visit => has_its_time_alone(after, guest_id, visit))
+      saved = opened(old_stay)
+      opened(new_stay).visits.all(visit => {
+        not stay_rules.is_new_claim(saved, visit) or has_its_time_alone(after, guest_id, visit)
+      })
     })
 
     kept_apart = tx.keeps_rule("no claim is for a time when its holder is busy", one_at_a_time)
@@ -155,6 +171,8 @@ pub State is saved_state.Stored {
 
 // This is only for the rules. It's asked for each visit of a round, so it copies no stay.
 fn has_its_time_alone(state: State, guest_id: Str, visit: Visit) -> Bool {
+  claim result == state.is_alone_at_its_time(guest_id, visit)
+
   state.stays.all().all(row => {
     stored = row.value()
     stay = stored.read(private_rows.read_as(stored.owner)) else panic("its owner can read it")

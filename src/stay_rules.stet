@@ -83,12 +83,12 @@ pub fn claims_only_ahead(saved: Stay, after: Stay, now: When) -> Bool {
   )
 }
 
-// The visits that a change has claimed, or has given another time or holder.
-pub fn new_claims(saved: Stay, after: Stay) -> List<Visit> {
-  after.visits.filter(visit => {
-    visit.status is :claimed
-      and not saved.visits.any(it => it.occupies(visit.staff_id, visit.when) and it.id == visit.id)
-  })
+// Whether a change has claimed this visit, or has given it another time or holder.
+pub fn is_new_claim(saved: Stay, visit: Visit) -> Bool {
+  claim if visit.status is not :claimed or saved.visits.has(visit) { not result }
+
+  visit.status is :claimed
+    and not saved.visits.any(it => it.occupies(visit.staff_id, visit.when) and it.id == visit.id)
 }
 
 // Whether all the windows have opened in each done visit that's new or changed.

@@ -200,3 +200,22 @@ proof fn no_more_than(one: [Slot?], other: [Slot?]) {
     other.filter(time => time is not none),
   )
 }
+
+// Giving different visits different times of their own makes a possible timetable.
+pub proof fn from_picks(visits: [Int], times: [Slot], wishes: [Wish]) {
+  require visits.size == times.size and every k in 0..visits.size {
+    0 <= visits[k] < wishes.size
+      and wishes[visits[k]].times.has(times[k])
+      and every j in 0..k { visits[j] != visits[k] and times[j] != times[k] }
+  }
+
+  claim any given: Timetable {
+    is_possible(given, wishes) and times.size <= visit_count(given)
+  }
+
+  given = range_list(0, wishes.size)
+    .map(i => if visits.find(i) is some(k) { some(times[k]) } else { none })
+  prove every k in 0..visits.size { given[visits[k]] == times[k] }
+  no_more_than(times.map(time => some(time)), given)
+  prove is_possible(given, wishes) and times.size <= visit_count(given)
+}

@@ -1,4 +1,4 @@
-// Staff claim visits, and then finish them or hand them back.
+// Staff claim visits, alone or as a round, and then finish them or hand them back.
 import calls { Seen }
 import time { Date }
 import server/backend { Staff, Tx }
@@ -8,9 +8,10 @@ import ./agenda { VisitState }
 import ./busy { Appointment, Diary }
 import ./claiming
 import ./obstacle { Obstacle }
+import ./roles { Role }
 import ./rooms { RoomNumber }
+import ./round_promises as promises
 import ./state { State }
-import ./stay { Stay }
 
 // A suggested visit, as the person who claims it saw it.
 pub data Proposal { guest_id: Text, day: Date, errand_ids: List<Text> }
@@ -47,34 +48,36 @@ export mutation claim_visit(
   Proposal { guest_id, day, errand_ids } = seen.value
   now = clock.at(tx.now)
   diary = busy.diary(access.all_stays(db, staff, now), tx.user_id, day)
-  claim_one(
-    staff,
-    edit db,
-    edit tx,
-    diary,
-    guest_id,
-    When { day, slot: at },
-    errand_ids,
-  ) catch obstacle {
+  proof busy.diary_is_true(db, staff, tx.user_id, day, now)
+  claim_one(staff, edit db, diary, tx.new_id(), guest_id, at, errand_ids, now) catch obstacle {
     fail obstacle.refusal()
   }
 }
 
-// `diary` is the caller's, for that day.
+// Claims a visit for the person and the day that the diary is for.
 fn claim_one(
   staff: Staff,
   edit db: State,
-  edit tx: Tx,
   diary: Diary,
+  id: Str,
   guest_id: Str,
-  when: When,
+  at: Slot,
   errand_ids: [Text],
+  now: When,
 ) {
-  now = clock.at(tx.now)
+  proved require diary.is_true_to(db, now)
+  spec due = When { day: diary.day, slot: at }
+  claim succeeds == promises.can_claim(old db, diary.staff_id, guest_id, due, errand_ids, now)
+  claim if fails { identical(db, old db) }
+  claim if succeeds {
+    promises.adds_claim(old db, db, diary.staff_id, guest_id, due, errand_ids, now)
+  }
+
+  when = When { day: diary.day, slot: at }
   if when.day > clock.last_planned_day(now.day) { fail Obstacle.too_far_ahead }
   var stay = access.stay(db, staff, guest_id, now) catch _ { fail Obstacle.checked_out }
-  claiming.claim_visit(edit stay, tx.new_id(), tx.user_id, when, errand_ids, now)
-  if diary.room_at(when.slot) is some(room) { fail Obstacle.busy(when.slot, room) }
+  claiming.claim_visit(edit stay, id, diary.staff_id, when, errand_ids, now)
+  if diary.room_at(at) is some(room) { fail Obstacle.busy(at, room) }
   db.save_stay(guest_id, stay)
 }
 
@@ -85,16 +88,52 @@ pub data RoundProposal { day: Date, stops: List<RoundStop> }
 
 // Claims the visits one by one. If one is refused, the store saves none of them.
 export mutation claim_round(staff: Staff, edit db: State, edit tx: Tx, seen: Seen<RoundProposal>) {
+  claim if succeeds {
+    promises.are_claimed(
+      seen.value.stops,
+      seen.value.day,
+      old db,
+      db,
+      (old tx).user_id,
+      clock.at((old tx).now),
+    )
+  }
+
   RoundProposal { day, stops } = seen.value
   if stops.is_empty() { fail calls.invalid("A round needs a visit.") }
 
-  var diary = busy.diary(access.all_stays(db, staff, clock.at(tx.now)), tx.user_id, day)
-  for stop in stops {
-    when = When { day, slot: stop.at }
-    claim_one(staff, edit db, edit tx, diary, stop.guest_id, when, stop.errand_ids) catch obstacle {
+  now = clock.at(tx.now)
+  var diary = busy.diary(access.all_stays(db, staff, now), tx.user_id, day)
+  proof busy.diary_is_true(db, staff, tx.user_id, day, now)
+  for done, stop in stops {
+    invariant diary.staff_id == (old tx).user_id and diary.day == day and diary.is_true_to(db, now)
+    invariant promises.are_claimed(stops[..done], day, old db, db, diary.staff_id, now)
+
+    spec earlier = db
+    claim_one(
+      staff,
+      edit db,
+      diary,
+      tx.new_id(),
+      stop.guest_id,
+      stop.at,
+      stop.errand_ids,
+      now,
+    ) catch obstacle {
       fail obstacle.refusal_of_round(stop.room)
     }
 
+    proof promises.takes_one_time(earlier, db, diary.staff_id, stop, day, now)
+    proof promises.claims_one_more(
+      stops[..done],
+      stop,
+      day,
+      old db,
+      earlier,
+      db,
+      diary.staff_id,
+      now,
+    )
     diary.appointments.push(Appointment { at: stop.at, room: stop.room })
   }
 }
@@ -149,14 +188,38 @@ export mutation hand_back(
 pub data HeldDay { staff_id: Text, day: Date, visit_ids: Set<Text> }
 
 export mutation hand_back_day(staff: Staff, edit db: State, edit tx: Tx, seen: Seen<HeldDay>) {
+  spec present = clock.at((old tx).now)
+  claim if fails { identical(db, old db) }
+  claim if succeeds {
+    (old tx).user_id == seen.value.staff_id or (old tx).role >= Role.manager.rank()
+  }
+
+  claim if succeeds {
+    every guest_id: Text {
+      promises.is_handed_back(seen.value, old db, db, guest_id, present)
+    }
+  }
+
   HeldDay { staff_id, day, .. } = seen.value
   access.check_may_hand_back_for(tx, staff_id)
   stays = access.all_stays(db, staff, clock.at(tx.now))
   held = stays.flat_map(((_, stay)) => stay.visits.filter(it => it.is_claimed_by(staff_id, day)))
   seen.check_unchanged(HeldDay { staff_id, day, visit_ids: Set.of(held.map(it => it.id)) })
 
-  for (guest_id, stay) in stays {
-    kept = stay.visits.filter(it => not it.is_claimed_by(staff_id, day))
-    if kept.size < stay.visits.size { db.save_stay(guest_id, Stay { ..stay, visits: kept }) }
+  for done, (guest_id, stay) in stays {
+    invariant every id: Text {
+      identical(db.stays.row(id), (old db).stays.row(id))
+        or promises.has_lost_day(seen.value, old db, db, id, present)
+    }
+
+    invariant every i in 0..done {
+      promises.is_handed_back(seen.value, old db, db, stays[i].0, present)
+    }
+
+    prove identical(stay, claiming.as_of((old db).saved_stay(guest_id), present))
+    if stay.visits.any(it => it.is_claimed_by(staff_id, day)) {
+      db.save_stay(guest_id, claiming.without_day(stay, staff_id, day))
+      prove promises.has_lost_day(seen.value, old db, db, guest_id, present)
+    }
   }
 }
