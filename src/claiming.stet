@@ -206,7 +206,6 @@ pub fn as_of(saved: Stay, now: When) -> Stay {
     and result.room == saved.room
     and result.entries == saved.entries
   claim are_called_off(saved.visits, result.visits, saved.quiet, now)
-  claim every visit in result.visits { visit.status is :called_off or saved.visits.has(visit) }
 
   var stay = copy saved
   if saved.visits.any(

@@ -130,7 +130,10 @@ fn hand_back_round(staff: Staff, edit db: State, tx: Tx, leaver_id: Str) {
     kept = stay.visits.filter(visit => visit.staff_id != leaver_id or visit.status is :done)
     if kept.size == stay.visits.size { continue }
     roles.check_at_least(staff.role, :manager)
+    prove identical(stay, claiming.as_of((old db).saved_stay(guest_id), clock.at(tx.now)))
+    prove stay.has_nothing_new_since((old db).saved_stay(guest_id))
     db.save_stay(guest_id, Stay { ..stay, visits: kept })
+    prove has_only_lost_visits(old db, db, guest_id, clock.at(tx.now))
   }
 }
 
@@ -138,5 +141,6 @@ spec fn has_only_lost_visits(before: State, after: State, guest_id: Str, now: Wh
   (was, stay) = (claiming.as_of(before.saved_stay(guest_id), now), after.saved_stay(guest_id))
   after.stays.row(guest_id)?.owner == guest_id
     and stay.quiet == was.quiet
-    and every visit in stay.visits { was.visits.has(visit) }
+    and (every visit in stay.visits { was.visits.has(visit) })
+    and stay.has_nothing_new_since(before.saved_stay(guest_id))
 }

@@ -258,6 +258,7 @@ pub spec fn has_lost_day(
 ) -> Bool {
   differs_only_in_visits(before, after, guest_id)
     and after.saved_stay(guest_id).lets_her_rest(now)
+    and after.saved_stay(guest_id).has_nothing_new_since(before.saved_stay(guest_id))
     and every visit: Visit {
       after.saved_stay(guest_id).visits.has(visit)
         == (stay_at(before, guest_id, now).visits.has(visit) and not is_given_up(visit, held))

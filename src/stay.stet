@@ -36,6 +36,11 @@ pub spec fn Stay.lets_her_rest(self, now: When) -> Bool {
   }
 }
 
+// Each of its visits was already there, or has been called off.
+pub spec fn Stay.has_nothing_new_since(self, saved: Stay) -> Bool {
+  every visit in @visits { visit.status is :called_off or saved.visits.has(visit) }
+}
+
 pub fn Stay.is_held(self, errand_id: Str, day: Date) -> Bool {
   claim result == any visit in @visits { visit.holds(errand_id, day) }
 

@@ -217,9 +217,14 @@ export mutation hand_back_day(staff: Staff, edit db: State, edit tx: Tx, seen: S
     }
 
     prove identical(stay, claiming.as_of((old db).saved_stay(guest_id), present))
+    prove stay.has_nothing_new_since((old db).saved_stay(guest_id))
     if stay.visits.any(it => it.is_claimed_by(staff_id, day)) {
+      spec earlier = db
       db.save_stay(guest_id, claiming.without_day(stay, staff_id, day))
       prove promises.has_lost_day(seen.value, old db, db, guest_id, present)
+      prove every id: Text {
+        id == guest_id or identical(db.saved_stay(id), earlier.saved_stay(id))
+      }
     }
   }
 }
