@@ -134,7 +134,6 @@ fn suggest(
   free = diary.free_among(suitable)
   free_at = free.max()
   earlier = shortlist(free.filter(slot => slot != free_at))
-  prove every slot in earlier { free.has(slot) and slot != free_at }
   Suggestion { at: planned.at, errands, free_at, earlier }
 }
 

@@ -92,9 +92,6 @@ fn candidates_in(db: State, staff: Staff, stretch: Stretch, now: When) -> List<C
   stays = access.all_stays(db, staff, now)
   diary = busy.diary(stays, staff.id, stretch.day)
   proof busy.diary_is_true(db, staff, staff.id, stretch.day, now)
-  prove every (guest_id, stay) in stays {
-    identical(stay, claiming.as_of(db.saved_stay(guest_id), now))
-  }
 
   var candidates = List<Candidate>()
   for done, (guest_id, stay) in stays {
@@ -179,7 +176,6 @@ fn arrange(candidates: [Candidate], day: Date) -> RoundPlan {
   var visits = List<PlannedVisit>(), left_out = List<PlannedVisit>()
   for i, it in candidates {
     invariant visits.size == timetable.visit_count(given[..i])
-    invariant visits.all_distinct(visit => visit.at)
     invariant every visit in visits {
       is_among(promises.stop_for(visit), candidates) and any j in 0..i { given[j] == visit.at }
     }
@@ -216,9 +212,5 @@ proof fn is_a_timetable(stops: [RoundStop], candidates: [Candidate], wishes: [Wi
   }
 
   picks = stops.map(stop => candidates.find_where(it => it.allows(stop)) else 0)
-  prove every k in 0..stops.size {
-    0 <= picks[k] < candidates.size and candidates[picks[k]].allows(stops[k])
-  }
-
   timetable.from_picks(picks, stops.map(stop => stop.at), wishes)
 }

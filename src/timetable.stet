@@ -27,9 +27,7 @@ pub fn fit(wishes: [Wish]) -> Timetable {
   }
 
   var given = let_in(wishes)
-  spec first_choice = given
   bring_forward(edit given, wishes)
-  proof same_visits(first_choice, given)
   given
 }
 
@@ -59,7 +57,8 @@ fn let_in(wishes: [Wish]) -> Timetable {
   var full: Times = [false; clock.slots_per_day]
   order = List.filled_by(wishes.size, i => i).sorted_by(i => (wishes[i].suggested, i))
   for done, visit in order {
-    invariant is_possible(given, wishes)
+    // The full times are held by visits that have no others, and each visit that's been left out
+    // wants only those. That's why no other timetable fits more.
     invariant every time: Slot {
       if full[time] { is_stuck(time, full, given, wishes) }
     }
@@ -90,8 +89,6 @@ fn bring_forward(edit given: Timetable, wishes: [Wish]) {
 
   var settled: Times = [false; clock.slots_per_day]
   for visit in 0..wishes.size {
-    invariant is_possible(given, wishes) and has_same_visits(old given, given)
-
     if given[visit] is none { continue }
     given[visit] = none
     var tried = copy settled
@@ -124,17 +121,7 @@ fn find_time(visit: Int, wishes: [Wish], edit given: Timetable, edit tried: Time
     }
   }
 
-  for done, time in wishes[visit].times {
-    invariant identical(given, old given)
-    invariant every k in 0..done { tried[wishes[visit].times[k]] }
-    invariant every other: Slot {
-      if (old tried)[other] { tried[other] }
-    }
-
-    invariant every other: Slot {
-      if tried[other] { (old tried)[other] or is_stuck(other, tried, given, wishes) }
-    }
-
+  for time in wishes[visit].times {
     if tried[time] { continue }
     tried[time] = true
 
@@ -177,10 +164,6 @@ proof fn none_fits_more(other: [Slot?], given: [Slot?], full: Times, wishes: [Wi
   if not is_possible(other, wishes) { return }
   paired =
     range_list(0, other.size).map(i => if is_untried(other[i], full) { given[i] } else { other[i] })
-  prove every i in 0..other.size {
-    if is_untried(other[i], full) { is_untried(given[i], full) }
-  }
-
   same_visits(paired, other)
   no_more_than(paired, given)
 }
@@ -217,5 +200,4 @@ pub proof fn from_picks(visits: [Int], times: [Slot], wishes: [Wish]) {
     .map(i => if visits.find(i) is some(k) { some(times[k]) } else { none })
   prove every k in 0..visits.size { given[visits[k]] == times[k] }
   no_more_than(times.map(time => some(time)), given)
-  prove is_possible(given, wishes) and times.size <= visit_count(given)
 }

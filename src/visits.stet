@@ -107,6 +107,8 @@ export mutation claim_round(staff: Staff, edit db: State, edit tx: Tx, seen: See
   proof busy.diary_is_true(db, staff, tx.user_id, day, now)
   for done, stop in stops {
     invariant diary.staff_id == (old tx).user_id and diary.day == day and diary.is_true_to(db, now)
+
+    // She has the visits so far, and nothing else has changed.
     invariant promises.are_claimed(stops[..done], day, old db, db, diary.staff_id, now)
 
     spec earlier = db
