@@ -1,6 +1,6 @@
 # Fewer Knocks on the Door
 
-A housekeeping board for a postpartum rest center in Taiwan, in English and Traditional Chinese. Staff enter errands with their earliest and latest times, and each guest sets her quiet hours. The board bundles a room's errands into as few visits as those allow, and flags any that have no permitted time. Staff claim whole visits, and work through their own round. A later errand that fits a claimed visit is offered to its holder, and is listed for all the staff until she takes it along or it's planned again. A guest sees when her next knock is, and can ask for a rest with one tap.
+A housekeeping board for a postpartum rest center in Taiwan, in English and Traditional Chinese. Staff enter errands with their earliest and latest times, and each guest sets her quiet hours. The board bundles a room's errands into as few visits as those allow, and flags any that have no permitted time. Staff claim whole visits, one room at a time, and work through their own round. They can plan a round for some rooms and a stretch of the day, claim it with one press, and hand back a day. A later errand that fits a claimed visit is offered to its holder, and is listed for all the staff until she takes it along or it's planned again. A guest sees when her next knock is, and can ask for a rest with one tap.
 
 ## Starting it
 It's written in Stet, and needs Node 22.15 or later for these:
@@ -11,7 +11,7 @@ It's written in Stet, and needs Node 22.15 or later for these:
 
 Sign in as that manager, invite staff under People, and check guests in under Rooms. Each is mailed a link to choose a password, which `stet run` prints instead.
 
-NOTES.md has the rules. In the code, start at src/stay.stet, which is all that's saved about a room, and src/planner.stet, which groups its errands. src/access.stet says who may see what. The page is in site/src/, and its Chinese is in site/catalogs/.
+NOTES.md has the rules. In the code, start at src/stay.stet, which is all that's saved about a room, and src/planner.stet, which groups its errands. src/timetable.stet gives a round its times. src/access.stet says who may see what. The page is in site/src/, and its Chinese is in site/catalogs/.
 
 ## Limits
 - A visit that's marked done after its day can't be undone. After a slip, its errands have to be entered again.
@@ -21,11 +21,17 @@ NOTES.md has the rules. In the code, start at src/stay.stet, which is all that's
 The proofs are about the server's own code. They take Stet's word for the store, sign-in and the check for staff. They also rest on share/clock.stet, which turns a moment into Taiwan's day and time, and is only tested. What's said of a screen holds whenever it's sent, and that it's sent at all is only tested.
 
 **The board,** and a room's screen, as they're sent to the staff (src/agenda_promises.stet). Every room is on the board, as it stands at the server's time. Which day is shown is only tested.
-- A suggested visit, and each earlier time on offer for it, is within each of its errands' windows, outside the room's quiet time, and not in the past. A claim for it would be accepted, as long as nothing has changed. Which earlier times are offered is only tested.
+- A suggested visit, and each time on offer for it, is within each of its errands' windows, outside the room's quiet time, and not in the past. A claim for it would be accepted from anyone who is free then, as long as nothing has changed.
+- A card is sent the latest such time at which the viewer is free, or none if there isn't one, and no time at which she's busy. Which earlier times are offered is only tested.
 - No other choice of times would serve a room with fewer new knocks.
 - Each errand that's due is in a listed visit or a suggestion, is offered to a claimed visit, or is flagged. A one-off errand that was missed on an earlier day is flagged today. The exception is one that was moved out of a called-off visit which was then marked done. That none is listed twice is only tested.
 - An errand is flagged only if no permitted time is left for it, and is called overdue just when its window has closed.
-- A round has all of that person's unfinished visits, including those that are called off, and nobody else's. The warning and the notice of offers on her other screens are only tested.
+- My round has all of that person's unfinished visits, including those that are called off, and nobody else's. The warning and the notice of offers on her other screens are only tested.
+
+**Planning a round,** as it's sent to her (src/round_plan.stet, src/round_promises.stet).
+- Its visits have different times. Each is in the chosen rooms and stretch, at a time for which she could claim it alone.
+- No other choice of visits and times would give her more.
+- Which visits get in when several choices are as large, which times they get, and the list of those that didn't fit are only tested. So is which rooms lie between the first and the last.
 
 **A guest's screen,** as it's sent to her (src/my_room_promises.stet).
 - It has each knock that's suggested or claimed for today and tomorrow, and yesterday's that are still claimed. It makes none up. Whose name is on a visit is only tested, and so is which knock the page calls the next.
@@ -40,7 +46,9 @@ The proofs are about the server's own code. They take Stet's word for the store,
 
 **Claiming and changing**
 - Once a guest's new quiet hours or her rest are accepted, they're in her saved stay, and a claim is refused if what's saved covers its time. That removing some, or ending a rest, keeps the others is only tested.
-- A claim is accepted exactly when it has all of a suggestion's errands and a permitted time that suits them, up to two weeks ahead. It adds that one visit, in the caller's name, and changes nothing in any other room.
+- A claim is accepted exactly when it has all of a suggestion's errands and a permitted time that suits them, up to two weeks ahead, at which the caller has no other claimed visit. It adds that one visit, in the caller's name, and changes nothing in any other room.
+- A round that's accepted gives her a claimed visit for each that she sent, with just that time and those errands. No other visit is added or lost. Its visits go through the function that makes a single claim, and the store saves none if one is refused. That it's accepted just when each could have been claimed alone is only tested, as are the refusal's words and that the page sends what it showed.
+- A day is handed back only by its holder or a manager. That removes all of her visits that are still claimed for that day, and no others. When it's accepted is only tested.
 - Taking an errand along and finishing a visit change just that visit, in just that way. Each is accepted when the rules allow it. That their exports find the right visit is only tested, as is handing one back, and when the page shows the buttons that finish one.
 - None of those, nor setting quiet hours, leaves a claimed visit in quiet hours, a visit outside an errand's window, or an errand in two visits. Those rules are part of the saved types, so any other change is checked against them as it's made. They count a moved errand as a new one. That it's still brought just once, however often it's moved, is only tested.
 - Bringing a stay up to date, or setting its quiet hours, calls off just the claimed visits that quiet covers or has reached while they were late, and changes no other visit.
@@ -50,6 +58,7 @@ The proofs are about the server's own code. They take Stet's word for the store,
 - Only a guest changes her quiet hours. Only staff check guests in and out, change errands and room numbers, or rename someone else.
 - Only whoever claimed a visit changes it, except that a manager can hand it back and quiet time can call it off. So a guest can't bring a called-off visit back by removing her quiet hours.
 - By the store's own clock, no visit is saved as claimed once quiet time has met it, none is claimed or added to after its time, and none is marked done before all of its errands' windows have opened.
+- No visit is claimed for a time at which its holder has another that's claimed.
 
 ## What's checked on every save
 - A room has one guest, by a unique index.
@@ -60,14 +69,16 @@ Everything else, including accounts, handing back a leaver's visits and all of t
 - Generated mornings and midnights, with two rooms and two of the staff, are compared with a plain model of who holds each visit and which are called off.
 - Generated claims, call-offs and moves follow each errand over three days, and check that it's always in just one place.
 - Generated offers, over two rooms, holders and days, are read back from the notice, the trolley, the board and a room's screen.
+- Generated rounds are compared with a model that tries every choice of times, and finds a visit's times by claiming it. They're then claimed, with or without a change in between.
+- test/whole_day.py has the built server plan a whole day at 60 rooms of six visits each within a second, and then claim it and hand it back.
 - The Rooms list's next knock is compared with the guest's, as a visit gets later and midnight passes.
 - Generated shifts press the staff's buttons for errands and visits, from fresh screens and late, apart from the two on a called-off visit. A search also sends generated requests to every export, but seldom or never gets four of them to save (src/routes.tests).
-- Seven races each run in about 200 orders under `--thorough`, which is a sample of the possible ones.
+- Ten races each run in about 200 orders under `--thorough`, which is a sample of the possible ones.
 
 The Chinese hasn't been read by a native speaker, or seen in a Chinese font.
 
 ## Stet's parts
-The page uses the starter's look, data_table, dialog, toasts, tabs, menus, tooltips, combobox, avatar and icons. It leaves range_slider, since quiet hours wrap past midnight and a window needs exact times, and sortable, since visits are ordered by their times. No part draws a timeline, so site/src/track.stet does.
+The page uses the starter's look, data_table, dialog, toasts, tabs, menus, tooltips, combobox, avatar and icons. It leaves range_slider, since quiet hours wrap past midnight and a window or a round needs exact times, and sortable, since visits are ordered by their times. A planned round is a list and not a data_table, since its order is fixed. Its two rooms are selects and not comboboxes, so that a phone needs no typing. No part draws a timeline, so site/src/track.stet does.
 
 ## Putting it online
 Stet's pages are experimental, and `stet doc KNOWN.pages` lists their known bugs.
