@@ -19,7 +19,7 @@ import ./roles { Role }
 import ./rooms
 import ./round_claims { claiming_round }
 import ./round_plan { planned, stretch_of }
-import ./visits { Proposal }
+import ./visits { HeldDay, Proposal, RoundProposal, RoundStop }
 
 // This fails if a user can see or change what's another's, or use what's only for staff. It finds
 // each export by itself.
@@ -117,12 +117,19 @@ fn try_timed_calls(outsider: TestClient, guest_id: Str) {
 
   daily = DailyErrand { id: "1", item: :tea, window: errand.window }
   proposal = Proposal { guest_id, day: today, errand_ids: ["1"] }
+  stop = RoundStop { guest_id, room: "301", at: 144, errand_ids: ["1"] }
   staff_calls = [
     Server.errands.add(Set.of([Text(guest_id)]), :tea, today, noon, noon, false),
     Server.errands.reschedule(guest_id, Seen.of(errand), today, noon, noon),
     Server.errands.remove(guest_id, Seen.of(errand)),
     Server.errands.retime_daily(guest_id, Seen.of(daily), noon, noon),
     Server.visits.claim_visit(Seen.of(proposal), 144),
+    Server.visits.claim_round(Seen.of(RoundProposal { day: today, stops: [stop] })),
+    Server.visits.hand_back_day(Seen.of(HeldDay {
+      staff_id: guest_id,
+      day: today,
+      visit_ids: Set(),
+    })),
   ]
 
   _ = outsider.post_call(Server.my_room.add_quiet_hours(noon, clock_time("13:00")))
