@@ -72,7 +72,7 @@ Everything else, including accounts, handing back a leaver's visits and all of t
 - Generated rounds are compared with a model that tries every choice of times, and finds a visit's times by claiming it. They're then claimed, with or without a change in between.
 - test/whole_day.py has the built server plan a whole day at 60 rooms of six visits each within a second, and then claim it and hand it back.
 - The Rooms list's next knock is compared with the guest's, as a visit gets later and midnight passes.
-- Generated shifts press the staff's buttons for errands and visits, from fresh screens and late, apart from the two on a called-off visit. A search also sends generated requests to every export, but seldom or never gets four of them to save (src/routes.tests).
+- Generated shifts press the staff's buttons for errands and visits, from fresh screens and late, apart from the two on a called-off visit. A search also sends generated requests to every export, but seldom or never gets five of them to save, and gets a claim of a visit or a round to save only by luck (src/routes.tests).
 - Ten races each run in about 200 orders under `--thorough`, which is a sample of the possible ones.
 
 The Chinese hasn't been read by a native speaker, or seen in a Chinese font.

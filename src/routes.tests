@@ -11,7 +11,10 @@ import ./center {
   at_dawn, checked_in, claiming_next, clock_time, enter, hired, room_day, seen_visit, set_quiet,
   today,
 }
+import ./handing_back { handing_back_day }
 import ./people { id_of }
+import ./round_claims { claiming_round }
+import ./round_plan { planned, stretch_of }
 
 // This sends generated requests, moves the clock and restarts the server. A failure usually means
 // that an export is missing a refusal, so that its caller would get a 500.
@@ -27,6 +30,7 @@ const seldom_saved: [Str] = [
   "POST /_calls/errands/stop_daily",
   "POST /_calls/visits/take_along",
   "POST /_calls/visits/hand_back",
+  "POST /_calls/visits/hand_back_day",
 ]
 
 // The search replays these requests with other ids, and often days later. So they're about a day
@@ -41,6 +45,7 @@ fn set_up(name: Str) -> Customer {
     claim_and_hand_back(clerk, guest_id, clock.days_after(today, ahead))
   }
 
+  claim_and_hand_back_a_round(clerk, guest_id, clock.days_after(today, 12))
   change_an_account(manager, "new-{name}")
   Customer { people: [manager, clerk, guest] }
 }
@@ -99,6 +104,12 @@ fn claim_and_hand_back(clerk: TestClient, guest_id: Str, day: Date) {
   enter(clerk, guest_id, :soup, "20:00", "20:00", day: day)
   clerk.send(claiming_next(clerk, guest_id, day))
   clerk.send(Server.visits.hand_back(guest_id, seen_visit(clerk, guest_id, day)))
+}
+
+fn claim_and_hand_back_a_round(clerk: TestClient, guest_id: Str, day: Date) {
+  enter(clerk, guest_id, :lunch, "11:30", "12:30", day: day)
+  clerk.send(claiming_round(planned(clerk, stretch_of(day: day))))
+  clerk.send(handing_back_day(clerk, day) else panic("she has just claimed a round"))
 }
 
 fn change_an_account(manager: TestClient, name: Str) {
