@@ -1,10 +1,11 @@
 # Notes
 
 ## Open questions
-- Should Earlier offer her first free time when the first possible one is busy? It does, so that
-  she can go from room to room. Leaving out busy times alone could empty the menu while she's free.
-- If a guest moves rooms between the showing of a round and its claim, should that refuse it? It
-  doesn't, since her visit could still be claimed alone. It's claimed in her new room.
+- Should Undo put a visit back if quiet time has met it, or if she has since claimed another for its
+  time? It doesn't, since the rules on quiet hours and on one room at a time outrank it. Its errands
+  go back on the board, and she's told so.
+- What should an Undo do that arrives after the visit's day, as from a message shown just before
+  midnight? It's refused, and the visit stays done. Its daily errands would otherwise lapse unseen.
 
 ## Rules that must always hold
 Visits
@@ -16,7 +17,8 @@ Visits
   it's coming.
 - An errand is flagged only if no permitted time is left for it.
 - A visit is claimed whole, by one person, in their own name. No errand is in two visits.
-- No claim gives one person two claimed visits for the same five minutes, even from two devices.
+- No claim or Undo gives one person two claimed visits for the same five minutes, even from two
+  devices.
 - A round is claimed just as it was shown or not at all, and only with visits that she could have
   claimed one by one.
 - No other choice of times would fit more of the considered visits into her round.
@@ -26,6 +28,8 @@ Visits
   one is coming.
 - No visit is marked done before all of its errands' windows have opened.
 - Quiet time never changes a visit that's done.
+- A visit that Undo puts back has just the holder, time and errands that it had.
+- Undo changes no other visit, and never loses or doubles an errand.
 - An errand has no notes, so that nobody can write a medical detail. Staff choose what they bring
   from a fixed list.
 
@@ -33,9 +37,10 @@ Who may see and do what
 - **A guest** sees her own room and nothing of any other. She sets her quiet hours, and nobody else
   can, even if she asks them to. She can't enter or change errands, or claim a visit.
 - **Staff** see every room. They check guests in and out, can disable a guest's account, enter errands
-  and claim visits. Only the person who claimed a visit can add to it, finish it or hand it back.
-- **A manager** can do what staff can, can hand back anyone's visit or day, and invites staff and
-  gives roles.
+  and claim visits. Only the person who claimed a visit can add to it, finish it, undo it or hand it
+  back.
+- **A manager** can do what staff can, can hand back anyone's visit or day, can undo anyone's visit,
+  and invites staff and gives roles.
 - **Anyone else** sees only the sign-in form. Nobody can join without an invitation.
 - A room has at most one guest, and a guest has at most one room.
 - Nobody is both a guest and staff. A guest has to check out before she's given a role, and one of
@@ -66,8 +71,8 @@ Who may see and do what
   suggested and aren't flagged. If nothing fits, there's nothing to press. Looking reserves nothing,
   and the plan keeps up with changes and the clock.
 - If any visit of a round could no longer be claimed alone, none is claimed, and the refusal names
-  such a room, as she was shown it, and says why. Once claimed they're ordinary visits, and when one
-  goes, the others keep their times.
+  such a room, as she was shown it, and says why. A guest's move to another room doesn't stop it.
+  Once claimed they're ordinary visits, and when one goes, the others keep their times.
 - From My round she can hand back all her visits that are still claimed for one day, after a
   confirmation that gives their number. A manager can do that for anyone, on the board's Claimed
   tab. Visits that are done or called off are untouched, and so is the "Don't knock" warning. If
@@ -104,8 +109,18 @@ Who may see and do what
 - Done and "I'd already been" aren't shown until the last of the windows on the visit's card has
   opened on its day, and a request before then is refused with that time. From then on they work,
   even before the visit's own time. A visit that's already saved as done stays done.
-- Undoing a visit that's done puts its errands back on the board. One that's marked done after its
-  day can't be undone.
+- After Done, a message names the room and offers Undo for ten seconds, which works like the card's.
+  Each Done has its own message. "I'd already been" has none.
+- Undoing a visit of her own claims it again, and it's then an ordinary claimed visit. If its time
+  has passed it's Late, even if a window has closed. A new claim for such a time is still refused.
+- Undo puts the errands back on the board instead if the visit is someone else's, if one of them has
+  been moved, retimed, stopped or removed since it was claimed, if its holder has another claimed
+  visit at its time, or if quiet time covers it or falls between its time and now. Either way, a
+  message says where they are.
+- Undo goes by the errands and the quiet time as they're saved then. So it isn't stopped by a window
+  that was changed and changed back, or by a rest or quiet hours that the guest has since ended or
+  removed, even if those had called the visit off before "I'd already been".
+- A visit from an earlier day can't be undone, and its message has no Undo.
 - A visit that was called off can still be marked done, unless its errands have been claimed again.
   That includes errands that have been moved to another time or day. Those leave the board once it's
   done, and come back at their new times if it's undone.
