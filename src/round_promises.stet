@@ -168,7 +168,7 @@ spec fn has_gained(
     and every visit in stay.visits {
       was.visits.has(visit)
         or (not (visit.when < now)
-          and after.is_alone_at_its_time(guest_id, visit)
+          and after.is_alone_at_its_time(guest_id, visit, now)
           and any stop in stops {
             stop.guest_id == guest_id and is_made_from(visit, stop, day, staff_id)
           })
@@ -211,11 +211,11 @@ pub proof fn claims_one_more(
   added = after.saved_stay(id).visits.last() else return
   prove identical(before.stays.row(id), first.stays.row(id))
     or stay_at(before, id, now).visits == before.saved_stay(id).visits
-  prove after.is_alone_at_its_time(id, added)
+  prove after.is_alone_at_its_time(id, added, now)
   prove every guest_id: Text {
     every visit in before.saved_stay(guest_id).visits {
-      if visit.status is :claimed and before.is_alone_at_its_time(guest_id, visit) {
-        after.is_alone_at_its_time(guest_id, visit)
+      if visit.status is :claimed and before.is_alone_at_its_time(guest_id, visit, now) {
+        after.is_alone_at_its_time(guest_id, visit, now)
       }
     }
   }

@@ -34,13 +34,14 @@ pub spec fn State.is_busy(self, staff_id: Str, when: When) -> Bool {
 }
 
 // For claims: whether this visit to that guest is the only one that its holder has claimed for its
-// time.
-pub spec fn State.is_alone_at_its_time(self, guest_id: Str, visit: Visit) -> Bool {
+// time. A late one may still be saved as claimed after quiet time has called it off.
+pub spec fn State.is_alone_at_its_time(self, guest_id: Str, visit: Visit, now: When) -> Bool {
   every other_id: Text {
     every other in @saved_stay(other_id).visits {
       if other.status is :claimed
           and other.staff_id == visit.staff_id
-          and other.when == visit.when {
+          and other.when == visit.when
+          and not @saved_stay(other_id).quiet.calls_off(other.when, now) {
         other_id == guest_id and other.id == visit.id
       }
     }
@@ -145,7 +146,7 @@ pub State is saved_state.Stored {
       ),
     )
     kept_ahead =
-      tx.keeps_rule("no visit is claimed or added to once its time has passed", only_ahead)
+      tx.keeps_rule("no visit is newly claimed or added to once its time has passed", only_ahead)
     proved require kept_ahead
 
     only_once_open = stays.all_changes(before.stays, (_, old_stay, new_stay) => {
@@ -160,7 +161,7 @@ pub State is saved_state.Stored {
     one_at_a_time = stays.all_changes(before.stays, (guest_id, old_stay, new_stay) => {
       saved = opened(old_stay)
       opened(new_stay).visits.all(visit => {
-        not stay_rules.is_new_claim(saved, visit) or has_its_time_alone(after, guest_id, visit)
+        not stay_rules.is_new_claim(saved, visit) or has_its_time_alone(after, guest_id, visit, now)
       })
     })
 
@@ -170,8 +171,8 @@ pub State is saved_state.Stored {
 }
 
 // This is only for the rules. It's asked for each visit of a round, so it copies no stay.
-fn has_its_time_alone(state: State, guest_id: Str, visit: Visit) -> Bool {
-  claim result == state.is_alone_at_its_time(guest_id, visit)
+fn has_its_time_alone(state: State, guest_id: Str, visit: Visit, now: When) -> Bool {
+  claim result == state.is_alone_at_its_time(guest_id, visit, now)
 
   state.stays.all().all(row => {
     stored = row.value()
@@ -179,6 +180,7 @@ fn has_its_time_alone(state: State, guest_id: Str, visit: Visit) -> Bool {
     stay.visits.all(other => {
       not other.occupies(visit.staff_id, visit.when)
         or (row.key() == guest_id and other.id == visit.id)
+        or stay.quiet.calls_off(other.when, now)
     })
   })
 }

@@ -6,7 +6,7 @@ import ./busy
 import ./claiming
 import ./errand { Errand }
 import ./visit { Status }
-import ./quiet { monday, on, period, Quiet }
+import ./quiet { monday, on, period, tuesday, Quiet }
 import ./stay { RoomNumber, entry, sample_stay }
 
 // Mei has claimed Ann's visit at noon, and Ann is quiet from 13:00 to 14:00.
@@ -143,6 +143,42 @@ test "a visit can't be moved to a time that has passed, or added to once it's la
   expect who_may(stay => stay.visits[0].errands.push(towels), at: "12:05").is_empty()
 }
 
+fn anns_stay_done() -> Stay {
+  var stay = anns_stay()
+  stay.visits[0].status = :done
+  stay
+}
+
+// Returns whether the rules let this user claim Ann's done visit again, with this edit to it.
+fn may_put_back(user_id: Str, role: Role, at: Literal, make_edit: fn(edit Visit)) -> Bool {
+  var stay = anns_stay(), visit = copy anns_stay().visits[0]
+  make_edit(edit visit)
+  stay.visits = [visit]
+  is_allowed(user_id, role, it => it.save_stay("ann", stay), at: at, saved: anns_stay_done())
+}
+
+test "only its holder puts a done visit back, and not once quiet hours have met it" {
+  (id, role) = each(everyone)
+  expect may_put_back(id, role, each("11:30", "12:55"), _ => {}) == (id == "mei")
+  expect not may_put_back(id, role, each("13:00", "14:00"), _ => {})
+}
+
+test "a done visit whose time has passed is put back only just as it was" {
+  towels = entry(:towels, "09:00", "18:00").errand
+  expect not may_put_back("mei", :staff, "12:30", visit => { visit.when = on(monday, "12:05") })
+  expect not may_put_back("mei", :staff, "12:30", visit => visit.errands.push(towels))
+  expect not may_put_back("mei", :staff, "12:30", visit => { visit.errands = [towels] })
+  expect not may_put_back("lin", :manager, "12:30", visit => { visit.staff_id = "lin" })
+}
+
+test "neither yesterday's done visit nor a late one that's called off is put back" {
+  var saved = anns_stay_done()
+  expect stay_rules.claims_only_ahead(saved, anns_stay(), on(monday, "23:55"))
+  expect not stay_rules.claims_only_ahead(saved, anns_stay(), on(tuesday, "00:00"))
+  saved.visits[0].status = :called_off
+  expect not stay_rules.claims_only_ahead(saved, anns_stay(), on(monday, "12:05"))
+}
+
 test "no change marks a visit done before the last of its windows has opened" {
   expect who_may(stay => { stay.visits[0].status = :done }, at: "11:25").is_empty()
   expect who_may(stay => { stay.visits[0].status = :done }, at: "11:30") == ["mei"]
@@ -203,6 +239,17 @@ fn claimed_by_mei(room: RoomNumber, at: Literal) -> Stay {
     on(monday, "08:00"),
   )
   stay
+}
+
+test "a late visit at the same time keeps a done one from being put back, until it's called off" {
+  (quiet_from, is_called_off): (Literal, Bool) = each(("11:30", true), ("11:35", false))
+  errands: List<Errand> = [entry(:towels, "09:00", "18:00").errand]
+  visit = Visit { id: "1", when: on(monday, "11:00"), errands, staff_id: "mei" }
+  quiet = Quiet { daily: [period(quiet_from, "14:00")] }
+  var state = State {}
+  state.save_stay("301", Stay { room: "301", visits: [Visit { ..visit, status: :done }] })
+  state.save_stay("302", Stay { room: "302", quiet, visits: [Visit { ..visit, id: "2" }] })
+  expect saves(edit state, "301", Stay { room: "301", visits: [visit] }) == is_called_off
 }
 
 test "two visits that an earlier release saved for one time both work, and keep her busy" {

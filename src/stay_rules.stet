@@ -76,11 +76,15 @@ pub fn is_up_to_date(stay: Stay, now: When) -> Bool {
   )
 }
 
-// Whether each claimed visit that's new or changed is still to come.
+// Whether each claimed visit that's new or changed is still to come, or is one of today's that was
+// done and has been put back as it was.
 pub fn claims_only_ahead(saved: Stay, after: Stay, now: When) -> Bool {
-  after.visits.all(
-    visit => visit.status is not :claimed or visit.when >= now or saved.visits.has(visit)
-  )
+  after.visits.all(visit => {
+    visit.status is not :claimed
+      or visit.when >= now
+      or saved.visits.has(visit)
+      or (visit.when.day == now.day and saved.visits.has(Visit { ..visit, status: :done }))
+  })
 }
 
 // Whether a change has claimed this visit, or has given it another time or holder.
