@@ -11,6 +11,7 @@ import ./roles
 import ./state { State }
 import ./stay { Stay }
 import ./stay_rules { Author }
+import ./visit { Visit }
 
 spec fn is_as_of(opened: Stay, stored: Private<Stay>, now: When) -> Bool {
   stored.read(private_rows.read_as(stored.owner)) is some(saved)
@@ -70,10 +71,12 @@ pub fn author(staff: Staff) -> Author { Author { id: staff.id, role: roles.with_
 // This is who `State.rules` takes a change to be from.
 fn author_of(tx: Tx) -> Author { Author { id: tx.user_id, role: roles.with_rank(tx.role) } }
 
+pub fn is_holder(tx: Tx, visit: Visit) -> Bool { stay_rules.holds(author_of(tx), visit) }
+
 // Returns the position of a visit that this person has claimed.
 pub fn own_visit(tx: Tx, saved: Stay, visit_id: Str) -> Int {
   position = find_visit(saved, visit_id)
-  if not stay_rules.holds(author_of(tx), saved.visits[position]) {
+  if not is_holder(tx, saved.visits[position]) {
     fail calls.forbidden("Only the person who claimed a visit can do that.")
   }
 

@@ -8,7 +8,7 @@ import ./agenda { DailyErrand, DueErrand }
 import ./board
 import ./center {
   at_dawn, checked_in, claiming_next, clock_time, enter, hired, room_day, seen_visit, today,
-  tomorrow, wait_until,
+  tomorrow, undoing, wait_until,
 }
 import ./errands
 import ./handing_back { handing_back_day }
@@ -201,6 +201,7 @@ type StaffChange =
   | claim_round
   | take_along
   | finish
+  | undo
   | hand_back
   | hand_back_day
   | check_out
@@ -211,7 +212,7 @@ fn prepared(change: StaffChange, clerk: TestClient, guest_id: Str) -> ExportCall
   room = clerk.send(Server.board.one_room(guest_id, today))
   (errand, daily) =
     (Seen.of(room.board.rooms[0].agenda.suggestions[0].errands[0]), Seen.of(room.daily[0]))
-  if change is :take_along | :finish | :hand_back | :hand_back_day {
+  if change is :take_along | :finish | :undo | :hand_back | :hand_back_day {
     clerk.send(claiming_next(clerk, guest_id))
   }
 
@@ -231,6 +232,11 @@ fn prepared(change: StaffChange, clerk: TestClient, guest_id: Str) -> ExportCall
     :finish => {
       wait_until("07:30")
       Server.visits.finish(guest_id, seen_visit(clerk, guest_id))
+    }
+    :undo => {
+      wait_until("07:30")
+      clerk.send(Server.visits.finish(guest_id, seen_visit(clerk, guest_id)))
+      undoing(guest_id, seen_visit(clerk, guest_id))
     }
     :hand_back => Server.visits.hand_back(guest_id, seen_visit(clerk, guest_id))
     :hand_back_day => handing_back_day(clerk) else panic("she has just claimed a visit")

@@ -111,6 +111,13 @@ pub fn seen_visit(staff: TestClient, guest_id: Str, day: Date = today) -> Seen<a
   Seen.of(room_day(staff, guest_id, day).agenda.visits[0].state)
 }
 
+// The call that undoes that visit. It ignores the answer, so that it can be listed with other
+// calls.
+pub fn undoing(guest_id: Str, seen: Seen<agenda.VisitState>) -> ExportCall<()> {
+  call = Server.visits.undo(guest_id, seen)
+  ExportCall { ..Server.visits.hand_back(guest_id, seen), path: call.path, body: call.body }
+}
+
 pub fn set_quiet(guest: TestClient, from: Literal, until: Literal) {
   guest.send(Server.my_room.add_quiet_hours(clock_time(from), clock_time(until)))
 }

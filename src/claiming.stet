@@ -160,6 +160,36 @@ pub fn finish(edit stay: Stay, position: Int, now: When) {
   stay.visits[position] = visit
 }
 
+// Where an Undo has left a visit's errands.
+pub type Undone = on_round | on_board
+
+// Takes back a Done. The visit is claimed again as it was, or else it goes and its errands are
+// planned again. `can_go` is whether its holder is the one who asks, and is free at its time.
+pub fn undo(edit stay: Stay, position: Int, can_go: Bool, now: When) -> Undone {
+  require 0 <= position < stay.visits.size
+
+  var visit = copy stay.visits[position]
+  if visit.status is not :done { fail calls.invalid("That visit isn't marked done.") }
+  if visit.when.day < now.day {
+    fail calls.invalid("A visit from an earlier day can't be undone.")
+  }
+
+  has_same_errands = visit.errands.all(errand => {
+    stay.entries.any(entry => entry.errand == errand and stay.is_due(entry, visit.when.day))
+  })
+
+  if not can_go or not has_same_errands or stay.quiet.calls_off(visit.when, now) {
+    _ = stay.visits.remove(position)
+    return :on_board
+  }
+
+  visit.status = :claimed
+
+  // allow(slow-guard): a stay lasts a few weeks, so it has few visits.
+  stay.visits[position] = visit
+  :on_round
+}
+
 // Hands back that person's visits that are still claimed for that day.
 pub fn without_day(stay: Stay, staff_id: Str, day: Date) -> Stay {
   claim differ_only_in_visits(stay, result)

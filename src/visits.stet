@@ -1,4 +1,4 @@
-// Staff claim visits, alone or as a round, and then finish them or hand them back.
+// Staff claim visits, alone or as a round, and then finish, undo or hand back each one.
 import calls { Seen }
 import time { Date }
 import server/backend { Staff, Tx }
@@ -6,7 +6,7 @@ import ../share/clock { Slot, When }
 import ./access
 import ./agenda { VisitState }
 import ./busy { Appointment, Diary }
-import ./claiming
+import ./claiming { Undone }
 import ./obstacle { Obstacle }
 import ./roles { Role }
 import ./rooms { RoomNumber }
@@ -170,8 +170,28 @@ export mutation finish(
   db.save_stay(guest_id, stay)
 }
 
-// The visit goes and its errands are planned again. This also undoes a visit that was finished by
-// mistake, and dismisses one that was called off.
+// For a visit that was finished by mistake. Whoever may hand it back may undo it.
+export mutation undo(
+  staff: Staff,
+  edit db: State,
+  edit tx: Tx,
+  guest_id: Text,
+  seen: Seen<VisitState>,
+) -> Undone {
+  now = clock.at(tx.now)
+  var stay = access.stay(db, staff, guest_id, now)
+  position = access.visit_to_hand_back(tx, stay, seen.value.id)
+  visit = copy stay.visits[position]
+  seen.check_unchanged(agenda.state_of(visit))
+
+  diary = busy.diary(access.all_stays(db, staff, now), visit.staff_id, visit.when.day)
+  can_go = access.is_holder(tx, visit) and diary.is_free(visit.when.slot)
+  undone = claiming.undo(edit stay, position, can_go, now)
+  db.save_stay(guest_id, stay)
+  undone
+}
+
+// The visit goes and its errands are planned again. This also dismisses one that was called off.
 export mutation hand_back(
   staff: Staff,
   edit db: State,

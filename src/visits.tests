@@ -185,7 +185,7 @@ test "someone claims visits, loads the trolley, and finishes one" with test_tabs
     expect tab.texts(role(:tab)) == ["To claim (3)", "Claimed (1)", "Done (1)"]
     tab.click("Done (1)")
     tab.click("Undo room 302 at 12:00")
-    expect tab.texts(role(:tab)) == ["To claim (4)", "Claimed (1)", "Done (0)"]
+    expect tab.texts(role(:tab)) == ["To claim (3)", "Claimed (2)", "Done (0)"]
   })
 }
 

@@ -79,6 +79,8 @@
   "site/src/claimed_card.Say.hand_back_named: Hand back room {room} at {time}": "退回 {room} 房 {time} 的到房",
   "site/src/claimed_card.Say.undo: Undo": "復原",
   "site/src/claimed_card.Say.undo_named: Undo room {room} at {time}": "復原 {room} 房 {time} 的到房",
+  "site/src/claimed_card.Say.on_round: Room {room} at {time} is back on your round.": "{room} 房 {time} 的到房已回到您的行程。",
+  "site/src/claimed_card.Say.on_board: The errands for room {room} are back on the board.": "{room} 房的事項已退回看板。",
   "site/src/claimed_card.Say.you: You": "我",
   "site/src/visit_parts.Say.late: Late": "已逾時",
   "site/src/claimed_card.Say.called_off: Don't knock. The guest has set quiet hours over this visit, so its errands are back on the board.": "請勿敲門。住客已將這個時間設為勿擾，這些事項已退回看板。",
@@ -325,6 +327,7 @@
   "text: A password has to be 1 to 4,096 bytes.": "密碼長度須為 1 至 4,096 個位元組。",
   "text: A service that this site needs isn't available. Please try again.": "網站所需的服務暫時無法使用，請再試一次。",
   "text: A visit needs an errand.": "到房至少要有一個事項。",
+  "text: A visit from an earlier day can't be undone.": "今天以前的到房無法復原。",
   "text: A round can't end before it starts.": "行程的結束時間不能早於開始時間。",
   "text: A round needs a visit.": "行程至少要有一次到房。",
   "text: Check this guest out of her room first.": "請先為這位住客辦理退房。",
@@ -367,6 +370,7 @@
   "text: That time has passed.": "那個時間已經過了。",
   "text: That time is outside the window of one of the errands.": "那個時間不在其中一個事項的可送時段內。",
   "text: That visit has been handed back.": "這次到房已被退回。",
+  "text: That visit isn't marked done.": "這次到房尚未標為完成。",
   "text: That visit is no longer going ahead.": "這次到房已不會進行。",
   "text: That visit can't be marked done before {time} on its day.": "這次到房要等到當天 {time} 才能標為完成。",
   "text: That visit's errands have changed. Please look at it again.": "這次到房的事項有變動，請重新確認。",

@@ -1,9 +1,10 @@
 // A visit that someone has claimed, and what can be done about it.
-import calls
+import calls { Seen }
 import icons { Icon }
 import messages
+import widgets/toasts
 import ../../share/clock { When }
-import ../../src/agenda { ClaimedVisit, DueErrand }
+import ../../src/agenda { ClaimedVisit, DueErrand, VisitState }
 import ../../src/rooms { Room }
 import ../../src/visits
 import ./offers { TakeAlongButton }
@@ -17,6 +18,8 @@ table Say                                 | text: Literal? {
   hand_back_named(room: Text, time: Text) | `Hand back room {room} at {time}`
   undo                                    | `Undo`
   undo_named(room: Text, time: Text)      | `Undo room {room} at {time}`
+  on_round(room: Text, time: Text)        | `Room {room} at {time} is back on your round.`
+  on_board(room: Text)                    | `The errands for room {room} are back on the board.`
   you                                     | `You`
   called_off                              | `Don't knock. The guest has set quiet hours over this visit, so its errands are back on the board.`
   already_been                            | `I'd already been`
@@ -81,7 +84,7 @@ view ClaimedButtons(room: Room, visit: ClaimedVisit, has_opened: Bool) {
         <button
           class="ghost"
           aria-label={say(:undo_named(room.number, @at))}
-          on.click={await hand_back()}
+          on.click={await undo(room, @at, @decision.seen)}
         >
           {say(:undo)}
         </button>
@@ -94,6 +97,13 @@ view ClaimedButtons(room: Room, visit: ClaimedVisit, has_opened: Bool) {
       }
     }
   </div>
+}
+
+fn undo(room: Room, at: Str, seen: Seen<VisitState>) {
+  match await Server.visits.undo(room.guest_id, seen) {
+    :on_round => toasts.show(say(:on_round(room.number, at)), kind: :success)
+    :on_board => toasts.show(say(:on_board(room.number)))
+  }
 }
 
 view Offer(room: Room, visit: ClaimedVisit, errand: DueErrand) {
