@@ -1,7 +1,7 @@
 // Undoing a visit that was marked done.
 import calls { Seen }
-import test_tabs { BrowserTab, css }
-import server/scenarios { TestClient, stored_rows, wait }
+import test_tabs { BrowserTab, css, role }
+import server/scenarios { TestClient, kill, start, stored_rows, wait }
 import ./account { signed_in }
 import ./board { listed_visits }
 import ./center {
@@ -12,6 +12,7 @@ import ./claiming { Undone }
 import ./errands
 import ./round_claims { held_by }
 import ./visits
+import ./my_room
 
 with scenarios, test_tabs
 
@@ -151,6 +152,161 @@ test "an Undo that arrives just after her other device's doesn't hand the visit 
     saved = stored_rows("stays")
     expect it.undo() fails e and e.message == "That visit isn't marked done."
     expect stored_rows("stays") == saved
+  })
+}
+
+// ## The message after Done
+
+// The newest is first.
+fn messages(tab: BrowserTab) -> List<Text> {
+  tab.texts(css(".toast")).map(it => it.replace(" ×", ""))
+}
+
+const newest_undo: Text = css(".toast:first-child button", text: "Undo")
+
+test "a second tap finishes the next room, and its message's Undo puts that back" {
+  set_time_limit(120s)
+  at_dawn(() => {
+    it = lunches_claimed()
+    wait_until("11:32")
+    phone = it.mei.open_tab("/round")
+    phone.resize(390, 800)
+    for step in ["Room 301 at 11:30 is done", "Room 302 at 11:35 is done"] { phone.click(step) }
+    expect messages(phone) == ["Room 302 at 11:35 is done. Undo", "Room 301 at 11:30 is done. Undo"]
+    links = phone.bounding_box(css("nav"))
+    expect phone.bounding_boxes(css(".toast")).all(box => not box.overlaps(links))
+    phone.click(newest_undo)
+    expect messages(phone) == [is_on_round, "Room 301 at 11:30 is done. Undo"]
+
+    for is_restarted in [false, true] {
+      if is_restarted {
+        kill()
+        start([])
+        phone.reload()
+      }
+
+      expect listed_visits(phone)
+        == ["11:35 Room 302 Lunch 11:30–12:30", "11:40 Room 303 Lunch 11:30–12:30"]
+      expect phone.texts(css(".trolley li")) == ["Lunch × 2"]
+      expect it.guest.open_tab("/").texts(css(".knocks li")) == ["11:35 Lunch Mei is coming"]
+      expect it.yu.open_tab("/board").texts(role(:tab))
+        == ["To claim (0)", "Claimed (2)", "Done (1)"]
+    }
+
+    phone.click("Room 302 at 11:35 is done")
+    expect held_by(it.mei) == "303 11:40"
+  })
+}
+
+test "the message follows her to another screen, and goes after ten seconds" {
+  at_dawn(() => {
+    it = lunches_claimed()
+    wait_until("11:32")
+    tab = it.mei.open_tab("/round")
+    for step in ["Room 302 at 11:35 is done", "Board"] { tab.click(step) }
+    wait(8s)
+    expect messages(tab) == ["Room 302 at 11:35 is done. Undo"]
+    wait(3s)
+    expect messages(tab).is_empty() and seen_visit(it.mei, it.id).value.status is :done
+  })
+}
+
+test "the card's Undo takes the message's away" {
+  at_dawn(() => {
+    it = lunches_claimed()
+    wait_until("11:32")
+    tab = it.mei.open_tab("/round")
+    for step in ["Room 302 at 11:35 is done", "Board", "Done (1)", "Undo room 302 at 11:35"] {
+      tab.click(step)
+    }
+
+    expect messages(tab) == [is_on_round]
+  })
+}
+
+test "the message's Undo doesn't hand back a visit that another screen has put back" {
+  at_dawn(() => {
+    it = lunches_claimed()
+    wait_until("11:32")
+    tab = it.mei.open_tab("/round")
+    tab.click("Room 302 at 11:35 is done")
+    expect undo_on_board(it.mei).is_visible(is_on_round)
+    tab.click(newest_undo)
+    expect tab.has_text(css("body"), "this has changed since you saw it")
+    expect held_by(it.mei) == "301 11:30, 302 11:35, 303 11:40"
+  })
+}
+
+test "she can leave the page with no warning while Undo is on offer" {
+  at_dawn(() => {
+    it = lunches_claimed()
+    wait_until("11:32")
+    tab = it.mei.open_tab("/round")
+    tab.click("Room 301 at 11:30 is done")
+    tab.reload()
+    expect tab.browser_messages().is_empty()
+  })
+}
+
+test "a Done that's refused has no message" {
+  at_dawn(() => {
+    it = lunches_claimed()
+    wait_until("11:32")
+    tab = it.mei.open_tab("/round")
+    tab.set_network(:late_request(2s))
+    tab.click("Room 302 at 11:35 is done")
+    signed_in("admin").send(Server.visits.hand_back(it.id, seen_visit(it.mei, it.id)))
+    wait(6s)
+    expect tab.has_text(css("body"), "That visit has been handed back.")
+      and messages(tab).is_empty()
+  })
+}
+
+// Mei also holds soup for room 301 at 23:50. Returns her round, as it's opened at 23:59:55.
+fn Cast.round_at_midnight(self) -> BrowserTab {
+  enter(@mei, @rooms[0].id, :soup, "23:00", "23:55")
+  @mei.send(claiming_at(@mei, @rooms[0].id, "23:50"))
+  wait_until("23:59:55")
+  @mei.open_tab("/round")
+}
+
+test "the message for an earlier day's visit has no Undo" {
+  at_dawn(() => {
+    tab = lunches_claimed().round_at_midnight()
+    wait(5m + 5s)
+    tab.click("Room 301 at 23:50 is done")
+    expect messages(tab) == ["Room 301 at 23:50 is done."]
+  })
+}
+
+test "an Undo that was offered just before midnight is refused after it" {
+  at_dawn(() => {
+    tab = lunches_claimed().round_at_midnight()
+    tab.click("Room 301 at 23:50 is done")
+    saved = stored_rows("stays")
+    wait(7s)
+    tab.click(newest_undo)
+    expect tab.has_text(css("body"), "A visit from an earlier day can't be undone.")
+    expect stored_rows("stays") == saved
+  })
+}
+
+test "the messages are in Chinese too" {
+  at_dawn(() => {
+    it = lunches_claimed()
+    wait_until("11:32")
+    tab = it.mei.open_tab("/round?lang=zh-TW")
+    undo = css(".toast button", text: "復原")
+    tab.click("完成 302 房 11:35 的到房")
+    expect messages(tab) == ["302 房 11:35 的到房已完成。 復原"]
+    tab.click(undo)
+    expect messages(tab) == ["302 房 11:35 的到房已回到您的行程。"]
+
+    wait(6s)
+    tab.click("完成 302 房 11:35 的到房")
+    it.guest.send(Server.my_room.rest_now(30))
+    tab.click(undo)
+    expect messages(tab) == ["302 房的事項已退回看板。"]
   })
 }
 

@@ -75,12 +75,14 @@
   "site/src/overview.Say.done: Done": "完成",
   "site/src/visit_list.Say.done: Done ({count})": "已完成（{count}）",
   "site/src/claimed_card.Say.done_named: Room {room} at {time} is done": "完成 {room} 房 {time} 的到房",
+  "site/src/undoing.Say.is_done: Room {room} at {time} is done.": "{room} 房 {time} 的到房已完成。",
   "site/src/claimed_card.Say.hand_back: Hand back": "退回",
   "site/src/claimed_card.Say.hand_back_named: Hand back room {room} at {time}": "退回 {room} 房 {time} 的到房",
   "site/src/claimed_card.Say.undo: Undo": "復原",
   "site/src/claimed_card.Say.undo_named: Undo room {room} at {time}": "復原 {room} 房 {time} 的到房",
-  "site/src/claimed_card.Say.on_round: Room {room} at {time} is back on your round.": "{room} 房 {time} 的到房已回到您的行程。",
-  "site/src/claimed_card.Say.on_board: The errands for room {room} are back on the board.": "{room} 房的事項已退回看板。",
+  "site/src/undoing.Say.undo: Undo": "復原",
+  "site/src/undoing.Say.on_round: Room {room} at {time} is back on your round.": "{room} 房 {time} 的到房已回到您的行程。",
+  "site/src/undoing.Say.on_board: The errands for room {room} are back on the board.": "{room} 房的事項已退回看板。",
   "site/src/claimed_card.Say.you: You": "我",
   "site/src/visit_parts.Say.late: Late": "已逾時",
   "site/src/claimed_card.Say.called_off: Don't knock. The guest has set quiet hours over this visit, so its errands are back on the board.": "請勿敲門。住客已將這個時間設為勿擾，這些事項已退回看板。",

@@ -1,13 +1,13 @@
 // A visit that someone has claimed, and what can be done about it.
-import calls { Seen }
+import calls
 import icons { Icon }
 import messages
-import widgets/toasts
 import ../../share/clock { When }
-import ../../src/agenda { ClaimedVisit, DueErrand, VisitState }
+import ../../src/agenda { ClaimedVisit, DueErrand }
 import ../../src/rooms { Room }
 import ../../src/visits
 import ./offers { TakeAlongButton }
+import ./undoing
 import ./visit_parts { ErrandLabel, ErrandList, Heading, LateBadge, RestingBadge }
 import ./words
 
@@ -18,8 +18,6 @@ table Say                                 | text: Literal? {
   hand_back_named(room: Text, time: Text) | `Hand back room {room} at {time}`
   undo                                    | `Undo`
   undo_named(room: Text, time: Text)      | `Undo room {room} at {time}`
-  on_round(room: Text, time: Text)        | `Room {room} at {time} is back on your round.`
-  on_board(room: Text)                    | `The errands for room {room} are back on the board.`
   you                                     | `You`
   called_off                              | `Don't knock. The guest has set quiet hours over this visit, so its errands are back on the board.`
   already_been                            | `I'd already been`
@@ -44,16 +42,17 @@ pub view ClaimedCard(room: Room, visit: ClaimedVisit, now: When, is_quiet_now: B
       if @status is :claimed and visit.when < now { <LateBadge/> }
       if @is_due and is_quiet_now { <RestingBadge/> }
     </Heading>
-    <ClaimedButtons room={room} visit={visit} has_opened={visit.opens <= now}/>
+    <ClaimedButtons room={room} visit={visit} now={now}/>
     <ErrandList errands={visit.errands}/>
     if @status is :called_off { <p class="visit-note">{say(:called_off)}</p> }
     for errand in visit.offers { <Offer room={room} visit={visit} errand={errand}/> }
   </li>
 }
 
-view ClaimedButtons(room: Room, visit: ClaimedVisit, has_opened: Bool) {
+view ClaimedButtons(room: Room, visit: ClaimedVisit, now: When) {
   live decision = calls.deciding_on(visit.state)
   live at = clock.text(visit.when.slot)
+  live has_opened = visit.opens <= now
 
   fn finish() { await Server.visits.finish(room.guest_id, @decision.seen) }
   fn hand_back() { await Server.visits.hand_back(room.guest_id, @decision.seen) }
@@ -69,11 +68,14 @@ view ClaimedButtons(room: Room, visit: ClaimedVisit, has_opened: Bool) {
         >
           {say(:hand_back)}
         </button>
-        if visit.is_mine and has_opened {
+        if visit.is_mine and @has_opened {
           <button
             class="main-step"
             aria-label={say(:done_named(room.number, @at))}
-            on.click={await finish()}
+            on.click={
+              await finish()
+              undoing.confirm_done(room, visit, now.day)
+            }
           >
             <Icon name={icons.check}/>
             {say(:done)}
@@ -84,26 +86,19 @@ view ClaimedButtons(room: Room, visit: ClaimedVisit, has_opened: Bool) {
         <button
           class="ghost"
           aria-label={say(:undo_named(room.number, @at))}
-          on.click={await undo(room, @at, @decision.seen)}
+          on.click={await undoing.undo(room, visit.when.slot, @decision.seen)}
         >
           {say(:undo)}
         </button>
       }
       :called_off => {
-        if has_opened {
+        if @has_opened {
           <button class="ghost" on.click={await finish()}>{say(:already_been)}</button>
         }
         <button on.click={await hand_back()}>{say(:dismiss)}</button>
       }
     }
   </div>
-}
-
-fn undo(room: Room, at: Str, seen: Seen<VisitState>) {
-  match await Server.visits.undo(room.guest_id, seen) {
-    :on_round => toasts.show(say(:on_round(room.number, at)), kind: :success)
-    :on_board => toasts.show(say(:on_board(room.number)))
-  }
 }
 
 view Offer(room: Room, visit: ClaimedVisit, errand: DueErrand) {
