@@ -1,5 +1,5 @@
-// Follows each errand through generated claims, call-offs and moves. The server gives an errand a
-// new id when it's moved, so this keeps its own record of which is which.
+// Follows each errand through generated claims, call-offs, moves and Undos. The server gives an
+// errand a new id when it's moved, so this keeps its own record of which is which.
 import time { Date }
 import ../share/clock { When }
 import ../share/window { between }
@@ -18,6 +18,7 @@ type Step =
   | move(which: Choice, day: Choice, is_in_evening: Bool)
   | remove(Choice)
   | finish(Choice)
+  | undo(which: Choice, can_go: Bool)
   | hand_back(Choice)
   | next_day
 
@@ -48,6 +49,11 @@ fn Room.errands_of(self, visit: Visit) -> List<Listing> {
 
 fn Room.in_visits(self) -> List<Listing> {
   @stay.visits.filter(it => it.status is not :called_off).flat_map(it => @errands_of(it))
+}
+
+fn Room.expect_no_removed_errand_claimed(self) {
+  claimed = @stay.visits.filter(it => it.status is :claimed).flat_map(it => @errands_of(it))
+  expect not claimed.any(it => @removed.has(it))
 }
 
 fn Room.day_from(self, day: Choice) -> Date { max(days[day], @now.day) }
@@ -88,6 +94,15 @@ fn Room.act(edit self, step: Step, new_id: Str) {
       }
 
       expect not is_too_soon
+    }
+    :undo(which, can_go) => {
+      done = @stay.visits.filter(it => it.status is :done and it.when.day == @now.day)
+      visit = done.get(which % max(done.size, 1)) else return
+      position = @stay.visits.find(visit) else panic("it's one of them")
+      waiting_before = @waiting()
+      _ = claiming.undo(edit @stay, position, can_go, @now)
+      expect waiting_before.all(it => @waiting().has(it))
+      @expect_no_removed_errand_claimed()
     }
     :hand_back(which) => if which < @stay.visits.size { _ = @stay.visits.remove(which) }
     :next_day => @now.day = min(clock.days_after(@now.day, 1), days[2])

@@ -23,6 +23,7 @@ type Which = Int where 0 <= it <= 1
 type Action =
   | claim_errand(due_in: Few)
   | finish
+  | undo
   | hand_back
   | rest(length: Few)
   | get_up
@@ -32,6 +33,7 @@ type Action =
 
 data Step { action: Action, room: Which, staff: Which, then_wait: Few }
 type Steps = List<Step> where 12 <= it.size <= 32
+type FewSteps = List<Step> where 2 <= it.size <= 6
 
 // The model counts slots from the start of the first day, so its times go on past midnight.
 const midnight = 288
@@ -94,6 +96,7 @@ fn Model.act(edit self, step: Step, cast: Cast) {
       expect reply.status() == expected
       if expected == 200 { @visits[i].state.status = :done }
     }
+    :undo => @undo(step, staff, cast)
     :hand_back => {
       i = @visits.find_last_where(it => it.room == step.room) else return
       reply = staff.post_call(Server.visits.hand_back(guest_id, Seen.of(@visits[i].state)))
@@ -132,6 +135,26 @@ fn Model.act(edit self, step: Step, cast: Cast) {
       start([])
     }
   }
+}
+
+// Undoes the latest of her done visits, or else tries someone else's. No errand is changed here.
+fn Model.undo(edit self, step: Step, staff: TestClient, cast: Cast) {
+  own = @visits.find_last_where(it => it.state.status is :done and it.staff == step.staff)
+  i = own else @visits.find_last_where(it => it.state.status is :done) else return
+  ModelVisit { room, at, state, .. } = copy @visits[i]
+  call = Server.visits.undo(cast.guest_ids[room], Seen.of(state))
+  if own is none or at / midnight < @now / midnight {
+    expect staff.post_call(call).status() == if own is none { 403 } else { 400 }
+    return
+  }
+
+  var comes_back = not @is_busy(step.staff, at)
+  for time in at..=max(at, @now) {
+    if @rooms[room].is_quiet(time) { comes_back = false }
+  }
+
+  expect (staff.send(call) is :on_round) == comes_back
+  if comes_back { @visits[i].state.status = :claimed } else { _ = @visits.remove(i) }
 }
 
 // Enters an errand whose window closes at `due`, and claims that day's first suggestion for the
@@ -260,6 +283,19 @@ test "a visit is called off just when quiet time meets it, and no errand is lost
     with scenarios {
   set_time_limit(5m)
   play_from("06:00", steps)
+}
+
+// Both begin by finishing their visits, and end by undoing whatever they have done last.
+test "Undo puts a visit back just when she's free and no quiet time has met it" (
+  steps: FewSteps,
+  is_near_midnight: Bool,
+) with scenarios {
+  set_time_limit(5m)
+  by_both = [Action.finish, :undo].map(action => {
+    List.filled_by(2, i => Step { action, room: i, staff: i, then_wait: 0 })
+  })
+
+  play_from(if is_near_midnight { "23:35" } else { "06:00" }, by_both[0] + steps + by_both[1])
 }
 
 // The last two steps take half an hour, so every run passes midnight.

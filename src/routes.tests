@@ -97,6 +97,8 @@ fn make_visits(clerk: TestClient, guest_id: Str, day: Date) {
 
   clerk.send(Server.visits.hand_back(guest_id, seen_visit(clerk, guest_id)))
   clerk.send(Server.visits.finish(guest_id, seen_visit(clerk, guest_id)))
+  _ = clerk.send(Server.visits.undo(guest_id, seen_visit(clerk, guest_id)))
+  clerk.send(Server.visits.finish(guest_id, seen_visit(clerk, guest_id)))
 }
 
 // This leaves a claim that can be sent again just as it was.

@@ -7,7 +7,7 @@ import ../share/clock { ClockTime, When }
 import ./account { signed_in }
 import ./agenda { Agenda }
 import ./board { RoomDetail }
-import ./center { at_dawn, checked_in, hired, room_day, wait_until }
+import ./center { at_dawn, checked_in, hired, room_day, undoing, wait_until }
 import ./errands
 import ./handing_back { handing_back_day }
 import ./my_room
@@ -26,6 +26,7 @@ type Button =
   | claim_round
   | take_along
   | finish
+  | undo
   | hand_back
   | hand_back_day
 
@@ -94,6 +95,11 @@ fn call_for(press: Press, staff: TestClient, guest_id: Str) -> ExportCall<()>? {
     :finish => {
       visit = try pick(own.filter(it => it.opens <= now), press.which)
       Server.visits.finish(guest_id, Seen.of(visit.state))
+    }
+    :undo => {
+      visit =
+        try pick(visits.filter(it => it.may_hand_back and it.state.status is :done), press.which)
+      undoing(guest_id, Seen.of(visit.state))
     }
     :hand_back => {
       visit = try pick(visits.filter(it => it.may_hand_back), press.which)
@@ -164,8 +170,8 @@ fn deliver_late(sender: TestClient, call: ExportCall<()>) {
   }
 }
 
-// This leaves a claimed visit with an errand on offer, so that every button is there from the
-// start.
+// This leaves a claimed visit with an errand on offer, so that every button but Undo is there
+// from the start.
 const opening: List<Step> = [
   :press(Press { button: :claim_visit, who: 0, which: 0, is_for_tomorrow: false }),
   :press(Press { button: :add, who: 1, which: 1, is_for_tomorrow: false }),
@@ -174,7 +180,13 @@ const opening: List<Step> = [
 test "every button is there once a shift has opened, and works" with scenarios {
   button = each(Button.all)
   press = Press { button, who: 0, which: 0, is_for_tomorrow: false }
-  expect play_shift(opening + [Step.press(press)]).has(button)
+  first: List<Step> = if button is :undo {
+    [:press(Press { ..press, button: :finish })]
+  } else {
+    []
+  }
+
+  expect play_shift(opening + first + [Step.press(press)]).has(button)
 }
 
 test "a fresh press is saved, and a late one is saved or changes nothing" (steps: Steps)
