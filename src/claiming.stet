@@ -163,10 +163,53 @@ pub fn finish(edit stay: Stay, position: Int, now: When) {
 // Where an Undo has left a visit's errands.
 pub type Undone = on_round | on_board
 
+// Whether each of the visit's errands is still due as it was claimed, and no quiet time has met it.
+pub spec fn can_come_back(stay: Stay, visit: Visit, now: When) -> Bool {
+  not stay.quiet.calls_off(visit.when, now) and every errand in visit.errands {
+    any entry in stay.entries {
+      entry.errand == errand and stay.is_due(entry, visit.when.day)
+    }
+  }
+}
+
+// Whether just that visit has been claimed again as it was, or has gone.
+pub spec fn is_undone(before: Stay, after: Stay, position: Int, undone: Undone) -> Bool {
+  0 <= position < before.visits.size
+    and differ_only_in_visits(before, after)
+    and after.visits == match undone {
+      :on_round =>
+        before.visits.with_item_at(position, Visit { ..before.visits[position], status: :claimed })
+      :on_board => before.visits[..position] + before.visits[position + 1..]
+    }
+}
+
 // Takes back a Done. The visit is claimed again as it was, or else it goes and its errands are
 // planned again. `can_go` is whether its holder is the one who asks, and is free at its time.
 pub fn undo(edit stay: Stay, position: Int, can_go: Bool, now: When) -> Undone {
   require 0 <= position < stay.visits.size
+  spec was = (old stay).visits[position]
+  claim never panics
+  claim fails == (was.status is not :done or was.when.day < now.day)
+  claim if fails { stay == old stay } else { is_undone(old stay, stay, position, result) }
+  claim if succeeds {
+    (result is :on_round) == (can_go and can_come_back(old stay, was, now))
+  }
+
+  // No errand that was due stops being due.
+  claim every entry in stay.entries {
+    every day: Date {
+      if (old stay).is_due(entry, day) { stay.is_due(entry, day) }
+    }
+  }
+
+  // A visit that's put back leaves none of its errands to be brought again, and takes no other.
+  claim if succeeds and result is :on_round {
+    every entry in stay.entries {
+      every day: Date {
+        stay.is_waiting(entry.errand, day) == (old stay).is_waiting(entry.errand, day)
+      }
+    }
+  }
 
   var visit = copy stay.visits[position]
   if visit.status is not :done { fail calls.invalid("That visit isn't marked done.") }
