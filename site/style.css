@@ -53,7 +53,7 @@ body { background: var(--paper) }
 .day-picker strong { min-width: 5.5rem; text-align: center }
 
 /* On a phone the staff's links are at the bottom, where a tap for one could land on a toast's Undo. */
-@media (max-width: 48rem) { body:has(.shell nav) .toasts { --toasts-inset: auto 1rem 4.25rem auto } }
+@media (max-width: 48rem) { .toasts { --toasts-inset: auto 1rem 4.25rem auto } }
 
 /* Errands */
 .kind-meal { --tone: var(--meal) }
