@@ -12,7 +12,8 @@ import ./roles { Role }
 import ./rooms { RoomNumber }
 import ./round_promises as promises
 import ./state { State }
-import ./visit { Visit }
+import ./stay_rules { Author }
+import ./undo_promises
 
 // A suggested visit, as the person who claims it saw it.
 pub data Proposal { guest_id: Text, day: Date, errand_ids: List<Text> }
@@ -171,18 +172,6 @@ export mutation finish(
   db.save_stay(guest_id, stay)
 }
 
-// Whether that visit's holder has none claimed for its time, as the stays stand at `now`.
-spec fn is_free_for(db: State, visit: Visit, now: When) -> Bool {
-  every guest_id: Text {
-    not claiming.as_of(db.saved_stay(guest_id), now).expects(visit.staff_id, visit.when)
-  }
-}
-
-proof fn free_in_diary(db: State, staff: Staff, visit: Visit, now: When) {
-  spec diary = busy.diary(access.all_stays(db, staff, now), visit.staff_id, visit.when.day)
-  claim diary.is_free(visit.when.slot) == is_free_for(db, visit, now)
-}
-
 // For a visit that was finished by mistake. Whoever may hand it back may undo it.
 export mutation undo(
   staff: Staff,
@@ -192,19 +181,16 @@ export mutation undo(
   seen: Seen<VisitState>,
 ) -> Undone {
   spec present = clock.at((old tx).now)
-  spec was = claiming.as_of((old db).saved_stay(guest_id), present)
+  spec author = Author { id: (old tx).user_id, role: roles.with_rank((old tx).role) }
   claim db.stays.differs_only_at((old db).stays, guest_id)
   claim if succeeds {
-    any i, done in was.visits {
-      done.id == seen.value.id
-        and done.status is :done
-        and not (done.when.day < present.day)
-        and (done.staff_id == (old tx).user_id or (old tx).role >= Role.manager.rank())
-        and claiming.is_undone(was, db.saved_stay(guest_id), i, result)
-        and (result is :on_round)
-          == (done.staff_id == (old tx).user_id
-            and claiming.can_come_back(was, done, present)
-            and is_free_for(old db, done, present))
+    undo_promises.keeps_rules(author, old db, db, guest_id, present)
+  }
+
+  claim if succeeds {
+    any i, named in (old db).saved_stay(guest_id).visits {
+      named.id == seen.value.id
+        and undo_promises.is_undone_by(author, old db, db, guest_id, i, result, present)
     }
   }
 
@@ -216,17 +202,10 @@ export mutation undo(
 
   diary = busy.diary(access.all_stays(db, staff, now), visit.staff_id, visit.when.day)
   can_go = access.is_holder(tx, visit) and diary.is_free(visit.when.slot)
-  proof free_in_diary(db, staff, visit, now)
-  prove identical(stay, was) and identical(visit, was.visits[position])
-  prove can_go
-    == (visit.staff_id == tx.user_id
-      and tx.role >= Role.staff.rank()
-      and is_free_for(db, visit, now))
+  proof undo_promises.diary_shows_if_free(db, staff, visit, now)
   undone = claiming.undo(edit stay, position, can_go, now)
   db.save_stay(guest_id, stay)
-  prove claiming.is_undone(was, db.saved_stay(guest_id), position, undone)
-  prove (undone is :on_round)
-    == (can_go and claiming.can_come_back(was, was.visits[position], present))
+  proof undo_promises.undo_keeps_rules(author, old db, db, guest_id, position, undone, now)
   undone
 }
 
