@@ -1,6 +1,6 @@
 # Fewer Knocks on the Door
 
-A housekeeping board for a postpartum rest center in Taiwan, in English and Traditional Chinese. Staff enter errands with their earliest and latest times, and each guest sets her quiet hours. The board bundles a room's errands into as few visits as those allow, and flags any that have no permitted time. Staff claim whole visits, one room at a time, and work through their own round. They can plan a round for some rooms and a stretch of the day, claim it with one press, and hand back a day. A later errand that fits a claimed visit is offered to its holder, and is listed for all the staff until she takes it along or it's planned again. A guest sees when her next knock is, and can ask for a rest with one tap.
+A housekeeping board for a postpartum rest center in Taiwan, in English and Traditional Chinese. Staff enter errands with their earliest and latest times, and each guest sets her quiet hours. The board bundles a room's errands into as few visits as those allow, and flags any that have no permitted time. Staff claim whole visits, one room at a time, and work through their own round. They can plan a round for some rooms and a stretch of the day, claim it with one press, and hand back a day. After Done, a message offers Undo, which puts the visit back on her round. A later errand that fits a claimed visit is offered to its holder, and is listed for all the staff until she takes it along or it's planned again. A guest sees when her next knock is, and can ask for a rest with one tap.
 
 ## Starting it
 It's written in Stet, and needs Node 22.15 or later for these:
@@ -14,7 +14,7 @@ Sign in as that manager, invite staff under People, and check guests in under Ro
 NOTES.md has the rules. In the code, start at src/stay.stet, which is all that's saved about a room, and src/planner.stet, which groups its errands. src/timetable.stet gives a round its times. src/access.stet says who may see what. The page is in site/src/, and its Chinese is in site/catalogs/.
 
 ## Limits
-- A visit that's marked done after its day can't be undone. After a slip, its errands have to be entered again.
+- A visit can't be undone once its day is over. After a slip, its errands have to be entered again.
 - An account's calls aren't limited, and each save adds to the server's memory and its log.
 
 ## What's proved
@@ -50,6 +50,7 @@ The proofs are about the server's own code. They take Stet's word for the store,
 - A round that's accepted gives her a claimed visit for each that she sent, with just that time and those errands. No other visit is added or lost. Its visits go through the function that makes a single claim, and the store saves none if one is refused. That it's accepted just when each could have been claimed alone is only tested, as are the refusal's words and that the page sends what it showed.
 - A day is handed back only by its holder or a manager. That removes all of her visits that are still claimed for that day, and no others. When it's accepted is only tested.
 - Taking an errand along and finishing a visit change just that visit, in just that way. Each is accepted when the rules allow it. That their exports find the right visit is only tested, as is handing one back, and when the page shows the buttons that finish one.
+- An Undo is accepted only from the visit's holder or a manager, for a done visit whose day isn't over (src/undo_promises.stet). The visit is claimed again just when its holder asks, she has no other claimed for its time, no saved quiet time has met it, and each of its errands is still due with the same window. It then has the holder, time and errands that it had, and no errand starts or stops waiting. Otherwise it's removed. Either way the answer says which, no other visit changes, and no errand stops being due. That the export accepts each Undo that it should is only tested, as are the messages.
 - None of those, nor setting quiet hours, leaves a claimed visit in quiet hours, a visit outside an errand's window, or an errand in two visits. Those rules are part of the saved types, so any other change is checked against them as it's made. They count a moved errand as a new one. That it's still brought just once, however often it's moved, is only tested.
 - Bringing a stay up to date, or setting its quiet hours, calls off just the claimed visits that quiet covers or has reached while they were late, and changes no other visit.
 - Adding, removing, retiming or stopping an errand loses no other. An errand can't be removed, moved, retimed or stopped while it's in a claimed visit. None is added or moved to a window that has closed, though a daily one can be retimed to one, and is then flagged for today. That their exports save the result is only tested, and so is that a move loses no other errand.
@@ -57,8 +58,8 @@ The proofs are about the server's own code. They take Stet's word for the store,
 **Every mutation,** including any that's added later (`State.rules`). These are also checked on every save, and tests try to break each. They're about changes, and say nothing of rows that were saved earlier.
 - Only a guest changes her quiet hours. Only staff check guests in and out, change errands and room numbers, or rename someone else.
 - Only whoever claimed a visit changes it, except that a manager can hand it back and quiet time can call it off. So a guest can't bring a called-off visit back by removing her quiet hours.
-- By the store's own clock, no visit is saved as claimed once quiet time has met it, none is claimed or added to after its time, and none is marked done before all of its errands' windows have opened.
-- No visit is claimed for a time at which its holder has another that's claimed.
+- By the store's own clock, no visit is saved as claimed once quiet time has met it, none is claimed or added to after its time, and none is marked done before all of its errands' windows have opened. The one exception is that today's done visit can be claimed again after its time, just as it was.
+- No visit is claimed, or put back, for a time at which its holder has another that's claimed and not called off.
 
 ## What's checked on every save
 - A room has one guest, by a unique index.
@@ -66,14 +67,14 @@ The proofs are about the server's own code. They take Stet's word for the store,
 
 ## What's only tested
 Everything else, including accounts, handing back a leaver's visits and all of the page. The tests run the real page against the real server, with screens that are out of date, lost replies and crashes.
-- Generated mornings and midnights, with two rooms and two of the staff, are compared with a plain model of who holds each visit and which are called off.
-- Generated claims, call-offs and moves follow each errand over three days, and check that it's always in just one place.
+- Generated mornings and midnights, with two rooms and two of the staff, are compared with a plain model of who holds each visit, which are called off and which Undo puts back.
+- Generated claims, call-offs, moves and Undos follow each errand over three days, and check that it's always in just one place.
 - Generated offers, over two rooms, holders and days, are read back from the notice, the trolley, the board and a room's screen.
 - Generated rounds are compared with a model that tries every choice of times, and finds a visit's times by claiming it. They're then claimed, with or without a change in between.
 - test/whole_day.py has the built server plan a whole day at 60 rooms of six visits each within a second, and then claim it and hand it back.
 - The Rooms list's next knock is compared with the guest's, as a visit gets later and midnight passes.
 - Generated shifts press the staff's buttons for errands and visits, from fresh screens and late, apart from the two on a called-off visit. A search also sends generated requests to every export, but seldom or never gets five of them to save, and gets a claim of a visit or a round to save only by luck (src/routes.tests).
-- Ten races each run in about 200 orders under `--thorough`, which is a sample of the possible ones.
+- Eleven races each run in about 200 orders under `--thorough`, which is a sample of the possible ones.
 
 The Chinese hasn't been read by a native speaker, or seen in a Chinese font.
 
