@@ -18,25 +18,28 @@ NOTES.md has the rules. In the code, start at src/stay.stet, which is all that's
 - An account's calls aren't limited, and each save adds to the server's memory and its log.
 
 ## What's proved
-The proofs are about the server's own code. They take Stet's word for the store, sign-in and the check for staff. They also rest on share/clock.stet, which turns a moment into Taiwan's day and time, and is only tested. What's said of a screen holds whenever it's sent, and that it's sent at all is only tested.
+The proofs are about the server's own code. They take Stet's word for the store, sign-in and the check for staff. They also rest on share/clock.stet, which turns a moment into Taiwan's day and time, and is only tested.
 
-**The board,** and a room's screen, as they're sent to the staff (src/agenda_promises.stet). Every room is on the board, as it stands at the server's time. Which day is shown is only tested.
+What's said of a screen is proved of the data that the server sends for it. That it's sent at all, and how the page draws it, are only tested. So are the names on a visit, and that no errand, visit or knock is listed twice.
+
+**The board,** and the staff's screen for a room (src/agenda_promises.stet). Every room is on the board, as it stands at the server's time. Which day is shown is only tested.
 - A suggested visit, and each time on offer for it, is within each of its errands' windows, outside the room's quiet time, and not in the past. A claim for it would be accepted from anyone who is free then, as long as nothing has changed.
-- A card is sent the latest such time at which the viewer is free, or none if there isn't one, and no time at which she's busy. Which earlier times are offered is only tested.
+- A card offers the latest such time at which the viewer is free, if there is one, and never a time at which she's busy. Which earlier times it offers is only tested.
 - No other choice of times would serve a room with fewer new knocks.
-- Each errand that's due is in a listed visit or a suggestion, is offered to a claimed visit, or is flagged. A one-off errand that was missed on an earlier day is flagged today. The exception is one that was moved out of a called-off visit which was then marked done. That none is listed twice is only tested.
+- Each errand that's due that day is in a visit or a suggestion, is offered to a claimed visit, or is flagged. One that was moved out of a called-off visit counts as brought if that visit is then marked done.
+- A one-off errand that's left unclaimed from an earlier day is flagged today. That doesn't cover a daily one, which lapses at midnight, or one in a claimed visit, however late that is.
 - An errand is flagged only if no permitted time is left for it, and is called overdue just when its window has closed.
-- My round has all of that person's unfinished visits, including those that are called off, and nobody else's. The warning and the notice of offers on her other screens are only tested.
+- My round has all of that person's unfinished visits, including those that are called off, and nobody else's. Their order, their room numbers and what's offered to them are only tested, as are the notices on her other screens.
 
-**Planning a round,** as it's sent to her (src/round_plan.stet, src/round_promises.stet).
+**Planning a round** (src/round_plan.stet, src/round_promises.stet).
 - Its visits have different times. Each is in the chosen rooms and stretch, at a time for which she could claim it alone.
-- No other choice of visits and times would give her more.
+- No other choice of suggested visits and times would make a longer round.
 - Which visits get in when several choices are as large, which times they get, and the list of those that didn't fit are only tested. So is which rooms lie between the first and the last.
 
-**A guest's screen,** as it's sent to her (src/my_room_promises.stet).
-- It has each knock that's suggested or claimed for today and tomorrow, and yesterday's that are still claimed. It makes none up. Whose name is on a visit is only tested, and so is which knock the page calls the next.
+**A guest's screen** (src/my_room_promises.stet).
+- She's sent each knock that's suggested or claimed for today and tomorrow, and yesterday's that are still claimed. None is made up. Which one the page calls the next is only tested. It passes over a visit that's more than half an hour late, and doesn't show such a visit at all if it's yesterday's.
 - A knock lists just the errands in its suggestion or visit. One that's only offered is in neither, so she's never told that it's coming.
-- She's never told to expect a knock in her quiet time, or one that has been late into it. She's told just which items her quiet time keeps out.
+- She's never told to expect a knock in her quiet time, or a late one that her quiet time has since reached. She's told just which items her quiet time keeps out.
 
 **Guests see only their own room** (src/privacy.stet).
 - Her screens are the same whatever happens to another stay, including a check-in, a move, a check-out or a rest. They show nobody else's name, unless that person has claimed a visit to her room.
@@ -49,16 +52,22 @@ The proofs are about the server's own code. They take Stet's word for the store,
 - A claim is accepted exactly when it has all of a suggestion's errands and a permitted time that suits them, up to two weeks ahead, at which the caller has no other claimed visit. It adds that one visit, in the caller's name, and changes nothing in any other room.
 - A round that's accepted gives her a claimed visit for each that she sent, with just that time and those errands. No other visit is added or lost. Its visits go through the function that makes a single claim, and the store saves none if one is refused. That it's accepted just when each could have been claimed alone is only tested, as are the refusal's words and that the page sends what it showed.
 - A day is handed back only by its holder or a manager. That removes all of her visits that are still claimed for that day, and no others. When it's accepted is only tested.
-- Taking an errand along and finishing a visit change just that visit, in just that way. Each is accepted when the rules allow it. That their exports find the right visit is only tested, as is handing one back, and when the page shows the buttons that finish one.
-- An Undo is accepted only from the visit's holder or a manager, for a done visit whose day isn't over (src/undo_promises.stet). The visit is claimed again just when its holder asks, she has no other claimed for its time, no saved quiet time has met it, and each of its errands is still due with the same window. It then has the holder, time and errands that it had, and no errand starts or stops waiting. Otherwise it's removed. Either way the answer says which, no other visit changes, and no errand stops being due. That the export accepts each Undo that it should is only tested, as are the messages.
-- None of those, nor setting quiet hours, leaves a claimed visit in quiet hours, a visit outside an errand's window, or an errand in two visits. Those rules are part of the saved types, so any other change is checked against them as it's made. They count a moved errand as a new one. That it's still brought just once, however often it's moved, is only tested.
-- Bringing a stay up to date, or setting its quiet hours, calls off just the claimed visits that quiet covers or has reached while they were late, and changes no other visit.
-- Adding, removing, retiming or stopping an errand loses no other. An errand can't be removed, moved, retimed or stopped while it's in a claimed visit. None is added or moved to a window that has closed, though a daily one can be retimed to one, and is then flagged for today. That their exports save the result is only tested, and so is that a move loses no other errand.
+- Taking an errand along and finishing a visit change just that visit, in just that way, and work whenever the rules allow. That a request for either reaches the right visit and is saved is only tested, as is handing back one visit.
+- An Undo is accepted only from the visit's holder or a manager, for a done visit whose day isn't over (src/undo_promises.stet). It changes no other visit, and loses no errand. That each proper Undo is accepted is only tested, as are the messages.
+- Undo puts the visit back, with the same holder, time and errands, just when all of these hold. Otherwise the visit is removed, and the answer says which happened.
+  - Its holder is the one who asks, and has no other visit claimed for its time.
+  - Each of its errands is still due, with the same window.
+  - No quiet time covers it, or falls between its time and now. Quiet hours that the guest has removed, or a rest that she has ended, don't count.
+- None of those changes leaves a claimed visit in quiet hours, a visit outside an errand's window, or an errand in two visits. Those rules are part of the saved types, so any other change is checked against them as it's made. They count a moved errand as a new one. That it's still brought just once, however often it's moved, is only tested.
+- When quiet time is set or begins, it calls off just the claimed visits that it covers, and the late ones that it has reached. It changes no other visit.
+- Adding, removing, retiming or stopping an errand loses no other. An errand can't be removed, moved, retimed or stopped while it's in a claimed visit. None is added or moved to a window that has closed, though a daily one can be retimed to one, and is then flagged for today. That each of these changes is saved is only tested, and so is that a move loses no other errand.
 
-**Every mutation,** including any that's added later (`State.rules`). These are also checked on every save, and tests try to break each. They're about changes, and say nothing of rows that were saved earlier.
+**Every change that a user makes,** including any kind that's added later (`State.rules`). These are also checked on every save, and tests try to break each. They're about changes, and say nothing of rows that were saved earlier.
 - Only a guest changes her quiet hours. Only staff check guests in and out, change errands and room numbers, or rename someone else.
-- Only whoever claimed a visit changes it, except that a manager can hand it back and quiet time can call it off. So a guest can't bring a called-off visit back by removing her quiet hours.
-- By the store's own clock, no visit is saved as claimed once quiet time has met it, none is claimed or added to after its time, and none is marked done before all of its errands' windows have opened. The one exception is that today's done visit can be claimed again after its time, just as it was.
+- Only whoever claimed a visit changes it, except that a manager can hand it back or undo it, quiet time can call it off, and a check-out deletes it. So a guest can't bring a called-off visit back by removing her quiet hours.
+- No visit is saved as claimed if the quiet time that the guest now has covers it, or has reached it while it was late.
+- No visit is claimed or added to after its time, except that today's done visit can be put back just as it was.
+- No visit is marked done before all of its errands' windows have opened.
 - No visit is claimed, or put back, for a time at which its holder has another that's claimed and not called off.
 
 ## What's checked on every save
