@@ -61,3 +61,54 @@ I saw each of these. All but the last two follow from NOTES.md or README.md.
 - **Nothing tells a holder that her guest has moved.** The card's room number just changes.
 - **One guest's name can stretch My round on a phone.** With 90 letters and no space, which she can
   set herself, every card is three screens wide and the word Done is out of sight.
+
+## 2027-01-09, a second look, at 0392fe2
+
+One small bug, on the guest's screen. I found no broken rule and no panic. The code hasn't changed
+since the review above, so I didn't try its bugs again.
+
+**Tried,** mostly on the built server, with Chromium and a mail relay of my own:
+- Second taps on buttons other than Done, small phones, seven browser languages, and nine tabs.
+- Forms and confirmations across a reload, someone else's edit, a check-out and a session's end.
+- A phone that's offline or asleep as a guest starts a rest, and quiet hours that begin by the real
+  clock with 240 other callers following changes. Open screens caught up within two seconds, and I
+  saw nothing of the `max_running` warning that the last review met in long scenes.
+- Odd addresses, refused and deferred mail among good mail, and a kill while a mail was waiting.
+- ADMIN_EMAIL set to a guest, staff or a demoted manager, and two managers demoting each other.
+- An upgrade from the first saved format with a page left open, a second server on the same folder,
+  and each data file cut short or missing. It either had the latest errands or refused to start.
+- 2,062 accounts, and 60 rooms with 180 done visits each. The slowest call that I timed took 53 ms.
+
+### Bugs
+
+**1. A guest's second tap takes away her quiet time, with no message.**
+- Input: on a phone of 390 × 844, Ann has towels due from 11:00 to 11:20. Just after 11:00 she taps
+  the middle of "30 minutes", and taps the same spot half a second later.
+- Right: she's resting until 11:35, and the towels are flagged. Both taps asked for a rest, and the
+  owner's ticket calls the same slip on Done a fault.
+- Seen: the second tap lands on "I'm up now", which has taken that place, and ends the rest. Her
+  next knock is 11:20 again, above the words "Nobody will be sent to knock, starting now." It's the
+  same in Chinese, at 360 × 740, and after a second. A tap a quarter of a second later is ignored.
+- Likewise: she has quiet hours of 13:00–15:00 and 22:00–07:00, and taps the first one's × twice,
+  0.7 seconds apart. Both are deleted, so her nights are open to knocks. It happens with a mouse too.
+
+### For the owner to decide
+
+I saw each of these, and none breaks a written rule.
+- **The board's order puts every shorter room number first,** which makes odd rounds. Room 301A
+  comes after 502, so a round from 301 to 303 leaves it out, and doesn't list it as not fitting. A
+  round from A-1 to A-12 goes A-1, A-2, B-1, B-2, A-10, A-12. Sorting the Rooms list by its Room
+  column gives the expected 301, 301A, 302.
+- **A second tap on Hand back gives up the next room too,** with no message for either. On a phone,
+  a second tap on Take along marked the next room done, though that has its message and Undo.
+- **Disable takes one press, with no question, and hands back all of that person's visits.** Nothing
+  says so, and Enable doesn't bring them back. Changing a role does ask first.
+- **Nobody at the desk learns that an invitation bounced.** If the relay refuses the address, the
+  check-in succeeds and People just says Invited. That guest can't set any quiet hours.
+- **"Don't knock" doesn't say which day.** Quiet hours that call off a visit nine days ahead give
+  its holder "Don't knock at room 301" now.
+- **Nor does the refusal to stop a daily errand.** If Yu holds its visit nine days ahead, Mei is told
+  that it's "in a claimed visit", on a screen that says "Claimed (0)". She has to step through the
+  days to find it.
+- **An errand can be entered twice with no warning.** A daily lunch for a room that has the routine
+  gives its guest "Lunch, Fresh linens, and Lunch" every day.
