@@ -19,9 +19,19 @@ pub spec fn are_kept(shown: MyRoom, stay: Stay, now: When) -> Bool {
         and is_real(knock, stay, yesterday, now)
         and lets_her_rest(knock, stay, yesterday, now)
     })
-    and has_claimed_visits(shown.from_yesterday, stay, yesterday)
+    and leaves_out_no_late_visit(shown, stay, now)
     and are_kept_on(shown.today, stay, now)
     and are_kept_on(shown.tomorrow, stay, now)
+}
+
+// However long ago it was due, its holder may still knock.
+spec fn leaves_out_no_late_visit(shown: MyRoom, stay: Stay, now: When) -> Bool {
+  every visit in stay.visits {
+    if visit.status is :claimed and visit.when < now {
+      knocks = if visit.when.day == now.day { shown.today.knocks } else { shown.from_yesterday }
+      any knock in knocks { knock.at == visit.when.slot and knock.progress is :claimed(_) }
+    }
+  }
 }
 
 pub spec fn are_kept_on(shown: GuestDay, stay: Stay, now: When) -> Bool {

@@ -2,12 +2,14 @@
 import calls { Seen }
 import test_tabs { BrowserTab, css }
 import server/scenarios { TestClient, becomes_true, wait }
+import ../share/clock { When }
 import ../share/items { Item }
 import ./board
 import ./center {
-  at_dawn, checked_in, claiming_at, enter, hired, room_day, seen_visit, tomorrow, wait_until,
+  at_dawn, checked_in, claiming_at, enter, hired, room_day, seen_visit, today, wait_until,
 }
-import ./visits
+import ./errands
+import ./visits { Proposal }
 
 with scenarios, test_tabs
 
@@ -100,5 +102,127 @@ test "a visit that's late from an earlier day is given with its day, until it's 
     it.mei.open_tab("/round").click("Hand back room 301 at 23:50")
     expect it.yu.open_tab("/board").texts(css(".flags .reason")) == ["Missed on Mar 2"]
     expect next_knocks(it.yu.open_tab("/rooms")) == [""]
+  })
+}
+
+// ## Any visits, at any later time
+
+// Times are counted in slots from 23:00 on March 2, so that midnight falls among them.
+const midnight = 12
+
+type Due = Int where 0 <= it <= 17
+type Fate = claimed_by_mei | claimed_by_yu | done | unclaimed
+type Errands = List<(Due, Fate)> where 2 <= it.size <= 4
+type Lapse = Int where 0 <= it <= 12
+
+// An errand whose window is just that time. No two have the same time or item.
+data Planned { at: Int, fate: Fate, item: Item }
+
+const names: List<(Item, Text)> = [
+  (:tea, "Tea"), (:towels, "Towels"), (:parcel, "Parcel"), (:diapers, "Diapers"),
+]
+
+fn days_on(time: Int) -> Int { (time - midnight).floor_div(288) + 1 }
+
+fn when_is(time: Int) -> When {
+  When { day: clock.days_after(today, days_on(time)), slot: (time - midnight).floor_mod(288) }
+}
+
+fn Planned.time(self) -> Text { clock.text(when_is(@at).slot) }
+
+fn Planned.name(self) -> Text {
+  names.first_where(it => it.0 == @item)?.1 else panic("it's listed")
+}
+
+fn Planned.is_claimed(self) -> Bool { @fate is :claimed_by_mei | :claimed_by_yu }
+
+// Its day, unless that's today.
+fn Planned.day(self, now: Int) -> Text? {
+  if days_on(@at) == days_on(now) { none } else { "Mar {2 + days_on(@at)}" }
+}
+
+fn Planned.late_line(self, now: Int) -> Text {
+  staff = if @fate is :claimed_by_mei { "Mei" } else { "Yu" }
+  day = if @day(now) is some(day) { " on {day}" } else { "" }
+  "{staff} is late with {@name()}, due at {@time()}{day}."
+}
+
+// Every late visit is there, as her next knock or in a line of its own.
+fn expected_top(standing: [Planned], now: Int) -> List<Text> {
+  next = standing.first_where(it => it.at >= now or (it.is_claimed() and now - it.at <= 6))
+  late = standing.filter(it => it.is_claimed() and it.at < now and it != next)
+  heading: List<Text> = match next {
+    some(it) if days_on(it.at) > days_on(now) => ["Next knock tomorrow at {it.time()}", it.name()]
+    some(it) => ["Next knock at {it.time()}", it.name()]
+    none if late.is_empty() => ["No more knocks are planned for today or tomorrow"]
+    none => [may_knock]
+  }
+
+  heading + late.map(it => it.late_line(now))
+}
+
+fn expected_in_list(standing: [Planned], now: Int) -> Text {
+  if standing.first_where(it => it.is_claimed() and it.at < now) is some(late) {
+    return if late.day(now) is some(day) {
+      "{day} {late.time()} Late"
+    } else {
+      "{late.time()} Late"
+    }
+  }
+
+  standing.first_where(it => it.at >= now and it.day(now) is none)?.time() else ""
+}
+
+fn Cast.arrange(self, planned: Planned) {
+  When { day, slot } = when_is(planned.at)
+  at = clock.time_of(slot)
+  @mei.send(Server.errands.add(Set.of([copy @ann_id]), planned.item, day, at, at, false))
+  if planned.fate is :unclaimed { return }
+
+  suggestion = room_day(@mei, @ann_id, day).agenda.suggestions.first_where(it => it.at == slot)
+    else panic("it has just been entered")
+  proposal = Proposal { guest_id: @ann_id, day, errand_ids: suggestion.errands.map(it => it.id) }
+  holder = if planned.fate is :claimed_by_yu { @yu } else { @mei }
+  holder.send(Server.visits.claim_visit(Seen.of(proposal), slot))
+}
+
+fn Cast.finish(self, time: Int) {
+  stops = @mei.send(Server.board.my_round()).stops
+  stop = stops.first_where(it => it.visit.when == when_is(time)) else return
+  @mei.send(Server.visits.finish(@ann_id, Seen.of(stop.visit.state)))
+}
+
+test "both screens show each late visit for as long as it's claimed, and no other as late" (
+  drawn: Errands,
+  lapses: (Lapse, Lapse, Lapse),
+) {
+  set_time_limit(5m)
+  by_time = Map.of(drawn, it => it).map((at, fate) => (at, fate)).sorted_by(it => it.0)
+  all = List.filled_by(by_time.size, i => Planned {
+    at: by_time[i].0,
+    fate: by_time[i].1,
+    item: names[i].0,
+  })
+
+  at_dawn(() => {
+    (mei, yu) = (hired("Mei"), hired("Yu"))
+    (ann, ann_id) = checked_in(mei, "Ann", "301")
+    cast = Cast { mei, yu, ann, ann_id }
+    for planned in all { cast.arrange(planned) }
+    wait_until("23:00")
+
+    var now = 0
+    for lapse in [Int(lapses.0), lapses.1, lapses.2, 2 * 288] {
+      wait(5m * lapse)
+      now += lapse
+      made = all.filter(it => it.fate is :done and it.at <= now)
+      for it in made { cast.finish(it.at) }
+      standing = all.filter(it => not made.has(it))
+      (guest, desk) = (cast.ann.open_tab("/"), cast.yu.open_tab("/rooms"))
+      expect top_of(guest) == expected_top(standing, now)
+      expect next_knocks(desk) == [expected_in_list(standing, now)]
+      guest.close()
+      desk.close()
+    }
   })
 }
