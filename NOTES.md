@@ -26,6 +26,8 @@ Visits
 - No claimed visit is ever left standing in quiet hours. The guest's rest wins.
 - While a room is quiet, nobody has a late visit standing for it, and its guest is never told that
   one is coming.
+- While a late visit stays claimed, its guest's screen shows it, and the Rooms list marks her room
+  Late.
 - No visit is marked done before all of its errands' windows have opened.
 - Quiet time never changes a visit that's done.
 - A visit that Undo puts back has just the holder, time and errands that it had.
@@ -105,7 +107,11 @@ Who may see and do what
   screen, and its errands are planned again or flagged. Open screens show that without a reload. It
   stays called off when the quiet ends or is removed, and after a restart.
 - A late visit that has met no quiet time stays claimed, and the guest sees it as her next knock for
-  half an hour, even if midnight passes. The Rooms list gives it for just as long, marked Late.
+  half an hour, even if midnight passes. After that, or while an earlier one is her next knock, the
+  top of her screen says who is late, with what and since when, and names the day if it isn't today.
+  Nothing on her screen then says that no knock is planned, even for tomorrow.
+- The Rooms list gives a room's earliest late visit in place of its next knock, marked Late, and with
+  its day if that isn't today.
 - Done and "I'd already been" aren't shown until the last of the windows on the visit's card has
   opened on its day, and a request before then is refused with that time. From then on they work,
   even before the visit's own time. A visit that's already saved as done stays done.

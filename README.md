@@ -1,6 +1,6 @@
 # Fewer Knocks on the Door
 
-A housekeeping board for a postpartum rest center in Taiwan, in English and Traditional Chinese. Staff enter errands with their earliest and latest times, and each guest sets her quiet hours. The board bundles a room's errands into as few visits as those allow, and flags any that have no permitted time. Staff claim whole visits, one room at a time, and work through their own round. They can plan a round for some rooms and a stretch of the day, claim it with one press, and hand back a day. After Done, a message offers Undo, which puts the visit back on her round. A later errand that fits a claimed visit is offered to its holder, and is listed for all the staff until she takes it along or it's planned again. A guest sees when her next knock is, and can ask for a rest with one tap.
+A housekeeping board for a postpartum rest center in Taiwan, in English and Traditional Chinese. Staff enter errands with their earliest and latest times, and each guest sets her quiet hours. The board bundles a room's errands into as few visits as those allow, and flags any that have no permitted time. Staff claim whole visits, one room at a time, and work through their own round. They can plan a round for some rooms and a stretch of the day, claim it with one press, and hand back a day. After Done, a message offers Undo, which puts the visit back on her round. A later errand that fits a claimed visit is offered to its holder, and is listed for all the staff until she takes it along or it's planned again. A guest sees when her next knock is and who is late, and can ask for a rest with one tap.
 
 ## Starting it
 It's written in Stet, and needs Node 22.15 or later for these:
@@ -37,7 +37,7 @@ What's said of a screen is proved of the data that the server sends for it. That
 - Which visits get in when several choices are as large, which times they get, and the list of those that didn't fit are only tested. So is which rooms lie between the first and the last.
 
 **A guest's screen** (src/my_room_promises.stet).
-- She's sent each knock that's suggested or claimed for today and tomorrow, and yesterday's that are still claimed. None is made up. Which one the page calls the next is only tested. It passes over a visit that's more than half an hour late, and doesn't show such a visit at all if it's yesterday's.
+- She's sent each knock that's suggested or claimed for today and tomorrow, and each late visit that's still claimed, from any day. None is made up. Which one the page calls the next, and that it names the other late ones, are only tested.
 - A knock lists just the errands in its suggestion or visit. One that's only offered is in neither, so she's never told that it's coming.
 - She's never told to expect a knock in her quiet time, or a late one that her quiet time has since reached. She's told just which items her quiet time keeps out.
 
@@ -81,7 +81,7 @@ Everything else, including accounts, handing back a leaver's visits and all of t
 - Generated offers, over two rooms, holders and days, are read back from the notice, the trolley, the board and a room's screen.
 - Generated rounds are compared with a model that tries every choice of times, and finds a visit's times by claiming it. They're then claimed, with or without a change in between.
 - test/whole_day.py has the built server plan a whole day at 60 rooms of six visits each within a second, and then claim it and hand it back.
-- The Rooms list's next knock is compared with the guest's, as a visit gets later and midnight passes.
+- Generated visits around midnight are read back from the top of the guest's screen and from the Rooms list, until they're two days late.
 - Generated shifts press the staff's buttons for errands and visits, from fresh screens and late, apart from the two on a called-off visit. A search also sends generated requests to every export, but seldom or never gets five of them to save, and gets a claim of a visit or a round to save only by luck (src/routes.tests).
 - Eleven races each run in about 200 orders under `--thorough`, which is a sample of the possible ones.
 

@@ -1,4 +1,4 @@
-// How long a late visit is the next knock. The guest's screen and the Rooms list have to agree.
+// How long a late visit is its guest's next knock.
 import time
 import ./clock { When }
 

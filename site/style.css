@@ -159,6 +159,7 @@ main.my-room { max-width: 64rem }
 .next-knock.is-quiet { background: linear-gradient(120deg, #2f2a5e, #574f9c) }
 .next-knock h1 { margin: 0.25rem 0; font-size: clamp(1.625rem, 5vw, 2.5rem); font-variant-numeric: lining-nums }
 .next-knock p { margin: 0 }
+.next-knock .late-visit { margin-top: 0.625rem; padding: 0.5rem 0.75rem; border-radius: var(--radius); background: rgb(0 0 0 / 22%); font-weight: 600; overflow-wrap: anywhere }
 .next-knock > svg { flex: none; width: clamp(2.5rem, 9vw, 4.5rem); height: auto; stroke-width: 1.25; opacity: 0.85 }
 .guest-columns { display: grid; align-items: start; gap: 1rem }
 .rest-lengths { display: grid; grid-template-columns: 1fr 1fr; gap: 0.5rem }

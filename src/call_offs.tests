@@ -223,7 +223,9 @@ fn coming(knocks: [Knock], day_start: Int) -> List<Int> {
 fn Model.expect_guest_agrees(self, room: Which, guest: TestClient) {
   shown = guest.send(Server.my_room.show()) else panic("she's checked in")
   day_start = @now - @now % midnight
-  times = coming(shown.from_yesterday, day_start - midnight)
+  late = shown.late.map(it => counted(it.when))
+  expect late == @times(room, :claimed).filter(at => at < @now)
+  times = late.filter(at => at < day_start)
     + coming(shown.today.knocks, day_start)
     + coming(shown.tomorrow.knocks, day_start + midnight)
   expect times == @times(room, :claimed)

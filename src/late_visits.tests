@@ -243,7 +243,8 @@ test "a visit that's a little late at midnight is still the guest's next knock" 
     expect tab.texts(css(".next-knock h1, .next-knock h1 + p"))
       == ["Next knock at 23:50", "Evening soup"]
     wait(2m)
-    expect tab.texts(css("h1")) == ["No more knocks are planned for today or tomorrow"]
+    expect tab.texts(css(".next-knock h1, .next-knock h1 + p"))
+      == ["Someone may still knock", "Mei is late with Evening soup, due at 23:50 on Mar 2."]
   })
 }
 
@@ -292,20 +293,35 @@ test "the Rooms list gives a late visit as the next knock, unless the guest rest
       )
     } else {
       wait_until("12:45")
-      expect becomes_true(3s, () => listed_rooms(desk) == ["301 Ann 18:30"])
+      wait(3s)
+      expect listed_rooms(desk) == ["301 Ann 12:00 Late"]
     }
 
     expect it.ann.open_tab("/").texts(css("h1")) == ["Next knock at 18:30"]
   })
 }
 
-// The list is blank if the guest's next knock isn't until tomorrow.
-fn Cast.expect_same_next_knock(self, is_late: Bool) {
+// `late` is the time of a late visit. Without one, the list is blank if the guest's next knock
+// isn't until tomorrow.
+fn Cast.expect_screens_agree(self, late: Literal?, is_next_knock: Bool) {
   (guest, desk) = (@ann.open_tab("/"), @mei.open_tab("/rooms"))
   heading = guest.texts(css("h1")).join("")
   told = heading.strip_prefix("Next knock at ") else ""
   listed = desk.texts(css("tbody tr > :nth-child(3)")).join("")
-  expect listed == if is_late { "{told} Late" } else { "{told}" }
+  lines = guest.texts(css(".late-visit"))
+  if late is some(at) {
+    is_today = clock.at(Clock.now()).day == today
+    expect listed == if is_today { "{at} Late" } else { "Mar 2 {at} Late" }
+    line = "Mei is late with Tea, due at {at}{if is_today { "" } else { " on Mar 2" }}."
+    expect if is_next_knock {
+      told == at and lines.is_empty()
+    } else {
+      told != at and lines == [line]
+    }
+  } else {
+    expect listed == told and lines.is_empty()
+  }
+
   guest.close()
   desk.close()
 }
@@ -330,7 +346,10 @@ test "the Rooms list agrees with the guest's screen, however late a visit is" wi
     due = Clock.now()
     for minutes in [0, 4, 5, 20, 34, 35, 24 * 60 + 10] {
       wait(due + 1m * minutes - Clock.now())
-      it.expect_same_next_knock(status is :claimed and 5 <= minutes < 35)
+      it.expect_screens_agree(
+        if status is :claimed and minutes >= 5 { at } else { none },
+        minutes < 35,
+      )
     }
   })
 }

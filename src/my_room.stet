@@ -23,14 +23,17 @@ pub data GuestDay { day: Date, quiet: List<Window>, knocks: List<Knock>, blocked
 
 pub data QuietHours { from: Slot, until: Slot }
 
-// `from_yesterday` has yesterday's visits that are still claimed, since one may be only just late.
+// A visit that's still claimed though its time has passed, on any day.
+pub data LateVisit { when: When, items: List<Item>, staff: Text }
+
+// The earliest of `late` is first. Today's are among today's knocks too.
 pub data MyRoom {
   number: Text,
   now: When,
   is_quiet_now: Bool,
   resting_until: Slot?,
   quiet_hours: List<QuietHours>,
-  from_yesterday: List<Knock>,
+  late: List<LateVisit>,
   today: GuestDay,
   tomorrow: GuestDay,
 }
@@ -102,7 +105,7 @@ fn describe(stay: Stay, bookings: [Booking], now: When) -> MyRoom {
       from: period.from,
       until: period.until,
     }),
-    from_yesterday: still_claimed(bookings, clock.days_after(now.day, -1)),
+    late: late_visits(bookings, now),
     today: describe_day(stay, bookings, now.day, now),
     tomorrow: describe_day(stay, bookings, clock.days_after(now.day, 1), now),
   }
@@ -133,23 +136,25 @@ fn describe_day(stay: Stay, bookings: [Booking], day: Date, now: When) -> GuestD
   }
 }
 
-fn still_claimed(bookings: [Booking], day: Date) -> List<Knock> {
-  claim every knock in result {
-    knock.progress is :claimed(_) and any it in bookings {
-      it.when == When { day, slot: knock.at }
-        and it.items == knock.items
-        and it.progress is :claimed(_)
+fn late_visits(bookings: [Booking], now: When) -> List<LateVisit> {
+  claim every late in result {
+    late.when < now and any it in bookings {
+      it.when == late.when and it.items == late.items and it.progress is :claimed(_)
     }
   }
 
   claim every it in bookings {
-    if it.when.day == day and it.progress is :claimed(_) {
-      any knock in result { knock.at == it.when.slot }
+    if it.when < now and it.progress is :claimed(_) {
+      any late in result { late.when == it.when and late.items == it.items }
     }
   }
 
-  late = bookings.filter(it => it.when.day == day and it.progress is :claimed(_))
-  late.map(knock_for).sorted_by(knock => knock.at)
+  late = bookings.filter_map(it => {
+    :claimed(staff) = it.progress else return none
+    if it.when < now { LateVisit { when: it.when, items: it.items, staff } } else { none }
+  })
+
+  late.sorted_by(it => it.when)
 }
 
 fn knock_for(booking: Booking) -> Knock {

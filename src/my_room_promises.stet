@@ -13,11 +13,10 @@ pub spec fn are_kept(shown: MyRoom, stay: Stay, now: When) -> Bool {
     and shown.is_quiet_now == stay.quiet.covers(now)
     and shown.today.day == now.day
     and some(shown.tomorrow.day) == now.day.plus_days(1)
-    and now.day.plus_days(-1) is some(yesterday)
-    and (every knock in shown.from_yesterday {
-      knock.progress is :claimed(_)
-        and is_real(knock, stay, yesterday, now)
-        and lets_her_rest(knock, stay, yesterday, now)
+    and (every late in shown.late {
+      late.when < now
+        and has_visit(stay, :claimed, late.when, late.items)
+        and meets_no_quiet(stay, late.when, now)
     })
     and leaves_out_no_late_visit(shown, stay, now)
     and are_kept_on(shown.today, stay, now)
@@ -28,8 +27,9 @@ pub spec fn are_kept(shown: MyRoom, stay: Stay, now: When) -> Bool {
 spec fn leaves_out_no_late_visit(shown: MyRoom, stay: Stay, now: When) -> Bool {
   every visit in stay.visits {
     if visit.status is :claimed and visit.when < now {
-      knocks = if visit.when.day == now.day { shown.today.knocks } else { shown.from_yesterday }
-      any knock in knocks { knock.at == visit.when.slot and knock.progress is :claimed(_) }
+      any late in shown.late {
+        late.when == visit.when and late.items == visit.errands.map(it => it.item)
+      }
     }
   }
 }
@@ -46,11 +46,13 @@ pub spec fn are_kept_on(shown: GuestDay, stay: Stay, now: When) -> Bool {
 // She's never told to expect a knock in her quiet time, or that someone is still coming who was due
 // before it.
 pub spec fn lets_her_rest(knock: Knock, stay: Stay, day: Date, now: When) -> Bool {
-  when = When { day, slot: knock.at }
-  knock.progress is :done
-    or (not stay.quiet.covers(when) and every time: When {
-      if when <= time <= now { not stay.quiet.covers(time) }
-    })
+  knock.progress is :done or meets_no_quiet(stay, When { day, slot: knock.at }, now)
+}
+
+spec fn meets_no_quiet(stay: Stay, when: When, now: When) -> Bool {
+  not stay.quiet.covers(when) and every time: When {
+    if when <= time <= now { not stay.quiet.covers(time) }
+  }
 }
 
 // It's one that the staff's board suggests, or a visit that's claimed or done, as it says. It lists

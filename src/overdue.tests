@@ -1,6 +1,6 @@
 // What the guest's screen and the Rooms list say of a visit that's late and still claimed.
 import calls { Seen }
-import test_tabs { BrowserTab, css }
+import test_tabs { BrowserTab, css, role }
 import server/scenarios { TestClient, becomes_true, wait }
 import ../share/clock { When }
 import ../share/items { Item }
@@ -102,6 +102,35 @@ test "a visit that's late from an earlier day is given with its day, until it's 
     it.mei.open_tab("/round").click("Hand back room 301 at 23:50")
     expect it.yu.open_tab("/board").texts(css(".flags .reason")) == ["Missed on Mar 2"]
     expect next_knocks(it.yu.open_tab("/rooms")) == [""]
+  })
+}
+
+test "the Rooms list sorts an earlier day's visit first, and searches what it shows" {
+  at_dawn(() => {
+    it = claimed(:soup, "23:00", "23:55", at: "23:50")
+    _ = checked_in(it.yu, "Bo", "202", has_routine: true)
+    wait(24h)
+    desk = it.yu.open_tab("/rooms")
+    desk.click(role(:button, "Next knock today"))
+    expect next_knocks(desk) == ["Mar 2 23:50 Late", "08:30"]
+    for (typed, found) in [("23:50", "Mar 2 23:50 Late"), ("202", "08:30")] {
+      desk.type(css("input[type=search]"), typed)
+      wait(1s)
+      expect next_knocks(desk) == [found]
+    }
+  })
+}
+
+test "a late visit is named in Chinese too" {
+  at_dawn(() => {
+    it = claimed(:lunch, "11:30", "12:30", at: "11:35")
+    wait_until("18:00")
+    expect top_of(it.ann.open_tab("/my-room?lang=zh-TW"))
+      == ["仍可能有人來敲門", "Mei 遲到了：午餐，原訂 11:35。"]
+    wait(12h)
+    expect top_of(it.ann.open_tab("/my-room?lang=zh-TW"))[1]
+      == "Mei 遲到了：午餐，原訂 3月2日 11:35。"
+    expect next_knocks(it.yu.open_tab("/rooms?lang=zh-TW")) == ["3月2日 11:35 已逾時"]
   })
 }
 

@@ -133,6 +133,9 @@
   "site/src/rooms_screen.Say.next_knock: Next knock today": "今天下次敲門",
   "site/src/my_room_screen.Say.next_knock_tomorrow: Next knock tomorrow at {time}": "下次敲門：明天 {time}",
   "site/src/my_room_screen.Say.no_knocks: No more knocks are planned for today or tomorrow": "今明兩天沒有其他敲門安排",
+  "site/src/my_room_screen.Say.may_knock: Someone may still knock": "仍可能有人來敲門",
+  "site/src/my_room_screen.Say.late: {staff} is late with {items}, due at {time}.": "{staff} 遲到了：{items}，原訂 {time}。",
+  "site/src/my_room_screen.Say.late_since: {staff} is late with {items}, due at {time} on {day}.": "{staff} 遲到了：{items}，原訂 {day} {time}。",
   "site/src/my_room_screen.Say.nothing_planned: Nothing is planned.": "沒有安排。",
   "site/src/my_room_screen.Say.may_move: An expected time can still change, but never into your quiet hours.": "預計時間仍可能調整，但不會排進您的勿擾時段。",
   "site/src/my_room_screen.Say.expected: Expected": "預計",

@@ -1,30 +1,32 @@
-// A guest's only screen: when the next knock is, what's coming, and her quiet hours.
+// A guest's only screen: when the next knock is, who is late, what's coming, and her quiet hours.
 import icons { Icon }
 import locale
 import messages
-import time { Date }
 import ../../share/clock { When }
 import ../../share/items { Item }
 import ../../share/lateness
-import ../../src/my_room { GuestDay, Knock, MyRoom }
+import ../../src/my_room { GuestDay, Knock, LateVisit, MyRoom }
 import ./layout { Shell }
 import ./quiet_hours { DailyQuietHours, RestNow }
 import ./track { Hours, Mark, Marker, Track }
 import ./words { ItemIcon }
 
-table Say                         | text: Literal? {
-  my_room                         | `My room`
-  not_checked_in                  | `You don't have a room at the moment. It will show here once the front desk checks you in.`
-  quiet_now                       | `It's quiet time`
-  next_knock(time: Text)          | `Next knock at {time}`
-  next_knock_tomorrow(time: Text) | `Next knock tomorrow at {time}`
-  no_knocks                       | `No more knocks are planned for today or tomorrow`
-  nothing_planned                 | `Nothing is planned.`
-  may_move                        | `An expected time can still change, but never into your quiet hours.`
-  expected                        | `Expected`
-  claimed(staff: Text)            | `{staff} is coming`
-  done                            | `Done`
-  blocked(items: Text)            | `Your quiet hours leave no time for: {items}. Staff can see this, and can find another time.`
+table Say                                    | text: Literal? {
+  my_room                                    | `My room`
+  not_checked_in                             | `You don't have a room at the moment. It will show here once the front desk checks you in.`
+  quiet_now                                  | `It's quiet time`
+  next_knock(time: Text)                     | `Next knock at {time}`
+  next_knock_tomorrow(time: Text)            | `Next knock tomorrow at {time}`
+  no_knocks                                  | `No more knocks are planned for today or tomorrow`
+  may_knock                                  | `Someone may still knock`
+  late(staff: Text, items: Text, time: Text) | `{staff} is late with {items}, due at {time}.`
+  late_since(staff: Text, items: Text, time: Text, day: Text) | `{staff} is late with {items}, due at {time} on {day}.`
+  nothing_planned                            | `Nothing is planned.`
+  may_move                                   | `An expected time can still change, but never into your quiet hours.`
+  expected                                   | `Expected`
+  claimed(staff: Text)                       | `{staff} is coming`
+  done                                       | `Done`
+  blocked(items: Text)                       | `Your quiet hours leave no time for: {items}. Staff can see this, and can find another time.`
 }
 
 Say is translated
@@ -35,12 +37,13 @@ view MyRoomScreen() at "/my-room" in Shell {
   <title>{say(:my_room)}</title>
   <main class="flow my-room">
     if @found is some(room) {
+      is_anyone_late = not overdue(room).is_empty()
       <NextKnock room={room}/>
       <div class="guest-columns">
         <RestNow resting_until={room.resting_until}/>
         <div class="stack guest-days">
-          <DayCard day={room.today} now={room.now}/>
-          <DayCard day={room.tomorrow} now={room.now}/>
+          <DayCard day={room.today} now={room.now} is_anyone_late={is_anyone_late}/>
+          <DayCard day={room.tomorrow} now={room.now} is_anyone_late={is_anyone_late}/>
         </div>
         <DailyQuietHours periods={room.quiet_hours}/>
       </div>
@@ -53,6 +56,7 @@ view MyRoomScreen() at "/my-room" in Shell {
 view NextKnock(room: MyRoom) {
   live today = next_knock_today(room)
   live tomorrow = room.tomorrow.knocks.first()
+  live late = overdue(room)
 
   <div class="next-knock" class.is-quiet={room.is_quiet_now}>
     <div>
@@ -67,8 +71,11 @@ view NextKnock(room: MyRoom) {
         <h1>{say(:next_knock_tomorrow(clock.text(knock.at)))}</h1>
         <p>{item_list(knock.items)}</p>
       } else {
-        <h1>{say(:no_knocks)}</h1>
+        <h1>
+          {say(if @late.is_empty() { :no_knocks } else { :may_knock })}
+        </h1>
       }
+      for i, visit in @late key i { <p class="late-visit">{late_text(visit, room.now)}</p> }
     </div>
     if room.is_quiet_now {
       <Icon name={icons.moon_star}/>
@@ -78,21 +85,37 @@ view NextKnock(room: MyRoom) {
   </div>
 }
 
-fn next_knock_today(room: MyRoom) -> Knock? {
-  yesterday = clock.days_after(room.now.day, -1)
-  if first_expected(room.from_yesterday, yesterday, room.now) is some(late) { return late }
-  first_expected(room.today.knocks, room.now.day, room.now)
+// The position of the late visit that's still her next knock.
+fn just_late(room: MyRoom) -> Size? {
+  room.late.find_where(visit => lateness.is_still_expected(visit.when, room.now))
 }
 
-fn first_expected(knocks: [Knock], day: Date, now: When) -> Knock? {
-  knocks.first_where(knock => {
-    knock.progress is not :done and lateness.is_still_expected(When { day, slot: knock.at }, now)
-  })
+fn next_knock_today(room: MyRoom) -> Knock? {
+  if just_late(room) is some(position) {
+    LateVisit { when, items, staff } = room.late[position]
+    return Knock { at: when.slot, items, progress: :claimed(staff) }
+  }
+
+  room.today.knocks.first_where(knock => knock.progress is not :done and knock.at >= room.now.slot)
+}
+
+// All the late visits but the one that's her next knock.
+fn overdue(room: MyRoom) -> List<LateVisit> {
+  var visits = copy room.late
+  if just_late(room) is some(position) { _ = visits.remove(position) }
+  visits
+}
+
+fn late_text(visit: LateVisit, now: When) -> Text {
+  (items, time) = (item_list(visit.items), clock.text(visit.when.slot))
+  if visit.when.day == now.day { return say(:late(visit.staff, items, time)) }
+  say(:late_since(visit.staff, items, time, words.day_name(visit.when.day, now.day)))
 }
 
 fn item_list(items: [Item]) -> Text { locale.list(items.map(words.item_name)) }
 
-view DayCard(day: GuestDay, now: When) {
+// Someone who is late may knock on either day, so then neither is said to be free of knocks.
+view DayCard(day: GuestDay, now: When, is_anyone_late: Bool) {
   <div class="card stack guest-day">
     <h2>{words.day_name(day.day, now.day)}</h2>
     <div>
@@ -107,7 +130,7 @@ view DayCard(day: GuestDay, now: When) {
       </Track>
       <Hours/>
     </div>
-    if day.knocks.is_empty() { <p class="muted">{say(:nothing_planned)}</p> }
+    if day.knocks.is_empty() and not is_anyone_late { <p class="muted">{say(:nothing_planned)}</p> }
     <ul class="knocks">
       for i, knock in day.knocks key i { <KnockRow knock={knock}/> }
     </ul>

@@ -4,7 +4,6 @@ import icons { Icon }
 import messages
 import extra/data_table { DataTable }
 import ../../share/clock { When }
-import ../../share/lateness
 import ../../src/agenda { Agenda }
 import ../../src/board { RoomDay }
 import ../../src/rooms { Room }
@@ -12,6 +11,7 @@ import ./check_in_dialog { CheckInDialog }
 import ./layout { Shell }
 import ./room_menu { RoomMenu }
 import ./visit_parts { LateBadge, RestingBadge }
+import ./words
 
 table Say             | text: Literal? {
   rooms               | `Rooms`
@@ -27,22 +27,37 @@ table Say             | text: Literal? {
 
 Say is translated
 
-data Row { room: Room, next_knock: Text, is_late: Bool, is_quiet_now: Bool, flag_count: Int }
+// The rows are sorted by `due`, since `next_knock` may begin with a day.
+data Row {
+  room: Room,
+  due: Text,
+  next_knock: Text,
+  is_late: Bool,
+  is_quiet_now: Bool,
+  flag_count: Int,
+}
 
 Row is fields.Fields
 
-// Today's agenda also has the visits that are still claimed from earlier days.
+// Today's agenda also has the visits that are still claimed from earlier days. If any is late, this
+// is the earliest of those.
 fn next_knock(agenda: Agenda, now: When) -> When? {
   suggested = agenda.suggestions.map(it => When { day: now.day, slot: it.at })
   claimed = agenda.visits.filter(it => it.state.status is :claimed).map(it => it.when)
-  (suggested + claimed).filter(due => lateness.is_still_expected(due, now)).min()
+  (suggested + claimed).min()
+}
+
+fn time_text(due: When, now: When) -> Text {
+  time = clock.text(due.slot)
+  if due.day == now.day { time } else { "{words.day_name(due.day, now.day)} {time}" }
 }
 
 fn row_for(shown: RoomDay, now: When) -> Row {
   next = next_knock(shown.agenda, now)
   Row {
     room: shown.room,
-    next_knock: if next is some(due) { clock.text(due.slot) } else { "" },
+    due: if next is some(due) { "{due.day} {clock.text(due.slot)}" } else { "" },
+    next_knock: if next is some(due) { time_text(due, now) } else { "" },
     is_late: next is some(due) and due < now,
     is_quiet_now: shown.agenda.is_quiet_now,
     flag_count: shown.agenda.flags.size,
@@ -75,7 +90,7 @@ view RoomsTable(rows: List<Row>) {
   live columns = [
     data_table.column("room.number", say(:room)),
     data_table.column("room.guest", say(:guest)),
-    data_table.column("next_knock", say(:next_knock)),
+    data_table.column("due", say(:next_knock), searchable: false, also_shows: ["next_knock"]),
     data_table.column("status", say(:status), has_data: false),
     data_table.actions_column(say(:actions)),
   ]
@@ -85,7 +100,8 @@ view RoomsTable(rows: List<Row>) {
     view cell(row, field) {
       match field {
         "room.number" => <a class="row-link" href="/rooms/{row.room.guest_id}">{row.room.number}</a>
-        "next_knock" if row.is_late => <span>"{row.next_knock} " <LateBadge/></span>
+        "due" if row.is_late => <span>"{row.next_knock} " <LateBadge/></span>
+        "due" => "{row.next_knock}"
         "status" => {
           <span class="row">
             if row.is_quiet_now { <RestingBadge/> }
