@@ -2,6 +2,7 @@
 // it on to 06:00 on Tuesday, so that it has a whole day ahead.
 import calls { ExportCall, Seen }
 import tasks
+import test_tabs { BrowserTab, css }
 import time { Date }
 import server/scenarios { Reply, TestClient, anonymous, checkpoint, wait }
 import ../share/clock
@@ -120,6 +121,22 @@ pub fn undoing(guest_id: Str, seen: Seen<agenda.VisitState>) -> ExportCall<()> {
 
 pub fn set_quiet(guest: TestClient, from: Literal, until: Literal) {
   guest.send(Server.my_room.add_quiet_hours(clock_time(from), clock_time(until)))
+}
+
+// A point in the window, in pixels from its top left corner.
+pub data Spot { x: F64, y: F64 }
+
+pub fn middle_of(tab: BrowserTab, target: Str) -> Spot {
+  box = tab.bounding_box(target)
+  Spot { x: box.x + box.width / 2.0, y: box.y + box.height / 2.0 }
+}
+
+// Presses whatever is at that spot, without waiting for it to be ready as `click` would.
+pub fn tap(tab: BrowserTab, spot: Spot) {
+  page = tab.bounding_box(css("html"))
+  tab.point_at(css("html"), spot.x - page.x, spot.y - page.y)
+  tab.pointer_down()
+  tab.pointer_up()
 }
 
 // How many milliseconds each caller in a race hangs back. A call takes about four. A scene is too
