@@ -2,9 +2,12 @@
 // layout, so they run in Chromium.
 import test_tabs { BrowserTab, css }
 import server/scenarios { TestClient, wait }
+import ../share/clock
 import ./center {
-  Spot, at_dawn, checked_in, enter, hired, middle_of, room_day, set_quiet, tap, wait_until,
+  Spot, at_dawn, checked_in, claiming_next, enter, hired, middle_of, room_day, set_quiet, tap,
+  wait_until,
 }
+import ./my_room
 
 with scenarios, test_tabs
 
@@ -54,5 +57,63 @@ test "two clicks on one period's × leave her the next, which she can remove a m
     expect periods(tab) == ["22:00–07:00"]
     tap(tab, spot)
     expect periods(tab).is_empty()
+  })
+}
+
+// ## Any of her buttons
+
+data Quiet { resting_until: Text?, periods: List<Text> }
+
+fn saved_quiet(guest: TestClient) -> Quiet {
+  room = guest.send(Server.my_room.show()) else panic("she's checked in")
+  Quiet {
+    resting_until: room.resting_until.map(slot => clock.text(slot)),
+    periods: room.quiet_hours.map(it => "{clock.text(it.from)}–{clock.text(it.until)}"),
+  }
+}
+
+const all_periods: List<Text> = ["14:00–15:00", "17:00–19:00", "22:00–07:00"]
+
+// Each button, and the quiet time that one tap on it leaves her with at 13:11.
+const one_tap: List<(Text, Quiet)> = [
+  ("30 minutes", Quiet { resting_until: "13:45", periods: all_periods }),
+  ("1 hour", Quiet { resting_until: "14:15", periods: all_periods }),
+  ("2 hours", Quiet { resting_until: "15:15", periods: all_periods }),
+  ("3 hours", Quiet { resting_until: "16:15", periods: all_periods }),
+  ("I'm up now", Quiet { resting_until: none, periods: all_periods }),
+  ("Remove 14:00–15:00", Quiet { resting_until: none, periods: ["17:00–19:00", "22:00–07:00"] }),
+  ("Remove 17:00–19:00", Quiet { resting_until: none, periods: ["14:00–15:00", "22:00–07:00"] }),
+  ("Remove 22:00–07:00", Quiet { resting_until: none, periods: ["14:00–15:00", "17:00–19:00"] }),
+]
+
+// A rest calls off her late visits, whose lines then go, so that other cards move up too. On a slow
+// network she goes on tapping until two seconds after the screen has changed.
+test "taps that follow any of her buttons on the same spot change nothing more" {
+  set_time_limit(5m)
+  (button, wanted) = each(one_tap)
+  (width, height) = each((390, 664), (1280, 900))
+  (late_count, lag) = each((0, 0s), (2, 1500ms))
+  at_dawn(() => {
+    mei = hired("Mei")
+    (ann, ann_id) = checked_in(mei, "Ann", "301", has_routine: true)
+    for _ in 0..late_count { mei.send(claiming_next(mei, ann_id)) }
+    set_quiet(ann, "14:00", "15:00")
+    set_quiet(ann, "17:00", "19:00")
+    set_quiet(ann, "22:00", "07:00")
+    wait_until("13:11")
+    if button == "I'm up now" { ann.send(Server.my_room.rest_now(30)) }
+
+    tab = ann.open_tab("/")
+    tab.resize(width, height)
+    tab.hover(button)
+    spot = middle_of(tab, button)
+    if lag > 0s { tab.set_network(:late_request(lag)) }
+    tap(tab, spot)
+    wait(lag)
+    for _ in 0..3 {
+      wait(620ms)
+      tap(tab, spot)
+      expect saved_quiet(ann) == wanted
+    }
   })
 }
