@@ -132,6 +132,9 @@ Who may see and do what
   That includes errands that have been moved to another time or day. Those leave the board once it's
   done, and come back at their new times if it's undone.
 - A guest has up to eight periods of daily quiet hours, and can also rest now for up to four hours.
+- The two seconds in which her second tap changes nothing count from when the change is shown.
+  Meanwhile "I'm up now", each × and "Add quiet hours" are greyed out, and after "I'm up now" so are
+  the lengths of rest. After a ×, those work at once, unless one has slid into its place.
 - When someone is disabled or stops being staff, their unfinished visits go back on the board.
 - Moving rooms keeps a guest's errands, visits and quiet hours. Checking out deletes them, and keeps
   her account. Room numbers are letters, digits and hyphens, and their case doesn't matter.

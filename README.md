@@ -14,6 +14,7 @@ Sign in as that manager, invite staff under People, and check guests in under Ro
 NOTES.md has the rules. In the code, start at src/stay.stet, which is all that's saved about a room, and src/planner.stet, which groups its errands. src/timetable.stet gives a round its times. src/access.stet says who may see what. The page is in site/src/, and its Chinese is in site/catalogs/.
 
 ## Limits
+- For two seconds after a guest starts or ends a rest, or removes quiet hours, a tap on whatever took that button's place changes nothing. A later tap counts. Starting a rest takes one tap, and works at once.
 - A visit can't be undone once its day is over. After a slip, its errands have to be entered again.
 - An account's calls aren't limited, and each save adds to the server's memory and its log.
 
@@ -82,6 +83,7 @@ Everything else, including accounts, handing back a leaver's visits and all of t
 - Generated rounds are compared with a model that tries every choice of times, and finds a visit's times by claiming it. They're then claimed, with or without a change in between.
 - test/whole_day.py has the built server plan a whole day at 60 rooms of six visits each within a second, and then claim it and hand it back.
 - Generated visits around midnight are read back from the top of the guest's screen and from the Rooms list, until they're two days late.
+- In Chromium, each button that starts or ends a rest or removes quiet hours is tapped again on the same spot, in two sizes of window and on a slow network.
 - Generated shifts press the staff's buttons for errands and visits, from fresh screens and late, apart from the two on a called-off visit. A search also sends generated requests to every export, but seldom or never gets five of them to save, and gets a claim of a visit or a round to save only by luck (src/routes.tests).
 - Eleven races each run in about 200 orders under `--thorough`, which is a sample of the possible ones.
 

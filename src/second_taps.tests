@@ -108,12 +108,45 @@ test "taps that follow any of her buttons on the same spot change nothing more" 
     tab.hover(button)
     spot = middle_of(tab, button)
     if lag > 0s { tab.set_network(:late_request(lag)) }
+    first = Clock.now()
     tap(tab, spot)
-    wait(lag)
-    for _ in 0..3 {
-      wait(620ms)
+    for gap in [600ms, 1200ms, 1900ms] {
+      wait(first + lag + gap - Clock.now())
       tap(tab, spot)
       expect saved_quiet(ann) == wanted
     }
+  })
+}
+
+// Its warnings go, so the page gets shorter, and what's above slides down.
+test "a rest starts at once after she removes quiet hours, unless its button has taken that place" {
+  set_time_limit(120s)
+  is_same_spot = each(true, false)
+  at_dawn(() => {
+    (ann, _) = checked_in(hired("Mei"), "Ann", "301", has_routine: true)
+    set_quiet(ann, "11:00", "13:00")
+    tab = ann.open_tab("/")
+    tab.resize(1280, 800)
+    tab.scroll_by(css("h1"), 0.0, 1000.0)
+    cross = tab.bounding_box("Remove 11:00–13:00")
+    spot = Spot { x: cross.x + 4.0, y: cross.y + cross.height - 4.0 }
+    tap(tab, spot)
+    expect tab.bounding_box("3 hours").overlaps(cross)
+    wait(700ms)
+    tap(tab, if is_same_spot { spot } else { middle_of(tab, "30 minutes") })
+    expect saved_quiet(ann).resting_until == if is_same_spot { none } else { some("06:35") }
+  })
+}
+
+test "the pause ends after a change that fails too" {
+  at_dawn(() => {
+    (ann, _) = checked_in(hired("Mei"), "Ann", "301")
+    ann.send(Server.my_room.rest_now(60))
+    tab = ann.open_tab("/")
+    tab.set_network(:offline)
+    tab.click("I'm up now")
+    wait(1m)
+    tab.set_network(:ok)
+    expect tab.is_enabled("I'm up now") and tab.is_enabled("Add quiet hours")
   })
 }

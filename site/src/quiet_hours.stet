@@ -2,7 +2,7 @@
 import icons { Icon }
 import messages
 import ../../share/clock { Slot }
-import ../../src/my_room { QuietHours }
+import ../../src/my_room { QuietHours, RestMinutes }
 import ./timing_fields { TimeField }
 
 table Say                   | text: Literal? {
@@ -22,24 +22,80 @@ table Say                   | text: Literal? {
 
 Say is translated
 
+// Each of these changes puts other buttons under her finger, and a second tap mustn't press those.
+// So the buttons pause from her tap until a while after the screen has changed.
+type Change = start_rest(RestMinutes) | end_rest | remove(QuietHours)
+
+const pause_time = 2s
+
+var paused_by: Change? = none
+var unanswered = 0
+var removed_at: Place? = none
+
+live is_paused = @paused_by is not none
+
+fn make(change: Change) {
+  @paused_by = change
+  @unanswered += 1
+  on_exit(() => { @unanswered -= 1 })
+  match change {
+    :start_rest(minutes) => await Server.my_room.rest_now(minutes)
+    :end_rest => await Server.my_room.end_rest()
+    :remove(hours) => await Server.my_room.remove_quiet_hours(hours)
+  }
+}
+
+task end_pause {
+  run while @is_paused and @unanswered == 0
+
+  await sleep(pause_time)
+  (@paused_by, @removed_at) = (none, none)
+}
+
+// Where a button is in the window.
+data Place { left: F64, top: F64, right: F64, bottom: F64 }
+
+fn place_of(press: PointerEvent) -> Place {
+  (left, top) = (press.client_x - press.x, press.client_y - press.y)
+  Place { left, top, right: left + press.width, bottom: top + press.height }
+}
+
+fn Place.overlaps(self, other: Place) -> Bool {
+  @left < other.right and other.left < @right and @top < other.bottom and other.top < @bottom
+}
+
 pub view RestNow(resting_until: Slot?) {
   <div class="card stack">
     <h2>{say(:rest_now)}</h2>
     if resting_until is some(end) {
       <p role="status">{say(:resting_until(clock.text(end)))}</p>
-      <button on.click={await Server.my_room.end_rest()}>
+      <button disabled={@is_paused} on.click={await make(:end_rest)}>
         <Icon name={icons.sun}/>{say(:end_rest)}
       </button>
     } else {
       <p class="muted">{say(:rest_hint)}</p>
       <div class="rest-lengths">
-        <button on.click={await Server.my_room.rest_now(30)}>{say(:minutes(30))}</button>
+        <RestButton minutes={30} label={say(:minutes(30))}/>
         for count in 1..=3 key count {
-          <button on.click={await Server.my_room.rest_now(60 * count)}>{say(:hours(count))}</button>
+          <RestButton minutes={60 * count} label={say(:hours(count))}/>
         }
       </div>
     }
   </div>
+}
+
+// A rest needn't wait after she removes quiet hours. But that can shorten the page, and slide this
+// button to where the × was.
+view RestButton(minutes: RestMinutes, label: Str) {
+  <button
+    disabled={@paused_by is some(:end_rest)}
+    on.click={
+      if @removed_at is some(place) and place.overlaps(place_of(event)) { return }
+      await make(:start_rest(minutes))
+    }
+  >
+    {label}
+  </button>
 }
 
 pub view DailyQuietHours(periods: [QuietHours]) {
@@ -61,7 +117,11 @@ pub view DailyQuietHours(periods: [QuietHours]) {
           <button
             class="ghost icon end"
             aria-label={say(:remove(period_text(period)))}
-            on.click={await Server.my_room.remove_quiet_hours(period)}
+            disabled={@is_paused}
+            on.click={
+              @removed_at = place_of(event)
+              await make(:remove(period))
+            }
           >
             <Icon name={icons.x}/>
           </button>
@@ -79,7 +139,7 @@ pub view DailyQuietHours(periods: [QuietHours]) {
         <TimeField label={say(:from)} name="from" value={@example.0}/>
         <TimeField label={say(:until)} name="until" value={@example.1}/>
       </div>
-      <button class="primary">{say(:add)}</button>
+      <button class="primary" disabled={@is_paused}>{say(:add)}</button>
     </form>
   </div>
 }
