@@ -1,0 +1,45 @@
+// Catching up on a round by tapping the top card's Done, again and again. These need a layout, so
+// they run in Chromium.
+import test_tabs { BrowserTab, css }
+import server/scenarios { TestClient, wait }
+import ./center { Spot, at_dawn, hired, lunch_rooms, tap, wait_until }
+import ./round_claims { claiming_round, held_by }
+import ./round_plan { planned }
+
+with scenarios, test_tabs
+
+// Mei holds lunch for rooms 301 to 308, from 11:30 to 12:05, and it's 12:10.
+fn behind_on_lunches() -> TestClient {
+  mei = hired("Mei")
+  _ = lunch_rooms(mei, 308)
+  mei.send(claiming_round(planned(mei)))
+  wait_until("12:10")
+  mei
+}
+
+fn round_on_phone(mei: TestClient, height: Int) -> BrowserTab {
+  phone = mei.open_tab("/round")
+  phone.resize(390, height)
+  phone
+}
+
+const top_done: Text = css(".visit:first-child .main-step")
+
+test "eight taps on one spot finish eight rooms, and the message's Undo puts back just the last" {
+  set_time_limit(120s)
+  height = each(664, 560)
+  at_dawn(() => {
+    mei = behind_on_lunches()
+    phone = round_on_phone(mei, height)
+    spot = Spot { x: 300.0, y: phone.bounding_box(top_done).y + 4.0 }
+    for _ in 0..8 {
+      tap(phone, spot)
+      wait(1s)
+    }
+
+    expect held_by(mei) == ""
+    expect phone.texts(css(".toast")) == ["Room 308 at 12:05 is done. Undo ×"]
+    phone.click("Undo")
+    expect held_by(mei) == "308 12:05"
+  })
+}
