@@ -2,7 +2,8 @@
 // they run in Chromium.
 import test_tabs { BrowserTab, css }
 import server/scenarios { TestClient, wait }
-import ./center { Spot, at_dawn, hired, lunch_rooms, tap, wait_until }
+import ./board
+import ./center { Spot, at_dawn, hired, lunch_rooms, middle_of, tap, wait_until }
 import ./round_claims { claiming_round, held_by }
 import ./round_plan { planned }
 
@@ -41,5 +42,25 @@ test "eight taps on one spot finish eight rooms, and the message's Undo puts bac
     expect phone.texts(css(".toast")) == ["Room 308 at 12:05 is done. Undo ×"]
     phone.click("Undo")
     expect held_by(mei) == "308 12:05"
+  })
+}
+
+// An earlier day's visit has a message with no Undo, and that mustn't be in the way either.
+test "no message ever covers any part of the next Done, whichever day the visits are from" {
+  set_time_limit(5m)
+  (height, language) = each((560, "en"), (560, "zh-TW"), (664, "en"))
+  delay = each(0h, 24h)
+  at_dawn(() => {
+    mei = behind_on_lunches()
+    wait(delay)
+    phone = round_on_phone(mei, height)
+    phone.visit("/round?lang={language}")
+    for left in reverse 1..8 {
+      tap(phone, middle_of(phone, top_done))
+      expect mei.send(Server.board.my_round()).stops.size == left
+      next = phone.bounding_box(top_done)
+      expect phone.bounding_boxes(css(".toast")).all(message => not message.overlaps(next))
+      wait(600ms)
+    }
   })
 }
