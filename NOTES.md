@@ -116,8 +116,8 @@ Who may see and do what
   opened on its day, and a request before then is refused with that time. From then on they work,
   even before the visit's own time. A visit that's already saved as done stays done.
 - After Done, a message names the room and offers Undo for ten seconds, which works like the card's.
-  Each Done has its own message, which stays if she goes to another screen. "I'd already been" has
-  none.
+  Only the latest Done has a message, which stays if she goes to another screen. "I'd already been"
+  has none.
 - Undoing a visit of her own claims it again, and it's then an ordinary claimed visit. If its time
   has passed it's Late, even if a window has closed. A new claim for such a time is still refused.
 - Undo puts the errands back on the board instead if the visit is someone else's, if one of them has

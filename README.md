@@ -83,7 +83,7 @@ Everything else, including accounts, handing back a leaver's visits and all of t
 - Generated rounds are compared with a model that tries every choice of times, and finds a visit's times by claiming it. They're then claimed, with or without a change in between.
 - test/whole_day.py has the built server plan a whole day at 60 rooms of six visits each within a second, and then claim it and hand it back.
 - Generated visits around midnight are read back from the top of the guest's screen and from the Rooms list, until they're two days late.
-- In Chromium, each button that starts or ends a rest or removes quiet hours is tapped again on the same spot, in two sizes of window and on a slow network.
+- In Chromium, each button that starts or ends a rest or removes quiet hours is tapped again on the same spot, in two sizes of window and on a slow network. Eight Dones are tapped in a row on a short phone, where no message may cover the next.
 - Generated shifts press the staff's buttons for errands and visits, from fresh screens and late, apart from the two on a called-off visit. A search also sends generated requests to every export, but seldom or never gets five of them to save, and gets a claim of a visit or a round to save only by luck (src/routes.tests).
 - Eleven races each run in about 200 orders under `--thorough`, which is a sample of the possible ones.
 

@@ -55,6 +55,9 @@ body { background: var(--paper) }
 /* On a phone the staff's links are at the bottom, where a tap for one could land on a toast's Undo. */
 @media (max-width: 48rem) { .toasts { --toasts-inset: auto 1rem 4.25rem auto } }
 
+/* Done's message has a blank button if there's no Undo. */
+.toast button:empty { display: none }
+
 /* Errands */
 .kind-meal { --tone: var(--meal) }
 .kind-linen { --tone: var(--linen) }

@@ -172,11 +172,11 @@ test "a second tap finishes the next room, and its message's Undo puts that back
     phone = it.mei.open_tab("/round")
     phone.resize(390, 800)
     for step in ["Room 301 at 11:30 is done", "Room 302 at 11:35 is done"] { phone.click(step) }
-    expect messages(phone) == ["Room 302 at 11:35 is done. Undo", "Room 301 at 11:30 is done. Undo"]
+    expect messages(phone) == ["Room 302 at 11:35 is done. Undo"]
     links = phone.bounding_box(css("nav"))
     expect phone.bounding_boxes(css(".toast")).all(box => not box.overlaps(links))
     phone.click(newest_undo)
-    expect messages(phone) == [is_on_round, "Room 301 at 11:30 is done. Undo"]
+    expect messages(phone) == [is_on_round]
 
     for is_restarted in [false, true] {
       if is_restarted {
@@ -208,6 +208,24 @@ test "the message follows her to another screen, and goes after ten seconds" {
     expect messages(tab) == ["Room 302 at 11:35 is done. Undo"]
     wait(3s)
     expect messages(tab).is_empty() and seen_visit(it.mei, it.id).value.status is :done
+  })
+}
+
+test "the latest message has its own ten seconds, and outlasts a card's Undo for another room" {
+  at_dawn(() => {
+    it = lunches_claimed()
+    wait_until("11:32")
+    tab = it.mei.open_tab("/round")
+    tab.click("Room 302 at 11:35 is done")
+    wait(6s)
+    for step in ["Room 301 at 11:30 is done", "Board", "Done (2)", "Undo room 302 at 11:35"] {
+      tab.click(step)
+    }
+
+    wait(8s)
+    expect messages(tab) == ["Room 301 at 11:30 is done. Undo"]
+    wait(3s)
+    expect messages(tab).is_empty() and held_by(it.mei) == "302 11:35, 303 11:40"
   })
 }
 
@@ -276,6 +294,7 @@ test "the message for an earlier day's visit has no Undo" {
     wait(5m + 5s)
     tab.click("Room 301 at 23:50 is done")
     expect messages(tab) == ["Room 301 at 23:50 is done."]
+    expect tab.texts(css(".toast button")) == ["×"]
   })
 }
 

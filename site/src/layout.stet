@@ -10,7 +10,7 @@ import widgets/tooltips
 import ../../src/account
 import ./sign_in { SignInAgain }
 import ./staff_bar { CalledOffNotice, OffersNotice, StaffLinks }
-import ./undoing { UndoOffers }
+import ./undoing { DoneMessage }
 
 table Say       | text: Literal? {
   app_name      | `Fewer Knocks`
@@ -30,7 +30,7 @@ pub view Layout(children: view()) {
   <div class.signed-out={Server.session_ended}>children()</div>
   <dialog.ConfirmDialog/>
   <toasts.ToastList/>
-  <UndoOffers/>
+  <DoneMessage/>
   <tooltips.Tooltips/>
 
   // The last title wins, and the screen's may be private.

@@ -20,38 +20,37 @@ Say is translated
 const message_time = 10s
 
 // Each press of Done has its own number, since one visit can be finished twice.
-data Finished { key press: Int, room: Room, at: Slot, state: VisitState }
+data Finished { press: Int, room: Room, at: Slot, state: VisitState, can_undo: Bool }
 
 var presses = 0
-var undoable: List<Finished> = []
+
+// Only the latest has a message, since on a phone a pile of them would cover the next Done.
+var latest: Finished? = none
 
 pub fn confirm_done(room: Room, visit: ClaimedVisit, today: Date) {
-  at = visit.when.slot
-  if visit.when.day < today {
-    toasts.show(say(:is_done(room.number, clock.text(at))), kind: :success, duration: message_time)
-    return
-  }
-
   @presses += 1
   state = VisitState { ..visit.state, status: :done }
-  @undoable.push(Finished { press: @presses, room, at, state })
+  can_undo = visit.when.day >= today
+  @latest = Finished { press: @presses, room, at: visit.when.slot, state, can_undo }
 }
 
 // The layout draws this, since a visit's card has gone once it's done.
-pub view UndoOffers() {
-  for finished in @undoable { <UndoOffer finished={finished}/> }
-}
-
-view UndoOffer(finished: Finished) {
+pub view DoneMessage() {
   // If an action waited here, the browser would warn of unsaved work on leaving the page.
-  task offer {
-    Finished { press, room, at, state } = finished
+  task show {
+    restart on @latest
+
+    Finished { room, at, state, can_undo, .. } = @latest else return
     message = say(:is_done(room.number, clock.text(at)))
-    if await toasts.show_with_button(message, say(:undo), kind: :success, duration: message_time) {
+
+    // Only a toast with a button can be taken away early, so one with no Undo has a blank button,
+    // which style.css hides.
+    button = if can_undo { say(:undo) } else { "" }
+    if await toasts.show_with_button(message, button, kind: :success, duration: message_time) {
       undo_as_finished(room, at, state)
     }
 
-    @undoable.retain(it => it.press != press)
+    @latest = none
   }
 }
 
@@ -64,7 +63,7 @@ action undo_as_finished(room: Room, at: Slot, state: VisitState) {
 
 pub fn undo(room: Room, at: Slot, seen: Seen<VisitState>) {
   undone = await Server.visits.undo(room.guest_id, seen)
-  @undoable.retain(it => it.state.id != seen.value.id)
+  if @latest?.state.id == seen.value.id { @latest = none }
   match undone {
     :on_round => toasts.show(say(:on_round(room.number, clock.text(at))), kind: :success)
     :on_board => toasts.show(say(:on_board(room.number)))
