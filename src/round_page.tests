@@ -12,18 +12,18 @@ import ./round_claims { held_by }
 
 with scenarios, test_tabs
 
-fn planner(staff: TestClient, address: Str = "/board") -> BrowserTab {
+pub fn planner(staff: TestClient, address: Str = "/board") -> BrowserTab {
   tab = staff.open_tab(address)
   tab.click("Plan a round")
   tab
 }
 
-fn shown(tab: BrowserTab) -> List<Text> {
+pub fn shown(tab: BrowserTab) -> List<Text> {
   tab.texts(css(".planned > ol > li > strong")).chunks(2).map(it => it.join(" "))
 }
 
 fn left_out(tab: BrowserTab) -> List<Text> { tab.texts(css(".planned > ul > li")) }
-fn summary(tab: BrowserTab) -> Text { tab.texts(css("dialog p[role=status]")).join("") }
+pub fn summary(tab: BrowserTab) -> Text { tab.texts(css("dialog p[role=status]")).join("") }
 fn knocks(guest: BrowserTab) -> List<Text> { guest.texts(css(".knocks li")) }
 
 test "one press claims the round that she was shown, and each guest sees her own time" {

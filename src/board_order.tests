@@ -1,0 +1,47 @@
+// The order of the rooms on the board, and which of them a round takes in.
+import test_tabs { css }
+import server/scenarios { TestClient }
+import ./center { at_dawn, enter, hired }
+import ./rooms { RoomNumber }
+import ./round_page { planner, shown, summary }
+
+with scenarios
+
+// Each room has only lunch. Returns Mei, who is on the staff.
+fn lunch_in(numbers: [RoomNumber]) -> TestClient {
+  mei = hired("Mei")
+  for i, number in numbers {
+    id = mei.send(Server.rooms.check_in("Guest", "guest-{i}@example.com", number, false))
+    enter(mei, id, :lunch, "11:30", "12:30")
+  }
+
+  mei
+}
+
+const twelve: List<RoomNumber> = [
+  "301", "301A", "302", "303", "502", "901", "1001", "A-1", "A-2", "A-10", "A-12", "B-1",
+]
+
+test "the board, the Rooms list and a round all go by the value of a room's digits" with test_tabs {
+  set_time_limit(120s)
+  at_dawn(() => {
+    mei = lunch_in(twelve.reversed())
+    expect mei.open_tab("/rooms").texts(css(".row-link")) == twelve
+    expect mei.open_tab("/board").texts(css(".visit h3 a")) == twelve.map(it => "Room {it}")
+    tab = planner(mei)
+    expect tab.texts(css(".round-choices option")) == twelve + twelve
+
+    tab.type("Last room", "303")
+    expect shown(tab) == ["11:30 Room 301", "11:35 Room 301A", "11:40 Room 302", "11:45 Room 303"]
+    for (field, number) in [("Last room", "A-12"), ("First room", "A-1")] {
+      tab.type(field, number)
+    }
+
+    expect shown(tab) == ["11:30 Room A-1", "11:35 Room A-2", "11:40 Room A-10", "11:45 Room A-12"]
+    for (field, number) in [("First room", "302"), ("Last room", "301A")] {
+      tab.type(field, number)
+    }
+
+    expect summary(tab) == "The last room can't be before the first."
+  })
+}
