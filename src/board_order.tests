@@ -1,9 +1,12 @@
 // The order of the rooms on the board, and which of them a round takes in.
 import test_tabs { css }
 import server/scenarios { TestClient }
+import ../share/room_order { Symbol, plainly_precedes, spelled }
+import ./board
 import ./center { at_dawn, enter, hired }
 import ./rooms { RoomNumber }
 import ./round_page { planner, shown, summary }
+import ./round_plan { planned, stretch_of }
 
 with scenarios
 
@@ -43,5 +46,37 @@ test "the board, the Rooms list and a round all go by the value of a room's digi
     }
 
     expect summary(tab) == "The last room can't be before the first."
+  })
+}
+
+type Spelling = List<Symbol> where 1 <= it.size <= 4
+type Spellings = List<Spelling> where 3 <= it.size <= 6
+
+fn room_number(written: Str) -> RoomNumber { RoomNumber.of(written) else panic("it's well formed") }
+
+// A caller may also write the two ends as they could be typed at a check-in.
+test "a round takes in just the rooms from its first to its last, in the board's order" (
+  drawn: Spellings,
+  is_typed: Bool,
+) {
+  set_time_limit(5m)
+  numbers = Set.of(drawn.map(it => room_number(spelled(it)))).keys()
+  var sorted = copy numbers
+  sorted.sort_with((one, other) => plainly_precedes(one, other))
+  ends = sorted.map(it => if is_typed { room_number(" {it.lower_ascii()}") } else { copy it })
+  at_dawn(() => {
+    mei = lunch_in(numbers)
+    expect mei.send(Server.board.show(none)).rooms.map(it => it.room.number) == sorted
+    for i, first in ends {
+      for j, last in ends {
+        stretch = stretch_of(first, last)
+        if j < i {
+          expect planned(mei, stretch) fails e
+            and e.message == "The last room can't be before the first."
+        } else {
+          expect planned(mei, stretch).visits.map(it => it.room.number) == sorted[i..j + 1]
+        }
+      }
+    }
   })
 }
