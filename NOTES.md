@@ -21,6 +21,7 @@ Visits
   devices.
 - A round is claimed just as it was shown or not at all, and only with visits that she could have
   claimed one by one.
+- A round considers just the rooms from its first to its last, in the board's order.
 - No other choice of times would fit more of the considered visits into her round.
 - A claim is refused if quiet hours now cover the visit, however recently they were saved.
 - No claimed visit is ever left standing in quiet hours. The guest's rest wins.
@@ -61,6 +62,9 @@ Who may see and do what
 - A card's Claim button takes the latest time that suits the visit and at which she's free, and
   shows it if it isn't the suggested one. Earlier has her first free time before that, and each free
   quarter of an hour. If she has no free time for the visit, the card says so instead.
+- The board's order compares room numbers from the left, and takes a run of digits by its value. A
+  hyphen is before digits, digits are before letters, and a number that ends first goes first. Ties,
+  such as 1 and 01, go by length and then character by character.
 - A round is planned on the board, for the shown day, from a first to a last room in the board's
   order, and from one time until another. Both ends count, and a backwards choice is refused. The
   form starts with all rooms, and the times that the windows of the soonest suggested visit allow.

@@ -81,6 +81,7 @@ Everything else, including accounts, handing back a leaver's visits and all of t
 - Generated claims, call-offs, moves and Undos follow each errand over three days, and check that it's always in just one place.
 - Generated offers, over two rooms, holders and days, are read back from the notice, the trolley, the board and a room's screen.
 - Generated rounds are compared with a model that tries every choice of times, and finds a visit's times by claiming it. They're then claimed, with or without a change in between.
+- The rooms' order, and which rooms a round takes in, are compared with a plain model on generated room numbers.
 - test/whole_day.py has the built server plan a whole day at 60 rooms of six visits each within a second, and then claim it and hand it back.
 - Generated visits around midnight are read back from the top of the guest's screen and from the Rooms list, until they're two days late.
 - In Chromium, each button that starts or ends a rest or removes quiet hours is tapped again on the same spot, in two sizes of window and on a slow network. Eight Dones are tapped in a row on a short phone, where no message may cover the next.

@@ -1,4 +1,9 @@
 // The order of the rooms on the board.
+import extra/text_order
 
-// Shorter numbers go first, so that 901 is before 1001.
-pub fn key(number: Str) -> (Int, Text) { (number.size, number) }
+// Numbers are compared from the left, with a run of digits taken by its value. A hyphen is before
+// digits, and digits are before letters. Of a tie such as 1 and 01, the shorter goes first.
+pub fn key(typed: Str) -> (Text, Int, Text) {
+  number = typed.trim().upper_ascii()
+  (text_order.sort_key(number), number.size, number)
+}

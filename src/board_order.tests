@@ -1,5 +1,5 @@
 // The order of the rooms on the board, and which of them a round takes in.
-import test_tabs { css }
+import test_tabs { css, role }
 import server/scenarios { TestClient }
 import ../share/room_order { Symbol, plainly_precedes, spelled }
 import ./board
@@ -29,7 +29,10 @@ test "the board, the Rooms list and a round all go by the value of a room's digi
   set_time_limit(120s)
   at_dawn(() => {
     mei = lunch_in(twelve.reversed())
-    expect mei.open_tab("/rooms").texts(css(".row-link")) == twelve
+    desk = mei.open_tab("/rooms")
+    expect desk.texts(css(".row-link")) == twelve
+    desk.click(role(:button, "Room"))
+    expect desk.texts(css(".row-link")) == twelve
     expect mei.open_tab("/board").texts(css(".visit h3 a")) == twelve.map(it => "Room {it}")
     tab = planner(mei)
     expect tab.texts(css(".round-choices option")) == twelve + twelve

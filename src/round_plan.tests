@@ -90,8 +90,8 @@ test "rooms go in the board's order, and a backwards choice is refused" {
       enter(mei, checked_in(mei, "guest-{number}", number).1, :lunch, "11:30", "12:30")
     }
 
-    expect listed(planned(mei, stretch_of("902", "1001")).visits)
-      == "902 11:30, B-1 11:35, 1001 11:40"
+    expect listed(planned(mei, stretch_of("902", "B-1")).visits)
+      == "902 11:30, 1001 11:35, B-1 11:40"
     expect planned(mei, stretch_of("1001", "902")) fails e
       and e.message == "The last room can't be before the first."
     expect planned(mei, stretch_of(from: "12:30", until: "12:25")) fails e
