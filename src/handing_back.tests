@@ -167,3 +167,42 @@ test "if she finishes a visit as her day is handed back, only one of those is sa
     })
   })
 }
+
+// ## One visit, after its day
+
+test "yesterday's done visit can't be handed back, even by a manager" {
+  at_dawn(() => {
+    mei = hired("Mei")
+    id = copy lunch_rooms(mei, 301)[0].id
+    mei.send(claiming_next(mei, id))
+    wait_until("11:32")
+    mei.send(Server.visits.finish(id, seen_visit(mei, id)))
+    handing_back = Server.visits.hand_back(id, seen_visit(mei, id))
+    wait(12h + 33m)
+
+    for asker in [copy mei, signed_in("admin")] {
+      expect asker.send(handing_back) fails e
+        and e.message == "A done visit from an earlier day can't be handed back."
+    }
+
+    expect room_day(mei, id, tomorrow).agenda.flags.is_empty()
+  })
+}
+
+test "an earlier day's visit that's claimed or called off can still be handed back" {
+  (is_called_off, is_manager) = (each(false, true), each(false, true))
+  at_dawn(() => {
+    mei = hired("Mei")
+    Occupant { guest, id } = copy lunch_rooms(mei, 301)[0]
+    mei.send(claiming_next(mei, id))
+    if is_called_off { set_quiet(guest, "13:00", "15:00") }
+    wait(18h + 5m)
+
+    asker = if is_manager { signed_in("admin") } else { copy mei }
+    visit = copy mei.send(Server.board.my_round()).stops[0].visit
+    expect (visit.state.status is :called_off) == is_called_off
+    asker.send(Server.visits.hand_back(id, Seen.of(visit.state)))
+    expect mei.send(Server.board.my_round()).stops.is_empty()
+    expect room_day(mei, id, tomorrow).agenda.flags.map(it => it.errand.item.name) == ["lunch"]
+  })
+}
