@@ -100,9 +100,10 @@ fn Model.act(edit self, step: Step, cast: Cast) {
     :hand_back => {
       i = @visits.find_last_where(it => it.room == step.room) else return
       reply = staff.post_call(Server.visits.hand_back(guest_id, Seen.of(@visits[i].state)))
-      is_own = @visits[i].staff == step.staff
-      expect reply.status() == if is_own { 200 } else { 403 }
-      if is_own { _ = @visits.remove(i) }
+      is_settled = @visits[i].state.status is :done and @visits[i].at / midnight < @now / midnight
+      expected = if @visits[i].staff != step.staff { 403 } else if is_settled { 400 } else { 200 }
+      expect reply.status() == expected
+      if expected == 200 { _ = @visits.remove(i) }
     }
     :rest(length) => {
       guest.send(Server.my_room.rest_now(5 + 5 * length))

@@ -157,6 +157,13 @@ pub State is saved_state.Stored {
       tx.keeps_rule("no visit is marked done before its windows have opened", only_once_open)
     proved require kept_windows
 
+    stays_done = stays.all_changes(before.stays, (_, old_stay, new_stay) => {
+      new_stay is none or stay_rules.keeps_what_was_done(opened(old_stay), opened(new_stay), now)
+    })
+
+    kept_done = tx.keeps_rule("a done visit stays done once its day is over", stays_done)
+    proved require kept_done
+
     // This looks only at new claims, since an earlier release saved visits for the same time.
     one_at_a_time = stays.all_changes(before.stays, (guest_id, old_stay, new_stay) => {
       saved = opened(old_stay)

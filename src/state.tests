@@ -1,6 +1,7 @@
 // These tests break each rule in `State.rules` on purpose. The mutations never do, so nothing else
 // would notice if a rule were weakened or removed.
 
+import time { Date }
 import ../share/clock
 import ./busy
 import ./claiming
@@ -30,10 +31,11 @@ fn is_allowed(
   make_edit: fn(edit State),
   at: Literal = "08:00",
   saved: Stay = anns_stay(),
+  day: Date = monday,
 ) -> Bool {
   var before = State {}
   before.stays.insert("ann", Private("ann", saved))
-  now = monday.at(clock.time_of(clock.slot(at))) - 8h
+  now = day.at(clock.time_of(clock.slot(at))) - 8h
   var after = copy before, tx = saved_state.fake_tx(user_id, now, role.rank())
   make_edit(edit after)
   saved_state.run_rules(before, after, edit tx)
@@ -177,6 +179,35 @@ test "neither yesterday's done visit nor a late one that's called off is put bac
   expect not stay_rules.claims_only_ahead(saved, anns_stay(), on(tuesday, "00:00"))
   saved.visits[0].status = :called_off
   expect not stay_rules.claims_only_ahead(saved, anns_stay(), on(monday, "12:05"))
+}
+
+test "once its day is over, nothing but a check-out removes or changes a done visit" {
+  (id, role) = each(("mei", Role.staff), ("lin", Role.manager))
+  saved = anns_stay_done()
+  done = copy saved.visits[0]
+  changes: List<List<Visit>> = [
+    [],
+    [Visit { ..done, status: :called_off }],
+    [Visit { ..done, errands: [copy done.errands[0]] }],
+    [Visit { ..done, when: on(monday, "11:30") }],
+  ]
+
+  for visits in changes {
+    stay = Stay { ..saved, visits }
+    expect is_allowed("mei", :staff, it => it.save_stay("ann", stay), at: "23:55", saved: saved)
+    expect not is_allowed(
+      id,
+      role,
+      it => it.save_stay("ann", stay),
+      at: "00:00",
+      saved: saved,
+      day: tuesday,
+    )
+  }
+
+  moved = Stay { ..saved, room: "302" }
+  expect is_allowed(id, role, it => it.save_stay("ann", moved), saved: saved, day: tuesday)
+  expect is_allowed(id, role, it => it.stays.remove("ann"), saved: saved, day: tuesday)
 }
 
 test "no change marks a visit done before the last of its windows has opened" {

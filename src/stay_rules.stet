@@ -103,3 +103,10 @@ pub fn finishes_only_once_open(saved: Stay, after: Stay, now: When) -> Bool {
       or saved.visits.has(visit)
   })
 }
+
+// Whether each done visit whose day is over is still there, just as it was.
+pub fn keeps_what_was_done(saved: Stay, after: Stay, now: When) -> Bool {
+  saved.visits.all(visit => {
+    visit.status is not :done or visit.when.day >= now.day or after.visits.has(visit)
+  })
+}

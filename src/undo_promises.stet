@@ -56,6 +56,7 @@ pub spec fn keeps_rules(
     and stay_rules.is_up_to_date(stay, now)
     and stay_rules.claims_only_ahead(saved, stay, now)
     and stay_rules.finishes_only_once_open(saved, stay, now)
+    and stay_rules.keeps_what_was_done(saved, stay, now)
     and every visit in stay.visits {
       if stay_rules.is_new_claim(saved, visit) { after.is_alone_at_its_time(guest_id, visit, now) }
     }
