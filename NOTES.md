@@ -31,6 +31,7 @@ Visits
   Late.
 - No visit is marked done before all of its errands' windows have opened.
 - Quiet time never changes a visit that's done.
+- A done visit stays done once its day is over, until its guest checks out.
 - A visit that Undo puts back has just the holder, time and errands that it had.
 - Undo changes no other visit, and never loses or doubles an errand.
 - An errand has no notes, so that nobody can write a medical detail. Staff choose what they bring
@@ -131,7 +132,8 @@ Who may see and do what
 - Undo goes by the errands and the quiet time as they're saved then. So it isn't stopped by a window
   that was changed and changed back, or by a rest or quiet hours that the guest has since ended or
   removed, even if those had called the visit off before "I'd already been".
-- A visit from an earlier day can't be undone, and its message has no Undo.
+- A done visit from an earlier day can't be undone or handed back, even by a manager, and its message
+  has no Undo. An earlier day's visit that's claimed or called off can still be handed back.
 - A visit that was called off can still be marked done, unless its errands have been claimed again.
   That includes errands that have been moved to another time or day. Those leave the board once it's
   done, and come back at their new times if it's undone.

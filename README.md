@@ -69,6 +69,7 @@ What's said of a screen is proved of the data that the server sends for it. That
 - No visit is saved as claimed if the quiet time that the guest now has covers it, or has reached it while it was late.
 - No visit is claimed or added to after its time, except that today's done visit can be put back just as it was.
 - No visit is marked done before all of its errands' windows have opened.
+- A done visit isn't changed or removed once its day is over, except by its guest's check-out.
 - No visit is claimed, or put back, for a time at which its holder has another that's claimed and not called off.
 
 ## What's checked on every save

@@ -217,9 +217,15 @@ export mutation hand_back(
   guest_id: Text,
   seen: Seen<VisitState>,
 ) {
-  var stay = access.stay(db, staff, guest_id, clock.at(tx.now))
+  now = clock.at(tx.now)
+  var stay = access.stay(db, staff, guest_id, now)
   position = access.visit_to_hand_back(tx, stay, seen.value.id)
-  seen.check_unchanged(agenda.state_of(stay.visits[position]))
+  visit = stay.visits[position]
+  seen.check_unchanged(agenda.state_of(visit))
+  if visit.status is :done and visit.when.day < now.day {
+    fail calls.invalid("A done visit from an earlier day can't be handed back.")
+  }
+
   _ = stay.visits.remove(position)
   db.save_stay(guest_id, stay)
 }

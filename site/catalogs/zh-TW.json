@@ -333,6 +333,7 @@
   "text: A service that this site needs isn't available. Please try again.": "網站所需的服務暫時無法使用，請再試一次。",
   "text: A visit needs an errand.": "到房至少要有一個事項。",
   "text: A visit from an earlier day can't be undone.": "今天以前的到房無法復原。",
+  "text: A done visit from an earlier day can't be handed back.": "今天以前已完成的到房無法退回。",
   "text: A round can't end before it starts.": "行程的結束時間不能早於開始時間。",
   "text: A round needs a visit.": "行程至少要有一次到房。",
   "text: Check this guest out of her room first.": "請先為這位住客辦理退房。",
