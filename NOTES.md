@@ -1,11 +1,7 @@
 # Notes
 
 ## Open questions
-- Should Undo put a visit back if quiet time has met it, or if she has since claimed another for its
-  time? It doesn't, since the rules on quiet hours and on one room at a time outrank it. Its errands
-  go back on the board, and she's told so.
-- What should an Undo do that arrives after the visit's day, as from a message shown just before
-  midnight? It's refused, and the visit stays done. Its daily errands would otherwise lapse unseen.
+None.
 
 ## Rules that must always hold
 Visits
@@ -133,7 +129,8 @@ Who may see and do what
   that was changed and changed back, or by a rest or quiet hours that the guest has since ended or
   removed, even if those had called the visit off before "I'd already been".
 - A done visit from an earlier day can't be undone or handed back, even by a manager, and its message
-  has no Undo. An earlier day's visit that's claimed or called off can still be handed back.
+  has no Undo. An Undo that was offered just before midnight is refused after it. An earlier day's
+  visit that's claimed or called off can still be handed back.
 - A visit that was called off can still be marked done, unless its errands have been claimed again.
   That includes errands that have been moved to another time or day. Those leave the board once it's
   done, and come back at their new times if it's undone.
