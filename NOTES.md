@@ -111,8 +111,8 @@ Who may see and do what
   half an hour, even if midnight passes. After that, or while an earlier one is her next knock, the
   top of her screen says who is late, with what and since when, and names the day if it isn't today.
   Nothing on her screen then says that no knock is planned, even for tomorrow.
-- The Rooms list gives a room's earliest late visit in place of its next knock, marked Late, and with
-  its day if that isn't today.
+- The Rooms list gives a room's earliest late visit in place of its next knock, marked Late, and
+  with its day if that isn't today.
 - Done and "I'd already been" aren't shown until the last of the windows on the visit's card has
   opened on its day, and a request before then is refused with that time. From then on they work,
   even before the visit's own time. A visit that's already saved as done stays done.
@@ -128,9 +128,9 @@ Who may see and do what
 - Undo goes by the errands and the quiet time as they're saved then. So it isn't stopped by a window
   that was changed and changed back, or by a rest or quiet hours that the guest has since ended or
   removed, even if those had called the visit off before "I'd already been".
-- A done visit from an earlier day can't be undone or handed back, even by a manager, and its message
-  has no Undo. An Undo that was offered just before midnight is refused after it. An earlier day's
-  visit that's claimed or called off can still be handed back.
+- A done visit from an earlier day can't be undone or handed back, even by a manager, and its
+  message has no Undo. An Undo that was offered just before midnight is refused after it. An earlier
+  day's visit that's claimed or called off can still be handed back.
 - A visit that was called off can still be marked done, unless its errands have been claimed again.
   That includes errands that have been moved to another time or day. Those leave the board once it's
   done, and come back at their new times if it's undone.
