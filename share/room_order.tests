@@ -1,4 +1,4 @@
-// The order in the ticket's words, which shares no code with `key`.
+// The board's order as NOTES.md words it, in a model that shares no code with `key`.
 
 // Each hyphen, run of digits or letter is one piece, as its kind and its value.
 fn pieces(number: Str) -> List<(Int, Int)> {
@@ -34,7 +34,7 @@ type Half = List<Symbol> where it.size <= 4
 
 pub fn spelled(drawn: [Symbol]) -> Text { drawn.map(it => symbols[it..it + 1]).join("") }
 
-test "any two numbers are in the ticket's order" (start: Half, one_end: Half, other_end: Half) {
+test "any two numbers are in the model's order" (start: Half, one_end: Half, other_end: Half) {
   (one, other) = (spelled(start + one_end), spelled(start + other_end))
   expect (key(one) < key(other)) == plainly_precedes(one, other)
   expect (key(one) == key(other)) == (one == other)

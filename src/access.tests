@@ -7,18 +7,15 @@ import ./account { signed_in }
 import ./agenda { DailyErrand, DueErrand }
 import ./board
 import ./center {
-  at_dawn, checked_in, claiming_next, clock_time, enter, hired, room_day, seen_visit, today,
-  tomorrow, undoing, wait_until,
+  at_dawn, checked_in, claiming_next, claiming_round, clock_time, enter, handing_back_day, hired,
+  planned, room_day, seen_visit, stretch_of, today, undoing, wait_until,
 }
 import ./errands
-import ./handing_back { handing_back_day }
 import ./main { play }
 import ./my_room
 import ./people { id_of, invited }
 import ./roles { Role }
 import ./rooms
-import ./round_claims { claiming_round }
-import ./round_plan { planned, stretch_of }
 import ./visits { HeldDay, Proposal, RoundProposal, RoundStop }
 
 // This fails if a user can see or change what's another's, or use what's only for staff. It finds

@@ -1,15 +1,9 @@
 import test_tabs { BrowserTab, css, role }
 import server/scenarios { wait }
 import ./center { at_dawn, busy_morning, checked_in, hired, today, tomorrow }
+import ./screens { listed_visits }
 
 with scenarios, test_tabs
-
-// Gives a line for each visit that's listed, such as "12:30 Room 301 Lunch 11:30–12:30".
-pub fn listed_visits(tab: BrowserTab) -> List<Text> {
-  tab.texts(css(".visit-time, .visit h3 a, .visit > .errands"))
-    .chunks(3)
-    .map(parts => parts.join(" "))
-}
 
 test "the five daily errands take three visits" {
   at_dawn(() => {

@@ -3,10 +3,9 @@ import test_tabs { css, role }
 import server/scenarios { TestClient }
 import ../share/room_order { Symbol, plainly_precedes, spelled }
 import ./board
-import ./center { at_dawn, enter, hired }
+import ./center { at_dawn, enter, hired, planned, stretch_of }
 import ./rooms { RoomNumber }
-import ./round_page { planner, shown, summary }
-import ./round_plan { planned, stretch_of }
+import ./screens { open_planner, plan_summary, planned_rows }
 
 with scenarios
 
@@ -34,21 +33,23 @@ test "the board, the Rooms list and a round all go by the value of a room's digi
     desk.click(role(:button, "Room"))
     expect desk.texts(css(".row-link")) == twelve
     expect mei.open_tab("/board").texts(css(".visit h3 a")) == twelve.map(it => "Room {it}")
-    tab = planner(mei)
+    tab = open_planner(mei)
     expect tab.texts(css(".round-choices option")) == twelve + twelve
 
     tab.type("Last room", "303")
-    expect shown(tab) == ["11:30 Room 301", "11:35 Room 301A", "11:40 Room 302", "11:45 Room 303"]
+    expect planned_rows(tab)
+      == ["11:30 Room 301", "11:35 Room 301A", "11:40 Room 302", "11:45 Room 303"]
     for (field, number) in [("Last room", "A-12"), ("First room", "A-1")] {
       tab.type(field, number)
     }
 
-    expect shown(tab) == ["11:30 Room A-1", "11:35 Room A-2", "11:40 Room A-10", "11:45 Room A-12"]
+    expect planned_rows(tab)
+      == ["11:30 Room A-1", "11:35 Room A-2", "11:40 Room A-10", "11:45 Room A-12"]
     for (field, number) in [("First room", "302"), ("Last room", "301A")] {
       tab.type(field, number)
     }
 
-    expect summary(tab) == "The last room can't be before the first."
+    expect plan_summary(tab) == "The last room can't be before the first."
   })
 }
 

@@ -3,9 +3,8 @@
 import test_tabs { BrowserTab, css }
 import server/scenarios { TestClient, wait }
 import ./board
-import ./center { Spot, at_dawn, hired, lunch_rooms, middle_of, tap, wait_until }
-import ./round_claims { claiming_round, held_by }
-import ./round_plan { planned }
+import ./center { at_dawn, claiming_round, held_by, hired, lunch_rooms, planned, wait_until }
+import ./screens { Spot, middle_of, tap }
 
 with scenarios, test_tabs
 

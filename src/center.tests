@@ -1,8 +1,9 @@
 // What the scenes share. A scene starts at 17:00 on Monday, March 1 in Taiwan, and `at_dawn` moves
 // it on to 06:00 on Tuesday, so that it has a whole day ahead.
+//
+// screens.tests reads the page. `signed_in` is in account.tests, and `invited` in people.tests.
 import calls { ExportCall, Seen }
 import tasks
-import test_tabs { BrowserTab, css }
 import time { Date }
 import server/scenarios { Reply, TestClient, anonymous, checkpoint, wait }
 import ../share/clock
@@ -14,9 +15,10 @@ import ./errands
 import ./main { play }
 import ./my_room
 import ./people { invited }
-import ./rooms
-import ./visits { Proposal }
 import ./reset
+import ./rooms { RoomNumber }
+import ./round_plan { PlannedVisit, RoundPlan, Stretch }
+import ./visits { HeldDay, Proposal, RoundProposal, RoundStop }
 
 pub const today: Date = Date { year: 2027, month: 3, day: 2 }
 pub const tomorrow: Date = Date { year: 2027, month: 3, day: 3 }
@@ -32,6 +34,8 @@ pub fn at_dawn(scene: fn()) {
 pub fn wait_until(written: Literal) {
   wait(today.at(time.TimeOfDay.parse(written) else panic("a time")) - 8h - Clock.now())
 }
+
+// ## People and errands
 
 pub fn hired(name: Str) -> TestClient { invited(name, :staff).0 }
 
@@ -65,16 +69,11 @@ pub fn enter(
   staff.send(Server.errands.add(guests, item, day, clock_time(earliest), clock_time(latest), false))
 }
 
-pub data Occupant { guest: TestClient, id: Text }
-
-// Fills the rooms from 301 to `last`. Each has only lunch, from 11:30 to 12:30.
-pub fn lunch_rooms(staff: TestClient, last: Int) -> List<Occupant> {
-  List.filled_by(last - 300, i => {
-    (guest, id) = checked_in(staff, "guest-{301 + i}", "{301 + i}")
-    enter(staff, id, :lunch, "11:30", "12:30")
-    Occupant { guest, id }
-  })
+pub fn set_quiet(guest: TestClient, from: Literal, until: Literal) {
+  guest.send(Server.my_room.add_quiet_hours(clock_time(from), clock_time(until)))
 }
+
+// ## Visits
 
 pub fn room_day(staff: TestClient, guest_id: Str, day: Date = today) -> RoomDay {
   shown = staff.send(Server.board.show(day))
@@ -119,25 +118,58 @@ pub fn undoing(guest_id: Str, seen: Seen<agenda.VisitState>) -> ExportCall<()> {
   ExportCall { ..Server.visits.hand_back(guest_id, seen), path: call.path, body: call.body }
 }
 
-pub fn set_quiet(guest: TestClient, from: Literal, until: Literal) {
-  guest.send(Server.my_room.add_quiet_hours(clock_time(from), clock_time(until)))
+// Gives her visits that are still claimed, as in "301 11:30, 302 11:35".
+pub fn held_by(staff: TestClient) -> Text {
+  stops = staff.send(Server.board.my_round()).stops.filter(it => it.visit.state.status is :claimed)
+  stops.map(it => "{it.room.number} {clock.text(it.visit.when.slot)}").join(", ")
 }
 
-// A point in the window, in pixels from its top left corner.
-pub data Spot { x: F64, y: F64 }
-
-pub fn middle_of(tab: BrowserTab, target: Str) -> Spot {
-  box = tab.bounding_box(target)
-  Spot { x: box.x + box.width / 2.0, y: box.y + box.height / 2.0 }
+// The call that hands back what this person has claimed for that day, or none if there's nothing.
+pub fn handing_back_day(holder: TestClient, day: Date = today) -> ExportCall<()>? {
+  all = holder.send(Server.board.my_round()).stops.map(stop => stop.visit)
+  held = all.filter(it => it.state.status is :claimed and it.when.day == day)
+  staff_id = (try held.first()).staff_id
+  visit_ids = Set.of(held.map(it => it.state.id))
+  Server.visits.hand_back_day(Seen.of(HeldDay { staff_id, day, visit_ids }))
 }
 
-// Presses whatever is at that spot, without waiting for it to be ready as `click` would.
-pub fn tap(tab: BrowserTab, spot: Spot) {
-  page = tab.bounding_box(css("html"))
-  tab.point_at(css("html"), spot.x - page.x, spot.y - page.y)
-  tab.pointer_down()
-  tab.pointer_up()
+// ## Planned rounds
+
+pub fn stretch_of(
+  first_room: RoomNumber? = none,
+  last_room: RoomNumber? = none,
+  from: Literal = "11:30",
+  until: Literal = "12:30",
+  day: Date = today,
+) -> Stretch {
+  Stretch { day, first_room, last_room, from: clock.slot(from), until: clock.slot(until) }
 }
+
+pub fn planned(staff: TestClient, stretch: Stretch = stretch_of()) -> RoundPlan {
+  staff.send(Server.round_plan.show(stretch))
+}
+
+// Gives a line such as "301 11:30, 302 11:35".
+pub fn rooms_and_times(visits: [PlannedVisit]) -> Text {
+  visits.map(it => "{it.room.number} {clock.text(it.at)}").join(", ")
+}
+
+pub fn round_proposal(plan: RoundPlan) -> RoundProposal {
+  stops = plan.visits.map(it => RoundStop {
+    guest_id: it.room.guest_id,
+    room: it.room.number,
+    at: it.at,
+    errand_ids: it.errands.map(errand => errand.id),
+  })
+
+  RoundProposal { day: plan.day, stops }
+}
+
+pub fn claiming_round(plan: RoundPlan) -> ExportCall<()> {
+  Server.visits.claim_round(Seen.of(round_proposal(plan)))
+}
+
+// ## Races
 
 // How many milliseconds each caller in a race hangs back. A call takes about four. A scene is too
 // long for `simulate` to try many orders of it, but a test that takes these gets a new order with
@@ -150,6 +182,19 @@ pub fn race<T: Owned>(entrants: [(TestClient, ExportCall<T>)], lags: Lags) -> Li
   tasks.map_index(entrants.size, i => {
     wait(1ms * lags[i])
     entrants[i].0.post_call(entrants[i].1)
+  })
+}
+
+// ## Ready-made mornings
+
+pub data Occupant { guest: TestClient, id: Text }
+
+// Fills the rooms from 301 to `last`. Each has only lunch, from 11:30 to 12:30.
+pub fn lunch_rooms(staff: TestClient, last: Int) -> List<Occupant> {
+  List.filled_by(last - 300, i => {
+    (guest, id) = checked_in(staff, "guest-{301 + i}", "{301 + i}")
+    enter(staff, id, :lunch, "11:30", "12:30")
+    Occupant { guest, id }
   })
 }
 

@@ -1,10 +1,11 @@
 import test_tabs { BrowserTab, css, role }
 import server/scenarios { wait }
-import ./board { listed_visits }
+import ./board
 import ./center {
   at_dawn, busy_morning, checked_in, clock_time, enter, hired, today, tomorrow, wait_until,
 }
 import ./rooms
+import ./screens { listed_visits }
 
 with scenarios, test_tabs
 

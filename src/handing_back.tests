@@ -1,29 +1,18 @@
 // Handing back all of someone's claimed visits for one day.
 import calls { ExportCall, Seen }
 import test_tabs { BrowserTab, css, role }
-import time { Date }
 import server/scenarios { TestClient, stored_rows, wait }
 import ./account { signed_in }
-import ./board { listed_visits }
+import ./board
 import ./center {
-  Lags, Occupant, at_dawn, claiming_next, enter, hired, lunch_rooms, race, room_day, seen_visit,
-  set_quiet, today, tomorrow, wait_until,
+  Lags, Occupant, at_dawn, claiming_next, claiming_round, enter, handing_back_day, held_by, hired,
+  lunch_rooms, planned, race, room_day, seen_visit, set_quiet, stretch_of, tomorrow, wait_until,
 }
 import ./my_room
-import ./round_claims { claiming_round, held_by }
-import ./round_plan { planned, stretch_of }
-import ./visits { HeldDay }
+import ./screens { listed_visits }
+import ./visits
 
 with scenarios, test_tabs
-
-// The call that hands back what this person has claimed for that day, or none if there's nothing.
-pub fn handing_back_day(holder: TestClient, day: Date = today) -> ExportCall<()>? {
-  all = holder.send(Server.board.my_round()).stops.map(stop => stop.visit)
-  held = all.filter(it => it.state.status is :claimed and it.when.day == day)
-  staff_id = (try held.first()).staff_id
-  visit_ids = Set.of(held.map(it => it.state.id))
-  Server.visits.hand_back_day(Seen.of(HeldDay { staff_id, day, visit_ids }))
-}
 
 data Cast { mei: TestClient, yu: TestClient, guests: List<Occupant> }
 

@@ -5,13 +5,14 @@ import time { Date }
 import server/scenarios { TestClient, becomes_true, kill, start, wait }
 import ../share/clock
 import ../share/items { Item }
-import ./board { listed_visits }
+import ./board
 import ./center {
   Lags, at_dawn, checked_in, claiming_next, clock_time, enter, hired, race, room_day, seen_visit,
   set_quiet, today, tomorrow, wait_until,
 }
 import ./errands
 import ./my_room { QuietHours }
+import ./screens { knocks_today, listed_visits }
 import ./visit { Status }
 import ./visits
 
@@ -55,10 +56,6 @@ fn Cast.flagged(self) -> List<Text> {
 
 fn is_told_not_to_knock(tab: BrowserTab) -> Bool {
   tab.has_text(css("[role=alert]"), "Don't knock at room 301")
-}
-
-fn knocks_today(tab: BrowserTab) -> List<Text> {
-  tab.texts(css(".guest-day:first-child .knocks li"))
 }
 
 test "a rest calls off a late visit, and getting up doesn't bring it back" with test_tabs {

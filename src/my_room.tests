@@ -8,6 +8,7 @@ import ./center {
 import ./rooms
 import ./visits
 import ./board
+import ./screens { knocks_today }
 
 with scenarios
 
@@ -92,10 +93,6 @@ test "a guest who has checked out sees no room, and the next one there sees noth
 }
 
 // ## Through the page
-
-fn knocks_today(tab: BrowserTab) -> List<Text> {
-  tab.texts(css(".guest-day:first-child .knocks li"))
-}
 
 test "a guest sees her own knocks, and watches them move as she sets quiet hours" with test_tabs {
   at_dawn(() => {

@@ -3,10 +3,10 @@ import test_tabs { BrowserTab, css, role }
 import time { Date }
 import server/scenarios { TestClient, wait }
 import ../share/clock
-import ./board { listed_visits }
 import ./center {
   at_dawn, checked_in, claiming_next, enter, hired, set_quiet, today, tomorrow, wait_until,
 }
+import ./screens { knocks, listed_visits }
 
 with scenarios, test_tabs
 
@@ -26,8 +26,6 @@ fn lunch_claimed() -> Cast {
 fn Cast.enter_water(self, latest: Literal = "12:00") {
   enter(@yu, @ann_id, :water, "10:00", latest)
 }
-
-fn knocks(guest: BrowserTab) -> List<Text> { guest.texts(css(".knocks li")) }
 
 fn notice(tab: BrowserTab) -> List<Text> { tab.texts(css("[role=status] .offers-notice")) }
 fn listed_offers(tab: BrowserTab) -> List<Text> { tab.texts(css(".offers li")) }

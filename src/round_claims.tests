@@ -4,37 +4,16 @@ import server/scenarios { TestClient, kill, start, stored_rows }
 import ./account { signed_in }
 import ./board
 import ./center {
-  Lags, at_dawn, checked_in, claiming_at, claiming_next, enter, hired, lunch_rooms, race, room_day,
-  seen_visit, set_quiet, today, wait_until,
+  Lags, at_dawn, claiming_at, claiming_next, claiming_round, enter, held_by, hired, lunch_rooms,
+  planned, race, room_day, rooms_and_times, round_proposal, seen_visit, set_quiet, stretch_of,
+  today, wait_until,
 }
-import ./round_plan { RoundPlan, listed, planned, stretch_of }
 import ./visits { RoundProposal, RoundStop }
 import ../share/clock
 import ./errands
 import ./rooms
 
 with scenarios
-
-fn proposal_of(plan: RoundPlan) -> RoundProposal {
-  stops = plan.visits.map(it => RoundStop {
-    guest_id: it.room.guest_id,
-    room: it.room.number,
-    at: it.at,
-    errand_ids: it.errands.map(errand => errand.id),
-  })
-
-  RoundProposal { day: plan.day, stops }
-}
-
-pub fn claiming_round(plan: RoundPlan) -> ExportCall<()> {
-  Server.visits.claim_round(Seen.of(proposal_of(plan)))
-}
-
-// Gives her visits that are still claimed, as in "301 11:30, 302 11:35".
-pub fn held_by(staff: TestClient) -> Text {
-  stops = staff.send(Server.board.my_round()).stops.filter(it => it.visit.state.status is :claimed)
-  stops.map(it => "{it.room.number} {clock.text(it.visit.when.slot)}").join(", ")
-}
 
 fn expect_refused(staff: TestClient, call: ExportCall<()>, reason: Str) {
   saved = stored_rows("stays")
@@ -53,14 +32,14 @@ test "the visits that didn't fit one round are left for the next" {
     set_quiet(guests[14].guest, "12:00", "14:00")
 
     plan = planned(mei)
-    expect listed(plan.visits)
+    expect rooms_and_times(plan.visits)
       == "302 11:30, 303 11:35, 304 11:40, 305 11:45, 306 11:50, 315 11:55, 307 12:00, "
         + "308 12:05, 309 12:10, 310 12:15, 311 12:20, 312 12:25, 313 12:30"
-    expect listed(plan.left_out) == "314 12:30, 301 16:00"
+    expect rooms_and_times(plan.left_out) == "314 12:30, 301 16:00"
     mei.send(claiming_round(plan))
-    expect held_by(mei) == listed(plan.visits)
+    expect held_by(mei) == rooms_and_times(plan.visits)
     expect mei.send(Server.board.show(today)).rooms.all(it => it.agenda.flags.is_empty())
-    expect listed(planned(yu).visits) == "301 11:30, 314 11:35"
+    expect rooms_and_times(planned(yu).visits) == "301 11:30, 314 11:35"
   })
 }
 
@@ -119,7 +98,7 @@ test "a made-up round gets no further than its visits would one by one" {
   at_dawn(() => {
     mei = hired("Mei")
     _ = lunch_rooms(mei, 302)
-    shown = proposal_of(planned(mei))
+    shown = round_proposal(planned(mei))
     (first, second) = (shown.stops[0], shown.stops[1])
     for (stop, reason) in [
       (

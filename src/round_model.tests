@@ -1,15 +1,14 @@
-// Plans rounds for generated rooms, and compares the server with the ticket's words. Which times a
-// visit could be claimed for is found by trying to claim it.
+// Plans rounds for generated rooms, and compares the server with a plain model of the rules for a
+// round in NOTES.md. Which times a visit could be claimed for is found by trying to claim it.
 import calls { Seen }
 import server/scenarios { TestClient, wait }
 import ../share/clock { Slot }
 import ./agenda { DueErrand }
 import ./board
-import ./center { Occupant, at_dawn, checked_in, hired, room_day, today }
+import ./center { Occupant, at_dawn, checked_in, claiming_round, hired, planned, room_day, today }
 import ./errands
 import ./my_room
-import ./round_claims { claiming_round }
-import ./round_plan { PlannedVisit, Stretch, planned }
+import ./round_plan { PlannedVisit, Stretch }
 import ./timetable { Wish, plain_fit }
 import ./visits { Proposal }
 
@@ -103,7 +102,7 @@ fn Cast.expect_plan_agrees(self, idle: TestClient, stretch: Stretch) {
   expect plan.left_out == left_out.sorted_by(it => it.at)
 }
 
-test "a round is as the ticket says, and is claimed just if each of its visits still could be" (
+test "a round is as the model has it, and is claimed just if each of its visits still could be" (
   errands: Errands,
   before: Events,
   meanwhile: Event?,

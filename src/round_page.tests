@@ -2,36 +2,23 @@
 import calls { Seen }
 import test_tabs { BrowserTab, css, role }
 import server/scenarios { TestClient, becomes_true, wait }
-import ./board { listed_visits }
 import ./center {
-  at_dawn, checked_in, claiming_at, claiming_next, enter, hired, lunch_rooms, room_day, set_quiet,
+  at_dawn, claiming_at, claiming_next, enter, held_by, hired, lunch_rooms, room_day, set_quiet,
   tomorrow, wait_until,
 }
 import ./rooms
-import ./round_claims { held_by }
+import ./screens { knocks, listed_visits, open_planner, plan_summary, planned_rows }
 
 with scenarios, test_tabs
 
-pub fn planner(staff: TestClient, address: Str = "/board") -> BrowserTab {
-  tab = staff.open_tab(address)
-  tab.click("Plan a round")
-  tab
-}
-
-pub fn shown(tab: BrowserTab) -> List<Text> {
-  tab.texts(css(".planned > ol > li > strong")).chunks(2).map(it => it.join(" "))
-}
-
 fn left_out(tab: BrowserTab) -> List<Text> { tab.texts(css(".planned > ul > li")) }
-pub fn summary(tab: BrowserTab) -> Text { tab.texts(css("dialog p[role=status]")).join("") }
-fn knocks(guest: BrowserTab) -> List<Text> { guest.texts(css(".knocks li")) }
 
 test "one press claims the round that she was shown, and each guest sees her own time" {
   set_time_limit(120s)
   at_dawn(() => {
     mei = hired("Mei")
     guests = lunch_rooms(mei, 304).map(it => it.guest.open_tab("/"))
-    tab = planner(mei)
+    tab = open_planner(mei)
     expect ["First room", "Last room", "From", "Until"].map(it => tab.value(it))
       == ["301", "304", "11:30", "12:30"]
     tab.type("Last room", "303")
@@ -40,7 +27,7 @@ test "one press claims the round that she was shown, and each guest sees her own
       "11:35 Room 302 Lunch 11:30–12:30",
       "11:40 Room 303 Lunch 11:30–12:30",
     ]
-    expect summary(tab) == "3 visits fit." and left_out(tab).is_empty()
+    expect plan_summary(tab) == "3 visits fit." and left_out(tab).is_empty()
     wait(3s)
     expect guests.all(guest => knocks(guest) == ["12:30 Lunch Expected"])
 
@@ -61,14 +48,14 @@ test "a press that quiet hours overtake claims nothing, and the plan shows new t
   at_dawn(() => {
     mei = hired("Mei")
     guests = lunch_rooms(mei, 303)
-    tab = planner(mei)
+    tab = open_planner(mei)
     tab.set_network(:late_request(2s))
     tab.click("Claim the round")
     set_quiet(guests[1].guest, "11:00", "12:00")
     refusal = "Nothing was claimed. The quiet hours of room 302 now cover 11:35."
     expect becomes_true(10s, () => tab.has_text(css("dialog"), refusal))
     expect held_by(mei) == ""
-    expect shown(tab) == ["11:30 Room 301", "11:35 Room 303", "12:00 Room 302"]
+    expect planned_rows(tab) == ["11:30 Room 301", "11:35 Room 303", "12:00 Room 302"]
 
     tab.set_network(:ok)
     wait(1s)
@@ -84,16 +71,16 @@ test "an open plan keeps up with the clock, with claims and with a check-out" {
     guests = lunch_rooms(mei, 305)
     mei.send(claiming_at(mei, guests[4].id, "11:45"))
     wait_until("11:44:50")
-    tab = planner(mei)
+    tab = open_planner(mei)
     tab.type("Last room", "303")
-    expect shown(tab) == ["11:40 Room 301", "11:50 Room 302", "11:55 Room 303"]
+    expect planned_rows(tab) == ["11:40 Room 301", "11:50 Room 302", "11:55 Room 303"]
     wait_until("11:45:05")
-    expect shown(tab) == ["11:50 Room 301", "11:55 Room 302", "12:00 Room 303"]
+    expect planned_rows(tab) == ["11:50 Room 301", "11:55 Room 302", "12:00 Room 303"]
 
     yu.send(claiming_next(yu, guests[0].id))
     yu.send(Server.rooms.check_out(Seen.of(room_day(yu, guests[2].id).room)))
     wait(3s)
-    expect shown(tab) == ["11:50 Room 302"] and tab.value("Last room") == "303"
+    expect planned_rows(tab) == ["11:50 Room 302"] and tab.value("Last room") == "303"
     tab.click("Claim the round")
     expect held_by(mei) == "305 11:45, 302 11:50"
   })
@@ -104,11 +91,11 @@ test "it lists what didn't fit, and has nothing to press if nothing does or the 
   at_dawn(() => {
     mei = hired("Mei")
     _ = lunch_rooms(mei, 303)
-    tab = planner(mei)
+    tab = open_planner(mei)
     tab.type("Until", "11:35")
-    expect shown(tab) == ["11:30 Room 301", "11:35 Room 302"]
+    expect planned_rows(tab) == ["11:30 Room 301", "11:35 Room 302"]
     expect left_out(tab) == ["Room 303 Lunch 11:30–12:30"]
-    expect summary(tab) == "2 visits fit. 1 visit didn't fit, and stays on the board."
+    expect plan_summary(tab) == "2 visits fit. 1 visit didn't fit, and stays on the board."
 
     for (field, typed, told) in [
       ("Until", "11:25", "A round can't end before it starts."),
@@ -117,7 +104,7 @@ test "it lists what didn't fit, and has nothing to press if nothing does or the 
       ("Until", "", "Choose both times, each on a five-minute mark."),
     ] {
       tab.type(field, typed)
-      expect summary(tab) == told and shown(tab).is_empty()
+      expect plan_summary(tab) == told and planned_rows(tab).is_empty()
       expect tab.texts(css("dialog button")) == ["Close"]
     }
 
@@ -125,7 +112,7 @@ test "it lists what didn't fit, and has nothing to press if nothing does or the 
       tab.type(field, typed)
     }
 
-    expect summary(tab) == "The last room can't be before the first."
+    expect plan_summary(tab) == "The last room can't be before the first."
     expect tab.texts(css("dialog button")) == ["Close"]
   })
 }
@@ -138,9 +125,9 @@ test "a round is for the shown day, and can be planned in Chinese" {
     tab = mei.open_tab("/board?day={tomorrow}&lang=zh-TW")
     tab.click("規劃行程")
     expect tab.texts(css("dialog h2")) == ["規劃行程：明天"]
-    expect shown(tab) == ["15:00 301 房", "15:05 302 房"]
+    expect planned_rows(tab) == ["15:00 301 房", "15:05 302 房"]
     tab.type("結束", "14:00")
-    expect summary(tab) == "行程的結束時間不能早於開始時間。"
+    expect plan_summary(tab) == "行程的結束時間不能早於開始時間。"
     tab.type("結束", "15:05")
 
     tab.set_network(:late_request(2s))

@@ -1,29 +1,10 @@
 import server/scenarios { TestClient, stored_rows }
 import ./center {
-  at_dawn, checked_in, claiming_at, enter, hired, lunch_rooms, room_day, set_quiet, today, tomorrow,
-  wait_until,
+  at_dawn, checked_in, claiming_at, enter, hired, lunch_rooms, planned, room_day, rooms_and_times,
+  set_quiet, stretch_of, today, tomorrow, wait_until,
 }
 
 with scenarios
-
-pub fn stretch_of(
-  first_room: RoomNumber? = none,
-  last_room: RoomNumber? = none,
-  from: Literal = "11:30",
-  until: Literal = "12:30",
-  day: Date = today,
-) -> Stretch {
-  Stretch { day, first_room, last_room, from: clock.slot(from), until: clock.slot(until) }
-}
-
-pub fn planned(staff: TestClient, stretch: Stretch = stretch_of()) -> RoundPlan {
-  staff.send(Server.round_plan.show(stretch))
-}
-
-// Gives a line such as "301 11:30, 302 11:35".
-pub fn listed(visits: [PlannedVisit]) -> Text {
-  visits.map(it => "{it.room.number} {clock.text(it.at)}").join(", ")
-}
 
 test "a round goes from room to room, and looking saves nothing" {
   at_dawn(() => {
@@ -31,9 +12,10 @@ test "a round goes from room to room, and looking saves nothing" {
     _ = lunch_rooms(mei, 304)
     saved = stored_rows("stays")
     plan = planned(mei, stretch_of("301", "303"))
-    expect listed(plan.visits) == "301 11:30, 302 11:35, 303 11:40" and plan.left_out.is_empty()
-    expect listed(planned(mei, stretch_of("303", "303")).visits) == "303 11:30"
-    expect listed(planned(mei, stretch_of("303")).visits) == "303 11:30, 304 11:35"
+    expect rooms_and_times(plan.visits) == "301 11:30, 302 11:35, 303 11:40"
+      and plan.left_out.is_empty()
+    expect rooms_and_times(planned(mei, stretch_of("303", "303")).visits) == "303 11:30"
+    expect rooms_and_times(planned(mei, stretch_of("303")).visits) == "303 11:30, 304 11:35"
     expect stored_rows("stays") == saved
   })
 }
@@ -42,7 +24,7 @@ test "a room gives way to those that are quiet for most of the stretch" {
   at_dawn(() => {
     mei = hired("Mei")
     for it in lunch_rooms(mei, 303)[1..] { set_quiet(it.guest, "11:35", "12:30") }
-    expect listed(planned(mei).visits) == "302 11:30, 301 11:35, 303 12:30"
+    expect rooms_and_times(planned(mei).visits) == "302 11:30, 301 11:35, 303 12:30"
   })
 }
 
@@ -52,8 +34,9 @@ test "a round leaves out times that have passed, and those at which she's busy" 
     mei.send(claiming_at(mei, lunch_rooms(mei, 305)[4].id, "11:45"))
     wait_until("11:42")
     rooms_chosen = stretch_of("301", "303")
-    expect listed(planned(mei, rooms_chosen).visits) == "301 11:40, 302 11:50, 303 11:55"
-    expect listed(planned(hired("Yu"), rooms_chosen).visits) == "301 11:40, 302 11:45, 303 11:50"
+    expect rooms_and_times(planned(mei, rooms_chosen).visits) == "301 11:40, 302 11:50, 303 11:55"
+    expect rooms_and_times(planned(hired("Yu"), rooms_chosen).visits)
+      == "301 11:40, 302 11:45, 303 11:50"
   })
 }
 
@@ -65,7 +48,7 @@ test "a visit is considered only if it has a time in the stretch, even one at wh
     set_quiet(guests[2].guest, "11:00", "11:35")
     enter(mei, guests[1].id, :dinner, "17:30", "18:30")
     plan = planned(mei, stretch_of(until: "11:30"))
-    expect plan.visits.is_empty() and listed(plan.left_out) == "302 12:30"
+    expect plan.visits.is_empty() and rooms_and_times(plan.left_out) == "302 12:30"
   })
 }
 
@@ -76,7 +59,7 @@ test "a visit is never split to fit, and a room can be in a round twice" {
     morning = planned(mei, stretch_of(from: "09:00", until: "11:25", day: tomorrow))
     expect morning.visits.is_empty() and morning.left_out.is_empty()
     whole_day = planned(mei, stretch_of(from: "00:00", until: "23:55", day: tomorrow)).visits
-    expect listed(whole_day) == "301 07:30, 301 11:30, 301 17:30"
+    expect rooms_and_times(whole_day) == "301 07:30, 301 11:30, 301 17:30"
     expect whole_day.map(it => it.errands)
       == room_day(mei, ann_id, tomorrow).agenda.suggestions.map(it => it.errands)
   })
@@ -90,7 +73,7 @@ test "rooms go in the board's order, and a backwards choice is refused" {
       enter(mei, checked_in(mei, "guest-{number}", number).1, :lunch, "11:30", "12:30")
     }
 
-    expect listed(planned(mei, stretch_of("902", "B-1")).visits)
+    expect rooms_and_times(planned(mei, stretch_of("902", "B-1")).visits)
       == "902 11:30, 1001 11:35, B-1 11:40"
     expect planned(mei, stretch_of("1001", "902")) fails e
       and e.message == "The last room can't be before the first."

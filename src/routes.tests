@@ -8,13 +8,10 @@ import ../share/clock
 import ../share/items { Item }
 import ./account { signed_in }
 import ./center {
-  at_dawn, checked_in, claiming_next, clock_time, enter, hired, room_day, seen_visit, set_quiet,
-  today,
+  at_dawn, checked_in, claiming_next, claiming_round, clock_time, enter, handing_back_day, hired,
+  planned, room_day, seen_visit, set_quiet, stretch_of, today,
 }
-import ./handing_back { handing_back_day }
 import ./people { id_of }
-import ./round_claims { claiming_round }
-import ./round_plan { planned, stretch_of }
 
 // This sends generated requests, moves the clock and restarts the server. A failure usually means
 // that an export is missing a refusal, so that its caller would get a 500.

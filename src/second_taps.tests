@@ -4,10 +4,10 @@ import test_tabs { BrowserTab, css }
 import server/scenarios { TestClient, wait }
 import ../share/clock
 import ./center {
-  Spot, at_dawn, checked_in, claiming_next, enter, hired, middle_of, room_day, set_quiet, tap,
-  wait_until,
+  at_dawn, checked_in, claiming_next, enter, hired, room_day, set_quiet, wait_until,
 }
 import ./my_room
+import ./screens { Spot, middle_of, tap }
 
 with scenarios, test_tabs
 

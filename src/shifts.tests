@@ -7,12 +7,13 @@ import ../share/clock { ClockTime, When }
 import ./account { signed_in }
 import ./agenda { Agenda }
 import ./board { RoomDetail }
-import ./center { at_dawn, checked_in, hired, room_day, undoing, wait_until }
+import ./center {
+  at_dawn, checked_in, claiming_round, handing_back_day, hired, room_day, stretch_of, undoing,
+  wait_until,
+}
 import ./errands
-import ./handing_back { handing_back_day }
 import ./my_room
-import ./round_claims { claiming_round }
-import ./round_plan { Stretch, stretch_of }
+import ./round_plan { Stretch }
 import ./visits { Proposal }
 
 type Button =

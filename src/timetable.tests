@@ -36,7 +36,7 @@ fn most_that_fit(visits: [List<Slot>], taken: [Slot]) -> Int {
   max(with_it, most_that_fit(visits[1..], taken))
 }
 
-// This follows the ticket word for word.
+// This follows NOTES.md word for word, on which visits get into a round and at what times.
 pub fn plain_fit(wishes: [Wish]) -> List<Slot?> {
   var chosen = List<Int>()
   for visit in List.filled_by(wishes.size, i => i).sorted_by(i => wishes[i].suggested) {

@@ -3,16 +3,16 @@ import calls { Seen }
 import test_tabs { BrowserTab, css, role }
 import server/scenarios { TestClient, kill, start, stored_rows, wait }
 import ./account { signed_in }
-import ./board { listed_visits }
+import ./board
 import ./center {
-  Lags, Occupant, at_dawn, claiming_at, claiming_next, clock_time, enter, hired, lunch_rooms, race,
+  Lags, Occupant, at_dawn, claiming_at, clock_time, enter, held_by, hired, lunch_rooms, race,
   room_day, seen_visit, set_quiet, today, undoing, wait_until,
 }
 import ./claiming { Undone }
 import ./errands
-import ./round_claims { held_by }
 import ./visits
 import ./my_room
+import ./screens { listed_visits }
 
 with scenarios, test_tabs
 

@@ -1,13 +1,13 @@
 import test_tabs { css, role }
 import server/scenarios { becomes_true, kill, start, wait }
 import ./account { signed_in }
-import ./board { listed_visits }
 import ./center {
   Lags, at_dawn, busy_morning, checked_in, claiming_next, enter, hired, race, room_day, seen_visit,
   set_quiet, tomorrow, wait_until,
 }
 import ./errands
 import ./my_room
+import ./screens { listed_visits }
 
 with scenarios
 
