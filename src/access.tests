@@ -2,13 +2,14 @@ import calls { Edit, ExportCall, Seen }
 import server/access_test { Customer }
 import server/scenarios { TestClient, anonymous, stored_rows }
 import server/two_worlds
+import ../share/clock
 import ../share/items { Item }
 import ./account { signed_in }
 import ./agenda { DailyErrand, DueErrand }
 import ./board
 import ./center {
-  at_dawn, checked_in, claiming_next, claiming_round, clock_time, enter, handing_back_day, hired,
-  planned, room_day, seen_visit, stretch_of, today, undoing, wait_until,
+  adding, at_dawn, checked_in, claiming_errands, claiming_next, claiming_round, clock_time, enter,
+  handing_back_day, hired, planned, room_day, seen_visit, stretch_of, today, undoing, wait_until,
 }
 import ./errands
 import ./main { play }
@@ -16,7 +17,7 @@ import ./my_room
 import ./people { id_of, invited }
 import ./roles { Role }
 import ./rooms
-import ./visits { HeldDay, Proposal, RoundProposal, RoundStop }
+import ./visits { HeldDay, RoundProposal, RoundStop }
 
 // This fails if a user can see or change what's another's, or use what's only for staff. It finds
 // each export by itself.
@@ -113,14 +114,13 @@ fn try_timed_calls(outsider: TestClient, guest_id: Str) {
   }
 
   daily = DailyErrand { id: "1", item: :tea, window: errand.window }
-  proposal = Proposal { guest_id, day: today, errand_ids: ["1"] }
   stop = RoundStop { guest_id, room: "301", at: 144, errand_ids: ["1"] }
   staff_calls = [
-    Server.errands.add(Set.of([Text(guest_id)]), :tea, today, noon, noon, false),
+    adding(guest_id, :tea, 144, 144),
     Server.errands.reschedule(guest_id, Seen.of(errand), today, noon, noon),
     Server.errands.remove(guest_id, Seen.of(errand)),
     Server.errands.retime_daily(guest_id, Seen.of(daily), noon, noon),
-    Server.visits.claim_visit(Seen.of(proposal), 144),
+    claiming_errands(guest_id, [copy errand], 144),
     Server.visits.claim_round(Seen.of(RoundProposal { day: today, stops: [stop] })),
     Server.visits.hand_back_day(Seen.of(HeldDay {
       staff_id: guest_id,
@@ -214,7 +214,7 @@ fn prepared(change: StaffChange, clerk: TestClient, guest_id: Str) -> ExportCall
   }
 
   match change {
-    :add => Server.errands.add(Set.of([Text(guest_id)]), :tea, today, from, until, false)
+    :add => adding(guest_id, :tea, clock.slot("09:00"), clock.slot("10:00"))
     :remove => Server.errands.remove(guest_id, errand)
     :reschedule => Server.errands.reschedule(guest_id, errand, today, from, until)
     :retime_daily => Server.errands.retime_daily(guest_id, daily, from, until)

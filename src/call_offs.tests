@@ -7,11 +7,10 @@ import server/scenarios { TestClient, kill, start, wait }
 import ../share/clock { ClockTime, When }
 import ./agenda { Agenda, VisitState }
 import ./board
-import ./center { at_dawn, checked_in, hired, room_day, today }
-import ./errands
+import ./center { adding, at_dawn, checked_in, claiming_errands, hired, room_day, today }
 import ./my_room { Knock, QuietHours }
 import ./visit { Status }
-import ./visits { Proposal }
+import ./visits
 
 // Times are counted in slots from now, and are close together so that they often meet.
 type Few = Int where 0 <= it <= 3
@@ -162,12 +161,10 @@ fn Model.undo(edit self, step: Step, staff: TestClient, cast: Cast) {
 // latest time at which she's free.
 fn Model.claim_errand(edit self, step: Step, due: Int, staff: TestClient, guest_id: Str) {
   (day, day_start) = (day_of(due), due - due % midnight)
-  (from, until) = (on_the_clock(max(@now, day_start)), on_the_clock(due))
-  staff.send(Server.errands.add(Set.of([Text(guest_id)]), :tea, day, from, until, false))
+  staff.send(adding(guest_id, :tea, max(@now, day_start) - day_start, due - day_start, day))
   @rooms[step.room].errand_count += 1
 
   suggestion = room_day(staff, guest_id, day).agenda.suggestions.first() else return
-  proposal = Proposal { guest_id, day, errand_ids: suggestion.errands.map(it => it.id) }
   opens = suggestion.errands.map(it => it.window.earliest).max() else panic("it has an errand")
   var free_at: Int? = none
   for time in max(@now, day_start + opens)..=day_start + suggestion.at {
@@ -178,12 +175,12 @@ fn Model.claim_errand(edit self, step: Step, due: Int, staff: TestClient, guest_
   suggested = day_start + suggestion.at
   expect suggested >= @now and not @rooms[step.room].is_quiet(suggested)
   if @is_busy(step.staff, suggested) {
-    expect staff.send(Server.visits.claim_visit(Seen.of(proposal), suggestion.at)) fails e
+    expect staff.send(claiming_errands(guest_id, suggestion.errands, suggestion.at, day)) fails e
       and e.message.starts_with("You're already due")
   }
 
   at = free_at else return
-  staff.send(Server.visits.claim_visit(Seen.of(proposal), at - day_start))
+  staff.send(claiming_errands(guest_id, suggestion.errands, at - day_start, day))
 
   ids = staff.send(Server.board.my_round()).stops.map(stop => stop.visit.state.id)
   id = ids.first_where(it => not @visits.any(known => known.state.id == it))

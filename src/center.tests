@@ -6,10 +6,10 @@ import calls { ExportCall, Seen }
 import tasks
 import time { Date }
 import server/scenarios { Reply, TestClient, anonymous, checkpoint, wait }
-import ../share/clock
+import ../share/clock { Slot }
 import ../share/items { Item }
 import ./account { mailed_code, signed_in }
-import ./agenda
+import ./agenda { DueErrand }
 import ./board { RoomDay }
 import ./errands
 import ./main { play }
@@ -56,7 +56,7 @@ pub fn checked_in(
 
 pub fn clock_time(written: Literal) -> clock.ClockTime { clock.time_of(clock.slot(written)) }
 
-// Enters an errand for one day.
+// Enters an errand for one day, or for every day from then on.
 pub fn enter(
   staff: TestClient,
   guest_id: Str,
@@ -64,9 +64,22 @@ pub fn enter(
   earliest: Literal,
   latest: Literal,
   day: Date = today,
+  is_daily: Bool = false,
 ) {
-  guests = Set.of([Text(guest_id)])
-  staff.send(Server.errands.add(guests, item, day, clock_time(earliest), clock_time(latest), false))
+  staff.send(adding(guest_id, item, clock.slot(earliest), clock.slot(latest), day, is_daily))
+}
+
+// The call that `enter` sends, for times that a scene works out.
+pub fn adding(
+  guest_id: Str,
+  item: Item,
+  earliest: Slot,
+  latest: Slot,
+  day: Date = today,
+  is_daily: Bool = false,
+) -> ExportCall<()> {
+  (from, until) = (clock.time_of(earliest), clock.time_of(latest))
+  Server.errands.add(Set.of([Text(guest_id)]), item, day, from, until, is_daily)
 }
 
 pub fn set_quiet(guest: TestClient, from: Literal, until: Literal) {
@@ -83,7 +96,8 @@ pub fn room_day(staff: TestClient, guest_id: Str, day: Date = today) -> RoomDay 
 // The call that claims the room's first suggested visit that day, as it stands now.
 pub fn claiming_next(staff: TestClient, guest_id: Str, day: Date = today) -> ExportCall<()> {
   suggestion = copy room_day(staff, guest_id, day).agenda.suggestions[0]
-  claiming_for(guest_id, day, suggestion, suggestion.free_at else panic("she has no free time"))
+  at = suggestion.free_at else panic("she has no free time")
+  claiming_errands(guest_id, suggestion.errands, at, day)
 }
 
 // The same, for a time that its card may not offer.
@@ -93,22 +107,29 @@ pub fn claiming_at(
   at: Literal,
   day: Date = today,
 ) -> ExportCall<()> {
-  claiming_for(guest_id, day, room_day(staff, guest_id, day).agenda.suggestions[0], clock.slot(at))
+  suggestion = copy room_day(staff, guest_id, day).agenda.suggestions[0]
+  claiming_errands(guest_id, suggestion.errands, clock.slot(at), day)
 }
 
-fn claiming_for(
+// The same, for any errands and time.
+pub fn claiming_errands(
   guest_id: Str,
-  day: Date,
-  suggestion: agenda.Suggestion,
-  at: clock.Slot,
+  errands: [DueErrand],
+  at: Slot,
+  day: Date = today,
 ) -> ExportCall<()> {
-  proposal = Proposal { guest_id, day, errand_ids: suggestion.errands.map(it => it.id) }
+  proposal = Proposal { guest_id, day, errand_ids: errands.map(it => it.id) }
   Server.visits.claim_visit(Seen.of(proposal), at)
 }
 
 // Returns the room's first claimed visit that day, as a screen would pass it.
 pub fn seen_visit(staff: TestClient, guest_id: Str, day: Date = today) -> Seen<agenda.VisitState> {
   Seen.of(room_day(staff, guest_id, day).agenda.visits[0].state)
+}
+
+// Returns the first visit on her My round, which also has those that are called off.
+pub fn first_unfinished(holder: TestClient) -> Seen<agenda.VisitState> {
+  Seen.of(holder.send(Server.board.my_round()).stops[0].visit.state)
 }
 
 // The call that undoes that visit. It ignores the answer, so that it can be listed with other

@@ -2,9 +2,9 @@
 import calls { Seen }
 import test_tabs { css }
 import server/scenarios { wait }
-import ./board
 import ./center {
-  at_dawn, checked_in, claiming_next, enter, hired, seen_visit, set_quiet, tomorrow, wait_until,
+  at_dawn, checked_in, claiming_next, enter, first_unfinished, hired, seen_visit, set_quiet,
+  tomorrow, wait_until,
 }
 import ./visits
 
@@ -61,7 +61,7 @@ test "nobody has already been to tomorrow's called-off visit until its window op
     wait(7h + 30m)
     round = mei.open_tab("/round")
     expect round.texts(css(".visit button")) == ["Got it"]
-    called_off = Seen.of(mei.send(Server.board.my_round()).stops[0].visit.state)
+    called_off = first_unfinished(mei)
     expect mei.send(Server.visits.finish(ann_id, called_off)) fails e
       and e.message.contains("07:30")
 

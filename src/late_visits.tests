@@ -7,8 +7,8 @@ import ../share/clock
 import ../share/items { Item }
 import ./board
 import ./center {
-  Lags, at_dawn, checked_in, claiming_next, clock_time, enter, hired, race, room_day, seen_visit,
-  set_quiet, today, tomorrow, wait_until,
+  Lags, at_dawn, checked_in, claiming_next, clock_time, enter, first_unfinished, hired, race,
+  room_day, seen_visit, set_quiet, today, tomorrow, wait_until,
 }
 import ./errands
 import ./my_room { QuietHours }
@@ -122,7 +122,7 @@ test "someone else can claim a late visit's errands once it's called off, and th
     yu.send(claiming_next(yu, it.ann_id))
     expect yu.send(Server.board.my_round()).stops.map(stop => clock.text(stop.visit.when.slot))
       == ["16:00"]
-    lunch = Seen.of(it.mei.send(Server.board.my_round()).stops[0].visit.state)
+    lunch = first_unfinished(it.mei)
     expect it.mei.send(Server.visits.finish(it.ann_id, lunch)) fails e
       and e.message == "Those errands have been claimed again since."
   })
@@ -166,7 +166,7 @@ test "a called-off visit can't be finished once its errand has been moved and cl
     seven = clock_time("07:00")
     yu.send(Server.errands.reschedule(it.ann_id, tea, today, seven, seven))
     yu.send(claiming_next(yu, it.ann_id))
-    called_off = Seen.of(it.mei.send(Server.board.my_round()).stops[0].visit.state)
+    called_off = first_unfinished(it.mei)
     expect it.mei.send(Server.visits.finish(it.ann_id, called_off)) fails e
       and e.message == "Those errands have been claimed again since."
   })
@@ -179,7 +179,7 @@ test "if someone claims a called-off visit's errands as its holder finishes it, 
   at_dawn(() => {
     (it, yu) = (lunch_just_before_quiet(), hired("Yu"))
     wait_until("12:20")
-    lunch = Seen.of(it.mei.send(Server.board.my_round()).stops[0].visit.state)
+    lunch = first_unfinished(it.mei)
     hours = QuietHours { from: clock.slot("12:15"), until: clock.slot("15:00") }
     racing = [
       (copy it.mei, Server.visits.finish(it.ann_id, lunch)),
@@ -268,8 +268,7 @@ fn one_claimed(item: Item, earliest: Literal, latest: Literal) -> Cast {
   (ann, ann_id) = checked_in(mei, "Ann", "301")
   enter(mei, ann_id, item, earliest, latest)
   mei.send(claiming_next(mei, ann_id))
-  (from, until) = (clock_time("17:30"), clock_time("18:30"))
-  mei.send(Server.errands.add(Set.of([copy ann_id]), :dinner, today, from, until, true))
+  enter(mei, ann_id, :dinner, "17:30", "18:30", is_daily: true)
   Cast { mei, ann, ann_id }
 }
 

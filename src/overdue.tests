@@ -6,10 +6,10 @@ import ../share/clock { When }
 import ../share/items { Item }
 import ./board
 import ./center {
-  at_dawn, checked_in, claiming_at, enter, hired, room_day, seen_visit, today, wait_until,
+  adding, at_dawn, checked_in, claiming_at, claiming_errands, enter, hired, room_day, seen_visit,
+  today, wait_until,
 }
-import ./errands
-import ./visits { Proposal }
+import ./visits
 
 with scenarios, test_tabs
 
@@ -204,15 +204,13 @@ fn expected_in_list(standing: [Planned], now: Int) -> Text {
 
 fn Cast.arrange(self, planned: Planned) {
   When { day, slot } = when_is(planned.at)
-  at = clock.time_of(slot)
-  @mei.send(Server.errands.add(Set.of([copy @ann_id]), planned.item, day, at, at, false))
+  @mei.send(adding(@ann_id, planned.item, slot, slot, day))
   if planned.fate is :unclaimed { return }
 
   suggestion = room_day(@mei, @ann_id, day).agenda.suggestions.first_where(it => it.at == slot)
     else panic("it has just been entered")
-  proposal = Proposal { guest_id: @ann_id, day, errand_ids: suggestion.errands.map(it => it.id) }
   holder = if planned.fate is :claimed_by_yu { @yu } else { @mei }
-  holder.send(Server.visits.claim_visit(Seen.of(proposal), slot))
+  holder.send(claiming_errands(@ann_id, suggestion.errands, slot, day))
 }
 
 fn Cast.finish(self, time: Int) {

@@ -5,12 +5,14 @@ import server/scenarios { TestClient, wait }
 import ../share/clock { Slot }
 import ./agenda { DueErrand }
 import ./board
-import ./center { Occupant, at_dawn, checked_in, claiming_round, hired, planned, room_day, today }
-import ./errands
+import ./center {
+  Occupant, adding, at_dawn, checked_in, claiming_errands, claiming_round, hired, planned, room_day,
+  today,
+}
 import ./my_room
 import ./round_plan { PlannedVisit, Stretch }
 import ./timetable { Wish, plain_fit }
-import ./visits { Proposal }
+import ./visits
 
 // Times are counted in slots from 06:00, and are close together so that visits compete for them.
 type Offset = Int where 0 <= it <= 4
@@ -32,12 +34,8 @@ data Cast { mei: TestClient, yu: TestClient, rooms: List<Occupant> }
 
 fn Cast.play(self, event: Event) {
   match event {
-    :errand(room, from, length) => {
-      (earliest, latest) = (clock.time_of(dawn + from), clock.time_of(dawn + from + length))
-      @yu.send(
-        Server.errands.add(Set.of([copy @rooms[room].id]), :tea, today, earliest, latest, false)
-      )
-    }
+    :errand(room, from, length) =>
+      @yu.send(adding(@rooms[room].id, :tea, dawn + from, dawn + from + length))
     :quiet(room, from, length) => {
       (start, end) = (clock.time_of(dawn + from), clock.time_of(dawn + from + length + 1))
       @rooms[room].guest.send(Server.my_room.add_quiet_hours(start, end))
@@ -53,8 +51,7 @@ fn claim_next(staff: TestClient, guest_id: Str) {
 }
 
 fn is_claimed(staff: TestClient, guest_id: Str, errands: [DueErrand], at: Slot) -> Bool {
-  proposal = Proposal { guest_id, day: today, errand_ids: errands.map(it => it.id) }
-  staff.post_call(Server.visits.claim_visit(Seen.of(proposal), at)).status() == 200
+  staff.post_call(claiming_errands(guest_id, errands, at)).status() == 200
 }
 
 fn could_claim(staff: TestClient, visit: PlannedVisit, at: Slot) -> Bool {

@@ -55,15 +55,7 @@ fn add_alike(
   at: Literal,
   is_daily: Bool = false,
 ) {
-  adding = Server.errands.add(
-    Set.of([Text(guest_id)]),
-    item,
-    day,
-    clock_time(at),
-    clock_time(at),
-    is_daily,
-  )
-  for _ in 0..4 { clerk.send(adding) }
+  for _ in 0..4 { enter(clerk, guest_id, item, at, at, day, is_daily) }
 }
 
 fn change_errands(clerk: TestClient, guest_id: Str, day: Date) {

@@ -3,18 +3,18 @@
 // change nothing, and never breaks a rule or panics.
 import calls { ExportCall, Seen }
 import server/scenarios { TestClient, stored_rows, wait }
-import ../share/clock { ClockTime, When }
+import ../share/clock { Slot, When }
 import ./account { signed_in }
 import ./agenda { Agenda }
 import ./board { RoomDetail }
 import ./center {
-  at_dawn, checked_in, claiming_round, handing_back_day, hired, room_day, stretch_of, undoing,
-  wait_until,
+  adding, at_dawn, checked_in, claiming_errands, claiming_round, handing_back_day, hired, room_day,
+  stretch_of, undoing, wait_until,
 }
 import ./errands
 import ./my_room
 import ./round_plan { Stretch }
-import ./visits { Proposal }
+import ./visits
 
 type Button =
   | add
@@ -42,9 +42,9 @@ type Steps = List<Step> where 10 <= it.size <= 30
 fn pick<T: Copy>(things: [T], which: Choice) -> T? { things.get(which % max(things.size, 1)) }
 
 // A window that's still open, and that often meets another.
-fn open_window(screen: RoomDetail, hours: Choice) -> (ClockTime, ClockTime) {
+fn open_window(screen: RoomDetail, hours: Choice) -> (Slot, Slot) {
   first = if screen.board.day == screen.board.now.day { screen.board.now.slot } else { 84 }
-  (clock.time_of(first), clock.time_of(min(first + 36 * hours, 287)))
+  (first, min(first + 36 * hours, 287))
 }
 
 // Returns what the button sends, or none if the screen has no such button.
@@ -53,18 +53,12 @@ fn call_for(press: Press, staff: TestClient, guest_id: Str) -> ExportCall<()>? {
   day = clock.days_after(now.day, if press.is_for_tomorrow { 1 } else { 0 })
   screen = staff.send(Server.board.one_room(guest_id, day))
   Agenda { suggestions, visits, flags, .. } = screen.board.rooms[0].agenda
-  (from, until) = open_window(screen, press.which)
+  (earliest, latest) = open_window(screen, press.which)
+  (from, until) = (clock.time_of(earliest), clock.time_of(latest))
   waiting = flags.map(it => it.errand) + suggestions.flat_map(it => copy it.errands)
   own = visits.filter(it => it.is_mine and it.state.status is :claimed)
   match press.button {
-    :add | :add_daily => Server.errands.add(
-      Set.of([Text(guest_id)]),
-      :tea,
-      day,
-      from,
-      until,
-      press.button is :add_daily,
-    )
+    :add | :add_daily => adding(guest_id, :tea, earliest, latest, day, press.button is :add_daily)
     :remove => Server.errands.remove(guest_id, Seen.of(try pick(waiting, press.which)))
     :reschedule =>
       Server.errands.reschedule(guest_id, Seen.of(try pick(waiting, press.which)), day, from, until)
@@ -76,14 +70,11 @@ fn call_for(press: Press, staff: TestClient, guest_id: Str) -> ExportCall<()>? {
     }
     :claim_visit => {
       suggestion = try pick(suggestions, press.which)
-      proposal = Proposal { guest_id, day, errand_ids: suggestion.errands.map(it => it.id) }
-      Server.visits.claim_visit(
-        Seen.of(proposal),
-        suggestion.earlier.get(press.which) else try suggestion.free_at,
-      )
+      at = suggestion.earlier.get(press.which) else try suggestion.free_at
+      claiming_errands(guest_id, suggestion.errands, at, day)
     }
     :claim_round => {
-      stretch = Stretch { ..stretch_of(day: day), from: clock.slot_of(from), until: 287 }
+      stretch = Stretch { ..stretch_of(day: day), from: earliest, until: 287 }
       plan = staff.send(Server.round_plan.show(stretch))
       if plan.visits.is_empty() { return none }
       claiming_round(plan)

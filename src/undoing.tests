@@ -29,8 +29,7 @@ fn lunches_claimed(is_302_daily: Bool = false) -> Cast {
   id = copy rooms[1].id
   if is_302_daily {
     mei.send(Server.errands.remove(id, Seen.of(room_day(mei, id).agenda.suggestions[0].errands[0])))
-    (from, until) = (clock_time("11:30"), clock_time("12:30"))
-    mei.send(Server.errands.add(Set.of([copy id]), :lunch, today, from, until, true))
+    enter(mei, id, :lunch, "11:30", "12:30", is_daily: true)
   }
 
   times: [Literal] = ["11:30", "11:35", "11:40"]
