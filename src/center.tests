@@ -208,6 +208,23 @@ pub fn race<T: Owned>(entrants: [(TestClient, ExportCall<T>)], lags: Lags) -> Li
 
 // ## Ready-made mornings
 
+// Mei and Yu are on the staff, and Ann is in room 301.
+pub data Cast { mei: TestClient, yu: TestClient, ann: TestClient, ann_id: Text }
+
+pub fn ann_in_301(has_routine: Bool = false) -> Cast {
+  (mei, yu) = (hired("Mei"), hired("Yu"))
+  (ann, ann_id) = checked_in(mei, "Ann", "301", has_routine: has_routine)
+  Cast { mei, yu, ann, ann_id }
+}
+
+// Ann has only this errand, which Mei has claimed.
+pub fn one_claimed(item: Item, earliest: Literal, latest: Literal, at: Literal) -> Cast {
+  it = ann_in_301()
+  enter(it.mei, it.ann_id, item, earliest, latest)
+  it.mei.send(claiming_at(it.mei, it.ann_id, at))
+  it
+}
+
 pub data Occupant { guest: TestClient, id: Text }
 
 // Fills the rooms from 301 to `last`. Each has only lunch, from 11:30 to 12:30.

@@ -159,23 +159,6 @@ test "a rest calls off a claimed visit, and whoever claimed it is told on any sc
   })
 }
 
-test "a visit that's a little late is still the next knock" with test_tabs {
-  set_time_limit(120s)
-  at_dawn(() => {
-    mei = hired("mei")
-    (ann, ann_id) = checked_in(mei, "ann", "301", has_routine: true)
-    mei.send(claiming_next(mei, ann_id))
-    wait(3h)
-    tab = ann.open_tab("/")
-    expect tab.texts(css("h1")) == ["Next knock at 08:30"]
-    wait(6m)
-    expect tab.texts(css("h1")) == ["Next knock at 12:30"]
-    tab.close()
-    wait(13h)
-    expect ann.open_tab("/").texts(css("h1")) == ["Next knock tomorrow at 08:30"]
-  })
-}
-
 test "someone who had already been to the room can finish a visit that was called off"
     with test_tabs {
   at_dawn(() => {

@@ -4,27 +4,22 @@ import time { Date }
 import server/scenarios { TestClient, wait }
 import ../share/clock
 import ./center {
-  at_dawn, checked_in, claiming_next, enter, hired, set_quiet, today, tomorrow, wait_until,
+  Cast, at_dawn, checked_in, claiming_next, enter, hired, one_claimed, set_quiet, today, tomorrow,
+  wait_until,
 }
 import ./screens { knocks, listed_visits }
 
 with scenarios, test_tabs
 
-// Mei and Yu are on the staff, and Ann is in room 301.
-data Cast { mei: TestClient, yu: TestClient, ann: TestClient, ann_id: Text }
-
 // It's 10:00, and Mei has claimed Ann's lunch for 12:00.
 fn lunch_claimed() -> Cast {
-  (mei, yu) = (hired("Mei"), hired("Yu"))
-  (ann, ann_id) = checked_in(mei, "Ann", "301")
-  enter(mei, ann_id, :lunch, "11:30", "12:00")
-  mei.send(claiming_next(mei, ann_id))
+  it = one_claimed(:lunch, "11:30", "12:00", at: "12:00")
   wait_until("10:00")
-  Cast { mei, yu, ann, ann_id }
+  it
 }
 
-fn Cast.enter_water(self, latest: Literal = "12:00") {
-  enter(@yu, @ann_id, :water, "10:00", latest)
+fn enter_water(it: Cast, latest: Literal = "12:00") {
+  enter(it.yu, it.ann_id, :water, "10:00", latest)
 }
 
 fn notice(tab: BrowserTab) -> List<Text> { tab.texts(css("[role=status] .offers-notice")) }
@@ -35,7 +30,7 @@ fn only_offered(round: BrowserTab) -> List<Text> { round.texts(css(".trolley .of
 test "a guest isn't told that an errand is coming while it's only offered" {
   at_dawn(() => {
     it = lunch_claimed()
-    it.enter_water()
+    enter_water(it)
     guest = it.ann.open_tab("/")
     expect knocks(guest) == ["12:00 Lunch Mei is coming"]
     expect not guest.has_text(css("body"), "Drinking water")
@@ -46,7 +41,7 @@ test "an offer shows on its holder's open screen and her trolley, and on everyon
   at_dawn(() => {
     it = lunch_claimed()
     (mei, yu) = (it.mei.open_tab("/rooms"), it.yu.open_tab("/board"))
-    it.enter_water()
+    enter_water(it)
     wait(3s)
     expect notice(mei) == ["There's more to take along to room 301. See My round."]
     mei.click(css(".offers-notice"))
@@ -61,7 +56,7 @@ test "an offer shows on its holder's open screen and her trolley, and on everyon
 test "its holder takes an offer along from the board, and the guest is then told" {
   at_dawn(() => {
     it = lunch_claimed()
-    it.enter_water()
+    enter_water(it)
     (mei, guest) = (it.mei.open_tab("/board"), it.ann.open_tab("/"))
     mei.click("Take Drinking water along to room 301")
     wait(3s)
@@ -75,7 +70,7 @@ test "its holder takes an offer along from the board, and the guest is then told
 test "any of the staff can change an offer's time from the board, and it's planned again" {
   at_dawn(() => {
     it = lunch_claimed()
-    it.enter_water()
+    enter_water(it)
     (mei, yu, guest) = (it.mei.open_tab("/rooms"), it.yu.open_tab("/board"), it.ann.open_tab("/"))
     yu.click("Change the time of Drinking water for room 301")
     yu.type("Earliest", "14:00")
@@ -91,7 +86,7 @@ test "any of the staff can change an offer's time from the board, and it's plann
 test "an offer leaves open screens once its visit's time has passed, and is planned again" {
   at_dawn(() => {
     it = lunch_claimed()
-    it.enter_water(latest: "14:00")
+    enter_water(it, latest: "14:00")
     wait_until("12:04:50")
     (mei, yu, guest) = (it.mei.open_tab("/rooms"), it.yu.open_tab("/board"), it.ann.open_tab("/"))
     expect notice(mei).size == 1 and listed_offers(yu).size == 1
@@ -137,7 +132,7 @@ test "the notice names each of today's rooms once, and doesn't hide the warning"
 test "any of the staff can remove an offer from the board" {
   at_dawn(() => {
     it = lunch_claimed()
-    it.enter_water()
+    enter_water(it)
     yu = it.yu.open_tab("/board")
     yu.click("Remove Drinking water for room 301")
     yu.click(css("dialog button", text: "Remove"))

@@ -1,44 +1,63 @@
 // What the guest's screen and the Rooms list say of a visit that's late and still claimed.
 import calls { Seen }
 import test_tabs { BrowserTab, css, role }
-import server/scenarios { TestClient, becomes_true, wait }
+import server/scenarios { becomes_true, wait }
 import ../share/clock { When }
 import ../share/items { Item }
 import ./board
 import ./center {
-  adding, at_dawn, checked_in, claiming_at, claiming_errands, enter, hired, room_day, seen_visit,
-  today, wait_until,
+  Cast, adding, ann_in_301, at_dawn, checked_in, claiming_errands, claiming_next, enter,
+  one_claimed, room_day, seen_visit, today, wait_until,
 }
+import ./my_room
+import ./visit { Status }
 import ./visits
 
 with scenarios, test_tabs
-
-// Mei and Yu are on the staff, and Ann is in room 301.
-data Cast { mei: TestClient, yu: TestClient, ann: TestClient, ann_id: Text }
-
-// Ann has only this errand, which Mei has claimed.
-fn claimed(item: Item, earliest: Literal, latest: Literal, at: Literal) -> Cast {
-  (mei, yu) = (hired("Mei"), hired("Yu"))
-  (ann, ann_id) = checked_in(mei, "Ann", "301")
-  enter(mei, ann_id, item, earliest, latest)
-  mei.send(claiming_at(mei, ann_id, at))
-  Cast { mei, yu, ann, ann_id }
-}
 
 // The lines at the top of a guest's screen, below her room's number.
 fn top_of(guest: BrowserTab) -> List<Text> {
   guest.texts(css(".next-knock h1, .next-knock h1 ~ p"))
 }
 
+fn listed_rooms(desk: BrowserTab) -> List<Text> { desk.texts(css("tbody tr")) }
 fn next_knocks(desk: BrowserTab) -> List<Text> { desk.texts(css("tbody tr > :nth-child(3)")) }
 
 const may_knock = "Someone may still knock"
 const late_lunch = "Mei is late with Lunch, due at 11:35."
 
+test "a visit that's a little late is still the next knock" {
+  set_time_limit(120s)
+  at_dawn(() => {
+    it = ann_in_301(has_routine: true)
+    it.mei.send(claiming_next(it.mei, it.ann_id))
+    wait(3h)
+    tab = it.ann.open_tab("/")
+    expect tab.texts(css("h1")) == ["Next knock at 08:30"]
+    wait(6m)
+    expect tab.texts(css("h1")) == ["Next knock at 12:30"]
+    tab.close()
+    wait(13h)
+    expect it.ann.open_tab("/").texts(css("h1")) == ["Next knock tomorrow at 08:30"]
+  })
+}
+
+test "a visit that's a little late at midnight is still the guest's next knock" {
+  at_dawn(() => {
+    it = one_claimed(:soup, "23:00", "23:50", at: "23:50")
+    wait_until("23:59")
+    wait(25m)
+    guest = it.ann.open_tab("/")
+    expect top_of(guest) == ["Next knock at 23:50", "Evening soup"]
+    wait(2m)
+    expect top_of(guest) == [may_knock, "Mei is late with Evening soup, due at 23:50 on Mar 2."]
+  })
+}
+
 test "a lunch that's hours late is on both screens until it's done, even if they're left open" {
   set_time_limit(120s)
   at_dawn(() => {
-    it = claimed(:lunch, "11:30", "12:30", at: "11:35")
+    it = one_claimed(:lunch, "11:30", "12:30", at: "11:35")
     wait_until("12:00")
     (guest, desk) = (it.ann.open_tab("/"), it.yu.open_tab("/rooms"))
     expect top_of(guest) == ["Next knock at 11:35", "Lunch"]
@@ -66,7 +85,7 @@ fn expect_only_late(guest: BrowserTab, line: Str) {
 
 test "a late lunch is beside her next knock, until a rest calls it off" {
   at_dawn(() => {
-    it = claimed(:lunch, "11:30", "12:30", at: "11:35")
+    it = one_claimed(:lunch, "11:30", "12:30", at: "11:35")
     enter(it.yu, it.ann_id, :dinner, "17:30", "18:30")
     wait_until("14:00")
     (guest, desk) = (it.ann.open_tab("/"), it.yu.open_tab("/rooms"))
@@ -78,7 +97,7 @@ test "a late lunch is beside her next knock, until a rest calls it off" {
     expect not guest.has_text(css("main"), "Mei")
     expect becomes_true(
       3s,
-      () => desk.texts(css("tbody tr")) == ["301 Ann 18:30 Resting now 1 errand flagged"],
+      () => listed_rooms(desk) == ["301 Ann 18:30 Resting now 1 errand flagged"],
     )
   })
 }
@@ -86,7 +105,7 @@ test "a late lunch is beside her next knock, until a rest calls it off" {
 test "a visit that's late from an earlier day is given with its day, until it's handed back" {
   set_time_limit(120s)
   at_dawn(() => {
-    it = claimed(:soup, "23:00", "23:55", at: "23:50")
+    it = one_claimed(:soup, "23:00", "23:55", at: "23:50")
     wait_until("23:59")
 
     // These lead to 00:26, and to 09:00 on March 4.
@@ -107,7 +126,7 @@ test "a visit that's late from an earlier day is given with its day, until it's 
 
 test "the Rooms list sorts an earlier day's visit first, and searches what it shows" {
   at_dawn(() => {
-    it = claimed(:soup, "23:00", "23:55", at: "23:50")
+    it = one_claimed(:soup, "23:00", "23:55", at: "23:50")
     _ = checked_in(it.yu, "Bo", "202", has_routine: true)
     wait(24h)
     desk = it.yu.open_tab("/rooms")
@@ -123,7 +142,7 @@ test "the Rooms list sorts an earlier day's visit first, and searches what it sh
 
 test "a late visit is named in Chinese too" {
   at_dawn(() => {
-    it = claimed(:lunch, "11:30", "12:30", at: "11:35")
+    it = one_claimed(:lunch, "11:30", "12:30", at: "11:35")
     wait_until("18:00")
     expect top_of(it.ann.open_tab("/my-room?lang=zh-TW"))
       == ["仍可能有人來敲門", "Mei 遲到了：午餐，原訂 11:35。"]
@@ -131,6 +150,92 @@ test "a late visit is named in Chinese too" {
     expect top_of(it.ann.open_tab("/my-room?lang=zh-TW"))[1]
       == "Mei 遲到了：午餐，原訂 3月2日 11:35。"
     expect next_knocks(it.yu.open_tab("/rooms?lang=zh-TW")) == ["3月2日 11:35 已逾時"]
+  })
+}
+
+// ## With a knock still to come
+
+// Ann has a daily dinner, and this errand, which Mei has claimed for its latest time.
+fn claimed_with_dinner(item: Item, earliest: Literal, latest: Literal) -> Cast {
+  it = one_claimed(item, earliest, latest, at: latest)
+  enter(it.mei, it.ann_id, :dinner, "17:30", "18:30", is_daily: true)
+  it
+}
+
+test "the Rooms list gives a late visit as the next knock, unless the guest rests" {
+  set_time_limit(120s)
+  at_dawn(() => {
+    it = claimed_with_dinner(:lunch, "11:30", "12:00")
+    wait_until("12:10")
+    desk = it.mei.open_tab("/rooms")
+    expect listed_rooms(desk) == ["301 Ann 12:00 Late"]
+    if each(false, true) {
+      it.ann.send(Server.my_room.rest_now(60))
+      expect becomes_true(
+        3s,
+        () => listed_rooms(desk) == ["301 Ann 18:30 Resting now 1 errand flagged"],
+      )
+    } else {
+      wait_until("12:45")
+      wait(3s)
+      expect listed_rooms(desk) == ["301 Ann 12:00 Late"]
+    }
+
+    expect it.ann.open_tab("/").texts(css("h1")) == ["Next knock at 18:30"]
+  })
+}
+
+// `late` is the time of a late visit. Without one, the list is blank if the guest's next knock
+// isn't until tomorrow.
+fn expect_screens_agree(cast: Cast, late: Literal?, is_next_knock: Bool) {
+  (guest, desk) = (cast.ann.open_tab("/"), cast.mei.open_tab("/rooms"))
+  heading = guest.texts(css("h1")).join("")
+  told = heading.strip_prefix("Next knock at ") else ""
+  listed = next_knocks(desk).join("")
+  lines = guest.texts(css(".late-visit"))
+  if late is some(at) {
+    is_today = clock.at(Clock.now()).day == today
+    expect listed == if is_today { "{at} Late" } else { "Mar 2 {at} Late" }
+    line = "Mei is late with Tea, due at {at}{if is_today { "" } else { " on Mar 2" }}."
+    expect if is_next_knock {
+      told == at and lines.is_empty()
+    } else {
+      told != at and lines == [line]
+    }
+  } else {
+    expect listed == told and lines.is_empty()
+  }
+
+  guest.close()
+  desk.close()
+}
+
+// The last wait is a day and ten minutes, when the clock alone would say that it's just late.
+test "the Rooms list agrees with the guest's screen, however late a visit is" {
+  set_time_limit(120s)
+  at: Literal = each("12:00", "23:25", "23:30", "23:55")
+  status = each(Status.all)
+  at_dawn(() => {
+    it = claimed_with_dinner(:tea, at, at)
+    wait_until(at)
+    match status {
+      :claimed => {}
+      :done => it.mei.send(Server.visits.finish(it.ann_id, seen_visit(it.mei, it.ann_id)))
+      :called_off => {
+        it.ann.send(Server.my_room.rest_now(30))
+        it.ann.send(Server.my_room.end_rest())
+      }
+    }
+
+    due = Clock.now()
+    for minutes in [0, 4, 5, 20, 34, 35, 24 * 60 + 10] {
+      wait(due + 1m * minutes - Clock.now())
+      expect_screens_agree(
+        it,
+        if status is :claimed and minutes >= 5 { at } else { none },
+        minutes < 35,
+      )
+    }
   })
 }
 
@@ -202,21 +307,22 @@ fn expected_in_list(standing: [Planned], now: Int) -> Text {
   standing.first_where(it => it.at >= now and it.day(now) is none)?.time() else ""
 }
 
-fn Cast.arrange(self, planned: Planned) {
+fn arrange(cast: Cast, planned: Planned) {
   When { day, slot } = when_is(planned.at)
-  @mei.send(adding(@ann_id, planned.item, slot, slot, day))
+  cast.mei.send(adding(cast.ann_id, planned.item, slot, slot, day))
   if planned.fate is :unclaimed { return }
 
-  suggestion = room_day(@mei, @ann_id, day).agenda.suggestions.first_where(it => it.at == slot)
+  suggestion = room_day(cast.mei, cast.ann_id, day).agenda.suggestions
+      .first_where(it => it.at == slot)
     else panic("it has just been entered")
-  holder = if planned.fate is :claimed_by_yu { @yu } else { @mei }
-  holder.send(claiming_errands(@ann_id, suggestion.errands, slot, day))
+  holder = if planned.fate is :claimed_by_yu { cast.yu } else { cast.mei }
+  holder.send(claiming_errands(cast.ann_id, suggestion.errands, slot, day))
 }
 
-fn Cast.finish(self, time: Int) {
-  stops = @mei.send(Server.board.my_round()).stops
+fn finish(cast: Cast, time: Int) {
+  stops = cast.mei.send(Server.board.my_round()).stops
   stop = stops.first_where(it => it.visit.when == when_is(time)) else return
-  @mei.send(Server.visits.finish(@ann_id, Seen.of(stop.visit.state)))
+  cast.mei.send(Server.visits.finish(cast.ann_id, Seen.of(stop.visit.state)))
 }
 
 test "both screens show each late visit for as long as it's claimed, and no other as late" (
@@ -232,10 +338,8 @@ test "both screens show each late visit for as long as it's claimed, and no othe
   })
 
   at_dawn(() => {
-    (mei, yu) = (hired("Mei"), hired("Yu"))
-    (ann, ann_id) = checked_in(mei, "Ann", "301")
-    cast = Cast { mei, yu, ann, ann_id }
-    for planned in all { cast.arrange(planned) }
+    cast = ann_in_301()
+    for planned in all { arrange(cast, planned) }
     wait_until("23:00")
 
     var now = 0
@@ -243,7 +347,7 @@ test "both screens show each late visit for as long as it's claimed, and no othe
       wait(5m * lapse)
       now += lapse
       made = all.filter(it => it.fate is :done and it.at <= now)
-      for it in made { cast.finish(it.at) }
+      for it in made { finish(cast, it.at) }
       standing = all.filter(it => not made.has(it))
       (guest, desk) = (cast.ann.open_tab("/"), cast.yu.open_tab("/rooms"))
       expect top_of(guest) == expected_top(standing, now)
