@@ -82,6 +82,17 @@ pub fn adding(
   Server.errands.add(Set.of([Text(guest_id)]), item, day, from, until, is_daily)
 }
 
+// Returns the room's earliest daily errand, as a screen would pass it.
+pub fn seen_daily(staff: TestClient, guest_id: Str) -> Seen<agenda.DailyErrand> {
+  Seen.of(staff.send(Server.board.one_room(guest_id, none)).daily[0])
+}
+
+// Changes that errand's window for every day.
+pub fn retime_daily(staff: TestClient, guest_id: Str, earliest: Literal, latest: Literal) {
+  (from, until) = (clock_time(earliest), clock_time(latest))
+  staff.send(Server.errands.retime_daily(guest_id, seen_daily(staff, guest_id), from, until))
+}
+
 pub fn set_quiet(guest: TestClient, from: Literal, until: Literal) {
   guest.send(Server.my_room.add_quiet_hours(clock_time(from), clock_time(until)))
 }

@@ -2,7 +2,8 @@ import test_tabs { BrowserTab, css, role }
 import server/scenarios { wait }
 import ./board
 import ./center {
-  at_dawn, busy_morning, checked_in, clock_time, enter, hired, today, tomorrow, wait_until,
+  ann_in_301, at_dawn, busy_morning, checked_in, clock_time, enter, hired, retime_daily, room_day,
+  seen_daily, today, tomorrow, wait_until,
 }
 import ./rooms
 import ./screens { listed_visits }
@@ -157,6 +158,20 @@ test "an errand isn't moved twice from two screens, or added for a guest who has
   })
 }
 
+test "an errand for two rooms is added to neither if one of the guests has left" {
+  leaver = each(0, 1)
+  at_dawn(() => {
+    it = ann_in_301()
+    ids = [copy it.ann_id, checked_in(it.yu, "Bo", "302").1]
+    it.yu.send(Server.rooms.check_out(Seen.of(room_day(it.yu, ids[leaver]).room)))
+    (from, until) = (clock_time("09:00"), clock_time("18:00"))
+    expect it.mei.send(Server.errands.add(Set.of(ids), :towels, today, from, until, false)) fails e
+      and e.message == "That guest has checked out."
+    left = copy room_day(it.mei, ids[1 - leaver]).agenda
+    expect left.suggestions.is_empty() and left.flags.is_empty()
+  })
+}
+
 fn charted(tab: BrowserTab) -> List<Text> { tab.texts(css(".chart li.chart-row")) }
 
 test "a room's chart has each errand once, and only those that are unclaimed can be changed" {
@@ -209,5 +224,40 @@ test "a daily errand is changed or stopped for every day, unless someone has cla
       "12:10 Room 301 Lunch 11:30–12:30 Fresh linens 09:00–16:00 Towels 09:00–18:00",
       "19:00 Room 301 Dinner 17:30–19:00 Trash pickup 15:00–21:00",
     ]
+  })
+}
+
+test "stopping a daily errand leaves the day of it that was moved" {
+  at_dawn(() => {
+    it = ann_in_301()
+    enter(it.yu, it.ann_id, :lunch, "11:30", "12:30", is_daily: true)
+    lunch = Seen.of(room_day(it.yu, it.ann_id, tomorrow).agenda.suggestions[0].errands[0])
+    (from, until) = (clock_time("13:00"), clock_time("14:00"))
+    it.yu.send(Server.errands.reschedule(it.ann_id, lunch, tomorrow, from, until))
+    it.yu.send(Server.errands.stop_daily(it.ann_id, seen_daily(it.yu, it.ann_id)))
+
+    tab = it.yu.open_tab("/board")
+    expect listed_visits(tab).is_empty()
+    tab.click("Day after")
+    expect listed_visits(tab) == ["14:00 Room 301 Lunch 13:00–14:00"]
+    tab.click("Day after")
+    expect tab.texts(css("h1")) == ["Thursday, March 4, 2027"] and listed_visits(tab).is_empty()
+  })
+}
+
+test "a daily errand that's changed to a closed window is flagged today, and comes tomorrow" {
+  at_dawn(() => {
+    it = ann_in_301()
+    enter(it.yu, it.ann_id, :lunch, "11:30", "12:30", is_daily: true)
+    wait_until("10:00")
+    retime_daily(it.yu, it.ann_id, "09:00", "09:30")
+
+    (tab, guest) = (it.yu.open_tab("/board"), it.ann.open_tab("/"))
+    expect flags(tab)
+      == ["1 errand has no permitted time", "Lunch 09:00–09:30", "Its window has closed"]
+    tab.click("Day after")
+    expect listed_visits(tab) == ["09:30 Room 301 Lunch 09:00–09:30"]
+    expect guest.texts(css("h1")) == ["Next knock tomorrow at 09:30"]
+    expect guest.count(css(".alert")) == 0
   })
 }

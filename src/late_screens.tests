@@ -140,6 +140,25 @@ test "the Rooms list sorts an earlier day's visit first, and searches what it sh
   })
 }
 
+test "the Rooms list sorts a room with no knock last either way, and searches no hidden date" {
+  at_dawn(() => {
+    it = one_claimed(:soup, "23:00", "23:55", at: "23:50")
+    _ = (checked_in(it.yu, "Bo", "101"), checked_in(it.yu, "Cy", "404", has_routine: true))
+    wait(24h)
+    desk = it.yu.open_tab("/rooms")
+    desk.click(role(:button, "Next knock today"))
+    expect next_knocks(desk) == ["Mar 2 23:50 Late", "08:30", ""]
+    desk.click(role(:button, "Next knock today"))
+    expect next_knocks(desk) == ["08:30", "Mar 2 23:50 Late", ""]
+
+    for (typed, count) in [("Mar", 1), ("2027", 0), ("true", 0), ("Late", 0)] {
+      desk.type(css("input[type=search]"), typed)
+      wait(1s)
+      expect desk.count(css(".row-link")) == count
+    }
+  })
+}
+
 test "a late visit is named in Chinese too" {
   at_dawn(() => {
     it = one_claimed(:lunch, "11:30", "12:30", at: "11:35")

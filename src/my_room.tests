@@ -2,13 +2,13 @@ import calls { Seen }
 import test_tabs { BrowserTab, css }
 import server/scenarios { TestClient, becomes_true, wait }
 import ./center {
-  Lags, at_dawn, busy_morning, checked_in, claiming_next, clock_time, enter, hired, race, room_day,
-  seen_visit, set_quiet, wait_until,
+  Lags, ann_in_301, at_dawn, busy_morning, checked_in, claiming_next, clock_time, enter, hired,
+  race, room_day, seen_visit, set_quiet, tomorrow, wait_until,
 }
 import ./rooms
 import ./visits
 import ./board
-import ./screens { knocks_today }
+import ./screens { knocks_today, listed_visits }
 
 with scenarios
 
@@ -156,6 +156,26 @@ test "a rest calls off a claimed visit, and whoever claimed it is told on any sc
     expect desk.texts(css(".flags .reason")) == ["Only quiet hours are left in its window"]
     guest.click("I'm up now")
     expect becomes_true(5s, () => desk.is_visible("Claim room 301 at 07:30"))
+  })
+}
+
+test "a rest that runs past midnight keeps out just the errands whose windows it fills"
+    with test_tabs {
+  at_dawn(() => {
+    it = ann_in_301()
+    enter(it.yu, it.ann_id, :water, "00:00", "00:30", day: tomorrow)
+    enter(it.yu, it.ann_id, :tea, "00:00", "00:35", day: tomorrow)
+    wait_until("23:31")
+    guest = it.ann.open_tab("/")
+    guest.click("1 hour")
+    expect guest.is_visible("You're resting until 00:35.")
+    expect guest.texts(css("h1")) == ["Next knock tomorrow at 00:35"]
+    expect guest.has_text(css(".alert"), "Your quiet hours leave no time for: Drinking water.")
+
+    desk = it.yu.open_tab("/board?day={tomorrow}")
+    expect listed_visits(desk) == ["00:35 Room 301 Tea 00:00–00:35"]
+    expect desk.texts(css(".flags .errand-label, .flags .reason"))
+      == ["Drinking water 00:00–00:30", "Only quiet hours are left in its window"]
   })
 }
 

@@ -1,12 +1,16 @@
 import test_tabs { css }
-import server/scenarios { TestClient, anonymous, checkpoint }
+import server/scenarios { TestClient, anonymous, checkpoint, wait }
 import ./account { mailed_code, signed_in }
-import ./center { Lags, at_dawn, checked_in, claiming_next, race, room_day, seen_visit, wait_until }
+import ./center {
+  Lags, ann_in_301, at_dawn, checked_in, claiming_next, one_claimed, race, room_day, seen_visit,
+  wait_until,
+}
 import ./main { play }
 import ./people
 import ./reset
 import ./roles { Role }
 import ./rooms
+import ./screens { listed_visits }
 import ./visits
 
 // Returns someone whom the manager has invited, and their account's id.
@@ -108,6 +112,40 @@ test "when someone leaves the staff, their unfinished visits go back on the boar
     expect left.visits.map(it => "{it.staff} {it.state.status.name}")
       == ["mei done", "Manager claimed"]
     expect left.suggestions.size == 1
+  })
+}
+
+test "enabling someone lets her sign in again, but doesn't give her visits back"
+    with scenarios, test_tabs {
+  at_dawn(() => {
+    (it, manager) = (one_claimed(:lunch, "11:30", "12:30", at: "11:35"), signed_in("admin"))
+    for is_disabled in [true, false] {
+      manager.send(Server.people.set_disabled(id_of(manager, "Mei"), is_disabled))
+    }
+
+    expect signed_in("Mei").open_tab("/round").is_visible("You have no visits to make.")
+    expect listed_visits(it.yu.open_tab("/board")) == ["12:30 Room 301 Lunch 11:30–12:30"]
+  })
+}
+
+test "a guest who was checked out and disabled comes back to her password once she's enabled"
+    with scenarios, test_tabs {
+  at_dawn(() => {
+    it = ann_in_301()
+    guest = it.ann.open_tab("/")
+    it.yu.send(Server.rooms.check_out(calls.Seen.of(room_day(it.yu, it.ann_id).room)))
+    wait(3s)
+    expect guest.is_visible(
+      "You don't have a room at the moment. It will show here once the front desk checks you in."
+    )
+
+    it.yu.send(Server.people.set_disabled(it.ann_id, true))
+    checking_in = Server.rooms.check_in("Ann", "ann@example.com", "302", false)
+    expect it.yu.send(checking_in) fails e
+      and e.message == "That account is disabled. Enable it under People first."
+    it.yu.send(Server.people.set_disabled(it.ann_id, false))
+    expect it.yu.send(checking_in) == it.ann_id
+    expect signed_in("Ann").open_tab("/").is_visible("Room 302")
   })
 }
 

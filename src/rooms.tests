@@ -1,8 +1,11 @@
 import test_tabs { BrowserTab, css }
 import server/scenarios { anonymous, becomes_true }
 import ./board
-import ./center { Lags, at_dawn, busy_morning, checked_in, hired, race, room_day }
+import ./center {
+  Lags, at_dawn, busy_morning, checked_in, held_by, hired, one_claimed, race, room_day, set_quiet,
+}
 import ./people { invited }
+import ./screens { knocks, periods }
 
 with scenarios
 
@@ -80,6 +83,20 @@ test "a guest can move to a free room, check out, and come back to her account" 
     mei.send(Server.rooms.check_out(Seen.of(Room { ..in_301, number: "A1" })))
     expect mei.send(Server.board.show(none)).rooms.map(it => it.room.guest) == ["bo"]
     expect mei.send(Server.rooms.check_in("ann", "ann@example.com", "301", false)) == ann_id
+  })
+}
+
+test "a guest's visit and quiet hours move with her, and her old room's next guest has neither"
+    with test_tabs {
+  at_dawn(() => {
+    it = one_claimed(:lunch, "11:30", "12:30", at: "11:35")
+    set_quiet(it.ann, "13:00", "15:00")
+    _ = it.yu.send(Server.rooms.move(it.ann_id, Edit.of("301", "b-2")))
+    (ann, bo) = (it.ann.open_tab("/"), checked_in(it.yu, "Bo", "301").0.open_tab("/"))
+    expect held_by(it.mei) == "B-2 11:35"
+    expect ann.is_visible("Room B-2") and ann.texts(css("h1")) == ["Next knock at 11:35"]
+    expect periods(ann) == ["13:00–15:00"]
+    expect bo.is_visible("Room 301") and knocks(bo).is_empty() and periods(bo).is_empty()
   })
 }
 

@@ -11,6 +11,8 @@ pub fn knocks_today(guest: BrowserTab) -> List<Text> {
   guest.texts(css(".guest-day:first-child .knocks li"))
 }
 
+pub fn periods(guest: BrowserTab) -> List<Text> { guest.texts(css(".periods li")) }
+
 // ## The staff's screens
 
 // Gives a line for each visit that's listed, such as "12:30 Room 301 Lunch 11:30–12:30".

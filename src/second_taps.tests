@@ -7,11 +7,9 @@ import ./center {
   at_dawn, checked_in, claiming_next, enter, hired, room_day, set_quiet, wait_until,
 }
 import ./my_room
-import ./screens { Spot, middle_of, tap }
+import ./screens { Spot, middle_of, periods, tap }
 
 with scenarios, test_tabs
-
-fn periods(tab: BrowserTab) -> List<Text> { tab.texts(css(".periods li")) }
 
 fn tap_twice(tab: BrowserTab, button: Str, gap: Duration) {
   spot = middle_of(tab, button)

@@ -3,10 +3,9 @@ import calls { Seen }
 import test_tabs { BrowserTab, css, role }
 import server/scenarios { TestClient, kill, start, stored_rows, wait }
 import ./account { signed_in }
-import ./board
 import ./center {
-  Lags, Occupant, at_dawn, claiming_at, clock_time, enter, held_by, hired, lunch_rooms, race,
-  room_day, seen_visit, set_quiet, today, undoing, wait_until,
+  Lags, Occupant, ann_in_301, at_dawn, claiming_at, enter, held_by, hired, lunch_rooms, race,
+  retime_daily, room_day, seen_daily, seen_visit, set_quiet, undoing, wait_until,
 }
 import ./claiming { Undone }
 import ./errands
@@ -117,14 +116,11 @@ test "it doesn't come back if its daily errand has been retimed or stopped" {
   at_dawn(() => {
     it = lunches_claimed(is_302_daily: true)
     it.finish_at("11:32")
-    lunch = Seen.of(it.yu.send(Server.board.one_room(it.id, today)).daily[0])
-    it.yu.send(
-      if is_stopped {
-        Server.errands.stop_daily(it.id, lunch)
-      } else {
-        Server.errands.retime_daily(it.id, lunch, clock_time("12:00"), clock_time("13:00"))
-      }
-    )
+    if is_stopped {
+      it.yu.send(Server.errands.stop_daily(it.id, seen_daily(it.yu, it.id)))
+    } else {
+      retime_daily(it.yu, it.id, "12:00", "13:00")
+    }
 
     tab = undo_on_board(it.mei)
     expect tab.is_visible(is_on_board)
@@ -132,6 +128,20 @@ test "it doesn't come back if its daily errand has been retimed or stopped" {
       == if is_stopped { "" } else { "13:00 Room 302 Lunch 12:00–13:00" }
     after = copy room_day(it.mei, it.id).agenda
     expect after.visits.is_empty() and after.flags.is_empty()
+  })
+}
+
+test "it does come back if its daily errand has been retimed and then changed back" {
+  at_dawn(() => {
+    it = ann_in_301()
+    enter(it.yu, it.ann_id, :lunch, "11:30", "12:30", is_daily: true)
+    it.mei.send(claiming_at(it.mei, it.ann_id, "11:35"))
+    wait_until("11:32")
+    it.mei.send(Server.visits.finish(it.ann_id, seen_visit(it.mei, it.ann_id)))
+    retime_daily(it.yu, it.ann_id, "12:00", "13:00")
+    retime_daily(it.yu, it.ann_id, "11:30", "12:30")
+    expect it.mei.send(Server.visits.undo(it.ann_id, seen_visit(it.mei, it.ann_id))) is :on_round
+    expect held_by(it.mei) == "301 11:35"
   })
 }
 
