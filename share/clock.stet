@@ -46,6 +46,8 @@ pub fn at(moment: Moment) -> When {
   When { day: time.date(local), slot: slot_of(time.time_of_day(local)) }
 }
 
+pub fn start_of(when: When) -> Moment { when.day.at(time_of(when.slot)) - ahead_of_utc }
+
 // The first slot that doesn't start before `moment`.
 pub fn at_or_after(moment: Moment) -> When { at(moment + 1m * minutes_per_slot - 1ms) }
 

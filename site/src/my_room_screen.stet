@@ -37,8 +37,9 @@ view MyRoomScreen() at "/my-room" in Shell {
   <title>{say(:my_room)}</title>
   <main class="flow my-room">
     if @found is some(room) {
-      is_anyone_late = not overdue(room).is_empty()
-      <NextKnock room={room}/>
+      outlook = outlook_of(room)
+      is_anyone_late = not outlook.other_late.is_empty()
+      <Banner room={room} outlook={outlook}/>
       <div class="guest-columns">
         <RestNow resting_until={room.resting_until}/>
         <div class="stack guest-days">
@@ -53,29 +54,52 @@ view MyRoomScreen() at "/my-room" in Shell {
   </main>
 }
 
-view NextKnock(room: MyRoom) {
-  live today = next_knock_today(room)
-  live tomorrow = room.tomorrow.knocks.first()
-  live late = overdue(room)
+data NextKnock { when: When, items: List<Item> }
 
+// What she's told to expect. Each late visit is either her next knock or among `other_late`.
+data Outlook { next: NextKnock?, other_late: List<LateVisit> }
+
+// The earliest late visit that's still expected is her next knock, even if it's yesterday's.
+fn outlook_of(room: MyRoom) -> Outlook {
+  var late = copy room.late
+  position = late.find_where(visit => lateness.is_still_expected(visit.when, room.now))
+    else return Outlook { next: first_to_come(room), other_late: late }
+  visit = late.remove(position)
+  Outlook { next: NextKnock { when: visit.when, items: visit.items }, other_late: late }
+}
+
+fn first_to_come(room: MyRoom) -> NextKnock? {
+  for knock in room.today.knocks {
+    if knock.progress is not :done and knock.at >= room.now.slot {
+      return on_day(room.today, knock)
+    }
+  }
+
+  on_day(room.tomorrow, try room.tomorrow.knocks.first())
+}
+
+fn on_day(day: GuestDay, knock: Knock) -> NextKnock {
+  NextKnock { when: When { day: day.day, slot: knock.at }, items: knock.items }
+}
+
+view Banner(room: MyRoom, outlook: Outlook) {
   <div class="next-knock" class.is-quiet={room.is_quiet_now}>
     <div>
       <p>
         {words.room_name(room.number)}
         if room.is_quiet_now { " · {say(:quiet_now)}" }
       </p>
-      if @today is some(knock) {
-        <h1>{say(:next_knock(clock.text(knock.at)))}</h1>
-        <p>{item_list(knock.items)}</p>
-      } else if @tomorrow is some(knock) {
-        <h1>{say(:next_knock_tomorrow(clock.text(knock.at)))}</h1>
-        <p>{item_list(knock.items)}</p>
+      if outlook.next is some(next) {
+        <h1>{next_text(next.when, room.now)}</h1>
+        <p>{item_list(next.items)}</p>
       } else {
         <h1>
-          {say(if @late.is_empty() { :no_knocks } else { :may_knock })}
+          {say(if outlook.other_late.is_empty() { :no_knocks } else { :may_knock })}
         </h1>
       }
-      for i, visit in @late key i { <p class="late-visit">{late_text(visit, room.now)}</p> }
+      for i, visit in outlook.other_late key i {
+        <p class="late-visit">{late_text(visit, room.now)}</p>
+      }
     </div>
     if room.is_quiet_now {
       <Icon name={icons.moon_star}/>
@@ -85,25 +109,9 @@ view NextKnock(room: MyRoom) {
   </div>
 }
 
-// The position of the late visit that's still her next knock.
-fn just_late(room: MyRoom) -> Size? {
-  room.late.find_where(visit => lateness.is_still_expected(visit.when, room.now))
-}
-
-fn next_knock_today(room: MyRoom) -> Knock? {
-  if just_late(room) is some(position) {
-    LateVisit { when, items, staff } = room.late[position]
-    return Knock { at: when.slot, items, progress: :claimed(staff) }
-  }
-
-  room.today.knocks.first_where(knock => knock.progress is not :done and knock.at >= room.now.slot)
-}
-
-// All the late visits but the one that's her next knock.
-fn overdue(room: MyRoom) -> List<LateVisit> {
-  var visits = copy room.late
-  if just_late(room) is some(position) { _ = visits.remove(position) }
-  visits
+fn next_text(due: When, now: When) -> Text {
+  time = clock.text(due.slot)
+  say(if due.day > now.day { :next_knock_tomorrow(time) } else { :next_knock(time) })
 }
 
 fn late_text(visit: LateVisit, now: When) -> Text {

@@ -27,41 +27,35 @@ table Say             | text: Literal? {
 
 Say is translated
 
-// The rows are sorted by `due`, since `next_knock` may begin with a day.
-data Row {
-  room: Room,
-  due: Text,
-  next_knock: Text,
-  is_late: Bool,
-  is_quiet_now: Bool,
-  flag_count: Int,
-}
+data Row { room: Room, next_knock: NextKnock?, is_quiet_now: Bool, flag_count: Int }
 
 Row is fields.Fields
 
+// The table sorts by when it's `due`, and can only search text, so it also needs what's `shown`.
+data NextKnock { due: Moment, shown: Text }
+
+fn row_for(room_day: RoomDay, now: When) -> Row {
+  RoomDay { room, agenda } = room_day
+  Row {
+    room,
+    next_knock: next_knock(agenda, now),
+    is_quiet_now: agenda.is_quiet_now,
+    flag_count: agenda.flags.size,
+  }
+}
+
 // Today's agenda also has the visits that are still claimed from earlier days. If any is late, this
 // is the earliest of those.
-fn next_knock(agenda: Agenda, now: When) -> When? {
+fn next_knock(agenda: Agenda, now: When) -> NextKnock? {
   suggested = agenda.suggestions.map(it => When { day: now.day, slot: it.at })
   claimed = agenda.visits.filter(it => it.state.status is :claimed).map(it => it.when)
-  (suggested + claimed).min()
+  due = try (suggested + claimed).min()
+  NextKnock { due: clock.start_of(due), shown: time_text(due, now) }
 }
 
 fn time_text(due: When, now: When) -> Text {
   time = clock.text(due.slot)
   if due.day == now.day { time } else { "{words.day_name(due.day, now.day)} {time}" }
-}
-
-fn row_for(shown: RoomDay, now: When) -> Row {
-  next = next_knock(shown.agenda, now)
-  Row {
-    room: shown.room,
-    due: if next is some(due) { "{due.day} {clock.text(due.slot)}" } else { "" },
-    next_knock: if next is some(due) { time_text(due, now) } else { "" },
-    is_late: next is some(due) and due < now,
-    is_quiet_now: shown.agenda.is_quiet_now,
-    flag_count: shown.agenda.flags.size,
-  }
 }
 
 view RoomsScreen() at "/rooms" in Shell {
@@ -81,16 +75,18 @@ view RoomsScreen() at "/rooms" in Shell {
     if @board.rooms.is_empty() {
       <p class="empty">{say(:no_rooms)}</p>
     } else {
-      <RoomsTable rows={@board.rooms.map(shown => row_for(shown, @board.now))}/>
+      <RoomsTable rows={@board.rooms.map(shown => row_for(shown, @board.now))} now={@board.now}/>
     }
   </main>
 }
 
-view RoomsTable(rows: List<Row>) {
+view RoomsTable(rows: List<Row>, now: When) {
   live columns = [
     data_table.column("room.number", say(:room)),
     data_table.column("room.guest", say(:guest)),
-    data_table.column("due", say(:next_knock), searchable: false, also_shows: ["next_knock"]),
+    data_table.column("next_knock.due", say(:next_knock), searchable: false, also_shows: [
+      "next_knock.shown",
+    ]),
     data_table.column("status", say(:status), has_data: false),
     data_table.actions_column(say(:actions)),
   ]
@@ -100,8 +96,7 @@ view RoomsTable(rows: List<Row>) {
     view cell(row, field) {
       match field {
         "room.number" => <a class="row-link" href="/rooms/{row.room.guest_id}">{row.room.number}</a>
-        "due" if row.is_late => <span>"{row.next_knock} " <LateBadge/></span>
-        "due" => "{row.next_knock}"
+        "next_knock.due" => <NextKnockCell knock={row.next_knock} now={now}/>
         "status" => {
           <span class="row">
             if row.is_quiet_now { <RestingBadge/> }
@@ -115,4 +110,10 @@ view RoomsTable(rows: List<Row>) {
       }
     }
   </DataTable>
+}
+
+view NextKnockCell(knock: NextKnock?, now: When) {
+  NextKnock { due, shown } = knock else return
+
+  if clock.at(due) < now { <span>"{shown} " <LateBadge/></span> } else { "{shown}" }
 }
