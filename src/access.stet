@@ -6,7 +6,6 @@ import server/backend { Staff, Tx, User }
 import server/private_rows { Private }
 import ../share/clock { When }
 import ../share/room_order
-import ./claiming
 import ./roles
 import ./state { State }
 import ./stay { Stay }
@@ -14,8 +13,7 @@ import ./stay_rules { Author }
 import ./visit { Visit }
 
 spec fn is_as_of(opened: Stay, stored: Private<Stay>, now: When) -> Bool {
-  stored.read(private_rows.read_as(stored.owner)) is some(saved)
-    and opened == claiming.as_of(saved, now)
+  stored.read(private_rows.read_as(stored.owner)) is some(saved) and opened == saved.as_of(now)
 }
 
 // A guest can open only the stay that's hers.
@@ -23,7 +21,8 @@ pub fn open_as_guest(user: User, stored: Private<Stay>, now: When) -> Stay? {
   claim (result is not none) == (stored.owner == user.id)
   claim if result is some(opened) { opened.lets_her_rest(now) and is_as_of(opened, stored, now) }
 
-  claiming.as_of(try stored.read(private_rows.read_as(user.id)), now)
+  saved = try stored.read(private_rows.read_as(user.id))
+  saved.as_of(now)
 }
 
 pub fn own_stay(db: State, user: User, now: When) -> Stay? {
@@ -36,13 +35,11 @@ pub fn open_as_staff(_: Staff, stored: Private<Stay>, now: When) -> Stay {
   claim result.lets_her_rest(now) and is_as_of(result, stored, now)
 
   saved = stored.read(private_rows.read_as(stored.owner)) else panic("its owner can read it")
-  claiming.as_of(saved, now)
+  saved.as_of(now)
 }
 
 pub fn stay(db: State, staff: Staff, guest_id: Str, now: When) -> Stay {
-  claim if succeeds {
-    identical(result, claiming.as_of(db.saved_stay(guest_id), now))
-  }
+  claim if succeeds { identical(result, db.saved_stay(guest_id).as_of(now)) }
 
   claim if succeeds { result.quiet == db.saved_stay(guest_id).quiet }
 

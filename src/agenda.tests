@@ -41,7 +41,7 @@ test "the errands of a visit that's called off overnight are flagged, unless the
   noon = on(monday, "12:00")
   claiming.claim_visit(edit stay, "1", "mei", noon, ["lunch", "linens"], noon)
   now = on(tuesday, "08:00")
-  expect flags_on(claiming.as_of(stay, now), tuesday, now) == ["linens 1 overdue"]
+  expect flags_on(stay.as_of(now), tuesday, now) == ["linens 1 overdue"]
 }
 
 fn earlier_times_at(now: Literal) -> List<Text> {

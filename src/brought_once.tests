@@ -68,8 +68,8 @@ fn Room.act(edit self, step: Step, new_id: Str) {
       claiming.claim_visit(edit @stay, new_id, "mei", when, ids, @now)
     }
     :call_off => {
-      claiming.set_quiet(edit @stay, Quiet { daily: [period("09:00", "22:00")] }, @now)
-      claiming.set_quiet(edit @stay, Quiet {}, @now)
+      @stay.set_quiet(Quiet { daily: [period("09:00", "22:00")] }, @now)
+      @stay.set_quiet(Quiet {}, @now)
     }
     :move(which, choice, is_in_evening) => {
       listing = @waiting().get(which) else return

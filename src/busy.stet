@@ -3,7 +3,6 @@ import time { Date }
 import server/backend { Staff }
 import ../share/clock { Slot, When }
 import ./access
-import ./claiming
 import ./state { State }
 import ./stay { RoomNumber, Stay }
 
@@ -49,8 +48,7 @@ pub proof fn diary_is_true(db: State, staff: Staff, staff_id: Str, day: Date, no
 
 pub proof fn time_calls_off_nothing_ahead(saved: Stay, staff_id: Str, now: When) {
   claim every when: When {
-    when < now
-      or claiming.as_of(saved, now).expects(staff_id, when) == saved.expects(staff_id, when)
+    when < now or saved.as_of(now).expects(staff_id, when) == saved.expects(staff_id, when)
   }
 }
 

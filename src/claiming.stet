@@ -1,5 +1,6 @@
-// What happens to a visit, from being claimed to being done. Each function checks against the stay
-// as it's saved, since the screen that asked may be out of date.
+// When a visit can be claimed, added to, finished, undone or handed back. Each function checks
+// against the stay as it stands now, since the screen that asked may be out of date. Who may ask is
+// in access.stet, and quiet time calls a visit off in stay.stet.
 //
 // A function here would panic if it broke a rule in the `where` of Stay or Visit, so `claim never
 // panics` shows that it keeps them.
@@ -8,7 +9,6 @@ import time { Date }
 import ../share/clock { When }
 import ./errand { Listing }
 import ./obstacle { Obstacle }
-import ./quiet { Quiet }
 import ./stay { Stay }
 import ./visit { Visit }
 
@@ -233,6 +233,27 @@ pub fn undo(edit stay: Stay, position: Int, can_go: Bool, now: When) -> Undone {
   :on_round
 }
 
+// The visit goes, and its errands are planned again.
+pub fn hand_back(edit stay: Stay, position: Int, now: When) {
+  require 0 <= position < stay.visits.size
+  spec was = (old stay).visits[position]
+  claim never panics
+  claim fails == (was.status is :done and was.when.day < now.day)
+  claim if fails { stay == old stay }
+  claim if succeeds {
+    stay.visits == (old stay).visits[..position] + (old stay).visits[position + 1..]
+  }
+
+  claim differ_only_in_visits(old stay, stay)
+
+  visit = stay.visits[position]
+  if visit.status is :done and visit.when.day < now.day {
+    fail calls.invalid("A done visit from an earlier day can't be handed back.")
+  }
+
+  _ = stay.visits.remove(position)
+}
+
 // Hands back that person's visits that are still claimed for that day.
 pub fn without_day(stay: Stay, staff_id: Str, day: Date) -> Stay {
   claim differ_only_in_visits(stay, result)
@@ -241,51 +262,4 @@ pub fn without_day(stay: Stay, staff_id: Str, day: Date) -> Stay {
   }
 
   Stay { ..stay, visits: stay.visits.filter(visit => not visit.is_claimed_by(staff_id, day)) }
-}
-
-// Whether `after` is `before` with just the claimed visits that `quiet` meets called off.
-spec fn are_called_off(before: [Visit], after: [Visit], quiet: Quiet, now: When) -> Bool {
-  after.size == before.size and every i, visit in before {
-    if visit.status is :claimed and quiet.calls_off(visit.when, now) {
-      after[i] == Visit { ..visit, status: :called_off }
-    } else {
-      after[i] == visit
-    }
-  }
-}
-
-// Saves new quiet hours, and calls off the claimed visits that they meet.
-pub fn set_quiet(edit stay: Stay, quiet: Quiet, now: When) {
-  claim never panics
-  claim stay.quiet == quiet and stay.room == (old stay).room and stay.entries == (old stay).entries
-  claim stay.lets_her_rest(now)
-  claim are_called_off((old stay).visits, stay.visits, quiet, now)
-
-  visits = stay.visits.map(visit => {
-    is_off = visit.status is :claimed and quiet.calls_off(visit.when, now)
-    Visit { ..visit, status: if is_off { :called_off } else { visit.status } }
-  })
-
-  // allow(slow-guard): a stay lasts a few weeks, so it has few visits.
-  stay = Stay { ..stay, quiet, visits }
-}
-
-// Calls off the visits that quiet time has reached since the stay was saved. No job has to save
-// that as it happens, since they're found again at each opening, and the stay's next change saves
-// them.
-pub fn as_of(saved: Stay, now: When) -> Stay {
-  claim result.lets_her_rest(now)
-  claim result.quiet == saved.quiet
-    and result.room == saved.room
-    and result.entries == saved.entries
-  claim are_called_off(saved.visits, result.visits, saved.quiet, now)
-
-  var stay = copy saved
-  if saved.visits.any(
-    visit => visit.status is :claimed and saved.quiet.calls_off(visit.when, now)
-  ) {
-    set_quiet(edit stay, saved.quiet, now)
-  }
-
-  stay
 }

@@ -1,4 +1,4 @@
-import ./quiet { monday, on, period, tuesday }
+import ./quiet { Quiet, monday, on, period, tuesday }
 import ./stay { entry, sample_stay, suggested }
 
 const morning: When = on(monday, "08:00")
@@ -44,7 +44,7 @@ test "a claim has to be whole, in every window, and not in the past" {
 
 test "a claim is refused if new quiet hours cover it" {
   var stay = sample_stay()
-  set_quiet(edit stay, quiet_from("12:30", "14:00"), morning)
+  stay.set_quiet(quiet_from("12:30", "14:00"), morning)
   expect claim_both(edit stay, "12:30") fails e
     and e.refusal().message.contains("quiet hours now cover 12:30")
   claim_both(edit stay, "12:25")
@@ -52,38 +52,38 @@ test "a claim is refused if new quiet hours cover it" {
 
 test "new quiet hours call off a claimed visit, and its errands are planned again" {
   var stay = claimed_for_noon()
-  set_quiet(edit stay, quiet_from("12:05", "14:00"), morning)
+  stay.set_quiet(quiet_from("12:05", "14:00"), morning)
   expect stay.visits[0].status is :claimed
-  set_quiet(edit stay, quiet_from("12:00", "14:00"), morning)
+  stay.set_quiet(quiet_from("12:00", "14:00"), morning)
   expect stay.visits[0].status is :called_off
   expect suggested(stay, monday, morning) == ["11:55 lunch+linens"]
 }
 
 test "new quiet hours call off a late visit if they fall between its time and now" {
   var stay = claimed_for_noon()
-  set_quiet(edit stay, quiet_from("12:25", "14:00"), on(monday, "12:20"))
+  stay.set_quiet(quiet_from("12:25", "14:00"), on(monday, "12:20"))
   expect stay.visits[0].status is :claimed
-  set_quiet(edit stay, quiet_from("12:05", "12:10"), on(monday, "12:20"))
+  stay.set_quiet(quiet_from("12:05", "12:10"), on(monday, "12:20"))
   expect stay.visits[0].status is :called_off
 }
 
 test "a late visit that's done stays done when quiet hours begin" {
   var stay = claimed_for_noon()
-  set_quiet(edit stay, quiet_from("12:15", "14:00"), morning)
+  stay.set_quiet(quiet_from("12:15", "14:00"), morning)
   finish(edit stay, 0, on(monday, "12:10"))
-  expect as_of(stay, on(monday, "12:15")) == stay
+  expect stay.as_of(on(monday, "12:15")) == stay
 }
 
 test "a visit that's done stays done under new quiet hours" {
   var stay = claimed_for_noon()
   finish(edit stay, 0, lunchtime)
-  set_quiet(edit stay, quiet_from("12:00", "14:00"), lunchtime)
+  stay.set_quiet(quiet_from("12:00", "14:00"), lunchtime)
   expect stay.visits[0].status is :done and suggested(stay, monday, morning).is_empty()
 }
 
 test "a visit that was called off can be finished, unless it has been claimed again" {
   var stay = claimed_for_noon()
-  set_quiet(edit stay, quiet_from("12:00", "14:00"), morning)
+  stay.set_quiet(quiet_from("12:00", "14:00"), morning)
   var reclaimed = copy stay
   claim_both(edit reclaimed, "11:55")
   expect finish(edit reclaimed, 0, lunchtime) fails e and e.message.contains("claimed again")

@@ -7,7 +7,6 @@ import ../share/items { Item }
 import ../share/window { Window }
 import ./access
 import ./agenda { DailyErrand, DueErrand }
-import ./claiming
 import ./entering
 import ./errand { Errand }
 import ./state { State }
@@ -41,7 +40,7 @@ export mutation add(
 }
 
 spec fn has_only_new_errands(before: State, after: State, guest_id: Str, now: When) -> Bool {
-  (was, stay) = (claiming.as_of(before.saved_stay(guest_id), now), after.saved_stay(guest_id))
+  (was, stay) = (before.saved_stay(guest_id).as_of(now), after.saved_stay(guest_id))
   after.stays.row(guest_id)?.owner == guest_id
     and stay.quiet == was.quiet
     and stay.visits == was.visits

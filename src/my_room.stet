@@ -7,7 +7,6 @@ import ../share/items { Item }
 import ../share/window { Window }
 import ./access
 import ./account
-import ./claiming
 import ./my_room_promises as promises
 import ./quiet { Nap, Period, Quiet }
 import ./state { State }
@@ -230,7 +229,7 @@ fn own_quiet(db: State, user: User, tx: Tx) -> Quiet { checked_in_stay(db, user,
 
 fn save_quiet(edit db: State, user: User, quiet: Quiet, tx: Tx) {
   var stay = checked_in_stay(db, user, tx)
-  claiming.set_quiet(edit stay, quiet, clock.at(tx.now))
+  stay.set_quiet(quiet, clock.at(tx.now))
   db.save_stay(user.id, stay)
 }
 

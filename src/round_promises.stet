@@ -10,9 +10,7 @@ import ./stay { Stay }
 import ./visit { Visit }
 import ./visits { HeldDay, RoundStop }
 
-spec fn stay_at(db: State, guest_id: Str, now: When) -> Stay {
-  claiming.as_of(db.saved_stay(guest_id), now)
-}
+spec fn stay_at(db: State, guest_id: Str, now: When) -> Stay { db.saved_stay(guest_id).as_of(now) }
 
 // The guest's stay has been saved again, and nothing but its visits has changed.
 spec fn differs_only_in_visits(before: State, after: State, guest_id: Str) -> Bool {

@@ -94,7 +94,7 @@ test "no change puts a guest on the staff, whether it checks her in or she has a
 
 test "only the guest sets her quiet hours, even if that calls off a visit" {
   quiet = Quiet { daily: [each(period("12:00", "13:00"), period("22:00", "07:00"))] }
-  expect who_may(stay => claiming.set_quiet(edit stay, quiet, on(monday, "08:00"))) == ["ann"]
+  expect who_may(stay => stay.set_quiet(quiet, on(monday, "08:00"))) == ["ann"]
   already_quiet = Private("bo", Stay { room: "302", quiet })
   expect not is_allowed("lin", :manager, current => current.stays.put("bo", already_quiet))
 }
@@ -218,7 +218,7 @@ test "no change marks a visit done before the last of its windows has opened" {
 test "a visit that an earlier release saved as done too soon stays done, and holds up no change" {
   var saved = anns_stay()
   saved.visits[0].status = :done
-  moved = Stay { ..claiming.as_of(saved, on(monday, "08:00")), room: "302" }
+  moved = Stay { ..saved.as_of(on(monday, "08:00")), room: "302" }
   expect moved.visits == saved.visits
   expect is_allowed("yu", :staff, current => current.save_stay("ann", moved), saved: saved)
 }
@@ -290,7 +290,7 @@ test "two visits that an earlier release saved for one time both work, and keep 
   for room in rooms { state.save_stay(room, claimed_by_mei(room, "12:30")) }
 
   for room in rooms {
-    stays = rooms.map(it => (Text(it), claiming.as_of(opened(state.stays.get(it)), now)))
+    stays = rooms.map(it => (Text(it), opened(state.stays.get(it)).as_of(now)))
     diary = busy.diary(stays, "mei", monday)
     expect not diary.is_free(clock.slot("12:30")) and diary.is_free(clock.slot("12:25"))
     expect not saves(edit state, "303", claimed_by_mei("303", "12:30"))

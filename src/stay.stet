@@ -27,6 +27,51 @@ pub fn share_no_errand(visits: [Visit]) -> Bool {
   visits.all(one => visits.all(other => not one.clashes_with(other) or one.id == other.id))
 }
 
+// ## Calling visits off
+
+// The stay as it stands at `now`, with the visits that quiet time has reached since it was saved
+// called off. No job has to save that as it happens, since they're found again at each opening, and
+// the stay's next change saves them.
+pub fn Stay.as_of(self, now: When) -> Stay {
+  claim result.lets_her_rest(now)
+  claim result.quiet == @quiet and result.room == @room and result.entries == @entries
+  claim are_called_off(@visits, result.visits, @quiet, now)
+
+  var stay = copy self
+  if @visits.any(visit => visit.status is :claimed and @quiet.calls_off(visit.when, now)) {
+    stay.set_quiet(@quiet, now)
+  }
+
+  stay
+}
+
+// Saves new quiet hours, and calls off the claimed visits that they meet.
+pub fn Stay.set_quiet(edit self, quiet: Quiet, now: When) {
+  claim never panics
+  claim @quiet == quiet and @room == (old self).room and @entries == (old self).entries
+  claim @lets_her_rest(now)
+  claim are_called_off((old self).visits, @visits, quiet, now)
+
+  visits = @visits.map(visit => {
+    is_off = visit.status is :claimed and quiet.calls_off(visit.when, now)
+    Visit { ..visit, status: if is_off { :called_off } else { visit.status } }
+  })
+
+  // allow(slow-guard): a stay lasts a few weeks, so it has few visits.
+  self = Stay { ..self, quiet, visits }
+}
+
+// Whether `after` is `before` with just the claimed visits that `quiet` meets called off.
+spec fn are_called_off(before: [Visit], after: [Visit], quiet: Quiet, now: When) -> Bool {
+  after.size == before.size and every i, visit in before {
+    if visit.status is :claimed and quiet.calls_off(visit.when, now) {
+      after[i] == Visit { ..visit, status: :called_off }
+    } else {
+      after[i] == visit
+    }
+  }
+}
+
 // No claimed visit has any quiet time between its own time and now.
 pub spec fn Stay.lets_her_rest(self, now: When) -> Bool {
   every visit in @visits {
@@ -40,6 +85,8 @@ pub spec fn Stay.lets_her_rest(self, now: When) -> Bool {
 pub spec fn Stay.has_nothing_new_since(self, saved: Stay) -> Bool {
   every visit in @visits { visit.status is :called_off or saved.visits.has(visit) }
 }
+
+// ## Planning
 
 pub fn Stay.is_held(self, errand_id: Str, day: Date) -> Bool {
   claim result == any visit in @visits { visit.holds(errand_id, day) }

@@ -1,7 +1,6 @@
 // Who may change a stay's room, errands and visits, and when. `State.rules` asks this of every
 // change.
 import ../share/clock { When }
-import ./claiming
 import ./roles { Role }
 import ./stay { Stay }
 import ./visit { Visit }
@@ -11,7 +10,7 @@ pub data Author { id: Text, role: Role }
 
 pub fn allow(author: Author, saved: Stay, after: Stay, now: When) -> Bool {
   // The mutations ask `holds` and `may_hand_back` too, so these claims don't.
-  spec was = claiming.as_of(saved, now)
+  spec was = saved.as_of(now)
   claim if result and author.role is :guest {
     after.room == saved.room and after.entries == saved.entries
   }
@@ -36,7 +35,7 @@ pub fn allow(author: Author, saved: Stay, after: Stay, now: When) -> Bool {
 
   // What quiet time has called off since the last save isn't this author's doing, or theirs to
   // undo.
-  before = claiming.as_of(saved, now)
+  before = saved.as_of(now)
   is_staff = author.role is not :guest
   (is_staff or (after.room == before.room and after.entries == before.entries))
     and after.visits.all(

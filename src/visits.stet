@@ -29,7 +29,7 @@ export mutation claim_visit(
   spec proposal = seen.value
   spec present = clock.at((old tx).now)
   spec when = When { day: proposal.day, slot: at }
-  spec was = claiming.as_of((old db).saved_stay(proposal.guest_id), present)
+  spec was = (old db).saved_stay(proposal.guest_id).as_of(present)
   claim if (old db).saved_stay(proposal.guest_id).quiet.covers(when) { fails }
   claim succeeds
     == ((old db).stays.row(proposal.guest_id) is not none
@@ -209,7 +209,7 @@ export mutation undo(
   undone
 }
 
-// The visit goes and its errands are planned again. This also dismisses one that was called off.
+// This also dismisses a visit that was called off.
 export mutation hand_back(
   staff: Staff,
   edit db: State,
@@ -220,13 +220,8 @@ export mutation hand_back(
   now = clock.at(tx.now)
   var stay = access.stay(db, staff, guest_id, now)
   position = access.visit_to_hand_back(tx, stay, seen.value.id)
-  visit = stay.visits[position]
-  seen.check_unchanged(agenda.state_of(visit))
-  if visit.status is :done and visit.when.day < now.day {
-    fail calls.invalid("A done visit from an earlier day can't be handed back.")
-  }
-
-  _ = stay.visits.remove(position)
+  seen.check_unchanged(agenda.state_of(stay.visits[position]))
+  claiming.hand_back(edit stay, position, now)
   db.save_stay(guest_id, stay)
 }
 
@@ -262,7 +257,7 @@ export mutation hand_back_day(staff: Staff, edit db: State, edit tx: Tx, seen: S
       promises.is_handed_back(seen.value, old db, db, stays[i].0, present)
     }
 
-    prove identical(stay, claiming.as_of((old db).saved_stay(guest_id), present))
+    prove identical(stay, (old db).saved_stay(guest_id).as_of(present))
     prove stay.has_nothing_new_since((old db).saved_stay(guest_id))
     if stay.visits.any(it => it.is_claimed_by(staff_id, day)) {
       spec earlier = db
