@@ -142,4 +142,7 @@ spec fn has_only_lost_visits(before: State, after: State, guest_id: Str, now: Wh
     and stay.quiet == was.quiet
     and (every visit in stay.visits { was.visits.has(visit) })
     and stay.has_nothing_new_since(before.saved_stay(guest_id))
+    and every visit in before.saved_stay(guest_id).visits {
+      visit.status is not :done or stay.visits.has(visit)
+    }
 }

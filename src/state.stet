@@ -2,7 +2,7 @@
 // and each change is synced to a log on disk before the reply is sent.
 import server/members
 import server/private_rows { Private }
-import server/saved_state
+import server/saved_state { Tx }
 import server/store
 import ../share/clock { When }
 import ./roles { Role }
@@ -80,104 +80,123 @@ pub State is saved_state.Stored {
 
   // This runs after every change, whichever mutation or job made it. If a rule is broken, nothing
   // is saved. A rule that has a `proved require` is also proved for every mutation.
-  fn rules(before: State, after: State, edit tx: saved_state.Tx) {
-    State { names, stays } = after
-    is_staff = tx.role >= Role.staff.rank()
-
-    only_own_name = names.all_changes(before.names, (member_id, _, _) => member_id == tx.user_id)
-    kept_names = tx.keeps_rule("only staff can set someone else's name", only_own_name or is_staff)
-    proved require kept_names
-
-    owned_by_guest = stays.all_changes(before.stays, (guest_id, _, stored) => {
-      stored is none or stored?.owner == guest_id
-    })
-
-    kept_owners = tx.keeps_rule("a stay belongs to its guest", owned_by_guest)
-    proved require kept_owners
-
-    only_staff_check_in = stays.all_changes(before.stays, (_, old_stay, new_stay) => {
-      is_staff or (old_stay is not none and new_stay is not none)
-    })
-
-    kept_check_ins = tx.keeps_rule("only staff can check a guest in or out", only_staff_check_in)
-    proved require kept_check_ins
-
-    // Staff see every room, so nobody may have both that role and a room, whichever comes first.
-    no_guest_promoted =
-      tx.members.new_roles().all(given => given.role < Role.staff.rank() or not stays.has(given.id))
-    no_staff_checked_in = stays.all_changes(before.stays, (guest_id, old_stay, _) => {
-      old_stay is not none or (tx.members.get(guest_id)?.role else 0) < Role.staff.rank()
-    })
-
-    tx.guard_rule("no guest is on the staff", no_guest_promoted and no_staff_checked_in)
-
-    only_own_quiet = stays.all_changes(before.stays, (guest_id, old_stay, new_stay) => {
-      guest_id == tx.user_id or new_stay is none or opened(new_stay).quiet == opened(old_stay).quiet
-    })
-
-    kept_quiet = tx.keeps_rule("only the guest can set her quiet hours", only_own_quiet)
-    proved require kept_quiet
-
-    author = Author { id: tx.user_id, role: roles.with_rank(tx.role) }
-    now = clock.at(tx.now)
-    only_own_work = stays.all_changes(before.stays, (_, old_stay, new_stay) => {
-      new_stay is none or stay_rules.allow(author, opened(old_stay), opened(new_stay), now)
-    })
-
-    kept_work =
-      tx.keeps_rule("only staff change errands, and each changes their own visits", only_own_work)
-    proved require kept_work
-
-    // These two catch a change that goes by an earlier time than the real one.
-    is_up_to_date = stays.all_changes(
-      before.stays,
-      (_, _, new_stay) => stay_rules.is_up_to_date(opened(new_stay), now),
+  fn rules(before: State, after: State, edit tx: Tx) {
+    State { names, stays: _ } = after  // A new table won't compile until it's listed here.
+    only_own_name = tx.keeps_rule(
+      "only staff can set someone else's name",
+      is_by_staff(tx) or names.all_changes(before.names, (id, _, _) => id == tx.user_id),
     )
-    kept_rest =
-      tx.keeps_rule("no visit is saved as claimed once quiet time has met it", is_up_to_date)
-    proved require kept_rest
+    proved require only_own_name
 
-    only_ahead = stays.all_changes(
-      before.stays,
-      (_, old_stay, new_stay) => stay_rules.claims_only_ahead(
-        opened(old_stay),
-        opened(new_stay),
-        now,
-      ),
-    )
-    kept_ahead =
-      tx.keeps_rule("no visit is newly claimed or added to once its time has passed", only_ahead)
-    proved require kept_ahead
-
-    only_once_open = stays.all_changes(before.stays, (_, old_stay, new_stay) => {
-      stay_rules.finishes_only_once_open(opened(old_stay), opened(new_stay), now)
-    })
-
-    kept_windows =
-      tx.keeps_rule("no visit is marked done before its windows have opened", only_once_open)
-    proved require kept_windows
-
-    stays_done = stays.all_changes(before.stays, (_, old_stay, new_stay) => {
-      new_stay is none or stay_rules.keeps_what_was_done(opened(old_stay), opened(new_stay), now)
-    })
-
-    kept_done = tx.keeps_rule("a done visit stays done once its day is over", stays_done)
-    proved require kept_done
-
-    // This looks only at new claims, since an earlier release saved visits for the same time.
-    one_at_a_time = stays.all_changes(before.stays, (guest_id, old_stay, new_stay) => {
-      saved = opened(old_stay)
-      opened(new_stay).visits.all(visit => {
-        not stay_rules.is_new_claim(saved, visit) or has_its_time_alone(after, guest_id, visit, now)
-      })
-    })
-
-    kept_apart = tx.keeps_rule("no claim is for a time when its holder is busy", one_at_a_time)
-    proved require kept_apart
+    rules_for_check_ins(before, after, edit tx)
+    rules_for_authors(before, after, edit tx)
+    rules_for_visit_times(before, after, edit tx)
   }
 }
 
-// This is only for the rules. It's asked for each visit of a round, so it copies no stay.
+// Who may have a stay, and who begins and ends it.
+fn rules_for_check_ins(before: State, after: State, edit tx: Tx) {
+  owned_by_guest = tx.keeps_rule(
+    "a stay belongs to its guest",
+    after.stays.all_changes(before.stays, (id, _, row) => row is none or row?.owner == id),
+  )
+  proved require owned_by_guest
+
+  only_staff_check_in = tx.keeps_rule(
+    "only staff can check a guest in or out",
+    is_by_staff(tx) or after.stays.all_changes(before.stays, (_, old_row, new_row) => {
+      old_row is not none and new_row is not none
+    }),
+  )
+  proved require only_staff_check_in
+
+  tx.guard_rule("no guest is on the staff", keeps_guests_off_the_staff(before, after, tx))
+}
+
+// Who may change each part of a stay.
+fn rules_for_authors(before: State, after: State, edit tx: Tx) {
+  (author, now) = (Author { id: tx.user_id, role: roles.with_rank(tx.role) }, clock.at(tx.now))
+  only_own_quiet = tx.keeps_rule(
+    "only the guest can set her quiet hours",
+    all_saves(before, after, (id, saved, stay) => id == author.id or stay.quiet == saved.quiet),
+  )
+  proved require only_own_quiet
+
+  only_own_work = tx.keeps_rule(
+    "only staff change errands, and each changes their own visits",
+    all_saves(before, after, (_, saved, stay) => stay_rules.allow(author, saved, stay, now)),
+  )
+  proved require only_own_work
+}
+
+// When a visit may be claimed or done, whoever asks.
+fn rules_for_visit_times(before: State, after: State, edit tx: Tx) {
+  now = clock.at(tx.now)
+
+  // These two catch a change that goes by an earlier time than the real one.
+  is_up_to_date = tx.keeps_rule(
+    "no visit is saved as claimed once quiet time has met it",
+    all_saves(before, after, (_, _, stay) => stay_rules.is_up_to_date(stay, now)),
+  )
+  proved require is_up_to_date
+
+  only_ahead = tx.keeps_rule(
+    "no visit is newly claimed or added to once its time has passed",
+    all_saves(before, after, (_, saved, stay) => stay_rules.claims_only_ahead(saved, stay, now)),
+  )
+  proved require only_ahead
+
+  only_once_open = tx.keeps_rule(
+    "no visit is marked done before its windows have opened",
+    all_saves(before, after, (_, saved, stay) => {
+      stay_rules.finishes_only_once_open(saved, stay, now)
+    }),
+  )
+  proved require only_once_open
+
+  stays_done = tx.keeps_rule(
+    "a done visit stays done once its day is over",
+    all_saves(before, after, (_, saved, stay) => stay_rules.keeps_what_was_done(saved, stay, now)),
+  )
+  proved require stays_done
+
+  one_at_a_time = tx.keeps_rule(
+    "no claim is for a time when its holder is busy",
+    all_saves(before, after, (id, saved, stay) => {
+      claims_only_when_free(after, id, saved, stay, now)
+    }),
+  )
+  proved require one_at_a_time
+}
+
+// ## What the rules ask
+
+fn is_by_staff(tx: Tx) -> Bool { tx.role >= Role.staff.rank() }
+
+// Whether each stay that the change saves passes this test, which is given its guest's id, and the
+// stay as it was saved before and is to be now. A check-out saves none.
+inline fn all_saves(before: State, after: State, passes: fn(Str, Stay, Stay) -> Bool) -> Bool {
+  after.stays.all_changes(before.stays, (guest_id, old_row, new_row) => {
+    new_row is none or passes(guest_id, opened(old_row), opened(new_row))
+  })
+}
+
+// Staff see every room, so nobody may have both that role and a room, whichever comes first.
+fn keeps_guests_off_the_staff(before: State, after: State, tx: Tx) -> Bool {
+  tx.members.new_roles().all(it => it.role < Role.staff.rank() or not after.stays.has(it.id))
+    and after.stays.all_changes(before.stays, (guest_id, old_row, _) => {
+      old_row is not none or (tx.members.get(guest_id)?.role else 0) < Role.staff.rank()
+    })
+}
+
+// This looks only at new claims, since an earlier release saved visits for the same time.
+fn claims_only_when_free(after: State, guest_id: Str, saved: Stay, stay: Stay, now: When) -> Bool {
+  stay.visits.all(visit => {
+    not stay_rules.is_new_claim(saved, visit) or has_its_time_alone(after, guest_id, visit, now)
+  })
+}
+
+// This is asked for each visit of a round, so it copies no stay.
 fn has_its_time_alone(state: State, guest_id: Str, visit: Visit, now: When) -> Bool {
   claim result == state.is_alone_at_its_time(guest_id, visit, now)
 
@@ -192,9 +211,10 @@ fn has_its_time_alone(state: State, guest_id: Str, visit: Visit, now: When) -> B
   })
 }
 
-// This is only for the rules. They compare a new stay with an empty one, so that it can't arrive
-// with a rule already broken.
-fn opened(stored: Private<Stay>?) -> Stay {
-  row = stored else return Stay { room: "0" }
+const no_stay: Stay = Stay { room: "0" }
+
+// The rules compare a new stay with an empty one, so that it can't arrive with one already broken.
+fn opened(stored: Private<Stay>?) -> read Stay {
+  row = stored else return no_stay
   row.read(private_rows.read_as(row.owner)) else panic("its owner can read it")
 }

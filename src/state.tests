@@ -296,7 +296,7 @@ test "two visits that an earlier release saved for one time both work, and keep 
     expect not saves(edit state, "303", claimed_by_mei("303", "12:30"))
     expect saves(edit state, "303", claimed_by_mei("303", "12:25"))
 
-    var stay = opened(state.stays.get(room))
+    var stay = copy opened(state.stays.get(room))
     stay.entries.push(entry(:water, "11:00", "13:00"))
     claiming.take_along(edit stay, 0, "water", now)
     expect saves(edit state, room, stay)
