@@ -39,7 +39,7 @@ pub fn open_as_staff(_: Staff, stored: Private<Stay>, now: When) -> Stay {
 }
 
 pub fn stay(db: State, staff: Staff, guest_id: Str, now: When) -> Stay {
-  claim if succeeds { identical(result, db.saved_stay(guest_id).as_of(now)) }
+  claim if succeeds { identical(result, db.stay_at(guest_id, now)) }
 
   claim if succeeds { result.quiet == db.saved_stay(guest_id).quiet }
 
@@ -50,7 +50,7 @@ pub fn stay(db: State, staff: Staff, guest_id: Str, now: When) -> Stay {
 // Every stay, with its guest's id, in the order of the rooms' numbers.
 pub fn all_stays(db: State, staff: Staff, now: When) -> List<(Text, Stay)> {
   claim every (guest_id, opened) in result {
-    db.stays.row(guest_id) is some(stored) and opened == open_as_staff(staff, stored, now)
+    db.stays.row(guest_id) is not none and identical(opened, db.stay_at(guest_id, now))
   }
 
   claim every guest_id: Text {

@@ -58,12 +58,6 @@ pub fn of(db: State, viewer: Author, diary: Diary, stay: Stay, day: Date, now: W
     promises.offers_free_times(suggestion, diary, stay, day, now)
   }
 
-  claim every suggestion in result.suggestions { promises.is_sound(suggestion, stay, day, now) }
-  claim stay.needs_knocks(result.suggestions.size, day, now)
-  claim every shown in result.flags { promises.is_deserved(shown, stay, now) }
-  claim promises.forgets_no_errand(result, stay, day)
-  claim if day == now.day { promises.flags_missed_errands(result.flags, stay, day) }
-  claim promises.lists_standing_visits(result.visits, stay, day, now)
   claim promises.are_kept(result, stay, day, now)
 
   plan = stay.plan(day, now)

@@ -17,10 +17,10 @@ pub data RoomDay { room: Room, agenda: Agenda }
 pub data Board { now: When, day: Date, rooms: List<RoomDay> }
 
 // Whether each room on the board keeps its promises about the saved stay, as that stands at `now`.
-spec fn is_true_at(board: Board, db: State, staff: Staff, now: Moment) -> Bool {
+spec fn is_true_at(board: Board, db: State, now: Moment) -> Bool {
   board.now == clock.at(now) and every shown in board.rooms {
-    db.stays.row(shown.room.guest_id) is some(stored)
-      and shows_stay(shown, access.open_as_staff(staff, stored, board.now), board.day, board.now)
+    db.stays.row(shown.room.guest_id) is not none
+      and shows_stay(shown, db.stay_at(shown.room.guest_id, board.now), board.day, board.now)
   }
 }
 
@@ -32,21 +32,20 @@ spec fn shows_stay(shown: RoomDay, stay: Stay, day: Date, now: When) -> Bool {
 spec fn knows_when_she_is_busy(board: Board, db: State, staff: Staff) -> Bool {
   diary = busy.diary(access.all_stays(db, staff, board.now), staff.id, board.day)
   diary.is_true_to(db, board.now) and every shown in board.rooms {
-    db.stays.row(shown.room.guest_id) is some(stored)
-      and every suggestion in shown.agenda.suggestions {
-        promises.offers_free_times(
-          suggestion,
-          diary,
-          access.open_as_staff(staff, stored, board.now),
-          board.day,
-          board.now,
-        )
-      }
+    db.stays.row(shown.room.guest_id) is not none and every suggestion in shown.agenda.suggestions {
+      promises.offers_free_times(
+        suggestion,
+        diary,
+        db.stay_at(shown.room.guest_id, board.now),
+        board.day,
+        board.now,
+      )
+    }
   }
 }
 
 export query show(staff: Staff, db: State, now: Now, day: Date?) -> Board {
-  claim if succeeds { is_true_at(result, db, staff, now) }
+  claim if succeeds { is_true_at(result, db, now) }
   claim if succeeds { knows_when_she_is_busy(result, db, staff) }
   claim every guest_id: Text {
     if succeeds and db.stays.row(guest_id) is not none {
@@ -108,8 +107,8 @@ pub data Round { now: When, stops: List<Stop> }
 
 // Whether the stop is one of this person's unfinished visits, as its stay stands at `now`.
 spec fn is_own_stop(stop: Stop, db: State, staff: Staff, now: When) -> Bool {
-  db.stays.row(stop.room.guest_id) is some(stored)
-    and any visit in access.open_as_staff(staff, stored, now).visits {
+  db.stays.row(stop.room.guest_id) is not none
+    and any visit in db.stay_at(stop.room.guest_id, now).visits {
       visit.staff_id == staff.id
         and visit.status is not :done
         and promises.describes(stop.visit, visit)
@@ -136,13 +135,8 @@ export query my_round(staff: Staff, db: State, now: Now) -> Round {
 
   // None is left out, so whoever holds a visit that's called off is told.
   claim every guest_id: Text {
-    if succeeds and db.stays.row(guest_id) is some(stored) {
-      has_own_visits(
-        result.stops,
-        guest_id,
-        access.open_as_staff(staff, stored, clock.at(now)).visits,
-        staff,
-      )
+    if succeeds and db.stays.row(guest_id) is not none {
+      has_own_visits(result.stops, guest_id, db.stay_at(guest_id, clock.at(now)).visits, staff)
     }
   }
 
@@ -182,7 +176,7 @@ pub data RoomDetail { board: Board, daily: List<DailyErrand> }
 
 export query one_room(staff: Staff, db: State, now: Now, guest_id: Text, day: Date?) -> RoomDetail {
   claim if succeeds {
-    is_true_at(result.board, db, staff, now)
+    is_true_at(result.board, db, now)
       and result.board.rooms.map(it => it.room.guest_id) == [guest_id]
   }
 

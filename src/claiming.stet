@@ -38,8 +38,6 @@ pub fn claim_visit(
   now: When,
 ) {
   claim never panics
-  claim if (old stay).quiet.covers(when) or when < now { fails }
-  claim if any errand_id in errand_ids { (old stay).is_held(errand_id, when.day) } { fails }
   claim succeeds == is_good_claim(old stay, when, errand_ids, now)
   claim if fails { stay == old stay }
 

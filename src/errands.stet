@@ -40,7 +40,7 @@ export mutation add(
 }
 
 spec fn has_only_new_errands(before: State, after: State, guest_id: Str, now: When) -> Bool {
-  (was, stay) = (before.saved_stay(guest_id).as_of(now), after.saved_stay(guest_id))
+  (was, stay) = (before.stay_at(guest_id, now), after.saved_stay(guest_id))
   after.stays.row(guest_id)?.owner == guest_id
     and stay.quiet == was.quiet
     and stay.visits == was.visits

@@ -129,7 +129,7 @@ fn hand_back_round(staff: Staff, edit db: State, tx: Tx, leaver_id: Str) {
     kept = stay.visits.filter(visit => visit.staff_id != leaver_id or visit.status is :done)
     if kept.size == stay.visits.size { continue }
     roles.check_at_least(staff.role, :manager)
-    prove identical(stay, (old db).saved_stay(guest_id).as_of(clock.at(tx.now)))
+    prove identical(stay, (old db).stay_at(guest_id, clock.at(tx.now)))
     prove stay.has_nothing_new_since((old db).saved_stay(guest_id))
     db.save_stay(guest_id, Stay { ..stay, visits: kept })
     prove has_only_lost_visits(old db, db, guest_id, clock.at(tx.now))
@@ -137,7 +137,7 @@ fn hand_back_round(staff: Staff, edit db: State, tx: Tx, leaver_id: Str) {
 }
 
 spec fn has_only_lost_visits(before: State, after: State, guest_id: Str, now: When) -> Bool {
-  (was, stay) = (before.saved_stay(guest_id).as_of(now), after.saved_stay(guest_id))
+  (was, stay) = (before.stay_at(guest_id, now), after.saved_stay(guest_id))
   after.stays.row(guest_id)?.owner == guest_id
     and stay.quiet == was.quiet
     and (every visit in stay.visits { was.visits.has(visit) })

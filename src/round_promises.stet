@@ -6,11 +6,8 @@ import ./busy
 import ./claiming
 import ./round_plan { PlannedVisit, Stretch }
 import ./state { State }
-import ./stay { Stay }
 import ./visit { Visit }
 import ./visits { HeldDay, RoundStop }
-
-spec fn stay_at(db: State, guest_id: Str, now: When) -> Stay { db.saved_stay(guest_id).as_of(now) }
 
 // The guest's stay has been saved again, and nothing but its visits has changed.
 spec fn differs_only_in_visits(before: State, after: State, guest_id: Str) -> Bool {
@@ -75,7 +72,7 @@ pub spec fn can_claim(
 ) -> Bool {
   db.stays.row(guest_id) is not none
     and not (clock.last_planned_day(now.day) < when.day)
-    and claiming.is_good_claim(stay_at(db, guest_id, now), when, errand_ids, now)
+    and claiming.is_good_claim(db.stay_at(guest_id, now), when, errand_ids, now)
     and not db.is_busy(staff_id, when)
 }
 
@@ -102,7 +99,7 @@ pub spec fn adds_claim(
     and not (when < now)
     and not before.is_busy(staff_id, when)
     and stay.visits.last() is some(visit)
-    and stay.visits == stay_at(before, guest_id, now).visits + [visit]
+    and stay.visits == before.stay_at(guest_id, now).visits + [visit]
     and is_claim(visit, staff_id, when, errand_ids)
 }
 
@@ -159,7 +156,7 @@ spec fn has_gained(
   staff_id: Str,
   now: When,
 ) -> Bool {
-  (was, stay) = (stay_at(before, guest_id, now), after.saved_stay(guest_id))
+  (was, stay) = (before.stay_at(guest_id, now), after.saved_stay(guest_id))
   differs_only_in_visits(before, after, guest_id)
     and stay.lets_her_rest(now)
     and (every visit in was.visits { stay.visits.has(visit) })
@@ -208,7 +205,7 @@ pub proof fn claims_one_more(
   id = stop.guest_id
   added = after.saved_stay(id).visits.last() else return
   prove identical(before.stays.row(id), first.stays.row(id))
-    or stay_at(before, id, now).visits == before.saved_stay(id).visits
+    or before.stay_at(id, now).visits == before.saved_stay(id).visits
   prove after.is_alone_at_its_time(id, added, now)
   prove every guest_id: Text {
     every visit in before.saved_stay(guest_id).visits {
@@ -244,7 +241,7 @@ pub spec fn is_handed_back(
 ) -> Bool {
   has_lost_day(held, before, after, guest_id, now)
     or (identical(after.stays.row(guest_id), before.stays.row(guest_id))
-      and every visit in stay_at(before, guest_id, now).visits { not is_given_up(visit, held) })
+      and every visit in before.stay_at(guest_id, now).visits { not is_given_up(visit, held) })
 }
 
 pub spec fn has_lost_day(
@@ -259,6 +256,6 @@ pub spec fn has_lost_day(
     and after.saved_stay(guest_id).has_nothing_new_since(before.saved_stay(guest_id))
     and every visit: Visit {
       after.saved_stay(guest_id).visits.has(visit)
-        == (stay_at(before, guest_id, now).visits.has(visit) and not is_given_up(visit, held))
+        == (before.stay_at(guest_id, now).visits.has(visit) and not is_given_up(visit, held))
     }
 }

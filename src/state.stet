@@ -27,6 +27,11 @@ pub State is store.Tables
 // For claims: a guest's stay as it's saved, or an empty one if she has none.
 pub spec fn State.saved_stay(self, guest_id: Str) -> Stay { opened(@stays.row(guest_id)) }
 
+// For claims: the same stay as it stands at `now`, which is how access.stet opens it.
+pub spec fn State.stay_at(self, guest_id: Str, now: When) -> Stay {
+  @saved_stay(guest_id).as_of(now)
+}
+
 // For claims: whether that person is due at some room then. For a time that's still to come, the
 // saved rows are enough to tell, since none of those visits is late.
 pub spec fn State.is_busy(self, staff_id: Str, when: When) -> Bool {

@@ -211,11 +211,6 @@ pub fn Stay.plan(self, day: Date, now: When) -> Plan {
 
   claim every suggestion in result.suggestions { not suggestion.errands.is_empty() }
 
-  // It never suggests an errand that someone has claimed.
-  claim every suggestion in result.suggestions {
-    every errand in suggestion.errands { not @is_held(errand.id, day) }
-  }
-
   // An errand is only offered to a visit that someone is going to make.
   claim every offer in result.offers {
     any visit in @visits {
@@ -223,10 +218,9 @@ pub fn Stay.plan(self, day: Date, now: When) -> Plan {
     }
   }
 
-  // An errand that's offered is in no suggestion or visit, so its guest isn't told of it either.
+  // An errand that's offered is in no suggestion, so its guest isn't told of it either.
   claim every offer in result.offers {
-    not @is_held(offer.errand.id, day)
-      and every suggestion in result.suggestions { not suggestion.errands.has(offer.errand) }
+    every suggestion in result.suggestions { not suggestion.errands.has(offer.errand) }
   }
 
   // No errand is forgotten, and none is flagged while there's a time for it.
@@ -237,7 +231,7 @@ pub fn Stay.plan(self, day: Date, now: When) -> Plan {
     }
   }
 
-  // It makes up no errand.
+  // It makes up no errand, and has none that someone has claimed.
   claim every suggestion in result.suggestions {
     every errand in suggestion.errands { @is_waiting(errand, day) }
   }

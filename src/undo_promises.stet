@@ -11,7 +11,7 @@ import ./visit { Visit }
 // Whether that visit's holder has none claimed for its time, as the stays stand at `now`.
 pub spec fn is_free_for(db: State, visit: Visit, now: When) -> Bool {
   every guest_id: Text {
-    not db.saved_stay(guest_id).as_of(now).expects(visit.staff_id, visit.when)
+    not db.stay_at(guest_id, now).expects(visit.staff_id, visit.when)
   }
 }
 
@@ -30,7 +30,7 @@ pub spec fn is_undone_by(
   undone: Undone,
   now: When,
 ) -> Bool {
-  was = before.saved_stay(guest_id).as_of(now)
+  was = before.stay_at(guest_id, now)
   visit = was.visits.get(position) else return false
   is_own = author.role is not :guest and author.id == visit.staff_id
   visit.status is :done
@@ -75,7 +75,7 @@ pub proof fn undo_keeps_rules(
   claim keeps_rules(author, before, after, guest_id, now)
 
   (saved, stay) = (before.saved_stay(guest_id), after.saved_stay(guest_id))
-  was = saved.as_of(now)
+  was = before.stay_at(guest_id, now)
   done = was.visits[position]
   put_back = Visit { ..done, status: :claimed }
   prove saved.visits.has(done) and Visit { ..put_back, status: :done } == done

@@ -29,20 +29,14 @@ export mutation claim_visit(
   spec proposal = seen.value
   spec present = clock.at((old tx).now)
   spec when = When { day: proposal.day, slot: at }
-  spec was = (old db).saved_stay(proposal.guest_id).as_of(present)
-  claim if (old db).saved_stay(proposal.guest_id).quiet.covers(when) { fails }
+  spec user_id = (old tx).user_id
   claim succeeds
-    == ((old db).stays.row(proposal.guest_id) is not none
-      and not (clock.last_planned_day(present.day) < proposal.day)
-      and claiming.is_good_claim(was, when, proposal.errand_ids, present)
-      and not (old db).is_busy((old tx).user_id, when))
+    == promises.can_claim(old db, user_id, proposal.guest_id, when, proposal.errand_ids, present)
+
+  // Whatever `can_claim` comes to allow, nobody is sent to knock in the quiet hours that are saved.
+  claim if (old db).saved_stay(proposal.guest_id).quiet.covers(when) { fails }
   claim if succeeds {
-    db.saved_stay(proposal.guest_id).visits.last() is some(saved)
-      and db.saved_stay(proposal.guest_id).visits == was.visits + [saved]
-      and saved.staff_id == (old tx).user_id
-      and saved.when == when
-      and saved.status is :claimed
-      and saved.errands.map(errand => errand.id) == proposal.errand_ids
+    promises.adds_claim(old db, db, user_id, proposal.guest_id, when, proposal.errand_ids, present)
   }
 
   claim db.stays.differs_only_at((old db).stays, proposal.guest_id)
@@ -257,7 +251,7 @@ export mutation hand_back_day(staff: Staff, edit db: State, edit tx: Tx, seen: S
       promises.is_handed_back(seen.value, old db, db, stays[i].0, present)
     }
 
-    prove identical(stay, (old db).saved_stay(guest_id).as_of(present))
+    prove identical(stay, (old db).stay_at(guest_id, present))
     prove stay.has_nothing_new_since((old db).saved_stay(guest_id))
     if stay.visits.any(it => it.is_claimed_by(staff_id, day)) {
       spec earlier = db
