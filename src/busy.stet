@@ -25,31 +25,15 @@ pub fn Diary.room_at(self, slot: Slot) -> RoomNumber? {
   @appointments.first_where(it => it.at == slot)?.room
 }
 
-// Whether it has just the times from now on at which the saved stays have that person busy.
+// Whether it has just the times at which that person is busy.
 pub spec fn Diary.is_true_to(self, db: State, now: When) -> Bool {
   every slot: Slot {
-    When { day: @day, slot } < now
-      or @is_free(slot) != db.is_busy(@staff_id, When { day: @day, slot })
+    @is_free(slot) != db.is_busy(@staff_id, When { day: @day, slot }, now)
   }
 }
 
 pub proof fn diary_is_true(db: State, staff: Staff, staff_id: Str, day: Date, now: When) {
   claim diary(access.all_stays(db, staff, now), staff_id, day).is_true_to(db, now)
-
-  stays = access.all_stays(db, staff, now)
-  prove every (guest_id, stay) in stays {
-    every when: When {
-      when < now or stay.expects(staff_id, when) == db.saved_stay(guest_id).expects(staff_id, when)
-    }
-  } by {
-    time_calls_off_nothing_ahead(db.saved_stay(guest_id), staff_id, now)
-  }
-}
-
-pub proof fn time_calls_off_nothing_ahead(saved: Stay, staff_id: Str, now: When) {
-  claim every when: When {
-    when < now or saved.as_of(now).expects(staff_id, when) == saved.expects(staff_id, when)
-  }
 }
 
 pub fn diary(stays: [(Text, Stay)], staff_id: Str, day: Date) -> Diary {

@@ -73,7 +73,7 @@ pub spec fn can_claim(
   db.stays.row(guest_id) is not none
     and not (clock.last_planned_day(now.day) < when.day)
     and claiming.is_good_claim(db.stay_at(guest_id, now), when, errand_ids, now)
-    and not db.is_busy(staff_id, when)
+    and not db.is_busy(staff_id, when, now)
 }
 
 spec fn is_claim(visit: Visit, staff_id: Str, when: When, errand_ids: [Text]) -> Bool {
@@ -97,7 +97,7 @@ pub spec fn adds_claim(
   after.stays.differs_only_at(before.stays, guest_id)
     and differs_only_in_visits(before, after, guest_id)
     and not (when < now)
-    and not before.is_busy(staff_id, when)
+    and not before.is_busy(staff_id, when, now)
     and stay.visits.last() is some(visit)
     and stay.visits == before.stay_at(guest_id, now).visits + [visit]
     and is_claim(visit, staff_id, when, errand_ids)
@@ -180,12 +180,9 @@ pub proof fn takes_one_time(
 ) {
   require adds_stop(before, after, staff_id, stop, day, now)
   claim every when: When {
-    when < now
-      or after.is_busy(staff_id, when)
-        == (when == When { day, slot: stop.at } or before.is_busy(staff_id, when))
+    after.is_busy(staff_id, when, now)
+      == (when == When { day, slot: stop.at } or before.is_busy(staff_id, when, now))
   }
-
-  busy.time_calls_off_nothing_ahead(before.saved_stay(stop.guest_id), staff_id, now)
 }
 
 pub proof fn claims_one_more(

@@ -32,21 +32,20 @@ pub spec fn State.stay_at(self, guest_id: Str, now: When) -> Stay {
   @saved_stay(guest_id).as_of(now)
 }
 
-// For claims: whether that person is due at some room then. For a time that's still to come, the
-// saved rows are enough to tell, since none of those visits is late.
-pub spec fn State.is_busy(self, staff_id: Str, when: When) -> Bool {
-  any guest_id: Text { @saved_stay(guest_id).expects(staff_id, when) }
+// For claims: whether that person is due at some room then. In every claim, she's free if she isn't
+// busy. A late visit keeps her busy at its own time, until quiet time calls it off.
+pub spec fn State.is_busy(self, staff_id: Str, when: When, now: When) -> Bool {
+  any guest_id: Text { @stay_at(guest_id, now).expects(staff_id, when) }
 }
 
-// For claims: whether this visit to that guest is the only one that its holder has claimed for its
-// time. A late one may still be saved as claimed after quiet time has called it off.
+// For claims: whether its holder would be free but for this visit to that guest. `is_busy` is asked
+// before a claim, and this after it, when the visit itself makes her busy.
 pub spec fn State.is_alone_at_its_time(self, guest_id: Str, visit: Visit, now: When) -> Bool {
   every other_id: Text {
-    every other in @saved_stay(other_id).visits {
+    every other in @stay_at(other_id, now).visits {
       if other.status is :claimed
           and other.staff_id == visit.staff_id
-          and other.when == visit.when
-          and not @saved_stay(other_id).quiet.calls_off(other.when, now) {
+          and other.when == visit.when {
         other_id == guest_id and other.id == visit.id
       }
     }

@@ -1,24 +1,10 @@
 // What an Undo promises of the saved stays, and why that keeps the store's rules.
-import server/backend { Staff }
 import ../share/clock { When }
-import ./access
 import ./busy
 import ./claiming { Undone }
 import ./state { State }
 import ./stay_rules { Author }
 import ./visit { Visit }
-
-// Whether that visit's holder has none claimed for its time, as the stays stand at `now`.
-pub spec fn is_free_for(db: State, visit: Visit, now: When) -> Bool {
-  every guest_id: Text {
-    not db.stay_at(guest_id, now).expects(visit.staff_id, visit.when)
-  }
-}
-
-pub proof fn diary_shows_if_free(db: State, staff: Staff, visit: Visit, now: When) {
-  spec diary = busy.diary(access.all_stays(db, staff, now), visit.staff_id, visit.when.day)
-  claim diary.is_free(visit.when.slot) == is_free_for(db, visit, now)
-}
 
 // Whether the author has undone that one visit, and it has come back just if it should have.
 pub spec fn is_undone_by(
@@ -39,7 +25,9 @@ pub spec fn is_undone_by(
     and after.stays.differs_only_at(before.stays, guest_id)
     and claiming.is_undone(was, after.saved_stay(guest_id), position, undone)
     and (undone is :on_round)
-      == (is_own and claiming.can_come_back(was, visit, now) and is_free_for(before, visit, now))
+      == (is_own
+        and claiming.can_come_back(was, visit, now)
+        and not before.is_busy(visit.staff_id, visit.when, now))
 }
 
 // Whether a change to that guest's stay passes what `State.rules` asks of visits.

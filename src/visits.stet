@@ -196,7 +196,7 @@ export mutation undo(
 
   diary = busy.diary(access.all_stays(db, staff, now), visit.staff_id, visit.when.day)
   can_go = access.is_holder(tx, visit) and diary.is_free(visit.when.slot)
-  proof undo_promises.diary_shows_if_free(db, staff, visit, now)
+  proof busy.diary_is_true(db, staff, visit.staff_id, visit.when.day, now)
   undone = claiming.undo(edit stay, position, can_go, now)
   db.save_stay(guest_id, stay)
   proof undo_promises.undo_keeps_rules(author, old db, db, guest_id, position, undone, now)
