@@ -102,35 +102,43 @@ fn nearest_planned(asked: Date?, today: Date) -> Date {
   if day < today { today } else { min(day, clock.last_planned_day(today)) }
 }
 
-pub data Stop { room: Room, is_quiet_now: Bool, visit: ClaimedVisit }
-pub data Round { now: When, stops: List<Stop> }
+pub data RoomVisit { room: Room, is_quiet_now: Bool, visit: ClaimedVisit }
 
-// Whether the stop is one of this person's unfinished visits, as its stay stands at `now`.
-spec fn is_own_stop(stop: Stop, db: State, staff: Staff, now: When) -> Bool {
-  db.stays.row(stop.room.guest_id) is not none
-    and any visit in db.stay_at(stop.room.guest_id, now).visits {
+// All of someone's unfinished visits, which her screen calls My round. In the code, a round is just
+// one planned stretch. `my_round` and `stops` keep their names, since open pages ask by those.
+pub data Workload { now: When, stops: List<RoomVisit> }
+
+// Whether it's one of this person's unfinished visits, as its stay stands at `now`.
+spec fn is_own_unfinished(shown: RoomVisit, db: State, staff: Staff, now: When) -> Bool {
+  db.stays.row(shown.room.guest_id) is not none
+    and any visit in db.stay_at(shown.room.guest_id, now).visits {
       visit.staff_id == staff.id
         and visit.status is not :done
-        and promises.describes(stop.visit, visit)
+        and promises.describes(shown.visit, visit)
     }
 }
 
-spec fn has_own_visits(stops: [Stop], guest_id: Str, visits: [Visit], staff: Staff) -> Bool {
+spec fn has_own_visits(
+  unfinished: [RoomVisit],
+  guest_id: Str,
+  visits: [Visit],
+  staff: Staff,
+) -> Bool {
   every visit in visits {
     if staff.role >= Role.staff.rank()
         and visit.staff_id == staff.id
         and visit.status is not :done {
-      any stop in stops {
-        stop.room.guest_id == guest_id and stop.visit.state.id == visit.id
+      any it in unfinished {
+        it.room.guest_id == guest_id and it.visit.state.id == visit.id
       }
     }
   }
 }
 
 // The visits that this person has claimed and not finished, on any day, soonest first.
-export query my_round(staff: Staff, db: State, now: Now) -> Round {
+export query my_round(staff: Staff, db: State, now: Now) -> Workload {
   claim if succeeds {
-    every stop in result.stops { is_own_stop(stop, db, staff, clock.at(now)) }
+    every it in result.stops { is_own_unfinished(it, db, staff, clock.at(now)) }
   }
 
   // None is left out, so whoever holds a visit that's called off is told.
@@ -141,19 +149,25 @@ export query my_round(staff: Staff, db: State, now: Now) -> Round {
   }
 
   (present, viewer) = (clock.at(now), access.author(staff))
-  var stops = List<Stop>()
+  var unfinished = List<RoomVisit>()
   stays = access.all_stays(db, staff, present)
   for done, (guest_id, stay) in stays {
-    invariant every i in 0..done { has_own_visits(stops, stays[i].0, stays[i].1.visits, staff) }
-    invariant every stop in stops { is_own_stop(stop, db, staff, present) }
+    invariant every i in 0..done {
+      has_own_visits(unfinished, stays[i].0, stays[i].1.visits, staff)
+    }
+
+    invariant every it in unfinished { is_own_unfinished(it, db, staff, present) }
 
     for position, visit in stay.visits {
-      invariant every i in 0..done { has_own_visits(stops, stays[i].0, stays[i].1.visits, staff) }
-      invariant has_own_visits(stops, guest_id, stay.visits[..position], staff)
-      invariant every stop in stops { is_own_stop(stop, db, staff, present) }
+      invariant every i in 0..done {
+        has_own_visits(unfinished, stays[i].0, stays[i].1.visits, staff)
+      }
+
+      invariant has_own_visits(unfinished, guest_id, stay.visits[..position], staff)
+      invariant every it in unfinished { is_own_unfinished(it, db, staff, present) }
 
       if visit.status is :done or not stay_rules.holds(viewer, visit) { continue }
-      stops.push(Stop {
+      unfinished.push(RoomVisit {
         room: rooms.describe(db, guest_id, stay),
         is_quiet_now: stay.quiet.covers(present),
         visit: agenda.describe(
@@ -168,7 +182,7 @@ export query my_round(staff: Staff, db: State, now: Now) -> Round {
     }
   }
 
-  Round { now: present, stops: stops.sorted_by(stop => stop.visit.when) }
+  Workload { now: present, stops: unfinished.sorted_by(it => it.visit.when) }
 }
 
 // `board` has just the one room.

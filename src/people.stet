@@ -87,7 +87,7 @@ export mutation withdraw(staff: Staff, edit db: State, edit tx: Tx, id: Text) {
 export mutation set_role(staff: Staff, edit db: State, edit tx: Tx, id: Text, role: Role) {
   roles.check_at_least(staff.role, :manager)
   give_role(staff, db, edit tx, id, role)
-  if role is :guest { hand_back_round(staff, edit db, tx, id) }
+  if role is :guest { hand_back_unfinished(staff, edit db, tx, id) }
 }
 
 fn give_role(staff: Staff, db: State, edit tx: Tx, id: Str, role: Role) {
@@ -111,14 +111,14 @@ export mutation set_disabled(
 ) {
   if is_disabled {
     members.disable(edit tx, id, members.as_staff(staff), database)
-    hand_back_round(staff, edit db, tx, id)
+    hand_back_unfinished(staff, edit db, tx, id)
   } else {
     members.enable(edit tx, id, members.as_staff(staff), database)
   }
 }
 
 // Someone who is no longer on the staff can't make their visits, so those go back on the board.
-fn hand_back_round(staff: Staff, edit db: State, tx: Tx, leaver_id: Str) {
+fn hand_back_unfinished(staff: Staff, edit db: State, tx: Tx, leaver_id: Str) {
   for (guest_id, stay) in access.all_stays(db, staff, clock.at(tx.now)) {
     invariant every id: Text {
       identical(db.stays.row(id), (old db).stays.row(id))

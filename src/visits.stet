@@ -10,10 +10,11 @@ import ./claiming { Undone }
 import ./obstacle { Obstacle }
 import ./roles { Role }
 import ./rooms { RoomNumber }
-import ./round_promises as promises
+import ./round_promises
 import ./state { State }
 import ./stay_rules { Author }
 import ./undo_promises
+import ./visit_promises as promises
 
 // A suggested visit, as the person who claims it saw it.
 pub data Proposal { guest_id: Text, day: Date, errand_ids: List<Text> }
@@ -85,7 +86,7 @@ pub data RoundProposal { day: Date, stops: List<RoundStop> }
 // Claims the visits one by one. If one is refused, the store saves none of them.
 export mutation claim_round(staff: Staff, edit db: State, edit tx: Tx, seen: Seen<RoundProposal>) {
   claim if succeeds {
-    promises.are_claimed(
+    round_promises.are_claimed(
       seen.value.stops,
       seen.value.day,
       old db,
@@ -105,7 +106,7 @@ export mutation claim_round(staff: Staff, edit db: State, edit tx: Tx, seen: See
     invariant diary.staff_id == (old tx).user_id and diary.day == day and diary.is_true_to(db, now)
 
     // She has the visits so far, and nothing else has changed.
-    invariant promises.are_claimed(stops[..done], day, old db, db, diary.staff_id, now)
+    invariant round_promises.are_claimed(stops[..done], day, old db, db, diary.staff_id, now)
 
     spec earlier = db
     claim_one(
@@ -121,8 +122,8 @@ export mutation claim_round(staff: Staff, edit db: State, edit tx: Tx, seen: See
       fail obstacle.refusal_of_round(stop.room)
     }
 
-    proof promises.takes_one_time(earlier, db, diary.staff_id, stop, day, now)
-    proof promises.claims_one_more(
+    proof round_promises.takes_one_time(earlier, db, diary.staff_id, stop, day, now)
+    proof round_promises.claims_one_more(
       stops[..done],
       stop,
       day,

@@ -204,11 +204,11 @@
   "site/src/rooms_screen.Say.room: Room": "房號",
   "site/src/words.Say.room: Room {number}": "{number} 房",
   "site/src/rooms_screen.Say.flagged: {count, plural, one {# errand flagged} other {# errands flagged}}": "{count} 個事項待處理",
-  "site/src/round_screen.Say.my_round: My round": "我的行程",
-  "site/src/round_screen.Say.trolley: For the trolley today": "今天的推車清單",
-  "site/src/round_screen.Say.offered: Offered, and not taken along yet": "可順道處理，尚未確認一起帶去",
-  "site/src/round_screen.Say.nothing: You have no visits to make.": "您目前沒有要去的房間。",
-  "site/src/round_screen.Say.go_to_board: Claim one on the board": "到看板認領",
+  "site/src/my_round_screen.Say.my_round: My round": "我的行程",
+  "site/src/my_round_screen.Say.trolley: For the trolley today": "今天的推車清單",
+  "site/src/my_round_screen.Say.offered: Offered, and not taken along yet": "可順道處理，尚未確認一起帶去",
+  "site/src/my_round_screen.Say.nothing: You have no visits to make.": "您目前沒有要去的房間。",
+  "site/src/my_round_screen.Say.go_to_board: Claim one on the board": "到看板認領",
   "site/src/round_planner.Say.plan: Plan a round": "規劃行程",
   "site/src/round_planner.Say.title: Plan a round: {day}": "規劃行程：{day}",
   "site/src/round_planner.Say.first_room: First room": "第一間房",

@@ -8,11 +8,11 @@ import ./layout { Layout, Shell }
 import ./account_screen
 import ./board_screen
 import ./my_room_screen
+import ./my_round_screen
 import ./people_screen
 import ./reset_screens
 import ./room_screen
 import ./rooms_screen
-import ./round_screen
 import ./sign_in { Doorstep, SignInForm }
 
 table Say     | text: Literal? {

@@ -3,7 +3,7 @@ import calls { Seen }
 import messages
 import time { Date }
 import widgets/dialog
-import ../../src/board { Stop }
+import ../../src/board { RoomVisit }
 import ../../src/visits { HeldDay }
 import ./words
 
@@ -19,10 +19,10 @@ Say is translated
 
 data Holding { held: HeldDay, staff: Text, is_mine: Bool }
 
-fn holdings_in(stops: [Stop]) -> List<Holding> {
+fn holdings_in(shown: [RoomVisit]) -> List<Holding> {
   var holdings = Map<(Text, Date), Holding>()
-  for stop in stops {
-    visit = stop.visit
+  for it in shown {
+    visit = it.visit
     if visit.state.status is not :claimed or not visit.may_hand_back { continue }
     (staff_id, day) = (visit.staff_id, visit.when.day)
     first = Holding {
@@ -37,10 +37,10 @@ fn holdings_in(stops: [Stop]) -> List<Holding> {
   holdings.values()
 }
 
-// Has a button for each person and day that the viewer may hand back. `stops` has to have all the
+// Has a button for each person and day that the viewer may hand back. `visits` has to have all the
 // rooms' visits for those days.
-pub view HandBackDays(stops: [Stop], today: Date) {
-  for it in holdings_in(stops) key "{it.held.staff_id} {it.held.day}" {
+pub view HandBackDays(visits: [RoomVisit], today: Date) {
+  for it in holdings_in(visits) key "{it.held.staff_id} {it.held.day}" {
     <HandBackButton holding={it} day_name={words.day_name(it.held.day, today)}/>
   }
 }

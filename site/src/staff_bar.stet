@@ -18,8 +18,8 @@ table Say                         | text: Literal? {
 Say is translated
 
 pub view StaffLinks() {
-  live round = Server.board.my_round()
-  live to_do = @round?.stops.count(stop => stop.visit.state.status is :claimed) else 0
+  live workload = Server.board.my_round()
+  live to_do = @workload?.stops.count(it => it.visit.state.status is :claimed) else 0
 
   <nav>
     <a href="/board" aria-current={current_if("board")}>
@@ -47,9 +47,9 @@ fn current_if(section: Str) -> Text? {
 
 // Someone may already be on their way to the room, so this shows wherever they are in the app.
 pub view CalledOffNotice() {
-  live round = Server.board.my_round()
-  live called_off = @round?.stops.filter(stop => stop.visit.state.status is :called_off) else []
-  live rooms = Set.of(@called_off.map(stop => stop.room.number)).keys()
+  live workload = Server.board.my_round()
+  live called_off = @workload?.stops.filter(it => it.visit.state.status is :called_off) else []
+  live rooms = Set.of(@called_off.map(it => it.room.number)).keys()
 
   <div role="alert">
     if not @rooms.is_empty() {
@@ -63,10 +63,10 @@ pub view CalledOffNotice() {
 
 // An offer comes after its visit was claimed, so its holder has no other cause to look again.
 pub view OffersNotice() {
-  live round = Server.board.my_round()
-  live today = @round?.stops.filter(stop => stop.visit.when.day == @round?.now.day) else []
-  live with_offers = @today.filter(stop => not stop.visit.offers.is_empty())
-  live rooms = Set.of(@with_offers.map(stop => stop.room.number)).keys()
+  live workload = Server.board.my_round()
+  live today = @workload?.stops.filter(it => it.visit.when.day == @workload?.now.day) else []
+  live with_offers = @today.filter(it => not it.visit.offers.is_empty())
+  live rooms = Set.of(@with_offers.map(it => it.room.number)).keys()
 
   <div role="status">
     if not @rooms.is_empty() {

@@ -3,7 +3,7 @@ import messages
 import widgets/tabs
 import ../../share/clock { When }
 import ../../src/agenda { Suggestion }
-import ../../src/board { Board, Stop }
+import ../../src/board { Board, RoomVisit }
 import ../../src/rooms { Room }
 import ./claimed_card { ClaimedCard }
 import ./hand_back_day { HandBackDays }
@@ -25,8 +25,8 @@ type Stage = to_claim | claimed | done
 // A day can be handed back only where all of its visits are in view.
 pub view VisitList(board: Board, has_all_rooms: Bool = false) {
   live suggested = suggestions_in(board)
-  live claimed = stops_in(board).filter(stop => stop.visit.state.status is :claimed)
-  live done = stops_in(board).filter(stop => stop.visit.state.status is :done)
+  live claimed = visits_in(board).filter(it => it.visit.state.status is :claimed)
+  live done = visits_in(board).filter(it => it.visit.state.status is :done)
   var stage = Stage.to_claim
 
   <div class="stack">
@@ -50,11 +50,11 @@ pub view VisitList(board: Board, has_all_rooms: Bool = false) {
         :to_claim => <Suggestions board={board} suggested={@suggested}/>
         :claimed => {
           if has_all_rooms {
-            <div class="row held-days"><HandBackDays stops={@claimed} today={board.now.day}/></div>
+            <div class="row held-days"><HandBackDays visits={@claimed} today={board.now.day}/></div>
           }
-          <Stops stops={@claimed} now={board.now}/>
+          <ClaimedCards visits={@claimed} now={board.now}/>
         }
-        :done => <Stops stops={@done} now={board.now}/>
+        :done => <ClaimedCards visits={@done} now={board.now}/>
       }
     </tabs.Panel>
   </div>
@@ -67,14 +67,14 @@ fn suggestions_in(board: Board) -> List<(Room, Suggestion)> {
   all.sorted_by(((_, suggestion)) => suggestion.at)
 }
 
-fn stops_in(board: Board) -> List<Stop> {
-  all = board.rooms.flat_map(it => it.agenda.visits.map(visit => Stop {
+fn visits_in(board: Board) -> List<RoomVisit> {
+  all = board.rooms.flat_map(it => it.agenda.visits.map(visit => RoomVisit {
     room: it.room,
     is_quiet_now: it.agenda.is_quiet_now,
     visit,
   }))
 
-  all.sorted_by(stop => stop.visit.when)
+  all.sorted_by(it => it.visit.when)
 }
 
 view Suggestions(board: Board, suggested: [(Room, Suggestion)]) {
@@ -86,11 +86,11 @@ view Suggestions(board: Board, suggested: [(Room, Suggestion)]) {
   </ul>
 }
 
-pub view Stops(stops: [Stop], now: When) {
-  if stops.is_empty() { <p class="empty">{say(:nothing_here)}</p> }
+pub view ClaimedCards(visits: [RoomVisit], now: When) {
+  if visits.is_empty() { <p class="empty">{say(:nothing_here)}</p> }
   <ul class="visits">
-    for stop in stops key stop.visit.state.id {
-      <ClaimedCard room={stop.room} visit={stop.visit} now={now} is_quiet_now={stop.is_quiet_now}/>
+    for it in visits key it.visit.state.id {
+      <ClaimedCard room={it.room} visit={it.visit} now={now} is_quiet_now={it.is_quiet_now}/>
     }
   </ul>
 }

@@ -1,11 +1,11 @@
-// One person's visits, and what to load on the trolley for them.
+// All of one person's unfinished visits, and what to load on the trolley for them.
 import messages
 import time { Date }
 import ../../share/items { Item }
-import ../../src/board { Stop }
+import ../../src/board { RoomVisit }
 import ./hand_back_day { HandBackDays }
 import ./layout { Shell }
-import ./visit_list { Stops }
+import ./visit_list { ClaimedCards }
 import ./words { ItemIcon }
 
 table Say     | text: Literal? {
@@ -18,37 +18,37 @@ table Say     | text: Literal? {
 
 Say is translated
 
-view RoundScreen() at "/round" in Shell {
-  live round = await Server.board.my_round()
-  live days = Set.of(@round.stops.map(stop => stop.visit.when.day))
+view MyRoundScreen() at "/round" in Shell {
+  live workload = await Server.board.my_round()
+  live days = Set.of(@workload.stops.map(it => it.visit.when.day))
 
   <title>{say(:my_round)}</title>
   <main class="flow round">
     <header><h1>{say(:my_round)}</h1></header>
-    if @round.stops.is_empty() {
+    if @workload.stops.is_empty() {
       <div class="empty">
         <p>{say(:nothing)}</p><a class="button" href="/board">{say(:go_to_board)}</a>
       </div>
     }
-    <Trolley stops={@round.stops} today={@round.now.day}/>
+    <Trolley visits={@workload.stops} today={@workload.now.day}/>
     for day in @days key day {
-      stops = @round.stops.filter(stop => stop.visit.when.day == day)
+      visits = @workload.stops.filter(it => it.visit.when.day == day)
       <div class="stack">
         <div class="row round-day">
-          <h2>{words.day_name(day, @round.now.day)}</h2>
-          <HandBackDays stops={stops} today={@round.now.day}/>
+          <h2>{words.day_name(day, @workload.now.day)}</h2>
+          <HandBackDays visits={visits} today={@workload.now.day}/>
         </div>
-        <Stops stops={stops} now={@round.now}/>
+        <ClaimedCards visits={visits} now={@workload.now}/>
       </div>
     }
   </main>
 }
 
-view Trolley(stops: [Stop], today: Date) {
+view Trolley(visits: [RoomVisit], today: Date) {
   live to_make =
-    stops.filter(stop => stop.visit.state.status is :claimed and stop.visit.when.day <= today)
-  live load = @to_make.flat_map(stop => stop.visit.errands.map(errand => errand.item))
-  live offered = @to_make.flat_map(stop => stop.visit.offers.map(errand => errand.item))
+    visits.filter(it => it.visit.state.status is :claimed and it.visit.when.day <= today)
+  live load = @to_make.flat_map(it => it.visit.errands.map(errand => errand.item))
+  live offered = @to_make.flat_map(it => it.visit.offers.map(errand => errand.item))
 
   if not @load.is_empty() {
     <div class="trolley">
