@@ -71,28 +71,29 @@ fn author_of(tx: Tx) -> Author { Author { id: tx.user_id, role: roles.with_rank(
 pub fn is_holder(tx: Tx, visit: Visit) -> Bool { stay_rules.holds(author_of(tx), visit) }
 
 // Returns the position of a visit that this person has claimed.
-pub fn own_visit(tx: Tx, saved: Stay, visit_id: Str) -> Int {
-  position = find_visit(saved, visit_id)
-  if not is_holder(tx, saved.visits[position]) {
+pub fn own_visit(tx: Tx, current: Stay, visit_id: Str) -> Int {
+  position = find_visit(current, visit_id)
+  if not is_holder(tx, current.visits[position]) {
     fail calls.forbidden("Only the person who claimed a visit can do that.")
   }
 
   position
 }
 
-pub fn visit_to_hand_back(tx: Tx, saved: Stay, visit_id: Str) -> Int {
-  position = find_visit(saved, visit_id)
-  check_may_hand_back_for(tx, saved.visits[position].staff_id)
+// The same, except that a manager may name anyone's. This is for handing back and for Undo.
+pub fn own_or_managed_visit(tx: Tx, current: Stay, visit_id: Str) -> Int {
+  position = find_visit(current, visit_id)
+  check_holder_or_manager(tx, current.visits[position].staff_id)
   position
 }
 
-pub fn check_may_hand_back_for(tx: Tx, holder_id: Str) {
-  if not stay_rules.may_hand_back_for(author_of(tx), holder_id) {
+pub fn check_holder_or_manager(tx: Tx, holder_id: Str) {
+  if not stay_rules.is_holder_or_manager(author_of(tx), holder_id) {
     fail calls.forbidden("Only the person who claimed a visit, or a manager, can hand it back.")
   }
 }
 
-fn find_visit(saved: Stay, visit_id: Str) -> Int {
-  saved.visits.find_where(visit => visit.id == visit_id)
+fn find_visit(current: Stay, visit_id: Str) -> Int {
+  current.visits.find_where(visit => visit.id == visit_id)
     else fail calls.not_found("That visit has been handed back.")
 }

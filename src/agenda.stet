@@ -32,6 +32,7 @@ pub data Flag { errand: DueErrand, reason: Reason }
 pub data VisitState { id: Text, status: Status, errand_count: Int }
 
 // It can be marked done from `opens` on. `offers` has the waiting errands that could go along.
+// `may_hand_back` is also whether the viewer may undo it. Open pages ask for it by that name.
 pub data ClaimedVisit {
   state: VisitState,
   when: When,
@@ -174,7 +175,7 @@ pub fn describe(
     staff_id: visit.staff_id,
     staff: account.name_of(db, visit.staff_id),
     is_mine: stay_rules.holds(viewer, visit),
-    may_hand_back: stay_rules.may_hand_back(viewer, visit),
+    may_hand_back: stay_rules.is_holder_or_manager(viewer, visit.staff_id),
   }
 }
 

@@ -43,15 +43,15 @@ pub fn claim_visit(
 
   // It adds one visit, with all of a suggestion's errands, in the name that it's given.
   claim if succeeds {
-    stay.visits.last() is some(saved)
-      and stay.visits == (old stay).visits + [saved]
-      and saved.id == id
-      and saved.staff_id == staff_id
-      and saved.when == when
-      and saved.status is :claimed
-      and saved.errands.map(errand => errand.id) == errand_ids
+    stay.visits.last() is some(added)
+      and stay.visits == (old stay).visits + [added]
+      and added.id == id
+      and added.staff_id == staff_id
+      and added.when == when
+      and added.status is :claimed
+      and added.errands.map(errand => errand.id) == errand_ids
       and any suggestion in (old stay).plan(when.day, now).suggestions {
-        saved.errands == suggestion.errands
+        added.errands == suggestion.errands
       }
   }
 

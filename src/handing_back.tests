@@ -1,4 +1,4 @@
-// Handing back all of someone's claimed visits for one day.
+// Handing back all of someone's claimed visits for one day, and one visit once its day is over.
 import calls { ExportCall, Seen }
 import test_tabs { BrowserTab, css, role }
 import server/scenarios { TestClient, stored_rows, wait }
@@ -13,6 +13,8 @@ import ./screens { listed_visits }
 import ./visits
 
 with scenarios, test_tabs
+
+// ## A whole day
 
 data Cast { mei: TestClient, yu: TestClient, guests: List<Occupant> }
 

@@ -18,8 +18,8 @@ pub type RoomNumber = stay.RoomNumber
 
 pub data Room { key guest_id: Text, number: RoomNumber, guest: Text }
 
-pub fn describe(db: State, guest_id: Str, saved: Stay) -> Room {
-  Room { guest_id, number: saved.room, guest: account.name_of(db, guest_id) }
+pub fn describe(db: State, guest_id: Str, current: Stay) -> Room {
+  Room { guest_id, number: current.room, guest: account.name_of(db, guest_id) }
 }
 
 // Gives a guest a room, and mails her an invitation unless she has a password already. Checking the
@@ -100,10 +100,10 @@ export mutation move(
   guest_id: Text,
   number: Edit<RoomNumber>,
 ) -> RoomNumber {
-  var saved = access.stay(db, staff, guest_id, clock.at(tx.now))
-  room = free_room(db, number.over(saved.room), guest_id)
-  saved.room = room
-  db.save_stay(guest_id, saved)
+  var current = access.stay(db, staff, guest_id, clock.at(tx.now))
+  room = free_room(db, number.over(current.room), guest_id)
+  current.room = room
+  db.save_stay(guest_id, current)
   room
 }
 

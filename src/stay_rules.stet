@@ -1,5 +1,5 @@
 // Who may change a stay's room, errands and visits, and when. `State.rules` asks this of every
-// change.
+// change. `saved` is always the stored row, which quiet time may since have overtaken.
 import ../share/clock { When }
 import ./roles { Role }
 import ./stay { Stay }
@@ -9,7 +9,7 @@ import ./visit { Visit }
 pub data Author { id: Text, role: Role }
 
 pub fn allow(author: Author, saved: Stay, after: Stay, now: When) -> Bool {
-  // The mutations ask `holds` and `may_hand_back` too, so these claims don't.
+  // The mutations ask `holds` and `is_holder_or_manager` too, so these claims don't.
   spec was = saved.as_of(now)
   claim if result and author.role is :guest {
     after.room == saved.room and after.entries == saved.entries
@@ -41,7 +41,9 @@ pub fn allow(author: Author, saved: Stay, after: Stay, now: When) -> Bool {
     and after.visits.all(
       visit => before.visits.has(visit) or may_write(author, visit, before, after, now)
     )
-    and before.visits.all(visit => is_kept(visit, after) or may_hand_back(author, visit))
+    and before.visits.all(
+      visit => is_kept(visit, after) or is_holder_or_manager(author, visit.staff_id)
+    )
 }
 
 fn may_write(author: Author, visit: Visit, before: Stay, after: Stay, now: When) -> Bool {
@@ -59,11 +61,8 @@ pub fn holds(author: Author, visit: Visit) -> Bool {
   author.role is not :guest and author.id == visit.staff_id
 }
 
-pub fn may_hand_back(author: Author, visit: Visit) -> Bool {
-  may_hand_back_for(author, visit.staff_id)
-}
-
-pub fn may_hand_back_for(author: Author, holder_id: Str) -> Bool {
+// Whether the author may hand back or undo the visits of that holder.
+pub fn is_holder_or_manager(author: Author, holder_id: Str) -> Bool {
   (author.role is not :guest and author.id == holder_id) or author.role is :manager
 }
 

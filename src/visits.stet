@@ -167,7 +167,7 @@ export mutation finish(
   db.save_stay(guest_id, stay)
 }
 
-// For a visit that was finished by mistake. Whoever may hand it back may undo it.
+// For a visit that was finished by mistake.
 export mutation undo(
   staff: Staff,
   edit db: State,
@@ -191,7 +191,7 @@ export mutation undo(
 
   now = clock.at(tx.now)
   var stay = access.stay(db, staff, guest_id, now)
-  position = access.visit_to_hand_back(tx, stay, seen.value.id)
+  position = access.own_or_managed_visit(tx, stay, seen.value.id)
   visit = copy stay.visits[position]
   seen.check_unchanged(agenda.state_of(visit))
 
@@ -214,7 +214,7 @@ export mutation hand_back(
 ) {
   now = clock.at(tx.now)
   var stay = access.stay(db, staff, guest_id, now)
-  position = access.visit_to_hand_back(tx, stay, seen.value.id)
+  position = access.own_or_managed_visit(tx, stay, seen.value.id)
   seen.check_unchanged(agenda.state_of(stay.visits[position]))
   claiming.hand_back(edit stay, position, now)
   db.save_stay(guest_id, stay)
@@ -237,7 +237,7 @@ export mutation hand_back_day(staff: Staff, edit db: State, edit tx: Tx, seen: S
   }
 
   HeldDay { staff_id, day, .. } = seen.value
-  access.check_may_hand_back_for(tx, staff_id)
+  access.check_holder_or_manager(tx, staff_id)
   stays = access.all_stays(db, staff, clock.at(tx.now))
   held = stays.flat_map(((_, stay)) => stay.visits.filter(it => it.is_claimed_by(staff_id, day)))
   seen.check_unchanged(HeldDay { staff_id, day, visit_ids: Set.of(held.map(it => it.id)) })
