@@ -148,3 +148,31 @@ test "the pause ends after a change that fails too" {
     expect tab.is_enabled("I'm up now") and tab.is_enabled("Add quiet hours")
   })
 }
+
+fn greyed_out(tab: BrowserTab) -> Text {
+  labels: [Str] = ["1 hour", "I'm up now", "Remove 22:00–07:00", "Add quiet hours"]
+  labels.filter(it => tab.is_visible(it) and tab.is_disabled(it)).join(", ")
+}
+
+// With a lost reply, the button has gone from the screen before its change is answered.
+test "each change greys out just the buttons that have to wait, until two seconds after its reply" {
+  (button, waiting) = each(
+    ("1 hour", "I'm up now, Remove 22:00–07:00, Add quiet hours"),
+    ("I'm up now", "1 hour, Remove 22:00–07:00, Add quiet hours"),
+    ("Remove 13:00–15:00", "Remove 22:00–07:00, Add quiet hours"),
+  )
+  is_reply_lost = each(false, true)
+  at_dawn(() => {
+    (ann, _) = checked_in(hired("Mei"), "Ann", "301")
+    set_quiet(ann, "13:00", "15:00")
+    set_quiet(ann, "22:00", "07:00")
+    if button == "I'm up now" { ann.send(Server.my_room.rest_now(30)) }
+    tab = ann.open_tab("/")
+    if is_reply_lost { tab.set_network(:lost_reply(1)) }
+    tab.click(button)
+    wait(1500ms)
+    expect greyed_out(tab) == waiting
+    wait(if is_reply_lost { 45s } else { 1s })
+    expect greyed_out(tab) == ""
+  })
+}

@@ -3,6 +3,7 @@ import icons { Icon }
 import messages
 import ../../share/clock { Slot }
 import ../../src/my_room { QuietHours, RestMinutes }
+import ./pause { PausingButton }
 import ./timing_fields { TimeField }
 
 table Say                   | text: Literal? {
@@ -22,56 +23,14 @@ table Say                   | text: Literal? {
 
 Say is translated
 
-// Each of these changes puts other buttons under her finger, and a second tap mustn't press those.
-// So the buttons pause from her tap until a while after the screen has changed.
-type Change = start_rest(RestMinutes) | end_rest | remove(QuietHours)
-
-const pause_time = 2s
-
-var paused_by: Change? = none
-var unanswered = 0
-var removed_at: Place? = none
-
-live is_paused = @paused_by is not none
-
-fn make(change: Change) {
-  @paused_by = change
-  @unanswered += 1
-  on_exit(() => { @unanswered -= 1 })
-  match change {
-    :start_rest(minutes) => await Server.my_room.rest_now(minutes)
-    :end_rest => await Server.my_room.end_rest()
-    :remove(hours) => await Server.my_room.remove_quiet_hours(hours)
-  }
-}
-
-task end_pause {
-  run while @is_paused and @unanswered == 0
-
-  await sleep(pause_time)
-  (@paused_by, @removed_at) = (none, none)
-}
-
-// Where a button is in the window.
-data Place { left: F64, top: F64, right: F64, bottom: F64 }
-
-fn place_of(press: PointerEvent) -> Place {
-  (left, top) = (press.client_x - press.x, press.client_y - press.y)
-  Place { left, top, right: left + press.width, bottom: top + press.height }
-}
-
-fn Place.overlaps(self, other: Place) -> Bool {
-  @left < other.right and other.left < @right and @top < other.bottom and other.top < @bottom
-}
-
 pub view RestNow(resting_until: Slot?) {
   <div class="card stack">
     <h2>{say(:rest_now)}</h2>
     if resting_until is some(end) {
       <p role="status">{say(:resting_until(clock.text(end)))}</p>
-      <button disabled={@is_paused} on.click={await make(:end_rest)}>
+      <PausingButton purpose={:end_rest} on.press={await Server.my_room.end_rest()}>
         <Icon name={icons.sun}/>{say(:end_rest)}
-      </button>
+      </PausingButton>
     } else {
       <p class="muted">{say(:rest_hint)}</p>
       <div class="rest-lengths">
@@ -84,18 +43,10 @@ pub view RestNow(resting_until: Slot?) {
   </div>
 }
 
-// A rest needn't wait after she removes quiet hours. But that can shorten the page, and slide this
-// button to where the × was.
 view RestButton(minutes: RestMinutes, label: Str) {
-  <button
-    disabled={@paused_by is some(:end_rest)}
-    on.click={
-      if @removed_at is some(place) and place.overlaps(place_of(event)) { return }
-      await make(:start_rest(minutes))
-    }
-  >
+  <PausingButton purpose={:start_rest} on.press={await Server.my_room.rest_now(minutes)}>
     {label}
-  </button>
+  </PausingButton>
 }
 
 pub view DailyQuietHours(periods: [QuietHours]) {
@@ -114,17 +65,14 @@ pub view DailyQuietHours(periods: [QuietHours]) {
         <li>
           <Icon name={icons.moon}/>
           {period_text(period)}
-          <button
+          <PausingButton
+            purpose={:remove_hours}
             class="ghost icon end"
             aria-label={say(:remove(period_text(period)))}
-            disabled={@is_paused}
-            on.click={
-              @removed_at = place_of(event)
-              await make(:remove(period))
-            }
+            on.press={await Server.my_room.remove_quiet_hours(period)}
           >
             <Icon name={icons.x}/>
-          </button>
+          </PausingButton>
         </li>
       }
     </ul>
@@ -139,7 +87,7 @@ pub view DailyQuietHours(periods: [QuietHours]) {
         <TimeField label={say(:from)} name="from" value={@example.0}/>
         <TimeField label={say(:until)} name="until" value={@example.1}/>
       </div>
-      <button class="primary" disabled={@is_paused}>{say(:add)}</button>
+      <button class="primary" disabled={pause.is_greyed_out(:add_hours)}>{say(:add)}</button>
     </form>
   </div>
 }
