@@ -2,7 +2,6 @@
 // claims.
 import time { Date }
 import ../share/clock { When }
-import ./busy
 import ./round_plan { PlannedVisit, Stretch }
 import ./state { State }
 import ./visit { Visit }

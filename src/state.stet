@@ -83,7 +83,8 @@ pub State is saved_state.Stored {
   staff_role = Role.staff.rank()  // The lowest rank for an export that takes `Staff`.
 
   // This runs after every change, whichever mutation or job made it. If a rule is broken, nothing
-  // is saved. A rule that has a `proved require` is also proved for every mutation.
+  // is saved. A rule that has a `proved require` is also proved for every mutation. Keep one
+  // such rule here, since only then does the prover pass on those of the functions that it calls.
   fn rules(before: State, after: State, edit tx: Tx) {
     State { names, stays: _ } = after  // A new table won't compile until it's listed here.
     only_own_name = tx.keeps_rule(
@@ -173,7 +174,7 @@ fn rules_for_visit_times(before: State, after: State, edit tx: Tx) {
   proved require one_at_a_time
 }
 
-// ## What the rules ask
+// ## Only for the rules, since these can look inside any stay
 
 fn is_by_staff(tx: Tx) -> Bool { tx.role >= Role.staff.rank() }
 

@@ -1,6 +1,5 @@
 // What an Undo promises of the saved stays, and why that keeps the store's rules.
 import ../share/clock { When }
-import ./busy
 import ./claiming { Undone }
 import ./state { State }
 import ./stay_rules { Author }

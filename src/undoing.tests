@@ -11,7 +11,7 @@ import ./claiming { Undone }
 import ./errands
 import ./visits
 import ./my_room
-import ./screens { listed_visits }
+import ./screens { knocks, listed_visits }
 
 with scenarios, test_tabs
 
@@ -197,7 +197,7 @@ test "a second tap finishes the next room, and its message's Undo puts that back
       expect listed_visits(phone)
         == ["11:35 Room 302 Lunch 11:30–12:30", "11:40 Room 303 Lunch 11:30–12:30"]
       expect phone.texts(css(".trolley li")) == ["Lunch × 2"]
-      expect it.guest.open_tab("/").texts(css(".knocks li")) == ["11:35 Lunch Mei is coming"]
+      expect knocks(it.guest.open_tab("/")) == ["11:35 Lunch Mei is coming"]
       expect it.yu.open_tab("/board").texts(role(:tab))
         == ["To claim (0)", "Claimed (2)", "Done (1)"]
     }

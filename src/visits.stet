@@ -19,7 +19,8 @@ import ./visit_promises as promises
 // A suggested visit, as the person who claims it saw it.
 pub data Proposal { guest_id: Text, day: Date, errand_ids: List<Text> }
 
-// `claiming.claim_visit` compares the proposal with the saved stay, and says what has changed.
+// `claiming.claim_visit` compares the proposal with the stay as it stands, and says what has
+// changed.
 export mutation claim_visit(
   staff: Staff,
   edit db: State,
