@@ -6,8 +6,8 @@ pub type Purpose = start_rest | end_rest | remove_hours | add_hours
 
 const pause_time = 2s
 
-// `began_with` and `place` are those of the first button, since a rest may follow it.
-data Pause { began_with: Purpose, place: Place, unanswered: Int = 0 }
+// A rest may follow the button that it `began_with`. If that was a ×, `cross` is where it was.
+data Pause { began_with: Purpose, cross: Place?, unanswered: Int = 0 }
 
 var pause: Pause? = none
 
@@ -20,17 +20,16 @@ task end_pause {
 
 // Draws a button that starts a pause, and that does nothing if it's held up by one.
 pub view PausingButton(purpose: Purpose, children: view(), on.press, ...button) {
-  fn press(place: Place) {
-    if has_slid_under_her_finger(place) { return }
-    if @pause is none { @pause = Pause { began_with: purpose, place } }
+  fn press(tap: PointerEvent) {
+    if has_slid_under_her_finger(tap) { return }
+    cross = if purpose is :remove_hours { some(place_of(tap)) } else { none }
+    if @pause is none { @pause = Pause { began_with: purpose, cross } }
     count_unanswered(1)
     on_exit(() => count_unanswered(-1))
     await on.press()
   }
 
-  <button disabled={is_greyed_out(purpose)} on.click={await press(place_of(event))} ...>
-    children()
-  </button>
+  <button disabled={is_greyed_out(purpose)} on.click={await press(event)} ...>children()</button>
 }
 
 fn count_unanswered(change: Int) {
@@ -49,8 +48,8 @@ table has_to_wait(began_with: Purpose, purpose: Purpose) -> Bool {
 }
 
 // Removing quiet hours can shorten the page, and slide a rest's button to where the × was.
-fn has_slid_under_her_finger(place: Place) -> Bool {
-  @pause is some(pause) and pause.began_with is :remove_hours and pause.place.overlaps(place)
+fn has_slid_under_her_finger(tap: PointerEvent) -> Bool {
+  @pause?.cross is some(cross) and cross.overlaps(place_of(tap))
 }
 
 // Where a button is in the window.
