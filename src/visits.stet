@@ -260,7 +260,9 @@ export mutation hand_back_day(staff: Staff, edit db: State, edit tx: Tx, seen: S
       db.save_stay(guest_id, claiming.without_day(stay, staff_id, day))
       prove promises.has_lost_day(seen.value, old db, db, guest_id, present)
       prove every id: Text {
-        id == guest_id or identical(db.saved_stay(id), earlier.saved_stay(id))
+        id == guest_id
+          or (identical(db.stays.row(id), earlier.stays.row(id))
+            and identical(db.saved_stay(id), earlier.saved_stay(id)))
       }
     }
   }
